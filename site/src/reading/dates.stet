@@ -1,0 +1,95 @@
+// Reads the date that comes just before a time, or that stands on a line by itself.
+import time { Date }
+
+// How to read a date such as 4/1/27.
+pub type DateOrder = day_first | month_first
+
+pub type WrittenDate =
+  | plain(year: Int, month: Int, day: Int)
+  | year_last(first: Int, second: Int, year: Int)
+  | incomplete
+
+pub const weekday_names: List<Text> = [
+  "Monday", "Tuesday", "Wednesday", "Thursday", "Friday", "Saturday", "Sunday",
+]
+
+const word_breaks = ascii_set(" ,;|[]()\"")
+
+pub fn WrittenDate.resolve(self, order: DateOrder) -> Date? {
+  match self {
+    :plain(year, month, day) => Date.of(year, month, day)
+    :year_last(day, month, year) if order == :day_first => Date.of(year, month, day)
+    :year_last(month, day, year) => Date.of(year, month, day)
+    :incomplete => none
+  }
+}
+
+// If the text ends with a date, this removes that and any weekday before it.
+pub fn take_last_date(edit text: Str) -> WrittenDate? {
+  var rest = text.trim_end().trim_suffix(" at")
+  last = take_last_word(edit rest)
+  date = numeric_date(last.trim_suffix("T")) else try take_named_date(edit rest, last)
+  text = rest
+  if is_weekday(take_last_word(edit rest)) { text = rest }
+  date
+}
+
+fn take_last_word(edit text: Str) -> Text {
+  trimmed = text.trim_end_chars(word_breaks)
+  start = trimmed.bytes.find_last_where(byte => word_breaks.has(byte)).map(at => at + 1) else 0
+  text = trimmed[..start]
+  trimmed[start..]
+}
+
+fn numeric_date(word: Str) -> WrittenDate? {
+  parts = word.split_in(ascii_set("-/."))
+  numbers = parts.filter_map(part => part.parse_digits(10))
+  if numbers.size != parts.size { return none }
+  match numbers {
+    [year, month, day] if parts[0].size == 4 => :plain(year, month, day)
+    [first, second, year] if parts[2].size == 2 => :year_last(first, second, 2000 + year)
+    [first, second, year] if parts[2].size == 4 => :year_last(first, second, year)
+    [_, _] | [_, _, _] => :incomplete
+    else => none
+  }
+}
+
+// Reads "Jan 4, 2027" or "4th January 2027", of which the last word has already been taken.
+fn take_named_date(edit rest: Str, last: Str) -> WrittenDate? {
+  middle = take_last_word(edit rest)
+  if month_and_day(middle, last) is not none { return :incomplete }
+  (month, day) = try month_and_day(take_last_word(edit rest), middle)
+  year = try last.parse_digits(10)
+  :plain(year, month, day)
+}
+
+fn month_and_day(first: Str, second: Str) -> (Int, Int)? {
+  if month_number(first) is some(month) { return (month, try day_number(second)) }
+  (try month_number(second), try day_number(first))
+}
+
+fn day_number(word: Str) -> Int? {
+  number = word.trim_end_chars(ascii_set("stndrh"))
+  if number.size <= 2 { number.parse_digits(10) } else { none }
+}
+
+fn month_number(word: Str) -> Int? {
+  time.month_names.find_where(name => stands_for(word, name)).map(index => index + 1)
+}
+
+fn is_weekday(word: Str) -> Bool { weekday_names.any(name => stands_for(word, name)) }
+
+fn stands_for(word: Str, name: Str) -> Bool {
+  word.size >= 3 and name.first_bytes(word.size).equals_no_case_ascii(word)
+}
+
+// Picks the order that makes the most dates real, and then the one that keeps them closest
+// together.
+pub fn likely_order(dates: [WrittenDate]) -> DateOrder {
+  if misfit(dates, :day_first) < misfit(dates, :month_first) { :day_first } else { :month_first }
+}
+
+fn misfit(dates: [WrittenDate], order: DateOrder) -> (Int, Int) {
+  days = dates.filter_map(date => date.resolve(order).map(real => Int(real.day_number())))
+  (dates.size - days.size, (days.max() else 0) - (days.min() else 0))
+}
