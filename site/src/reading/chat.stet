@@ -1,0 +1,120 @@
+// Reads a whole pasted thread into people and messages, and accounts for the lines that it skips.
+import unicode
+import ../rules/pauses { day }
+import ../rules/storms { Message }
+import ./dates { DateOrder, WrittenDate, likely_order }
+import ./lines { Layout, Line, Stamp, read_line }
+
+pub table Problem | explanation: Str {
+  no_stamp        | "doesn't have a time and a sender"
+  bad_date        | "needs a real day, month and year"
+  no_date         | "has no date on it or above it"
+  out_of_place    | "looks like a notice or a message's text"
+}
+
+pub data Skipped { key line_number: Int, text: Text, problem: Problem }
+
+pub data Chat {
+  people: List<Text> = [],
+  // These are in the order that they were pasted.
+  messages: List<Message> = [],
+  skipped: List<Skipped> = [],
+  // Without dates, the chat begins on day 0.
+  has_dates: Bool = false,
+  // This is none unless the chat has a date such as 4/1/27.
+  date_order: DateOrder? = none,
+}
+
+pub fn read_chat(pasted: Str, order: DateOrder? = none) -> Chat {
+  texts = pasted.lines()
+  lines = texts.map(read_line)
+  var reader = Reader(lines, order)
+  for index, line in lines {
+    reader.read(line) catch problem {
+      reader.chat.skipped.push(Skipped { line_number: index + 1, text: texts[index], problem })
+    }
+  }
+
+  reader.chat
+}
+
+type Reader {
+  chat: Chat,
+  members: Set<Text>,
+  senders: Map<Text, Size> = Map(),
+  today: Int?,
+  latest_time: Int = 0,
+  home_offset: Int,
+}
+
+fn Reader.new(lines: [Line], order: DateOrder?) -> Reader {
+  stamps = lines.filter_map(line => if line is :stamped(stamp) { some(stamp) } else { none })
+  written = lines.filter_map(date_on).filter(date => date != :incomplete)
+  needs_order = written.any(date => date is :year_last(..))
+  Reader {
+    chat: Chat {
+      has_dates: not written.is_empty(),
+      date_order: if needs_order { order else likely_order(written) } else { none },
+    },
+    members: members_of(stamps),
+    today: if written.is_empty() { 0 } else { none },
+    home_offset: stamps.filter_map(stamp => stamp.time.offset).first() else 0,
+  }
+}
+
+fn date_on(line: Line) -> WrittenDate? {
+  match line {
+    :heading(date) => date
+    :stamped(stamp) => stamp.date
+    :blank | :other => none
+  }
+}
+
+// An export has lines that only look like messages, such as "09:00 - Ann added Bob". So a name
+// counts only if it's on at least one line that's laid out as most of them are.
+fn members_of(stamps: [Stamp]) -> Set<Text> {
+  is_export = stamps.count(is_exported) * 2 > stamps.size
+  leads_with_names = stamps.count(stamp => stamp.layout == :name_then_time) * 2 > stamps.size
+  usual = stamps.filter(stamp => {
+    if is_export { return is_exported(stamp) }
+    stamp.layout == :name_then_time or not leads_with_names
+  })
+
+  Set.of(usual.map(stamp => unicode.name_key(stamp.name)))
+}
+
+fn is_exported(stamp: Stamp) -> Bool {
+  stamp.layout == :time_name_and_text and stamp.date is not none
+}
+
+fn Reader.read(edit self, line: Line) {
+  match line {
+    :blank => return
+    :other => fail Problem.no_stamp
+    :heading(date) => @turn_to(date)
+    :stamped(stamp) => @add_message(stamp)
+  }
+}
+
+fn Reader.turn_to(edit self, written: WrittenDate) {
+  @today = written.resolve(@chat.date_order else :day_first).map(date => Int(date.day_number()))
+  @latest_time = 0
+  if @today is none { fail Problem.bad_date }
+}
+
+fn Reader.add_message(edit self, stamp: Stamp) {
+  name_key = unicode.name_key(stamp.name)
+  if not @members.has(name_key) { fail Problem.out_of_place }
+  if stamp.date is some(date) { @turn_to(date) }
+  var today = @today else fail Problem.no_date
+
+  // A line with no date, whose time is before the last one's, must be on the next day.
+  if stamp.time.since_midnight < @latest_time { today += 1 }
+  @today = today
+  @latest_time = stamp.time.since_midnight
+
+  sender = copy @senders.get_or_insert(name_key, @chat.people.size)
+  if sender == @chat.people.size { @chat.people.push(stamp.name) }
+  zone_shift = @home_offset - (stamp.time.offset else @home_offset)
+  @chat.messages.push(Message { at: today * day + @latest_time + zone_shift, sender })
+}

@@ -1,0 +1,70 @@
+import time
+
+fn log_of(chat: Chat) -> List<Text> {
+  chat.messages.map(message => {
+    moment = Moment.checked_from_ms(message.at * 1000) else panic("the time is out of range")
+    "{time.format(moment)[..16]} {chat.people[message.sender]}"
+  })
+}
+
+fn problems_in(chat: Chat) -> List<(Int, Problem)> {
+  chat.skipped.map(line => (line.line_number, line.problem))
+}
+
+test "messages come out in their pasted order, and a name's case doesn't matter" {
+  chat = read_chat("2027-01-05 09:00 Zoë\r\n\r\n2027-01-04 10:00 Bob\r\n2027-01-04 10:00 ZOË")
+  expect log_of(chat) == ["2027-01-05T09:00 Zoë", "2027-01-04T10:00 Bob", "2027-01-04T10:00 Zoë"]
+  expect chat.people == ["Zoë", "Bob"] and chat.skipped.is_empty()
+}
+
+test "without dates, a clock that goes back starts a new day, and one that stands still doesn't" {
+  chat = read_chat("23:59 Ann\n23:59 Bob\n00:01 Cy")
+  expect log_of(chat) == ["1970-01-01T23:59 Ann", "1970-01-01T23:59 Bob", "1970-01-02T00:01 Cy"]
+  expect not chat.has_dates
+}
+
+test "a heading dates the lines below it" {
+  chat = read_chat("Cy 8:00\n4 Jan 2027\nAnn 5:00 PM\nhello\n6 Jan 2027\nBob 9:00\n10:30 works")
+  expect log_of(chat) == ["2027-01-04T17:00 Ann", "2027-01-06T09:00 Bob"]
+  expect problems_in(chat) == [(1, :no_date), (4, :no_stamp), (7, :out_of_place)]
+}
+
+test "lines under an unreadable heading aren't put on the day before" {
+  chat = read_chat("4 Jan 2027\n9:00 Ann\n5 Jan\n9:01 Bob")
+  expect problems_in(chat) == [(3, :bad_date), (4, :no_date)]
+}
+
+test "an export's notices and wrapped text don't become people" {
+  chat = read_chat("""
+    13/1/27, 09:00 - Ann added Bob
+    13/1/27, 09:01 - Ann: the plan is
+    10:30 standup: room 4
+    13/1/27, 09:02 - Bob: ok
+    31/2/27, 09:03 - Bob: what day is it
+    """)
+  expect log_of(chat) == ["2027-01-13T09:01 Ann", "2027-01-13T09:02 Bob"]
+  expect problems_in(chat) == [(1, :out_of_place), (3, :out_of_place), (5, :bad_date)]
+}
+
+test "the order of day and month can be chosen" {
+  expect log_of(read_chat("4/1/27 09:00 Ann", order: :day_first)) == ["2027-01-04T09:00 Ann"]
+  expect log_of(read_chat("4/1/27 09:00 Ann", order: :month_first)) == ["2027-04-01T09:00 Ann"]
+}
+
+test "times in other zones are moved to the first one" {
+  chat = read_chat("2027-01-04T09:00:00+01:00 Ann\n2027-01-04T03:01:00-05:00 Bob")
+  expect log_of(chat) == ["2027-01-04T09:00 Ann", "2027-01-04T09:01 Bob"]
+}
+
+const pieces: List<Text> = [
+  "\n", "\n", " ", " Ann", "Bob ", ": hi", " 09:00", " 8:15 pm", "2027-01-04", "13/1/27", "é", ",",
+]
+
+test "each line that isn't blank is a heading, a message or reported" (picks: List<u8>) {
+  pasted = picks.map(pick => pieces[pick % pieces.size]).join("")
+  chat = read_chat(pasted)
+  lines = pasted.lines().filter(line => not line.is_blank())
+  headings = lines.count(line => read_line(line) is :heading(_))
+  expect headings + chat.messages.size + chat.skipped.size == lines.size
+  expect Set.of(chat.messages.map(message => chat.people[message.sender])).size == chat.people.size
+}

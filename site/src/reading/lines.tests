@@ -1,0 +1,42 @@
+fn name_in(line: Str) -> Text? {
+  :stamped(stamp) = read_line(line) else return none
+  stamp.name
+}
+
+test "the sender is found before or after the time, and the message's text is dropped" {
+  line = each(
+    "09:02 Mary Ann",
+    "2027-01-04T09:02:11Z,Mary Ann,hello",
+    "\"2027-01-04 09:02\",\"Mary Ann\",\"hello\"",
+    "2027-01-04\t09:02\tMary  Ann\thello",
+    "\u{200e}[04/01/2027, 09:02:11] ~\u{202f}Mary Ann: lunch at 12:30?",
+    "1/4/27, 9:02\u{202f}AM - Mary Ann: hello",
+    "[09:02] <Mary Ann> hello",
+    "Mary Ann  9:02 AM",
+    "Mary Ann: 9:02",
+    "Mary Ann (9:02 AM): hello",
+    "Mary Ann — Jan 4, 2027 at 9:02 AM",
+  )
+  expect name_in(line) == "Mary Ann"
+}
+
+test "a sender may be a phone number, or have a comma, brackets or another script" {
+  name = each("+44 7700 900123", "Okafor, Ada", "Sam (Legal)", "美咲", "June")
+  expect name_in("[04/01/2027, 09:02] {name}: hello") == name
+}
+
+test "a sentence that mentions a time has no sender" {
+  line = each("see you at 10:30", "at 10:30", "the 10:30 is off", "10:30", "hello")
+  expect read_line(line) == :other
+}
+
+test "a date by itself is a heading" {
+  expect read_line("--- Monday, 4 January 2027 ---") == :heading(:plain(2027, 1, 4))
+  expect read_line("due on 2027-01-04") == :other
+  expect read_line(" \t ") == :blank
+}
+
+test "no text around a time makes a blank name or a panic" (before: Text, after: Text) {
+  middle = each("9:02", "09:02:11", "4 Jan 2027 9:02 pm")
+  expect name_in(before + middle + after) != ""
+}
