@@ -1,0 +1,11 @@
+// The chat that's being shown, and the weather that follows from it.
+import ./reading/chat { read_chat }
+import ./rules/pauses { fallback_cutoff, learn, pauses_in }
+import ./rules/storms { Weather }
+import ./sample
+
+pub var chat = read_chat(sample.thread())
+
+pub live pauses = pauses_in(@chat.messages)
+pub live rhythm = learn(@pauses)
+pub live weather = Weather(@chat.messages, @rhythm?.cutoff else fallback_cutoff)
