@@ -40,3 +40,38 @@ canvas {
   width: 100%;
   height: clamp(30rem, 100svh - 16rem, 44rem);
 }
+
+.split-row {
+  display: grid;
+  grid-template-columns: minmax(0, 1fr) 21rem;
+  gap: 1rem;
+  align-items: start;
+}
+
+.panel {
+  display: grid;
+  grid-template-columns: minmax(0, 1fr);
+  gap: 0.5rem;
+  align-content: start;
+  padding: 1rem 1.1rem;
+  border: 1px solid var(--border);
+  border-radius: 14px;
+  background: var(--card);
+  overflow-wrap: break-word;
+}
+
+.panel h2 { font-size: 1.35rem; line-height: 1.2 }
+.panel.screen { gap: 0; padding: 0; overflow: hidden }
+.picture { position: relative }
+
+.kicker {
+  color: var(--sunshine);
+  font-size: 0.72rem;
+  font-weight: 700;
+  letter-spacing: 0.09em;
+  text-transform: uppercase;
+}
+
+@media (width < 62rem) {
+  .split-row { grid-template-columns: minmax(0, 1fr) }
+}

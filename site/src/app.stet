@@ -1,4 +1,6 @@
+import ./views/controls { Controls, Ticker }
 import ./views/stage { Stage }
+import ./views/storm_card { StormCard }
 
 view Page() {
   <main class="dark">
@@ -8,6 +10,12 @@ view Page() {
         <p>"Who starts the downpours, and who ends them."</p>
       </hgroup>
     </header>
-    <Stage/>
+    <div class="split-row">
+      <section class="panel screen" aria-label="The sky">
+        <div class="picture"><Stage/><Ticker/></div>
+        <Controls/>
+      </section>
+      <StormCard/>
+    </div>
   </main>
 }

@@ -1,10 +1,51 @@
-import test_tabs { css, open_tab, wait }
+import test_tabs { css, open_blank_tab, wait }
+import ./page_helpers { open_page, text_of }
 
 with test_tabs
 
 test "the page opens on a blue morning sky" {
-  tab = open_tab("/")
-  wait(100ms)
+  tab = open_page()
+  wait(400ms)
   sky = tab.color_at(css("canvas"), 20.0, 20.0)
   expect sky.a == 255 and sky.b > sky.g > sky.r
+}
+
+test "the replay starts by itself, and stays put while it's paused" {
+  tab = open_page()
+  expect text_of(tab, ".ticker") == "Mon 4 Jan, 09:02 · Priya"
+  wait(2s)
+  tab.click("Pause")
+  paused_at = tab.value("Message")
+  wait(2s)
+  expect paused_at != "1" and tab.value("Message") == paused_at
+}
+
+test "the replay stops at the last message, and Play then starts it over" {
+  tab = open_page()
+  total = tab.attribute("Message", "max")?.to_int() else panic("the slider has no end")
+  tab.type("Message", "{total - 3}")
+  tab.click("10×")
+  tab.click("Play")
+  wait(1s)
+  expect tab.value("Message") == "{total}" and tab.is_disabled("Next storm")
+  tab.click("Play")
+  expect tab.value("Message") == "1" and tab.is_disabled("Previous storm")
+}
+
+test "the buttons skip to the start of the next storm or the one before" {
+  tab = open_page()
+  tab.click("Next storm")
+  tab.click("Next storm")
+  expect text_of(tab, ".ticker") == "Mon 4 Jan, 12:45 · Marcus"
+  expect text_of(tab, ".storm h2") == "Duet, 9 messages"
+  tab.click("Previous storm")
+  expect text_of(tab, ".ticker") == "Mon 4 Jan, 11:20 · Dev"
+  expect text_of(tab, ".storm h2") == "Monologue, 5 messages"
+}
+
+test "the replay waits for someone who has asked for less motion" {
+  tab = open_blank_tab()
+  tab.set_reduced_motion(true)
+  tab.visit("/")
+  expect tab.is_visible("Play")
 }

@@ -1,8 +1,10 @@
 // The canvas, and the loop that keeps it painted.
 import browser
+import ../paint/clouds { paint_cloud }
 import ../paint/office { paint_office }
 import ../paint/pen { Pen }
 import ../paint/sky { paint_sky, paint_sun_or_moon, paint_town }
+import ../scene/cloud { Cloud }
 import ../scene/geometry { Area }
 import ../scene/light { light_at }
 import ../scene/seating { Office }
@@ -25,6 +27,16 @@ fn animate(element: HTMLCanvasElement) {
     paint_sun_or_moon(pen, @canvas, 9.0)
     paint_town(pen, @canvas, light_at(9.0))
     paint_office(pen, @office)
+    paint_first_clouds(pen)
+  }
+}
+
+fn paint_first_clouds(pen: Pen) {
+  for i, storm in station.weather.storms[..8] {
+    pen.save()
+    pen.translate(@canvas.width * (F64(i % 4) + 0.5) / 4.0, 160 + i / 4 * 170)
+    paint_cloud(pen, Cloud(storm), F64(storm.messages.size))
+    pen.restore()
   }
 }
 

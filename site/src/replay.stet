@@ -1,0 +1,65 @@
+// Where the replay has got to, and whether it's running.
+import ./rules/playhead { hold_at, spot_at, start_of }
+import ./station
+
+pub const speeds: List<Int> = [1, 3, 10]
+
+pub var position: Size = 0
+pub var speed = 1
+pub var is_calm = Window.matches_media("(prefers-reduced-motion: reduce)")
+pub var is_playing = not Window.matches_media("(prefers-reduced-motion: reduce)")
+
+// How many seconds the replay has spent on the current message.
+pub var age = 0.0
+
+pub live last_position = station.chat.messages.size - 1
+pub live spot = spot_at(station.weather.storms, @position) else panic("the replay left the chat")
+pub live storm = station.weather.storms[@spot.storm]
+pub live message = @storm.messages[@spot.step]
+pub live is_storm_over = @spot.step == @storm.messages.size - 1
+
+task run {
+  run while @is_playing
+
+  var last_frame = await Window.next_frame()
+  loop {
+    now = await Window.next_frame()
+
+    // A hidden tab gets no frames, so a long gap counts as a short one.
+    advance(min(now - last_frame, 250.0) / 1000.0 * F64(@speed))
+    last_frame = now
+  }
+}
+
+fn advance(seconds: F64) {
+  @age += seconds
+  while @is_playing and @age >= hold_at(@storm, @spot.step) {
+    if @position == @last_position {
+      @is_playing = false
+    } else {
+      @age -= hold_at(@storm, @spot.step)
+      @position += 1
+    }
+  }
+}
+
+pub fn play_or_pause() {
+  if not @is_playing and @position == @last_position { move_to(0) }
+  @is_playing = not @is_playing
+}
+
+pub fn set_speed(speed: Int) { @speed = speed }
+
+pub fn scrub_to(position: Int) {
+  @is_playing = false
+  move_to(position)
+}
+
+pub fn go_to_storm(index: Int) {
+  if 0 <= index < station.weather.storms.size { move_to(start_of(station.weather.storms, index)) }
+}
+
+fn move_to(position: Int) {
+  @position = position.clamp(0, @last_position)
+  @age = 0.0
+}
