@@ -10,6 +10,8 @@
   --popover: #151c3b;
   --muted: #1e274d;
   --accent: #263060;
+  --secondary: #263060;
+  --muted-foreground: #a6b0d6;
   --border: #2a3462;
   --sunshine: #ffd25e;
   color-scheme: dark;
@@ -60,7 +62,7 @@ canvas {
   overflow-wrap: break-word;
 }
 
-.panel h2 { font-size: 1.35rem; line-height: 1.2 }
+.panel h2 { margin: 0; font-size: 1.35rem; line-height: 1.2 }
 .panel.screen { gap: 0; padding: 0; overflow: hidden }
 .picture { position: relative }
 

@@ -1,5 +1,5 @@
 // Where the replay has got to, and whether it's running.
-import ./rules/playhead { hold_at, spot_at, start_of }
+import ./rules/playhead { cast_at, hold_at, spot_at, start_of }
 import ./station
 
 pub const speeds: List<Int> = [1, 3, 10]
@@ -16,7 +16,7 @@ pub live last_position = station.chat.messages.size - 1
 pub live spot = spot_at(station.weather.storms, @position) else panic("the replay left the chat")
 pub live storm = station.weather.storms[@spot.storm]
 pub live message = @storm.messages[@spot.step]
-pub live is_storm_over = @spot.step == @storm.messages.size - 1
+pub live cast = cast_at(@storm, @spot.step)
 
 task run {
   run while @is_playing

@@ -1,29 +1,32 @@
-// Paints a cloud, with the middle of its base at the origin.
+// Paints a cloud. Each tower has its speaker's color, and a faster storm is darker.
 import browser
 import ../scene/cloud { Cloud, Puff, Tower, shoulder }
 import ../scene/geometry { blend }
+import ../scene/poses { Pose }
 import ../scene/seating { hue_of }
 import ./pen { Pen, add_circle }
 
-// `grown` is how many of the storm's messages have fed the cloud, and may be a fraction.
-pub fn paint_cloud(pen: Pen, cloud: Cloud, grown: F64) {
-  for tower in reverse cloud.towers {
-    if swelling(tower.puffs[0], grown) == 0.0 { continue }
-    hue = hue_of(tower.person)
+pub fn paint_cloud(pen: Pen, cloud: Cloud, pose: Pose) {
+  pen.save()
+  pen.translate(pose.x, pose.y)
+  pen.scale(pose.scale, pose.scale)
+  pen.global_alpha = pose.opacity
+  for tower in reverse cloud.towers { paint_tower(pen, cloud, tower, pose.grown) }
+  pen.restore()
+}
 
-    // A copy that's a little higher shows as a lining in the speaker's color.
-    pen.fill_style = "hsl({hue} 90% 78%)"
-    fill_tower(pen, tower, grown, lift: 3.0)
+fn paint_tower(pen: Pen, cloud: Cloud, tower: Tower, grown: F64) {
+  (hue, fury) = (hue_of(tower.person), cloud.fury)
 
-    shade = pen.create_linear_gradient(0, -cloud.height, 0, 8)
-    shade.add_color_stop(
-      0,
-      "hsl({hue} {blend(75.0, 45.0, cloud.fury)}% {blend(94.0, 68.0, cloud.fury)}%)",
-    )
-    shade.add_color_stop(1, "hsl(232 30% {blend(84.0, 20.0, cloud.fury)}%)")
-    pen.fill_style = shade
-    fill_tower(pen, tower, grown)
-  }
+  // A copy that's a little higher shows as a bright lining.
+  pen.fill_style = "hsl({hue} 90% 76%)"
+  fill_tower(pen, tower, grown, lift: 3.0)
+
+  shade = pen.create_linear_gradient(0, -cloud.height, 0, 8)
+  shade.add_color_stop(0, "hsl({hue} {blend(90.0, 65.0, fury)}% {blend(88.0, 70.0, fury)}%)")
+  shade.add_color_stop(1, "hsl(236 32% {blend(86.0, 20.0, fury)}%)")
+  pen.fill_style = shade
+  fill_tower(pen, tower, grown)
 }
 
 fn swelling(puff: Puff, grown: F64) -> F64 { (grown - F64(puff.born)).clamp(0.0, 1.0) }

@@ -1,5 +1,6 @@
 // Moves through the thread one message at a time. A position counts messages from the thread's
 // start, so it keeps its meaning when the cutoff changes.
+import ./kinds { voices }
 import ./storms { Storm }
 
 // A step counts messages from the start of its storm.
@@ -41,4 +42,16 @@ pub fn hold_at(storm: Storm, step: Size) -> F64 {
   next = storm.messages.get(step + 1) else return 2.6
   gathering = if step == 0 { 0.7 } else { 0.0 }
   gathering + min(0.36 + 0.22 * (F64(next.at - storm.messages[step].at) / 15.0).log1p(), 1.3)
+}
+
+// Who has played which part in a storm so far. Nobody has ended it until its last message.
+pub data Cast { starter: Size, speaker: Size, ender: Size?, joined: List<Size> }
+
+pub fn cast_at(storm: Storm, step: Size) -> Cast {
+  Cast {
+    starter: storm.first().sender,
+    speaker: storm.messages[step].sender,
+    ender: if step == storm.messages.size - 1 { storm.last().sender } else { none },
+    joined: voices(storm.messages[..step + 1]),
+  }
 }

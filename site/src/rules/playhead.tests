@@ -20,3 +20,9 @@ test "a fast storm plays faster than a slow one" {
   slow = storm_of([0, 1, 0], seconds_apart: 200)
   expect hold_at(fast, 1) < hold_at(slow, 1) < hold_at(slow, 2)
 }
+
+test "the cast fills up as the storm goes on" {
+  storm = storm_of([4, 2, 7])
+  expect cast_at(storm, 1) == Cast { starter: 4, speaker: 2, ender: none, joined: [4, 2] }
+  expect cast_at(storm, 2) == Cast { starter: 4, speaker: 7, ender: 7, joined: [4, 2, 7] }
+}

@@ -16,7 +16,11 @@ pub data Puff { x: F64, y: F64, radius: F64, born: Int }
 
 pub data Tower { person: Int, x: F64, reach: F64, puffs: List<Puff> }
 
-pub data Cloud { towers: List<Tower>, fury: F64, width: F64, height: F64 }
+pub data Cloud { towers: List<Tower>, messages: Int, fury: F64, width: F64, height: F64 }
+
+pub fn Cloud.scale_to_fit(self, width: F64, height: F64, most: F64 = 1.0) -> F64 {
+  min(most, min(width / @width, height / @height))
+}
 
 // Runs from 0, for a message every two minutes or a lone one, to 1, for one every eight seconds.
 pub fn fury_of(storm: Storm) -> F64 {
@@ -33,7 +37,8 @@ pub fn Cloud.new(storm: Storm) -> Cloud {
   var towers = people[..min(people.size, most_towers)].map(person => tower_of(storm, person, fury))
   width = line_up(edit towers)
   tops = towers.flat_map(tower => tower.puffs.map(puff => puff.radius - puff.y))
-  Cloud { towers, fury, width, height: tops.max() else panic("a storm has a message") }
+  height = tops.max() else panic("a storm has a message")
+  Cloud { towers, messages: storm.messages.size, fury, width, height }
 }
 
 fn tower_of(storm: Storm, person: Int, fury: F64) -> Tower {
@@ -51,7 +56,7 @@ fn tower_of(storm: Storm, person: Int, fury: F64) -> Tower {
 
 // Puffs fan out from the tower's foot, at angles that the golden ratio keeps from bunching.
 fn puff_of(rank: Int, fury: F64, seed: Int, born: Int) -> Puff {
-  distance = 19.0 * F64(rank).sqrt()
+  distance = 15.0 * F64(rank).pow(0.65)
   angle = pi * blend(0.08, 0.92, (F64(rank) * 0.618 - 0.15).floor_mod(1.0))
   radius = blend(20.0, 26.0, scatter(seed, rank)) + 4.0 * fury
   Puff {

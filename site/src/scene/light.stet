@@ -29,7 +29,7 @@ pub fn Light.toward(self, other: Light, share: F64) -> Light {
 
 const night = Light { zenith: Color(0x080d26), horizon: Color(0x2b3268), stars: 1.0 }
 const dawn = Light { zenith: Color(0x2d3f80), horizon: Color(0xeaa283), stars: 0.2 }
-const noon = Light { zenith: Color(0x1d559e), horizon: Color(0x74b0d8), stars: 0.0 }
+const noon = Light { zenith: Color(0x2466c0), horizon: Color(0x8ccbf0), stars: 0.0 }
 const dusk = Light { zenith: Color(0x302a6e), horizon: Color(0xe8825f), stars: 0.2 }
 
 const lights_by_hour: List<(F64, Light)> = [
@@ -49,4 +49,11 @@ pub fn light_at(hours: F64) -> Light {
   }
 
   night
+}
+
+const overcast = Light { zenith: Color(0x151b3a), horizon: Color(0x4d5b8c), stars: 0.0 }
+
+// A fast storm darkens the day.
+pub fn Light.under_storm(self, fury: F64) -> Light {
+  @toward(overcast, fury * 0.45 * (1.0 - @stars))
 }
