@@ -40,7 +40,7 @@ h1 em { color: var(--sunshine) }
 canvas {
   display: block;
   width: 100%;
-  height: clamp(30rem, 100svh - 16rem, 44rem);
+  height: clamp(30rem, 100svh - 13rem, 44rem);
 }
 
 .split-row {
@@ -64,7 +64,19 @@ canvas {
 
 .panel h2 { margin: 0; font-size: 1.35rem; line-height: 1.2 }
 .panel.screen { gap: 0; padding: 0; overflow: hidden }
-.picture { position: relative }
+.picture { position: relative; margin: 0; padding: 0 }
+.pickable { cursor: pointer }
+
+.screen-bar {
+  display: flex;
+  flex-wrap: wrap;
+  gap: 0 1.5rem;
+  align-items: center;
+  justify-content: space-between;
+  padding: 0.25rem 1rem 0;
+}
+
+.screen-bar [role="tablist"] { border: 0; box-shadow: none }
 
 .kicker {
   color: var(--sunshine);

@@ -1,5 +1,4 @@
-import ./views/controls { Controls, Ticker }
-import ./views/stage { Stage }
+import ./views/screen { Screen }
 import ./views/storm_card { StormCard }
 
 view Page() {
@@ -11,10 +10,7 @@ view Page() {
       </hgroup>
     </header>
     <div class="split-row">
-      <section class="panel screen" aria-label="The sky">
-        <div class="picture"><Stage/><Ticker/></div>
-        <Controls/>
-      </section>
+      <Screen/>
       <StormCard/>
     </div>
   </main>

@@ -1,9 +1,15 @@
-// Where the replay has got to, and whether it's running.
+// Where the replay has got to, whether it's running, and which view of the sky is showing.
 import ./rules/playhead { cast_at, hold_at, spot_at, start_of }
 import ./station
 
 pub const speeds: List<Int> = [1, 3, 10]
 
+pub table Vantage | label: Str {
+  office          | "Replay"
+  calendar        | "Calendar"
+}
+
+pub var vantage = Vantage.office
 pub var position: Size = 0
 pub var speed = 1
 pub var is_calm = Window.matches_media("(prefers-reduced-motion: reduce)")
@@ -16,7 +22,10 @@ pub live last_position = station.chat.messages.size - 1
 pub live spot = spot_at(station.weather.storms, @position) else panic("the replay left the chat")
 pub live storm = station.weather.storms[@spot.storm]
 pub live message = @storm.messages[@spot.step]
-pub live cast = cast_at(@storm, @spot.step)
+
+// A chart shows a storm as a whole, so the office below it shows how that storm ended.
+pub live cast =
+  cast_at(@storm, if @vantage == :office { @spot.step } else { @storm.messages.size - 1 })
 
 task run {
   run while @is_playing
@@ -44,8 +53,19 @@ fn advance(seconds: F64) {
 }
 
 pub fn play_or_pause() {
-  if not @is_playing and @position == @last_position { move_to(0) }
+  if @vantage != :office {
+    @vantage = :office
+    go_to_storm(@spot.storm)
+  } else if not @is_playing and @position == @last_position {
+    move_to(0)
+  }
+
   @is_playing = not @is_playing
+}
+
+pub fn look_at(vantage: Vantage) {
+  @vantage = vantage
+  if vantage != :office { @is_playing = false }
 }
 
 pub fn set_speed(speed: Int) { @speed = speed }

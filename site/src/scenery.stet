@@ -1,11 +1,12 @@
 // What's on the canvas: its size, how things are laid out on it, and how far they've moved so far.
 import ./replay
 import ./rules/pauses { hour }
+import ./scene/calendar { Calendar, week_of }
 import ./scene/cloud { Cloud }
-import ./scene/geometry { Area, blend }
-import ./scene/light { light_at }
+import ./scene/geometry { Area, Point, blend }
+import ./scene/light { light_at, studio }
 import ./scene/parade { arrange_parade }
-import ./scene/poses { Pose, drift }
+import ./scene/poses { Pose, drift, storm_at }
 import ./scene/seating { Office }
 import ./station
 
@@ -21,7 +22,15 @@ pub live office = Office(station.chat, @canvas)
 pub live clouds = station.weather.storms.map(storm => Cloud(storm))
 
 live sky = Area { width: @canvas.width, height: @office.rod(0).y - 10.0 }
-live targets = arrange_parade(@clouds, replay.spot, @sky)
+pub live week = week_of(station.weather.storms, replay.spot.storm, station.chat.has_dates)
+pub live calendar = Calendar(@week, @sky)
+
+live targets = match replay.vantage {
+  :office => arrange_parade(@clouds, replay.spot, @sky)
+  :calendar => @calendar.arrange(station.weather.storms, @clouds)
+}
+
+pub fn storm_under(point: Point) -> Int? { storm_at(@targets, @clouds, point) }
 
 pub fn resize(size: Area) {
   if size != @canvas { @canvas = size }
@@ -35,7 +44,8 @@ pub fn advance(seconds: F64) {
   hours = F64(replay.message.at) / F64(hour)
   @sun_hours += ((hours - @sun_hours) / 24.0).trunc() * 24.0
   @sun_hours = blend(@sun_hours, hours, share_after(seconds * 2.5))
-  wanted = light_at(@sun_hours.floor_mod(24.0)).under_storm(@clouds[replay.spot.storm].fury)
+  outdoors = light_at(@sun_hours.floor_mod(24.0)).under_storm(@clouds[replay.spot.storm].fury)
+  wanted = if replay.vantage == :office { outdoors } else { studio }
   @light = @light.toward(wanted, share_after(seconds * 3.0))
 }
 

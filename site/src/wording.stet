@@ -19,15 +19,19 @@ pub fn clock(at: Int) -> Text {
   "{(at.floor_mod(day) / hour).zero_pad(2)}:{(at.floor_mod(hour) / minute).zero_pad(2)}"
 }
 
-pub fn day_name(at: Int, has_dates: Bool) -> Text {
-  number = at.floor_div(day)
-  if has_dates and DayNumber.of(number) is some(real) {
-    date = Date.from_day_number(real)
-    weekday = weekday_names[date.weekday() - 1]
-    return "{weekday[..3]} {date.day} {time.month_names[date.month - 1][..3]}"
-  }
+fn date_of(at: Int, has_dates: Bool) -> Date? {
+  if has_dates { Date.from_day_number(try DayNumber.of(at.floor_div(day))) } else { none }
+}
 
-  "Day {number + 1}"
+pub fn day_name(at: Int, has_dates: Bool) -> Text {
+  date = date_of(at, has_dates) else return "Day {at.floor_div(day) + 1}"
+  "{weekday_names[date.weekday() - 1][..3]} {date.day} {time.month_names[date.month - 1][..3]}"
+}
+
+pub fn week_name(start: Int, has_dates: Bool) -> Text {
+  end = start + 6 * day
+  year = date_of(end, has_dates).map(date => " {date.year}") else ""
+  "{day_name(start, has_dates)} to {day_name(end, has_dates)}{year}"
 }
 
 pub fn moment(at: Int, has_dates: Bool) -> Text { "{day_name(at, has_dates)}, {clock(at)}" }

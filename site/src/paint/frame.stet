@@ -4,6 +4,8 @@ import ../replay
 import ../rules/playhead { bolt_at }
 import ../scene/geometry { Point }
 import ../scenery
+import ../station
+import ./charts { paint_calendar, paint_highlight }
 import ./clouds { paint_cloud }
 import ./lightning { paint_afterglow, paint_bolt }
 import ./office { paint_office }
@@ -13,18 +15,32 @@ import ./sky { paint_sky, paint_sun_or_moon, paint_town }
 
 const most_afterglows = 40
 
-pub fn paint_frame(pen: Pen) {
+pub fn paint_frame(pen: Pen, hovered: Int?) {
   paint_sky(pen, scenery.canvas, scenery.light)
-  paint_sun_or_moon(pen, scenery.canvas, scenery.sun_hours.floor_mod(24.0))
+  match replay.vantage {
+    :office => paint_sun_or_moon(pen, scenery.canvas, scenery.sun_hours.floor_mod(24.0))
+    :calendar => paint_calendar(pen, scenery.calendar, station.chat.has_dates)
+  }
+
   paint_town(pen, scenery.canvas, scenery.light)
-  paint_downpour(pen)
+  if replay.vantage == :office { paint_downpour(pen) }
   for index, pose in scenery.poses {
     // A cloud that's fading out may belong to a storm that no longer exists.
     if scenery.clouds.get(index) is some(cloud) { paint_cloud(pen, cloud, pose) }
   }
 
   paint_office(pen, scenery.office, replay.cast)
-  paint_lightning(pen)
+  if replay.vantage == :office {
+    paint_lightning(pen)
+  } else {
+    if hovered is some(index) { highlight(pen, index, "rgb(255 255 255 / 0.6)") }
+    highlight(pen, replay.spot.storm, "#ffd25e")
+  }
+}
+
+fn highlight(pen: Pen, index: Int, color: Str) {
+  pose = scenery.poses.get(index) else return
+  paint_highlight(pen, pose.bounds(scenery.clouds[index]), color)
 }
 
 // The rain and the lightning die away after a storm's last message.

@@ -38,7 +38,7 @@ pub fn paint_bolt(pen: Pen, office: Office, bolt: Bolt, cloud: Point, seed: Int,
 fn arch_height(start: Point, end: Point) -> F64 { min(20.0 + (end.x - start.x).abs() / 7.0, 78.0) }
 
 fn trace_zigzag(pen: Pen, start: Point, end: Point, rise: F64, seed: Int) {
-  kinks = ((end.x - start.x).hypot(end.y - start.y) / 22.0).to_int_clamped(7, 30)
+  kinks = (start.distance_to(end) / 22.0).to_int_clamped(7, 30)
   pen.begin_path()
   pen.move_to(start.x, start.y)
   for kink in 1..kinks {

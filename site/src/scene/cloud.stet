@@ -72,7 +72,9 @@ fn line_up(edit towers: List<Tower>) -> F64 {
   var left = 0.0, right = 0.0
   for i in 0..towers.size {
     edit tower = towers[i]
-    overhang = tower.reach * 0.3 - 10.0
+
+    // The outer towers huddle closer, so that a crowd makes a heap and not a fence.
+    overhang = tower.reach * 0.3 - if i <= 2 { 10.0 } else { 28.0 }
     tower.x = if i == 0 { 0.0 } else if i % 2 == 1 { right + overhang } else { left - overhang }
     left = min(left, tower.x - tower.reach)
     right = max(right, tower.x + tower.reach)

@@ -51,6 +51,9 @@ pub fn light_at(hours: F64) -> Light {
   night
 }
 
+// The charts are drawn on an even light, so that their labels can always be read.
+pub const studio = Light { zenith: Color(0x24397f), horizon: Color(0x5a6fc0), stars: 0.0 }
+
 const overcast = Light { zenith: Color(0x151b3a), horizon: Color(0x4d5b8c), stars: 0.0 }
 
 // A fast storm darkens the day.

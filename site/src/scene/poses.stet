@@ -1,6 +1,6 @@
 // Where the clouds are, and how they drift to where they should be.
 import ./cloud { Cloud }
-import ./geometry { Area, blend }
+import ./geometry { Area, Point, blend }
 
 // `x` and `y` give the middle of the cloud's base. `grown` is how many messages have fed it.
 pub data Pose { x: F64, y: F64, scale: F64, grown: F64, opacity: F64 = 1.0 }
@@ -37,4 +37,12 @@ pub fn drift(poses: Poses, targets: Poses, share: F64) -> Poses {
   }
 
   moved
+}
+
+// The storm whose cloud is at a point, give or take a fingertip. Of several, it's the nearest.
+pub fn storm_at(poses: Poses, clouds: [Cloud], point: Point) -> Int? {
+  areas = poses.map((index, pose) => (index, pose.bounds(clouds[index])))
+  touched = areas.filter(((_, area)) => area.is_within(10.0, point))
+  (nearest, _) = try touched.min_by(((_, area)) => area.center().distance_to(point))
+  nearest
 }

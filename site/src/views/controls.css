@@ -27,3 +27,6 @@ input { flex: 1; min-width: 6rem }
 @media (width < 34rem) {
   input { flex-basis: 100%; order: -1 }
 }
+
+.weeks { display: flex; gap: 0.25rem; align-items: center; padding: 0.1rem; pointer-events: auto }
+.weeks button { border-radius: 99px }

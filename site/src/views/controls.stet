@@ -1,6 +1,7 @@
 // The buttons and the slider that drive the replay.
 import icons { Icon }
 import ../replay
+import ../scenery
 import ../station
 import ../wording
 
@@ -52,4 +53,29 @@ pub view Ticker() {
     "{wording.moment(replay.message.at, station.chat.has_dates)} · "
     <b>{station.chat.people[replay.message.sender]}</b>
   </p>
+}
+
+// The calendar shows the current storm's week, so turning its page picks a storm on the new one.
+pub view WeekPicker() {
+  live week = scenery.week
+
+  <div class="ticker weeks">
+    <button
+      class="icon ghost small"
+      aria-label="Earlier week"
+      disabled={@week.first == 0}
+      on.click={replay.go_to_storm(@week.first - 1)}
+    >
+      <Icon name={icons.chevron_left}/>
+    </button>
+    <span>{wording.week_name(@week.start, station.chat.has_dates)}</span>
+    <button
+      class="icon ghost small"
+      aria-label="Later week"
+      disabled={@week.end == station.weather.storms.size}
+      on.click={replay.go_to_storm(@week.end)}
+    >
+      <Icon name={icons.chevron_right}/>
+    </button>
+  </div>
 }

@@ -2,13 +2,33 @@
 import browser
 import ../paint/frame { paint_frame }
 import ../paint/pen { Pen }
-import ../scene/geometry { Area }
+import ../replay
+import ../scene/geometry { Area, Point }
 import ../scenery
+
+var pointer: Point? = none
+
+live hovered = if @pointer is some(point) { scenery.storm_under(point) } else { none }
+
+live description = match replay.vantage {
+  :office => "Storm {replay.spot.storm + 1} over a little office"
+  :calendar =>
+    "A week's calendar with {(scenery.week.end - scenery.week.first).with_noun("storm", "storms")}"
+}
+
+fn pick(event: PointerEvent) {
+  index = scenery.storm_under(Point { x: event.x, y: event.y }) else return
+  replay.go_to_storm(index)
+}
 
 pub view Stage() {
   <canvas
     role="img"
-    aria-label="A storm over a little office"
+    aria-label={@description}
+    class.pickable={@hovered is not none}
+    on.pointermove={@pointer = Point { x: event.x, y: event.y }}
+    on.pointerleave={@pointer = none}
+    on.click={pick(event)}
     on.mount={await animate(element)}
   ></canvas>
 }
@@ -21,7 +41,7 @@ fn animate(element: HTMLCanvasElement) {
     fit(element, pen)
     scenery.advance(min(now - last_frame, 250.0) / 1000.0)
     last_frame = now
-    paint_frame(pen)
+    paint_frame(pen, @hovered)
   }
 }
 

@@ -1,0 +1,29 @@
+// The canvas with its tabs above it and its controls below.
+import widgets/tabs
+import ../replay { Vantage }
+import ./controls { Controls, Ticker, WeekPicker }
+import ./stage { Stage }
+
+pub view Screen() {
+  <section class="panel screen" aria-label="The sky">
+    <div class="screen-bar">
+      <tabs.Tabs
+        id="sky"
+        aria-label="Views"
+        items={Vantage.all}
+        selected={replay.vantage}
+        on.select={replay.look_at(value)}
+      >
+        view label(vantage) { {vantage.label} }
+      </tabs.Tabs>
+    </div>
+    <tabs.Panel id="sky" class="picture">
+      <Stage/>
+      match replay.vantage {
+        :office => <Ticker/>
+        :calendar => <WeekPicker/>
+      }
+    </tabs.Panel>
+    <Controls/>
+  </section>
+}

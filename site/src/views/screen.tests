@@ -1,0 +1,31 @@
+import test_tabs { css, wait }
+import ../page_helpers { click_canvas, open_page, text_of }
+
+with test_tabs
+
+test "a cloud on the calendar can be picked and played" {
+  tab = open_page()
+  tab.click("Calendar")
+  wait(1600ms)
+
+  // This is Tuesday's column, at noon on a day that runs from 08:00 to 20:00.
+  box = tab.bounding_box(css("canvas"))
+  (x, y) = (42.0 + (box.width - 50.0) * 1.5 / 7.0, 92.0 + (box.height - 286.0) / 3.0)
+  expect tab.color_at(css("canvas"), x, y - 8.0).g > tab.color_at(css("canvas"), x, y - 40.0).g + 40
+  click_canvas(tab, x, y)
+  expect text_of(tab, ".storm h2") == "Pile-on, 24 messages"
+
+  click_canvas(tab, 10.0, y)
+  tab.click("Play")
+  expect text_of(tab, ".ticker") == "Tue 5 Jan, 11:55 · Marcus"
+}
+
+test "the calendar pauses the replay, and turns a week at a time" {
+  tab = open_page()
+  tab.click("Calendar")
+  expect tab.is_visible("Play") and tab.is_disabled("Earlier week")
+  expect text_of(tab, ".weeks span") == "Mon 4 Jan to Sun 10 Jan 2027"
+  tab.click("Later week")
+  expect text_of(tab, ".weeks span") == "Mon 11 Jan to Sun 17 Jan 2027"
+  expect tab.is_disabled("Later week") and tab.has_text(css(".storm"), "Mon 11 Jan, 09:05")
+}
