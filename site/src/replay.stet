@@ -7,6 +7,7 @@ pub const speeds: List<Int> = [1, 3, 10]
 pub table Vantage | label: Str {
   office          | "Replay"
   calendar        | "Calendar"
+  groups          | "By kind"
 }
 
 pub var vantage = Vantage.office

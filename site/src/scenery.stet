@@ -1,9 +1,11 @@
 // What's on the canvas: its size, how things are laid out on it, and how far they've moved so far.
 import ./replay
+import ./rules/kinds { Kind, storms_of_kind }
 import ./rules/pauses { hour }
 import ./scene/calendar { Calendar, week_of }
 import ./scene/cloud { Cloud }
 import ./scene/geometry { Area, Point, blend }
+import ./scene/groups { arrange_groups, group_of }
 import ./scene/light { light_at, studio }
 import ./scene/parade { arrange_parade }
 import ./scene/poses { Pose, drift, storm_at }
@@ -25,9 +27,14 @@ live sky = Area { width: @canvas.width, height: @office.rod(0).y - 10.0 }
 pub live week = week_of(station.weather.storms, replay.spot.storm, station.chat.has_dates)
 pub live calendar = Calendar(@week, @sky)
 
+pub live groups = Kind.all.map(kind => {
+  group_of(kind, storms_of_kind(station.weather.storms, kind), @clouds, @sky)
+})
+
 live targets = match replay.vantage {
   :office => arrange_parade(@clouds, replay.spot, @sky)
   :calendar => @calendar.arrange(station.weather.storms, @clouds)
+  :groups => arrange_groups(@groups, @clouds)
 }
 
 pub fn storm_under(point: Point) -> Int? { storm_at(@targets, @clouds, point) }

@@ -3,6 +3,7 @@ import browser
 import ../rules/pauses { day, hour }
 import ../scene/calendar { Calendar }
 import ../scene/geometry { Area }
+import ../scene/groups { Group }
 import ../wording
 import ./pen { Pen, slab, write }
 
@@ -32,6 +33,15 @@ pub fn paint_calendar(pen: Pen, calendar: Calendar, has_dates: Bool) {
     y = calendar.y_at(hours * hour)
     slab(pen, pane, grid.left, y, grid.width, 1.0)
     write(pen, "{hours.zero_pad(2)}:00", faint, grid.left / 2.0 + 1.0, y, 10.0)
+  }
+}
+
+pub fn paint_groups(pen: Pen, groups: [Group]) {
+  for group in groups {
+    area = group.pane
+    slab(pen, pane, area.left, area.top, area.width, area.height, corner: 10.0)
+    write(pen, group.title(), "white", area.center().x, area.top + 15.0, 15.0)
+    write(pen, group.caption(), faint, area.center().x, area.top + 31.0, 10.5)
   }
 }
 

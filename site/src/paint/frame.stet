@@ -5,7 +5,7 @@ import ../rules/playhead { bolt_at }
 import ../scene/geometry { Point }
 import ../scenery
 import ../station
-import ./charts { paint_calendar, paint_highlight }
+import ./charts { paint_calendar, paint_groups, paint_highlight }
 import ./clouds { paint_cloud }
 import ./lightning { paint_afterglow, paint_bolt }
 import ./office { paint_office }
@@ -20,6 +20,7 @@ pub fn paint_frame(pen: Pen, hovered: Int?) {
   match replay.vantage {
     :office => paint_sun_or_moon(pen, scenery.canvas, scenery.sun_hours.floor_mod(24.0))
     :calendar => paint_calendar(pen, scenery.calendar, station.chat.has_dates)
+    :groups => paint_groups(pen, scenery.groups)
   }
 
   paint_town(pen, scenery.canvas, scenery.light)

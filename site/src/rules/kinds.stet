@@ -41,3 +41,15 @@ pub fn kind_of(storm: Storm) -> Kind {
     else => :pile_on
   }
 }
+
+// The indexes of the storms of one kind.
+pub fn storms_of_kind(storms: [Storm], kind: Kind) -> List<Size> {
+  claim every index in 0..storms.size { result.has(index) == (kind_of(storms[index]) == kind) }
+
+  var found = List<Size>()
+  for index, storm in storms {
+    if kind_of(storm) == kind { found.push(index) }
+  }
+
+  found
+}

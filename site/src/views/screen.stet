@@ -19,10 +19,8 @@ pub view Screen() {
     </div>
     <tabs.Panel id="sky" class="picture">
       <Stage/>
-      match replay.vantage {
-        :office => <Ticker/>
-        :calendar => <WeekPicker/>
-      }
+      if replay.vantage == :office { <Ticker/> }
+      if replay.vantage == :calendar { <WeekPicker/> }
     </tabs.Panel>
     <Controls/>
   </section>

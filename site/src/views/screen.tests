@@ -29,3 +29,17 @@ test "the calendar pauses the replay, and turns a week at a time" {
   expect text_of(tab, ".weeks span") == "Mon 11 Jan to Sun 17 Jan 2027"
   expect tab.is_disabled("Later week") and tab.has_text(css(".storm"), "Mon 11 Jan, 09:05")
 }
+
+test "the clouds regroup by kind, and the biggest of each kind comes first" {
+  tab = open_page()
+  tab.click("By kind")
+  expect tab.name_of(css("canvas")) == "Clouds in groups: 10 monologues, 12 duets and 12 pile-ons"
+
+  width = tab.bounding_box(css("canvas")).width
+  click_canvas(tab, 50.0, 115.0)
+  expect text_of(tab, ".storm h2") == "Monologue, 9 messages"
+  click_canvas(tab, width * 0.29 + 50.0, 105.0)
+  expect text_of(tab, ".storm h2") == "Duet, 14 messages"
+  click_canvas(tab, width * 0.59 + 80.0, 85.0)
+  expect text_of(tab, ".storm h2") == "Pile-on, 34 messages"
+}

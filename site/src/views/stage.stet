@@ -5,6 +5,7 @@ import ../paint/pen { Pen }
 import ../replay
 import ../scene/geometry { Area, Point }
 import ../scenery
+import ../wording
 
 var pointer: Point? = none
 
@@ -14,6 +15,7 @@ live description = match replay.vantage {
   :office => "Storm {replay.spot.storm + 1} over a little office"
   :calendar =>
     "A week's calendar with {(scenery.week.end - scenery.week.first).with_noun("storm", "storms")}"
+  :groups => "Clouds in groups: {wording.listed(scenery.groups.map(group => group.title()))}"
 }
 
 fn pick(event: PointerEvent) {
