@@ -1,17 +1,40 @@
+import ./replay
+import ./station
+import ./views/paste { PasteDialog }
 import ./views/screen { Screen }
 import ./views/storm_card { StormCard }
 
 view Page() {
   <main class="dark">
-    <header class="masthead">
-      <hgroup>
-        <h1>"Group Chat " <em>"Weather Report"</em></h1>
-        <p>"Who starts the downpours, and who ends them."</p>
-      </hgroup>
-    </header>
+    <Masthead/>
     <div class="split-row">
       <Screen/>
       <StormCard/>
     </div>
   </main>
+}
+
+view Masthead() {
+  var is_pasting = false
+
+  fn return_to_sample() {
+    replay.start_over()
+    station.show_sample()
+  }
+
+  <header class="masthead">
+    <hgroup>
+      <h1>"Group Chat " <em>"Weather Report"</em></h1>
+      <p>"Who starts the downpours, and who ends them."</p>
+    </hgroup>
+    <div class="row">
+      if station.is_sample {
+        <span class="muted">"This office is made up."</span>
+      } else {
+        <button class="ghost" on.click={return_to_sample()}>"Back to the sample"</button>
+      }
+      <button class="primary" on.click={@is_pasting = true}>"Paste your chat"</button>
+    </div>
+  </header>
+  if @is_pasting { <PasteDialog on.close={@is_pasting = false}/> }
 }

@@ -15,3 +15,29 @@ pub fn click_canvas(tab: BrowserTab, x: F64, y: F64) {
   tab.pointer_down()
   tab.pointer_up()
 }
+
+// Pastes a chat, and leaves its replay paused at the first message.
+pub fn open_chat(text: Str) -> BrowserTab {
+  tab = open_page()
+  tab.click("Paste your chat")
+  tab.paste("Times and senders", text)
+  tab.click("Make the weather")
+  tab.click("Pause")
+  tab
+}
+
+// Its pauses are 1, 2 and 57 minutes; 0, 1, 1 and 118; 1 and 179; and 1. The lines are out of
+// order.
+pub const small_chat = """
+  2027-02-01 12:00 Cy
+  2027-02-01 12:01 Cy
+  2027-02-01 09:00 Ann
+  2027-02-01 09:01 Bob
+  2027-02-01 09:03 Bob
+  2027-02-01 10:00 Bob
+  2027-02-01 10:00 Ann
+  2027-02-01 10:01 Cy
+  2027-02-01 10:02 Bob
+  2027-02-01 15:00 Ann
+  2027-02-01 15:01 Bob
+  """

@@ -64,6 +64,13 @@ pub fn play_or_pause() {
   @is_playing = not @is_playing
 }
 
+// Call this before changing the chat, since the new one may be shorter.
+pub fn start_over() {
+  move_to(0)
+  @vantage = :office
+  @is_playing = not @is_calm
+}
+
 pub fn look_at(vantage: Vantage) {
   @vantage = vantage
   if vantage != :office { @is_playing = false }

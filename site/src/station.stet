@@ -1,11 +1,24 @@
 // The chat that's being shown, and the weather that follows from it.
-import ./reading/chat { read_chat }
+import ./reading/chat { Chat, read_chat }
 import ./rules/pauses { fallback_cutoff, learn, pauses_in }
 import ./rules/storms { Weather }
 import ./sample
 
 pub var chat = read_chat(sample.thread())
+pub var is_sample = true
 
 pub live pauses = pauses_in(@chat.messages)
 pub live rhythm = learn(@pauses)
 pub live weather = Weather(@chat.messages, @rhythm?.cutoff else fallback_cutoff)
+
+pub fn show(chat: Chat) {
+  require chat.messages.size > 0
+
+  @chat = chat
+  @is_sample = false
+}
+
+pub fn show_sample() {
+  show(read_chat(sample.thread()))
+  @is_sample = true
+}

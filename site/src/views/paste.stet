@@ -1,0 +1,127 @@
+// The dialog for pasting a chat, which previews what it has understood.
+import browser
+import uploads
+import widgets/dialog
+import ../reading/chat { Chat, Skipped, read_chat }
+import ../reading/dates { DateOrder }
+import ../replay
+import ../station
+import ../wording
+
+const most_skipped_shown = 50
+const example = """
+  2027-01-04 09:02 Priya
+  2027-01-04 09:03 Marcus
+  2027-01-04 11:20 Dev
+  """
+
+// The draft outlives the dialog, so a stray click outside doesn't lose it.
+var draft = ""
+var order: DateOrder? = none
+var file_problem: Text? = none
+
+fn set_draft(text: Str) {
+  @draft = text
+  @file_problem = none
+}
+
+action open_file(file: File) {
+  restart if running
+
+  if await Files.read_text(file) is some(text) {
+    set_draft(text)
+    @order = none
+  } else {
+    @file_problem = "That isn't a text file. If it's a zip, unpack it first."
+  }
+}
+
+pub view PasteDialog(on.close) {
+  live chat = read_chat(@draft, order: @order)
+
+  fn submit() {
+    if @chat.messages.is_empty() { return }
+    replay.start_over()
+    station.show(@chat)
+    on.close()
+  }
+
+  <dialog.Dialog class="paste" aria-label="Your chat" on.close={on.close()}>
+    <form on.submit={submit()}>
+      <h2>"What's the weather like in your chat?"</h2>
+      <p class="muted">
+        "Give each message a line, with its time and its sender in either order. Dates are "
+        "optional, and an export such as " <code>"[04/01/2027, 09:02] Priya: Morning!"</code>
+        " works too. Nothing is sent anywhere, or saved."
+      </p>
+      <uploads.DropZone on.files={for file in value { open_file(file) }}>
+        <textarea
+          aria-label="Times and senders"
+          autofocus
+          spellcheck="false"
+          placeholder={example}
+          value={@draft}
+          on.input={set_draft(value)}
+          on.paste={@order = none}
+        ></textarea>
+      </uploads.DropZone>
+      if @file_problem is some(problem) { <p class="danger" role="alert">{problem}</p> }
+      <p class="summary" role="status">
+        if not @draft.is_blank() { {summary_of(@chat)} }
+      </p>
+      if @chat.date_order is some(used) { <OrderPicker used={used}/> }
+      if not @chat.skipped.is_empty() { <SkippedLines skipped={@chat.skipped}/> }
+      <footer>
+        <uploads.FileButton
+          accept=".txt,.csv,.tsv,.log"
+          multiple={false}
+          on.files={for file in value { open_file(file) }}
+        >
+          "Open a file"
+        </uploads.FileButton>
+        <button type="button" class="ghost" on.click={on.close()}>"Cancel"</button>
+        <button class="primary" disabled={@chat.messages.is_empty()}>"Make the weather"</button>
+      </footer>
+    </form>
+  </dialog.Dialog>
+}
+
+fn summary_of(chat: Chat) -> Text {
+  times = chat.messages.map(message => message.at)
+  (some(first), some(last)) = (times.min(), times.max())
+    else return "No messages yet. A line needs a time and a sender, such as 09:02 Priya."
+
+  "Found {times.size.with_noun("message", "messages")} from {wording.listed(chat.people)}, "
+    + "between {wording.moment(first, chat.has_dates)} and {wording.moment(last, chat.has_dates)}."
+}
+
+view OrderPicker(used: DateOrder) {
+  <div class="row">
+    "4/1 means"
+    <div class="segmented" role="group" aria-label="Order of dates">
+      <button type="button" aria-pressed={used == :day_first} on.click={@order = :day_first}>
+        "4 January"
+      </button>
+      <button type="button" aria-pressed={used == :month_first} on.click={@order = :month_first}>
+        "April 1"
+      </button>
+    </div>
+  </div>
+}
+
+view SkippedLines(skipped: [Skipped]) {
+  <details>
+    <summary class="warning">"{skipped.size.with_noun("line", "lines")} will be left out"</summary>
+    <ul>
+      for line in skipped[..min(skipped.size, most_skipped_shown)] {
+        <li>
+          "Line {line.line_number} {line.problem.explanation}: "
+          <code>{line.text.first_chars(60)}</code>
+        </li>
+      }
+      if skipped.size > most_skipped_shown {
+        <li>"…and {skipped.size - most_skipped_shown} more"</li>
+      }
+    </ul>
+  </details>
+}

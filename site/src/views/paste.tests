@@ -1,0 +1,60 @@
+import test_tabs { css, role }
+import ../page_helpers { open_chat, open_page, small_chat, text_of }
+
+with test_tabs
+
+test "a pasted chat is replayed in time order, with a tie as it was pasted" {
+  tab = open_chat(small_chat)
+  expect text_of(tab, ".storm h2") == "Duet, 3 messages"
+  expect text_of(tab, ".storm dd") == "Ann | Bob | Mon 1 Feb, 09:00 | 3 min | 2 | 2 min"
+  tab.click("Next storm")
+  expect text_of(tab, ".storm dd") == "Bob | Bob | Mon 1 Feb, 10:00 | 2 min | 3 | 1 min"
+  tab.type("Message", "5")
+  expect text_of(tab, ".ticker") == "Mon 1 Feb, 10:00 · Ann"
+}
+
+test "a lone message can replace a long chat that's at its end, and the sample can come back" {
+  tab = open_page()
+  tab.type("Message", "279")
+  tab.click(each("Replay", "Calendar", "By kind"))
+  tab.click("Paste your chat")
+  tab.paste("Times and senders", "9:00 Solo")
+  tab.click("Make the weather")
+  expect text_of(tab, ".storm dd") == "Solo | Solo | Day 1, 09:00 | 0 s | 1 | none"
+  tab.click("Back to the sample")
+  expect text_of(tab, ".ticker") == "Mon 4 Jan, 09:02 · Priya"
+}
+
+test "text with no messages is explained and refused, and the draft survives Escape" {
+  tab = open_page()
+  tab.click("Paste your chat")
+  tab.paste("Times and senders", "hello")
+  expect tab.is_disabled("Make the weather") and tab.has_text(css(".summary"), "No messages yet")
+  tab.click("1 line will be left out")
+  expect text_of(tab, "details li") == "Line 1 doesn't have a time and a sender: hello"
+  tab.press("escape")
+  tab.click("Paste your chat")
+  expect tab.value("Times and senders") == "hello"
+}
+
+test "a wrong guess at the order of dates can be put right" {
+  tab = open_page()
+  tab.click("Paste your chat")
+  tab.paste("Times and senders", "3/2/27 09:00 Ann\n3/2/27 09:05 Bob")
+  expect text_of(tab, ".summary")
+    == "Found 2 messages from Ann and Bob, between Tue 2 Mar, 09:00 and Tue 2 Mar, 09:05."
+  tab.click("4 January")
+  tab.click("Make the weather")
+  expect text_of(tab, ".ticker") == "Wed 3 Feb, 09:00 · Ann"
+}
+
+test "a text file can be dropped in, and another kind leaves the draft alone" {
+  tab = open_page()
+  tab.add_file("chat.txt", "text/plain", "9:00 Ann".bytes)
+  tab.add_file("chat.zip", "application/zip", [0x50, 0x4b, 0xff, 0xfe])
+  tab.click("Paste your chat")
+  tab.drop_files("Times and senders", ["chat.txt"])
+  tab.drop_files("Times and senders", ["chat.zip"])
+  expect tab.has_text(role(:alert), "That isn't a text file")
+  expect tab.value("Times and senders") == "9:00 Ann"
+}
