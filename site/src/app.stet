@@ -1,5 +1,7 @@
+import widgets/tooltips
 import ./replay
 import ./station
+import ./views/cutoff { PauseChart }
 import ./views/paste { PasteDialog }
 import ./views/screen { Screen }
 import ./views/storm_card { StormCard }
@@ -11,6 +13,8 @@ view Page() {
       <Screen/>
       <StormCard/>
     </div>
+    <PauseChart/>
+    <tooltips.Tooltips/>
   </main>
 }
 

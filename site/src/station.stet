@@ -7,15 +7,21 @@ import ./sample
 pub var chat = read_chat(sample.thread())
 pub var is_sample = true
 
+var chosen_cutoff: Size? = none
+
 pub live pauses = pauses_in(@chat.messages)
 pub live rhythm = learn(@pauses)
-pub live weather = Weather(@chat.messages, @rhythm?.cutoff else fallback_cutoff)
+pub live usual_cutoff = @rhythm?.cutoff else fallback_cutoff
+pub live weather = Weather(@chat.messages, @chosen_cutoff else @usual_cutoff)
+
+pub fn choose_cutoff(cutoff: Size?) { @chosen_cutoff = cutoff }
 
 pub fn show(chat: Chat) {
   require chat.messages.size > 0
 
   @chat = chat
   @is_sample = false
+  @chosen_cutoff = none
 }
 
 pub fn show_sample() {

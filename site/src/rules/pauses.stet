@@ -64,3 +64,13 @@ fn mean_logarithm(pauses: [Int]) -> F64 {
 }
 
 fn median(pauses: [Int]) -> Int { pauses.sorted()[pauses.size / 2] }
+
+// Counts the pauses from each of the cutoffs up to the next, and lastly those beyond them all.
+pub fn histogram(pauses: [Int]) -> List<Int> {
+  var counts = List.filled(cutoffs.size + 1, 0)
+  for pause in pauses {
+    counts[cutoffs.partition_point(cutoff => cutoff < pause)] += 1
+  }
+
+  counts
+}

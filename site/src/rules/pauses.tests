@@ -33,3 +33,8 @@ test "a learned cutoff is a round one between the usual reply and the usual lull
   expect cutoffs.has(rhythm.cutoff)
   expect rhythm.reply <= rhythm.cutoff < rhythm.lull
 }
+
+test "a pause that equals a cutoff is counted on its short side" {
+  counts = histogram([0, 30, 31, 60, 61, day, day + 1])
+  expect counts[..4] == [2, 2, 1, 0] and counts[17..] == [0, 1, 1]
+}

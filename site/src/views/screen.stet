@@ -2,6 +2,7 @@
 import widgets/tabs
 import ../replay { Vantage }
 import ./controls { Controls, Ticker, WeekPicker }
+import ./cutoff { CutoffSlider }
 import ./stage { Stage }
 
 pub view Screen() {
@@ -16,6 +17,7 @@ pub view Screen() {
       >
         view label(vantage) { {vantage.label} }
       </tabs.Tabs>
+      <CutoffSlider/>
     </div>
     <tabs.Panel id="sky" class="picture">
       <Stage/>

@@ -1,0 +1,21 @@
+.cutoff { display: flex; flex-wrap: wrap; gap: 0 0.75rem; align-items: center }
+.cutoff b { display: inline-block; min-width: 3.4em; color: var(--sunshine) }
+.cutoff input { flex: 1; width: 9rem; min-width: 9rem }
+
+.pauses { --bar: #7fc4ff }
+.lull { --bar: var(--sunshine) }
+
+.bars {
+  display: flex;
+  height: 9rem;
+  margin-block: 0.5rem 1.25rem;
+  border-bottom: 1px solid var(--muted-foreground);
+}
+
+.bars div { position: relative; display: flex; flex: 1; align-items: end; padding-inline: 1px }
+.bars span { flex: 1; border-radius: 3px 3px 0 0; background: var(--bar) }
+.bars .edge { border-right: 2px dashed white }
+.bars small { position: absolute; top: 100%; left: 100%; translate: -50% 2px; white-space: nowrap }
+
+.legend { display: flex; gap: 1rem; font-size: 0.8rem }
+.legend span::before { content: "● "; color: var(--bar) }
