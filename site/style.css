@@ -47,8 +47,9 @@ canvas {
   display: grid;
   grid-template-columns: minmax(0, 1fr) 21rem;
   gap: 1rem;
-  align-items: start;
 }
+
+.sidebar { display: grid; grid-template: auto 1fr / minmax(0, 1fr); gap: 1rem }
 
 .panel {
   display: grid;

@@ -1,6 +1,8 @@
+import widgets/toasts
 import widgets/tooltips
 import ./replay
 import ./station
+import ./views/bulletin { Bulletin }
 import ./views/cutoff { PauseChart }
 import ./views/paste { PasteDialog }
 import ./views/screen { Screen }
@@ -11,10 +13,11 @@ view Page() {
     <Masthead/>
     <div class="split-row">
       <Screen/>
-      <StormCard/>
+      <div class="sidebar"><StormCard/><Bulletin/></div>
     </div>
     <PauseChart/>
     <tooltips.Tooltips/>
+    <toasts.ToastList/>
   </main>
 }
 

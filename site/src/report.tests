@@ -1,0 +1,35 @@
+import ./reading/chat { read_chat }
+import ./rules/storms { Weather }
+
+fn report_on(text: Str) -> Report {
+  chat = read_chat(text.replace(";", "\n"))
+  Report(chat, Weather(chat.messages, 600).storms)
+}
+
+test "a lone message gets only the items that apply, in the singular" {
+  expect report_on("9:00 Ann").plain_text() == """
+    ⛈️ Persistent monologues, little chance of a reply
+    1 message fell in 1 storm: 1 monologue, 0 duets and 0 pile-ons.
+
+    Fronts: Ann started 1 storm. Ann ended 1 storm, and nobody had anything to add.
+    Fog: Ann sent 1 message into it on Day 1. Nothing came back.
+    """
+}
+
+test "a pair is the same whoever speaks first, and people who tie share the credit" {
+  report = report_on("8:00 Cy;8:01 Ann;9:00 Ann;9:01 Bob;9:50 Bob;9:51 Ann")
+  expect report.headline == "Scattered duets that could have been DMs"
+  expect report.items.map(item => item.text) == [
+    "Cy, Ann and Bob started 1 storm each. Ann ended 2 storms, and nobody had anything to add.",
+    "Ann and Bob have their own, with 2 duets.",
+    "2 storms broke between 09:00 and 10:00. Mute accordingly.",
+  ]
+}
+
+test "the biggest pile-on is named after whoever started it" {
+  report = report_on("8:00 A;8:01 B;8:09 C;9:00 B;9:01 A;9:01 C;9:02 A")
+  expect report.headline == "Severe pile-on warning for all desks"
+  expect report.items[1].text.starts_with(
+    "Storm B made landfall on Day 1, with 4 messages in 2 min."
+  )
+}
