@@ -5,8 +5,10 @@ import ./station
 import ./views/bulletin { Bulletin }
 import ./views/cutoff { PauseChart }
 import ./views/paste { PasteDialog }
+import ./views/rainmakers { Rainmakers }
 import ./views/screen { Screen }
 import ./views/storm_card { StormCard }
+import ./views/storm_log { StormLog }
 
 view Page() {
   <main class="dark">
@@ -15,7 +17,8 @@ view Page() {
       <Screen/>
       <div class="sidebar"><StormCard/><Bulletin/></div>
     </div>
-    <PauseChart/>
+    <div class="split-row"><Rainmakers key={station.edition}/><PauseChart/></div>
+    <StormLog key={station.edition}/>
     <tooltips.Tooltips/>
     <toasts.ToastList/>
   </main>

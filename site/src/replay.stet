@@ -55,13 +55,12 @@ fn advance(seconds: F64) {
 
 pub fn play_or_pause() {
   if @vantage != :office {
-    @vantage = :office
-    go_to_storm(@spot.storm)
+    watch_storm(@spot.storm)
   } else if not @is_playing and @position == @last_position {
-    move_to(0)
+    watch_storm(0)
+  } else {
+    @is_playing = not @is_playing
   }
-
-  @is_playing = not @is_playing
 }
 
 // Call this before changing the chat, since the new one may be shorter.
@@ -69,6 +68,12 @@ pub fn start_over() {
   move_to(0)
   @vantage = :office
   @is_playing = not @is_calm
+}
+
+pub fn watch_storm(index: Int) {
+  go_to_storm(index)
+  @vantage = :office
+  @is_playing = true
 }
 
 pub fn look_at(vantage: Vantage) {

@@ -7,6 +7,9 @@ import ./sample
 pub var chat = read_chat(sample.thread())
 pub var is_sample = true
 
+// This goes up with each new chat, so that views can drop what they remember of the last one.
+pub var edition = 0
+
 var chosen_cutoff: Size? = none
 
 pub live pauses = pauses_in(@chat.messages)
@@ -21,6 +24,7 @@ pub fn show(chat: Chat) {
 
   @chat = chat
   @is_sample = false
+  @edition += 1
   @chosen_cutoff = none
 }
 

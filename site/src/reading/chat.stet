@@ -25,6 +25,12 @@ pub data Chat {
   date_order: DateOrder? = none,
 }
 
+pub fn Chat.messages_by_person(self) -> List<Int> {
+  var sent = List.filled(@people.size, 0)
+  for message in @messages { sent[message.sender] += 1 }
+  sent
+}
+
 pub fn read_chat(pasted: Str, order: DateOrder? = none) -> Chat {
   texts = pasted.lines()
   lines = texts.map(read_line)

@@ -51,8 +51,7 @@ pub fn Office.new(chat: Chat, canvas: Area) -> Office {
 }
 
 fn busiest(chat: Chat, count: Int) -> List<Int> {
-  var sent = List.filled(chat.people.size, 0)
-  for message in chat.messages { sent[message.sender] += 1 }
+  sent = chat.messages_by_person()
   everyone = List.filled_by(chat.people.size, person => Int(person))
   everyone.sorted_by(person => -sent[person])[..count].sorted()
 }

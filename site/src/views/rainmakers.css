@@ -1,0 +1,3 @@
+.gauge { display: inline-flex; gap: 0.4rem; align-items: center }
+.gauge i { height: 0.55rem; border-radius: 99px }
+.gauge span { min-width: 2ch }
