@@ -40,7 +40,7 @@ h1 em { color: var(--sunshine) }
 canvas {
   display: block;
   width: 100%;
-  height: clamp(30rem, 100svh - 13rem, 44rem);
+  height: clamp(31rem, min(100svh - 15rem, 130vw), 44rem);
 }
 
 .split-row {
@@ -61,11 +61,17 @@ canvas {
   border-radius: 14px;
   background: var(--card);
   overflow-wrap: break-word;
+
+  /* The data tables paint their rows in this color. */
+  --background: var(--card);
 }
+
+.panel p, dialog p { margin: 0 }
 
 .panel h2 { margin: 0; font-size: 1.35rem; line-height: 1.2 }
 .panel.screen { gap: 0; padding: 0; overflow: hidden }
 .picture { position: relative; margin: 0; padding: 0 }
+.hint { padding: 0 1rem 0.7rem; font-size: 0.8rem; text-align: center }
 .pickable { cursor: pointer }
 
 .screen-bar {
@@ -89,4 +95,11 @@ canvas {
 
 @media (width < 62rem) {
   .split-row { grid-template-columns: minmax(0, 1fr) }
+}
+
+/* The log's first two columns sort as numbers, but read as words. */
+.log :is(th, td):nth-child(-n + 2) { text-align: start }
+
+@media (width < 40rem) {
+  .rainmakers :is(th, td):nth-child(4) { display: none }
 }

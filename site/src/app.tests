@@ -1,5 +1,5 @@
 import test_tabs { css, open_blank_tab, wait }
-import ./page_helpers { open_page, text_of }
+import ./page_helpers { open_chat, open_page, text_of }
 
 with test_tabs
 
@@ -48,4 +48,18 @@ test "the replay waits for someone who has asked for less motion" {
   tab.set_reduced_motion(true)
   tab.visit("/")
   expect tab.is_visible("Play")
+}
+
+test "the page fits a phone, even with a crowd of long names" {
+  lines = List.filled_by(30, i => "9:{i.zero_pad(2)} Wolfeschlegelsteinhausenbergerdorff-the-{i}th")
+  tab = open_chat(lines.join("\n"))
+  tab.resize(360, 740)
+  wait(400ms)
+  expect not tab.overflows_horizontally(css("html"))
+  expect text_of(tab, ".storm h2") == "Pile-on, 30 messages"
+}
+
+test "random use doesn't break the page" {
+  set_time_limit(120s)
+  open_page().run_random_steps(30)
 }

@@ -12,7 +12,7 @@ pub fn paint_rain(pen: Pen, cloud: Cloud, pose: Pose, ground: F64, seconds: F64,
   pen.begin_path()
   for tower in cloud.towers {
     if F64(tower.puffs[0].born) >= pose.grown - 0.5 { continue }
-    for drop in 0..(tower.reach * blend(0.4, 0.9, cloud.fury)).to_int_clamped(0, 100) {
+    for drop in 0..(tower.reach * blend(0.5, 1.4, cloud.fury)).to_int_clamped(0, 100) {
       depth = (scatter(tower.person + 50, drop) + progress).floor_mod(1.0) * fall
       across = tower.x + tower.reach * blend(-0.85, 0.85, scatter(tower.person, drop))
       x = pose.x + across * pose.scale - depth * slant

@@ -46,6 +46,7 @@ pub view PauseChart() {
         >
           // The heights are square roots, or the replies would dwarf the lulls.
           <span style.height="{(F64(count).sqrt() / @tallest * 100.0).round()}%"></span>
+          if i == @notch { <b>{span(cutoffs[i])}</b> }
           if i % 5 == 1 { <small>{span(cutoffs[i])}</small> }
         </div>
       }

@@ -36,7 +36,7 @@ pub view Rainmakers() {
   <section class="panel rainmakers">
     <p class="kicker">"The rainmakers"</p>
     <h2>"Who starts them, and who ends them"</h2>
-    <data_table.Table table={@table} label="Rainmakers">
+    <data_table.Table table={@table} label="Rainmakers" cards={false}>
       view cell(row, field) {
         match field {
           "name" => <Person person={row.person}/>

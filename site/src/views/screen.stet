@@ -6,7 +6,7 @@ import ./cutoff { CutoffSlider }
 import ./stage { Stage }
 
 pub view Screen() {
-  <section class="panel screen" aria-label="The sky">
+  <section id="screen" class="panel screen" aria-label="The sky">
     <div class="screen-bar">
       <tabs.Tabs
         id="sky"
@@ -25,5 +25,11 @@ pub view Screen() {
       if replay.vantage == :calendar { <WeekPicker/> }
     </tabs.Panel>
     <Controls/>
+    <p class="hint muted">{hint_for(replay.vantage)}</p>
   </section>
+}
+
+table hint_for(vantage: Vantage) -> Str {
+  :office => "Each voice adds its color to the cloud. The faster the messages, the taller and darker it grows."
+  else    => "Pick a cloud to see who started it and who ended it, then press Play to watch it."
 }

@@ -14,6 +14,7 @@ test "the log lists every storm, and any of them can be watched" {
   tab.click("By kind")
   tab.click("Watch storm 3")
   expect text_of(tab, ".ticker") == "Mon 1 Feb, 12:00 · Cy" and tab.is_visible("Pause")
+  expect tab.bounding_box(css("canvas")).y >= 0.0
 }
 
 test "a search of one chat's log doesn't hide the next chat's storms" {
