@@ -2,19 +2,19 @@
 
 @palette { color: #ffd25e; gray: cool }
 
+/* The page is always dark on a screen. The light colors are for paper. */
 :root {
   --radius: 10px;
   --font-heading: Georgia, "Liberation Serif", serif;
-  --background: #0b1026;
-  --card: #151c3b;
-  --popover: #151c3b;
-  --muted: #1e274d;
-  --accent: #263060;
-  --secondary: #263060;
-  --muted-foreground: #a6b0d6;
-  --border: #2a3462;
+  --background: light-dark(white, #0b1026);
+  --card: light-dark(white, #151c3b);
+  --popover: light-dark(white, #151c3b);
+  --muted: light-dark(#f1f3fb, #1e274d);
+  --accent: light-dark(#f1f3fb, #263060);
+  --secondary: light-dark(#f1f3fb, #263060);
+  --muted-foreground: light-dark(#4a547d, #a6b0d6);
+  --border: light-dark(#d5daee, #2a3462);
   --sunshine: #ffd25e;
-  color-scheme: dark;
 }
 
 main {
@@ -61,10 +61,9 @@ canvas {
   border-radius: 14px;
   background: var(--card);
   overflow-wrap: break-word;
-
-  /* The data tables paint their rows in this color. */
-  --background: var(--card);
 }
+
+.panel :is(tr, th, td) { background: var(--card) }
 
 .panel p, dialog p { margin: 0 }
 
@@ -77,7 +76,7 @@ canvas {
 .screen-bar {
   display: flex;
   flex-wrap: wrap;
-  gap: 0 1.5rem;
+  gap: 0.5rem 1.5rem;
   align-items: center;
   justify-content: space-between;
   padding: 0.25rem 1rem 0;
@@ -99,6 +98,7 @@ canvas {
 
 /* The log's first two columns sort as numbers, but read as words. */
 .log :is(th, td):nth-child(-n + 2) { text-align: start }
+.log th:nth-child(-n + 2) button { flex-direction: row }
 
 @media (width < 40rem) {
   .rainmakers :is(th, td):nth-child(4) { display: none }

@@ -1,4 +1,5 @@
 import test_tabs { css, open_blank_tab, wait }
+import time
 import ./page_helpers { open_chat, open_page, text_of }
 
 with test_tabs
@@ -62,4 +63,35 @@ test "the page fits a phone, even with a crowd of long names" {
 test "random use doesn't break the page" {
   set_time_limit(120s)
   open_page().run_random_steps(30)
+}
+
+// Each day has five storms of ten messages, which have one, two, three, four and five voices.
+fn long_export(days: Int) -> Text {
+  var text = ""
+  for day in 0..days {
+    date = time.Date.from_day_number(20_000 + day)
+    for storm in 0..5 {
+      for step in 0..10 {
+        text.add("[{date}, {9 + storm * 2}:0{step}:00] Person {step % (storm + 1)}: any news?\n")
+      }
+    }
+  }
+
+  text
+}
+
+test "an export of more than a year can be opened and seen in every view" {
+  set_time_limit(120s)
+  tab = open_page()
+  tab.add_file("chat.txt", "text/plain", long_export(400).bytes)
+  tab.click("Paste your chat")
+  tab.drop_files("Times and senders", ["chat.txt"])
+  tab.click("Make the weather")
+  for name in ["Replay", "Calendar", "By kind"] {
+    tab.click(name)
+    wait(600ms)
+  }
+
+  expect text_of(tab, ".totals")
+    == "20,000 messages fell in 2,000 storms: 400 monologues, 400 duets and 1,200 pile-ons."
 }

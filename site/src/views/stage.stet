@@ -12,7 +12,7 @@ var pointer: Point? = none
 live hovered = if @pointer is some(point) { scenery.storm_under(point) } else { none }
 
 live description = match replay.vantage {
-  :office => "Storm {replay.spot.storm + 1} over a little office"
+  :office => "Storms over a little office"
   :calendar =>
     "A week's calendar with {(scenery.week.end - scenery.week.first).with_noun("storm", "storms")}"
   :groups => "Clouds in groups: {wording.listed(scenery.groups.map(group => group.title()))}"
@@ -23,10 +23,17 @@ fn pick(event: PointerEvent) {
   replay.go_to_storm(index)
 }
 
+// To a keyboard or a screen reader, the canvas is a slider that moves from storm to storm.
 pub view Stage() {
   <canvas
-    role="img"
+    role="slider"
+    tabindex="0"
     aria-label={@description}
+    aria-valuemin="1"
+    aria-valuemax={scenery.clouds.size}
+    aria-valuenow={replay.spot.storm + 1}
+    on.keydown.left.prevent={replay.go_to_storm(replay.spot.storm - 1)}
+    on.keydown.right.prevent={replay.go_to_storm(replay.spot.storm + 1)}
     class.pickable={@hovered is not none}
     on.pointermove={@pointer = Point { x: event.x, y: event.y }}
     on.pointerleave={@pointer = none}

@@ -26,8 +26,11 @@ fn lit_rooms(tab: BrowserTab) -> List<Text> {
   desks_where(tab, -42.0, 60.0, color => color.r > 200)
 }
 
-fn signs(tab: BrowserTab, r: Int, g: Int, b: Int) -> List<Text> {
-  desks_where(tab, -42.0, 101.0, color => color == TestColor { r, g, b, a: 255 })
+const started = TestColor { r: 255, g: 210, b: 94, a: 255 }
+const ended = TestColor { r: 127, g: 227, b: 255, a: 255 }
+
+fn signs(tab: BrowserTab, sign: TestColor) -> List<Text> {
+  desks_where(tab, -42.0, 101.0, color => color == sign)
 }
 
 fn show_message(tab: BrowserTab, number: Int) {
@@ -51,7 +54,16 @@ test "no lightning carries over from one storm to the next" {
 test "signs mark who started a storm, and at its end who ended it" {
   tab = open_page()
   show_message(tab, 14)
-  expect signs(tab, 255, 210, 94) == ["Priya"] and signs(tab, 127, 227, 255).is_empty()
+  expect signs(tab, started) == ["Priya"] and signs(tab, ended).is_empty()
   show_message(tab, 16)
-  expect signs(tab, 255, 210, 94) == ["Priya"] and signs(tab, 127, 227, 255) == ["Gail"]
+  expect signs(tab, started) == ["Priya"] and signs(tab, ended) == ["Gail"]
+}
+
+test "the arrow keys move between storms, and a chart's office shows how each one ended" {
+  tab = open_page()
+  tab.click("Calendar")
+  for key in ["left", "right", "right", "right", "left"] { tab.press_in(css("canvas"), key) }
+  wait(400ms)
+  expect lit_rooms(tab) == ["Marcus", "Jo"]
+  expect signs(tab, started) == ["Marcus"] and signs(tab, ended) == ["Jo"]
 }
