@@ -6,8 +6,13 @@ import ../replay
 import ../scene/geometry { Area, Point }
 import ../scenery
 import ../wording
+import ../station
+
+// Everything on the canvas has come to rest by this many seconds after a change.
+const settling_seconds = 4.0
 
 var pointer: Point? = none
+var still_seconds = 0.0
 
 live hovered = if @pointer is some(point) { scenery.storm_under(point) } else { none }
 
@@ -16,6 +21,17 @@ live description = match replay.vantage {
   :calendar =>
     "A week's calendar with {(scenery.week.end - scenery.week.first).with_noun("storm", "storms")}"
   :groups => "Clouds in groups: {wording.listed(scenery.groups.map(group => group.title()))}"
+}
+
+task wake {
+  restart on station.edition,
+    station.weather.cutoff,
+    replay.position,
+    replay.vantage,
+    scenery.canvas,
+    @hovered
+
+  @still_seconds = 0.0
 }
 
 fn pick(event: PointerEvent) {
@@ -47,22 +63,28 @@ fn animate(element: HTMLCanvasElement) {
   var last_frame = await Window.next_frame()
   loop {
     now = await Window.next_frame()
-    fit(element, pen)
-    scenery.advance(min(now - last_frame, 250.0) / 1000.0)
+    scenery.resize(size_of(element))
+
+    // A still picture is painted only once a second, in case the browser has wiped it.
+    if not replay.is_playing and @still_seconds > settling_seconds and now - last_frame < 1000.0 {
+      continue
+    }
+
+    seconds = min(now - last_frame, 250.0) / 1000.0
     last_frame = now
+    @still_seconds = if replay.is_playing { 0.0 } else { @still_seconds + seconds }
+    scenery.advance(seconds)
+    fit(element, pen, scenery.canvas)
     paint_frame(pen, @hovered)
   }
 }
 
+fn size_of(element: HTMLCanvasElement) -> Area {
+  Area { width: F64(max(element.client_width, 240)), height: F64(max(element.client_height, 400)) }
+}
+
 // Gives the canvas a pixel for each of the screen's, and has the pen measure in CSS pixels.
-fn fit(element: HTMLCanvasElement, pen: Pen) {
-  size = Area {
-    width: F64(max(element.client_width, 240)),
-    height: F64(max(element.client_height, 400)),
-  }
-
-  scenery.resize(size)
-
+fn fit(element: HTMLCanvasElement, pen: Pen, size: Area) {
   ratio = window.device_pixel_ratio
   width = (size.width * ratio).to_int_clamped(1, 16_384)
   height = (size.height * ratio).to_int_clamped(1, 16_384)

@@ -67,3 +67,13 @@ test "the arrow keys move between storms, and a chart's office shows how each on
   expect lit_rooms(tab) == ["Marcus", "Jo"]
   expect signs(tab, started) == ["Marcus"] and signs(tab, ended) == ["Jo"]
 }
+
+test "a picture that has come to rest is painted again as soon as something changes" {
+  set_time_limit(120s)
+  tab = open_page()
+  show_message(tab, 4)
+  wait(4500ms)
+  tab.type("Message", "17")
+  wait(200ms)
+  expect lit_rooms(tab) == ["Dev"]
+}
