@@ -80,10 +80,15 @@ fn date_on(line: Line) -> WrittenDate? {
 // counts only if it's on at least one line that's laid out as most of them are.
 fn members_of(stamps: [Stamp]) -> Set<Text> {
   is_export = stamps.count(is_exported) * 2 > stamps.size
-  leads_with_names = stamps.count(stamp => stamp.layout == :name_then_time) * 2 > stamps.size
+  names_first = stamps.count(stamp => stamp.layout == :name_then_time)
+  times_first = stamps.size - names_first
   usual = stamps.filter(stamp => {
     if is_export { return is_exported(stamp) }
-    stamp.layout == :name_then_time or not leads_with_names
+    if stamp.layout == :name_then_time {
+      names_first >= times_first
+    } else {
+      times_first >= names_first
+    }
   })
 
   Set.of(usual.map(stamp => unicode.name_key(stamp.name)))
@@ -97,12 +102,20 @@ fn Reader.read(edit self, line: Line) {
   match line {
     :blank => return
     :other => fail Problem.no_stamp
+    :heading(_) if not @chat.has_dates => @turn_to_next_day()
     :heading(date) => @turn_to(date)
     :stamped(stamp) => @add_message(stamp)
   }
 }
 
+// A heading such as "Monday, January 4th" has no year, but it does say that a day has begun.
+fn Reader.turn_to_next_day(edit self) {
+  @today = @chat.messages.last().map(latest => latest.at / day + 1) else 0
+  @latest_time = 0
+}
+
 fn Reader.turn_to(edit self, written: WrittenDate) {
+  if not @chat.has_dates { fail Problem.bad_date }
   @today = written.resolve(@chat.date_order else :day_first).map(date => Int(date.day_number()))
   @latest_time = 0
   if @today is none { fail Problem.bad_date }

@@ -46,6 +46,17 @@ test "an export's notices and wrapped text don't become people" {
   expect problems_in(chat) == [(1, :out_of_place), (3, :out_of_place), (5, :bad_date)]
 }
 
+test "a heading with no year starts a day, and a message that's just a number doesn't" {
+  chat = read_chat("Monday, January 4th\nAnn 9:00\n3.5\nBob 9:01\nTuesday, January 5th\nAnn 9:02")
+  expect log_of(chat) == ["1970-01-01T09:00 Ann", "1970-01-01T09:01 Bob", "1970-01-02T09:02 Ann"]
+  expect problems_in(chat) == [(3, :no_stamp)]
+}
+
+test "a remark that ends with a time doesn't become a person" {
+  expect read_chat("9:00 Ann\nlunch 12:30\n9:01 Bob").people == ["Ann", "Bob"]
+  expect read_chat("9:00 Ann\nBob 9:01").people == ["Ann", "Bob"]
+}
+
 test "the order of day and month can be chosen" {
   expect log_of(read_chat("4/1/27 09:00 Ann", order: :day_first)) == ["2027-01-04T09:00 Ann"]
   expect log_of(read_chat("4/1/27 09:00 Ann", order: :month_first)) == ["2027-04-01T09:00 Ann"]

@@ -52,6 +52,9 @@ fn plain_text(line: Str) -> Text {
 fn read_heading(line: Str) -> Line {
   var rest = line.trim_chars(padding)
   date = take_last_date(edit rest) else return :other
+  
+  // A line such as "3.5" or "1/2" is likelier to be something that was said.
+  if date == :incomplete and not has_letter(line) { return :other }
   if rest.is_blank() { :heading(date) } else { :other }
 }
 
@@ -65,9 +68,11 @@ fn name_after(after: Str) -> (Text, Layout)? {
 fn name_before(name: Str, after: Str) -> (Text, Layout)? {
   is_mid_sentence = after.trim().get(0) is some(next) and next is not ':' | ',' | '|' | ']' | ')'
   if is_mid_sentence or lead_ins.any(word => " {name}".ends_with(" {word}")) { return none }
-  if not name.char_list().any(unicode.is_letter) { return none }
+  if not has_letter(name) { return none }
   (name, :name_then_time)
 }
+
+fn has_letter(text: Str) -> Bool { text.char_list().any(unicode.is_letter) }
 
 fn could_be_name(name: Str) -> Bool {
   1 <= name.words().list().size <= most_words_in_name and not name.has(':')
