@@ -25,7 +25,7 @@
 - A cutoff is one of 19 round lengths from 30 seconds to a day. A learned one is at least 2 minutes, and it's 30 minutes if there's nothing to learn. A new chat resets it.
 - The usual pauses are medians. The pause chart's bars are drawn to the square roots of their counts.
 - A storm's first bolt strikes from the cloud, and so does one between messages from the same desk.
-- The office has up to 12 desks, or fewer on a narrow screen. If they run out, the quietest people share the last. Colors repeat after 12 people.
+- The office has up to 12 desks, or fewer on a narrow screen. If they run out, the quietest people share the last.
 - A cloud has towers for its first 12 voices, and at most 14 puffs in each.
 - The calendar puts a storm where it began, starts on Monday, and skips empty weeks.
 - By kind shows the biggest storms that fit, up to 80 of a kind, and says so if there are more.

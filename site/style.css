@@ -10,8 +10,8 @@
   --card: light-dark(white, #151c3b);
   --popover: light-dark(white, #151c3b);
   --muted: light-dark(#f1f3fb, #1e274d);
-  --accent: light-dark(#f1f3fb, #263060);
-  --secondary: light-dark(#f1f3fb, #263060);
+  --accent: light-dark(#f1f3fb, #222b58);
+  --secondary: light-dark(#f1f3fb, #222b58);
   --muted-foreground: light-dark(#4a547d, #a6b0d6);
   --border: light-dark(#d5daee, #2a3462);
   --sunshine: #ffd25e;

@@ -23,7 +23,7 @@ pub fn paint_frame(pen: Pen, hovered: Int?) {
     :groups => paint_groups(pen, scenery.groups)
   }
 
-  paint_town(pen, scenery.canvas, scenery.light)
+  paint_town(pen, scenery.canvas, scenery.light, scenery.office.walls.height * 1.3)
   if replay.vantage == :office { paint_downpour(pen) }
   for index, pose in scenery.poses {
     // A cloud that's fading out may belong to a storm that no longer exists.

@@ -62,7 +62,7 @@ fn paint_sign(pen: Pen, sign: Sign, width: F64, top: F64) {
 
 fn paint_name(pen: Pen, desk: Desk, width: F64) {
   size = if width < 70.0 { 10.5 } else { 13.0 }
-  name = unicode.truncate(desk.label, (width / size * 2.4).to_int_clamped(4, 20))
+  name = unicode.truncate(desk.label, (width / size * 1.9).to_int_clamped(4, 20))
   write(pen, name, "hsl({desk.hue} 85% 76%)", 0.0, ground_height / 2.0, size, room: width)
 }
 

@@ -31,9 +31,8 @@ pub fn paint_sun_or_moon(pen: Pen, canvas: Area, hours: F64) {
   disc(pen, "rgb({color})", x, y, 22.0)
 }
 
-pub fn paint_town(pen: Pen, canvas: Area, light: Light) {
+pub fn paint_town(pen: Pen, canvas: Area, light: Light, tallest: F64) {
   ground = canvas.height - ground_height
-  tallest = min(150.0, canvas.width / 4.0)
   for block in 0..(canvas.width / 38.0).to_int_clamped(0, 200) + 1 {
     (left, height) = (F64(block * 38 - 10), tallest * blend(0.3, 1.0, scatter(4, block)))
     slab(pen, "rgb(18 26 64 / 0.32)", left, ground - height, 46.0, height)

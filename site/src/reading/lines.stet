@@ -52,7 +52,7 @@ fn plain_text(line: Str) -> Text {
 fn read_heading(line: Str) -> Line {
   var rest = line.trim_chars(padding)
   date = take_last_date(edit rest) else return :other
-  
+
   // A line such as "3.5" or "1/2" is likelier to be something that was said.
   if date == :incomplete and not has_letter(line) { return :other }
   if rest.is_blank() { :heading(date) } else { :other }

@@ -9,7 +9,8 @@ const narrowest_desk = 44.0
 const most_desks = 12
 const hues: List<Int> = [38, 195, 335, 140, 265, 12, 62, 222, 170, 300, 95, 355]
 
-pub fn hue_of(person: Int) -> Int { hues[person % hues.size] }
+// Once the hues have all been used, they come round again a little shifted.
+pub fn hue_of(person: Int) -> Int { (hues[person % hues.size] + person / hues.size * 14) % 360 }
 
 pub data Desk { label: Text, hue: Int, x: F64 }
 
