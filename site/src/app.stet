@@ -1,6 +1,7 @@
 import widgets/toasts
 import widgets/tooltips
 import ./replay
+import ./report { Report }
 import ./station
 import ./views/bulletin { Bulletin }
 import ./views/cutoff { PauseChart }
@@ -9,6 +10,9 @@ import ./views/rainmakers { Rainmakers }
 import ./views/screen { Screen }
 import ./views/storm_card { StormCard }
 import ./views/storm_log { StormLog }
+
+// The clipboard gets nothing but the weather report.
+claim before Clipboard.write(text) { Report.plain_text returned text }
 
 view Page() {
   <main class="dark">

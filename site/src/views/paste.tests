@@ -1,4 +1,4 @@
-import test_tabs { css, role }
+import test_tabs { TabStorageArea, css, role }
 import ../page_helpers { open_chat, open_page, small_chat, text_of }
 
 with test_tabs
@@ -57,4 +57,22 @@ test "a text file can be dropped in, and another kind leaves the draft alone" {
   tab.drop_files("Times and senders", ["chat.zip"])
   expect tab.has_text(role(:alert), "That isn't a text file")
   expect tab.value("Times and senders") == "9:00 Ann"
+}
+
+test "a chat leaves no trace outside the page, and is gone after a reload" {
+  tab = open_chat(small_chat)
+  tab.type("Cutoff", "11")
+  tab.type(css(".log input[type=search]"), "Cy")
+  tab.click("Paste your chat")
+  expect tab.value("Times and senders") == small_chat
+  tab.hide()
+  tab.show()
+  for area in TabStorageArea.all { expect tab.stored_keys(area) == [] }
+  expect tab.address() == "/" and tab.title() == "Group Chat Weather Report"
+  expect tab.copied() is none and tab.downloads().is_empty()
+
+  tab.reload()
+  expect text_of(tab, ".ticker") == "Mon 4 Jan, 09:02 · Priya"
+  tab.click("Paste your chat")
+  expect tab.value("Times and senders") == ""
 }
