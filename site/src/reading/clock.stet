@@ -4,6 +4,9 @@ import ../rules/pauses { hour, minute }
 const digits = ascii_set("0123456789")
 const digits_and_colons = ascii_set("0123456789:")
 
+// No zone is further than this from UTC.
+const widest_offset = 14 * hour
+
 // Both are in seconds. The offset is the time zone's, if one was written.
 pub data ClockTime { since_midnight: Int, offset: Int? = none }
 
@@ -15,7 +18,7 @@ pub fn find_time(line: Str) -> Found? {
     is_mid_number = start > 0 and digits_and_colons.has(line[start - 1])
     if is_mid_number or not line[start].is_digit() { continue }
     var rest = line[start..]
-    if take_time(edit rest) is some(time) {
+    if take_time(edit rest, line[..start].ends_with("T")) is some(time) {
       return Found { before: line[..start], time, after: rest }
     }
   }
@@ -23,14 +26,16 @@ pub fn find_time(line: Str) -> Found? {
   none
 }
 
-fn take_time(edit rest: Str) -> ClockTime? {
+fn take_time(edit rest: Str, is_iso: Bool) -> ClockTime? {
   written_hours = try take_number(edit rest, 1, 2)
   minutes = try take_sixtieths(edit rest)
   seconds = take_sixtieths(edit rest)
+  if seconds is not none { skip_fraction(edit rest) }
 
-  // Only a time with seconds can have a zone, since "9:00-10:00" is a meeting.
-  offset = if seconds is not none { take_zone(edit rest) } else { none }
+  // "9:00-10:00" is a meeting, though "T09:00-10:00" and "9:00:00-10:00" are in Hawaii.
+  if seconds is none and not is_iso and has_digit_after(rest, "-") { return none }
   hours = try take_half_of_day(edit rest, written_hours)
+  offset = take_zone(edit rest)
   if minutes >= 60 or (seconds else 0) >= 60 { return none }
   ClockTime { since_midnight: hours * hour + minutes * minute + (seconds else 0), offset }
 }
@@ -50,24 +55,52 @@ fn take_sixtieths(edit rest: Str) -> Int? {
   number
 }
 
-// Also skips any fraction of a second.
+fn has_digit_after(text: Str, prefix: Str) -> Bool {
+  text.starts_with(prefix) and text.get(prefix.size) is some('0'..='9')
+}
+
+// A mark such as PM or Z has to stand alone, since "Amy", "pm_bot" and "Zoe" begin with one too.
+fn is_end_of_mark(rest: Str) -> Bool {
+  rest.get(0) is not some('a'..='z' | 'A'..='Z' | '0'..='9' | '_' | 128..=255)
+}
+
+fn skip_fraction(edit rest: Str) {
+  if not has_digit_after(rest, ".") and not has_digit_after(rest, ",") { return }
+  end = rest.bytes.skip(1, digits)
+
+  // After a comma, anything but milliseconds is the next cell, such as a phone number.
+  if rest[0] == '.' or end == 4 and not has_digit_after(rest[end..], " ") { rest = rest[end..] }
+}
+
+// Reads a zone such as Z, +01:00, " -0500" or " GMT+1".
 fn take_zone(edit rest: Str) -> Int? {
-  if rest.starts_with(".") { rest = rest[rest.bytes.skip(1, digits)..] }
-  if rest.starts_with("Z") {
-    rest = rest[1..]
-    return 0
+  after_name = rest.strip_prefix("Z") else rest.strip_prefix(" UTC") else rest.strip_prefix(" GMT")
+  var ahead = after_name else rest.trim_prefix(" ")
+  size = ahead.size
+  offset = take_offset(edit ahead)
+  if after_name is none {
+    // After a space, "+1 555 0100" and "+1300 555 010" are phone numbers.
+    could_be_phone = size - ahead.size < "+0100".size or has_digit_after(ahead, " ")
+    if offset is none or rest.starts_with(" ") and could_be_phone { return none }
   }
 
+  if not is_end_of_mark(ahead) { return none }
+  rest = ahead
+  offset else 0
+}
+
+fn take_offset(edit rest: Str) -> Int? {
   sign = if rest.starts_with("+") { 1 } else if rest.starts_with("-") { -1 } else { return none }
   var ahead = rest[1..]
   size = try take_offset_size(edit ahead)
+  if size > widest_offset { return none }
   rest = ahead
   sign * size
 }
 
 fn take_offset_size(edit rest: Str) -> Int? {
   if take_number(edit rest, 4, 4) is some(both) { return both / 100 * hour + both % 100 * minute }
-  hours = try take_number(edit rest, 2, 2)
+  hours = try take_number(edit rest, 1, 2)
   hours * hour + (take_sixtieths(edit rest) else 0) * minute
 }
 
@@ -77,10 +110,13 @@ fn take_half_of_day(edit rest: Str, hours: Int) -> Int? {
   ahead = rest.trim_start()
   for (mark, added) in [("am", 0), ("a.m.", 0), ("pm", 12), ("p.m.", 12)] {
     if not ahead.first_bytes(mark.size).equals_no_case_ascii(mark) { continue }
+    after = ahead[mark.size..]
+    if not is_end_of_mark(after) { continue }
 
-    // The mark has to stand alone, since "9:02 Amy" and "9:02 Amélie" begin with it too.
-    if ahead.get(mark.size) is some('a'..='z' | 'A'..='Z' | 128..=255) { continue }
-    rest = ahead[mark.size..]
+    // "9:02 pm-bot" and "9:02 Am Lee" could be read either way, so they aren't read at all.
+    is_joined = after.get(0) is some('-' | '.' | '@') and not is_end_of_mark(after[1..])
+    if is_joined or ahead.starts_with("Am") and not after.is_blank() { return none }
+    rest = after
     return if hours > 12 { hours } else { hours % 12 + added }
   }
 

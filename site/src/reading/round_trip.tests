@@ -1,0 +1,141 @@
+// Writes chats with many names, dates and layouts, and reads them back. The writing shares no code
+// with the reading.
+import time { Date }
+import ../rules/kinds { kind_of }
+import ../rules/storms { Weather }
+import ./chat { Chat, read_chat }
+
+// In seconds, midnight at the start of Sunday 3 January 2027.
+const sunday = 1_798_934_400
+const day = 86_400
+
+// Many of these begin or end like each other, or like a part of a date or a time.
+const names: List<Text> = [
+  "Ann",
+  "Ann Lee",
+  "Lee",
+  "Wei",
+  "Amy",
+  "Amélie",
+  "Zoe",
+  "Z",
+  "T",
+  "June",
+  "Theresa May",
+  "Agent 7",
+  "pm_bot",
+  "pm2",
+  "UTCbot",
+  "美咲",
+  "O'Neil",
+  "Jean-Luc",
+  "J. R. Smith Jr.",
+  "Sam (Legal)",
+  "Sam (Sales)",
+  "ann@example.com",
+  "Ana María de la Cruz",
+]
+
+const date_styles: List<Text> = [
+  "<year>-<mm>-<dd> ",
+  "<dd>/<mm>/<year>, ",
+  "<d>.<mm>.<yy> ",
+  "<d> <Month> <year> ",
+  "<Mon> <d>, <year> at ",
+]
+
+// A paste's times are kept as written if they're all in one zone.
+const time_styles: List<Text> = [
+  "<24>", "<24>:<ss>", "<12> <AM>", "<12>:<ss>\u{202f}<AM>", "<12><a.m.>", "<24>Z", "<24>+01:00",
+  "<24>:<ss>.250-0800", "<24>:<ss>,250", "<24>:<ss> +0530", "<24>:<ss> -05:00", "<24> UTC",
+  "<24> GMT+1", "<12> <AM> +01:00",
+]
+
+const stamp_styles: List<Text> = date_styles.flat_map(
+  date => time_styles.map(clock => date + clock)
+) + ["", "Z", "+01:00", "-05:00", "-05", ":<ss>Z"].map(end => "<year>-<mm>-<dd>T<24>{end}")
+
+const layouts: List<Text> = [
+  "<stamp> <name>",
+  "<stamp> - <name>: lunch at 12:30, anyone?",
+  "[<stamp>] <name>: hello",
+  "[<stamp>] <<name>> hello",
+  "<stamp>,<name>",
+  "<stamp>\t<name>\thello",
+  "<name> <stamp>",
+  "<name> — <stamp>",
+  "<name> (<stamp>): hello",
+]
+
+data Said { at: Int, name: Text }
+
+fn line_for(said: Said, style: Str) -> Text {
+  date = Date.from_day_number(said.at / day)
+  hours = said.at % day / 3600
+  minutes = (said.at % 3600 / 60).zero_pad(2)
+  month = time.month_names[date.month - 1]
+  holes: List<(Text, Text)> = [
+    ("year", "{date.year}"),
+    ("yy", "{date.year % 100}"),
+    ("Month", month),
+    ("Mon", month[..3]),
+    ("mm", date.month.zero_pad(2)),
+    ("dd", date.day.zero_pad(2)),
+    ("d", "{date.day}"),
+    ("24", "{hours.zero_pad(2)}:{minutes}"),
+    ("12", "{(hours + 11) % 12 + 1}:{minutes}"),
+    ("ss", (said.at % 60).zero_pad(2)),
+    ("AM", if hours < 12 { "AM" } else { "PM" }),
+    ("a.m.", if hours < 12 { "a.m." } else { "p.m." }),
+    ("name", said.name),
+  ]
+  var line: Text = style
+  for (hole, filling) in holes { line = line.replace("<{hole}>", filling) }
+  line
+}
+
+fn read_back(thread: [Said], style: Str) -> Chat {
+  read_chat(thread.map(said => line_for(said, style)).join("\n"), order: :day_first)
+}
+
+fn heard_in(chat: Chat) -> List<Said> {
+  chat.messages.map(message => Said { at: message.at, name: chat.people[message.sender] })
+}
+
+test "every name comes back whole, with its time, in every layout" {
+  style = each(layouts).replace("<stamp>", each(stamp_styles))
+
+  // These begin at midnight, and go on past noon.
+  thread = List.filled_by(names.size, i => Said { at: sunday + i * 35 * 60, name: names[i] })
+  chat = read_back(thread, style)
+  expect chat.skipped == []
+  for i, heard in heard_in(chat) { expect heard == thread[i] }
+  expect chat.messages.size == thread.size
+}
+
+data Turn { speaker: u8, pause: u8 }
+
+test "a pasted storm is a duet just when two names wrote it" (
+  turns: List<Turn>,
+  first_name: u8,
+  start: u32,
+  stamp: u8,
+) {
+  style = each(layouts).replace("<stamp>", stamp_styles[stamp % stamp_styles.size])
+  tick = if style.contains("<ss>") { 1 } else { 60 }
+  cutoff = 200 * tick
+  var at = sunday + Int(start % 1_000_000_000) / tick * tick
+  var thread = List<Said>(), casts = List<Set<Text>>()
+  for turn in turns {
+    at += Int(turn.pause) * tick
+    name = names[(Int(first_name) + turn.speaker % 3) % names.size]
+    if casts.is_empty() or Int(turn.pause) * tick > cutoff { casts.push(Set()) }
+    _ = casts[casts.size - 1].add(name)
+    thread.push(Said { at, name })
+  }
+
+  chat = read_back(thread, style)
+  expect heard_in(chat) == thread
+  storms = Weather(chat.messages, cutoff).storms
+  expect storms.map(storm => kind_of(storm) == :duet) == casts.map(cast => cast.size == 2)
+}
