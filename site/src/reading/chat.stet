@@ -3,7 +3,7 @@ import unicode
 import ../rules/pauses { day }
 import ../rules/storms { Message }
 import ./dates { DateOrder, WrittenDate, likely_order }
-import ./lines { Layout, Line, Stamp, read_line }
+import ./lines { Line, Stamp, read_line }
 
 pub table Problem | explanation: Str {
   no_stamp        | "doesn't have a time and a sender"

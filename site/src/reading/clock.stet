@@ -107,7 +107,7 @@ fn take_offset_size(edit rest: Str) -> Int? {
 // Reads any AM or PM, and returns the hour on a 24-hour clock.
 fn take_half_of_day(edit rest: Str, hours: Int) -> Int? {
   if hours >= 24 { return none }
-  ahead = rest.trim_start()
+  ahead = rest.trim_start_chars(ascii_set(" "))
   for (mark, added) in [("am", 0), ("a.m.", 0), ("pm", 12), ("p.m.", 12)] {
     if not ahead.first_bytes(mark.size).equals_no_case_ascii(mark) { continue }
     after = ahead[mark.size..]

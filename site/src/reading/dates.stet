@@ -13,7 +13,7 @@ pub const weekday_names: List<Text> = [
   "Monday", "Tuesday", "Wednesday", "Thursday", "Friday", "Saturday", "Sunday",
 ]
 
-const word_breaks = ascii_set(" ,;|[]()\"")
+const word_breaks = ascii_set(" \t,;|[]()\"")
 
 pub fn WrittenDate.resolve(self, order: DateOrder) -> Date? {
   match self {

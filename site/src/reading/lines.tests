@@ -25,6 +25,32 @@ test "a sender may be a phone number, or have a comma, brackets or another scrip
   expect name_in("[04/01/2027, 09:02] {name}: hello") == name
 }
 
+test "a cell is the sender's whole name, whatever it has inside" {
+  expect name_in(`2027-01-04T09:02:11Z,"Lee, Ann"`) == "Lee, Ann"
+  expect name_in(`09:02,"Lee,Ann; ""Nan""",hello`) == `Lee,Ann; "Nan"`
+  expect name_in("09:02\tAnn | HR\thello") == "Ann | HR"
+  expect name_in("[09:02] <ann|work> hello") == "ann|work"
+  expect name_in("09:02 Ann <ann@example.com>: hello") == "Ann <ann@example.com>"
+  expect name_in("2027-01-04T09:02+01:00,Ann") == "Ann"
+}
+
+test "a line has no sender if it's unclear where the name begins or ends" {
+  line = each(
+    "09:02,Lee, Ann",
+    `09:02,"Lee, Ann`,
+    "09:02,,hello",
+    `09:02,"",hello`,
+    "09:02\t\thello",
+    "17,Ann,09:02",
+    "17\tAnn\t09:02",
+    "09:02 EST,Ann",
+    "9:00-10:00 Ann",
+    "9:00 - 10:00 Ann",
+    "09:02:11+99:00,Ann",
+  )
+  expect read_line(line) == :other
+}
+
 test "a sentence that mentions a time has no sender" {
   line = each("see you at 10:30", "at 10:30", "the 10:30 is off", "10:30", "hello")
   expect read_line(line) == :other

@@ -14,6 +14,11 @@ const names: List<Text> = [
   "Ann",
   "Ann Lee",
   "Lee",
+  "Lee, Ann",
+  "Lee, Bob",
+  "Ann [HR]",
+  "[IT] Ann",
+  `Ann "Nan"`,
   "Wei",
   "Amy",
   "Amélie",
@@ -60,11 +65,19 @@ const layouts: List<Text> = [
   "<stamp> - <name>: lunch at 12:30, anyone?",
   "[<stamp>] <name>: hello",
   "[<stamp>] <<name>> hello",
-  "<stamp>,<name>",
+  "<stamp>,<cell>",
+  "<stamp>, <cell>, hello",
+  "<stamp>, <cell>: hello",
+  `"<stamp>",<quoted>,"hello, and this goes on`,
+  "<stamp>;<name>;hello",
+  "<stamp> | <name> | hello",
   "<stamp>\t<name>\thello",
   "<name> <stamp>",
   "<name> — <stamp>",
   "<name> (<stamp>): hello",
+  "<name>\t<stamp>\thello",
+  "<cell>,<stamp>,hello",
+  `<quoted>,"<stamp>"`,
 ]
 
 data Said { at: Int, name: Text }
@@ -74,6 +87,7 @@ fn line_for(said: Said, style: Str) -> Text {
   hours = said.at % day / 3600
   minutes = (said.at % 3600 / 60).zero_pad(2)
   month = time.month_names[date.month - 1]
+  quoted = `"` + said.name.replace(`"`, `""`) + `"`
   holes: List<(Text, Text)> = [
     ("year", "{date.year}"),
     ("yy", "{date.year % 100}"),
@@ -88,6 +102,8 @@ fn line_for(said: Said, style: Str) -> Text {
     ("AM", if hours < 12 { "AM" } else { "PM" }),
     ("a.m.", if hours < 12 { "a.m." } else { "p.m." }),
     ("name", said.name),
+    ("quoted", quoted),
+    ("cell", if said.name.has(',') or said.name.has('"') { quoted } else { said.name }),
   ]
   var line: Text = style
   for (hole, filling) in holes { line = line.replace("<{hole}>", filling) }

@@ -1,0 +1,123 @@
+// Finds the sender in the text on either side of a line's date and time. Half a name could make two
+// people one, so a line gets no sender if it's unclear where the name ends.
+import unicode
+
+pub type Layout = name_then_time | time_then_name | time_name_and_text
+
+pub data Sender { name: Text, layout: Layout }
+
+pub const padding = ascii_set(" \t,;|[]<>:-~\"")
+
+const most_words_in_name = 5
+const spaces = ascii_set(" ")
+const stamp_openers = ascii_set(" ([")
+const stamp_closers = ascii_set(")]\"")
+const name_leaders = ascii_set(" \t,;|]>:-~")
+const cell_separators = ascii_set(",;|\t")
+
+// Words that lead up to a time in a sentence, as in "see you at 10:30".
+const lead_ins: List<Text> = [
+  "after", "around", "at", "before", "by", "for", "from", "is", "till", "to", "until",
+]
+
+pub fn find_sender(before: Str, after: Str) -> Sender? {
+  lead = before.trim_end_chars(stamp_openers)
+  Sender { name, layout } =
+    try if trim_name(lead).is_empty() { sender_after(after) } else { sender_before(lead, after) }
+  words = name.words().list()
+  if not (1 <= words.size <= most_words_in_name) or name.has(':') { return none }
+  Sender { name: words.join(" "), layout }
+}
+
+fn sender_after(after: Str) -> Sender? {
+  rest = after.trim_start_chars(stamp_closers).trim_start_chars(spaces)
+  if rest.get(0) is some(',' | ';' | '|' | '\t') { return sender_in_cell(rest[1..], rest[..1]) }
+  body = rest.trim_start_chars(name_leaders)
+  if body.starts_with("<") { return unquoted_sender(body, false) }
+  (cell, more) = body.cut_in(ascii_set("|\t"))
+  unquoted_sender(cell, more is not none)
+}
+
+// Only the separator that began the cell ends it, so "9:02;Lee, Ann;hello" is from "Lee, Ann".
+fn sender_in_cell(cells: Str, separator: Str) -> Sender? {
+  body = cells.trim_start_chars(spaces)
+  if body.starts_with("\"") {
+    (name, after) = try cut_quoted(body)
+    more = after.trim_start_chars(spaces)
+    if more.is_empty() { return led_by_time(name, false) }
+    if more.starts_with(separator) or more.starts_with(":") { return led_by_time(name, true) }
+    if name.contains(separator) { return none }
+  }
+
+  (cell, more) = body.cut_text(separator)
+
+  // In "9:02,Lee, Ann", the second comma is spaced like one in a name.
+  is_in_doubt = separator == "," and body.size == cells.size and (more else "").starts_with(" ")
+  if is_in_doubt and not cell.has(':') { return none }
+  unquoted_sender(cell.trim_start_chars(name_leaders), more is not none)
+}
+
+// Reads "Ann", "Ann: hello", "<Ann> hello" or "Ann <ann@example.com>: hello".
+fn unquoted_sender(cell: Str, has_more_cells: Bool) -> Sender? {
+  has_address = not cell.starts_with("<") and cell.cut('>').0.has('<')
+  (name, text) = if has_address { cell.cut(':') } else { cell.cut_in(ascii_set(":>")) }
+
+  // The colon may belong to a second time, as in "9:00 - 10:00 standup".
+  is_mid_time = name.bytes.last() is some('0'..='9') and text?.get(0) is some('0'..='9')
+  if is_mid_time { return none }
+  led_by_time(try single_name(name), has_more_cells or text is not none)
+}
+
+fn led_by_time(name: Str, has_text: Bool) -> Sender {
+  Sender { name, layout: if has_text { :time_name_and_text } else { :time_then_name } }
+}
+
+fn sender_before(lead: Str, after: Str) -> Sender? {
+  var rest = after, name = ""
+  if cut_quoted(lead.trim_start()) is some((quoted, gap)) and trim_name(gap).is_empty() {
+    name = quoted
+    rest = rest.trim_prefix("\"")
+  } else {
+    name = try single_name(lead)
+  }
+
+  is_mid_sentence = rest.trim_start_chars(spaces).get(0) is some(next)
+    and not cell_separators.has(next)
+    and next is not ':' | ']' | ')'
+  if is_mid_sentence or lead_ins.any(word => " {name}".ends_with(" {word}")) { return none }
+  if not has_letter(name) { return none }
+  Sender { name, layout: :name_then_time }
+}
+
+// Returns what's in the quotes that the text begins with, and what follows them. As in CSV, a quote
+// inside is doubled. std's reader won't do, since a later cell may run on to the next line.
+fn cut_quoted(text: Str) -> (Text, Str)? {
+  var rest = try text.strip_prefix("\""), quoted = ""
+  loop {
+    (part, some(after)) = rest.cut('"') else return none
+    quoted.add(part)
+    rest = after.strip_prefix("\"") else return (quoted, after)
+    quoted.push('"')
+  }
+}
+
+// Returns none for text such as "17,Ann", which is several cells.
+fn single_name(text: Str) -> Str? {
+  name = trim_name(text)
+  if name.has('\t') or name.has(';') or name.count(",") > name.count(", ") { none } else { name }
+}
+
+// Removes the padding round a name, but not a bracket or a quote of its own, as in "Ann [HR]".
+fn trim_name(text: Str) -> Str {
+  core = text.trim_chars(padding)
+  var start = text.bytes.skip(0, padding)
+  var end = start + core.size
+  for (open, close) in [("[", "]"), ("<", ">"), ("\"", "\"")] {
+    if text[..start].ends_with(open) and core.contains(close) { start -= 1 }
+    if text[end..].starts_with(close) and core.contains(open) { end += 1 }
+  }
+
+  text[start..end]
+}
+
+pub fn has_letter(text: Str) -> Bool { text.char_list().any(unicode.is_letter) }
