@@ -3,7 +3,7 @@ import unicode
 import ../rules/pauses { day }
 import ../rules/storms { Message }
 import ./dates { DateOrder, WrittenDate, likely_order }
-import ./lines { Line, Stamp, read_line }
+import ./lines { Line, Stamp, read_lines }
 
 pub table Problem | explanation: Str {
   no_stamp        | "doesn't have a time and a sender"
@@ -33,7 +33,7 @@ pub fn Chat.messages_by_person(self) -> List<Int> {
 
 pub fn read_chat(pasted: Str, order: DateOrder? = none) -> Chat {
   texts = pasted.lines()
-  lines = texts.map(read_line)
+  lines = read_lines(texts, order: order)
   var reader = Reader(lines, order)
   for index, line in lines {
     reader.read(line) catch problem {

@@ -57,6 +57,37 @@ test "a remark that ends with a time doesn't become a person" {
   expect read_chat("9:00 Ann\nBob 9:01").people == ["Ann", "Bob"]
 }
 
+test "a surname isn't taken for a weekday, even on that day" {
+  date = each("2027-01-04 ", "2027-01-03 ", "")
+  chat = read_chat("Wei Sun {date}09:02\n".repeat(each(1, 5)) + "Wei {date}09:03\nBob {date}09:04")
+  expect chat.people == ["Wei Sun", "Wei", "Bob"]
+}
+
+test "a weekday has to fit the date in the order that was chosen" {
+  expect read_chat("Wei Sun 8/1/27 09:02", order: :day_first).people == ["Wei Sun"]
+}
+
+test "a remark that has a date doesn't turn everyone's weekdays into surnames" {
+  chat =
+    read_chat("Ann Mon 4 Jan 2027 9:00\nit's due 8 Jan 2027 17:00 sharp\nAnn Tue 5 Jan 2027 9:00")
+  expect log_of(chat) == ["2027-01-04T09:00 Ann", "2027-01-05T09:00 Ann"]
+}
+
+test "a day that isn't a date doesn't become part of a name" {
+  pasted = each(
+    "Ann — Yesterday 23:59\nAnn — Today 0:01",
+    "Ann, Mon 23:59\nAnn, Tue 0:01",
+    "[Mon 9:02] Ann: hi\n[Mon 9:03] Bob: hi",
+  )
+  expect problems_in(read_chat(pasted)) == [(1, :no_stamp), (2, :no_stamp)]
+}
+
+test "a bar ends a name only if every line has one" {
+  expect read_chat("9:00 Ann | hi\n9:01 Bob | note: hi").people == ["Ann", "Bob"]
+  chat = read_chat("9:00 Ann | HR: hi\n9:01 Ann | IT: hi\n9:02 Bob: hi\n9:03 Ann | HR")
+  expect chat.people == ["Ann | HR", "Ann | IT", "Bob"] and problems_in(chat) == [(4, :no_stamp)]
+}
+
 test "the order of day and month can be chosen" {
   expect log_of(read_chat("4/1/27 09:00 Ann", order: :day_first)) == ["2027-01-04T09:00 Ann"]
   expect log_of(read_chat("4/1/27 09:00 Ann", order: :month_first)) == ["2027-04-01T09:00 Ann"]
@@ -75,7 +106,7 @@ test "each line that isn't blank is a heading, a message or reported" (picks: Li
   pasted = picks.map(pick => pieces[pick % pieces.size]).join("")
   chat = read_chat(pasted)
   lines = pasted.lines().filter(line => not line.is_blank())
-  headings = lines.count(line => read_line(line) is :heading(_))
+  headings = read_lines(lines).count(line => line is :heading(_))
   expect headings + chat.messages.size + chat.skipped.size == lines.size
   expect Set.of(chat.messages.map(message => chat.people[message.sender])).size == chat.people.size
 }

@@ -24,14 +24,24 @@ pub fn WrittenDate.resolve(self, order: DateOrder) -> Date? {
   }
 }
 
-// If the text ends with a date, this removes that and any weekday before it.
+// If the text ends with a date, this removes that.
 pub fn take_last_date(edit text: Str) -> WrittenDate? {
   var rest = text.trim_end().trim_suffix(" at")
   last = take_last_word(edit rest)
   date = numeric_date(last.trim_suffix("T")) else try take_named_date(edit rest, last)
   text = rest
-  if is_weekday(take_last_word(edit rest)) { text = rest }
   date
+}
+
+// If the text ends with a weekday that the date could fall on, this removes that. Monday is 1.
+pub fn take_weekday(edit text: Str, date: WrittenDate, order: DateOrder? = none) -> Int? {
+  var rest = text
+  word = take_last_word(edit rest)
+  weekday = (try weekday_names.find_where(name => stands_for(word, name))) + 1
+  readings = [order else :day_first, order else :month_first].filter_map(way => date.resolve(way))
+  if not readings.is_empty() and readings.all(real => real.weekday() != weekday) { return none }
+  text = rest
+  weekday
 }
 
 fn take_last_word(edit text: Str) -> Text {
@@ -76,8 +86,6 @@ fn day_number(word: Str) -> Int? {
 fn month_number(word: Str) -> Int? {
   time.month_names.find_where(name => stands_for(word, name)).map(index => index + 1)
 }
-
-fn is_weekday(word: Str) -> Bool { weekday_names.any(name => stands_for(word, name)) }
 
 fn stands_for(word: Str, name: Str) -> Bool {
   word.size >= 3 and name.first_bytes(word.size).equals_no_case_ascii(word)

@@ -15,9 +15,11 @@ test "a date has to be whole and real" {
   expect date_in(each("2027-02-29", "Jan 4", "4/1", "1/2/3", "Ann", "")) is none
 }
 
-test "what comes before the date and its weekday is left" {
+test "what comes before the date and its own weekday is left" {
   var text: Str = "Monica, Mon 4 Jan 2027 "
   expect take_last_date(edit text) == :plain(2027, 1, 4)
+  expect take_weekday(edit text, :plain(2027, 1, 5)) is none
+  expect take_weekday(edit text, :plain(2027, 1, 4)) == 1
   expect text == "Monica, "
 }
 

@@ -1,20 +1,96 @@
-// Works out what one pasted line says, without looking at the others.
+// Works out what each pasted line says.
 import ./clock { ClockTime, find_time }
-import ./dates { WrittenDate, take_last_date }
-import ./senders { Layout, Sender, find_sender, has_letter, padding }
+import ./dates { DateOrder, WrittenDate, take_last_date, take_weekday }
+import ./senders { Layout, Sender, find_sender, has_bar_after_name, has_letter, padding }
 
 pub data Stamp { date: WrittenDate?, time: ClockTime, name: Text, layout: Layout }
 
 pub type Line = blank | heading(WrittenDate) | stamped(Stamp) | other
 
-pub fn read_line(pasted: Str) -> Line {
+// A line that's been cut at its date and time, but whose sender may depend on the other lines.
+type Draft = untimed(Line) | timed(Timed)
+
+data Timed { before: Text, weekday: Weekday?, date: WrittenDate?, time: ClockTime, after: Text }
+
+// A word at the end of `before` that could be a weekday, and the text that leads up to it.
+data Weekday { number: Int, lead: Text }
+
+// "Wei Sun 3 Jan 2027 9:02" may be from Wei, and "9:02 Ann | HR" from Ann. That depends on how the
+// rest of the paste is written.
+data Habits { has_weekdays: Bool, bar_ends_name: Bool }
+
+pub fn read_lines(pasted: [Str], order: DateOrder? = none) -> List<Line> {
+  drafts = pasted.map(text => draft_of(text, order))
+  habits = habits_of(drafts)
+  drafts.map(draft => finish(draft, habits))
+}
+
+fn draft_of(pasted: Str, order: DateOrder?) -> Draft {
   line = plain_text(pasted)
-  if line.is_blank() { return :blank }
-  found = find_time(line) else return read_heading(line)
+  if line.is_blank() { return :untimed(:blank) }
+  found = find_time(line) else return :untimed(read_heading(line))
   var before = found.before
   date = take_last_date(edit before)
-  Sender { name, layout } = find_sender(before, found.after) else return :other
-  :stamped(Stamp { date, time: found.time, name, layout })
+  weekday = weekday_at_end(before, date else :incomplete, order)
+  :timed(Timed { before, weekday, date, time: found.time, after: found.after })
+}
+
+fn weekday_at_end(before: Str, date: WrittenDate, order: DateOrder?) -> Weekday? {
+  if ends_with_bracket(before) { return none }
+  var lead = before
+  number = try take_weekday(edit lead, date, order: order)
+
+  // A word that shares a cell with a name, and not with the date, is part of that name.
+  ends_cell = not before.ends_with(" ") or ends_with_padding(before.trim_suffix(", "))
+  if ends_cell and not ends_with_padding(lead) { none } else { Weekday { number, lead } }
+}
+
+// Spaces don't count, and the start of the line does.
+fn ends_with_padding(text: Str) -> Bool {
+  text.bytes.last_where(byte => byte != ' ').map(byte => padding.has(byte)) else true
+}
+
+fn ends_with_bracket(text: Str) -> Bool { text.ends_with("(") or text.ends_with("[") }
+
+fn habits_of(drafts: [Draft]) -> Habits {
+  var times = 0, dates = 0, dates_with_weekday = 0, bar_ends_name = true
+  var weekdays = List<Weekday>()
+  for draft in drafts {
+    :timed(line) = draft else continue
+    times += 1
+    if line.date is not none { dates += 1 }
+    if line.date is not none and line.weekday is not none { dates_with_weekday += 1 }
+    if line.weekday is some(weekday) { weekdays.push(weekday) }
+    if not has_bar_after_name(line.after) { bar_ends_name = false }
+  }
+
+  // A surname stays the same from day to day.
+  changes = Set.of(weekdays).size > Set.of(weekdays.map(weekday => weekday.lead)).size
+  has_weekdays = 0 < dates == dates_with_weekday or changes and weekdays.size * 2 > times
+  Habits { has_weekdays, bar_ends_name }
+}
+
+fn finish(draft: Draft, habits: Habits) -> Line {
+  match draft {
+    :untimed(line) => line
+    :timed(line) => {
+      Sender { name, layout } = sender_of(line, habits) else return :other
+      :stamped(Stamp { date: line.date, time: line.time, name, layout })
+    }
+  }
+}
+
+fn sender_of(line: Timed, habits: Habits) -> Sender? {
+  if_name = find_sender(line.before, line.after, habits.bar_ends_name)
+  weekday = line.weekday else return if_name
+  if_weekday = find_sender(weekday.lead, line.after, habits.bar_ends_name)
+  if habits.has_weekdays or ends_with_bracket(weekday.lead) or if_name is none {
+    // A weekday alone doesn't say which week.
+    return if line.date is none { none } else { if_weekday }
+  }
+
+  // "Sun, 3 Jan 2027 9:02, Ann" could be from either of them.
+  if if_weekday is some(other) and other.layout != :name_then_time { none } else { if_name }
 }
 
 // Chat apps export invisible marks, narrow spaces and long dashes.
@@ -35,6 +111,7 @@ fn plain_text(line: Str) -> Text {
 fn read_heading(line: Str) -> Line {
   var rest = line.trim_chars(padding)
   date = take_last_date(edit rest) else return :other
+  _ = take_weekday(edit rest, :incomplete)
 
   // A line such as "3.5" or "1/2" is likelier to be something that was said.
   if date == :incomplete and not has_letter(line) { return :other }

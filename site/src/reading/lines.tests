@@ -1,3 +1,5 @@
+fn read_line(line: Str) -> Line { read_lines([line])[0] }
+
 fn name_in(line: Str) -> Text? {
   :stamped(stamp) = read_line(line) else return none
   stamp.name
@@ -32,6 +34,13 @@ test "a cell is the sender's whole name, whatever it has inside" {
   expect name_in("[09:02] <ann|work> hello") == "ann|work"
   expect name_in("09:02 Ann <ann@example.com>: hello") == "Ann <ann@example.com>"
   expect name_in("2027-01-04T09:02+01:00,Ann") == "Ann"
+}
+
+test "on its own, a line's weekday goes with its date, unless it's in the name's cell" {
+  expect name_in("Wei Sun 2027-01-03 09:02") == "Wei"
+  expect name_in("Wei Sun 2027-01-04 09:02") == "Wei Sun"
+  expect name_in(each(`"Wei Sun" `, "Wei Sun,", "Wei Sun\t") + "2027-01-03 09:02") == "Wei Sun"
+  expect name_in("Wei\tSun\t2027-01-03\t09:02") == "Wei"
 }
 
 test "a line has no sender if it's unclear where the name begins or ends" {

@@ -20,6 +20,9 @@ const names: List<Text> = [
   "[IT] Ann",
   `Ann "Nan"`,
   "Wei",
+  "Wei Sun",
+  "Joe",
+  "Joe Friday",
   "Amy",
   "Amélie",
   "Zoe",
@@ -47,6 +50,8 @@ const date_styles: List<Text> = [
   "<d>.<mm>.<yy> ",
   "<d> <Month> <year> ",
   "<Mon> <d>, <year> at ",
+  "<Day> <year>-<mm>-<dd> ",
+  "<Day>, <d> <Mon> <year> ",
 ]
 
 // A paste's times are kept as written if they're all in one zone.
@@ -82,6 +87,10 @@ const layouts: List<Text> = [
 
 data Said { at: Int, name: Text }
 
+fn weekday_of(said: Said) -> Text {
+  ["Sun", "Mon", "Tue", "Wed", "Thu", "Fri", "Sat"][(said.at - sunday) / day % 7]
+}
+
 fn line_for(said: Said, style: Str) -> Text {
   date = Date.from_day_number(said.at / day)
   hours = said.at % day / 3600
@@ -96,6 +105,7 @@ fn line_for(said: Said, style: Str) -> Text {
     ("mm", date.month.zero_pad(2)),
     ("dd", date.day.zero_pad(2)),
     ("d", "{date.day}"),
+    ("Day", weekday_of(said)),
     ("24", "{hours.zero_pad(2)}:{minutes}"),
     ("12", "{(hours + 11) % 12 + 1}:{minutes}"),
     ("ss", (said.at % 60).zero_pad(2)),
@@ -129,6 +139,26 @@ test "every name comes back whole, with its time, in every layout" {
   expect chat.messages.size == thread.size
 }
 
+// In some layouts, these can't be told from the rest of the line.
+const awkward_names: List<Text> = [
+  "Sun", "Friday", "Am Lee", "pm-bot", "Lee,Ann", "+44 7700 900123", "+1 555 0100", "Kim to",
+  "Ann Today", "Bot 2.0", "One Two Three Four Five Six",
+]
+
+test "an awkward name comes back whole, with its time, or its line is listed as left out" {
+  set_time_limit(120s)
+  style = each(layouts).replace("<stamp>", each(stamp_styles))
+  for name in awkward_names {
+    thread = [Said { at: sunday, name: "Bob" }, Said { at: sunday + day / 2, name }]
+    chat = read_back(thread, style)
+    if chat.skipped.is_empty() {
+      expect heard_in(chat) == thread
+    } else {
+      expect heard_in(chat) == thread[..1] and chat.skipped.map(line => line.line_number) == [2]
+    }
+  }
+}
+
 data Turn { speaker: u8, pause: u8 }
 
 test "a pasted storm is a duet just when two names wrote it" (
@@ -137,7 +167,8 @@ test "a pasted storm is a duet just when two names wrote it" (
   start: u32,
   stamp: u8,
 ) {
-  style = each(layouts).replace("<stamp>", stamp_styles[stamp % stamp_styles.size])
+  layout = each(layouts)
+  style = layout.replace("<stamp>", stamp_styles[stamp % stamp_styles.size])
   tick = if style.contains("<ss>") { 1 } else { 60 }
   cutoff = 200 * tick
   var at = sunday + Int(start % 1_000_000_000) / tick * tick
@@ -151,6 +182,15 @@ test "a pasted storm is a duet just when two names wrote it" (
   }
 
   chat = read_back(thread, style)
+
+  // If only Wei Sun writes, and only on a Sunday, the text is the same as Wei's with weekdays.
+  could_be_weekdays = layout == "<name> <stamp>"
+    and not style.contains("<Day>")
+    and thread.all(said => said.name.contains(" {weekday_of(said)}"))
+  if could_be_weekdays {
+    for edit said in thread { said.name = said.name.cut(' ').0 }
+  }
+
   expect heard_in(chat) == thread
   storms = Weather(chat.messages, cutoff).storms
   expect storms.map(storm => kind_of(storm) == :duet) == casts.map(cast => cast.size == 2)

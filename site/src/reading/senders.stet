@@ -15,27 +15,39 @@ const stamp_closers = ascii_set(")]\"")
 const name_leaders = ascii_set(" \t,;|]>:-~")
 const cell_separators = ascii_set(",;|\t")
 
-// Words that lead up to a time in a sentence, as in "see you at 10:30".
+// Words that lead up to a time in a sentence, as in "see you at 10:30", or that stand for a date.
 const lead_ins: List<Text> = [
   "after", "around", "at", "before", "by", "for", "from", "is", "till", "to", "until",
+  "today", "Today", "yesterday", "Yesterday",
 ]
 
-pub fn find_sender(before: Str, after: Str) -> Sender? {
+pub fn find_sender(before: Str, after: Str, bar_ends_name: Bool) -> Sender? {
   lead = before.trim_end_chars(stamp_openers)
-  Sender { name, layout } =
-    try if trim_name(lead).is_empty() { sender_after(after) } else { sender_before(lead, after) }
+  Sender { name, layout } = try if trim_name(lead).is_empty() {
+    sender_after(after, bar_ends_name)
+  } else {
+    sender_before(lead, after)
+  }
+
   words = name.words().list()
   if not (1 <= words.size <= most_words_in_name) or name.has(':') { return none }
   Sender { name: words.join(" "), layout }
 }
 
-fn sender_after(after: Str) -> Sender? {
+pub fn has_bar_after_name(after: Str) -> Bool {
+  after.trim_start_chars(padding).cut(':').0.has('|')
+}
+
+fn sender_after(after: Str, bar_ends_name: Bool) -> Sender? {
   rest = after.trim_start_chars(stamp_closers).trim_start_chars(spaces)
   if rest.get(0) is some(',' | ';' | '|' | '\t') { return sender_in_cell(rest[1..], rest[..1]) }
   body = rest.trim_start_chars(name_leaders)
   if body.starts_with("<") { return unquoted_sender(body, false) }
-  (cell, more) = body.cut_in(ascii_set("|\t"))
-  unquoted_sender(cell, more is not none)
+  (cell, more) = if bar_ends_name { body.cut_in(ascii_set("|\t")) } else { body.cut('\t') }
+  sender = try unquoted_sender(cell, more is not none)
+
+  // With nothing after it, "9:02 Ann | hello" could still be a name and a message.
+  if sender.layout == :time_then_name and sender.name.has('|') { none } else { sender }
 }
 
 // Only the separator that began the cell ends it, so "9:02;Lee, Ann;hello" is from "Lee, Ann".
