@@ -48,8 +48,8 @@ type Reader {
   chat: Chat,
   members: Set<Text>,
   senders: Map<Text, Size> = Map(),
-  today: Int?,
-  latest_time: Int = 0,
+  // The earliest that a line with no date can have been sent, or none if its day isn't known.
+  earliest: Int?,
   home_offset: Int,
 }
 
@@ -63,7 +63,7 @@ fn Reader.new(lines: [Line], order: DateOrder?) -> Reader {
       date_order: if needs_order { order else likely_order(written) } else { none },
     },
     members: members_of(stamps),
-    today: if written.is_empty() { 0 } else { none },
+    earliest: if written.is_empty() { 0 } else { none },
     home_offset: stamps.filter_map(stamp => stamp.time.offset).first() else 0,
   }
 }
@@ -110,30 +110,28 @@ fn Reader.read(edit self, line: Line) {
 
 // A heading such as "Monday, January 4th" has no year, but it does say that a day has begun.
 fn Reader.turn_to_next_day(edit self) {
-  @today = @chat.messages.last().map(latest => latest.at / day + 1) else 0
-  @latest_time = 0
+  @earliest = @chat.messages.last().map(latest => (latest.at / day + 1) * day) else 0
 }
 
 fn Reader.turn_to(edit self, written: WrittenDate) {
   if not @chat.has_dates { fail Problem.bad_date }
-  @today = written.resolve(@chat.date_order else :day_first).map(date => Int(date.day_number()))
-  @latest_time = 0
-  if @today is none { fail Problem.bad_date }
+  date = written.resolve(@chat.date_order else :day_first)
+  @earliest = date.map(real => Int(real.day_number()) * day)
+  if date is none { fail Problem.bad_date }
 }
 
 fn Reader.add_message(edit self, stamp: Stamp) {
   name_key = unicode.name_key(stamp.name)
   if not @members.has(name_key) { fail Problem.out_of_place }
   if stamp.date is some(date) { @turn_to(date) }
-  var today = @today else fail Problem.no_date
+  earliest = @earliest else fail Problem.no_date
+  clock = stamp.time.since_midnight + @home_offset - (stamp.time.offset else @home_offset)
 
   // A line with no date, whose time is before the last one's, must be on the next day.
-  if stamp.time.since_midnight < @latest_time { today += 1 }
-  @today = today
-  @latest_time = stamp.time.since_midnight
+  at = earliest + if stamp.date is none { (clock - earliest).floor_mod(day) } else { clock }
+  @earliest = at
 
   sender = copy @senders.get_or_insert(name_key, @chat.people.size)
   if sender == @chat.people.size { @chat.people.push(stamp.name) }
-  zone_shift = @home_offset - (stamp.time.offset else @home_offset)
-  @chat.messages.push(Message { at: today * day + @latest_time + zone_shift, sender })
+  @chat.messages.push(Message { at, sender })
 }

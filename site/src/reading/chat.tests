@@ -98,6 +98,21 @@ test "times in other zones are moved to the first one" {
   expect log_of(chat) == ["2027-01-04T09:00 Ann", "2027-01-04T09:01 Bob"]
 }
 
+test "without dates, a change of zone doesn't start a new day" {
+  chat = read_chat("23:30Z Ann\n00:31+01:00 Bob\n18:32:00-05:00 Cy\n00:01Z Ann")
+  expect log_of(chat) == [
+    "1970-01-01T23:30 Ann",
+    "1970-01-01T23:31 Bob",
+    "1970-01-01T23:32 Cy",
+    "1970-01-02T00:01 Ann",
+  ]
+}
+
+test "the first and last dates that can be written are read, and a longer year is listed" {
+  chat = read_chat("0001-01-01T00:00-14:00 Ann\n9999-12-31T23:59+14:00 Bob\n4 Jan 99999 9:00 Cy")
+  expect chat.people == ["Ann", "Bob"] and problems_in(chat) == [(3, :bad_date)]
+}
+
 const pieces: List<Text> = [
   "\n", "\n", " ", " Ann", "Bob ", ": hi", " 09:00", " 8:15 pm", "2027-01-04", "13/1/27", "é", ",",
 ]

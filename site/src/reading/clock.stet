@@ -30,7 +30,7 @@ fn take_time(edit rest: Str, is_iso: Bool) -> ClockTime? {
   written_hours = try take_number(edit rest, 1, 2)
   minutes = try take_sixtieths(edit rest)
   seconds = take_sixtieths(edit rest)
-  if seconds is not none { skip_fraction(edit rest) }
+  if seconds is not none { rest = try after_fraction(rest) }
 
   // "9:00-10:00" is a meeting, though "T09:00-10:00" and "9:00:00-10:00" are in Hawaii.
   if seconds is none and not is_iso and has_digit_after(rest, "-") { return none }
@@ -64,12 +64,17 @@ fn is_end_of_mark(rest: Str) -> Bool {
   rest.get(0) is not some('a'..='z' | 'A'..='Z' | '0'..='9' | '_' | 128..=255)
 }
 
-fn skip_fraction(edit rest: Str) {
-  if not has_digit_after(rest, ".") and not has_digit_after(rest, ",") { return }
-  end = rest.bytes.skip(1, digits)
+// Returns none for ",555 0100", which could begin with milliseconds or be a phone number.
+fn after_fraction(text: Str) -> Str? {
+  if not has_digit_after(text, ".") and not has_digit_after(text, ",") { return text }
+  end = text.bytes.skip(1, digits)
+  after = text[end..]
+  if text[0] == '.' { return after }
 
-  // After a comma, anything but milliseconds is the next cell, such as a phone number.
-  if rest[0] == '.' or end == 4 and not has_digit_after(rest[end..], " ") { rest = rest[end..] }
+  // After a comma, a number that fills its cell is the sender, as in "9:02:11,101,hello".
+  fills_cell = after.get(0) is none | some(',' | ':')
+  if end != ",250".size or fills_cell or not is_end_of_mark(after.trim_prefix("Z")) { return text }
+  if [" ", "-", "."].any(gap => has_digit_after(after, gap)) { none } else { after }
 }
 
 // Reads a zone such as Z, +01:00, " -0500" or " GMT+1".
@@ -80,7 +85,8 @@ fn take_zone(edit rest: Str) -> Int? {
   offset = take_offset(edit ahead)
   if after_name is none {
     // After a space, "+1 555 0100" and "+1300 555 010" are phone numbers.
-    could_be_phone = size - ahead.size < "+0100".size or has_digit_after(ahead, " ")
+    could_be_phone =
+      size - ahead.size < "+0100".size or rest.starts_with(" +1") and has_digit_after(ahead, " ")
     if offset is none or rest.starts_with(" ") and could_be_phone { return none }
   }
 

@@ -30,10 +30,19 @@ test "a zone is read, but the end of a meeting isn't one" {
 }
 
 test "the start of a sender isn't taken for a zone or a fraction" {
-  sender = each("Zoe", " +1 555 0100", " +1300 555 010", "+44 7700 900123", ",555 0100", ",1001")
+  sender = each(
+    "Zoe",
+    " +1 555 0100",
+    " +1300 555 010",
+    "+44 7700 900123",
+    ",1001",
+    ",101,hello",
+    ",101st",
+  )
   expect find_time("09:02:11{sender}")?.after == sender
 }
 
 test "a mark that could be part of the sender leaves the time unread" {
-  expect find_time(each("9:02 pm-bot", "9:02 Am Lee", "12:02 Am: hello")) is none
+  expect find_time(each("9:02 pm-bot", "9:02 Am Lee", "12:02 Am: hello", "9:02:11,555 0100"))
+    is none
 }

@@ -1,4 +1,4 @@
-// Reads the date that comes just before a time, or that stands on a line by itself.
+// Reads the date that comes just before or after a time, or that stands on a line by itself.
 import time { Date }
 
 // How to read a date such as 4/1/27.
@@ -13,6 +13,7 @@ pub const weekday_names: List<Text> = [
   "Monday", "Tuesday", "Wednesday", "Thursday", "Friday", "Saturday", "Sunday",
 ]
 
+const most_words_in_date = 4
 const word_breaks = ascii_set(" \t,;|[]()\"")
 
 pub fn WrittenDate.resolve(self, order: DateOrder) -> Date? {
@@ -24,13 +25,37 @@ pub fn WrittenDate.resolve(self, order: DateOrder) -> Date? {
   }
 }
 
+pub fn WrittenDate.is_real(self) -> Bool { DateOrder.all.any(order => @resolve(order) is not none) }
+
 // If the text ends with a date, this removes that.
 pub fn take_last_date(edit text: Str) -> WrittenDate? {
-  var rest = text.trim_end().trim_suffix(" at")
+  var rest = text.trim_end().trim_suffix(" at").trim_suffix(" -")
   last = take_last_word(edit rest)
   date = numeric_date(last.trim_suffix("T")) else try take_named_date(edit rest, last)
   text = rest
   date
+}
+
+// If the text begins with a real date, as in ", 4/1/27] Ann", this removes that and its weekday.
+pub fn take_first_date(edit text: Str) -> WrittenDate? {
+  var end = 0
+  for _ in 0..most_words_in_date {
+    start = text.bytes.skip(end, word_breaks)
+    word = text[start..].cut_in(word_breaks).0.trim_suffix(":")
+    end = start + word.size
+    if word.get(0) is not some('0'..='9') { continue }
+    var lead = text[..end]
+    date = take_last_date(edit lead) else continue
+    _ = take_weekday(edit lead, date)
+
+    // A phone number such as 555-010-0123 has the shape of a date.
+    if date.is_real() and lead.trim_chars(word_breaks).is_empty() {
+      text = text[end..]
+      return date
+    }
+  }
+
+  none
 }
 
 // If the text ends with a weekday that the date could fall on, this removes that. Monday is 1.

@@ -1,6 +1,6 @@
 // Works out what each pasted line says.
 import ./clock { ClockTime, find_time }
-import ./dates { DateOrder, WrittenDate, take_last_date, take_weekday }
+import ./dates { DateOrder, WrittenDate, take_first_date, take_last_date, take_weekday }
 import ./senders { Layout, Sender, find_sender, has_bar_after_name, has_letter, padding }
 
 pub data Stamp { date: WrittenDate?, time: ClockTime, name: Text, layout: Layout }
@@ -29,10 +29,14 @@ fn draft_of(pasted: Str, order: DateOrder?) -> Draft {
   line = plain_text(pasted)
   if line.is_blank() { return :untimed(:blank) }
   found = find_time(line) else return :untimed(read_heading(line))
-  var before = found.before
+  var before = found.before, after = found.after
   date = take_last_date(edit before)
+  if date is none and take_first_date(edit after) is some(late) {
+    return :timed(Timed { before, weekday: none, date: late, time: found.time, after })
+  }
+
   weekday = weekday_at_end(before, date else :incomplete, order)
-  :timed(Timed { before, weekday, date, time: found.time, after: found.after })
+  :timed(Timed { before, weekday, date, time: found.time, after })
 }
 
 fn weekday_at_end(before: Str, date: WrittenDate, order: DateOrder?) -> Weekday? {
@@ -75,9 +79,15 @@ fn finish(draft: Draft, habits: Habits) -> Line {
     :untimed(line) => line
     :timed(line) => {
       Sender { name, layout } = sender_of(line, habits) else return :other
+      if line.date is none and ends_with_date(name) { return :other }
       :stamped(Stamp { date: line.date, time: line.time, name, layout })
     }
   }
+}
+
+fn ends_with_date(name: Str) -> Bool {
+  var rest = name
+  take_last_date(edit rest) is some(date) and date.is_real()
 }
 
 fn sender_of(line: Timed, habits: Habits) -> Sender? {

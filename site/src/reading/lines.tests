@@ -53,11 +53,16 @@ test "a line has no sender if it's unclear where the name begins or ends" {
     "17,Ann,09:02",
     "17\tAnn\t09:02",
     "09:02 EST,Ann",
+    "09:02 Ann 2027-01-04",
     "9:00-10:00 Ann",
     "9:00 - 10:00 Ann",
     "09:02:11+99:00,Ann",
   )
   expect read_line(line) == :other
+}
+
+test "a phone number after a time isn't its date" {
+  expect name_in("09:02 555-010-0123: hello") == "555-010-0123"
 }
 
 test "a sentence that mentions a time has no sender" {

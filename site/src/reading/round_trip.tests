@@ -61,9 +61,11 @@ const time_styles: List<Text> = [
   "<24> GMT+1", "<12> <AM> +01:00",
 ]
 
-const stamp_styles: List<Text> = date_styles.flat_map(
-  date => time_styles.map(clock => date + clock)
-) + ["", "Z", "+01:00", "-05:00", "-05", ":<ss>Z"].map(end => "<year>-<mm>-<dd>T<24>{end}")
+const iso_endings: List<Text> = ["", "Z", "+01:00", "-05:00", "-05", ":<ss>Z"]
+
+const stamp_styles: List<Text> = iso_endings.map(ending => "<year>-<mm>-<dd>T<24>{ending}")
+  + date_styles.flat_map(date => time_styles.map(clock => date + clock))
+  + ["<24>, <dd>/<mm>/<year>", "<12> <AM> <Day> <d> <Mon> <year>", "<year>-<mm>-<dd> - <24>"]
 
 const layouts: List<Text> = [
   "<stamp> <name>",
@@ -84,6 +86,12 @@ const layouts: List<Text> = [
   "<cell>,<stamp>,hello",
   `<quoted>,"<stamp>"`,
 ]
+
+// CSV has to quote milliseconds after a comma, or they'd be a cell of their own.
+fn style_for(layout: Str, stamp: Str) -> Text {
+  needs_quotes = layout.starts_with("<stamp>,") and stamp.ends_with(",250")
+  layout.replace("<stamp>", if needs_quotes { "\"{stamp}\"" } else { stamp })
+}
 
 data Said { at: Int, name: Text }
 
@@ -129,7 +137,7 @@ fn heard_in(chat: Chat) -> List<Said> {
 }
 
 test "every name comes back whole, with its time, in every layout" {
-  style = each(layouts).replace("<stamp>", each(stamp_styles))
+  style = style_for(each(layouts), each(stamp_styles))
 
   // These begin at midnight, and go on past noon.
   thread = List.filled_by(names.size, i => Said { at: sunday + i * 35 * 60, name: names[i] })
@@ -142,12 +150,12 @@ test "every name comes back whole, with its time, in every layout" {
 // In some layouts, these can't be told from the rest of the line.
 const awkward_names: List<Text> = [
   "Sun", "Friday", "Am Lee", "pm-bot", "Lee,Ann", "+44 7700 900123", "+1 555 0100", "Kim to",
-  "Ann Today", "Bot 2.0", "One Two Three Four Five Six",
+  "Ann Today", "Bot 2.0", "555-010-0123", "One Two Three Four Five Six",
 ]
 
 test "an awkward name comes back whole, with its time, or its line is listed as left out" {
   set_time_limit(120s)
-  style = each(layouts).replace("<stamp>", each(stamp_styles))
+  style = style_for(each(layouts), each(stamp_styles))
   for name in awkward_names {
     thread = [Said { at: sunday, name: "Bob" }, Said { at: sunday + day / 2, name }]
     chat = read_back(thread, style)
@@ -168,7 +176,7 @@ test "a pasted storm is a duet just when two names wrote it" (
   stamp: u8,
 ) {
   layout = each(layouts)
-  style = layout.replace("<stamp>", stamp_styles[stamp % stamp_styles.size])
+  style = style_for(layout, stamp_styles[stamp % stamp_styles.size])
   tick = if style.contains("<ss>") { 1 } else { 60 }
   cutoff = 200 * tick
   var at = sunday + Int(start % 1_000_000_000) / tick * tick
