@@ -14,15 +14,28 @@ pub table Problem | explanation: Str {
 
 pub data Skipped { key line_number: Int, text: Text, problem: Problem }
 
-pub data Chat {
-  people: List<Text> = [],
-  // These are in the order that they were pasted.
-  messages: List<Message> = [],
-  skipped: List<Skipped> = [],
+pub type Chat {
+  pub readonly people: List<Text> = [],
+  pub readonly messages: List<Message> = [],
+  // The number of the line that each message came from.
+  sources: ProofOnly<List<Int>> = proof_only([]),
+  pub readonly skipped: List<Skipped> = [],
   // Without dates, the chat begins on day 0.
-  has_dates: Bool = false,
+  pub readonly has_dates: Bool = false,
   // This is none unless the chat has a date such as 4/1/27.
-  date_order: DateOrder? = none,
+  pub readonly date_order: DateOrder? = none,
+}
+  claim @sources.size == @messages.size
+
+spec fn Chat.accounts_for(self, line: Line, number: Int) -> Bool {
+  is_message = @sources.has(number)
+  is_listed = @skipped.any(listed => listed.line_number == number)
+  match line {
+    :blank => not is_message and not is_listed
+    :heading(_) => not is_message
+    :stamped(_) => is_message != is_listed
+    :other => is_listed and not is_message
+  }
 }
 
 pub fn Chat.messages_by_person(self) -> List<Int> {
@@ -32,11 +45,31 @@ pub fn Chat.messages_by_person(self) -> List<Int> {
 }
 
 pub fn read_chat(pasted: Str, order: DateOrder? = none) -> Chat {
+  spec written = pasted.lines()
+  spec meanings = read_lines(written, order: order)
+
+  // Each line is a message, a heading, blank or listed as left out.
+  claim every i in 0..written.size { result.accounts_for(meanings[i], i + 1) }
+
+  // The messages keep the order of their lines, and no line is a message twice or listed twice.
+  claim every i in 1..result.sources.size { result.sources[i - 1] < result.sources[i] }
+  claim every i in 1..result.skipped.size {
+    result.skipped[i - 1].line_number < result.skipped[i].line_number
+  }
+
+  // Nothing is made up, and a line that's left out is listed as it was written.
+  claim every number in result.sources { 1 <= number <= written.size }
+  claim every listed in result.skipped { written.get(listed.line_number - 1) == listed.text }
+
   texts = pasted.lines()
   lines = read_lines(texts, order: order)
   var reader = Reader(lines, order)
   for index, line in lines {
-    reader.read(line) catch problem {
+    invariant every i in 0..index { reader.chat.accounts_for(lines[i], i + 1) }
+    invariant every number in reader.chat.sources { 1 <= number <= index }
+    invariant every listed in reader.chat.skipped { listed.line_number <= index }
+
+    reader.read(line, index + 1) catch problem {
       reader.chat.skipped.push(Skipped { line_number: index + 1, text: texts[index], problem })
     }
   }
@@ -98,13 +131,20 @@ fn is_exported(stamp: Stamp) -> Bool {
   stamp.layout == :time_name_and_text and stamp.date is not none
 }
 
-fn Reader.read(edit self, line: Line) {
+fn Reader.read(edit self, line: Line, number: Int) {
+  claim @chat.skipped == old @chat.skipped
+  claim if succeeds and line is :stamped(_) {
+    @chat.sources == old @chat.sources + [number]
+  } else {
+    identical(@chat, old @chat)
+  }
+
   match line {
     :blank => return
     :other => fail Problem.no_stamp
     :heading(_) if not @chat.has_dates => @turn_to_next_day()
     :heading(date) => @turn_to(date)
-    :stamped(stamp) => @add_message(stamp)
+    :stamped(stamp) => @add_message(stamp, number)
   }
 }
 
@@ -120,7 +160,7 @@ fn Reader.turn_to(edit self, written: WrittenDate) {
   if date is none { fail Problem.bad_date }
 }
 
-fn Reader.add_message(edit self, stamp: Stamp) {
+fn Reader.add_message(edit self, stamp: Stamp, number: Int) {
   name_key = unicode.name_key(stamp.name)
   if not @members.has(name_key) { fail Problem.out_of_place }
   if stamp.date is some(date) { @turn_to(date) }
@@ -134,4 +174,5 @@ fn Reader.add_message(edit self, stamp: Stamp) {
   sender = copy @senders.get_or_insert(name_key, @chat.people.size)
   if sender == @chat.people.size { @chat.people.push(stamp.name) }
   @chat.messages.push(Message { at, sender })
+  @chat.sources = proof_only(@chat.sources + [number])
 }

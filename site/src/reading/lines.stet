@@ -20,6 +20,18 @@ data Weekday { number: Int, lead: Text }
 data Habits { has_weekdays: Bool, bar_ends_name: Bool }
 
 pub fn read_lines(pasted: [Str], order: DateOrder? = none) -> List<Line> {
+  claim result.size == pasted.size
+
+  // Only an empty line is blank, and one that has a time is never passed over as a heading.
+  claim every i, text in pasted { (result[i] == :blank) == plain_text(text).is_blank() }
+  claim every i, text in pasted {
+    if result[i] is :heading(_) { find_time(plain_text(text)) is none }
+  }
+
+  claim every i, text in pasted {
+    if result[i] is :stamped(stamp) { find_time(plain_text(text))?.time == stamp.time }
+  }
+
   drafts = pasted.map(text => draft_of(text, order))
   habits = habits_of(drafts)
   drafts.map(draft => finish(draft, habits))
