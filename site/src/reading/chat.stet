@@ -26,6 +26,17 @@ pub type Chat {
   pub readonly date_order: DateOrder? = none,
 }
   claim @sources.size == @messages.size
+  claim every message in @messages { message.sender < @people.size }
+  // Nobody is counted as two people.
+  claim every j in 0..@people.size {
+    every i in 0..j { not is_same_name(@people[i], @people[j]) }
+  }
+
+pub spec fn is_same_name(a: Str, b: Str) -> Bool { unicode.name_key(a) == unicode.name_key(b) }
+
+spec fn Chat.has_sender_of(self, message: Message, line: Line) -> Bool {
+  line is :stamped(stamp) and is_same_name(@people[message.sender], stamp.name)
+}
 
 spec fn Chat.accounts_for(self, line: Line, number: Int) -> Bool {
   is_message = @sources.has(number)
@@ -39,6 +50,14 @@ spec fn Chat.accounts_for(self, line: Line, number: Int) -> Bool {
 }
 
 pub fn Chat.messages_by_person(self) -> List<Int> {
+  claim result.size == @people.size
+  claim every person in 0..@people.size {
+    result[person] == @messages.count(message => message.sender == person)
+  }
+
+  // Every message is credited to somebody, once.
+  claim result.sum() == @messages.size
+
   var sent = List.filled(@people.size, 0)
   for message in @messages { sent[message.sender] += 1 }
   sent
@@ -61,6 +80,11 @@ pub fn read_chat(pasted: Str, order: DateOrder? = none) -> Chat {
   claim every number in result.sources { 1 <= number <= written.size }
   claim every listed in result.skipped { written.get(listed.line_number - 1) == listed.text }
 
+  // Each message is from the person that its line names.
+  claim every i, message in result.messages {
+    result.has_sender_of(message, meanings[result.sources[i] - 1])
+  }
+
   texts = pasted.lines()
   lines = read_lines(texts, order: order)
   var reader = Reader(lines, order)
@@ -68,6 +92,9 @@ pub fn read_chat(pasted: Str, order: DateOrder? = none) -> Chat {
     invariant every i in 0..index { reader.chat.accounts_for(lines[i], i + 1) }
     invariant every number in reader.chat.sources { 1 <= number <= index }
     invariant every listed in reader.chat.skipped { listed.line_number <= index }
+    invariant every i, message in reader.chat.messages {
+      reader.chat.has_sender_of(message, lines[reader.chat.sources[i] - 1])
+    }
 
     reader.read(line, index + 1) catch problem {
       reader.chat.skipped.push(Skipped { line_number: index + 1, text: texts[index], problem })
@@ -85,6 +112,10 @@ type Reader {
   earliest: Int?,
   home_offset: Int,
 }
+  claim every name_key, person in @senders {
+    person < @chat.people.size and unicode.name_key(@chat.people[person]) == name_key
+  }
+  claim every name in @chat.people { @senders.has(unicode.name_key(name)) }
 
 fn Reader.new(lines: [Line], order: DateOrder?) -> Reader {
   stamps = lines.filter_map(line => if line is :stamped(stamp) { some(stamp) } else { none })
@@ -133,8 +164,12 @@ fn is_exported(stamp: Stamp) -> Bool {
 
 fn Reader.read(edit self, line: Line, number: Int) {
   claim @chat.skipped == old @chat.skipped
+  claim every person, name in old @chat.people { @chat.people.get(person) == name }
   claim if succeeds and line is :stamped(_) {
     @chat.sources == old @chat.sources + [number]
+      and @chat.messages.last() is some(added)
+      and @chat.messages == old @chat.messages + [added]
+      and @chat.has_sender_of(added, line)
   } else {
     identical(@chat, old @chat)
   }
