@@ -38,6 +38,22 @@ spec fn Chat.has_sender_of(self, message: Message, line: Line) -> Bool {
   line is :stamped(stamp) and is_same_name(@people[message.sender], stamp.name)
 }
 
+// The message is at the line's time of day in the home zone, and on the line's date if it has one.
+spec fn has_time_of(message: Message, line: Line, order: DateOrder?, home_offset: Int) -> Bool {
+  :stamped(stamp) = line else return false
+  zone = stamp.time.offset else home_offset
+  midnight = message.at - home_offset + zone - stamp.time.since_midnight
+  written = stamp.date else return midnight.floor_mod(day) == 0
+  written.resolve(order else :day_first) is some(date) and midnight == Int(date.day_number()) * day
+}
+
+spec fn is_dated_by_member(line: Line, order: DateOrder?, members: Set<Text>) -> Bool {
+  line is :stamped(stamp)
+    and members.has(unicode.name_key(stamp.name))
+    and stamp.date is some(written)
+    and written.resolve(order else :day_first) is not none
+}
+
 spec fn Chat.accounts_for(self, line: Line, number: Int) -> Bool {
   is_message = @sources.has(number)
   is_listed = @skipped.any(listed => listed.line_number == number)
@@ -66,6 +82,7 @@ pub fn Chat.messages_by_person(self) -> List<Int> {
 pub fn read_chat(pasted: Str, order: DateOrder? = none) -> Chat {
   spec written = pasted.lines()
   spec meanings = read_lines(written, order: order)
+  spec start = Reader(meanings, order)
 
   // Each line is a message, a heading, blank or listed as left out.
   claim every i in 0..written.size { result.accounts_for(meanings[i], i + 1) }
@@ -85,6 +102,16 @@ pub fn read_chat(pasted: Str, order: DateOrder? = none) -> Chat {
     result.has_sender_of(message, meanings[result.sources[i] - 1])
   }
 
+  // Each message is at the time that its line gives.
+  claim every i, message in result.messages {
+    has_time_of(message, meanings[result.sources[i] - 1], result.date_order, start.home_offset)
+  }
+
+  // A line with a real date, a time and a member's name is never left out.
+  claim every i, line in meanings {
+    if is_dated_by_member(line, result.date_order, start.members) { result.sources.has(i + 1) }
+  }
+
   texts = pasted.lines()
   lines = read_lines(texts, order: order)
   var reader = Reader(lines, order)
@@ -94,6 +121,22 @@ pub fn read_chat(pasted: Str, order: DateOrder? = none) -> Chat {
     invariant every listed in reader.chat.skipped { listed.line_number <= index }
     invariant every i, message in reader.chat.messages {
       reader.chat.has_sender_of(message, lines[reader.chat.sources[i] - 1])
+    }
+
+    invariant reader.has_settings_of(start)
+    invariant every i, message in reader.chat.messages {
+      has_time_of(
+        message,
+        lines[reader.chat.sources[i] - 1],
+        start.chat.date_order,
+        start.home_offset,
+      )
+    }
+
+    invariant every i in 0..index {
+      if is_dated_by_member(lines[i], start.chat.date_order, start.members) {
+        reader.chat.sources.has(i + 1)
+      }
     }
 
     reader.read(line, index + 1) catch problem {
@@ -117,7 +160,18 @@ type Reader {
   }
   claim every name in @chat.people { @senders.has(unicode.name_key(name)) }
 
+spec fn Reader.has_settings_of(self, other: Reader) -> Bool {
+  identical(@members, other.members)
+    and @home_offset == other.home_offset
+    and @chat.has_dates == other.chat.has_dates
+    and @chat.date_order == other.chat.date_order
+}
+
 fn Reader.new(lines: [Line], order: DateOrder?) -> Reader {
+  claim every line in lines {
+    if date_on(line) is some(date) and date != :incomplete { result.chat.has_dates }
+  }
+
   stamps = lines.filter_map(line => if line is :stamped(stamp) { some(stamp) } else { none })
   written = lines.filter_map(date_on).filter(date => date != :incomplete)
   needs_order = written.any(date => date is :year_last(..))
@@ -163,6 +217,8 @@ fn is_exported(stamp: Stamp) -> Bool {
 }
 
 fn Reader.read(edit self, line: Line, number: Int) {
+  claim @has_settings_of(old self)
+  claim if @chat.has_dates and is_dated_by_member(line, @chat.date_order, @members) { succeeds }
   claim @chat.skipped == old @chat.skipped
   claim every person, name in old @chat.people { @chat.people.get(person) == name }
   claim if succeeds and line is :stamped(_) {
@@ -170,6 +226,7 @@ fn Reader.read(edit self, line: Line, number: Int) {
       and @chat.messages.last() is some(added)
       and @chat.messages == old @chat.messages + [added]
       and @chat.has_sender_of(added, line)
+      and has_time_of(added, line, @chat.date_order, @home_offset)
   } else {
     identical(@chat, old @chat)
   }
