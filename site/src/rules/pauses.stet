@@ -35,6 +35,11 @@ pub fn pauses_in(pasted: [Message]) -> List<Int> {
 
 // Returns none if the pauses don't fall into short ones and long ones.
 pub fn learn(pauses: [Int]) -> Rhythm? {
+  // A learned cutoff is a round one of at least 2 minutes, between the usual reply and the usual
+  // lull.
+  claim if result is some(rhythm) { cutoffs.has(rhythm.cutoff) and rhythm.cutoff >= 120 }
+  claim if result is some(rhythm) { rhythm.reply <= rhythm.cutoff < rhythm.lull }
+
   candidates = cutoffs.filter(cutoff => cutoff >= shortest_learned_cutoff)
   scored = candidates.filter_map(cutoff => separation(pauses, cutoff).map(score => (cutoff, score)))
   (_, best_score) = try scored.max_by(((_, score)) => score)

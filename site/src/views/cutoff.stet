@@ -15,7 +15,7 @@ pub view CutoffSlider() {
       min="0"
       max={cutoffs.size - 1}
       value={@notch}
-      on.input={station.choose_cutoff(cutoffs.get(value))}
+      on.input={station.choose_cutoff(value)}
     />
     <button
       class="ghost small"

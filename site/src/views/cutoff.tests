@@ -1,4 +1,5 @@
 import test_tabs { css, role }
+import time
 import ../page_helpers { open_chat, small_chat, text_of }
 
 with test_tabs
@@ -31,4 +32,26 @@ test "a chat with nothing to learn from says so, and its cutoff isn't kept for t
   tab.type("Cutoff", "18")
   tab.click("Back to the sample")
   expect tab.is_disabled("Reset")
+}
+
+test "at every notch, a pause of the displayed length stays in a storm, and a second more ends it" {
+  set_time_limit(120s)
+  notches: List<(Int, Text)> = [(30, "30 s")]
+    + [1, 2, 3, 5, 7, 10, 15, 20, 30, 45].map(n => (n * 60, "{n} min"))
+    + [1, 2, 3, 4, 6, 8, 12].map(n => (n * 3600, "{n} h"))
+    + [(86_400, "1 d")]
+  var at = time.parse("2027-02-01T09:00:00Z") else panic("that's a moment")
+  var text = "{at} Ann"
+  for pause in notches.flat_map(((seconds, _)) => [seconds, seconds + 1]) {
+    at += 1s * pause
+    text.add("\n{at} Ann")
+  }
+
+  tab = open_chat(text)
+  expect tab.attribute("Cutoff", "max") == "{notches.size - 1}"
+  for notch, (_, label) in notches {
+    tab.type("Cutoff", "{notch}")
+    expect text_of(tab, ".cutoff b, .storm h2") == "{label} | Monologue, {2 * notch + 2} messages"
+    expect tab.texts(css(".storm dd")).last() == label
+  }
 }
