@@ -3,7 +3,7 @@ import ./reading/chat { Chat }
 import ./rules/kinds { Kind, kind_of, voices }
 import ./rules/pauses { day, hour }
 import ./rules/storms { Storm }
-import ./rules/tally { Lead, lead_in, tallies }
+import ./rules/tally { Lead, lead_in, leaders }
 import ./wording { clock, day_name, listed, span }
 
 pub data Item { key topic: Text, text: Text }
@@ -45,9 +45,9 @@ fn headline_for(commonest: [Kind]) -> Text {
 fn messages(count: Int) -> Text { count.with_noun("message", "messages") }
 
 fn fronts(chat: Chat, storms: [Storm]) -> Item? {
-  counted = tallies(storms, chat.people.size)
-  starters = credit(chat, lead_in(counted.map(tally => tally.started)), "started")
-  enders = credit(chat, lead_in(counted.map(tally => tally.ended)), "ended")
+  most = leaders(storms, chat.people.size)
+  starters = credit(chat, most.starters, "started")
+  enders = credit(chat, most.enders, "ended")
   Item { topic: "Fronts", text: "{starters}. {enders}, and nobody had anything to add." }
 }
 

@@ -33,3 +33,40 @@ test "the biggest pile-on is named after whoever started it" {
     "Storm B made landfall on Day 1, with 4 messages in 2 min."
   )
 }
+
+type Coworker = ann | bob | cy | di
+
+data Exchange { starter: Coworker, replies: List<Coworker> }
+
+// A plain version of the credit, from who it was in each storm.
+fn plain_credit(people: [Text], doers: [Coworker], verb: Str) -> Text {
+  for most in reverse 1..=doers.size {
+    storms = if most == 1 { "1 storm" } else { "{most} storms" }
+    match people.filter(name => doers.count(doer => doer.name == name) == most) {
+      [] => continue
+      [a] => return "{a} {verb} {storms}"
+      [a, b] => return "{a} and {b} {verb} {storms} each"
+      [a, b, c] => return "{a}, {b} and {c} {verb} {storms} each"
+      [a, b, ..] => return "{a}, {b} and 2 others {verb} {storms} each"
+    }
+  }
+
+  panic("there were no storms")
+}
+
+test "the report names whoever started and ended the most" (first: Exchange, more: List<Exchange>) {
+  exchanges = [first] + more
+  var text = ""
+  for i, exchange in exchanges {
+    for sender in [exchange.starter] + exchange.replies {
+      text.add("{2027 + i}-01-04 09:00 {sender.name}\n")
+    }
+  }
+
+  people = read_chat(text).people
+  starters = exchanges.map(exchange => exchange.starter)
+  enders = exchanges.map(exchange => exchange.replies.last() else exchange.starter)
+  expect report_on(text).items[0].text
+    == "{plain_credit(people, starters, "started")}. {plain_credit(people, enders, "ended")}, "
+      + "and nobody had anything to add."
+}

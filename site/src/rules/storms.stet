@@ -9,9 +9,17 @@ pub data Message { at: Instant, sender: Size }
 pub type Storm { pub readonly messages: List<Message> }
   claim @messages.size > 0
 
-pub fn Storm.first(self) -> Message { @messages[0] }
+pub fn Storm.first(self) -> Message {
+  claim result == @messages.first()
 
-pub fn Storm.last(self) -> Message { @messages[@messages.size - 1] }
+  @messages[0]
+}
+
+pub fn Storm.last(self) -> Message {
+  claim result == @messages.last()
+
+  @messages[@messages.size - 1]
+}
 
 pub fn Storm.seconds(self) -> Int { @last().at - @first().at }
 
