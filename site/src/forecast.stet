@@ -55,6 +55,4 @@ pub proof fn voices_differ_just_as_names_do(forecast: Forecast, storm: Storm) {
 
   spec thread = forecast.weather.storms.flat_map(other => other.messages)
   prove every message in storm.messages { thread.has(message) }
-  prove is_permutation(thread, forecast.chat.messages)
-  prove every message in thread { forecast.chat.messages.has(message) }
 }

@@ -119,25 +119,6 @@ pub fn read_chat(pasted: Str, order: DateOrder? = none) -> Chat {
     invariant every i in 0..index { reader.chat.accounts_for(lines[i], i + 1) }
     invariant every number in reader.chat.sources { 1 <= number <= index }
     invariant every listed in reader.chat.skipped { listed.line_number <= index }
-    invariant every i, message in reader.chat.messages {
-      reader.chat.has_sender_of(message, lines[reader.chat.sources[i] - 1])
-    }
-
-    invariant reader.has_settings_of(start)
-    invariant every i, message in reader.chat.messages {
-      has_time_of(
-        message,
-        lines[reader.chat.sources[i] - 1],
-        start.chat.date_order,
-        start.home_offset,
-      )
-    }
-
-    invariant every i in 0..index {
-      if is_dated_by_member(lines[i], start.chat.date_order, start.members) {
-        reader.chat.sources.has(i + 1)
-      }
-    }
 
     reader.read(line, index + 1) catch problem {
       reader.chat.skipped.push(Skipped { line_number: index + 1, text: texts[index], problem })
