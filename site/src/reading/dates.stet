@@ -38,6 +38,7 @@ pub fn take_last_date(edit text: Str) -> WrittenDate? {
 
 // If the text begins with a real date, as in ", 4/1/27] Ann", this removes that and its weekday.
 pub fn take_first_date(edit text: Str) -> WrittenDate? {
+  if not text.bytes.any(byte => byte.is_digit()) { return none }
   var end = 0
   for _ in 0..most_words_in_date {
     start = text.bytes.skip(end, word_breaks)

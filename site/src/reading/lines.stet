@@ -52,7 +52,7 @@ fn draft_of(pasted: Str, order: DateOrder?) -> Draft {
 }
 
 fn weekday_at_end(before: Str, date: WrittenDate, order: DateOrder?) -> Weekday? {
-  if ends_with_bracket(before) { return none }
+  if before.is_empty() or ends_with_bracket(before) { return none }
   var lead = before
   number = try take_weekday(edit lead, date, order: order)
 
@@ -77,7 +77,7 @@ fn habits_of(drafts: [Draft]) -> Habits {
     if line.date is not none { dates += 1 }
     if line.date is not none and line.weekday is not none { dates_with_weekday += 1 }
     if line.weekday is some(weekday) { weekdays.push(weekday) }
-    if not has_bar_after_name(line.after) { bar_ends_name = false }
+    bar_ends_name = bar_ends_name and has_bar_after_name(line.after)
   }
 
   // A surname stays the same from day to day.
@@ -98,6 +98,7 @@ fn finish(draft: Draft, habits: Habits) -> Line {
 }
 
 fn ends_with_date(name: Str) -> Bool {
+  if name.bytes.last() is not some('0'..='9') { return false }
   var rest = name
   take_last_date(edit rest) is some(date) and date.is_real()
 }

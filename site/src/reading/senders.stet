@@ -122,6 +122,7 @@ fn single_name(text: Str) -> Str? {
 // Removes the padding round a name, but not a bracket or a quote of its own, as in "Ann [HR]".
 fn trim_name(text: Str) -> Str {
   core = text.trim_chars(padding)
+  if core.is_empty() or core.size == text.size { return core }
   var start = text.bytes.skip(0, padding)
   var end = start + core.size
   for (open, close) in [("[", "]"), ("<", ">"), ("\"", "\"")] {
