@@ -57,6 +57,11 @@ test "a remark that ends with a time doesn't become a person" {
   expect read_chat("9:00 Ann\nBob 9:01").people == ["Ann", "Bob"]
 }
 
+test "people who share a surname in CSV stay apart" {
+  names: List<Text> = ["Lee, Ann", "Lee, Bob", "Ray, Cy"]
+  expect read_chat(names.map(name => "2027-01-04T09:02:11Z,\"{name}\"").join("\n")).people == names
+}
+
 test "a surname isn't taken for a weekday, even on that day" {
   date = each("2027-01-04 ", "2027-01-03 ", "")
   chat = read_chat("Wei Sun {date}09:02\n".repeat(each(1, 5)) + "Wei {date}09:03\nBob {date}09:04")

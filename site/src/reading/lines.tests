@@ -51,6 +51,7 @@ test "a line has no sender if it's unclear where the name begins or ends" {
     `09:02,"",hello`,
     "09:02\t\thello",
     "17,Ann,09:02",
+    "17 | Ann | 09:02",
     "17\tAnn\t09:02",
     "09:02 EST,Ann",
     "09:02 Ann 2027-01-04",

@@ -91,6 +91,7 @@ fn sender_before(lead: Str, after: Str) -> Sender? {
     rest = rest.trim_prefix("\"")
   } else {
     name = try single_name(lead)
+    if name.has('|') and lead.trim_end().ends_with("|") { return none }
   }
 
   is_mid_sentence = rest.trim_start_chars(spaces).get(0) is some(next)
