@@ -19,7 +19,7 @@
 - No storm contains a pause longer than the displayed cutoff. A pause that equals it stays in the storm.
 - Equal timestamps keep their pasted order.
 - A storm is called a duet only when exactly two people spoke.
-- Each pasted line is a message with its whole sender and its time, a heading, blank, or listed as left out.
+- Each pasted line is a message with its whole sender and its time, a heading, blank, or listed as left out. The guesses above are the known exceptions.
 - The storms on show are the current chat's, at one of the round cutoffs.
 - The chat never leaves the page, and isn't saved. Only the report can be copied, by its button.
 

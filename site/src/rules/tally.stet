@@ -25,7 +25,9 @@ pub fn tallies(storms: [Storm], people: Size) -> List<Tally> {
   }
 
   // No storm's start or end goes uncounted.
-  claim every storm in storms { storm.first().sender < people and storm.last().sender < people }
+  claim every storm in storms {
+    storm.first().sender < people and storm.last().sender < people
+  }
 
   var counted = List.filled(people, Tally {})
   for storm in storms {
