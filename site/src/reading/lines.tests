@@ -39,6 +39,7 @@ test "a cell is the sender's whole name, whatever it has inside" {
 test "on its own, a line's weekday goes with its date, unless it's in the name's cell" {
   expect name_in("Wei Sun 2027-01-03 09:02") == "Wei"
   expect name_in("Wei Sun 2027-01-04 09:02") == "Wei Sun"
+  expect name_in("Wei Sun 00:00, 03/01/2027") == "Wei Sun"
   expect name_in(each(`"Wei Sun" `, "Wei Sun,", "Wei Sun\t") + "2027-01-03 09:02") == "Wei Sun"
   expect name_in("Wei\tSun\t2027-01-03\t09:02") == "Wei"
 }

@@ -194,6 +194,7 @@ test "a pasted storm is a duet just when two names wrote it" (
   // If only Wei Sun writes, and only on a Sunday, the text is the same as Wei's with weekdays.
   could_be_weekdays = layout == "<name> <stamp>"
     and not style.contains("<Day>")
+    and not style.starts_with("<name> <24>")
     and thread.all(said => said.name.contains(" {weekday_of(said)}"))
   if could_be_weekdays {
     for edit said in thread { said.name = said.name.cut(' ').0 }
