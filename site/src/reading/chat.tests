@@ -17,6 +17,10 @@ test "messages come out in their pasted order, and a name's case doesn't matter"
   expect chat.people == ["Zoë", "Bob"] and chat.skipped.is_empty()
 }
 
+test "a file whose lines end in a carriage return alone has a message on each" {
+  expect read_chat("09:02,Ann,hi\r09:03,Bob,hi\r09:04,Cy,hi").people == ["Ann", "Bob", "Cy"]
+}
+
 test "without dates, a clock that goes back starts a new day, and one that stands still doesn't" {
   chat = read_chat("23:59 Ann\n23:59 Bob\n00:01 Cy")
   expect log_of(chat) == ["1970-01-01T23:59 Ann", "1970-01-01T23:59 Bob", "1970-01-02T00:01 Cy"]
