@@ -204,3 +204,19 @@ test "a pasted storm is a duet just when two names wrote it" (
   storms = Weather(chat.messages, cutoff).storms
   expect storms.map(storm => kind_of(storm) == :duet) == casts.map(cast => cast.size == 2)
 }
+
+const line_ends: List<Text> = ["\n", "\r\n", "\r", "\u{2028}", "\u{2029}"]
+
+test "each line is read and numbered by itself, however it ends" (ends: List<u8>) {
+  style = style_for(each(layouts), stamp_styles[0])
+  thread =
+    List.filled_by(ends.size, i => Said { at: sunday + day + i * 60, name: names[i % names.size] })
+  var pasted = ""
+  for i, said in thread {
+    pasted.add(line_for(said, style) + line_ends[ends[i] % line_ends.size])
+  }
+
+  chat = read_chat(pasted + "the end")
+  expect heard_in(chat) == thread
+  expect chat.skipped.map(line => (line.line_number, line.text)) == [(ends.size + 1, "the end")]
+}
