@@ -80,7 +80,7 @@ pub fn Chat.messages_by_person(self) -> List<Int> {
 }
 
 pub fn read_chat(pasted: Str, order: DateOrder? = none) -> Chat {
-  spec written = pasted.lines()
+  spec written = with_plain_line_ends(pasted).lines()
   spec meanings = read_lines(written, order: order)
   spec start = Reader(meanings, order)
 
@@ -112,7 +112,8 @@ pub fn read_chat(pasted: Str, order: DateOrder? = none) -> Chat {
     if is_dated_by_member(line, result.date_order, start.members) { result.sources.has(i + 1) }
   }
 
-  texts = pasted.lines()
+  plain = with_plain_line_ends(pasted)
+  texts = plain.lines()
   lines = read_lines(texts, order: order)
   var reader = Reader(lines, order)
   for index, line in lines {
@@ -126,6 +127,15 @@ pub fn read_chat(pasted: Str, order: DateOrder? = none) -> Chat {
   }
 
   reader.chat
+}
+
+// A spreadsheet or an editor on a Mac may end its lines in ways that `lines` doesn't know.
+fn with_plain_line_ends(pasted: Str) -> Text {
+  pasted
+    .replace("\r\n", "\n")
+    .replace("\r", "\n")
+    .replace("\u{2028}", "\n")
+    .replace("\u{2029}", "\n")
 }
 
 type Reader {

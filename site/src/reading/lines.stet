@@ -122,7 +122,7 @@ fn plain_text(line: Str) -> Text {
   for letter in line.chars {
     match letter {
       '\u{200e}' | '\u{200f}' | '\u{202a}'..='\u{202e}' | '\u{feff}' => continue
-      '\u{a0}' | '\u{202f}' | '\r' => plain.push(' ')
+      '\u{a0}' | '\u{202f}' => plain.push(' ')
       '–' | '—' => plain.push('-')
       else => plain.push_char(letter)
     }
