@@ -21,6 +21,15 @@ test "a file whose lines end in a carriage return alone has a message on each" {
   expect read_chat("09:02,Ann,hi\r09:03,Bob,hi\r09:04,Cy,hi").people == ["Ann", "Bob", "Cy"]
 }
 
+test "an invisible mark or a thin space doesn't make a new person" {
+  chat = read_chat("12:58 Ann\n12:59 \u{2068}Ann\u{2069}\n1:00\u{2009}PM Ann\n13:01 Ann\u{200b}")
+  expect chat.people == ["Ann"] and log_of(chat)[2] == "1970-01-01T13:00 Ann"
+}
+
+test "a full-width colon ends a name" {
+  expect read_chat("09:02 美咲：おはよう\n09:03 美咲：います？").people == ["美咲"]
+}
+
 test "without dates, a clock that goes back starts a new day, and one that stands still doesn't" {
   chat = read_chat("23:59 Ann\n23:59 Bob\n00:01 Cy")
   expect log_of(chat) == ["1970-01-01T23:59 Ann", "1970-01-01T23:59 Bob", "1970-01-02T00:01 Cy"]
