@@ -1,6 +1,7 @@
 // Writes chats with many names, dates and layouts, and reads them back. The writing shares no code
 // with the reading.
 import time { Date }
+import unicode
 import ../rules/kinds { kind_of }
 import ../rules/storms { Weather }
 import ./chat { Chat, read_chat }
@@ -35,6 +36,8 @@ const names: List<Text> = [
   "pm2",
   "UTCbot",
   "美咲",
+  "Ann 👩\u{200d}💻",
+  "Zoë ❤\u{fe0f}",
   "O'Neil",
   "Jean-Luc",
   "J. R. Smith Jr.",
@@ -219,4 +222,25 @@ test "each line is read and numbered by itself, however it ends" (ends: List<u8>
   chat = read_chat(pasted + "the end")
   expect heard_in(chat) == thread
   expect chat.skipped.map(line => (line.line_number, line.text)) == [(ends.size + 1, "the end")]
+}
+
+fn characters_where(is_wanted: fn(Char) -> Bool) -> List<Text> {
+  var found = List<Text>()
+  for code in 0..=0xffff {
+    if Char.of(code) is some(character) and is_wanted(character) { found.push("{character}") }
+  }
+
+  found
+}
+
+test "a line reads the same with any kind of space, and any invisible mark round its name" {
+  style = style_for(each(layouts), "<d> <Month> <year> <12> <AM>")
+  thread = [Said { at: sunday + 13 * 3600, name: "Ann Lee" }]
+  for space in characters_where(character => unicode.category(character) == :space_separator) {
+    expect heard_in(read_chat(line_for(thread[0], style).replace(" ", space))) == thread
+  }
+
+  for mark in characters_where(unicode.is_default_ignorable) {
+    expect heard_in(read_back([Said { ..thread[0], name: "{mark}Ann Lee{mark}" }], style)) == thread
+  }
 }
