@@ -1,4 +1,5 @@
 // Works out what each pasted line says.
+import unicode
 import ./clock { ClockTime, find_time }
 import ./dates { DateOrder, WrittenDate, take_first_date, take_last_date, take_weekday }
 import ./senders { Layout, Sender, find_sender, has_bar_after_name, has_letter, padding }
@@ -116,19 +117,27 @@ fn sender_of(line: Timed, habits: Habits) -> Sender? {
   if if_weekday is some(other) and other.layout != :name_then_time { none } else { if_name }
 }
 
-// Chat apps export invisible marks, narrow spaces and long dashes.
+// Chat apps export invisible marks, narrow spaces, long dashes and wide colons.
 fn plain_text(line: Str) -> Text {
   var plain = ""
   for letter in line.chars {
     match letter {
-      '\u{200e}' | '\u{200f}' | '\u{202a}'..='\u{202e}' | '\u{feff}' => continue
-      '\u{a0}' | '\u{202f}' => plain.push(' ')
+      '\t' | ' '..='~' => plain.push_char(letter)
       '–' | '—' => plain.push('-')
+      '：' => plain.push(':')
+      _ if letter.is_space() => plain.push(' ')
+      _ if unicode.is_default_ignorable(letter) and not shapes_end_of(plain, letter) => continue
       else => plain.push_char(letter)
     }
   }
 
   plain
+}
+
+// A joiner, a selector or a tag changes the look of the emoji or the script that it follows.
+fn shapes_end_of(text: Str, mark: Char) -> Bool {
+  text.bytes.last() is some(128..=255)
+    and mark is '\u{200c}' | '\u{200d}' | '\u{fe00}'..='\u{fe0f}' | '\u{e0020}'..='\u{e01ef}'
 }
 
 fn read_heading(line: Str) -> Line {
