@@ -100,6 +100,18 @@ test "a day that isn't a date doesn't become part of a name" {
   expect problems_in(read_chat(pasted)) == [(1, :no_stamp), (2, :no_stamp)]
 }
 
+test "no part of a date or a time is taken for a sender" {
+  pasted = each(
+    "04-Jan-2027 09:02,Ann\n04-Jan-2027 09:03,Bob",
+    "13/1/27, 11:59 a. m. - Ann: hola\n13/1/27, 12:01 p. m. - Bob: hola",
+    "Ann, Jan. 4, 2027, 11:59 p.m.\nBob, Jan. 5, 2027, 12:01 a.m.",
+    "[2027-01-04 09:02 EST] Ann: hi\n[2027-01-04 06:03 PST] Bob: hi",
+  )
+  chat = read_chat(pasted)
+  expect chat.people == ["Ann", "Bob"]
+  expect 0 < chat.messages[1].at - chat.messages[0].at <= 120
+}
+
 test "a bar ends a name only if every line has one" {
   expect read_chat("9:00 Ann | hi\n9:01 Bob | note: hi").people == ["Ann", "Bob"]
   chat = read_chat("9:00 Ann | HR: hi\n9:01 Ann | IT: hi\n9:02 Bob: hi\n9:03 Ann | HR")
