@@ -53,15 +53,18 @@ const date_styles: List<Text> = [
   "<d>.<mm>.<yy> ",
   "<d> <Month> <year> ",
   "<Mon> <d>, <year> at ",
+  "<Mon>. <d>, <year>, ",
+  "<dd>-<Mon>-<year> ",
+  "<d>-<Mon>-<yy> ",
   "<Day> <year>-<mm>-<dd> ",
   "<Day>, <d> <Mon> <year> ",
 ]
 
 // A paste's times are kept as written if they're all in one zone.
 const time_styles: List<Text> = [
-  "<24>", "<24>:<ss>", "<12> <AM>", "<12>:<ss>\u{202f}<AM>", "<12><a.m.>", "<24>Z", "<24>+01:00",
+  "<24>", "<24>:<ss>", "<12> <AM>", "<12>:<ss>\u{202f}<AM>", "<12><a>.m.", "<24>Z", "<24>+01:00",
   "<24>:<ss>.250-0800", "<24>:<ss>,250", "<24>:<ss> +0530", "<24>:<ss> -05:00", "<24> UTC",
-  "<24> GMT+1", "<12> <AM> +01:00",
+  "<24> GMT+1", "<12> <AM> +01:00", "<12> <a>. m.", "<12> <a>.m", "<12> <AM> EST", "<24> CET",
 ]
 
 const iso_endings: List<Text> = ["", "Z", "+01:00", "-05:00", "-05", ":<ss>Z"]
@@ -121,7 +124,7 @@ fn line_for(said: Said, style: Str) -> Text {
     ("12", "{(hours + 11) % 12 + 1}:{minutes}"),
     ("ss", (said.at % 60).zero_pad(2)),
     ("AM", if hours < 12 { "AM" } else { "PM" }),
-    ("a.m.", if hours < 12 { "a.m." } else { "p.m." }),
+    ("a", if hours < 12 { "a" } else { "p" }),
     ("name", said.name),
     ("quoted", quoted),
     ("cell", if said.name.has(',') or said.name.has('"') { quoted } else { said.name }),
@@ -148,6 +151,29 @@ test "every name comes back whole, with its time, in every layout" {
   expect chat.skipped == []
   for i, heard in heard_in(chat) { expect heard == thread[i] }
   expect chat.messages.size == thread.size
+}
+
+// The page needn't understand these, but it mustn't make people of them.
+const foreign_stamps: List<Text> = [
+  "<year><mm><dd> <24>",
+  "<d> janv. <year> <24>",
+  "<d>. Januar <year> <24>",
+  "<year>年1月<d>日 <24>",
+  "<year>/1/<d> 下午<12>",
+  "<dd>.<mm>.<yy> um <24>",
+  "<dd><Mon><year> <24>",
+  "<24>, <d>/1",
+  "<24> <Mon> <d>",
+  "<24> <d> <Mon>",
+]
+
+test "a line with an unfamiliar date comes back whole, or is listed as left out" {
+  style = style_for(each(layouts), each(foreign_stamps))
+  for name in names {
+    thread = [Said { at: sunday + day + 13 * 3600, name }]
+    chat = read_back(thread, style)
+    expect heard_in(chat) == thread[..1 - chat.skipped.size]
+  }
 }
 
 // In some layouts, these can't be told from the rest of the line.
