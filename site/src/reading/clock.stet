@@ -7,6 +7,15 @@ const digits_and_colons = ascii_set("0123456789:")
 // No zone is further than this from UTC.
 const widest_offset = 14 * hour
 
+// Each has its hours ahead of UTC. CST is taken to be America's, and BST Britain's.
+const named_zones: List<(Text, Int)> = [
+  ("Z", 0), (" UTC", 0), (" GMT", 0), (" BST", 1), (" CET", 1), (" CEST", 2), (" EST", -5),
+  (" EDT", -4), (" CST", -6), (" CDT", -5), (" MST", -7), (" MDT", -6), (" PST", -8), (" PDT", -7),
+]
+
+// What may follow the A of AM, or the P of PM.
+const half_of_day_endings: List<Text> = ["m", ".m.", ".m", ". m."]
+
 // Both are in seconds. The offset is the time zone's, if one was written.
 pub data ClockTime { since_midnight: Int, offset: Int? = none }
 
@@ -77,13 +86,13 @@ fn after_fraction(text: Str) -> Str? {
   if [" ", "-", "."].any(gap => has_digit_after(after, gap)) { none } else { after }
 }
 
-// Reads a zone such as Z, +01:00, " -0500" or " GMT+1".
+// Reads a zone such as Z, +01:00, " -0500", " EST" or " GMT+1".
 fn take_zone(edit rest: Str) -> Int? {
-  after_name = rest.strip_prefix("Z") else rest.strip_prefix(" UTC") else rest.strip_prefix(" GMT")
-  var ahead = after_name else rest.trim_prefix(" ")
+  named = named_zones.first_where(((name, _)) => rest.starts_with(name))
+  var ahead = if named is some((name, _)) { rest[name.size..] } else { rest.trim_prefix(" ") }
   size = ahead.size
   offset = take_offset(edit ahead)
-  if after_name is none {
+  if named is none {
     // After a space, "+1 555 0100" and "+1300 555 010" are phone numbers.
     could_be_phone =
       size - ahead.size < "+0100".size or rest.starts_with(" +1") and has_digit_after(ahead, " ")
@@ -92,7 +101,7 @@ fn take_zone(edit rest: Str) -> Int? {
 
   if not is_end_of_mark(ahead) { return none }
   rest = ahead
-  offset else 0
+  offset else (named.map(((_, hours)) => hours * hour) else 0)
 }
 
 fn take_offset(edit rest: Str) -> Int? {
@@ -114,9 +123,18 @@ fn take_offset_size(edit rest: Str) -> Int? {
 fn take_half_of_day(edit rest: Str, hours: Int) -> Int? {
   if hours >= 24 { return none }
   ahead = rest.trim_start_chars(ascii_set(" "))
-  for (mark, added) in [("am", 0), ("a.m.", 0), ("pm", 12), ("p.m.", 12)] {
-    if not ahead.first_bytes(mark.size).equals_no_case_ascii(mark) { continue }
-    after = ahead[mark.size..]
+  added = match ahead.get(0) {
+    some('a' | 'A') => 0
+    some('p' | 'P') => 12
+    else => return hours
+  }
+
+  // In "9:02 P. M. Jones", these are initials.
+  tail = ahead[1..]
+  if tail.starts_with(". M.") { return hours }
+  for ending in half_of_day_endings {
+    if not tail.first_bytes(ending.size).equals_no_case_ascii(ending) { continue }
+    after = tail[ending.size..]
     if not is_end_of_mark(after) { continue }
 
     // "9:02 pm-bot" and "9:02 Am Lee" could be read either way, so they aren't read at all.

@@ -26,12 +26,15 @@ test "a zone is read, but the end of a meeting isn't one" {
   expect offset_in("2027-01-04T09:02-05:00,Ann") == -18_000
   expect offset_in("09:02:11 +0100 Ann") == 3600
   expect offset_in("09:02 GMT-8") == -28_800
+  expect offset_in("9:02 AM PDT Ann") == -25_200
   expect offset_in("9:00-10:00") is none
 }
 
 test "the start of a sender isn't taken for a zone or a fraction" {
   sender = each(
     "Zoe",
+    " ESTHER",
+    " P. M. Jones",
     " +1 555 0100",
     " +1300 555 010",
     "+44 7700 900123",

@@ -1,5 +1,7 @@
 // Reads the date that comes just before or after a time, or that stands on a line by itself.
 import time { Date }
+import unicode
+import ./senders { has_letter }
 
 // How to read a date such as 4/1/27.
 pub type DateOrder = day_first | month_first
@@ -31,7 +33,7 @@ pub fn WrittenDate.is_real(self) -> Bool { DateOrder.all.any(order => @resolve(o
 pub fn take_last_date(edit text: Str) -> WrittenDate? {
   var rest = text.trim_end().trim_suffix(" at").trim_suffix(" -")
   last = take_last_word(edit rest)
-  date = numeric_date(last.trim_suffix("T")) else try take_named_date(edit rest, last)
+  date = joined_date(last.trim_suffix("T")) else try take_named_date(edit rest, last)
   text = rest
   date
 }
@@ -70,6 +72,31 @@ pub fn take_weekday(edit text: Str, date: WrittenDate, order: DateOrder? = none)
   weekday
 }
 
+// Whether the text has a date in it, or most of one, even in a form that can't be read.
+pub fn has_date_in(text: Str) -> Bool {
+  if not text.bytes.any(byte => byte.is_digit()) { return false }
+  words = text.split_in(word_breaks).filter(word => not word.is_empty())
+  for i, word in words {
+    if joined_date(word) is some(date) and (date.is_real() or i == 0 and word.has('/')) {
+      return true
+    }
+
+    if i > 0 and month_and_day(words[i - 1], word) is not none { return true }
+  }
+
+  // Without a letter, a day and a year may be parts of a phone number.
+  numbers = unicode.split_where(text, letter => not letter.is_digit())
+  has_day = numbers.any(number => 1 <= number.size <= 2)
+  has_year = numbers.any(number => number.size == 4 and number.starts_with("20"))
+  has_day and has_year and has_letter(text) or numbers.any(is_compact_date)
+}
+
+fn is_compact_date(digits: Str) -> Bool {
+  digits.size == 8
+    and digits.starts_with("20")
+    and Date.parse("{digits[..4]}-{digits[4..6]}-{digits[6..]}") is not none
+}
+
 fn take_last_word(edit text: Str) -> Text {
   trimmed = text.trim_end_chars(word_breaks)
   start = trimmed.bytes.find_last_where(byte => word_breaks.has(byte)).map(at => at + 1) else 0
@@ -77,9 +104,15 @@ fn take_last_word(edit text: Str) -> Text {
   trimmed[start..]
 }
 
-fn numeric_date(word: Str) -> WrittenDate? {
+// Reads "2027-01-04", "4/1/27" or "04-Jan-2027".
+fn joined_date(word: Str) -> WrittenDate? {
   parts = word.split_in(ascii_set("-/."))
   numbers = parts.filter_map(part => part.parse_digits(10))
+  if parts.size == 3 and numbers is [first, last] and month_number(parts[1]) is some(month) {
+    if parts[0].size == 4 { return :plain(first, month, last) }
+    return :plain(if parts[2].size == 2 { 2000 + last } else { last }, month, first)
+  }
+
   if numbers.size != parts.size { return none }
   match numbers {
     [year, month, day] if parts[0].size == 4 => :plain(year, month, day)
@@ -110,7 +143,9 @@ fn day_number(word: Str) -> Int? {
 }
 
 fn month_number(word: Str) -> Int? {
-  time.month_names.find_where(name => stands_for(word, name)).map(index => index + 1)
+  time.month_names
+    .find_where(name => stands_for(word.trim_suffix("."), name))
+    .map(index => index + 1)
 }
 
 fn stands_for(word: Str, name: Str) -> Bool {

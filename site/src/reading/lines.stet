@@ -1,7 +1,9 @@
 // Works out what each pasted line says.
 import unicode
 import ./clock { ClockTime, find_time }
-import ./dates { DateOrder, WrittenDate, take_first_date, take_last_date, take_weekday }
+import ./dates {
+  DateOrder, WrittenDate, has_date_in, take_first_date, take_last_date, take_weekday,
+}
 import ./senders { Layout, Sender, find_sender, has_bar_after_name, has_letter, padding }
 
 pub data Stamp { date: WrittenDate?, time: ClockTime, name: Text, layout: Layout }
@@ -92,16 +94,17 @@ fn finish(draft: Draft, habits: Habits) -> Line {
     :untimed(line) => line
     :timed(line) => {
       Sender { name, layout } = sender_of(line, habits) else return :other
-      if line.date is none and ends_with_date(name) { return :other }
+      if line.date is none and (has_date_in(name) or begins_with_date(line.after)) { return :other }
       :stamped(Stamp { date: line.date, time: line.time, name, layout })
     }
   }
 }
 
-fn ends_with_date(name: Str) -> Bool {
-  if name.bytes.last() is not some('0'..='9') { return false }
-  var rest = name
-  take_last_date(edit rest) is some(date) and date.is_real()
+// Finds a date that was too short to read, as in "Ann (9:02, 4/1): hello".
+fn begins_with_date(after: Str) -> Bool {
+  cell = after.trim_prefix(", ").cut_in(ascii_set(",;|\t:)]\"")).0
+  var rest = cell
+  take_last_date(edit rest) is not none and rest.is_blank() and has_date_in(cell)
 }
 
 fn sender_of(line: Timed, habits: Habits) -> Sender? {

@@ -54,7 +54,8 @@ test "a line has no sender if it's unclear where the name begins or ends" {
     "17,Ann,09:02",
     "17 | Ann | 09:02",
     "17\tAnn\t09:02",
-    "09:02 EST,Ann",
+    "09:02 NZDT,Ann",
+    "[09:02 NZDT] Ann: hello",
     "09:02 Ann 2027-01-04",
     "9:00-10:00 Ann",
     "9:00 - 10:00 Ann",

@@ -31,6 +31,9 @@ pub fn find_sender(before: Str, after: Str, bar_ends_name: Bool) -> Sender? {
 
   words = name.words().list()
   if not (1 <= words.size <= most_words_in_name) or name.has(':') { return none }
+
+  // In "[9:02 Uhr] Ann", the bracket shows that part of the time wasn't understood.
+  if name.count("]") > name.count("[") { return none }
   Sender { name: words.join(" "), layout }
 }
 
