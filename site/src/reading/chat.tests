@@ -70,6 +70,22 @@ test "a remark that ends with a time doesn't become a person" {
   expect read_chat("9:00 Ann\nBob 9:01").people == ["Ann", "Bob"]
 }
 
+test "a time in the text below a sender's line doesn't become a person" {
+  chat = read_chat("Ann  9:02 AM\nLunch?\nBob  9:03 AM\nHow about 12:30\nAnn  9:04 AM\nok")
+  expect log_of(chat) == ["1970-01-01T09:02 Ann", "1970-01-01T09:03 Bob", "1970-01-01T09:04 Ann"]
+}
+
+test "a notice doesn't become a person in a log with no dates, or one that's half notices" {
+  pasted = each(
+    "[09:00] Ann: hi\n[09:01] Bob joined the channel\n[09:02] Bob: hi",
+    "13/1/27, 09:00 - Ann added Bob\n13/1/27, 09:00 - Ann added Cy\n"
+      + "13/1/27, 09:01 - Ann: hi\n13/1/27, 09:02 - Bob: hi",
+    "13/1/27, 09:00 - Ann created group \"Team: fun\"\n"
+      + "13/1/27, 09:01 - Ann: hi\n13/1/27, 09:02 - Bob: hi",
+  )
+  expect read_chat(pasted).people == ["Ann", "Bob"]
+}
+
 test "people who share a surname in CSV stay apart" {
   names: List<Text> = ["Lee, Ann", "Lee, Bob", "Ray, Cy"]
   expect read_chat(names.map(name => "2027-01-04T09:02:11Z,\"{name}\"").join("\n")).people == names
