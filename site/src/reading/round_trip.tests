@@ -270,3 +270,77 @@ test "a line reads the same with any kind of space, and any invisible mark round
     expect heard_in(read_back([Said { ..thread[0], name: "{mark}Ann Lee{mark}" }], style)) == thread
   }
 }
+
+// How chat apps head a message whose text is on the lines below.
+const headers: List<Text> = [
+  "<name>  <12> <AM>",
+  "<name>  <24>",
+  "<name> — <dd>/<mm>/<year> <24>",
+  "<name>, [<dd>.<mm>.<year> <24>]",
+  "<name> <year>-<mm>-<dd> <24>",
+  "[<12> <AM>] <name>",
+]
+
+const remarks: List<Text> = [
+  "How about 12:30",
+  "Lunch 1:15 PM",
+  "Standup: 9:30",
+  "At 8:00",
+  "10:30 works",
+  "8:15 AM sharp",
+  "10:30 Standup: room 4",
+]
+
+data Post { speaker: u8, aside: u8?, is_aside_first: Bool }
+
+fn thread_of(posts: [Post]) -> List<Said> {
+  List.filled_by(posts.size, i => Said {
+    at: sunday + day + i * 60,
+    name: names[posts[i].speaker % names.size],
+  })
+}
+
+// Up to one message in three has a line that could be mistaken for something else.
+fn with_text_below(posts: [Post], header: Str, asides: [Text]) -> Text {
+  var pasted = "4 January 2027\n"
+  for i, said in thread_of(posts) {
+    var text: List<Text> = ["hello"]
+    if i % 3 == 2 and posts[i].aside is some(pick) { text.push(asides[pick % asides.size]) }
+    if posts[i].is_aside_first { text.reverse() }
+    pasted.add("{line_for(said, header)}\n{text.join("\n")}\n")
+  }
+
+  pasted
+}
+
+test "a time in a message's text changes nothing" (posts: List<Post>) {
+  chat = read_chat(with_text_below(posts, each(headers), remarks), order: :day_first)
+  expect heard_in(chat) == thread_of(posts)
+}
+
+const notices: List<Text> = [
+  "Ann added Bob",
+  "Cy left",
+  "You were added",
+  "* bob waves",
+  `Ann created group "Team: fun"`,
+]
+
+test "however many notices a log has, they change nothing" (first: Post, more: List<Post>) {
+  (stamp, said_as) = each(
+    ("<dd>/<mm>/<year>, <24> - ", "<name>: hello"),
+    ("[<24>] ", "<name>: hello"),
+    ("<24>:<ss> ", "<<name>> hello"),
+  )
+  posts = [first] + more
+  var pasted = "4 January 2027\n"
+  for i, said in thread_of(posts) {
+    if posts[i].aside is some(pick) {
+      pasted.add("{line_for(said, stamp)}{notices[pick % notices.size]}\n".repeat(pick % 3 + 1))
+    }
+
+    pasted.add("{line_for(said, stamp + said_as)}\n")
+  }
+
+  expect heard_in(read_chat(pasted, order: :day_first)) == thread_of(posts)
+}
