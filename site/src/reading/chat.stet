@@ -3,7 +3,8 @@ import unicode
 import ../rules/pauses { day }
 import ../rules/storms { Message }
 import ./dates { DateOrder, WrittenDate, likely_order }
-import ./lines { Line, Stamp, read_lines }
+import ./lines { Line, Stamp, read_lines, stamps_in }
+import ./members { members_of }
 
 pub table Problem | explanation: Str {
   no_stamp        | "doesn't have a time and a sender"
@@ -163,7 +164,7 @@ fn Reader.new(lines: [Line], order: DateOrder?) -> Reader {
     if date_on(line) is some(date) and date != :incomplete { result.chat.has_dates }
   }
 
-  stamps = lines.filter_map(line => if line is :stamped(stamp) { some(stamp) } else { none })
+  stamps = stamps_in(lines)
   written = lines.filter_map(date_on).filter(date => date != :incomplete)
   needs_order = written.any(date => date is :year_last(..))
   Reader {
@@ -171,7 +172,7 @@ fn Reader.new(lines: [Line], order: DateOrder?) -> Reader {
       has_dates: not written.is_empty(),
       date_order: if needs_order { order else likely_order(written) } else { none },
     },
-    members: members_of(stamps),
+    members: members_of(lines),
     earliest: if written.is_empty() { 0 } else { none },
     home_offset: stamps.filter_map(stamp => stamp.time.offset).first() else 0,
   }
@@ -183,28 +184,6 @@ fn date_on(line: Line) -> WrittenDate? {
     :stamped(stamp) => stamp.date
     :blank | :other => none
   }
-}
-
-// An export has lines that only look like messages, such as "09:00 - Ann added Bob". So a name
-// counts only if it's on at least one line that's laid out as most of them are.
-fn members_of(stamps: [Stamp]) -> Set<Text> {
-  is_export = stamps.count(is_exported) * 2 > stamps.size
-  names_first = stamps.count(stamp => stamp.layout == :name_then_time)
-  times_first = stamps.size - names_first
-  usual = stamps.filter(stamp => {
-    if is_export { return is_exported(stamp) }
-    if stamp.layout == :name_then_time {
-      names_first >= times_first
-    } else {
-      times_first >= names_first
-    }
-  })
-
-  Set.of(usual.map(stamp => unicode.name_key(stamp.name)))
-}
-
-fn is_exported(stamp: Stamp) -> Bool {
-  stamp.layout == :time_name_and_text and stamp.date is not none
 }
 
 fn Reader.read(edit self, line: Line, number: Int) {

@@ -16,8 +16,8 @@ const named_zones: List<(Text, Int)> = [
 // What may follow the A of AM, or the P of PM.
 const half_of_day_endings: List<Text> = ["m", ".m.", ".m", ". m."]
 
-// Both are in seconds. The offset is the time zone's, if one was written.
-pub data ClockTime { since_midnight: Int, offset: Int? = none }
+// Both numbers are in seconds. The offset is the time zone's, if one was written.
+pub data ClockTime { since_midnight: Int, offset: Int?, has_half_of_day: Bool }
 
 pub data Found { before: Str, time: ClockTime, after: Str }
 
@@ -43,10 +43,13 @@ fn take_time(edit rest: Str, is_iso: Bool) -> ClockTime? {
 
   // "9:00-10:00" is a meeting, though "T09:00-10:00" and "9:00:00-10:00" are in Hawaii.
   if seconds is none and not is_iso and has_digit_after(rest, "-") { return none }
+  size = rest.size
   hours = try take_half_of_day(edit rest, written_hours)
+  has_half_of_day = rest.size < size
   offset = take_zone(edit rest)
   if minutes >= 60 or (seconds else 0) >= 60 { return none }
-  ClockTime { since_midnight: hours * hour + minutes * minute + (seconds else 0), offset }
+  since_midnight = hours * hour + minutes * minute + (seconds else 0)
+  ClockTime { since_midnight, offset, has_half_of_day }
 }
 
 fn take_number(edit rest: Str, fewest_digits: Int, most_digits: Int) -> Int? {

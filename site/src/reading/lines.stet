@@ -6,7 +6,15 @@ import ./dates {
 }
 import ./senders { Layout, Sender, find_sender, has_bar_after_name, has_letter, padding }
 
-pub data Stamp { date: WrittenDate?, time: ClockTime, name: Text, layout: Layout }
+const marks_before_time = ascii_set(" \t,;|:-([")
+const marks_after_time = ascii_set(" \t,;|:-)]")
+
+// How a line is written, whoever sent it and whenever. The gap is between the name and the time.
+pub data Look { is_name_first: Bool, gap: Gap, has_half_of_day: Bool }
+
+pub type Gap = space | space_and_date | spaces | marks(Text)
+
+pub data Stamp { date: WrittenDate?, time: ClockTime, name: Text, layout: Layout, look: Look }
 
 pub type Line = blank | heading(WrittenDate) | stamped(Stamp) | other
 
@@ -38,6 +46,22 @@ pub fn read_lines(pasted: [Str], order: DateOrder? = none) -> List<Line> {
   drafts = pasted.map(text => draft_of(text, order))
   habits = habits_of(drafts)
   drafts.map(draft => finish(draft, habits))
+}
+
+pub fn stamps_in(lines: [Line]) -> List<Stamp> {
+  lines.filter_map(line => if line is :stamped(stamp) { some(stamp) } else { none })
+}
+
+// Whether the paste has what people said, below the lines that give their names.
+pub fn has_text_below(lines: [Line]) -> Bool {
+  var stamps = 0, followed = 0, is_below_stamp = false
+  for line in lines {
+    if line is :stamped(_) { stamps += 1 }
+    if line is :other and is_below_stamp { followed += 1 }
+    if line is not :blank { is_below_stamp = line is :stamped(_) }
+  }
+
+  followed >= 2 and followed * 2 >= stamps
 }
 
 fn draft_of(pasted: Str, order: DateOrder?) -> Draft {
@@ -95,9 +119,37 @@ fn finish(draft: Draft, habits: Habits) -> Line {
     :timed(line) => {
       Sender { name, layout } = sender_of(line, habits) else return :other
       if line.date is none and (has_date_in(name) or begins_with_date(line.after)) { return :other }
-      :stamped(Stamp { date: line.date, time: line.time, name, layout })
+      :stamped(Stamp {
+        date: line.date,
+        time: line.time,
+        name,
+        layout,
+        look: look_of(line, layout),
+      })
     }
   }
+}
+
+fn look_of(line: Timed, layout: Layout) -> Look {
+  is_name_first = layout == :name_then_time
+  between = if is_name_first {
+    line.before[line.before.trim_end_chars(marks_before_time).size..]
+  } else {
+    line.after[..line.after.bytes.skip(0, marks_after_time)]
+  }
+
+  Look {
+    is_name_first,
+    gap: gap_of(between, line.date),
+    has_half_of_day: line.time.has_half_of_day,
+  }
+}
+
+// Apps leave the date off today's messages, so it counts only if there's nothing else to go by.
+fn gap_of(between: Str, date: WrittenDate?) -> Gap {
+  marks = between.replace(" ", "")
+  if not marks.is_empty() { return :marks(marks) }
+  if between.size > 1 { :spaces } else if date is none { :space } else { :space_and_date }
 }
 
 // Finds a date that was too short to read, as in "Ann (9:02, 4/1): hello".

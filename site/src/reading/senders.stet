@@ -34,6 +34,9 @@ pub fn find_sender(before: Str, after: Str, bar_ends_name: Bool) -> Sender? {
 
   // In "[9:02 Uhr] Ann", the bracket shows that part of the time wasn't understood.
   if name.count("]") > name.count("[") { return none }
+
+  // In `Ann created group "Team: fun"`, the colon is inside a quotation.
+  if name.contains(` "`) and name.count(`"`) == 1 { return none }
   Sender { name: words.join(" "), layout }
 }
 

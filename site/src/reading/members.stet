@@ -1,0 +1,48 @@
+// Decides whose names count. A paste has lines that only look like messages, such as "09:00 - Ann
+// added Bob" and "How about 12:30". So a name has to be on a line that's laid out as most are.
+import unicode
+import ./lines { Line, Look, Stamp, has_text_below, stamps_in }
+
+// Returns each member's name key.
+pub fn members_of(lines: [Line]) -> Set<Text> {
+  var usual = stamps_in(lines)
+  if has_text_below(lines) { keep_commonest_look(edit usual) }
+  if is_export(usual) {
+    usual.retain(stamp => stamp.layout == :time_name_and_text)
+    dated = usual.count(stamp => stamp.date is not none)
+    if dated * 2 > usual.size { usual.retain(stamp => stamp.date is not none) }
+  } else {
+    keep_commoner_order(edit usual)
+  }
+
+  Set.of(usual.map(stamp => unicode.name_key(stamp.name)))
+}
+
+// An app heads every message alike, down to its punctuation.
+fn keep_commonest_look(edit stamps: List<Stamp>) {
+  var counts = Map<Look, Int>()
+  for stamp in stamps { counts.get_or_insert(stamp.look, 0) += 1 }
+  most = counts.values().max()
+  stamps.retain(stamp => counts.get(stamp.look) == most)
+}
+
+fn keep_commoner_order(edit stamps: List<Stamp>) {
+  names_first = stamps.count(stamp => stamp.layout == :name_then_time)
+  times_first = stamps.size - names_first
+  if names_first == times_first { return }
+  stamps.retain(stamp => (stamp.layout == :name_then_time) == (names_first > times_first))
+}
+
+// Whether most messages have their text on their line. Notices get no vote, since they may
+// outnumber the messages.
+fn is_export(stamps: [Stamp]) -> Bool {
+  with_text = stamps.count(stamp => stamp.layout == :time_name_and_text)
+  with_text > 0 and with_text * 2 > stamps.count(stamp => not could_be_notice(stamp))
+}
+
+// "Cy left" has the capitals of a sentence, which "Cy Lee" and "cy lee" don't.
+fn could_be_notice(stamp: Stamp) -> Bool {
+  if stamp.layout != :time_then_name { return false }
+  are_lower = stamp.name.words().list().map(word => unicode.is_lower(word.char_list()[0]))
+  are_lower.has(true) and not are_lower[0]
+}
