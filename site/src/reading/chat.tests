@@ -65,6 +65,16 @@ test "a heading with no year starts a day, and a message that's just a number do
   expect problems_in(chat) == [(3, :no_stamp)]
 }
 
+test "messages under different days' headings are that many days apart" {
+  (first, second, days) = each(
+    ("Yesterday", "Today", 1),
+    ("2027.01.04 Monday", "2027.01.05 Tuesday", 1),
+    ("Friday, January 8th", "Monday, January 11th", 3),
+  )
+  chat = read_chat("{first}\nAnn 9:02\n{second}\nBob 9:03")
+  expect chat.messages[1].at - chat.messages[0].at == days * 86_400 + 60
+}
+
 test "a remark that ends with a time doesn't become a person" {
   expect read_chat("9:00 Ann\nlunch 12:30\n9:01 Bob").people == ["Ann", "Bob"]
   expect read_chat("9:00 Ann\nBob 9:01").people == ["Ann", "Bob"]
