@@ -9,6 +9,7 @@ import ./chat { Chat, read_chat }
 // In seconds, midnight at the start of Sunday 3 January 2027.
 const sunday = 1_798_934_400
 const day = 86_400
+const leap_day = sunday + 422 * day
 
 // Many of these begin or end like each other, or like a part of a date or a time.
 const names: List<Text> = [
@@ -343,4 +344,36 @@ test "however many notices a log has, they change nothing" (first: Post, more: L
   }
 
   expect heard_in(read_chat(pasted, order: :day_first)) == thread_of(posts)
+}
+
+const heading_styles: List<Text> = [
+  "<d> <Month> <year>",
+  "<year>.<mm>.<dd> <Day>",
+  "<year>/<mm>/<dd>(<Day>)",
+  "Day changed <Day> <Mon> <dd> <year>",
+  "<Day>, <Month> <d>",
+  "<d> <Mon>",
+  "<Day>",
+]
+
+const rules: List<Text> = ["", " --- ", " === ", "**", " ─── "]
+
+data Gap { days: u8, minutes: u16 }
+
+test "every pause between days' headings is as long as it really was" (gaps: List<Gap>, start: u8) {
+  (style, rule) = (each(heading_styles), each(rules))
+  has_day = style != "<Day>"
+  var midnight = sunday + Int(start) * day, times = List<Int>(), pasted = ""
+  for gap in gaps {
+    midnight += (1 + Int(gap.days) % if has_day { 60 } else { 7 }) * day
+
+    // With no year and no weekday, nothing shows that 2028 has a leap day.
+    if style == "<d> <Mon>" and midnight > leap_day { break }
+    said = Said { at: midnight + Int(gap.minutes) * 60 % day, name: "Ann" }
+    times.push(said.at)
+    pasted.add(line_for(said, "{rule}{style}{rule}\n<24> <name>\n"))
+  }
+
+  heard = read_chat(pasted).messages
+  expect heard.map(message => message.at - heard[0].at) == times.map(at => at - times[0])
 }
