@@ -1,8 +1,10 @@
 // Reads a whole pasted thread into people and messages, and accounts for the lines that it skips.
+import time { DayNumber }
 import unicode
 import ../rules/pauses { day }
 import ../rules/storms { Message }
 import ./dates { DateOrder, WrittenDate, likely_order }
+import ./headings { Heading }
 import ./lines { Line, Stamp, read_lines, stamps_in }
 import ./members { members_of }
 
@@ -146,6 +148,8 @@ type Reader {
   // The earliest that a line with no date can have been sent, or none if its day isn't known.
   earliest: Int?,
   home_offset: Int,
+  // In a chat without dates, the last heading and the number of its day.
+  last_heading: (Heading, Int)? = none,
 }
   claim every name_key, person in @senders {
     person < @chat.people.size and unicode.name_key(@chat.people[person]) == name_key
@@ -161,11 +165,11 @@ spec fn Reader.has_settings_of(self, other: Reader) -> Bool {
 
 fn Reader.new(lines: [Line], order: DateOrder?) -> Reader {
   claim every line in lines {
-    if date_on(line) is some(date) and date != :incomplete { result.chat.has_dates }
+    if date_on(line) is some(date) and date.has_year() { result.chat.has_dates }
   }
 
   stamps = stamps_in(lines)
-  written = lines.filter_map(date_on).filter(date => date != :incomplete)
+  written = lines.filter_map(date_on).filter(date => date.has_year())
   needs_order = written.any(date => date is :year_last(..))
   Reader {
     chat: Chat {
@@ -180,7 +184,7 @@ fn Reader.new(lines: [Line], order: DateOrder?) -> Reader {
 
 fn date_on(line: Line) -> WrittenDate? {
   match line {
-    :heading(date) => date
+    :heading(heading) => heading.date
     :stamped(stamp) => stamp.date
     :blank | :other => none
   }
@@ -204,15 +208,23 @@ fn Reader.read(edit self, line: Line, number: Int) {
   match line {
     :blank => return
     :other => fail Problem.no_stamp
-    :heading(_) if not @chat.has_dates => @turn_to_next_day()
-    :heading(date) => @turn_to(date)
+    :heading(heading) if not @chat.has_dates => @count_days_to(heading)
+    :heading(heading) => @turn_to(heading.date)
     :stamped(stamp) => @add_message(stamp, number)
   }
 }
 
 // A heading such as "Monday, January 4th" has no year, but it does say that a day has begun.
-fn Reader.turn_to_next_day(edit self) {
-  @earliest = @chat.messages.last().map(latest => (latest.at / day + 1) * day) else 0
+fn Reader.count_days_to(edit self, heading: Heading) {
+  next_day = @chat.messages.last().map(latest => latest.at / day + 1) else 0
+  number = @day_of(heading).map(known => Int(known)) else next_day
+  @last_heading = (heading, number)
+  @earliest = number * day
+}
+
+fn Reader.day_of(self, heading: Heading) -> DayNumber? {
+  (last, number) = try @last_heading
+  DayNumber.of(number + try last.days_until(heading))
 }
 
 fn Reader.turn_to(edit self, written: WrittenDate) {

@@ -43,7 +43,7 @@ test "a heading dates the lines below it" {
 }
 
 test "lines under an unreadable heading aren't put on the day before" {
-  chat = read_chat("4 Jan 2027\n9:00 Ann\n5 Jan\n9:01 Bob")
+  chat = read_chat("4 Jan 2027\n9:00 Ann\n{each("5 Jan", "Today", "Tuesday")}\n9:01 Bob")
   expect problems_in(chat) == [(3, :bad_date), (4, :no_date)]
 }
 
@@ -70,6 +70,8 @@ test "messages under different days' headings are that many days apart" {
     ("Yesterday", "Today", 1),
     ("2027.01.04 Monday", "2027.01.05 Tuesday", 1),
     ("Friday, January 8th", "Monday, January 11th", 3),
+    ("26 Feb", "29 Feb", 3),
+    ("4 Jan", "4 Jan", 0),
   )
   chat = read_chat("{first}\nAnn 9:02\n{second}\nBob 9:03")
   expect chat.messages[1].at - chat.messages[0].at == days * 86_400 + 60

@@ -9,6 +9,7 @@ pub type DateOrder = day_first | month_first
 pub type WrittenDate =
   | plain(year: Int, month: Int, day: Int)
   | year_last(first: Int, second: Int, year: Int)
+  | yearless(month: Int, day: Int)
   | incomplete
 
 pub const weekday_names: List<Text> = [
@@ -23,9 +24,11 @@ pub fn WrittenDate.resolve(self, order: DateOrder) -> Date? {
     :plain(year, month, day) => Date.of(year, month, day)
     :year_last(day, month, year) if order == :day_first => Date.of(year, month, day)
     :year_last(month, day, year) => Date.of(year, month, day)
-    :incomplete => none
+    :yearless(..) | :incomplete => none
   }
 }
+
+pub fn WrittenDate.has_year(self) -> Bool { self is :plain(..) | :year_last(..) }
 
 pub fn WrittenDate.is_real(self) -> Bool { DateOrder.all.any(order => @resolve(order) is not none) }
 
@@ -126,7 +129,7 @@ fn joined_date(word: Str) -> WrittenDate? {
 // Reads "Jan 4, 2027" or "4th January 2027", of which the last word has already been taken.
 fn take_named_date(edit rest: Str, last: Str) -> WrittenDate? {
   middle = take_last_word(edit rest)
-  if month_and_day(middle, last) is not none { return :incomplete }
+  if month_and_day(middle, last) is some((month, day)) { return :yearless(month, day) }
   (month, day) = try month_and_day(take_last_word(edit rest), middle)
   year = try last.parse_digits(10)
   :plain(year, month, day)

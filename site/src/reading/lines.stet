@@ -4,6 +4,7 @@ import ./clock { ClockTime, find_time }
 import ./dates {
   DateOrder, WrittenDate, has_date_in, take_first_date, take_last_date, take_weekday,
 }
+import ./headings { Heading, read_heading }
 import ./senders { Layout, Sender, find_sender, has_bar_after_name, has_letter, padding }
 
 const marks_before_time = ascii_set(" \t,;|:-([")
@@ -16,7 +17,7 @@ pub type Gap = space | space_and_date | spaces | marks(Text)
 
 pub data Stamp { date: WrittenDate?, time: ClockTime, name: Text, layout: Layout, look: Look }
 
-pub type Line = blank | heading(WrittenDate) | stamped(Stamp) | other
+pub type Line = blank | heading(Heading) | stamped(Stamp) | other
 
 // A line that's been cut at its date and time, but whose sender may depend on the other lines.
 type Draft = untimed(Line) | timed(Timed)
@@ -67,7 +68,10 @@ pub fn has_text_below(lines: [Line]) -> Bool {
 fn draft_of(pasted: Str, order: DateOrder?) -> Draft {
   line = plain_text(pasted)
   if line.is_blank() { return :untimed(:blank) }
-  found = find_time(line) else return :untimed(read_heading(line))
+  found = find_time(line) else return :untimed(
+    if read_heading(line) is some(heading) { :heading(heading) } else { :other }
+  )
+
   var before = found.before, after = found.after
   date = take_last_date(edit before)
   if date is none and take_first_date(edit after) is some(late) {
@@ -193,14 +197,4 @@ fn plain_text(line: Str) -> Text {
 fn shapes_end_of(text: Str, mark: Char) -> Bool {
   text.bytes.last() is some(128..=255)
     and mark is '\u{200c}' | '\u{200d}' | '\u{fe00}'..='\u{fe0f}' | '\u{e0020}'..='\u{e01ef}'
-}
-
-fn read_heading(line: Str) -> Line {
-  var rest = line.trim_chars(padding)
-  date = take_last_date(edit rest) else return :other
-  _ = take_weekday(edit rest, :incomplete)
-
-  // A line such as "3.5" or "1/2" is likelier to be something that was said.
-  if date == :incomplete and not has_letter(line) { return :other }
-  if rest.is_blank() { :heading(date) } else { :other }
 }

@@ -74,7 +74,8 @@ test "a sentence that mentions a time has no sender" {
 }
 
 test "a date by itself is a heading" {
-  expect read_line("--- Monday, 4 January 2027 ---") == :heading(:plain(2027, 1, 4))
+  expect read_line("--- Monday, 4 January 2027 ---")
+    == :heading(Heading { date: :plain(2027, 1, 4), weekday: 1 })
   expect read_line("due on 2027-01-04") == :other
   expect read_line(" \t ") == :blank
 }
