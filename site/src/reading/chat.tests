@@ -87,6 +87,17 @@ test "a time in the text below a sender's line doesn't become a person" {
   expect log_of(chat) == ["1970-01-01T09:02 Ann", "1970-01-01T09:03 Bob", "1970-01-01T09:04 Ann"]
 }
 
+test "a date or a phone number that someone sent doesn't begin a day" {
+  reply = each("Jan 15", "15/01/2027", "555-010-0123")
+  chat = read_chat("Ann  9:02 AM\nWell?\nBob  9:03 AM\n{reply}\nAnn  9:04 AM\nok")
+  expect log_of(chat) == ["1970-01-01T09:02 Ann", "1970-01-01T09:03 Bob", "1970-01-01T09:04 Ann"]
+}
+
+test "a date that someone sent doesn't swap an export's days and months" {
+  chat = read_chat("[04/01/2027, 23:59] Ann: it's due\n01/12/2027\n[05/01/2027, 00:01] Bob: ok")
+  expect log_of(chat) == ["2027-01-04T23:59 Ann", "2027-01-05T00:01 Bob"]
+}
+
 test "a notice doesn't become a person in a log with no dates, or one that's half notices" {
   pasted = each(
     "[09:00] Ann: hi\n[09:01] Bob joined the channel\n[09:02] Bob: hi",
