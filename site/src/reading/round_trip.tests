@@ -319,6 +319,23 @@ test "a time in a message's text changes nothing" (posts: List<Post>) {
   expect heard_in(chat) == thread_of(posts)
 }
 
+test "a message that begins with a day or a date changes nothing" (posts: List<Post>) {
+  friday = Said { at: sunday + 12 * day, name: "" }
+  replies =
+    heading_styles.map(style => line_for(friday, style)) + ["Today", "1.2.10", "555-010-0123"]
+  answers = posts.map(post => Post { ..post, is_aside_first: true })
+  chat = read_chat(with_text_below(answers, each(headers), replies), order: :day_first)
+  expect heard_in(chat) == thread_of(posts)
+}
+
+test "a date in an export's text changes nothing" (days: List<u8>, first: u8, second: u8) {
+  style = style_for(each(layouts), each("<dd>/<mm>/<year> <24>", "<mm>/<dd>/<yy> <24>"))
+  lines =
+    days.map(count => line_for(Said { at: sunday + Int(count % 9) * day, name: "Ann" }, style))
+  mention = "\n{first % 32}/{second % 32}/2027\n"
+  expect heard_in(read_chat(lines.join(mention))) == heard_in(read_chat(lines.join("\n")))
+}
+
 const notices: List<Text> = [
   "Ann added Bob",
   "Cy left",
