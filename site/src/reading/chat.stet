@@ -171,10 +171,15 @@ fn Reader.new(lines: [Line], order: DateOrder?) -> Reader {
   stamps = stamps_in(lines)
   written = lines.filter_map(date_on).filter(date => date.has_year())
   needs_order = written.any(date => date is :year_last(..))
+
+  // A date on a line by itself may be something that was said, so the messages' own dates come
+  // first.
+  stamped = stamps.filter_map(stamp => stamp.date).filter(date => date is :year_last(..))
+  evidence = if stamped.size * 2 > stamps.size { stamped } else { written }
   Reader {
     chat: Chat {
       has_dates: not written.is_empty(),
-      date_order: if needs_order { order else likely_order(written) } else { none },
+      date_order: if needs_order { order else likely_order(evidence) } else { none },
     },
     members: members_of(lines),
     earliest: if written.is_empty() { 0 } else { none },

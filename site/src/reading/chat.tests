@@ -157,6 +157,11 @@ test "a bar ends a name only if every line has one" {
   expect chat.people == ["Ann | HR", "Ann | IT", "Bob"] and problems_in(chat) == [(4, :no_stamp)]
 }
 
+test "a heading settles the order of day and month if the messages' own dates don't" {
+  chat = read_chat("2027-01-04 09:00 Ann\n2027-01-04 09:01 Bob\n13/1/27\n09:00 Ann")
+  expect log_of(chat).last() == "2027-01-13T09:00 Ann"
+}
+
 test "the order of day and month can be chosen" {
   expect log_of(read_chat("4/1/27 09:00 Ann", order: :day_first)) == ["2027-01-04T09:00 Ann"]
   expect log_of(read_chat("4/1/27 09:00 Ann", order: :month_first)) == ["2027-04-01T09:00 Ann"]

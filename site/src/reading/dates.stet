@@ -53,8 +53,6 @@ pub fn take_first_date(edit text: Str) -> WrittenDate? {
     var lead = text[..end]
     date = take_last_date(edit lead) else continue
     _ = take_weekday(edit lead, date)
-
-    // A phone number such as 555-010-0123 has the shape of a date.
     if date.is_real() and lead.trim_chars(word_breaks).is_empty() {
       text = text[end..]
       return date
@@ -119,6 +117,8 @@ fn joined_date(word: Str) -> WrittenDate? {
   if numbers.size != parts.size { return none }
   match numbers {
     [year, month, day] if parts[0].size == 4 => :plain(year, month, day)
+    // A phone number such as 555-010-0123 has the shape of a date.
+    [_, _, _] if parts[0].size > 2 or parts[1].size > 2 => :incomplete
     [first, second, year] if parts[2].size == 2 => :year_last(first, second, 2000 + year)
     [first, second, year] if parts[2].size == 4 => :year_last(first, second, year)
     [_, _] | [_, _, _] => :incomplete

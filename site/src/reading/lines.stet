@@ -46,15 +46,45 @@ pub fn read_lines(pasted: [Str], order: DateOrder? = none) -> List<Line> {
 
   drafts = pasted.map(text => draft_of(text, order))
   habits = habits_of(drafts)
-  drafts.map(draft => finish(draft, habits))
+  lines = drafts.map(draft => finish(draft, habits))
+
+  // A date that's the first thing someone says, such as "Jan 15", doesn't begin a day.
+  said = first_lines_of_text(lines)
+  List.filled_by(lines.size, i => if lines[i] is :heading(_) and said.has(i) {
+    Line.other
+  } else {
+    lines[i]
+  })
 }
 
 pub fn stamps_in(lines: [Line]) -> List<Stamp> {
   lines.filter_map(line => if line is :stamped(stamp) { some(stamp) } else { none })
 }
 
-// Whether the paste has what people said, below the lines that give their names.
-pub fn has_text_below(lines: [Line]) -> Bool {
+// An app that puts a message's text below its sender heads every message alike. This returns the
+// commonest looks in a paste of that kind, and none in any other.
+pub fn header_looks(lines: [Line]) -> List<Look>? {
+  if not has_text_below(lines) { return none }
+  var counts = Map<Look, Int>()
+  for stamp in stamps_in(lines) { counts.get_or_insert(stamp.look, 0) += 1 }
+  most = counts.values().max()
+  counts.keys().filter(look => counts.get(look) == most)
+}
+
+fn first_lines_of_text(lines: [Line]) -> Set<Int> {
+  var found = Set<Int>(), is_below_header = false
+  looks = header_looks(lines) else return found
+  for i, line in lines {
+    if line is :blank { continue }
+    if is_below_header { _ = found.add(i) }
+    is_below_header =
+      line is :stamped(stamp) and stamp.layout != :time_name_and_text and looks.has(stamp.look)
+  }
+
+  found
+}
+
+fn has_text_below(lines: [Line]) -> Bool {
   var stamps = 0, followed = 0, is_below_stamp = false
   for line in lines {
     if line is :stamped(_) { stamps += 1 }

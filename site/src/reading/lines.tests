@@ -76,7 +76,7 @@ test "a sentence that mentions a time has no sender" {
 test "a date by itself is a heading" {
   expect read_line("--- Monday, 4 January 2027 ---")
     == :heading(Heading { date: :plain(2027, 1, 4), weekday: 1 })
-  expect read_line("due on 2027-01-04") == :other
+  expect read_line(each("due on 2027-01-04", "555-010-0123", "today", "sat")) == :other
   expect read_line(" \t ") == :blank
 }
 

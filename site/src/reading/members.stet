@@ -1,12 +1,12 @@
 // Decides whose names count. A paste has lines that only look like messages, such as "09:00 - Ann
 // added Bob" and "How about 12:30". So a name has to be on a line that's laid out as most are.
 import unicode
-import ./lines { Line, Look, Stamp, has_text_below, stamps_in }
+import ./lines { Line, Stamp, header_looks, stamps_in }
 
 // Returns each member's name key.
 pub fn members_of(lines: [Line]) -> Set<Text> {
   var usual = stamps_in(lines)
-  if has_text_below(lines) { keep_commonest_look(edit usual) }
+  if header_looks(lines) is some(looks) { usual.retain(stamp => looks.has(stamp.look)) }
   if is_export(usual) {
     usual.retain(stamp => stamp.layout == :time_name_and_text)
     dated = usual.count(stamp => stamp.date is not none)
@@ -16,14 +16,6 @@ pub fn members_of(lines: [Line]) -> Set<Text> {
   }
 
   Set.of(usual.map(stamp => unicode.name_key(stamp.name)))
-}
-
-// An app heads every message alike, down to its punctuation.
-fn keep_commonest_look(edit stamps: List<Stamp>) {
-  var counts = Map<Look, Int>()
-  for stamp in stamps { counts.get_or_insert(stamp.look, 0) += 1 }
-  most = counts.values().max()
-  stamps.retain(stamp => counts.get(stamp.look) == most)
 }
 
 fn keep_commoner_order(edit stamps: List<Stamp>) {
