@@ -83,7 +83,8 @@ test "a remark that ends with a time doesn't become a person" {
 }
 
 test "a time in the text below a sender's line doesn't become a person" {
-  chat = read_chat("Ann  9:02 AM\nLunch?\nBob  9:03 AM\nHow about 12:30\nAnn  9:04 AM\nok")
+  reply = each("ok", "Or 1:00")
+  chat = read_chat("Ann  9:02 AM\nLunch?\nBob  9:03 AM\nHow about 12:30\nAnn  9:04 AM\n{reply}")
   expect log_of(chat) == ["1970-01-01T09:02 Ann", "1970-01-01T09:03 Bob", "1970-01-01T09:04 Ann"]
 }
 

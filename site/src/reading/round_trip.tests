@@ -292,7 +292,9 @@ const remarks: List<Text> = [
   "10:30 Standup: room 4",
 ]
 
-data Post { speaker: u8, aside: u8?, is_aside_first: Bool }
+type Place = alone | first | last
+
+data Post { speaker: u8, aside: u8?, place: Place }
 
 fn thread_of(posts: [Post]) -> List<Said> {
   List.filled_by(posts.size, i => Said {
@@ -305,10 +307,19 @@ fn thread_of(posts: [Post]) -> List<Said> {
 fn with_text_below(posts: [Post], header: Str, asides: [Text]) -> Text {
   var pasted = "4 January 2027\n"
   for i, said in thread_of(posts) {
-    var text: List<Text> = ["hello"]
-    if i % 3 == 2 and posts[i].aside is some(pick) { text.push(asides[pick % asides.size]) }
-    if posts[i].is_aside_first { text.reverse() }
-    pasted.add("{line_for(said, header)}\n{text.join("\n")}\n")
+    aside = if i % 3 == 2 and posts[i].aside is some(pick) {
+      asides[pick % asides.size]
+    } else {
+      "ok"
+    }
+
+    text = match posts[i].place {
+      :alone => aside
+      :first => "{aside}\nhello"
+      :last => "hello\n{aside}"
+    }
+
+    pasted.add("{line_for(said, header)}\n{text}\n")
   }
 
   pasted
@@ -323,7 +334,8 @@ test "a message that begins with a day or a date changes nothing" (posts: List<P
   friday = Said { at: sunday + 12 * day, name: "" }
   replies =
     heading_styles.map(style => line_for(friday, style)) + ["Today", "1.2.10", "555-010-0123"]
-  answers = posts.map(post => Post { ..post, is_aside_first: true })
+  answers =
+    posts.map(post => if post.place == :last { Post { ..post, place: :first } } else { post })
   chat = read_chat(with_text_below(answers, each(headers), replies), order: :day_first)
   expect heard_in(chat) == thread_of(posts)
 }
