@@ -49,7 +49,7 @@ pub fn read_lines(pasted: [Str], order: DateOrder? = none) -> List<Line> {
   lines = drafts.map(draft => finish(draft, habits))
 
   // A date that's the first thing someone says, such as "Jan 15", doesn't begin a day.
-  said = first_lines_of_text(lines)
+  said = Set.of(below_headers(lines, header_looks(lines) else []))
   List.filled_by(lines.size, i => if lines[i] is :heading(_) and said.has(i) {
     Line.other
   } else {
@@ -64,35 +64,36 @@ pub fn stamps_in(lines: [Line]) -> List<Stamp> {
 // An app that puts a message's text below its sender heads every message alike. This returns the
 // commonest looks in a paste of that kind, and none in any other.
 pub fn header_looks(lines: [Line]) -> List<Look>? {
-  if not has_text_below(lines) { return none }
   var counts = Map<Look, Int>()
   for stamp in stamps_in(lines) { counts.get_or_insert(stamp.look, 0) += 1 }
   most = counts.values().max()
-  counts.keys().filter(look => counts.get(look) == most)
+  looks = counts.keys().filter(look => counts.get(look) == most)
+  if has_text_below(lines, looks) { looks } else { none }
 }
 
-fn first_lines_of_text(lines: [Line]) -> Set<Int> {
-  var found = Set<Int>(), is_below_header = false
-  looks = header_looks(lines) else return found
+fn is_header(line: Line, looks: [Look]) -> Bool {
+  line is :stamped(stamp) and stamp.layout != :time_name_and_text and looks.has(stamp.look)
+}
+
+// The index of the line below each header, passing over blank ones.
+fn below_headers(lines: [Line], looks: [Look]) -> List<Int> {
+  var found = List<Int>(), is_below = false
   for i, line in lines {
     if line is :blank { continue }
-    if is_below_header { _ = found.add(i) }
-    is_below_header =
-      line is :stamped(stamp) and stamp.layout != :time_name_and_text and looks.has(stamp.look)
+    if is_below { found.push(i) }
+    is_below = is_header(line, looks)
   }
 
   found
 }
 
-fn has_text_below(lines: [Line]) -> Bool {
-  var stamps = 0, followed = 0, is_below_stamp = false
-  for line in lines {
-    if line is :stamped(_) { stamps += 1 }
-    if line is :other and is_below_stamp { followed += 1 }
-    if line is not :blank { is_below_stamp = line is :stamped(_) }
-  }
+fn has_text_below(lines: [Line], looks: [Look]) -> Bool {
+  below = below_headers(lines, looks)
+  texts = below.count(i => lines[i] is not :heading(_) and not is_header(lines[i], looks))
+  headers = lines.count(line => is_header(line, looks))
 
-  followed >= 2 and followed * 2 >= stamps
+  // If every line has a time, it's just a list that mixes its layouts.
+  texts >= 2 and texts * 2 >= headers and below.any(i => lines[i] is :other)
 }
 
 fn draft_of(pasted: Str, order: DateOrder?) -> Draft {
