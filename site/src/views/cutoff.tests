@@ -1,4 +1,4 @@
-import test_tabs { css, role }
+import test_tabs { css, role, wait }
 import time
 import ../page_helpers { open_chat, small_chat, text_of }
 
@@ -54,4 +54,11 @@ test "at every notch, a pause of the displayed length stays in a storm, and a se
     expect text_of(tab, ".cutoff b, .storm h2") == "{label} | Monologue, {2 * notch + 2} messages"
     expect tab.texts(css(".storm dd")).last() == label
   }
+}
+
+test "the keyboard can find out how many pauses a bar stands for" {
+  tab = open_chat(small_chat)
+  tab.press_in(role(:img, "Up to 30 s: 1 pause"), "right")
+  wait(1s)
+  expect tab.has_text(role(:tooltip), "Over 30 s, up to 1 min: 5 pauses")
 }
