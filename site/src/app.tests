@@ -60,6 +60,21 @@ test "the page fits a phone, even with a crowd of long names" {
   expect text_of(tab, ".storm h2") == "Pile-on, 30 messages"
 }
 
+test "Tab and the arrow keys reach everything that has a tooltip" {
+  set_time_limit(120s)
+  tab = open_chat("9:00 Ann")
+  var tips = Set<Text>()
+  for _ in 0..tab.count(css("button, input, select, [tabindex='0']")) {
+    tab.press("tab")
+    while tab.count(css("[data-tip]:focus")) == 1 {
+      if not tips.add(tab.name_of(css("[data-tip]:focus"))) { break }
+      tab.press("right")
+    }
+  }
+
+  expect 0 < tips.size == tab.count(css("[data-tip]"))
+}
+
 test "random use doesn't break the page" {
   set_time_limit(120s)
   open_page().run_random_steps(30)
