@@ -28,8 +28,17 @@ pub view CutoffSlider() {
 }
 
 pub view PauseChart() {
+  // Tab stops at this bar alone, and the arrow keys go on to the others.
+  var tab_stop = 0
+
   live counts = histogram(station.pauses)
   live tallest = F64(max(@counts.max() else 0, 1)).sqrt()
+
+  fn focus_bar(bar: Int) {
+    if not (0 <= bar < @counts.size) { return }
+    @tab_stop = bar
+    Window.focus("bar-{bar}")
+  }
 
   <section class="panel pauses">
     <p class="kicker">"The barometer"</p>
@@ -38,11 +47,15 @@ pub view PauseChart() {
       for i, count in @counts key i {
         label = "{range_name(i)}: {count.with_noun("pause", "pauses")}"
         <div
+          id="bar-{i}"
           class.lull={i > @notch}
           class.edge={i == @notch}
           role="img"
           aria-label={label}
           data-tip={label}
+          tabindex={if i == @tab_stop { 0 } else { -1 }}
+          on.keydown.left.prevent={focus_bar(i - 1)}
+          on.keydown.right.prevent={focus_bar(i + 1)}
         >
           // The heights are square roots, or the replies would dwarf the lulls.
           <span style.height="{(F64(count).sqrt() / @tallest * 100.0).round()}%"></span>

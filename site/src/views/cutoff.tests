@@ -58,7 +58,9 @@ test "at every notch, a pause of the displayed length stays in a storm, and a se
 
 test "the keyboard can find out how many pauses a bar stands for" {
   tab = open_chat(small_chat)
-  tab.press_in(role(:img, "Up to 30 s: 1 pause"), "right")
+  tab.focus(role(:img, "Up to 30 s: 1 pause"))
+  wait(1s)  // The page scrolls to the chart, which would hide a tooltip.
+  tab.press("right")
   wait(1s)
   expect tab.has_text(role(:tooltip), "Over 30 s, up to 1 min: 5 pauses")
 }
