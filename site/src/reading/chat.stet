@@ -50,6 +50,10 @@ spec fn has_time_of(message: Message, line: Line, order: DateOrder?, home_offset
   written.resolve(order else :day_first) is some(date) and midnight == Int(date.day_number()) * day
 }
 
+spec fn is_undated_by_member(line: Line, members: Set<Text>) -> Bool {
+  line is :stamped(stamp) and stamp.date is none and members.has(unicode.name_key(stamp.name))
+}
+
 spec fn is_dated_by_member(line: Line, order: DateOrder?, members: Set<Text>) -> Bool {
   line is :stamped(stamp)
     and members.has(unicode.name_key(stamp.name))
@@ -115,6 +119,21 @@ pub fn read_chat(pasted: Str, order: DateOrder? = none) -> Chat {
     if is_dated_by_member(line, result.date_order, start.members) { result.sources.has(i + 1) }
   }
 
+  // In a chat without dates, neither is a line with just a time and a member's name.
+  claim every i, line in meanings {
+    if not result.has_dates and is_undated_by_member(line, start.members) {
+      result.sources.has(i + 1)
+    }
+  }
+
+  // Such a line, straight below a message, is never put before it, or a day or more after it.
+  claim every i in 1..result.messages.size {
+    if result.sources[i] == result.sources[i - 1] + 1
+        and is_undated_by_member(meanings[result.sources[i] - 1], start.members) {
+      0 <= result.messages[i].at - result.messages[i - 1].at < day
+    }
+  }
+
   plain = with_plain_line_ends(pasted)
   texts = plain.lines()
   lines = read_lines(texts, order: order)
@@ -123,6 +142,9 @@ pub fn read_chat(pasted: Str, order: DateOrder? = none) -> Chat {
     invariant every i in 0..index { reader.chat.accounts_for(lines[i], i + 1) }
     invariant every number in reader.chat.sources { 1 <= number <= index }
     invariant every listed in reader.chat.skipped { listed.line_number <= index }
+    invariant if reader.chat.sources.last() == index {
+      reader.earliest == reader.chat.messages.last()?.at
+    }
 
     reader.read(line, index + 1) catch problem {
       reader.chat.skipped.push(Skipped { line_number: index + 1, text: texts[index], problem })
@@ -155,6 +177,7 @@ type Reader {
     person < @chat.people.size and unicode.name_key(@chat.people[person]) == name_key
   }
   claim every name in @chat.people { @senders.has(unicode.name_key(name)) }
+  claim @chat.has_dates or @earliest is not none
 
 spec fn Reader.has_settings_of(self, other: Reader) -> Bool {
   identical(@members, other.members)
@@ -198,12 +221,18 @@ fn date_on(line: Line) -> WrittenDate? {
 fn Reader.read(edit self, line: Line, number: Int) {
   claim @has_settings_of(old self)
   claim if @chat.has_dates and is_dated_by_member(line, @chat.date_order, @members) { succeeds }
+  claim if not @chat.has_dates and is_undated_by_member(line, @members) { succeeds }
+  claim if succeeds and is_undated_by_member(line, @members) {
+    old @earliest is some(before) and @earliest is some(after) and 0 <= after - before < day
+  }
+
   claim @chat.skipped == old @chat.skipped
   claim every person, name in old @chat.people { @chat.people.get(person) == name }
   claim if succeeds and line is :stamped(_) {
     @chat.sources == old @chat.sources + [number]
       and @chat.messages.last() is some(added)
       and @chat.messages == old @chat.messages + [added]
+      and @earliest == added.at
       and @chat.has_sender_of(added, line)
       and has_time_of(added, line, @chat.date_order, @home_offset)
   } else {

@@ -46,6 +46,9 @@ pub fn kind_of(storm: Storm) -> Kind {
 pub fn storms_of_kind(storms: [Storm], kind: Kind) -> List<Size> {
   claim every index in 0..storms.size { result.has(index) == (kind_of(storms[index]) == kind) }
 
+  // None is counted twice, and none is made up.
+  claim result.size == storms.count(storm => kind_of(storm) == kind)
+
   var found = List<Size>()
   for index, storm in storms {
     if kind_of(storm) == kind { found.push(index) }
