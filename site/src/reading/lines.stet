@@ -1,19 +1,12 @@
 // Works out what each pasted line says.
 import unicode
+import ./bylines { Look, false_headings }
 import ./clock { ClockTime, find_time }
 import ./dates {
   DateOrder, WrittenDate, has_date_in, take_first_date, take_last_date, take_weekday,
 }
 import ./headings { Heading, read_heading }
-import ./senders { Layout, Sender, find_sender, has_bar_after_name, has_letter, padding }
-
-const marks_before_time = ascii_set(" \t,;|:-([")
-const marks_after_time = ascii_set(" \t,;|:-)]")
-
-// How a line is written, whoever sent it and whenever. The gap is between the name and the time.
-pub data Look { is_name_first: Bool, gap: Gap, has_half_of_day: Bool }
-
-pub type Gap = space | space_and_date | spaces | marks(Text)
+import ./senders { Layout, Sender, find_sender, has_bar_after_name, padding }
 
 pub data Stamp { date: WrittenDate?, time: ClockTime, name: Text, layout: Layout, look: Look }
 
@@ -22,10 +15,10 @@ pub type Line = blank | heading(Heading) | stamped(Stamp) | other
 // A line that's been cut at its date and time, but whose sender may depend on the other lines.
 type Draft = untimed(Line) | timed(Timed)
 
-data Timed { before: Text, weekday: Weekday?, date: WrittenDate?, time: ClockTime, after: Text }
+pub data Timed { before: Text, weekday: Weekday?, date: WrittenDate?, time: ClockTime, after: Text }
 
 // A word at the end of `before` that could be a weekday, and the text that leads up to it.
-data Weekday { number: Int, lead: Text }
+pub data Weekday { number: Int, lead: Text }
 
 // "Wei Sun 3 Jan 2027 9:02" may be from Wei, and "9:02 Ann | HR" from Ann. That depends on how the
 // rest of the paste is written.
@@ -47,53 +40,12 @@ pub fn read_lines(pasted: [Str], order: DateOrder? = none) -> List<Line> {
   drafts = pasted.map(text => draft_of(text, order))
   habits = habits_of(drafts)
   lines = drafts.map(draft => finish(draft, habits))
-
-  // A date that's the first thing someone says, such as "Jan 15", doesn't begin a day.
-  said = Set.of(below_headers(lines, header_looks(lines) else []))
-  List.filled_by(lines.size, i => if lines[i] is :heading(_) and said.has(i) {
-    Line.other
-  } else {
-    lines[i]
-  })
+  said = false_headings(lines)
+  List.filled_by(lines.size, i => if said.has(i) { Line.other } else { lines[i] })
 }
 
 pub fn stamps_in(lines: [Line]) -> List<Stamp> {
   lines.filter_map(line => if line is :stamped(stamp) { some(stamp) } else { none })
-}
-
-// An app that puts a message's text below its sender heads every message alike. This returns the
-// commonest looks in a paste of that kind, and none in any other.
-pub fn header_looks(lines: [Line]) -> List<Look>? {
-  var counts = Map<Look, Int>()
-  for stamp in stamps_in(lines) { counts.get_or_insert(stamp.look, 0) += 1 }
-  most = counts.values().max()
-  looks = counts.keys().filter(look => counts.get(look) == most)
-  if has_text_below(lines, looks) { looks } else { none }
-}
-
-fn is_header(line: Line, looks: [Look]) -> Bool {
-  line is :stamped(stamp) and stamp.layout != :time_name_and_text and looks.has(stamp.look)
-}
-
-// The index of the line below each header, passing over blank ones.
-fn below_headers(lines: [Line], looks: [Look]) -> List<Int> {
-  var found = List<Int>(), is_below = false
-  for i, line in lines {
-    if line is :blank { continue }
-    if is_below { found.push(i) }
-    is_below = is_header(line, looks)
-  }
-
-  found
-}
-
-fn has_text_below(lines: [Line], looks: [Look]) -> Bool {
-  below = below_headers(lines, looks)
-  texts = below.count(i => lines[i] is not :heading(_) and not is_header(lines[i], looks))
-  headers = lines.count(line => is_header(line, looks))
-
-  // If every line has a time, it's just a list that mixes its layouts.
-  texts >= 2 and texts * 2 >= headers and below.any(i => lines[i] is :other)
 }
 
 fn draft_of(pasted: Str, order: DateOrder?) -> Draft {
@@ -154,37 +106,10 @@ fn finish(draft: Draft, habits: Habits) -> Line {
     :timed(line) => {
       Sender { name, layout } = sender_of(line, habits) else return :other
       if line.date is none and (has_date_in(name) or begins_with_date(line.after)) { return :other }
-      :stamped(Stamp {
-        date: line.date,
-        time: line.time,
-        name,
-        layout,
-        look: look_of(line, layout),
-      })
+      look = Look(line, layout)
+      :stamped(Stamp { date: line.date, time: line.time, name, layout, look })
     }
   }
-}
-
-fn look_of(line: Timed, layout: Layout) -> Look {
-  is_name_first = layout == :name_then_time
-  between = if is_name_first {
-    line.before[line.before.trim_end_chars(marks_before_time).size..]
-  } else {
-    line.after[..line.after.bytes.skip(0, marks_after_time)]
-  }
-
-  Look {
-    is_name_first,
-    gap: gap_of(between, line.date),
-    has_half_of_day: line.time.has_half_of_day,
-  }
-}
-
-// Apps leave the date off today's messages, so it counts only if there's nothing else to go by.
-fn gap_of(between: Str, date: WrittenDate?) -> Gap {
-  marks = between.replace(" ", "")
-  if not marks.is_empty() { return :marks(marks) }
-  if between.size > 1 { :spaces } else if date is none { :space } else { :space_and_date }
 }
 
 // Finds a date that was too short to read, as in "Ann (9:02, 4/1): hello".

@@ -1,12 +1,13 @@
 // Decides whose names count. A paste has lines that only look like messages, such as "09:00 - Ann
 // added Bob" and "How about 12:30". So a name has to be on a line that's laid out as most are.
 import unicode
-import ./lines { Line, Stamp, header_looks, stamps_in }
+import ./bylines { byline_looks }
+import ./lines { Line, Stamp, stamps_in }
 
 // Returns each member's name key.
 pub fn members_of(lines: [Line]) -> Set<Text> {
   var usual = stamps_in(lines)
-  if header_looks(lines) is some(looks) { usual.retain(stamp => looks.has(stamp.look)) }
+  if byline_looks(lines) is some(looks) { usual.retain(stamp => looks.has(stamp.look)) }
   if is_export(usual) {
     usual.retain(stamp => stamp.layout == :time_name_and_text)
     dated = usual.count(stamp => stamp.date is not none)

@@ -273,7 +273,7 @@ test "a line reads the same with any kind of space, and any invisible mark round
 }
 
 // How chat apps head a message whose text is on the lines below.
-const headers: List<Text> = [
+const bylines: List<Text> = [
   "<name>  <12> <AM>",
   "<name>  <24>",
   "<name> — <dd>/<mm>/<year> <24>",
@@ -304,7 +304,7 @@ fn thread_of(posts: [Post]) -> List<Said> {
 }
 
 // Up to one message in three has a line that could be mistaken for something else.
-fn with_text_below(posts: [Post], header: Str, asides: [Text]) -> Text {
+fn with_text_below(posts: [Post], byline: Str, asides: [Text]) -> Text {
   var pasted = "4 January 2027\n"
   for i, said in thread_of(posts) {
     aside = if i % 3 == 2 and posts[i].aside is some(pick) {
@@ -319,14 +319,14 @@ fn with_text_below(posts: [Post], header: Str, asides: [Text]) -> Text {
       :last => "hello\n{aside}"
     }
 
-    pasted.add("{line_for(said, header)}\n{text}\n")
+    pasted.add("{line_for(said, byline)}\n{text}\n")
   }
 
   pasted
 }
 
 test "a time in a message's text changes nothing" (posts: List<Post>) {
-  chat = read_chat(with_text_below(posts, each(headers), remarks), order: :day_first)
+  chat = read_chat(with_text_below(posts, each(bylines), remarks), order: :day_first)
   expect heard_in(chat) == thread_of(posts)
 }
 
@@ -336,7 +336,7 @@ test "a message that begins with a day or a date changes nothing" (posts: List<P
     heading_styles.map(style => line_for(friday, style)) + ["Today", "1.2.10", "555-010-0123"]
   answers =
     posts.map(post => if post.place == :last { Post { ..post, place: :first } } else { post })
-  chat = read_chat(with_text_below(answers, each(headers), replies), order: :day_first)
+  chat = read_chat(with_text_below(answers, each(bylines), replies), order: :day_first)
   expect heard_in(chat) == thread_of(posts)
 }
 

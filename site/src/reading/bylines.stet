@@ -1,0 +1,75 @@
+// Some apps give each message a byline, such as "Ann  9:02 AM", and put its text on the lines
+// below. This tells bylines and headings from text that looks like them.
+import ./dates { WrittenDate }
+import ./lines { Line, Timed, stamps_in }
+import ./senders { Layout }
+
+const marks_before_time = ascii_set(" \t,;|:-([")
+const marks_after_time = ascii_set(" \t,;|:-)]")
+
+// How a line is written, whoever sent it and whenever. The gap is between the name and the time.
+pub data Look { is_name_first: Bool, gap: Gap, has_half_of_day: Bool }
+
+pub type Gap = space | space_and_date | spaces | marks(Text)
+
+pub fn Look.new(line: Timed, layout: Layout) -> Look {
+  is_name_first = layout == :name_then_time
+  between = if is_name_first {
+    line.before[line.before.trim_end_chars(marks_before_time).size..]
+  } else {
+    line.after[..line.after.bytes.skip(0, marks_after_time)]
+  }
+
+  gap = gap_of(between, line.date)
+  Look { is_name_first, gap, has_half_of_day: line.time.has_half_of_day }
+}
+
+// Apps leave the date off today's messages, so it counts only if there's nothing else to go by.
+fn gap_of(between: Str, date: WrittenDate?) -> Gap {
+  marks = between.replace(" ", "")
+  if not marks.is_empty() { return :marks(marks) }
+  if between.size > 1 { :spaces } else if date is none { :space } else { :space_and_date }
+}
+
+// An app writes every byline alike, so theirs is the commonest look, or those that tie for it.
+// Returns none if the paste has no text below its senders.
+pub fn byline_looks(lines: [Line]) -> List<Look>? {
+  var counts = Map<Look, Int>()
+  for stamp in stamps_in(lines) { counts.get_or_insert(stamp.look, 0) += 1 }
+  most = counts.values().max()
+  looks = counts.keys().filter(look => counts.get(look) == most)
+  if has_text_below(lines, looks) { looks } else { none }
+}
+
+fn is_byline(line: Line, looks: [Look]) -> Bool {
+  line is :stamped(stamp) and stamp.layout != :time_name_and_text and looks.has(stamp.look)
+}
+
+// The index of the line below each byline, passing over blank ones.
+fn below_bylines(lines: [Line], looks: [Look]) -> List<Int> {
+  var found = List<Int>(), is_below = false
+  for i, line in lines {
+    if line is :blank { continue }
+    if is_below { found.push(i) }
+    is_below = is_byline(line, looks)
+  }
+
+  found
+}
+
+fn has_text_below(lines: [Line], looks: [Look]) -> Bool {
+  below = below_bylines(lines, looks)
+  texts = below.count(i => lines[i] is not :heading(_) and not is_byline(lines[i], looks))
+  bylines = lines.count(line => is_byline(line, looks))
+
+  // If every line has a time, it's just a list that mixes its layouts.
+  texts >= 2 and texts * 2 >= bylines and below.any(i => lines[i] is :other)
+}
+
+// The indexes of the headings that are really the first thing someone said, such as "Jan 15".
+pub fn false_headings(lines: [Line]) -> Set<Int> {
+  claim every i in result { lines.get(i) is some(:heading(_)) }
+
+  looks = byline_looks(lines) else return Set()
+  Set.of(below_bylines(lines, looks).filter(i => lines[i] is :heading(_)))
+}
