@@ -110,6 +110,17 @@ test "a notice doesn't become a person in a log with no dates, or one that's hal
   expect read_chat(pasted).people == ["Ann", "Bob"]
 }
 
+test "a name with a small word in it isn't a notice" {
+  chat = read_chat("9:00 Jan de Vries\n9:01 Piet van Dam\n9:02 Bob: brb")
+  expect chat.people == ["Jan de Vries", "Piet van Dam", "Bob"]
+}
+
+test "below a message's text, Today begins a day, but a weekday alone is more text" {
+  (line, date) = each(("Today", "1970-01-02"), ("Monday", "1970-01-01"))
+  chat = read_chat("Ann  9:02 AM\nI can do\n{line}\nBob  9:03 AM\nok")
+  expect log_of(chat) == ["1970-01-01T09:02 Ann", "{date}T09:03 Bob"]
+}
+
 test "people who share a surname in CSV stay apart" {
   names: List<Text> = ["Lee, Ann", "Lee, Bob", "Ray, Cy"]
   expect read_chat(names.map(name => "2027-01-04T09:02:11Z,\"{name}\"").join("\n")).people == names

@@ -375,6 +375,11 @@ test "however many notices a log has, they change nothing" (first: Post, more: L
   expect heard_in(read_chat(pasted, order: :day_first)) == thread_of(posts)
 }
 
+test "one line with text doesn't make a notice of anyone's name" {
+  name = each(names + ["Jan de Vries", "ann lee", "Omar bin Said"])
+  expect read_chat("9:00 {name}\n9:01 Bob: brb").people == [name, "Bob"]
+}
+
 const heading_styles: List<Text> = [
   "<d> <Month> <year>",
   "<year>.<mm>.<dd> <Day>",
