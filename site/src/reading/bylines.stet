@@ -66,10 +66,20 @@ fn has_text_below(lines: [Line], looks: [Look]) -> Bool {
   texts >= 2 and texts * 2 >= bylines and below.any(i => lines[i] is :other)
 }
 
-// The indexes of the headings that are really the first thing someone said, such as "Jan 15".
+// The indexes of the headings that are likelier to be something that was said: a message's first
+// line, such as "Jan 15", or a weekday alone on any of its lines.
 pub fn false_headings(lines: [Line]) -> Set<Int> {
   claim every i in result { lines.get(i) is some(:heading(_)) }
 
-  looks = byline_looks(lines) else return Set()
-  Set.of(below_bylines(lines, looks).filter(i => lines[i] is :heading(_)))
+  var found = Set<Int>()
+  looks = byline_looks(lines) else return found
+  below = below_bylines(lines, looks)
+  first_lines = Set.of(below)
+  for i in below[0]..lines.size {
+    :heading(heading) = lines[i] else continue
+    is_weekday = heading.date == :incomplete and heading.weekday is not none
+    if is_weekday or first_lines.has(i) { _ = found.add(i) }
+  }
+
+  found
 }

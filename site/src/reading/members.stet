@@ -33,9 +33,11 @@ fn is_export(stamps: [Stamp]) -> Bool {
   with_text > 0 and with_text * 2 > stamps.count(stamp => not could_be_notice(stamp))
 }
 
-// "Cy left" has the capitals of a sentence, which "Cy Lee" and "cy lee" don't.
+// "Cy left" has the capitals of a sentence, which "Cy Lee", "cy lee" and "Cy van Dam" don't.
 fn could_be_notice(stamp: Stamp) -> Bool {
   if stamp.layout != :time_then_name { return false }
-  are_lower = stamp.name.words().list().map(word => unicode.is_lower(word.char_list()[0]))
-  are_lower.has(true) and not are_lower[0]
+  words = stamp.name.words().list()
+  not is_lower(words[0]) and words.any(word => is_lower(word) and word.char_count() > "van".size)
 }
+
+fn is_lower(word: Str) -> Bool { unicode.is_lower(word.char_list()[0]) }
