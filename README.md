@@ -6,6 +6,19 @@ Replays a group chat as storms over a little office, and shows who starts the do
     stet prove          # proves the claims
     stet test           # runs the tests, of which the page's need Chromium
 
+## Open questions
+
+- Is a lone message a storm? Every message has to belong to one, so it counts as a monologue, which its sender both starts and ends.
+- Is a slow chat among three people a pile-on? Here it is, since the kind goes only by the number of voices.
+- In a paste without dates, does an earlier time mean the next day, or lines that are out of order? It's taken as the next day.
+- Who sent a line that can be read in two ways? A wrong guess can miscount a storm's voices. These are the guesses:
+  - `Wei Sun 2027-01-03 09:02` is from Wei Sun, unless that day is a Sunday and the paste writes weekdays. It does if every dated line has one, or if most lines do and someone's changes.
+  - `Ann Mon 09:02` is from Ann Mon, but is left out if the paste writes weekdays.
+  - `09:02 Ann | HR: hi` is from Ann if every line has such a bar, and otherwise from Ann | HR.
+  - `09:02, Lee, Ann` is from Lee, `general,09:02,Ann` from general, and `09:02:11,250,Ann` from 250.
+  - `09:02 PM Dawn` and `09:02 GMT Dawn` are from Dawn, but `09:02 EST Dawn` is from EST Dawn.
+  - `09:02 Ann hello` is from Ann hello.
+
 ## Using it
 
 The page opens on a made-up office. Press **Paste your chat**, and paste or open your own, with a line for each message. Any one of these layouts works, and the dialog tells you which lines it will leave out. Nothing is sent anywhere, or saved.
@@ -20,7 +33,17 @@ The page opens on a made-up office. Press **Paste your chat**, and paste or open
 - **The cutoff** is learned from the chat's pauses. Move its slider to split or merge storms.
 - The weather report can be copied back into the chat. Below it are each person's figures, and a log of every storm.
 
-## The rules
+## Rules that must always hold
+
+- Every message belongs to exactly one storm.
+- No storm contains a pause longer than the displayed cutoff. A pause that equals it stays in the storm.
+- Equal timestamps keep their pasted order.
+- A storm is called a duet only when exactly two people spoke.
+- Each pasted line is a message with its whole sender and its time, a heading, blank, or listed as left out. The guesses above are the known exceptions.
+- The storms on show are the current chat's, at one of the round cutoffs.
+- The chat never leaves the page, and isn't saved. Only the report can be copied, by its button.
+
+## What's proved, and what's tested
 
 The proofs are about calls that finish. That none of them panics is only tested.
 
@@ -52,14 +75,31 @@ The proofs are about calls that finish. That none of them panics is only tested.
 
 **Only tested:**
 
-- A line comes back with its whole sender and its time, or else is listed as left out. reading/round_trip.tests tries some 40 names with some 100 ways to write a date and time, in 17 layouts, and checks the duets of generated chats from their text. Some lines can be read in two ways, and a wrong reading can miscount the voices, so NOTES.md lists the known ones.
+- A line comes back with its whole sender and its time, or else is listed as left out. reading/round_trip.tests tries some 40 names with some 100 ways to write a date and time, in 17 layouts, and checks the duets of generated chats from their text. Some lines can be read in two ways, and a wrong reading can miscount the voices, so the open questions list the known ones.
 - Which cutoff is learned, and that each of the 19 is displayed as the length that it is.
 - The report's words, including putting names to those it picked, the other figures, and the clouds' shapes and places.
 - What the page shows, and that its controls pass on the right chat and cutoff. Tests read back its text, and the canvas's pixels for lightning, lit rooms and signs. The rest of the painting was checked by eye.
 
 **Checked as it runs:** a chat that's put on show has a message, and the replay stays inside it.
 
-NOTES.md has the smaller rules.
+## Other rules
+
+- Times are read to the second, as written. Those with a zone are moved to the first zone in the paste. A zone is Z, UTC, GMT or an offset, and a date goes just before or just after its time.
+- Names that differ only in case are one person. A name has at most five words and no colon, and the dashes, tildes and separators round it are dropped.
+- A line is left out if it's unclear where its name begins or ends, as in `09:02,Lee, Ann`, `17,Ann,09:02` and `9:02 pm-bot`, if its sender's cell is empty, or if it's dated Today or Yesterday.
+- A date on a line by itself dates the lines below it. If no date has a year, days are numbered, and a heading starts the next one.
+- In a paste with dates, lines are left out if they come before the first date or under an unreadable one.
+- 4/1/27 is read in the order that makes most dates real, then that keeps them closest, and otherwise month first. The dialog can change that.
+- A name counts only if it's on a line that's laid out as most are. That keeps out notices such as "Ann added Bob", but not one that an app writes just as it does a message.
+- A cutoff is one of 19 round lengths from 30 seconds to a day. A learned one is at least 2 minutes, and it's 30 minutes if there's nothing to learn. A new chat resets it.
+- The usual pauses are medians. The pause chart's bars are drawn to the square roots of their counts.
+- A storm's first bolt strikes from the cloud, and so does one between messages from the same desk.
+- The office has up to 12 desks, or fewer on a narrow screen. If they run out, the quietest people share the last.
+- A cloud has towers for its first 12 voices, and at most 14 puffs in each.
+- The calendar puts a storm where it began, starts on Monday, and skips empty weeks.
+- By kind shows the biggest storms that fit, up to 80 of a kind, and says so if there are more.
+- In the report, people who tie for most starts or ends share the credit. For any other tie, just one is named.
+- Opening Calendar or By kind pauses the replay. With reduced motion, the replay waits for Play, and clouds and rain don't drift.
 
 ## The code
 
