@@ -10,14 +10,22 @@ Replays a group chat as storms over a little office, and shows who starts the do
 
 - Is a lone message a storm? Every message has to belong to one, so it counts as a monologue, which its sender both starts and ends.
 - Is a slow chat among three people a pile-on? Here it is, since the kind goes only by the number of voices.
-- In a paste without dates, does an earlier time mean the next day, or lines that are out of order? It's taken as the next day.
+- Which day is a line with no date on? A wrong guess can split a conversation, or put two days in one storm. These are the guesses:
+  - An earlier time means the next day, even under a heading, and even for `1:01` after `12:59`. So one line that's out of order moves all those after it.
+  - A later time means the same day, even below a dated line, or below a heading that can't be read, such as `5 janvier 2027`.
+  - `Today` is the day after the last message, and `4 Jan` below `5 Jan` is in the next year.
+  - A date, `Today` or `Yesterday` that stands alone on a message's second line, or a later one, is a heading.
 - Who sent a line that can be read in two ways? A wrong guess can miscount a storm's voices. These are the guesses:
   - `Wei Sun 2027-01-03 09:02` is from Wei Sun, unless that day is a Sunday and the paste writes weekdays. It does if every dated line has one, or if most lines do and someone's changes.
   - `Ann Mon 09:02` is from Ann Mon, but is left out if the paste writes weekdays.
   - `09:02 Ann | HR: hi` is from Ann if every line has such a bar, and otherwise from Ann | HR.
   - `09:02, Lee, Ann` is from Lee, `general,09:02,Ann` from general, and `09:02:11,250,Ann` from 250.
-  - `09:02 PM Dawn` and `09:02 GMT Dawn` are from Dawn, but `09:02 EST Dawn` is from EST Dawn.
-  - `09:02 Ann hello` is from Ann hello.
+  - `09:02 PM Dawn` and `09:02 EST Dawn` are from Dawn, but an unknown word stays in the name, as in `09:02 NZDT Dawn` and `9:02 nachm. - Dawn: hi`.
+  - `09:02 Ann hello` is from Ann hello, and `Ann - hello`, `Ann (edited)` and `@Ann` are other people too.
+  - A message that says `How about 12:30` is from How about, if the real senders' lines look just like `Ann 09:02`.
+- Should a file add to what's in the dialog? It replaces it, with no undo, and of several that are dropped together, only the last is kept.
+- Should a chosen order of day and month outlast another paste into the same text? Each paste goes back to the guess.
+- Should a name on one line, with its time on the next, be read? Both are listed as left out.
 
 ## Using it
 
@@ -30,7 +38,7 @@ The page opens on a made-up office. Press **Paste your chat**, and paste or open
 
 - **Replay** plays each storm, with lightning jumping from one speaker to the next. Each voice adds a tower in its color to the cloud, and a faster storm is taller and darker.
 - **Calendar** hangs a week's clouds on their days and hours, and **By kind** regroups them as monologues, duets and pile-ons. Pick a cloud by a click or the arrow keys, and press Play to watch it.
-- **The cutoff** is learned from the chat's pauses. Move its slider to split or merge storms.
+- **The cutoff** is learned from the chat's pauses. Move its slider to split or merge storms. Point at a bar of the pause chart for its count, or reach it by Tab and the arrow keys.
 - The weather report can be copied back into the chat. Below it are each person's figures, and a log of every storm.
 
 ## Rules that must always hold
@@ -52,16 +60,16 @@ The proofs are about calls that finish. That none of them panics is only tested.
 - Every message belongs to exactly one storm.
 - No storm contains a pause longer than the cutoff, and only a longer pause separates two storms.
 - Messages are in time order, and equal timestamps keep their pasted order.
-- A storm is a duet when exactly two people spoke, and only then. It's a monologue when just one did, and otherwise a pile-on.
+- A storm is a duet when exactly two people spoke, and only then. It's a monologue when just one did, and otherwise a pile-on. The list of a kind's storms has each of them once, and no others.
 - A person's counts of storms started and ended are those of the storms whose first and last message they sent. Their monologues are the storms in which nobody else spoke.
 - Those picked as starting the most storms, or ending the most, are all who have the highest count, and nobody else.
-- A learned cutoff is a round one of at least 2 minutes. It's no shorter than the usual pause within a conversation, and shorter than the usual one between two.
+- A learned cutoff is a round one of at least 2 minutes. It's no shorter than the pause that's given as usual within a conversation, and shorter than the one given as usual between two. That those two are the medians, and that anything is learned at all, are only tested.
 
-**Proved for every paste,** in site/src/reading. These begin once each line has been picked apart. Finding a line's date, time and name is only tested, and so is choosing the paste's zone, its order of day and month, and the names that count as members.
+**Proved for every paste,** in site/src/reading. These begin once each line has been picked apart. Splitting the paste into lines, finding a line's date, time and name, and telling a heading from text are only tested. So is choosing the paste's zone, its order of day and month, and the names that count as members.
 
 - Each line is a message, a heading, blank, or listed as left out with its number and its text. No line is both a message and left out, and one in which a time was found is never passed over.
-- The messages keep the order of their lines, and each has its line's sender and time. Which day a line with no date falls on is only tested.
-- A line with a real date, a time and a member's name is never left out.
+- The messages keep the order of their lines, and each has its line's sender and time. A line with no date, straight below a message, comes no earlier than that one and less than a day after it. Its day is only tested if there's any other line between them.
+- A line with a real date, a time and a member's name is never left out. In a chat without dates, nor is one with just a time and a member's name.
 - Two messages are from the same person just when their names match, by Stet's `unicode.name_key`, which ignores case.
 - A person's count of messages sent is the number of messages from them, and these add up to the whole chat.
 
@@ -75,7 +83,7 @@ The proofs are about calls that finish. That none of them panics is only tested.
 
 **Only tested:**
 
-- A line comes back with its whole sender and its time, or else is listed as left out. reading/round_trip.tests tries some 40 names with some 100 ways to write a date and time, in 17 layouts, and checks the duets of generated chats from their text. Some lines can be read in two ways, and a wrong reading can miscount the voices, so the open questions list the known ones.
+- A line comes back with its whole sender and its time, or else is listed as left out. reading/round_trip.tests tries some 40 names with nearly 200 ways to write a date and time, in 17 layouts, and checks the duets of generated chats from their text. It also adds line ends, invisible marks, notices, remarks and headings, and checks that the senders and pauses come back the same. Some lines can be read in two ways, and a wrong reading can miscount the voices, so the open questions list the known ones.
 - Which cutoff is learned, and that each of the 19 is displayed as the length that it is.
 - The report's words, including putting names to those it picked, the other figures, and the clouds' shapes and places.
 - What the page shows, and that its controls pass on the right chat and cutoff. Tests read back its text, and the canvas's pixels for lightning, lit rooms and signs. The rest of the painting was checked by eye.
@@ -84,13 +92,14 @@ The proofs are about calls that finish. That none of them panics is only tested.
 
 ## Other rules
 
-- Times are read to the second, as written. Those with a zone are moved to the first zone in the paste. A zone is Z, UTC, GMT or an offset, and a date goes just before or just after its time.
-- Names that differ only in case are one person. A name has at most five words and no colon, and the dashes, tildes and separators round it are dropped.
-- A line is left out if it's unclear where its name begins or ends, as in `09:02,Lee, Ann`, `17,Ann,09:02` and `9:02 pm-bot`, if its sender's cell is empty, or if it's dated Today or Yesterday.
-- A date on a line by itself dates the lines below it. If no date has a year, days are numbered, and a heading starts the next one.
-- In a paste with dates, lines are left out if they come before the first date or under an unreadable one.
+- Times are read to the second, as written. Those with a zone are moved to the first zone in the paste. A zone is Z, UTC, GMT, an offset, BST, CET, CEST or one of the US's from EST to PDT, and a date goes just before or just after its time.
+- Names that differ only in case, the width of their spaces or invisible marks are one person, though an emoji or a script keeps its joiners. A name has at most five words and no colon, and the dashes, tildes and separators round it are dropped.
+- A line is left out if it's unclear where its name begins or ends, as in `09:02,Lee, Ann`, `17,Ann,09:02` and `9:02 pm-bot`, if its sender's cell is empty, or if it's dated Today or Yesterday. So is one with no readable date whose name seems to hold one, even if it's from someone called `Jan 2`.
+- A date on a line by itself dates the lines below it. Today, Yesterday and a weekday are headings too. If no date has a year, days are numbered, and headings are as far apart as their dates or weekdays say, or else one day. A leap day counts only if a heading shows it.
+- Where messages have their text below their senders, a message's first line is never a heading, and nor is a weekday alone.
+- In a paste with dates, lines are left out if they come before the first date or under a heading that isn't a real day, month and year.
 - 4/1/27 is read in the order that makes most dates real, then that keeps them closest, and otherwise month first. The dialog can change that.
-- A name counts only if it's on a line that's laid out as most are. That keeps out notices such as "Ann added Bob", but not one that an app writes just as it does a message.
+- A name counts only if it's on a line that's laid out as most are. That keeps out notices such as "Ann added Bob", but not one that an app writes just as it does a message. Where messages have their text below their senders, the line's punctuation and its use of AM and PM have to match too.
 - A cutoff is one of 19 round lengths from 30 seconds to a day. A learned one is at least 2 minutes, and it's 30 minutes if there's nothing to learn. A new chat resets it.
 - The usual pauses are medians. The pause chart's bars are drawn to the square roots of their counts.
 - A storm's first bolt strikes from the cloud, and so does one between messages from the same desk.
