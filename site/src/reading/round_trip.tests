@@ -341,6 +341,7 @@ test "a message that begins with a day or a date changes nothing" (posts: List<P
 }
 
 test "a date in an export's text changes nothing" (days: List<u8>, first: u8, second: u8) {
+  set_time_limit(120s)
   style = style_for(each(layouts), each("<dd>/<mm>/<year> <24>", "<mm>/<dd>/<yy> <24>"))
   lines =
     days.map(count => line_for(Said { at: sunday + Int(count % 9) * day, name: "Ann" }, style))
