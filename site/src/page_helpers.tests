@@ -26,6 +26,18 @@ pub fn open_chat(text: Str) -> BrowserTab {
   tab
 }
 
+// Steps through the whole replay, and returns what the ticker says of each message.
+pub fn replay_of(tab: BrowserTab) -> List<Text> {
+  last = tab.attribute("Message", "max")?.to_int() else panic("the slider has no end")
+  var said = List<Text>()
+  for position in 1..=last {
+    tab.type("Message", "{position}")
+    said.push(text_of(tab, ".ticker"))
+  }
+
+  said
+}
+
 // Its pauses are 1, 2 and 57 minutes; 0, 1, 1 and 118; 1 and 179; and 1. The lines are out of
 // order.
 pub const small_chat = """

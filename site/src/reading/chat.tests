@@ -36,6 +36,17 @@ test "without dates, a clock that goes back starts a new day, and one that stand
   expect not chat.has_dates
 }
 
+test "an undated line that's up to ten minutes late stays on its day, and no later one does" {
+  expect log_of(read_chat("14:10 Ann\n14:00 Bob\n14:10 Cy"))
+    == ["1970-01-01T14:10 Ann", "1970-01-01T14:00 Bob", "1970-01-01T14:10 Cy"]
+  expect log_of(read_chat("14:10:01 Ann\n14:00:00 Bob"))[1] == "1970-01-02T14:00 Bob"
+}
+
+test "a line that's late isn't put on the day before the message above it" {
+  expect log_of(read_chat("00:02 Ann\n00:00 Bob\n23:59 Cy"))
+    == ["1970-01-01T00:02 Ann", "1970-01-01T00:00 Bob", "1970-01-01T23:59 Cy"]
+}
+
 test "a heading dates the lines below it" {
   chat = read_chat("Cy 8:00\n4 Jan 2027\nAnn 5:00 PM\nhello\n6 Jan 2027\nBob 9:00\n10:30 works")
   expect log_of(chat) == ["2027-01-04T17:00 Ann", "2027-01-06T09:00 Bob"]

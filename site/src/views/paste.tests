@@ -1,5 +1,5 @@
 import test_tabs { TabStorageArea, css, role }
-import ../page_helpers { open_chat, open_page, small_chat, text_of }
+import ../page_helpers { open_chat, open_page, replay_of, small_chat, text_of }
 
 with test_tabs
 
@@ -11,6 +11,20 @@ test "a pasted chat is replayed in time order, with a tie as it was pasted" {
   expect text_of(tab, ".storm dd") == "Bob | Bob | Mon 1 Feb, 10:00 | 2 min | 3 | 1 min"
   tab.type("Message", "5")
   expect text_of(tab, ".ticker") == "Mon 1 Feb, 10:00 · Ann"
+}
+
+test "a line that's a minute late is replayed in its place, in the same storm" {
+  (heading, day) = each(("", "Day 1"), ("2027-01-04\n", "Mon 4 Jan"))
+  tab = open_chat("{heading}09:00 Ann\n09:02 Bob\n09:01 Cy\n09:03 Ann")
+  expect text_of(tab, ".cutoff b, .storm h2") == "30 min | Pile-on, 4 messages"
+  expect text_of(tab, ".storm dd") == "Ann | Ann | {day}, 09:00 | 3 min | 3 | 1 min"
+  expect replay_of(tab)
+    == ["09:00 · Ann", "09:01 · Cy", "09:02 · Bob", "09:03 · Ann"].map(said => "{day}, {said}")
+}
+
+test "equal times are replayed as they were pasted, with a late line between them" {
+  expect replay_of(open_chat("14:10 Ann\n14:00 Bob\n14:10 Cy"))
+    == ["Day 1, 14:00 · Bob", "Day 1, 14:10 · Ann", "Day 1, 14:10 · Cy"]
 }
 
 test "a lone message can replace a long chat that's at its end, and the sample can come back" {
