@@ -412,3 +412,38 @@ test "every pause between days' headings is as long as it really was" (gaps: Lis
   heard = read_chat(pasted).messages
   expect heard.map(message => message.at - heard[0].at) == times.map(at => at - times[0])
 }
+
+// How a line's real time follows from that of the line above it.
+type Move = late(u16) | soon(u16) | much_later(u32) | new_heading(u32)
+
+const ten_minutes = 600
+
+// A heading is a day on from the last message, and what's below it can be at any time of that day.
+fn moved(at: Int, move: Move) -> Int {
+  midnight = at / day * day
+  match move {
+    :late(seconds) => max(at - Int(seconds) % (ten_minutes + 1), midnight)
+    :soon(seconds) => at + Int(seconds) % 3600
+    :much_later(seconds) => at + day - ten_minutes - 1 - Int(seconds) % (day - ten_minutes)
+    :new_heading(seconds) => midnight + day + Int(seconds) % day
+  }
+}
+
+test "undated lines come back at their real times, though some are late" (moves: List<Move>) {
+  style = each("<24>:<ss> <name>", "<name>  <12>:<ss> <AM>\nhello", "[<24>:<ss>] <name>: hi")
+  heading = each("<d> <Month> <year>\n", "<Day>, <Month> <d>\n")
+  var thread: List<Said> = [Said { at: sunday + day - 60, name: "Ann" }]
+  var pasted = line_for(thread[0], heading + style)
+  for i, move in moves {
+    said = Said { at: moved(thread[i].at, move), name: names[i % 3] }
+    pasted.add("\n" + line_for(said, if move is :new_heading(_) { heading + style } else { style }))
+    thread.push(said)
+  }
+
+  expect from_first_day(heard_in(read_chat(pasted))) == from_first_day(thread)
+}
+
+// Without a year, days are only numbered.
+fn from_first_day(thread: [Said]) -> List<Said> {
+  thread.map(said => Said { ..said, at: said.at - thread[0].at / day * day })
+}
