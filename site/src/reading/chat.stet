@@ -1,12 +1,13 @@
 // Reads a whole pasted thread into people and messages, and accounts for the lines that it skips.
 import time { DayNumber }
 import unicode
-import ../rules/pauses { day }
+import ../rules/pauses { day, minute }
 import ../rules/storms { Message }
 import ./dates { DateOrder, WrittenDate, likely_order }
 import ./headings { Heading }
 import ./lines { Line, Stamp, read_lines, stamps_in }
 import ./members { members_of }
+import ./undated { Above, time_below }
 
 pub table Problem | explanation: Str {
   no_stamp        | "doesn't have a time and a sender"
@@ -48,6 +49,12 @@ spec fn has_time_of(message: Message, line: Line, order: DateOrder?, home_offset
   midnight = message.at - home_offset + zone - stamp.time.since_midnight
   written = stamp.date else return midnight.floor_mod(day) == 0
   written.resolve(order else :day_first) is some(date) and midnight == Int(date.day_number()) * day
+}
+
+// A time is on the day of the message above, unless it's over ten minutes earlier on the clock.
+spec fn follows(above: Int, at: Int) -> Bool {
+  is_next_day = at.floor_mod(day) < above.floor_mod(day) - 10 * minute
+  at.floor_div(day) == above.floor_div(day) + if is_next_day { 1 } else { 0 }
 }
 
 spec fn is_undated_by_member(line: Line, members: Set<Text>) -> Bool {
@@ -126,11 +133,13 @@ pub fn read_chat(pasted: Str, order: DateOrder? = none) -> Chat {
     }
   }
 
-  // Such a line, straight below a message, is never put before it, or a day or more after it.
+  // Such a line, straight below a message, takes its day from that one. It's never put more than
+  // ten minutes before it, or a day or more after it.
   claim every i in 1..result.messages.size {
     if result.sources[i] == result.sources[i - 1] + 1
         and is_undated_by_member(meanings[result.sources[i] - 1], start.members) {
-      0 <= result.messages[i].at - result.messages[i - 1].at < day
+      follows(result.messages[i - 1].at, result.messages[i].at)
+        and -10 * minute <= result.messages[i].at - result.messages[i - 1].at < day
     }
   }
 
@@ -143,7 +152,7 @@ pub fn read_chat(pasted: Str, order: DateOrder? = none) -> Chat {
     invariant every number in reader.chat.sources { 1 <= number <= index }
     invariant every listed in reader.chat.skipped { listed.line_number <= index }
     invariant if reader.chat.sources.last() == index {
-      reader.earliest == reader.chat.messages.last()?.at
+      reader.chat.messages.last() is some(last) and reader.above == :message(last.at)
     }
 
     reader.read(line, index + 1) catch problem {
@@ -167,8 +176,8 @@ type Reader {
   chat: Chat,
   members: Set<Text>,
   senders: Map<Text, Size> = Map(),
-  // The earliest that a line with no date can have been sent, or none if its day isn't known.
-  earliest: Int?,
+  // This is none if the day isn't known.
+  above: Above?,
   home_offset: Int,
   // In a chat without dates, the last heading and the number of its day.
   last_heading: (Heading, Int)? = none,
@@ -177,7 +186,7 @@ type Reader {
     person < @chat.people.size and unicode.name_key(@chat.people[person]) == name_key
   }
   claim every name in @chat.people { @senders.has(unicode.name_key(name)) }
-  claim @chat.has_dates or @earliest is not none
+  claim @chat.has_dates or @above is not none
 
 spec fn Reader.has_settings_of(self, other: Reader) -> Bool {
   identical(@members, other.members)
@@ -205,7 +214,7 @@ fn Reader.new(lines: [Line], order: DateOrder?) -> Reader {
       date_order: if needs_order { order else likely_order(evidence) } else { none },
     },
     members: members_of(lines),
-    earliest: if written.is_empty() { 0 } else { none },
+    above: if written.is_empty() { :midnight(0) } else { none },
     home_offset: stamps.filter_map(stamp => stamp.time.offset).first() else 0,
   }
 }
@@ -222,8 +231,10 @@ fn Reader.read(edit self, line: Line, number: Int) {
   claim @has_settings_of(old self)
   claim if @chat.has_dates and is_dated_by_member(line, @chat.date_order, @members) { succeeds }
   claim if not @chat.has_dates and is_undated_by_member(line, @members) { succeeds }
-  claim if succeeds and is_undated_by_member(line, @members) {
-    old @earliest is some(before) and @earliest is some(after) and 0 <= after - before < day
+  claim if succeeds
+      and is_undated_by_member(line, @members)
+      and old @above is some(:message(last)) {
+    @above is some(:message(at)) and follows(last, at)
   }
 
   claim @chat.skipped == old @chat.skipped
@@ -232,7 +243,7 @@ fn Reader.read(edit self, line: Line, number: Int) {
     @chat.sources == old @chat.sources + [number]
       and @chat.messages.last() is some(added)
       and @chat.messages == old @chat.messages + [added]
-      and @earliest == added.at
+      and @above == :message(added.at)
       and @chat.has_sender_of(added, line)
       and has_time_of(added, line, @chat.date_order, @home_offset)
   } else {
@@ -253,7 +264,7 @@ fn Reader.count_days_to(edit self, heading: Heading) {
   next_day = @chat.messages.last().map(latest => latest.at / day + 1) else 0
   number = @day_of(heading).map(known => Int(known)) else next_day
   @last_heading = (heading, number)
-  @earliest = number * day
+  @above = :midnight(number * day)
 }
 
 fn Reader.day_of(self, heading: Heading) -> DayNumber? {
@@ -264,7 +275,7 @@ fn Reader.day_of(self, heading: Heading) -> DayNumber? {
 fn Reader.turn_to(edit self, written: WrittenDate) {
   if not @chat.has_dates { fail Problem.bad_date }
   date = written.resolve(@chat.date_order else :day_first)
-  @earliest = date.map(real => Int(real.day_number()) * day)
+  @above = date.map(real => Above.midnight(Int(real.day_number()) * day))
   if date is none { fail Problem.bad_date }
 }
 
@@ -272,12 +283,14 @@ fn Reader.add_message(edit self, stamp: Stamp, number: Int) {
   name_key = unicode.name_key(stamp.name)
   if not @members.has(name_key) { fail Problem.out_of_place }
   if stamp.date is some(date) { @turn_to(date) }
-  earliest = @earliest else fail Problem.no_date
+  above = @above else fail Problem.no_date
   clock = stamp.time.since_midnight + @home_offset - (stamp.time.offset else @home_offset)
+  at = match above {
+    :midnight(start) if stamp.date is not none => start + clock
+    else => time_below(above, clock)
+  }
 
-  // A line with no date, whose time is before the last one's, must be on the next day.
-  at = earliest + if stamp.date is none { (clock - earliest).floor_mod(day) } else { clock }
-  @earliest = at
+  @above = :message(at)
 
   sender = copy @senders.get_or_insert(name_key, @chat.people.size)
   if sender == @chat.people.size { @chat.people.push(stamp.name) }
