@@ -70,6 +70,36 @@ test "an export's notices and wrapped text don't become people" {
   expect problems_in(chat) == [(1, :out_of_place), (3, :out_of_place), (5, :bad_date)]
 }
 
+test "a rota in a dated export's text isn't messages, even from people who are in the chat" {
+  chat = read_chat("""
+    1/4/27, 9:02 AM - Ann: rota
+    10:00 Bob
+    11:00 Cy: desk
+    1/4/27, 9:03 AM - Bob: ok
+    1/4/27, 9:04 AM - Cy: ok
+    """)
+  expect log_of(chat) == ["2027-01-04T09:02 Ann", "2027-01-04T09:03 Bob", "2027-01-04T09:04 Cy"]
+  expect problems_in(chat) == [(2, :out_of_place), (3, :out_of_place)]
+}
+
+test "an undated line is a message unless most of the lines with text have a date" {
+  pasted = each(
+    "2027-01-04 09:00 Ann: hi\n09:01 Bob: hi\n2027-01-04 09:02 Ann",
+    "2027-01-04 09:00 Ann\n2027-01-04 09:01 Bob\n09:02 Ann",
+    "2027-01-04 09:00,Ann,\n2027-01-04 09:01,Bob,\"\"\n09:02,Ann,",
+    "Ann (2027-01-04 09:00):\nBob (2027-01-04 09:01):\nAnn (09:02):",
+  )
+  expect log_of(read_chat(pasted))
+    == ["2027-01-04T09:00 Ann", "2027-01-04T09:01 Bob", "2027-01-04T09:02 Ann"]
+}
+
+test "a dated line that's quoted below a sender doesn't have the real messages left out" {
+  chat = read_chat(
+    "4 Jan 2027\nAnn  9:02 AM\n2027-01-08 17:00 Deadline: report\nok?\n" + "Bob  9:03 AM\nok"
+  )
+  expect log_of(chat) == ["2027-01-04T09:02 Ann", "2027-01-04T09:03 Bob"]
+}
+
 test "a heading with no year starts a day, and a message that's just a number doesn't" {
   chat = read_chat("Monday, January 4th\nAnn 9:00\n3.5\nBob 9:01\nTuesday, January 5th\nAnn 9:02")
   expect log_of(chat) == ["1970-01-01T09:00 Ann", "1970-01-01T09:01 Bob", "1970-01-02T09:02 Ann"]
