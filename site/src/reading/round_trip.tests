@@ -349,6 +349,34 @@ test "a date in an export's text changes nothing" (days: List<u8>, first: u8, se
   expect heard_in(read_chat(lines.join(mention))) == heard_in(read_chat(lines.join("\n")))
 }
 
+// The lines of a rota, which name people who are in the chat and people who aren't.
+const rota_lines: List<Text> = ["<24> <name>", "<name> <12> <AM>", "<24> UTC <name>", "front desk"]
+
+data Memo { speaker: u8, rota: List<u8>, has_note: Bool }
+
+test "undated lines in an export's text are all left out" (first: Memo, more: List<Memo>) {
+  layout = each(layouts.filter(layout => layout.contains("hello") or layout.contains("lunch")))
+  style = style_for(layout, "<year>-<mm>-<dd> <24>+01:00")
+  var thread = List<Said>(), lines = List<Text>(), text_lines = List<Int>()
+  for i, memo in [first] + more {
+    said = Said { at: sunday + day + i * 60, name: names[memo.speaker % 3] }
+    thread.push(said)
+    lines.push(line_for(said, style))
+
+    // Lines that have text of their own stay fewer than the messages.
+    var below = memo.rota.map(pick => (pick, rota_lines[pick % rota_lines.size]))
+    if memo.has_note and i > 0 { below.push((memo.speaker, "<24> <name>: desk")) }
+    for (pick, text) in below {
+      lines.push(line_for(Said { at: sunday + Int(pick) * 300, name: names[pick % 5] }, text))
+      text_lines.push(lines.size)
+    }
+  }
+
+  chat = read_chat(lines.join("\n"))
+  expect heard_in(chat) == thread
+  expect chat.skipped.map(line => line.line_number) == text_lines
+}
+
 const notices: List<Text> = [
   "Ann added Bob",
   "Cy left",
