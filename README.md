@@ -98,6 +98,7 @@ The proofs are about calls that finish. That none of them panics is only tested.
 - An undated time that's at most ten minutes earlier on the clock than the message above it stays on that message's day, and is replayed in time order. Any earlier means the next day. This doesn't reach across a heading.
 - A date on a line by itself dates the lines below it. Today, Yesterday and a weekday are headings too. If no date has a year, days are numbered, and headings are as far apart as their dates or weekdays say, or else one day. A leap day counts only if a heading shows it.
 - Where messages have their text below their senders, a message's first line is never a heading, and nor is a weekday alone.
+- Where most of the lines that have a time, a sender and text also have a date of their own, a line without a date is listed as left out. If the paste begins with a sender whose text is on the lines below, what's quoted in that text isn't counted.
 - In a paste with dates, lines are left out if they come before the first date or under a heading that isn't a real day, month and year.
 - 4/1/27 is read in the order that makes most dates real, then that keeps them closest, and otherwise month first. The dialog can change that.
 - A name counts only if it's on a line that's laid out as most are. That keeps out notices such as "Ann added Bob", but not one that an app writes just as it does a message. Where messages have their text below their senders, the line's punctuation and its use of AM and PM have to match too.

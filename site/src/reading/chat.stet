@@ -6,7 +6,7 @@ import ../rules/storms { Message }
 import ./dates { DateOrder, WrittenDate, likely_order }
 import ./headings { Heading }
 import ./lines { Line, Stamp, read_lines, stamps_in }
-import ./members { members_of }
+import ./members { members_of, needs_own_date }
 import ./undated { Above, time_below }
 
 pub table Problem | explanation: Str {
@@ -126,10 +126,13 @@ pub fn read_chat(pasted: Str, order: DateOrder? = none) -> Chat {
     if is_dated_by_member(line, result.date_order, start.members) { result.sources.has(i + 1) }
   }
 
-  // In a chat without dates, neither is a line with just a time and a member's name.
+  // Where messages need their own date, a line without one is never a message. Anywhere else, a
+  // member's is never left out if the chat has no dates, or if it's straight below a message.
   claim every i, line in meanings {
-    if not result.has_dates and is_undated_by_member(line, start.members) {
-      result.sources.has(i + 1)
+    if needs_own_date(meanings) {
+      not (line.is_undated() and result.sources.has(i + 1))
+    } else if is_undated_by_member(line, start.members) {
+      if not result.has_dates or result.sources.has(i) { result.sources.has(i + 1) }
     }
   }
 
@@ -175,6 +178,7 @@ fn with_plain_line_ends(pasted: Str) -> Text {
 type Reader {
   chat: Chat,
   members: Set<Text>,
+  needs_own_date: Bool,
   senders: Map<Text, Size> = Map(),
   // This is none if the day isn't known.
   above: Above?,
@@ -190,6 +194,7 @@ type Reader {
 
 spec fn Reader.has_settings_of(self, other: Reader) -> Bool {
   identical(@members, other.members)
+    and @needs_own_date == other.needs_own_date
     and @home_offset == other.home_offset
     and @chat.has_dates == other.chat.has_dates
     and @chat.date_order == other.chat.date_order
@@ -200,7 +205,10 @@ fn Reader.new(lines: [Line], order: DateOrder?) -> Reader {
     if date_on(line) is some(date) and date.has_year() { result.chat.has_dates }
   }
 
-  stamps = stamps_in(lines)
+  // A message's text has no say in who is a member, or in how dates and times are read.
+  needs_date = needs_own_date(lines)
+  counted = lines.filter(line => not (needs_date and line.is_undated()))
+  stamps = stamps_in(counted)
   written = lines.filter_map(date_on).filter(date => date.has_year())
   needs_order = written.any(date => date is :year_last(..))
 
@@ -213,7 +221,8 @@ fn Reader.new(lines: [Line], order: DateOrder?) -> Reader {
       has_dates: not written.is_empty(),
       date_order: if needs_order { order else likely_order(evidence) } else { none },
     },
-    members: members_of(lines),
+    members: members_of(counted),
+    needs_own_date: needs_date,
     above: if written.is_empty() { :midnight(0) } else { none },
     home_offset: stamps.filter_map(stamp => stamp.time.offset).first() else 0,
   }
@@ -230,7 +239,11 @@ fn date_on(line: Line) -> WrittenDate? {
 fn Reader.read(edit self, line: Line, number: Int) {
   claim @has_settings_of(old self)
   claim if @chat.has_dates and is_dated_by_member(line, @chat.date_order, @members) { succeeds }
-  claim if not @chat.has_dates and is_undated_by_member(line, @members) { succeeds }
+  claim if @needs_own_date and line.is_undated() { fails }
+  claim if not @needs_own_date and old @above is not none and is_undated_by_member(line, @members) {
+    succeeds
+  }
+
   claim if succeeds
       and is_undated_by_member(line, @members)
       and old @above is some(:message(last)) {
@@ -281,7 +294,8 @@ fn Reader.turn_to(edit self, written: WrittenDate) {
 
 fn Reader.add_message(edit self, stamp: Stamp, number: Int) {
   name_key = unicode.name_key(stamp.name)
-  if not @members.has(name_key) { fail Problem.out_of_place }
+  is_text = @needs_own_date and stamp.date is none
+  if is_text or not @members.has(name_key) { fail Problem.out_of_place }
   if stamp.date is some(date) { @turn_to(date) }
   above = @above else fail Problem.no_date
   clock = stamp.time.since_midnight + @home_offset - (stamp.time.offset else @home_offset)

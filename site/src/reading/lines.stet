@@ -8,7 +8,14 @@ import ./dates {
 import ./headings { Heading, read_heading }
 import ./senders { Layout, Sender, find_sender, has_bar_after_name, padding }
 
-pub data Stamp { date: WrittenDate?, time: ClockTime, name: Text, layout: Layout, look: Look }
+pub data Stamp {
+  date: WrittenDate?,
+  time: ClockTime,
+  name: Text,
+  layout: Layout,
+  has_text: Bool,
+  look: Look,
+}
 
 pub type Line = blank | heading(Heading) | stamped(Stamp) | other
 
@@ -47,6 +54,8 @@ pub fn read_lines(pasted: [Str], order: DateOrder? = none) -> List<Line> {
 pub fn stamps_in(lines: [Line]) -> List<Stamp> {
   lines.filter_map(line => if line is :stamped(stamp) { some(stamp) } else { none })
 }
+
+pub fn Line.is_undated(self) -> Bool { self is :stamped(stamp) and stamp.date is none }
 
 fn draft_of(pasted: Str, order: DateOrder?) -> Draft {
   line = plain_text(pasted)
@@ -104,10 +113,10 @@ fn finish(draft: Draft, habits: Habits) -> Line {
   match draft {
     :untimed(line) => line
     :timed(line) => {
-      Sender { name, layout } = sender_of(line, habits) else return :other
+      Sender { name, layout, has_text } = sender_of(line, habits) else return :other
       if line.date is none and (has_date_in(name) or begins_with_date(line.after)) { return :other }
       look = Look(line, layout)
-      :stamped(Stamp { date: line.date, time: line.time, name, layout, look })
+      :stamped(Stamp { date: line.date, time: line.time, name, layout, has_text, look })
     }
   }
 }

@@ -4,6 +4,22 @@ import unicode
 import ./bylines { byline_looks }
 import ./lines { Line, Stamp, stamps_in }
 
+// Where most of the lines with text have their own date, one that has none is more of that text.
+pub fn needs_own_date(lines: [Line]) -> Bool {
+  claim if result {
+    lines.any(line => line is :stamped(stamp) and stamp.date is not none)
+  }
+
+  // A chat that begins with a byline has its text below, so any other line is just being quoted.
+  var voters = stamps_in(lines)
+  if byline_looks(lines) is some(looks) and looks.has(voters[0].look) {
+    voters.retain(stamp => looks.has(stamp.look))
+  }
+
+  voters.retain(stamp => stamp.has_text)
+  voters.count(stamp => stamp.date is not none) * 2 > voters.size
+}
+
 // Returns each member's name key.
 pub fn members_of(lines: [Line]) -> Set<Text> {
   var usual = stamps_in(lines)

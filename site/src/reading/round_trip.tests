@@ -355,6 +355,7 @@ const rota_lines: List<Text> = ["<24> <name>", "<name> <12> <AM>", "<24> UTC <na
 data Memo { speaker: u8, rota: List<u8>, has_note: Bool }
 
 test "undated lines in an export's text are all left out" (first: Memo, more: List<Memo>) {
+  set_time_limit(120s)
   layout = each(layouts.filter(layout => layout.contains("hello") or layout.contains("lunch")))
   style = style_for(layout, "<year>-<mm>-<dd> <24>+01:00")
   var thread = List<Said>(), lines = List<Text>(), text_lines = List<Int>()

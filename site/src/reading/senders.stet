@@ -4,7 +4,7 @@ import unicode
 
 pub type Layout = name_then_time | time_then_name | time_name_and_text
 
-pub data Sender { name: Text, layout: Layout }
+pub data Sender { name: Text, layout: Layout, has_text: Bool }
 
 pub const padding = ascii_set(" \t,;|[]<>:-~\"")
 
@@ -14,6 +14,7 @@ const stamp_openers = ascii_set(" ([")
 const stamp_closers = ascii_set(")]\"")
 const name_leaders = ascii_set(" \t,;|]>:-~")
 const cell_separators = ascii_set(",;|\t")
+const marks_round_text = ascii_set(" \t,;|:)]\"")
 
 // Words that lead up to a time in a sentence, as in "see you at 10:30", or that stand for a date.
 const lead_ins: List<Text> = [
@@ -23,7 +24,7 @@ const lead_ins: List<Text> = [
 
 pub fn find_sender(before: Str, after: Str, bar_ends_name: Bool) -> Sender? {
   lead = before.trim_end_chars(stamp_openers)
-  Sender { name, layout } = try if trim_name(lead).is_empty() {
+  Sender { name, layout, has_text } = try if trim_name(lead).is_empty() {
     sender_after(after, bar_ends_name)
   } else {
     sender_before(lead, after)
@@ -37,7 +38,7 @@ pub fn find_sender(before: Str, after: Str, bar_ends_name: Bool) -> Sender? {
 
   // In `Ann created group "Team: fun"`, the colon is inside a quotation.
   if name.contains(` "`) and name.count(`"`) == 1 { return none }
-  Sender { name: words.join(" "), layout }
+  Sender { name: words.join(" "), layout, has_text }
 }
 
 pub fn has_bar_after_name(after: Str) -> Bool {
@@ -48,9 +49,9 @@ fn sender_after(after: Str, bar_ends_name: Bool) -> Sender? {
   rest = after.trim_start_chars(stamp_closers).trim_start_chars(spaces)
   if rest.get(0) is some(',' | ';' | '|' | '\t') { return sender_in_cell(rest[1..], rest[..1]) }
   body = rest.trim_start_chars(name_leaders)
-  if body.starts_with("<") { return unquoted_sender(body, false) }
+  if body.starts_with("<") { return unquoted_sender(body, none) }
   (cell, more) = if bar_ends_name { body.cut_in(ascii_set("|\t")) } else { body.cut('\t') }
-  sender = try unquoted_sender(cell, more is not none)
+  sender = try unquoted_sender(cell, more)
 
   // With nothing after it, "9:02 Ann | hello" could still be a name and a message.
   if sender.layout == :time_then_name and sender.name.has('|') { none } else { sender }
@@ -62,8 +63,8 @@ fn sender_in_cell(cells: Str, separator: Str) -> Sender? {
   if body.starts_with("\"") {
     (name, after) = try cut_quoted(body)
     more = after.trim_start_chars(spaces)
-    if more.is_empty() { return led_by_time(name, false) }
-    if more.starts_with(separator) or more.starts_with(":") { return led_by_time(name, true) }
+    if more.is_empty() { return led_by_time(name, none) }
+    if more.starts_with(separator) or more.starts_with(":") { return led_by_time(name, more) }
     if name.contains(separator) { return none }
   }
 
@@ -72,22 +73,31 @@ fn sender_in_cell(cells: Str, separator: Str) -> Sender? {
   // In "9:02,Lee, Ann", the second comma is spaced like one in a name.
   is_in_doubt = separator == "," and body.size == cells.size and (more else "").starts_with(" ")
   if is_in_doubt and not cell.has(':') { return none }
-  unquoted_sender(cell.trim_start_chars(name_leaders), more is not none)
+  unquoted_sender(cell.trim_start_chars(name_leaders), more)
 }
 
 // Reads "Ann", "Ann: hello", "<Ann> hello" or "Ann <ann@example.com>: hello".
-fn unquoted_sender(cell: Str, has_more_cells: Bool) -> Sender? {
+fn unquoted_sender(cell: Str, more_cells: Str?) -> Sender? {
   has_address = not cell.starts_with("<") and cell.cut('>').0.has('<')
   (name, text) = if has_address { cell.cut(':') } else { cell.cut_in(ascii_set(":>")) }
 
   // The colon may belong to a second time, as in "9:00 - 10:00 standup".
   is_mid_time = name.bytes.last() is some('0'..='9') and text?.get(0) is some('0'..='9')
   if is_mid_time { return none }
-  led_by_time(try single_name(name), has_more_cells or text is not none)
+  led_by_time(
+    try single_name(name),
+    if is_text(more_cells) { more_cells } else { text else more_cells },
+  )
 }
 
-fn led_by_time(name: Str, has_text: Bool) -> Sender {
-  Sender { name, layout: if has_text { :time_name_and_text } else { :time_then_name } }
+// The text is none if the line has no place for any.
+fn led_by_time(name: Str, text: Str?) -> Sender {
+  layout: Layout = if text is none { :time_then_name } else { :time_name_and_text }
+  Sender { name, layout, has_text: is_text(text) }
+}
+
+fn is_text(rest: Str?) -> Bool {
+  not (rest else "").trim_start_chars(marks_round_text).is_empty()
 }
 
 fn sender_before(lead: Str, after: Str) -> Sender? {
@@ -105,7 +115,7 @@ fn sender_before(lead: Str, after: Str) -> Sender? {
     and next is not ':' | ']' | ')'
   if is_mid_sentence or lead_ins.any(word => " {name}".ends_with(" {word}")) { return none }
   if not has_letter(name) { return none }
-  Sender { name, layout: :name_then_time }
+  Sender { name, layout: :name_then_time, has_text: is_text(rest) }
 }
 
 // Returns what's in the quotes that the text begins with, and what follows them. As in CSV, a quote
