@@ -47,6 +47,36 @@ test "a line that's late isn't put on the day before the message above it" {
     == ["1970-01-01T00:02 Ann", "1970-01-01T00:00 Bob", "1970-01-01T23:59 Cy"]
 }
 
+test "on a twelve-hour clock with no AM or PM, lunchtime doesn't start a new day" {
+  expect log_of(read_chat("12:59 Bob\n1:01 Ann\n1:00 Di\n4:00 Cy\n9:00 Bob")) == [
+    "1970-01-01T12:59 Bob",
+    "1970-01-01T13:01 Ann",
+    "1970-01-01T13:00 Di",
+    "1970-01-01T16:00 Cy",
+    "1970-01-02T09:00 Bob",
+  ]
+  expect log_of(read_chat("22:00 Ann\n11:30 Bob"))[1] == "1970-01-02T11:30 Bob"
+}
+
+test "twelve hours are added from ten minutes before the message above to three hours after it" {
+  (clock, read_as) = each(
+    ("1:19:59", "02T01:19"),
+    ("1:20:00", "01T13:20"),
+    ("4:30:00", "01T16:30"),
+    ("4:30:01", "02T04:30"),
+  )
+  expect log_of(read_chat("12:00 Ann\n1:30 Ann\n{clock} Bob"))[2] == "1970-01-{read_as} Bob"
+}
+
+test "neither twelve hours nor a late line's day reach across a heading, or move a dated line" {
+  (below, read_as) = each(
+    ("4 Jan 2027\n1:01", "04T01:01"),
+    ("5 Jan 2027\n12:55", "05T12:55"),
+    ("2027-01-04 1:01", "04T01:01"),
+  )
+  expect log_of(read_chat("2027-01-04 12:59 Bob\n{below} Ann"))[1] == "2027-01-{read_as} Ann"
+}
+
 test "a heading dates the lines below it" {
   chat = read_chat("Cy 8:00\n4 Jan 2027\nAnn 5:00 PM\nhello\n6 Jan 2027\nBob 9:00\n10:30 works")
   expect log_of(chat) == ["2027-01-04T17:00 Ann", "2027-01-06T09:00 Bob"]

@@ -27,6 +27,11 @@ test "equal times are replayed as they were pasted, with a late line between the
     == ["Day 1, 14:00 · Bob", "Day 1, 14:10 · Ann", "Day 1, 14:10 · Cy"]
 }
 
+test "a chat that runs over lunchtime with no AM or PM is replayed on one day" {
+  expect replay_of(open_chat("12:59 Bob\n1:01 Ann\n1:00 Di"))
+    == ["Day 1, 12:59 · Bob", "Day 1, 13:00 · Di", "Day 1, 13:01 · Ann"]
+}
+
 test "a lone message can replace a long chat that's at its end, and the sample can come back" {
   tab = open_page()
   tab.type("Message", "279")
