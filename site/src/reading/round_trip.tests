@@ -476,3 +476,35 @@ test "undated lines come back at their real times, though some are late" (moves:
 fn from_first_day(thread: [Said]) -> List<Said> {
   thread.map(said => Said { ..said, at: said.at - thread[0].at / day * day })
 }
+
+// From half past twelve, each is from ten minutes before the last to three hours after it.
+fn unhurried_thread(pauses: [u8]) -> List<Said> {
+  var thread: List<Said> = [Said { at: sunday + day + 12 * 3600 + 1800, name: "Ann" }]
+  for i, pause in pauses {
+    thread.push(Said { at: thread[i].at + (Int(pause) % 39 - 2) * 300, name: names[i % 3] })
+  }
+
+  thread
+}
+
+fn without_halves(thread: [Said]) -> Text {
+  "4 January 2027\n" + thread.map(said => line_for(said, "<12> <name>\n")).join("")
+}
+
+test "a chat with no AM or PM comes back at its real times, day and night" (pauses: List<u8>) {
+  // These aren't messages, so their hours say nothing about the chat's clock.
+  (top, bottom) = each(("", ""), ("13:00 Ann\n", "31/2/27 0:15 Ann"), ("", "see you at 2:00 PM"))
+  thread = unhurried_thread(pauses)
+  expect heard_in(read_chat(top + without_halves(thread) + bottom)) == thread
+}
+
+test "one message that shows its half of the day keeps every hour as written" (pauses: List<u8>) {
+  line = each("", "2027-01-04 ") + each("0:30", "13:00", "9:00 AM", "12:30 PM") + " Ann\n"
+  thread = unhurried_thread(pauses)
+  pasted = without_halves(thread)
+  first = read_chat("3 January 2027\n" + line + pasted).messages[1..].map(message => message.at)
+  last = read_chat(pasted + line).messages[..thread.size].map(message => message.at)
+  for times in [first, last] {
+    expect times.map(at => at % day) == thread.map(said => (said.at - 3600) % (day / 2) + 3600)
+  }
+}
