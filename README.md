@@ -11,7 +11,7 @@ Replays a group chat as storms over a little office, and shows who starts the do
 - Is a lone message a storm? Every message has to belong to one, so it counts as a monologue, which its sender both starts and ends.
 - Is a slow chat among three people a pile-on? Here it is, since the kind goes only by the number of voices.
 - Which day is a line with no date on? A wrong guess can split a conversation, or put two days in one storm. These are the guesses:
-  - A time that's over ten minutes earlier means the next day, even under a heading, and even for `1:01` after `12:59`.
+  - A time that's over ten minutes earlier means the next day, even under a heading.
   - A later time means the same day, even below a dated line, or below a heading that can't be read, such as `5 janvier 2027`.
   - `Today` is the day after the last message, and `4 Jan` below `5 Jan` is in the next year.
   - A date, `Today` or `Yesterday` that stands alone on a message's second line, or a later one, is a heading.
@@ -95,7 +95,8 @@ The proofs are about calls that finish. That none of them panics is only tested.
 - Times are read to the second, as written. Those with a zone are moved to the first zone in the paste. A zone is Z, UTC, GMT, an offset, BST, CET, CEST or one of the US's from EST to PDT, and a date goes just before or just after its time.
 - Names that differ only in case, the width of their spaces or invisible marks are one person, though an emoji or a script keeps its joiners. A name has at most five words and no colon, and the dashes, tildes and separators round it are dropped.
 - A line is left out if it's unclear where its name begins or ends, as in `09:02,Lee, Ann`, `17,Ann,09:02` and `9:02 pm-bot`, if its sender's cell is empty, or if it's dated Today or Yesterday. So is one with no readable date whose name seems to hold one, even if it's from someone called `Jan 2`.
-- An undated time that's at most ten minutes earlier on the clock than the message above it stays on that message's day, and is replayed in time order. Any earlier means the next day. This doesn't reach across a heading.
+- An undated time that's at most ten minutes earlier on the clock than the message above it stays on that message's day, and is replayed in time order. Any earlier means the next day.
+- If no message has AM, PM, or an hour of 0 or above 12, an undated time is read as twelve hours later whenever that puts it from ten minutes before the message above to three hours after it, both included. The hours go round the clock, so `12:05` can be five past midnight. Neither this rule nor the one above reaches across a heading.
 - A date on a line by itself dates the lines below it. Today, Yesterday and a weekday are headings too. If no date has a year, days are numbered, and headings are as far apart as their dates or weekdays say, or else one day. A leap day counts only if a heading shows it.
 - Where messages have their text below their senders, a message's first line is never a heading, and nor is a weekday alone.
 - Where most of the lines that have a time, a sender and text also have a date of their own, a line without a date is listed as left out. If the paste begins with a sender whose text is on the lines below, what's quoted in that text isn't counted.

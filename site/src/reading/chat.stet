@@ -1,7 +1,7 @@
 // Reads a whole pasted thread into people and messages, and accounts for the lines that it skips.
 import time { DayNumber }
 import unicode
-import ../rules/pauses { day, minute }
+import ../rules/pauses { day, hour, minute }
 import ../rules/storms { Message }
 import ./dates { DateOrder, WrittenDate, likely_order }
 import ./headings { Heading }
@@ -43,18 +43,29 @@ spec fn Chat.has_sender_of(self, message: Message, line: Line) -> Bool {
 }
 
 // The message is at the line's time of day in the home zone, and on the line's date if it has one.
-spec fn has_time_of(message: Message, line: Line, order: DateOrder?, home_offset: Int) -> Bool {
+// Only a line with no date can be twelve hours from that, and only on a twelve-hour clock.
+spec fn Reader.has_time_of(self, message: Message, line: Line) -> Bool {
   :stamped(stamp) = line else return false
-  zone = stamp.time.offset else home_offset
-  midnight = message.at - home_offset + zone - stamp.time.since_midnight
-  written = stamp.date else return midnight.floor_mod(day) == 0
-  written.resolve(order else :day_first) is some(date) and midnight == Int(date.day_number()) * day
+  midnight = message.at - @clock_of(stamp)
+  written =
+    stamp.date else return midnight.floor_mod(if @is_twelve_hour { 12 * hour } else { day }) == 0
+
+  written.resolve(@chat.date_order else :day_first) is some(date)
+    and midnight == Int(date.day_number()) * day
 }
 
-// A time is on the day of the message above, unless it's over ten minutes earlier on the clock.
-spec fn follows(above: Int, at: Int) -> Bool {
-  is_next_day = at.floor_mod(day) < above.floor_mod(day) - 10 * minute
-  at.floor_div(day) == above.floor_div(day) + if is_next_day { 1 } else { 0 }
+spec fn Reader.clock_of(self, stamp: Stamp) -> Int {
+  stamp.time.since_midnight + @home_offset - (stamp.time.offset else @home_offset)
+}
+
+// When a line with no date was sent, given the time of the message above it.
+spec fn Reader.is_time_below(self, above: Int, line: Line, at: Int) -> Bool {
+  :stamped(stamp) = line else return false
+  clock = @clock_of(stamp).floor_mod(day)
+  pause_if_later = (clock + 12 * hour - above + 10 * minute).floor_mod(day) - 10 * minute
+  if @is_twelve_hour and pause_if_later <= 3 * hour { return at == above + pause_if_later }
+  is_next_day = clock < above.floor_mod(day) - 10 * minute
+  at == (above.floor_div(day) + if is_next_day { 1 } else { 0 }) * day + clock
 }
 
 spec fn is_undated_by_member(line: Line, members: Set<Text>) -> Bool {
@@ -117,8 +128,9 @@ pub fn read_chat(pasted: Str, order: DateOrder? = none) -> Chat {
   }
 
   // Each message is at the time that its line gives.
+  claim result.date_order == start.chat.date_order
   claim every i, message in result.messages {
-    has_time_of(message, meanings[result.sources[i] - 1], result.date_order, start.home_offset)
+    start.has_time_of(message, meanings[result.sources[i] - 1])
   }
 
   // A line with a real date, a time and a member's name is never left out.
@@ -141,8 +153,11 @@ pub fn read_chat(pasted: Str, order: DateOrder? = none) -> Chat {
   claim every i in 1..result.messages.size {
     if result.sources[i] == result.sources[i - 1] + 1
         and is_undated_by_member(meanings[result.sources[i] - 1], start.members) {
-      follows(result.messages[i - 1].at, result.messages[i].at)
-        and -10 * minute <= result.messages[i].at - result.messages[i - 1].at < day
+      start.is_time_below(
+        result.messages[i - 1].at,
+        meanings[result.sources[i] - 1],
+        result.messages[i].at,
+      ) and -10 * minute <= result.messages[i].at - result.messages[i - 1].at < day
     }
   }
 
@@ -183,6 +198,7 @@ type Reader {
   // This is none if the day isn't known.
   above: Above?,
   home_offset: Int,
+  is_twelve_hour: Bool = false,
   // In a chat without dates, the last heading and the number of its day.
   last_heading: (Heading, Int)? = none,
 }
@@ -196,6 +212,7 @@ spec fn Reader.has_settings_of(self, other: Reader) -> Bool {
   identical(@members, other.members)
     and @needs_own_date == other.needs_own_date
     and @home_offset == other.home_offset
+    and @is_twelve_hour == other.is_twelve_hour
     and @chat.has_dates == other.chat.has_dates
     and @chat.date_order == other.chat.date_order
 }
@@ -216,7 +233,7 @@ fn Reader.new(lines: [Line], order: DateOrder?) -> Reader {
   // first.
   stamped = stamps.filter_map(stamp => stamp.date).filter(date => date is :year_last(..))
   evidence = if stamped.size * 2 > stamps.size { stamped } else { written }
-  Reader {
+  reader = Reader {
     chat: Chat {
       has_dates: not written.is_empty(),
       date_order: if needs_order { order else likely_order(evidence) } else { none },
@@ -226,6 +243,18 @@ fn Reader.new(lines: [Line], order: DateOrder?) -> Reader {
     above: if written.is_empty() { :midnight(0) } else { none },
     home_offset: stamps.filter_map(stamp => stamp.time.offset).first() else 0,
   }
+
+  Reader { ..reader, is_twelve_hour: has_twelve_hour_clock(reader, lines) }
+}
+
+// Only the messages' times count, and it takes a trial reading to tell which lines those are.
+fn has_twelve_hour_clock(take trial: Reader, lines: [Line]) -> Bool {
+  for index, line in lines {
+    trial.read(line, index + 1) catch _ { continue }
+    if line is :stamped(stamp) and not stamp.time.is_ambiguous() { return false }
+  }
+
+  true
 }
 
 fn date_on(line: Line) -> WrittenDate? {
@@ -247,7 +276,7 @@ fn Reader.read(edit self, line: Line, number: Int) {
   claim if succeeds
       and is_undated_by_member(line, @members)
       and old @above is some(:message(last)) {
-    @above is some(:message(at)) and follows(last, at)
+    @above is some(:message(at)) and @is_time_below(last, line, at)
   }
 
   claim @chat.skipped == old @chat.skipped
@@ -258,7 +287,7 @@ fn Reader.read(edit self, line: Line, number: Int) {
       and @chat.messages == old @chat.messages + [added]
       and @above == :message(added.at)
       and @chat.has_sender_of(added, line)
-      and has_time_of(added, line, @chat.date_order, @home_offset)
+      and @has_time_of(added, line)
   } else {
     identical(@chat, old @chat)
   }
@@ -301,7 +330,7 @@ fn Reader.add_message(edit self, stamp: Stamp, number: Int) {
   clock = stamp.time.since_midnight + @home_offset - (stamp.time.offset else @home_offset)
   at = match above {
     :midnight(start) if stamp.date is not none => start + clock
-    else => time_below(above, clock)
+    else => time_below(above, clock, @is_twelve_hour)
   }
 
   @above = :message(at)

@@ -19,6 +19,11 @@ const half_of_day_endings: List<Text> = ["m", ".m.", ".m", ". m."]
 // Both numbers are in seconds. The offset is the time zone's, if one was written.
 pub data ClockTime { since_midnight: Int, offset: Int?, has_half_of_day: Bool }
 
+// Whether a twelve-hour clock could show this in either half of the day.
+pub fn ClockTime.is_ambiguous(self) -> Bool {
+  not @has_half_of_day and hour <= @since_midnight < 13 * hour
+}
+
 pub data Found { before: Str, time: ClockTime, after: Str }
 
 // Returns the line's first time, with the text on either side of it.
