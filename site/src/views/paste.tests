@@ -1,4 +1,4 @@
-import test_tabs { TabStorageArea, css, role }
+import test_tabs { BrowserTab, TabStorageArea, css, role }
 import ../page_helpers { open_chat, open_page, replay_of, small_chat, text_of }
 
 with test_tabs
@@ -76,6 +76,60 @@ test "a text file can be dropped in, and another kind leaves the draft alone" {
   tab.drop_files("Times and senders", ["chat.zip"])
   expect tab.has_text(role(:alert), "That isn't a text file")
   expect tab.value("Times and senders") == "9:00 Ann"
+}
+
+const field = "Times and senders"
+const ann = "3/2/27 09:00 Ann"
+const ann_in_february = "Found 1 message from Ann, between Wed 3 Feb, 09:00 and Wed 3 Feb, 09:00."
+
+// Opens the dialog on Ann's line, with the order that wouldn't be guessed, and with files to hand.
+fn open_draft() -> BrowserTab {
+  tab = open_page()
+  tab.add_file("bob.txt", "text/plain", "10:00 Bob".bytes)
+  tab.add_file("cy.txt", "text/plain", "10:01 Cy".bytes)
+  tab.add_file("chat.zip", "application/zip", [0x50, 0x4b, 0xff, 0xfe])
+  tab.add_file("logo.png", "image/png", [0x89, 0x50, 0x4e, 0x47])
+  tab.click("Paste your chat")
+  tab.paste(field, ann)
+  tab.click("4 January")
+  tab
+}
+
+test "files that are dropped together are joined, and Undo brings back the text and its order" {
+  tab = open_draft()
+  tab.drop_files(field, ["bob.txt", "cy.txt"])
+  expect tab.value(field) == "10:00 Bob\n10:01 Cy"
+  expect text_of(tab, ".summary")
+    == "Found 2 messages from Bob and Cy, between Day 1, 10:00 and Day 1, 10:01."
+  tab.click("Undo")
+  expect tab.value(field) == ann and text_of(tab, ".summary") == ann_in_february
+  expect not tab.is_visible("Undo") and tab.is_focused(field)
+}
+
+test "files that aren't text are named, and nothing that was dropped with them is opened" {
+  tab = open_draft()
+  tab.drop_files(field, ["bob.txt", "chat.zip"])
+  expect tab.has_text(role(:alert), "chat.zip isn't a text file")
+  tab.drop_files(field, ["logo.png", "chat.zip", "bob.txt"])
+  expect tab.has_text(role(:alert), "logo.png, chat.zip aren't text files")
+  expect tab.value(field) == ann and text_of(tab, ".summary") == ann_in_february
+  expect not tab.is_visible("Undo")
+  tab.drop_files(field, ["bob.txt"])
+  expect not tab.is_visible(role(:alert))
+}
+
+test "Undo is offered for a chosen file too, until the text next changes" {
+  tab = open_draft()
+  tab.type(css("input[type=file]"), "bob.txt")
+  expect tab.value(field) == "10:00 Bob"
+  tab.press("escape")
+  tab.click("Paste your chat")
+  tab.drop_files(field, ["chat.zip"])
+  expect tab.is_visible("Undo")
+  tab.type(field, "")
+  expect not tab.is_visible("Undo")
+  tab.drop_files(field, ["cy.txt"])
+  expect tab.value(field) == "10:01 Cy" and not tab.is_visible("Undo")
 }
 
 test "a chat leaves no trace outside the page, and is gone after a reload" {
