@@ -2,6 +2,7 @@
 import browser
 import uploads
 import widgets/dialog
+import ../draft { Draft, Opened }
 import ../reading/chat { Chat, Skipped, read_chat }
 import ../reading/dates { DateOrder }
 import ../replay
@@ -16,28 +17,27 @@ const example = """
   """
 
 // The draft outlives the dialog, so a stray click outside doesn't lose it.
-var draft = ""
-var order: DateOrder? = none
+var draft = Draft()
 var file_problem: Text? = none
 
 fn set_draft(text: Str) {
-  @draft = text
+  @draft.set_text(text)
   @file_problem = none
 }
 
 action open_file(file: File) {
   restart if running
 
-  if await Files.read_text(file) is some(text) {
-    set_draft(text)
-    @order = none
+  text = await Files.read_text(file)
+  @file_problem = if @draft.open([Opened { name: "", text }]).is_empty() {
+    none
   } else {
-    @file_problem = "That isn't a text file. If it's a zip, unpack it first."
+    "That isn't a text file. If it's a zip, unpack it first."
   }
 }
 
 pub view PasteDialog(on.close) {
-  live chat = read_chat(@draft, order: @order)
+  live chat = read_chat(@draft.current.text, order: @draft.current.order)
 
   fn submit() {
     if @chat.messages.is_empty() { return }
@@ -60,14 +60,14 @@ pub view PasteDialog(on.close) {
           autofocus
           spellcheck="false"
           placeholder={example}
-          value={@draft}
+          value={@draft.current.text}
           on.input={set_draft(value)}
-          on.paste={@order = none}
+          on.paste={@draft.choose_order(none)}
         ></textarea>
       </uploads.DropZone>
       if @file_problem is some(problem) { <p class="danger" role="alert">{problem}</p> }
       <p class="summary" role="status">
-        if not @draft.is_blank() { {summary_of(@chat)} }
+        if not @draft.current.text.is_blank() { {summary_of(@chat)} }
       </p>
       if @chat.date_order is some(used) { <OrderPicker used={used}/> }
       if not @chat.skipped.is_empty() { <SkippedLines skipped={@chat.skipped}/> }
@@ -99,10 +99,10 @@ view OrderPicker(used: DateOrder) {
   <div class="row">
     "4/1 means"
     <div class="segmented" role="group" aria-label="Order of dates">
-      <button type="button" aria-pressed={used == :day_first} on.click={@order = :day_first}>
+      <button type="button" aria-pressed={used == :day_first} on.click={@draft.choose_order(:day_first)}>
         "4 January"
       </button>
-      <button type="button" aria-pressed={used == :month_first} on.click={@order = :month_first}>
+      <button type="button" aria-pressed={used == :month_first} on.click={@draft.choose_order(:month_first)}>
         "April 1"
       </button>
     </div>
