@@ -8,7 +8,7 @@ limits site
   nobody may use Http, Nav, Dom.load, Dom.link
   nobody may use Peers, Messages, Share, Notifications, ClipboardWrite, Log, Console
   // These would keep it on the device.
-  nobody may use Storage, Cookies, Credentials, Files except Files.read_text
+  nobody may use Storage, Cookies, Credentials, Files except Files.read_text, Files.name
   // These could get round the other lines.
   nobody may use browser.Page, ServiceWorker, AnyScript
   only site/src/views/bulletin may use Clipboard

@@ -19,7 +19,9 @@ pub fn Draft.set_text(edit self, text: Str) {
   claim @current.text == text
   claim @replaced == if text == old @current.text { old @replaced } else { none }
 
+  if text == @current.text { return }
   @current.text = text
+  @replaced = none
 }
 
 pub fn Draft.choose_order(edit self, order: DateOrder?) {
@@ -32,19 +34,49 @@ pub fn Draft.choose_order(edit self, order: DateOrder?) {
 pub fn Draft.open(edit self, files: [Opened]) -> List<Text> {
   // No file is lost silently: either they're all in the text, or the reason is named.
   claim result == files.filter(file => file.text is none).map(file => file.name)
-  claim if not result.is_empty() { identical(self, old self) }
   claim if result.is_empty() {
     every file in files { file.text is some(text) and @current.text.contains(text) }
   }
 
-  // No text or order is replaced without being offered back.
-  claim if @current.text != old @current.text {
-    @replaced == if old @current.text.is_empty() { none } else { old @current }
+  // No text is replaced without being offered back, and a file that changes none keeps the offer.
+  claim if result.is_empty() and not files.is_empty() {
+    @replaced
+      == if @current.text == old @current.text and old @replaced is not none {
+        old @replaced
+      } else if old @current.text.is_empty() {
+        none
+      } else {
+        old @current
+      }
+  } else {
+    identical(self, old self)
   }
 
-  for file in files {
-    if file.text is some(text) { @current = Version { text } }
+  refused = files.filter(file => file.text is none).map(file => file.name)
+  if files.is_empty() or not refused.is_empty() { return refused }
+  text = joined(files.filter_map(file => file.text))
+  if text != @current.text or @replaced is none {
+    @replaced = if @current.text.is_empty() { none } else { @current }
   }
 
-  files.filter(file => file.text is none).map(file => file.name)
+  @current = Version { text }
+  []
+}
+
+// Each text begins on a new line.
+fn joined(texts: [Text]) -> Text {
+  var whole = "", is_mid_line = false
+  for text in texts {
+    if is_mid_line { whole.add("\n") }
+    whole.add(text)
+    is_mid_line = not text.is_empty() and not text.ends_with("\n")
+  }
+
+  whole
+}
+
+pub fn Draft.undo(edit self) {
+  claim @current == (old @replaced else old @current) and @replaced is none
+
+  if @replaced.take() is some(version) { @current = version }
 }

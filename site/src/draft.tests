@@ -17,3 +17,14 @@ test "opened files keep their lines, in the order given" (first: Written, more: 
   text = draft.current.text.replace("\r\n", "\n").replace("\r", "\n")
   expect text.lines().map(line => copy line) == all_lines
 }
+
+test "opening the same file twice doesn't withdraw the offer of what it replaced" {
+  var draft = Draft()
+  draft.set_text("mine")
+  for _ in 0..2 {
+    expect draft.open([Opened { name: "chat.txt", text: "9:00 Ann" }]) == []
+  }
+
+  draft.undo()
+  expect draft.current.text == "mine"
+}

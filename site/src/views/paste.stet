@@ -18,22 +18,37 @@ const example = """
 
 // The draft outlives the dialog, so a stray click outside doesn't lose it.
 var draft = Draft()
-var file_problem: Text? = none
+var refused_files = List<Text>()
 
 fn set_draft(text: Str) {
   @draft.set_text(text)
-  @file_problem = none
+  @refused_files = []
 }
 
-action open_file(file: File) {
-  restart if running
+fn undo() {
+  @draft.undo()
+  @refused_files = []
+  Window.focus("draft")
+}
 
-  text = await Files.read_text(file)
-  @file_problem = if @draft.open([Opened { name: "", text }]).is_empty() {
-    none
-  } else {
-    "That isn't a text file. If it's a zip, unpack it first."
+// The list is cleared here, so files that wait their turn don't hide what became of those ahead.
+fn open_files(files: List<File>) {
+  @refused_files = []
+  read_files(files)
+}
+
+action read_files(files: List<File>) {
+  queue if running
+
+  var opened = List<Opened>()
+  for file in files {
+    // Some files that aren't text, such as an empty zip, are still valid UTF-8.
+    text = await Files.read_text(file)
+    is_binary = text is some(found) and found.contains("\u{0}")
+    opened.push(Opened { name: Files.name(file), text: if is_binary { none } else { text } })
   }
+
+  @refused_files += @draft.open(opened)
 }
 
 pub view PasteDialog(on.close) {
@@ -54,8 +69,9 @@ pub view PasteDialog(on.close) {
         "optional, and an export such as " <code>"[04/01/2027, 09:02] Priya: Morning!"</code>
         " works too. Nothing is sent anywhere, or saved."
       </p>
-      <uploads.DropZone on.files={for file in value { open_file(file) }}>
+      <uploads.DropZone on.files={open_files(value)}>
         <textarea
+          id="draft"
           aria-label="Times and senders"
           autofocus
           spellcheck="false"
@@ -65,7 +81,15 @@ pub view PasteDialog(on.close) {
           on.paste={@draft.choose_order(none)}
         ></textarea>
       </uploads.DropZone>
-      if @file_problem is some(problem) { <p class="danger" role="alert">{problem}</p> }
+      if not @refused_files.is_empty() {
+        <p class="danger" role="alert">{refusal_of(@refused_files)}</p>
+      }
+      if @draft.replaced is not none {
+        <div class="row">
+          "What you opened has replaced your text."
+          <button type="button" on.click={undo()}>"Undo"</button>
+        </div>
+      }
       <p class="summary" role="status">
         if not @draft.current.text.is_blank() { {summary_of(@chat)} }
       </p>
@@ -75,7 +99,7 @@ pub view PasteDialog(on.close) {
         <uploads.FileButton
           accept=".txt,.csv,.tsv,.log"
           multiple={false}
-          on.files={for file in value { open_file(file) }}
+          on.files={open_files(value)}
         >
           "Open a file"
         </uploads.FileButton>
@@ -84,6 +108,11 @@ pub view PasteDialog(on.close) {
       </footer>
     </form>
   </dialog.Dialog>
+}
+
+fn refusal_of(names: [Text]) -> Text {
+  problem = if names.size == 1 { "isn't a text file" } else { "aren't text files" }
+  "{names.join(", ")} {problem}, so nothing was opened. A zip has to be unpacked first."
 }
 
 fn summary_of(chat: Chat) -> Text {
@@ -99,10 +128,18 @@ view OrderPicker(used: DateOrder) {
   <div class="row">
     "4/1 means"
     <div class="segmented" role="group" aria-label="Order of dates">
-      <button type="button" aria-pressed={used == :day_first} on.click={@draft.choose_order(:day_first)}>
+      <button
+        type="button"
+        aria-pressed={used == :day_first}
+        on.click={@draft.choose_order(:day_first)}
+      >
         "4 January"
       </button>
-      <button type="button" aria-pressed={used == :month_first} on.click={@draft.choose_order(:month_first)}>
+      <button
+        type="button"
+        aria-pressed={used == :month_first}
+        on.click={@draft.choose_order(:month_first)}
+      >
         "April 1"
       </button>
     </div>

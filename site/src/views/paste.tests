@@ -74,7 +74,7 @@ test "a text file can be dropped in, and another kind leaves the draft alone" {
   tab.click("Paste your chat")
   tab.drop_files("Times and senders", ["chat.txt"])
   tab.drop_files("Times and senders", ["chat.zip"])
-  expect tab.has_text(role(:alert), "That isn't a text file")
+  expect tab.has_text(role(:alert), "chat.zip isn't a text file")
   expect tab.value("Times and senders") == "9:00 Ann"
 }
 
@@ -89,6 +89,7 @@ fn open_draft() -> BrowserTab {
   tab.add_file("cy.txt", "text/plain", "10:01 Cy".bytes)
   tab.add_file("chat.zip", "application/zip", [0x50, 0x4b, 0xff, 0xfe])
   tab.add_file("logo.png", "image/png", [0x89, 0x50, 0x4e, 0x47])
+  tab.add_file("empty.zip", "application/zip", "PK\u{5}\u{6}\u{0}\u{0}".bytes)
   tab.click("Paste your chat")
   tab.paste(field, ann)
   tab.click("4 January")
@@ -110,8 +111,8 @@ test "files that aren't text are named, and nothing that was dropped with them i
   tab = open_draft()
   tab.drop_files(field, ["bob.txt", "chat.zip"])
   expect tab.has_text(role(:alert), "chat.zip isn't a text file")
-  tab.drop_files(field, ["logo.png", "chat.zip", "bob.txt"])
-  expect tab.has_text(role(:alert), "logo.png, chat.zip aren't text files")
+  tab.drop_files(field, ["logo.png", "chat.zip", "bob.txt", "empty.zip"])
+  expect tab.has_text(role(:alert), "logo.png, chat.zip, empty.zip aren't text files")
   expect tab.value(field) == ann and text_of(tab, ".summary") == ann_in_february
   expect not tab.is_visible("Undo")
   tab.drop_files(field, ["bob.txt"])
