@@ -133,6 +133,16 @@ test "Undo is offered for a chosen file too, until the text next changes" {
   expect tab.value(field) == "10:01 Cy" and not tab.is_visible("Undo")
 }
 
+test "a chosen order of day and month outlasts a paste, but not emptying the text" {
+  both = "Found 2 messages from Ann and Bob, between <day>, 09:00 and <day>, 09:05."
+  tab = open_draft()
+  tab.paste(field, "\n3/2/27 09:05 Bob")
+  expect text_of(tab, ".summary") == both.replace("<day>", "Wed 3 Feb")
+  tab.type(field, "")
+  tab.paste(field, "{ann}\n3/2/27 09:05 Bob")
+  expect text_of(tab, ".summary") == both.replace("<day>", "Tue 2 Mar")
+}
+
 test "a chat leaves no trace outside the page, and is gone after a reload" {
   tab = open_chat(small_chat)
   tab.type("Cutoff", "11")
