@@ -17,6 +17,7 @@ pub fn Draft.new() -> Draft { Draft {} }
 
 pub fn Draft.set_text(edit self, text: Str) {
   claim @current.text == text
+  claim @current.order == if text.is_empty() { none } else { old @current.order }
   claim @replaced == if text == old @current.text { old @replaced } else { none }
 
   if text == @current.text { return }
@@ -26,6 +27,7 @@ pub fn Draft.set_text(edit self, text: Str) {
 
 pub fn Draft.choose_order(edit self, order: DateOrder?) {
   claim @current == Version { text: old @current.text, order } and @replaced == old @replaced
+  claim @current.order is not none
 
   @current.order = order
 }
@@ -37,6 +39,9 @@ pub fn Draft.open(edit self, files: [Opened]) -> List<Text> {
   claim if result.is_empty() {
     every file in files { file.text is some(text) and @current.text.contains(text) }
   }
+
+  // A file's dates are guessed afresh.
+  claim if result.is_empty() and not files.is_empty() { @current.order is none }
 
   // No text is replaced without being offered back, and a file that changes none keeps the offer.
   claim if result.is_empty() and not files.is_empty() {
