@@ -23,7 +23,6 @@ Replays a group chat as storms over a little office, and shows who starts the do
   - `09:02 PM Dawn` and `09:02 EST Dawn` are from Dawn, but an unknown word stays in the name, as in `09:02 NZDT Dawn` and `9:02 nachm. - Dawn: hi`.
   - `09:02 Ann hello` is from Ann hello, and `Ann - hello`, `Ann (edited)` and `@Ann` are other people too.
   - A message that says `How about 12:30` is from How about, if the real senders' lines look just like `Ann 09:02`.
-- Should a chosen order of day and month outlast another paste into the same text? Each paste goes back to the guess.
 - Should a name on one line, with its time on the next, be read? Both are listed as left out.
 
 ## Using it
@@ -101,7 +100,7 @@ The proofs are about calls that finish. That none of them panics is only tested.
 - Where messages have their text below their senders, a message's first line is never a heading, and nor is a weekday alone.
 - Where most of the lines that have a time, a sender and text also have a date of their own, a line without a date is listed as left out. If the paste begins with a sender whose text is on the lines below, what's quoted in that text isn't counted.
 - In a paste with dates, lines are left out if they come before the first date or under a heading that isn't a real day, month and year.
-- 4/1/27 is read in the order that makes most dates real, then that keeps them closest, and otherwise month first. The dialog can change that.
+- 4/1/27 is read in the order that makes most dates real, then that keeps them closest, and otherwise month first. The dialog can change that, and keeps the choice until it's changed again, the text is emptied or a file is opened.
 - A file replaces the dialog's text. If there was any, Undo brings it back with its chosen order of day and month, until the text next changes. Files that are dropped together are joined in the order given, each beginning on a new line. If any isn't text, it's named and nothing changes. Text means UTF-8 with no zero bytes.
 - A name counts only if it's on a line that's laid out as most are. That keeps out notices such as "Ann added Bob", but not one that an app writes just as it does a message. Where messages have their text below their senders, the line's punctuation and its use of AM and PM have to match too.
 - A cutoff is one of 19 round lengths from 30 seconds to a day. A learned one is at least 2 minutes, and it's 30 minutes if there's nothing to learn. A new chat resets it.

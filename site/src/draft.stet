@@ -20,14 +20,13 @@ pub fn Draft.set_text(edit self, text: Str) {
   claim @current.order == if text.is_empty() { none } else { old @current.order }
   claim @replaced == if text == old @current.text { old @replaced } else { none }
 
-  if text == @current.text { return }
+  if text != @current.text { @replaced = none }
+  if text.is_empty() { @current.order = none }
   @current.text = text
-  @replaced = none
 }
 
-pub fn Draft.choose_order(edit self, order: DateOrder?) {
+pub fn Draft.choose_order(edit self, order: DateOrder) {
   claim @current == Version { text: old @current.text, order } and @replaced == old @replaced
-  claim @current.order is not none
 
   @current.order = order
 }

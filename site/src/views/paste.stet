@@ -78,7 +78,6 @@ pub view PasteDialog(on.close) {
           placeholder={example}
           value={@draft.current.text}
           on.input={set_draft(value)}
-          on.paste={@draft.choose_order(none)}
         ></textarea>
       </uploads.DropZone>
       if not @refused_files.is_empty() {
