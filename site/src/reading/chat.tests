@@ -240,6 +240,20 @@ test "a bar ends a name only if every line has one" {
   expect chat.people == ["Ann | HR", "Ann | IT", "Bob"] and problems_in(chat) == [(4, :no_stamp)]
 }
 
+test "a cell after the time is passed over if it's empty on every line" {
+  chat = read_chat("09:02\t\tAnn\n09:03\t\tBob")
+  expect log_of(chat) == ["1970-01-01T09:02 Ann", "1970-01-01T09:03 Bob"]
+}
+
+test "a cell that some line fills isn't passed over on the others" {
+  chat = read_chat("09:02\tAnn\thi\n09:03\t\thello\n09:04\tBob\thi")
+  expect chat.people == ["Ann", "Bob"] and problems_in(chat) == [(2, :no_stamp)]
+}
+
+test "a line that's typed with no tabs doesn't fill the empty cell" {
+  expect read_chat("09:02\t\tAnn\n09:03\t\tBob\n09:04 Cy").people == ["Ann", "Bob", "Cy"]
+}
+
 test "a heading settles the order of day and month if the messages' own dates don't" {
   chat = read_chat("2027-01-04 09:00 Ann\n2027-01-04 09:01 Bob\n13/1/27\n09:00 Ann")
   expect log_of(chat).last() == "2027-01-13T09:00 Ann"
