@@ -235,6 +235,28 @@ test "a pasted storm is a duet just when two names wrote it" (
   expect storms.map(storm => kind_of(storm) == :duet) == casts.map(cast => cast.size == 2)
 }
 
+test "columns that are empty on every line change nothing, even if a sender is missing" (
+  rows: List<u8?>,
+  stamp: u8,
+) {
+  spare = each("\t", "\t ", "\t\"\"").repeat(each(1, 2, 3))
+  style = "{stamp_styles[stamp % stamp_styles.size]}{spare}\t<name>{each("", "\thello", "\t\thi")}"
+  var thread = List<Said>(), lines = List<Text>(), missing = List<Int>()
+  for i, row in [some(stamp)] + rows {
+    said = Said {
+      at: sunday + day + i * 60,
+      name: row.map(pick => names[pick % names.size]) else "",
+    }
+
+    lines.push(line_for(said, style))
+    if row is none { missing.push(i + 1) } else { thread.push(said) }
+  }
+
+  chat = read_chat(lines.join("\n"), order: :day_first)
+  expect heard_in(chat) == thread
+  expect chat.skipped.map(line => line.line_number) == missing
+}
+
 const line_ends: List<Text> = ["\n", "\r\n", "\r", "\u{2028}", "\u{2029}"]
 
 test "each line is read and numbered by itself, however it ends" (ends: List<u8>) {
