@@ -6,7 +6,9 @@ import ./dates {
   DateOrder, WrittenDate, has_date_in, take_first_date, take_last_date, take_weekday,
 }
 import ./headings { Heading, read_heading }
-import ./senders { Layout, Sender, find_sender, has_bar_after_name, padding }
+import ./senders {
+  Layout, Sender, empty_cells_in, find_sender, has_bar_after_name, padding, without_cells,
+}
 
 pub data Stamp {
   date: WrittenDate?,
@@ -28,8 +30,9 @@ pub data Timed { before: Text, weekday: Weekday?, date: WrittenDate?, time: Cloc
 pub data Weekday { number: Int, lead: Text }
 
 // "Wei Sun 3 Jan 2027 9:02" may be from Wei, and "9:02 Ann | HR" from Ann. That depends on how the
-// rest of the paste is written.
-data Habits { has_weekdays: Bool, bar_ends_name: Bool }
+// rest of the paste is written. So does whether an empty cell after the time is a missing sender,
+// or a spare one that no line fills.
+data Habits { has_weekdays: Bool, bar_ends_name: Bool, spare_cells: Int }
 
 pub fn read_lines(pasted: [Str], order: DateOrder? = none) -> List<Line> {
   claim result.size == pasted.size
@@ -93,7 +96,7 @@ fn ends_with_bracket(text: Str) -> Bool { text.ends_with("(") or text.ends_with(
 
 fn habits_of(drafts: [Draft]) -> Habits {
   var times = 0, dates = 0, dates_with_weekday = 0, bar_ends_name = true
-  var weekdays = List<Weekday>()
+  var weekdays = List<Weekday>(), empty_cells = List<Int>()
   for draft in drafts {
     :timed(line) = draft else continue
     times += 1
@@ -101,12 +104,13 @@ fn habits_of(drafts: [Draft]) -> Habits {
     if line.date is not none and line.weekday is not none { dates_with_weekday += 1 }
     if line.weekday is some(weekday) { weekdays.push(weekday) }
     bar_ends_name = bar_ends_name and has_bar_after_name(line.after)
+    if empty_cells_in(line.after) is some(count) { empty_cells.push(count) }
   }
 
   // A surname stays the same from day to day.
   changes = Set.of(weekdays).size > Set.of(weekdays.map(weekday => weekday.lead)).size
   has_weekdays = 0 < dates == dates_with_weekday or changes and weekdays.size * 2 > times
-  Habits { has_weekdays, bar_ends_name }
+  Habits { has_weekdays, bar_ends_name, spare_cells: empty_cells.min() else 0 }
 }
 
 fn finish(draft: Draft, habits: Habits) -> Line {
@@ -129,9 +133,10 @@ fn begins_with_date(after: Str) -> Bool {
 }
 
 fn sender_of(line: Timed, habits: Habits) -> Sender? {
-  if_name = find_sender(line.before, line.after, habits.bar_ends_name)
+  after = without_cells(line.after, habits.spare_cells)
+  if_name = find_sender(line.before, after, habits.bar_ends_name)
   weekday = line.weekday else return if_name
-  if_weekday = find_sender(weekday.lead, line.after, habits.bar_ends_name)
+  if_weekday = find_sender(weekday.lead, after, habits.bar_ends_name)
   if habits.has_weekdays or ends_with_bracket(weekday.lead) or if_name is none {
     // A weekday alone doesn't say which week.
     return if line.date is none { none } else { if_weekday }

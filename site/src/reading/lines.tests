@@ -50,7 +50,6 @@ test "a line has no sender if it's unclear where the name begins or ends" {
     `09:02,"Lee, Ann`,
     "09:02,,hello",
     `09:02,"",hello`,
-    "09:02\t\thello",
     "17,Ann,09:02",
     "17 | Ann | 09:02",
     "17\tAnn\t09:02",
@@ -62,6 +61,10 @@ test "a line has no sender if it's unclear where the name begins or ends" {
     "09:02:11+99:00,Ann",
   )
   expect read_line(line) == :other
+}
+
+test "a line has no sender if its cell is empty where another line's is filled" {
+  expect read_lines(["09:01\tAnn", "09:02\t\thello"])[1] == :other
 }
 
 test "a phone number after a time isn't its date" {

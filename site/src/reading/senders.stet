@@ -45,6 +45,21 @@ pub fn has_bar_after_name(after: Str) -> Bool {
   after.trim_start_chars(padding).cut(':').0.has('|')
 }
 
+// How many empty cells lie between the time's own and the next that's filled, if any is.
+pub fn empty_cells_in(after: Str) -> Int? {
+  cells = try after.cut('\t').1
+  cells.split('\t').list().find_where(cell => cell.trim() is not "" | "\"\"")
+}
+
+// Removes up to this many of the cells that are between tabs, from the time's own onward.
+pub fn without_cells(after: Str, count: Int) -> Text {
+  if count == 0 { return after }
+  (own, some(cells)) = after.cut('\t') else return after
+  var rest = cells
+  for _ in 0..count { rest = rest.cut('\t').1 else break }
+  "{own}\t{rest}"
+}
+
 fn sender_after(after: Str, bar_ends_name: Bool) -> Sender? {
   rest = after.trim_start_chars(stamp_closers).trim_start_chars(spaces)
   if rest.get(0) is some(',' | ';' | '|' | '\t') { return sender_in_cell(rest[1..], rest[..1]) }
