@@ -69,8 +69,12 @@ pub fn Draft.open(edit self, files: [Opened]) -> List<Text> {
 
 // Each text begins on a new line.
 fn joined(texts: [Text]) -> Text {
+  claim every text in texts { result.contains(text) }
+
   var whole = "", is_mid_line = false
-  for text in texts {
+  for i, text in texts {
+    invariant every earlier in texts[..i] { whole.contains(earlier) }
+
     if is_mid_line { whole.add("\n") }
     whole.add(text)
     is_mid_line = not text.is_empty() and not text.ends_with("\n")

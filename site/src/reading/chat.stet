@@ -60,6 +60,8 @@ spec fn Reader.clock_of(self, stamp: Stamp) -> Int {
 
 // When a line with no date was sent, given the time of the message above it.
 spec fn Reader.is_time_below(self, above: Int, line: Line, at: Int) -> Bool {
+  opaque
+
   :stamped(stamp) = line else return false
   clock = @clock_of(stamp).floor_mod(day)
   pause_if_later = (clock + 12 * hour - above + 10 * minute).floor_mod(day) - 10 * minute
@@ -68,8 +70,22 @@ spec fn Reader.is_time_below(self, above: Int, line: Line, at: Int) -> Bool {
   at == (above.floor_div(day) + if is_next_day { 1 } else { 0 }) * day + clock
 }
 
-spec fn is_undated_by_member(line: Line, members: Set<Text>) -> Bool {
-  line is :stamped(stamp) and stamp.date is none and members.has(unicode.name_key(stamp.name))
+// If the message is from an undated line that's straight below another message's, it keeps the rule
+// above. It's never put more than ten minutes before that one, or a day or more after it.
+spec fn Reader.follows_on(self, chat: Chat, lines: [Line], i: Int) -> Bool {
+  (above, at, line) = (chat.messages[i - 1].at, chat.messages[i].at, lines[chat.sources[i] - 1])
+  if chat.sources[i] == chat.sources[i - 1] + 1 and line.is_undated() {
+    @is_time_below(above, line, at) and -10 * minute <= at - above < day
+  } else {
+    true
+  }
+}
+
+spec fn Reader.allows_undated(self, line: Line) -> Bool {
+  not @needs_own_date
+    and line is :stamped(stamp)
+    and stamp.date is none
+    and @members.has(unicode.name_key(stamp.name))
 }
 
 spec fn is_dated_by_member(line: Line, order: DateOrder?, members: Set<Text>) -> Bool {
@@ -138,28 +154,20 @@ pub fn read_chat(pasted: Str, order: DateOrder? = none) -> Chat {
     if is_dated_by_member(line, result.date_order, start.members) { result.sources.has(i + 1) }
   }
 
-  // Where messages need their own date, a line without one is never a message. Anywhere else, a
-  // member's is never left out if the chat has no dates, or if it's straight below a message.
+  // Where messages need their own date, a line without one is never a message.
   claim every i, line in meanings {
-    if needs_own_date(meanings) {
-      not (line.is_undated() and result.sources.has(i + 1))
-    } else if is_undated_by_member(line, start.members) {
-      if not result.has_dates or result.sources.has(i) { result.sources.has(i + 1) }
+    if start.needs_own_date and line.is_undated() { not result.sources.has(i + 1) }
+  }
+
+  // Anywhere else, a member's is never left out of a chat without dates, or from below a message.
+  claim every i, line in meanings {
+    if start.allows_undated(line) and (not result.has_dates or result.sources.has(i)) {
+      result.sources.has(i + 1)
     }
   }
 
-  // Such a line, straight below a message, takes its day from that one. It's never put more than
-  // ten minutes before it, or a day or more after it.
-  claim every i in 1..result.messages.size {
-    if result.sources[i] == result.sources[i - 1] + 1
-        and is_undated_by_member(meanings[result.sources[i] - 1], start.members) {
-      start.is_time_below(
-        result.messages[i - 1].at,
-        meanings[result.sources[i] - 1],
-        result.messages[i].at,
-      ) and -10 * minute <= result.messages[i].at - result.messages[i - 1].at < day
-    }
-  }
+  // Such a line, straight below a message, is timed by that one.
+  claim every i in 1..result.messages.size { start.follows_on(result, meanings, i) }
 
   plain = with_plain_line_ends(pasted)
   texts = plain.lines()
@@ -169,10 +177,28 @@ pub fn read_chat(pasted: Str, order: DateOrder? = none) -> Chat {
     invariant every i in 0..index { reader.chat.accounts_for(lines[i], i + 1) }
     invariant every number in reader.chat.sources { 1 <= number <= index }
     invariant every listed in reader.chat.skipped { listed.line_number <= index }
+    invariant reader.has_settings_of(start)
+    invariant if reader.chat.sources.has(index) { reader.chat.sources.last() == index }
     invariant if reader.chat.sources.last() == index {
       reader.chat.messages.last() is some(last) and reader.above == :message(last.at)
     }
 
+    invariant every i in 0..index {
+      if is_dated_by_member(lines[i], start.chat.date_order, start.members) {
+        reader.chat.sources.has(i + 1)
+      }
+    }
+
+    invariant every i in 0..index {
+      if start.allows_undated(lines[i])
+          and (not start.chat.has_dates or reader.chat.sources.has(i)) {
+        reader.chat.sources.has(i + 1)
+      }
+    }
+
+    invariant every i in 1..reader.chat.messages.size { start.follows_on(reader.chat, lines, i) }
+
+    prove if is_dated_by_member(line, start.chat.date_order, start.members) { start.chat.has_dates }
     reader.read(line, index + 1) catch problem {
       reader.chat.skipped.push(Skipped { line_number: index + 1, text: texts[index], problem })
     }
@@ -218,6 +244,8 @@ spec fn Reader.has_settings_of(self, other: Reader) -> Bool {
 }
 
 fn Reader.new(lines: [Line], order: DateOrder?) -> Reader {
+  claim result.chat.messages.is_empty() and result.chat.skipped.is_empty()
+  claim result.needs_own_date == needs_own_date(lines)
   claim every line in lines {
     if date_on(line) is some(date) and date.has_year() { result.chat.has_dates }
   }
@@ -269,14 +297,11 @@ fn Reader.read(edit self, line: Line, number: Int) {
   claim @has_settings_of(old self)
   claim if @chat.has_dates and is_dated_by_member(line, @chat.date_order, @members) { succeeds }
   claim if @needs_own_date and line.is_undated() { fails }
-  claim if not @needs_own_date and old @above is not none and is_undated_by_member(line, @members) {
-    succeeds
-  }
-
-  claim if succeeds
-      and is_undated_by_member(line, @members)
-      and old @above is some(:message(last)) {
-    @above is some(:message(at)) and @is_time_below(last, line, at)
+  claim if old @above is not none and @allows_undated(line) { succeeds }
+  claim if succeeds and line.is_undated() and old @above is some(:message(last)) {
+    @above is some(:message(at))
+      and @is_time_below(last, line, at)
+      and -10 * minute <= at - last < day
   }
 
   claim @chat.skipped == old @chat.skipped
