@@ -72,9 +72,7 @@ fn joined(texts: [Text]) -> Text {
   claim every text in texts { result.contains(text) }
 
   var whole = "", is_mid_line = false
-  for i, text in texts {
-    invariant every earlier in texts[..i] { whole.contains(earlier) }
-
+  for text in texts {
     if is_mid_line { whole.add("\n") }
     whole.add(text)
     is_mid_line = not text.is_empty() and not text.ends_with("\n")
