@@ -67,7 +67,8 @@ pub view PasteDialog(on.close) {
       <p class="muted">
         "Give each message a line, with its time and its sender in either order. Dates are "
         "optional, and an export such as " <code>"[04/01/2027, 09:02] Priya: Morning!"</code>
-        " works too. Nothing is sent anywhere, or saved."
+        " works too. If anything is misread, give every line a full date, a time and a name, and "
+        "nothing else. Nothing is sent anywhere, or saved."
       </p>
       <uploads.DropZone on.files={open_files(value)}>
         <textarea
@@ -85,7 +86,7 @@ pub view PasteDialog(on.close) {
       }
       if @draft.replaced is not none {
         <div class="row">
-          "What you opened has replaced your text."
+          "Your earlier text was replaced."
           <button type="button" on.click={undo()}>"Undo"</button>
         </div>
       }
