@@ -8,22 +8,7 @@ Replays a group chat as storms over a little office, and shows who starts the do
 
 ## Open questions
 
-- Is a lone message a storm? Every message has to belong to one, so it counts as a monologue, which its sender both starts and ends.
-- Is a slow chat among three people a pile-on? Here it is, since the kind goes only by the number of voices.
-- Which day is a line with no date on? A wrong guess can split a conversation, or put two days in one storm. These are the guesses:
-  - A time that's over ten minutes earlier means the next day, even under a heading.
-  - A later time means the same day, even below a dated line, or below a heading that can't be read, such as `5 janvier 2027`.
-  - `Today` is the day after the last message, and `4 Jan` below `5 Jan` is in the next year.
-  - A date, `Today` or `Yesterday` that stands alone on a message's second line, or a later one, is a heading.
-- Who sent a line that can be read in two ways? A wrong guess can miscount a storm's voices. These are the guesses:
-  - `Wei Sun 2027-01-03 09:02` is from Wei Sun, unless that day is a Sunday and the paste writes weekdays. It does if every dated line has one, or if most lines do and someone's changes.
-  - `Ann Mon 09:02` is from Ann Mon, but is left out if the paste writes weekdays.
-  - `09:02 Ann | HR: hi` is from Ann if every line has such a bar, and otherwise from Ann | HR.
-  - `09:02, Lee, Ann` is from Lee, `general,09:02,Ann` from general, and `09:02:11,250,Ann` from 250.
-  - `09:02 PM Dawn` and `09:02 EST Dawn` are from Dawn, but an unknown word stays in the name, as in `09:02 NZDT Dawn` and `9:02 nachm. - Dawn: hi`.
-  - `09:02 Ann hello` is from Ann hello, and `Ann - hello`, `Ann (edited)` and `@Ann` are other people too.
-  - A message that says `How about 12:30` is from How about, if the real senders' lines look just like `Ann 09:02`.
-- Should a name on one line, with its time on the next, be read? Both are listed as left out.
+- Should a dated line that's quoted in someone's text count toward lines needing their own date? Where senders have their text on the lines below, it doesn't. Otherwise one `2027-01-08 17:00 Deadline: report` would have every real message left out.
 
 ## Using it
 
@@ -43,9 +28,10 @@ The page opens on a made-up office. Press **Paste your chat**, and paste or open
 
 - Every message belongs to exactly one storm.
 - No storm contains a pause longer than the displayed cutoff. A pause that equals it stays in the storm.
-- Equal timestamps keep their pasted order.
+- Equal timestamps keep their pasted order, also when lines are out of order.
 - A storm is called a duet only when exactly two people spoke.
-- Each pasted line is a message with its whole sender and its time, a heading, blank, or listed as left out. The guesses above are the known exceptions.
+- Each pasted line is a message with its whole sender and its time, a heading, blank, or listed as left out. The guesses under Limits are the known exceptions.
+- A line that has its own date keeps exactly its written date and time, zones aside.
 - Opening or dropping files never loses a file silently, or replaces the text without offering it back.
 - The storms on show are the current chat's, at one of the round cutoffs.
 - The chat never leaves the page, and isn't saved. Only the report can be copied, by its button.
@@ -64,11 +50,13 @@ The proofs are about calls that finish. That none of them panics is only tested.
 - Those picked as starting the most storms, or ending the most, are all who have the highest count, and nobody else.
 - A learned cutoff is a round one of at least 2 minutes. It's no shorter than the pause that's given as usual within a conversation, and shorter than the one given as usual between two. That those two are the medians, and that anything is learned at all, are only tested.
 
-**Proved for every paste,** in site/src/reading. These begin once each line has been picked apart. Splitting the paste into lines, finding a line's date, time and name, and telling a heading from text are only tested. So is choosing the paste's zone, its order of day and month, and the names that count as members.
+**Proved for every paste,** in site/src/reading. These begin once each line has been picked apart. Splitting the paste into lines, finding a line's date, time and name, and telling a heading from text are only tested. So is choosing the paste's zone, its order of day and month, the names that count as members, whether its clock is a twelve-hour one, and whether its lines need their own date.
 
 - Each line is a message, a heading, blank, or listed as left out with its number and its text. No line is both a message and left out, and one in which a time was found is never passed over.
-- The messages keep the order of their lines, and each has its line's sender and time. A line with no date, straight below a message, is on that one's day, or on the next if it's over ten minutes earlier on the clock. Its day is only tested if there's any other line between them.
-- A line with a real date, a time and a member's name is never left out. In a chat without dates, nor is one with just a time and a member's name.
+- The messages keep the order of their lines, and each has its line's sender and time, zones aside. A line with its own date is on that date. Only a line without one, on a twelve-hour clock, can be twelve hours from its written time.
+- A line with no date, straight below a message, is timed by the rules on ten minutes and twelve hours that are given below. It never comes more than ten minutes before that message, or a day or more after it. If there's any other line between them, such as a heading, its day and its half of the day are only tested.
+- A line with a real date, a time and a member's name is never left out.
+- Where lines need their own date, one that has none is never a message. That's only so where some line has its own. In any other paste, a line with just a time and a member's name is never left out if the chat has no dates, or if it's straight below a message.
 - Two messages are from the same person just when their names match, by Stet's `unicode.name_key`, which ignores case.
 - A person's count of messages sent is the number of messages from them, and these add up to the whole chat.
 
@@ -78,11 +66,17 @@ The proofs are about calls that finish. That none of them panics is only tested.
 - The cutoff in use is one of the round ones. Choosing another leaves the chat as it was.
 - The page writes nothing but a weather report to the clipboard. This trusts Stet's experimental model of a page.
 
+**Proved of the dialog's text,** in site/src/draft.stet. Reading the files, telling which are text, their order and the line ends between them are only tested.
+
+- Opening files either puts all of each in the text, or changes nothing and gives the names of just those that aren't text.
+- Text that a file replaces is kept with its chosen order until the text next changes, and Undo brings both back.
+- Typing or pasting keeps the chosen order unless it empties the text. Opening a file resets it.
+
 **Checked by the compiler:** the chat never leaves the page, and isn't saved. package.stet refuses code that makes a request, loads or links to an address, changes the page's own, logs, downloads a file, or uses storage or cookies. It still says `may connect to self`, which Stet requires of every page. The check doesn't cover index.html, style sheets or the browser itself. A test also finds nothing stored after a paste, and nothing left after a reload.
 
 **Only tested:**
 
-- A line comes back with its whole sender and its time, or else is listed as left out. reading/round_trip.tests tries some 40 names with nearly 200 ways to write a date and time, in 17 layouts, and checks the duets of generated chats from their text. It also adds line ends, invisible marks, notices, remarks and headings, and checks that the senders and pauses come back the same. Some lines can be read in two ways, and a wrong reading can miscount the voices, so the open questions list the known ones.
+- A line comes back with its whole sender and its time, or else is listed as left out. reading/round_trip.tests tries some 40 names with nearly 200 ways to write a date and time, in 17 layouts, and checks the duets of generated chats from their text. It also adds line ends, invisible marks, notices, remarks and headings, and checks that the senders and pauses come back the same. It does so with late lines, twelve-hour clocks, rotas in a message's text and spare columns too. Some lines can be read in two ways, and a wrong reading can miscount the voices, so Limits lists the known ones.
 - Which cutoff is learned, and that each of the 19 is displayed as the length that it is.
 - The report's words, including putting names to those it picked, the other figures, and the clouds' shapes and places.
 - What the page shows, and that its controls pass on the right chat and cutoff. Tests read back its text, and the canvas's pixels for lightning, lit rooms and signs. The rest of the painting was checked by eye.
@@ -91,9 +85,9 @@ The proofs are about calls that finish. That none of them panics is only tested.
 
 ## Other rules
 
-- Times are read to the second, as written. Those with a zone are moved to the first zone in the paste. A zone is Z, UTC, GMT, an offset, BST, CET, CEST or one of the US's from EST to PDT, and a date goes just before or just after its time.
+- Times are read to the second, as written. Those with a zone are moved to the first zone in the paste, not counting lines that are left out for want of their own date. A zone is Z, UTC, GMT, an offset, BST, CET, CEST or one of the US's from EST to PDT, and a date goes just before or just after its time.
 - Names that differ only in case, the width of their spaces or invisible marks are one person, though an emoji or a script keeps its joiners. A name has at most five words and no colon, and the dashes, tildes and separators round it are dropped.
-- A line is left out if it's unclear where its name begins or ends, as in `09:02,Lee, Ann`, `17,Ann,09:02` and `9:02 pm-bot`, if its sender's cell is empty, or if it's dated Today or Yesterday. So is one with no readable date whose name seems to hold one, even if it's from someone called `Jan 2`.
+- A line is left out if it's unclear where its name begins or ends, as in `09:02,Lee, Ann`, `09:04,Cy, hello`, `17,Ann,09:02` and `9:02 pm-bot`, if its sender's cell is empty, or if it's dated Today or Yesterday. So is one with no readable date whose name seems to hold one, even if it's from someone called `Jan 2`.
 - An undated time that's at most ten minutes earlier on the clock than the message above it stays on that message's day, and is replayed in time order. Any earlier means the next day.
 - If no message has AM, PM, or an hour of 0 or above 12, an undated time is read as twelve hours later whenever that puts it from ten minutes before the message above to three hours after it, both included. The hours go round the clock, so `12:05` can be five past midnight. Neither this rule nor the one above reaches across a heading.
 - An empty cell between tabs after the time is passed over, if it's empty on every line that has a time. A line that has no such cell doesn't fill it. If some line does, the lines that don't are left out.
@@ -104,6 +98,7 @@ The proofs are about calls that finish. That none of them panics is only tested.
 - 4/1/27 is read in the order that makes most dates real, then that keeps them closest, and otherwise month first. The dialog can change that, and keeps the choice until it's changed again, the text is emptied or a file is opened.
 - A file replaces the dialog's text. If there was any, Undo brings it back with its chosen order of day and month, until the text next changes. Files that are dropped together are joined in the order given, each beginning on a new line. If any isn't text, it's named and nothing changes. Text means UTF-8 with no zero bytes.
 - A name counts only if it's on a line that's laid out as most are. That keeps out notices such as "Ann added Bob", but not one that an app writes just as it does a message. Where messages have their text below their senders, the line's punctuation and its use of AM and PM have to match too.
+- A lone message is a monologue, which its sender both starts and ends. Three voices are a pile-on at any pace.
 - A cutoff is one of 19 round lengths from 30 seconds to a day. A learned one is at least 2 minutes, and it's 30 minutes if there's nothing to learn. A new chat resets it.
 - The usual pauses are medians. The pause chart's bars are drawn to the square roots of their counts.
 - A storm's first bolt strikes from the cloud, and so does one between messages from the same desk.
@@ -114,12 +109,32 @@ The proofs are about calls that finish. That none of them panics is only tested.
 - In the report, people who tie for most starts or ends share the credit. For any other tie, just one is named.
 - Opening Calendar or By kind pauses the replay. With reduced motion, the replay waits for Play, and clouds and rain don't drift.
 
+## Limits
+
+Some lines can be read in two ways, and the page guesses. **The sure way round the guesses is to give every line a full date, a time and a name, and nothing else,** as in `2027-01-04 09:02 Priya`. If a name could pass for part of the time, put a comma before it, as in `2027-01-04 09:02,PM Dawn`.
+
+- A wrong guess at an undated line's day can split a conversation, or put two days in one storm. These are the guesses:
+  - A time that's over ten minutes earlier means the next day, even under a heading, unless it's read as twelve hours later.
+  - A later time means the same day, even `23:59` below `00:02`, below a dated line, or below a heading that can't be read, such as `5 janvier 2027`.
+  - `Today` is the day after the last message, and `4 Jan` below `5 Jan` is in the next year.
+  - A date, `Today` or `Yesterday` that stands alone on a message's second line, or a later one, is a heading.
+- A wrong guess at a sender can miscount a storm's voices. These are the guesses:
+  - `Wei Sun 2027-01-03 09:02` is from Wei Sun, unless that day is a Sunday and the paste writes weekdays. It does if every dated line has one, or if most lines do and someone's changes.
+  - `Ann Mon 09:02` is from Ann Mon, but is left out if the paste writes weekdays.
+  - `09:02 Ann | HR: hi` is from Ann if every line has such a bar, and otherwise from Ann | HR.
+  - `09:02, Lee, Ann` is from Lee, `general,09:02,Ann` from general, and `09:02:11,250,Ann` from 250.
+  - `09:02 PM Dawn` and `09:02 EST Dawn` are from Dawn, but an unknown word stays in the name, as in `09:02 NZDT Dawn` and `9:02 nachm. - Dawn: hi`.
+  - `09:02 Ann hello` is from Ann hello, and `Ann - hello`, `Ann (edited)` and `@Ann` are other people too.
+  - A message that says `How about 12:30` is from How about, if the real senders' lines look just like `Ann 09:02`.
+- A name on one line, with its time on the next, isn't read. Both are listed as left out.
+
 ## The code
 
-In site/src, reading/ turns text into messages, and rules/ turns messages into storms. scene/ lays things out, paint/ draws them, and views/ has the markup. The state is in station.stet (the chat and its weather, which forecast.stet keeps in step), replay.stet (the playhead) and scenery.stet (the animation).
+In site/src, reading/ turns text into messages, and rules/ turns messages into storms. scene/ lays things out, paint/ draws them, and views/ has the markup. draft.stet has the rules of the dialog's text. The state is in station.stet (the chat and its weather, which forecast.stet keeps in step), replay.stet (the playhead) and scenery.stet (the animation).
 
 The page uses Stet's look, data tables, dialog, tabs, toasts, tooltips, icons and uploads. It leaves out these parts:
 
 - extra/zoomable, since the canvas lays itself out to fit, and has nothing more to zoom in on.
+- A toast for Undo, since the offer has to last until the text changes, and belongs beside that text.
 - widgets/shortcuts, since the only keys are the canvas's own arrows.
 - avatar, since each person has to keep the color that they have on the canvas.
