@@ -103,7 +103,7 @@ fn style_for(layout: Str, stamp: Str) -> Text {
 data Said { at: Int, name: Text }
 
 fn weekday_of(said: Said) -> Text {
-  ["Sun", "Mon", "Tue", "Wed", "Thu", "Fri", "Sat"][(said.at - sunday) / day % 7]
+  ["Sun", "Mon", "Tue", "Wed", "Thu", "Fri", "Sat"][(said.at - sunday).floor_div(day).floor_mod(7)]
 }
 
 fn line_for(said: Said, style: Str) -> Text {
