@@ -89,7 +89,7 @@ The proofs are about calls that finish. That none of them panics is only tested.
 - Names that differ only in case, the width of their spaces or invisible marks are one person, though an emoji or a script keeps its joiners. A name has at most five words and no colon, and the dashes, tildes and separators round it are dropped.
 - A line is left out if it's unclear where its name begins or ends, as in `09:02,Lee, Ann`, `09:04,Cy, hello`, `17,Ann,09:02` and `9:02 pm-bot`, if its sender's cell is empty, or if it's dated Today or Yesterday. So is one with no readable date whose name seems to hold one, even if it's from someone called `Jan 2`.
 - An undated time that's at most ten minutes earlier on the clock than the message above it stays on that message's day, and is replayed in time order. Any earlier means the next day.
-- If no message has AM, PM, or an hour of 0 or above 12, an undated time is read as twelve hours later whenever that puts it from ten minutes before the message above to three hours after it, both included. The hours go round the clock, so `12:05` can be five past midnight. Neither this rule nor the one above reaches across a heading.
+- If no message has AM, PM, or an hour of 0 or above 12, an undated time is read as twelve hours later whenever that puts it from ten minutes before the message above to three hours after it, both included. The hours go round the clock, so `12:05` can be five past midnight, and late lines that go back past the first midnight are on Day 0. Neither this rule nor the one above reaches across a heading.
 - An empty cell between tabs after the time is passed over, if it's empty on every line that has a time. A line that has no such cell doesn't fill it. If some line does, the lines that don't are left out.
 - A date on a line by itself dates the lines below it. Today, Yesterday and a weekday are headings too. If no date has a year, days are numbered, and headings are as far apart as their dates or weekdays say, or else one day. A leap day counts only if a heading shows it.
 - Where messages have their text below their senders, a message's first line is never a heading, and nor is a weekday alone.
