@@ -8,7 +8,7 @@ Replays a group chat as storms over a little office, and shows who starts the do
 
 ## Open questions
 
-- Should a dated line that's quoted in someone's text count toward lines needing their own date? Where senders have their text on the lines below, it doesn't. Otherwise one `2027-01-08 17:00 Deadline: report` would have every real message left out.
+- Where senders have their text on the lines below, should a weekday alone begin a day? Below the first sender it's still taken for something that was said, as in "I can do", "Monday". So a copy that heads its days with just `Wednesday` has those messages on the wrong day.
 
 ## Using it
 
@@ -30,7 +30,9 @@ The page opens on a made-up office. Press **Paste your chat**, and paste or open
 - No storm contains a pause longer than the displayed cutoff. A pause that equals it stays in the storm.
 - Equal timestamps keep their pasted order, also when lines are out of order.
 - A storm is called a duet only when exactly two people spoke.
-- Each pasted line is a message with its whole sender and its time, a heading, blank, or listed as left out. The guesses under Limits are the known exceptions.
+- Each pasted line gives a message its whole sender or its time, or is a heading, blank, or listed as left out. The guesses under Limits are the known exceptions.
+- A follow-up always has the sender of the message above it, so it never adds a voice.
+- Changing "Copied on" never moves a line that has its own full date, or changes who sent a message.
 - A line that has its own date keeps exactly its written date and time, zones aside.
 - Opening or dropping files never loses a file silently, or replaces the text without offering it back.
 - The storms on show are the current chat's, at one of the round cutoffs.
@@ -87,16 +89,22 @@ The proofs are about calls that finish. That none of them panics is only tested.
 
 - Times are read to the second, as written. Those with a zone are moved to the first zone in the paste, not counting lines that are left out for want of their own date. A zone is Z, UTC, GMT, an offset, BST, CET, CEST or one of the US's from EST to PDT, and a date goes just before or just after its time.
 - Names that differ only in case, the width of their spaces or invisible marks are one person, though an emoji or a script keeps its joiners. A name has at most five words and no colon, and the dashes, tildes and separators round it are dropped.
-- A line is left out if it's unclear where its name begins or ends, as in `09:02,Lee, Ann`, `09:04,Cy, hello`, `17,Ann,09:02` and `9:02 pm-bot`, if its sender's cell is empty, or if it's dated Today or Yesterday. So is one with no readable date whose name seems to hold one, even if it's from someone called `Jan 2`.
+- A line is left out if it's unclear where its name begins or ends, as in `09:02,Lee, Ann`, `09:04,Cy, hello`, `17,Ann,09:02` and `9:02 pm-bot`, or if its sender's cell is empty. So is one with no readable date whose name seems to hold one, even if it's from someone called `Jan 2`.
+- A line with only a name, straight above an indented line with only a time and perhaps a date, is one message. That's a layout of its own.
+- Where senders have their text below them, an unindented line with only a time, bare or in square brackets, is a follow-up: another message from the sender above. It has to fall from 0 to 10 minutes after the message above, both included, even across noon or midnight, and is otherwise left out. Without AM or PM, an hour from 1 to 12 may be in either half of the day. A heading, or a left-out line with a name and a time, stops follow-ups until the next sender.
+- The left-out lines that have a time are listed first, counted apart, and alone have the warning color.
 - An undated time that's at most ten minutes earlier on the clock than the message above it stays on that message's day, and is replayed in time order. Any earlier means the next day.
 - If no message has AM, PM, or an hour of 0 or above 12, an undated time is read as twelve hours later whenever that puts it from ten minutes before the message above to three hours after it, both included. The hours go round the clock, so `12:05` can be five past midnight, and late lines that go back past the first midnight are on Day 0. Neither this rule nor the one above reaches across a heading.
 - An empty cell between tabs after the time is passed over, if it's empty on every line that has a time. A line that has no such cell doesn't fill it. If some line does, the lines that don't are left out.
-- A date on a line by itself dates the lines below it. Today, Yesterday and a weekday are headings too. If no date has a year, days are numbered, and headings are as far apart as their dates or weekdays say, or else one day. A leap day counts only if a heading shows it.
-- Where messages have their text below their senders, a message's first line is never a heading, and nor is a weekday alone.
+- A date on a line by itself is a heading, and dates the lines below it. So is a weekday. If a paste has only weekday headings, or no dates at all, days are numbered, and headings are as far apart as their weekdays say.
+- Recent dates are real dates, as headings or beside a time, with or without "at". `Today` is "Copied on", and `Yesterday` is the day before. A date with no year is the latest such date on or before "Copied on", whatever weekday is written there. `1/4` counts only beside a time. In a paste with dates, a heading that's only a weekday is the latest such day before "Copied on".
+- "Copied on" is shown only when a message's day depends on it, and starts at the device's date. A choice is kept until it's changed or cleared, the text is emptied or a file is opened. It has no say in the order of day and month.
+- Where senders have their text below them, the paste has no headings, and some sender has a date beside the time, a sender with only a time is dated Today.
+- Where messages have their text below their senders, a message's first line is never a heading or a follow-up, and a weekday alone below the first sender isn't a heading.
 - Where most of the lines that have a time, a sender and text also have a date of their own, a line without a date is listed as left out. If the paste begins with a sender whose text is on the lines below, what's quoted in that text isn't counted.
-- In a paste with dates, lines are left out if they come before the first date or under a heading that isn't a real day, month and year.
-- 4/1/27 is read in the order that makes most dates real, then that keeps them closest, and otherwise month first. The dialog can change that, and keeps the choice until it's changed again, the text is emptied or a file is opened.
-- A file replaces the dialog's text. If there was any, Undo brings it back with its chosen order of day and month, until the text next changes. Files that are dropped together are joined in the order given, each beginning on a new line. If any isn't text, it's named and nothing changes. Text means UTF-8 with no zero bytes.
+- If a paste's first date is a heading, the undated messages above it are timed among themselves, with the latest on the day before that heading. If it's beside a time, they're left out, unless they're dated Today. So are those under a heading that isn't a real date.
+- 4/1/27 and 4/1 are read in the order that makes most dates real, then that keeps them closest, and otherwise month first. The dialog can change that, and keeps the choice until it's changed again, the text is emptied or a file is opened.
+- A file replaces the dialog's text. If there was any, Undo brings it back with its chosen order of day and month and its "Copied on", until the text next changes. Files that are dropped together are joined in the order given, each beginning on a new line. If any isn't text, it's named and nothing changes. Text means UTF-8 with no zero bytes.
 - A name counts only if it's on a line that's laid out as most are. That keeps out notices such as "Ann added Bob", but not one that an app writes just as it does a message. Where messages have their text below their senders, the line's punctuation and its use of AM and PM have to match too.
 - A lone message is a monologue, which its sender both starts and ends. Three voices are a pile-on at any pace.
 - A cutoff is one of 19 round lengths from 30 seconds to a day. A learned one is at least 2 minutes, and it's 30 minutes if there's nothing to learn. A new chat resets it.
