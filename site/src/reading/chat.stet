@@ -5,7 +5,7 @@ import ../rules/pauses { day, hour, minute }
 import ../rules/storms { Message }
 import ./dates { DateOrder, WrittenDate, likely_order }
 import ./headings { Heading }
-import ./lines { Line, Stamp, read_lines, stamps_in }
+import ./lines { Line, Stamp, has_time, read_lines, stamps_in }
 import ./members { members_of, needs_own_date }
 import ./undated { Above, time_below }
 
@@ -17,6 +17,19 @@ pub table Problem | explanation: Str {
 }
 
 pub data Skipped { key line_number: Int, text: Text, problem: Problem }
+
+// Splits the lines into those that have a time, which may be lost messages, and the rest.
+pub fn timed_and_untimed(skipped: [Skipped]) -> (List<Skipped>, List<Skipped>) {
+  claim result.0 == skipped.filter(line => has_time(line.text))
+  claim result.1 == skipped.filter(line => not has_time(line.text))
+
+  var timed = List<Skipped>(), untimed = List<Skipped>()
+  for line in skipped {
+    if has_time(line.text) { timed.push(line) } else { untimed.push(line) }
+  }
+
+  (timed, untimed)
+}
 
 pub type Chat {
   pub readonly people: List<Text> = [],

@@ -40,6 +40,18 @@ pub fn find_time(line: Str) -> Found? {
   none
 }
 
+// This also finds a time that isn't read because of what follows it, as in "9:02 pm-bot".
+pub fn mentions_time(line: Str) -> Bool {
+  var end = 0
+  while line[end..].bytes.find_in(digits) is some(distance) {
+    start = end + distance
+    end = line.bytes.skip(start, digits_and_colons)
+    if find_time(line[start..end]) is not none { return true }
+  }
+
+  false
+}
+
 fn take_time(edit rest: Str, is_iso: Bool) -> ClockTime? {
   written_hours = try take_number(edit rest, 1, 2)
   minutes = try take_sixtieths(edit rest)

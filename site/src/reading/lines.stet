@@ -1,7 +1,7 @@
 // Works out what each pasted line says.
 import unicode
 import ./bylines { Look, false_headings }
-import ./clock { ClockTime, find_time }
+import ./clock { ClockTime, find_time, mentions_time }
 import ./dates {
   DateOrder, WrittenDate, has_date_in, take_first_date, take_last_date, take_weekday,
 }
@@ -59,6 +59,8 @@ pub fn stamps_in(lines: [Line]) -> List<Stamp> {
 }
 
 pub fn Line.is_undated(self) -> Bool { self is :stamped(stamp) and stamp.date is none }
+
+pub fn has_time(pasted: Str) -> Bool { mentions_time(plain_text(pasted)) }
 
 fn draft_of(pasted: Str, order: DateOrder?) -> Draft {
   line = plain_text(pasted)

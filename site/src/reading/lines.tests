@@ -87,3 +87,8 @@ test "no text around a time makes a blank name or a panic" (before: Text, after:
   middle = each("9:02", "09:02:11", "4 Jan 2027 9:02 pm")
   expect name_in(before + middle + after) != ""
 }
+
+test "a line has a time even if that can't be read with what follows it" {
+  expect has_time(each("9:03", "see you at 10：30.", "room 4, 9:02 pm-bot", "9:00-10:00"))
+  expect not has_time(each("", "hello", "Jan 4", "won 3:1", "24:00", "123:45"))
+}

@@ -3,7 +3,7 @@ import browser
 import uploads
 import widgets/dialog
 import ../draft { Draft, Opened }
-import ../reading/chat { Chat, Skipped, read_chat }
+import ../reading/chat { Chat, Skipped, read_chat, timed_and_untimed }
 import ../reading/dates { DateOrder }
 import ../replay
 import ../station
@@ -147,18 +147,35 @@ view OrderPicker(used: DateOrder) {
 }
 
 view SkippedLines(skipped: [Skipped]) {
+  live groups = timed_and_untimed(skipped)
+
+  (timed, untimed) = @groups
+
   <details>
-    <summary class="warning">"{skipped.size.with_noun("line", "lines")} will be left out"</summary>
+    <summary>
+      if timed.is_empty() {
+        {untimed.size.with_noun("line", "lines")}
+      } else {
+        <span class="warning">"{timed.size.with_noun("line", "lines")} with a time"</span>
+        if not untimed.is_empty() { " and {untimed.size.with_noun("other line", "other lines")}" }
+      }
+      " will be left out"
+    </summary>
     <ul>
-      for line in skipped[..min(skipped.size, most_skipped_shown)] {
-        <li>
-          "Line {line.line_number} {line.problem.explanation}: "
-          <code>{line.text.first_chars(60)}</code>
-        </li>
-      }
-      if skipped.size > most_skipped_shown {
-        <li>"…and {skipped.size - most_skipped_shown} more"</li>
-      }
+      <SkippedItems skipped={timed} is_warning={true}/>
+      <SkippedItems skipped={untimed} is_warning={false}/>
     </ul>
   </details>
+}
+
+view SkippedItems(skipped: [Skipped], is_warning: Bool) {
+  for line in skipped[..min(skipped.size, most_skipped_shown)] {
+    <li class.warning={is_warning}>
+      "Line {line.line_number} {line.problem.explanation}: "
+      <code>{line.text.first_chars(60)}</code>
+    </li>
+  }
+  if skipped.size > most_skipped_shown {
+    <li class.warning={is_warning}>"…and {skipped.size - most_skipped_shown} more"</li>
+  }
 }

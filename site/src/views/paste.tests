@@ -56,6 +56,38 @@ test "text with no messages is explained and refused, and the draft survives Esc
   expect tab.value("Times and senders") == "hello"
 }
 
+// Opens the dialog, and pastes lines that have a bar between each and the next.
+fn open_lines(lines: Str) -> BrowserTab {
+  tab = open_page()
+  tab.click("Paste your chat")
+  tab.paste("Times and senders", lines.replace("|", "\n"))
+  tab
+}
+
+// Opens the list of left-out lines, and returns how those items that match begin.
+fn left_out(tab: BrowserTab, items: Str = "li") -> List<Text> {
+  if tab.attribute(css("details"), "open") is none { tab.click(css("details summary")) }
+  tab.texts(css("details {items}")).map(item => item.words().list()[..2].join(" "))
+}
+
+test "left-out lines that have a time come first, are counted apart, and alone are warnings" {
+  tab = open_lines("9:00 Ann: hi|one|see you at 10:30|two|9:01 Bob: ok|9:02 Cy left|three")
+  expect text_of(tab, "summary") == "2 lines with a time and 3 other lines will be left out"
+  expect text_of(tab, "summary .warning") == "2 lines with a time"
+  expect left_out(tab) == ["Line 3", "Line 6", "Line 2", "Line 4", "Line 7"]
+  expect left_out(tab, ".warning:is(li)") == ["Line 3", "Line 6"]
+  tab.type("Times and senders", "9:00 Ann\nhello")
+  expect text_of(tab, "summary") == "1 line will be left out"
+  expect tab.count(css("dialog .warning")) == 0
+  tab.type("Times and senders", "9:00 Ann\nat 9:30")
+  expect text_of(tab, "summary") == "1 line with a time will be left out"
+}
+
+test "hundreds of lines of text don't bury one that has a time" {
+  listed = left_out(open_lines("9:00 Ann|{"hello|".repeat(300)}at 9:30"))
+  expect listed[..2] == ["Line 302", "Line 2"] and listed[51..] == ["…and 250"]
+}
+
 test "a wrong guess at the order of dates can be put right" {
   tab = open_page()
   tab.click("Paste your chat")
