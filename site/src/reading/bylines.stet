@@ -10,9 +10,14 @@ const marks_after_time = ascii_set(" \t,;|:-)]")
 // How a line is written, whoever sent it and whenever. The gap is between the name and the time.
 pub data Look { is_name_first: Bool, gap: Gap, has_half_of_day: Bool }
 
-pub type Gap = space | space_and_date | spaces | marks(Text)
+pub type Gap = space | space_and_date | spaces | line_break | marks(Text)
 
 pub fn Look.new(line: Timed, layout: Layout) -> Look {
+  has_half_of_day = line.time.has_half_of_day
+  if layout == :name_above_time {
+    return Look { is_name_first: true, gap: :line_break, has_half_of_day }
+  }
+
   is_name_first = layout == :name_then_time
   between = if is_name_first {
     line.before[line.before.trim_end_chars(marks_before_time).size..]
@@ -20,8 +25,7 @@ pub fn Look.new(line: Timed, layout: Layout) -> Look {
     line.after[..line.after.bytes.skip(0, marks_after_time)]
   }
 
-  gap = gap_of(between, line.date)
-  Look { is_name_first, gap, has_half_of_day: line.time.has_half_of_day }
+  Look { is_name_first, gap: gap_of(between, line.date), has_half_of_day }
 }
 
 // Apps leave the date off today's messages, so it counts only if there's nothing else to go by.
@@ -45,11 +49,12 @@ fn is_byline(line: Line, looks: [Look]) -> Bool {
   line is :stamped(stamp) and stamp.layout != :time_name_and_text and looks.has(stamp.look)
 }
 
-// The index of the line below each byline, passing over blank ones.
+// The index of the line below each byline, passing over blank ones and the next one's name.
 fn below_bylines(lines: [Line], looks: [Look]) -> List<Int> {
   var found = List<Int>(), is_below = false
   for i, line in lines {
     if line is :blank { continue }
+    if line is :name and lines.get(i + 1) is some(next) and is_byline(next, looks) { continue }
     if is_below { found.push(i) }
     is_below = is_byline(line, looks)
   }
@@ -63,7 +68,7 @@ fn has_text_below(lines: [Line], looks: [Look]) -> Bool {
   bylines = lines.count(line => is_byline(line, looks))
 
   // If every line has a time, it's just a list that mixes its layouts.
-  texts >= 2 and texts * 2 >= bylines and below.any(i => lines[i] is :other)
+  texts >= 2 and texts * 2 >= bylines and below.any(i => lines[i] is :other | :name)
 }
 
 // The indexes of the headings that are likelier to be something that was said: a message's first

@@ -114,6 +114,7 @@ spec fn Chat.accounts_for(self, line: Line, number: Int) -> Bool {
   match line {
     :blank => not is_message and not is_listed
     :heading(_) => not is_message
+    :name => not is_message and @sources.has(number + 1) != is_listed
     :stamped(_) => is_message != is_listed
     :other => is_listed and not is_message
   }
@@ -138,7 +139,7 @@ pub fn read_chat(pasted: Str, order: DateOrder? = none) -> Chat {
   spec meanings = read_lines(written, order: order)
   spec start = Reader(meanings, order)
 
-  // Each line is a message, a heading, blank or listed as left out.
+  // Each line gives a message its sender or its time, or is a heading, blank or listed as left out.
   claim every i in 0..written.size { result.accounts_for(meanings[i], i + 1) }
 
   // The messages keep the order of their lines, and no line is a message twice or listed twice.
@@ -187,7 +188,14 @@ pub fn read_chat(pasted: Str, order: DateOrder? = none) -> Chat {
   lines = read_lines(texts, order: order)
   var reader = Reader(lines, order)
   for index, line in lines {
-    invariant every i in 0..index { reader.chat.accounts_for(lines[i], i + 1) }
+    // A name's line is settled with the one below it.
+    invariant every i in 0..index {
+      reader.chat.accounts_for(
+        if i + 1 == index and lines[i] == :name { :blank } else { lines[i] },
+        i + 1,
+      )
+    }
+
     invariant every number in reader.chat.sources { 1 <= number <= index }
     invariant every listed in reader.chat.skipped { listed.line_number <= index }
     invariant reader.has_settings_of(start)
@@ -213,6 +221,11 @@ pub fn read_chat(pasted: Str, order: DateOrder? = none) -> Chat {
 
     prove if is_dated_by_member(line, start.chat.date_order, start.members) { start.chat.has_dates }
     reader.read(line, index + 1) catch problem {
+      if lines.get(index - 1) == :name {
+        name = Skipped { line_number: index, text: texts[index - 1], problem: :no_stamp }
+        reader.chat.skipped.push(name)
+      }
+
       reader.chat.skipped.push(Skipped { line_number: index + 1, text: texts[index], problem })
     }
   }
@@ -302,7 +315,7 @@ fn date_on(line: Line) -> WrittenDate? {
   match line {
     :heading(heading) => heading.date
     :stamped(stamp) => stamp.date
-    :blank | :other => none
+    :blank | :name | :other => none
   }
 }
 
@@ -331,7 +344,7 @@ fn Reader.read(edit self, line: Line, number: Int) {
   }
 
   match line {
-    :blank => return
+    :blank | :name => return
     :other => fail Problem.no_stamp
     :heading(heading) if not @chat.has_dates => @count_days_to(heading)
     :heading(heading) => @turn_to(heading.date)

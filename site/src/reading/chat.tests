@@ -7,6 +7,9 @@ fn log_of(chat: Chat) -> List<Text> {
   })
 }
 
+// Reads lines that have a bar between each and the next.
+fn read_barred(lines: Str) -> Chat { read_chat(lines.replace("|", "\n")) }
+
 fn problems_in(chat: Chat) -> List<(Int, Problem)> {
   chat.skipped.map(line => (line.line_number, line.problem))
 }
@@ -284,15 +287,58 @@ test "the first and last dates that can be written are read, and a longer year i
   expect chat.people == ["Ann", "Bob"] and problems_in(chat) == [(3, :bad_date)]
 }
 
+test "a name above an indented time is one message" {
+  indent = each(" ", "\t", "\u{a0}\u{a0}")
+  chat = read_barred("Ann Lee|{indent}9:02 PM|hello|Bob Ray|{indent}9:04 PM|ok")
+  expect log_of(chat) == ["1970-01-01T21:02 Ann Lee", "1970-01-01T21:04 Bob Ray"]
+  expect problems_in(chat) == [(3, :no_stamp), (6, :no_stamp)]
+}
+
+test "the time below a name may have a date" {
+  stamp = each("2027-01-04 9:02", "Monday, Jan 4, 2027 at 9:02 AM", "[9:02, 4 Jan 2027]")
+  chat = read_barred("Wei Sun|  {stamp}")
+  expect log_of(chat) == ["2027-01-04T09:02 Wei Sun"] and chat.skipped.is_empty()
+}
+
+test "a name stays unread unless it's straight above an indented time, and both stand alone" {
+  lines = each(
+    "Ann|9:02|Bob|9:03",
+    "Ann||  9:02",
+    "Ann|  - 9:02",
+    "Ann|  at 9:02",
+    "Ann: hello|  9:02",
+    "see you at|  9:02",
+    "one two three four five six|  9:02",
+    "Today|  9:02",
+  )
+  expect read_barred(lines).messages.is_empty()
+}
+
+test "names above their times count only if that's the commonest layout" {
+  (first, second) = each(("", ""), ("hi|", "ok|"))
+  stacked = read_barred("Ann|  9:00|{first}Builds  9:01|{second}Bob|  9:03|{second}")
+  expect stacked.people == ["Ann", "Bob"]
+  inline = read_barred("Lunch|  9:00|Ann  9:01|{first}Bob  9:03|{second}")
+  expect inline.people == ["Ann", "Bob"]
+  expect problems_in(inline)[..2] == [(1, :no_stamp), (2, :out_of_place)]
+}
+
+test "the next sender's name isn't a message's text" {
+  chat = read_barred("Monday|Ann|  9:00|Bob|  9:01|Cy|  9:02|Wednesday|Ann|  9:03")
+  expect log_of(chat).last() == "1970-01-03T09:03 Ann" and chat.skipped.is_empty()
+}
+
 const pieces: List<Text> = [
   "\n", "\n", " ", " Ann", "Bob ", ": hi", " 09:00", " 8:15 pm", "2027-01-04", "13/1/27", "é", ",",
 ]
 
-test "each line that isn't blank is a heading, a message or reported" (picks: List<u8>) {
+test "each line that isn't blank is a heading, part of a message or reported" (picks: List<u8>) {
   pasted = picks.map(pick => pieces[pick % pieces.size]).join("")
   chat = read_chat(pasted)
-  lines = pasted.lines().filter(line => not line.is_blank())
-  headings = read_lines(lines).count(line => line is :heading(_))
-  expect headings + chat.messages.size + chat.skipped.size == lines.size
+  lines = read_lines(pasted.lines())
+  is_listed = List.filled_by(lines.size, i => chat.skipped.any(line => line.line_number == i + 1))
+  passed = List.filled_by(lines.size, i => lines[i] is :heading(_) | :name and not is_listed[i])
+  expect passed.count(is_passed => is_passed) + chat.messages.size + chat.skipped.size
+    == pasted.lines().count(line => not line.is_blank())
   expect Set.of(chat.messages.map(message => chat.people[message.sender])).size == chat.people.size
 }

@@ -7,8 +7,11 @@ import ./dates {
 }
 import ./headings { Heading, read_heading }
 import ./senders {
-  Layout, Sender, empty_cells_in, find_sender, has_bar_after_name, padding, without_cells,
+  Layout, Sender, empty_cells_in, find_sender, has_bar_after_name, name_alone, padding,
+  without_cells,
 }
+
+const marks_round_time = ascii_set(" \t[]()")
 
 pub data Stamp {
   date: WrittenDate?,
@@ -19,10 +22,16 @@ pub data Stamp {
   look: Look,
 }
 
-pub type Line = blank | heading(Heading) | stamped(Stamp) | other
+pub type Line =
+  | blank
+  | heading(Heading)
+  // The name of the stamp that's on the next line.
+  | name
+  | stamped(Stamp)
+  | other
 
 // A line that's been cut at its date and time, but whose sender may depend on the other lines.
-type Draft = untimed(Line) | timed(Timed)
+type Draft = blank | heading(Heading) | untimed(Text) | timed(Timed)
 
 pub data Timed { before: Text, weekday: Weekday?, date: WrittenDate?, time: ClockTime, after: Text }
 
@@ -47,9 +56,16 @@ pub fn read_lines(pasted: [Str], order: DateOrder? = none) -> List<Line> {
     if result[i] is :stamped(stamp) { find_time(plain_text(text))?.time == stamp.time }
   }
 
+  // A line that's taken for a name does give the one below it its sender.
+  claim every i, text in pasted {
+    if result[i] == :name {
+      result.get(i + 1) is some(:stamped(stamp)) and name_alone(plain_text(text)) == stamp.name
+    }
+  }
+
   drafts = pasted.map(text => draft_of(text, order))
   habits = habits_of(drafts)
-  lines = drafts.map(draft => finish(draft, habits))
+  lines = List.filled_by(drafts.size, i => line_at(drafts, i, habits))
   said = false_headings(lines)
   List.filled_by(lines.size, i => if said.has(i) { Line.other } else { lines[i] })
 }
@@ -64,10 +80,10 @@ pub fn has_time(pasted: Str) -> Bool { mentions_time(plain_text(pasted)) }
 
 fn draft_of(pasted: Str, order: DateOrder?) -> Draft {
   line = plain_text(pasted)
-  if line.is_blank() { return :untimed(:blank) }
-  found = find_time(line) else return :untimed(
-    if read_heading(line) is some(heading) { :heading(heading) } else { :other }
-  )
+  if line.is_blank() { return :blank }
+  found = find_time(line) else {
+    return if read_heading(line) is some(heading) { :heading(heading) } else { :untimed(line) }
+  }
 
   var before = found.before, after = found.after
   date = take_last_date(edit before)
@@ -115,16 +131,42 @@ fn habits_of(drafts: [Draft]) -> Habits {
   Habits { has_weekdays, bar_ends_name, spare_cells: empty_cells.min() else 0 }
 }
 
-fn finish(draft: Draft, habits: Habits) -> Line {
-  match draft {
-    :untimed(line) => line
+fn line_at(drafts: [Draft], i: Int, habits: Habits) -> Line {
+  match drafts[i] {
+    :blank => :blank
+    :heading(heading) => :heading(heading)
+    :untimed(_) => if stamp_below_name(drafts, i + 1) is none { :other } else { :name }
     :timed(line) => {
-      Sender { name, layout, has_text } = sender_of(line, habits) else return :other
-      if line.date is none and (has_date_in(name) or begins_with_date(line.after)) { return :other }
-      look = Look(line, layout)
-      :stamped(Stamp { date: line.date, time: line.time, name, layout, has_text, look })
+      if stamp_below_name(drafts, i) is some(stamp) { return :stamped(stamp) }
+      if stamp_of(line, sender_of(line, habits)) is some(stamp) { :stamped(stamp) } else { :other }
     }
   }
+}
+
+fn stamp_of(line: Timed, sender: Sender?) -> Stamp? {
+  Sender { name, layout, has_text } = try sender
+  if line.date is none and (has_date_in(name) or begins_with_date(line.after)) { return none }
+  Stamp { date: line.date, time: line.time, name, layout, has_text, look: Look(line, layout) }
+}
+
+fn stamp_below_name(drafts: [Draft], i: Int) -> Stamp? {
+  :timed(line) = try drafts.get(i) else return none
+  :untimed(above) = try drafts.get(i - 1) else return none
+  if not line.is_indented_time() { return none }
+  stamp_of(line, Sender { name: try name_alone(above), layout: :name_above_time, has_text: false })
+}
+
+// Whether the line is indented, and has only a time and perhaps a date.
+fn Timed.is_indented_time(self) -> Bool {
+  lead = if @date is not none and @weekday is some(weekday) {
+    weekday.lead[..]
+  } else {
+    @before[..]
+  }
+
+  lead.get(0) is some(' ' | '\t')
+    and lead.trim_chars(marks_round_time).is_empty()
+    and @after.trim_chars(marks_round_time).is_empty()
 }
 
 // Finds a date that was too short to read, as in "Ann (9:02, 4/1): hello".

@@ -3,6 +3,7 @@
 import unicode
 import ./bylines { byline_looks }
 import ./lines { Line, Stamp, stamps_in }
+import ./senders { Layout }
 
 // Where most of the lines with text have their own date, one that has none is more of that text.
 pub fn needs_own_date(lines: [Line]) -> Bool {
@@ -29,17 +30,26 @@ pub fn members_of(lines: [Line]) -> Set<Text> {
     dated = usual.count(stamp => stamp.date is not none)
     if dated * 2 > usual.size { usual.retain(stamp => stamp.date is not none) }
   } else {
-    keep_commoner_order(edit usual)
+    keep_commonest_place(edit usual)
   }
 
   Set.of(usual.map(stamp => unicode.name_key(stamp.name)))
 }
 
-fn keep_commoner_order(edit stamps: List<Stamp>) {
-  names_first = stamps.count(stamp => stamp.layout == :name_then_time)
-  times_first = stamps.size - names_first
-  if names_first == times_first { return }
-  stamps.retain(stamp => (stamp.layout == :name_then_time) == (names_first > times_first))
+// Where a name is, from its time.
+type Place = before | above | after
+
+table place_in(layout: Layout) -> Place {
+  :name_then_time => :before
+  :name_above_time => :above
+  :time_then_name or :time_name_and_text => :after
+}
+
+// Places that tie are all kept.
+fn keep_commonest_place(edit stamps: List<Stamp>) {
+  counts = Place.all.map(place => stamps.count(stamp => place_in(stamp.layout) == place))
+  most = counts.max()
+  stamps.retain(stamp => counts[Int(place_in(stamp.layout))] == most)
 }
 
 // Whether most messages have their text on their line. Notices get no vote, since they may

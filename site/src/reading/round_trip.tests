@@ -302,6 +302,8 @@ const bylines: List<Text> = [
   "<name>, [<dd>.<mm>.<year> <24>]",
   "<name> <year>-<mm>-<dd> <24>",
   "[<12> <AM>] <name>",
+  "<name>\n  <12> <AM>",
+  "<name>\n\t<Day>, <d> <Mon> <year> at <24>",
 ]
 
 const remarks: List<Text> = [

@@ -2,7 +2,7 @@
 // people one, so a line gets no sender if it's unclear where the name ends.
 import unicode
 
-pub type Layout = name_then_time | time_then_name | time_name_and_text
+pub type Layout = name_then_time | name_above_time | time_then_name | time_name_and_text
 
 pub data Sender { name: Text, layout: Layout, has_text: Bool }
 
@@ -40,6 +40,9 @@ pub fn find_sender(before: Str, after: Str, bar_ends_name: Bool) -> Sender? {
   if name.contains(` "`) and name.count(`"`) == 1 { return none }
   Sender { name: words.join(" "), layout, has_text }
 }
+
+// Reads a line that has only a name.
+pub fn name_alone(line: Str) -> Text? { find_sender(line, "", false)?.name }
 
 pub fn has_bar_after_name(after: Str) -> Bool {
   after.trim_start_chars(padding).cut(':').0.has('|')
