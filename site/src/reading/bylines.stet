@@ -68,7 +68,21 @@ fn has_text_below(lines: [Line], looks: [Look]) -> Bool {
   bylines = lines.count(line => is_byline(line, looks))
 
   // If every line has a time, it's just a list that mixes its layouts.
-  texts >= 2 and texts * 2 >= bylines and below.any(i => lines[i] is :other | :name)
+  (texts >= 2 or has_text_below_a_time(lines))
+    and texts * 2 >= bylines
+    and below.any(i => lines[i] is not :heading(_) | :stamped(_))
+}
+
+// With follow-ups, one sender is enough to show where the text goes.
+fn has_text_below_a_time(lines: [Line]) -> Bool {
+  var is_below = false
+  for line in lines {
+    if line is :blank { continue }
+    if is_below and line is :other { return true }
+    is_below = line is :lone_time(_) | :follow_up(_)
+  }
+
+  false
 }
 
 // The indexes of the headings that are likelier to be something that was said: a message's first

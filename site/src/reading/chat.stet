@@ -4,6 +4,7 @@ import unicode
 import ../rules/pauses { day, hour, minute }
 import ../rules/storms { Message }
 import ./dates { DateOrder, WrittenDate, likely_order }
+import ./follow_ups { FollowUp }
 import ./headings { Heading }
 import ./lines { Line, Stamp, has_time, read_lines, stamps_in }
 import ./members { members_of, needs_own_date }
@@ -13,6 +14,7 @@ pub table Problem | explanation: Str {
   no_stamp        | "doesn't have a time and a sender"
   bad_date        | "needs a real day, month and year"
   no_date         | "has no date on it or above it"
+  no_sender       | "has only a time, and doesn't closely follow a message"
   out_of_place    | "looks like a notice or a message's text"
 }
 
@@ -53,6 +55,10 @@ pub spec fn is_same_name(a: Str, b: Str) -> Bool { unicode.name_key(a) == unicod
 
 spec fn Chat.has_sender_of(self, message: Message, line: Line) -> Bool {
   line is :stamped(stamp) and is_same_name(@people[message.sender], stamp.name)
+}
+
+spec fn follows_up(above: Message, message: Message) -> Bool {
+  message.sender == above.sender and 0 <= message.at - above.at <= 10 * minute
 }
 
 // The message is at the line's time of day in the home zone, and on the line's date if it has one.
@@ -115,8 +121,8 @@ spec fn Chat.accounts_for(self, line: Line, number: Int) -> Bool {
     :blank => not is_message and not is_listed
     :heading(_) => not is_message
     :name => not is_message and @sources.has(number + 1) != is_listed
-    :stamped(_) => is_message != is_listed
-    :other => is_listed and not is_message
+    :stamped(_) | :follow_up(_) => is_message != is_listed
+    :lone_time(_) | :unread(..) | :other => is_listed and not is_message
   }
 }
 
@@ -152,9 +158,13 @@ pub fn read_chat(pasted: Str, order: DateOrder? = none) -> Chat {
   claim every number in result.sources { 1 <= number <= written.size }
   claim every listed in result.skipped { written.get(listed.line_number - 1) == listed.text }
 
-  // Each message is from the person that its line names.
+  // Each message is from the person that its line names, or follows up the one above it.
   claim every i, message in result.messages {
-    result.has_sender_of(message, meanings[result.sources[i] - 1])
+    if meanings[result.sources[i] - 1] is :follow_up(_) {
+      i > 0 and follows_up(result.messages[i - 1], message)
+    } else {
+      result.has_sender_of(message, meanings[result.sources[i] - 1])
+    }
   }
 
   // Each message is at the time that its line gives.
@@ -251,6 +261,8 @@ type Reader {
   above: Above?,
   home_offset: Int,
   is_twelve_hour: Bool = false,
+  // The number of the line that the last message came from.
+  last_source: Int? = none,
   // In a chat without dates, the last heading and the number of its day.
   last_heading: (Heading, Int)? = none,
 }
@@ -306,6 +318,7 @@ fn has_twelve_hour_clock(take trial: Reader, lines: [Line]) -> Bool {
   for index, line in lines {
     trial.read(line, index + 1) catch _ { continue }
     if line is :stamped(stamp) and not stamp.time.is_ambiguous() { return false }
+    if line is :follow_up(follow_up) and not follow_up.written.is_ambiguous() { return false }
   }
 
   true
@@ -315,7 +328,7 @@ fn date_on(line: Line) -> WrittenDate? {
   match line {
     :heading(heading) => heading.date
     :stamped(stamp) => stamp.date
-    :blank | :name | :other => none
+    else => none
   }
 }
 
@@ -345,10 +358,12 @@ fn Reader.read(edit self, line: Line, number: Int) {
 
   match line {
     :blank | :name => return
-    :other => fail Problem.no_stamp
+    :unread(..) | :other => fail Problem.no_stamp
+    :lone_time(_) => fail Problem.no_sender
     :heading(heading) if not @chat.has_dates => @count_days_to(heading)
     :heading(heading) => @turn_to(heading.date)
     :stamped(stamp) => @add_message(stamp, number)
+    :follow_up(follow_up) => @add_follow_up(follow_up, number)
   }
 }
 
@@ -384,10 +399,23 @@ fn Reader.add_message(edit self, stamp: Stamp, number: Int) {
     else => time_below(above, clock, @is_twelve_hour)
   }
 
-  @above = :message(at)
-
   sender = copy @senders.get_or_insert(name_key, @chat.people.size)
   if sender == @chat.people.size { @chat.people.push(stamp.name) }
-  @chat.messages.push(Message { at, sender })
+  @push(Message { at, sender }, number)
+}
+
+fn Reader.add_follow_up(edit self, follow_up: FollowUp, number: Int) {
+  if @needs_own_date { fail Problem.out_of_place }
+
+  // The line that it follows may have been left out.
+  if @last_source != follow_up.above + 1 { fail Problem.no_sender }
+  last = @chat.messages[@chat.messages.size - 1]
+  @push(Message { at: last.at + follow_up.pause, sender: last.sender }, number)
+}
+
+fn Reader.push(edit self, message: Message, number: Int) {
+  @above = :message(message.at)
+  @last_source = number
+  @chat.messages.push(message)
   @chat.sources = proof_only(@chat.sources + [number])
 }

@@ -328,6 +328,91 @@ test "the next sender's name isn't a message's text" {
   expect log_of(chat).last() == "1970-01-03T09:03 Ann" and chat.skipped.is_empty()
 }
 
+// Gives each message's day of the month, time and sender.
+fn brief_log_of(lines: Str) -> Text {
+  log_of(read_barred(lines)).map(entry => copy entry[8..]).join(", ")
+}
+
+test "a follow-up falls from 0 to 10 minutes after the message above, in any half of the day" {
+  (above, time, read_as) = each(
+    ("9:02 PM", "9:02", "01T21:02"),
+    ("9:02 PM", "[9:12 PM]", "01T21:12"),
+    ("9:02 PM", "21:03 ", "01T21:03"),
+    ("11:58 AM", "12:08", "01T12:08"),
+    ("12:58 PM", "[1:01]", "01T13:01"),
+    ("11:58 PM", "12:01", "02T00:01"),
+    ("23:58", "00:08", "02T00:08"),
+    ("9:02 AM EST", "8:03 AM CST", "01T09:03"),
+  )
+  expect brief_log_of("Ann  {above}|hi|{time}|more").ends_with(" Ann, {read_as} Ann")
+}
+
+test "a time that doesn't fit, or isn't alone on its line, is left out and stops nothing" {
+  time =
+    each("9:01", "9:12:01", "9:03 AM", "0:03", "(9:03)", "[9:03", "at 9:03", "Jan 4 9:03", "9:03.")
+  chat = read_barred("Ann  9:02 PM|hi|{time}|more|9:04|still me")
+  expect log_of(chat) == ["1970-01-01T21:02 Ann", "1970-01-01T21:04 Ann"]
+  expect chat.skipped.map(line => line.line_number) == [2, 3, 4, 6]
+}
+
+test "an indented time isn't a follow-up" {
+  expect brief_log_of("Ann  9:02|hi||  9:03|more|Bob  9:04|ok") == "01T09:02 Ann, 01T09:04 Bob"
+}
+
+test "each follow-up is timed from the one before, and so is the next sender" {
+  expect brief_log_of("Ann  11:45 PM|a|11:55|b|12:05|c|Bob  12:04 AM|d")
+    == "01T23:45 Ann, 01T23:55 Ann, 02T00:05 Ann, 02T00:04 Bob"
+}
+
+test "a message's first line is never a follow-up or a heading" {
+  text = each("9:05", "|9:05", "Today", "5 Jan 2027")
+  expect brief_log_of("Ann  9:02|{text}|9:04|{text}|9:06|hi|Bob  9:07|ok")
+    == "01T09:02 Ann, 01T09:04 Ann, 01T09:06 Ann, 01T09:07 Bob"
+}
+
+test "a heading below a time that's only text still begins a day" {
+  text = each("9:03", "hi|3:00")
+  expect brief_log_of("4 Jan 2027|Ann  9:02|{text}|6 Jan 2027|Bob  9:07|ok")
+    == "04T09:02 Ann, 06T09:07 Bob"
+}
+
+test "a heading, or a sender who's left out, stops follow-ups until the next sender" {
+  byline = each("  ", "|  ")
+  stop = each(
+    "4 Jan 2027",
+    "How about 9:01",
+    "5 janv. Cy 2027  9:01 PM",
+    "One Two Three Four Five Six{byline}9:01 AM",
+  )
+  lines = "Ann{byline}9:00 AM|hi|{stop}|a|9:02|b|9:03|c|Bob{byline}9:04 AM|ok|9:05|d"
+  expect brief_log_of("4 Jan 2027|{lines}") == "04T09:00 Ann, 04T09:04 Bob, 04T09:05 Bob"
+}
+
+test "a member's follow-up is left out with them, if their date isn't real" {
+  expect brief_log_of("Ann  1/1/27 9:00|hi|Ann  31/2/27 9:01|a|9:02|b") == "01T09:00 Ann"
+}
+
+test "a sentence with a time, or a weekday that was said, doesn't stop follow-ups" {
+  text = each("see you at 10:30", "the 10:30 is off", "10:30?", "Monday")
+  expect brief_log_of("Ann 9:00|hi|{text}|9:02|more|Bob 9:04|ok")
+    == "01T09:00 Ann, 01T09:02 Ann, 01T09:04 Bob"
+}
+
+test "a follow-up has a say in whether the clock is a twelve-hour one" {
+  (time, read_as) = each(("12:59", "01T13:01"), ("12:59 PM", "02T01:01"))
+  expect brief_log_of("Ann  12:58|a|{time}|b|Bob  1:01|c").ends_with("{read_as} Bob")
+}
+
+test "there are no follow-ups unless senders have their text below them" {
+  expect problems_in(read_barred("09:02 Ann|09:03|09:04 Bob")) == [(2, :no_sender)]
+  expect read_barred("09:02 Ann: hi|more|09:03|again|09:04 Bob: ok|more").messages.size == 2
+}
+
+test "there are no follow-ups where lines need their own date" {
+  chat = read_barred("Ann (4/1/27 9:02): hi|more|9:03|again|Bob (4/1/27 9:04): ok|more")
+  expect chat.messages.size == 2 and problems_in(chat).has((3, :out_of_place))
+}
+
 const pieces: List<Text> = [
   "\n", "\n", " ", " Ann", "Bob ", ": hi", " 09:00", " 8:15 pm", "2027-01-04", "13/1/27", "é", ",",
 ]

@@ -5,6 +5,7 @@ import ./clock { ClockTime, find_time, mentions_time }
 import ./dates {
   DateOrder, WrittenDate, has_date_in, take_first_date, take_last_date, take_weekday,
 }
+import ./follow_ups { FollowUp, with_follow_ups }
 import ./headings { Heading, read_heading }
 import ./senders {
   Layout, Sender, empty_cells_in, find_sender, has_bar_after_name, name_alone, padding,
@@ -28,6 +29,11 @@ pub type Line =
   // The name of the stamp that's on the next line.
   | name
   | stamped(Stamp)
+  | follow_up(FollowUp)
+  // An unindented time with nothing beside it, which isn't a follow-up.
+  | lone_time(ClockTime)
+  // Any other line that has a time. If it has a name too, it's the date that can't be read.
+  | unread(look: Look, has_name: Bool)
   | other
 
 // A line that's been cut at its date and time, but whose sender may depend on the other lines.
@@ -67,7 +73,7 @@ pub fn read_lines(pasted: [Str], order: DateOrder? = none) -> List<Line> {
   habits = habits_of(drafts)
   lines = List.filled_by(drafts.size, i => line_at(drafts, i, habits))
   said = false_headings(lines)
-  List.filled_by(lines.size, i => if said.has(i) { Line.other } else { lines[i] })
+  with_follow_ups(List.filled_by(lines.size, i => if said.has(i) { Line.other } else { lines[i] }))
 }
 
 pub fn stamps_in(lines: [Line]) -> List<Stamp> {
@@ -75,6 +81,14 @@ pub fn stamps_in(lines: [Line]) -> List<Stamp> {
 }
 
 pub fn Line.is_undated(self) -> Bool { self is :stamped(stamp) and stamp.date is none }
+
+pub fn Line.time(self) -> ClockTime? {
+  match self {
+    :stamped(stamp) => stamp.time
+    :follow_up(follow_up) => follow_up.time
+    else => none
+  }
+}
 
 pub fn has_time(pasted: Str) -> Bool { mentions_time(plain_text(pasted)) }
 
@@ -138,9 +152,20 @@ fn line_at(drafts: [Draft], i: Int, habits: Habits) -> Line {
     :untimed(_) => if stamp_below_name(drafts, i + 1) is none { :other } else { :name }
     :timed(line) => {
       if stamp_below_name(drafts, i) is some(stamp) { return :stamped(stamp) }
-      if stamp_of(line, sender_of(line, habits)) is some(stamp) { :stamped(stamp) } else { :other }
+      if stamp_of(line, sender_of(line, habits)) is some(stamp) { return :stamped(stamp) }
+      without_sender(line, habits)
     }
   }
+}
+
+fn without_sender(line: Timed, habits: Habits) -> Line {
+  if line.is_indented_time() { return :unread(Look(line, :name_above_time), false) }
+  is_alone = (line.before.trim_end(), line.after.trim()) is ("", "") | ("[", "]")
+  if is_alone and line.date is none { return :lone_time(line.time) }
+  lead = line.weekday?.lead else line.before
+  has_name = find_sender(lead, line.after, habits.bar_ends_name) is not none
+  is_time_first = lead.trim_chars(padding).is_empty()
+  :unread(Look(line, if is_time_first { :time_then_name } else { :name_then_time }), has_name)
 }
 
 fn stamp_of(line: Timed, sender: Sender?) -> Stamp? {

@@ -60,11 +60,11 @@ test "a line has no sender if it's unclear where the name begins or ends" {
     "9:00 - 10:00 Ann",
     "09:02:11+99:00,Ann",
   )
-  expect read_line(line) == :other
+  expect read_line(line) is :unread(..) | :other
 }
 
 test "a line has no sender if its cell is empty where another line's is filled" {
-  expect read_lines(["09:01\tAnn", "09:02\t\thello"])[1] == :other
+  expect read_lines(["09:01\tAnn", "09:02\t\thello"])[1] is :unread(..)
 }
 
 test "a phone number after a time isn't its date" {
@@ -72,8 +72,8 @@ test "a phone number after a time isn't its date" {
 }
 
 test "a sentence that mentions a time has no sender" {
-  line = each("see you at 10:30", "at 10:30", "the 10:30 is off", "10:30", "hello")
-  expect read_line(line) == :other
+  expect read_line(each("see you at 10:30", "at 10:30", "the 10:30 is off")) is :unread(_, false)
+  expect read_line("10:30") is :lone_time(_) and read_line("hello") == :other
 }
 
 test "a date by itself is a heading" {

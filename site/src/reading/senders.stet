@@ -14,6 +14,7 @@ const stamp_openers = ascii_set(" ([")
 const stamp_closers = ascii_set(")]\"")
 const name_leaders = ascii_set(" \t,;|]>:-~")
 const cell_separators = ascii_set(",;|\t")
+const sentence_ends = ascii_set(".?!")
 const marks_round_text = ascii_set(" \t,;|:)]\"")
 
 // Words that lead up to a time in a sentence, as in "see you at 10:30", or that stand for a date.
@@ -64,6 +65,8 @@ pub fn without_cells(after: Str, count: Int) -> Text {
 }
 
 fn sender_after(after: Str, bar_ends_name: Bool) -> Sender? {
+  // "10:30?" is something that was said.
+  if after.trim_end().trim_chars(sentence_ends).is_empty() { return none }
   rest = after.trim_start_chars(stamp_closers).trim_start_chars(spaces)
   if rest.get(0) is some(',' | ';' | '|' | '\t') { return sender_in_cell(rest[1..], rest[..1]) }
   body = rest.trim_start_chars(name_leaders)

@@ -88,6 +88,34 @@ test "hundreds of lines of text don't bury one that has a time" {
   expect listed[..2] == ["Line 302", "Line 2"] and listed[51..] == ["…and 250"]
 }
 
+// Makes the weather with a cutoff of 30 minutes, and returns what the ticker says of each message.
+fn replay_draft(tab: BrowserTab) -> List<Text> {
+  tab.click("Make the weather")
+  tab.click("Pause")
+  tab.type("Cutoff", "9")
+  replay_of(tab)
+}
+
+test "names above their times, with follow-ups, make a duet" {
+  lines = "Ann Lee|  9:02 PM|hello|9:03|anyone?|Bob Ray|  9:04 PM|9:10|[9:14 PM]|ok"
+  tab = open_lines(lines.replace("9:14", "9:15"))
+  expect left_out(tab) == ["Line 8", "Line 9", "Line 3", "Line 5", "Line 10"]
+  tab.type("Times and senders", lines.replace("|", "\n"))
+  expect left_out(tab) == ["Line 8", "Line 3", "Line 5", "Line 10"]
+  expect replay_draft(tab)
+    == ["21:02 · Ann Lee", "21:03 · Ann Lee", "21:04 · Bob Ray", "21:14 · Bob Ray"].map(
+      said => "Day 1, {said}"
+    )
+  expect text_of(tab, ".cutoff b, .storm h2") == "30 min | Duet, 4 messages"
+}
+
+test "an app's message and its follow-up go to nobody, and are listed first" {
+  tab = open_lines("Ann|  9:00 AM|hi|Builds|APP  9:01 AM|failed|9:02|passed|Bob|  9:03 AM|ok")
+  expect left_out(tab) == [5, 7, 3, 4, 6, 8, 11].map(number => "Line {number}")
+  expect replay_draft(tab) == ["Day 1, 09:00 · Ann", "Day 1, 09:03 · Bob"]
+  expect text_of(tab, ".storm h2") == "Duet, 2 messages"
+}
+
 test "a wrong guess at the order of dates can be put right" {
   tab = open_page()
   tab.click("Paste your chat")
