@@ -96,7 +96,7 @@ pub fn false_headings(lines: [Line]) -> Set<Int> {
   first_lines = Set.of(below)
   for i in below[0]..lines.size {
     :heading(heading) = lines[i] else continue
-    is_weekday = heading.date == :incomplete and heading.weekday is not none
+    is_weekday = heading.date is :weekday(_) | :incomplete and heading.weekday is not none
     if is_weekday or first_lines.has(i) { _ = found.add(i) }
   }
 

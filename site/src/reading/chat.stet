@@ -1,18 +1,20 @@
 // Reads a whole pasted thread into people and messages, and accounts for the lines that it skips.
-import time { DayNumber }
+import time { Date }
 import unicode
 import ../rules/pauses { day, hour, minute }
 import ../rules/storms { Message }
+import ./clock { ClockTime }
 import ./dates { DateOrder, WrittenDate, likely_order }
 import ./follow_ups { FollowUp }
 import ./headings { Heading }
 import ./lines { Line, Stamp, has_time, read_lines, stamps_in }
 import ./members { members_of, needs_own_date }
+import ./recent { day_of }
 import ./undated { Above, time_below }
 
 pub table Problem | explanation: Str {
   no_stamp        | "doesn't have a time and a sender"
-  bad_date        | "needs a real day, month and year"
+  bad_date        | "needs a real date"
   no_date         | "has no date on it or above it"
   no_sender       | "has only a time, and doesn't closely follow a message"
   out_of_place    | "looks like a notice or a message's text"
@@ -43,6 +45,8 @@ pub type Chat {
   pub readonly has_dates: Bool = false,
   // This is none unless the chat has a date such as 4/1/27.
   pub readonly date_order: DateOrder? = none,
+  // Whether any message's day goes by when the chat was copied.
+  pub readonly has_recent_dates: Bool = false,
 }
   claim @sources.size == @messages.size
   claim every message in @messages { message.sender < @people.size }
@@ -61,20 +65,20 @@ spec fn follows_up(above: Message, message: Message) -> Bool {
   message.sender == above.sender and 0 <= message.at - above.at <= 10 * minute
 }
 
-// The message is at the line's time of day in the home zone, and on the line's date if it has one.
-// Only a line with no date can be twelve hours from that, and only on a twelve-hour clock.
+// The message is at the line's time of day in the home zone. Only a line with no date can be twelve
+// hours from that, and only on a twelve-hour clock.
 spec fn Reader.has_time_of(self, message: Message, line: Line) -> Bool {
-  :stamped(stamp) = line else return false
-  midnight = message.at - @clock_of(stamp)
-  written =
-    stamp.date else return midnight.floor_mod(if @is_twelve_hour { 12 * hour } else { day }) == 0
-
-  written.resolve(@chat.date_order else :day_first) is some(date)
-    and midnight == Int(date.day_number()) * day
+  clock = line.time() else return false
+  turn = if @is_twelve_hour and own_date(line) is none { 12 * hour } else { day }
+  (message.at - @clock_of(clock)).floor_mod(turn) == 0
 }
 
-spec fn Reader.clock_of(self, stamp: Stamp) -> Int {
-  stamp.time.since_midnight + @home_offset - (stamp.time.offset else @home_offset)
+spec fn own_date(line: Line) -> WrittenDate? {
+  if line is :stamped(stamp) { stamp.date } else { none }
+}
+
+spec fn Reader.clock_of(self, clock: ClockTime) -> Int {
+  clock.since_midnight + @home_offset - (clock.offset else @home_offset)
 }
 
 // When a line with no date was sent, given the time of the message above it.
@@ -82,7 +86,7 @@ spec fn Reader.is_time_below(self, above: Int, line: Line, at: Int) -> Bool {
   opaque
 
   :stamped(stamp) = line else return false
-  clock = @clock_of(stamp).floor_mod(day)
+  clock = @clock_of(stamp.time).floor_mod(day)
   pause_if_later = (clock + 12 * hour - above + 10 * minute).floor_mod(day) - 10 * minute
   if @is_twelve_hour and pause_if_later <= 3 * hour { return at == above + pause_if_later }
   is_next_day = clock < above.floor_mod(day) - 10 * minute
@@ -111,7 +115,7 @@ spec fn is_dated_by_member(line: Line, order: DateOrder?, members: Set<Text>) ->
   line is :stamped(stamp)
     and members.has(unicode.name_key(stamp.name))
     and stamp.date is some(written)
-    and written.resolve(order else :day_first) is not none
+    and written.exists(order else :day_first)
 }
 
 spec fn Chat.accounts_for(self, line: Line, number: Int) -> Bool {
@@ -140,58 +144,73 @@ pub fn Chat.messages_by_person(self) -> List<Int> {
   sent
 }
 
-pub fn read_chat(pasted: Str, order: DateOrder? = none) -> Chat {
+// A caller whose text has no recent dates, such as the sample, needn't say when it was copied.
+pub fn read_chat(
+  pasted: Str,
+  order: DateOrder? = none,
+  copied_on: Date = Date.from_day_number(0),
+) -> Chat {
+  read_all(pasted, order).dated(copied_on)
+}
+
+// This settles everything but the days, so when the chat was copied has no say in the rest.
+fn read_all(pasted: Str, order: DateOrder?) -> Reader {
   spec written = with_plain_line_ends(pasted).lines()
   spec meanings = read_lines(written, order: order)
   spec start = Reader(meanings, order)
 
   // Each line gives a message its sender or its time, or is a heading, blank or listed as left out.
-  claim every i in 0..written.size { result.accounts_for(meanings[i], i + 1) }
+  claim every i in 0..written.size { result.chat.accounts_for(meanings[i], i + 1) }
 
   // The messages keep the order of their lines, and no line is a message twice or listed twice.
-  claim every i in 1..result.sources.size { result.sources[i - 1] < result.sources[i] }
-  claim every i in 1..result.skipped.size {
-    result.skipped[i - 1].line_number < result.skipped[i].line_number
+  claim every i in 1..result.chat.sources.size {
+    result.chat.sources[i - 1] < result.chat.sources[i]
+  }
+
+  claim every i in 1..result.chat.skipped.size {
+    result.chat.skipped[i - 1].line_number < result.chat.skipped[i].line_number
   }
 
   // Nothing is made up, and a line that's left out is listed as it was written.
-  claim every number in result.sources { 1 <= number <= written.size }
-  claim every listed in result.skipped { written.get(listed.line_number - 1) == listed.text }
+  claim every number in result.chat.sources { 1 <= number <= written.size }
+  claim every listed in result.chat.skipped { written.get(listed.line_number - 1) == listed.text }
 
   // Each message is from the person that its line names, or follows up the one above it.
-  claim every i, message in result.messages {
-    if meanings[result.sources[i] - 1] is :follow_up(_) {
-      i > 0 and follows_up(result.messages[i - 1], message)
+  claim every i, message in result.chat.messages {
+    if meanings[result.chat.sources[i] - 1] is :follow_up(_) {
+      i > 0 and follows_up(result.chat.messages[i - 1], message)
     } else {
-      result.has_sender_of(message, meanings[result.sources[i] - 1])
+      result.chat.has_sender_of(message, meanings[result.chat.sources[i] - 1])
     }
   }
 
   // Each message is at the time that its line gives.
-  claim result.date_order == start.chat.date_order
-  claim every i, message in result.messages {
-    start.has_time_of(message, meanings[result.sources[i] - 1])
+  claim result.chat.date_order == start.chat.date_order
+  claim every i, message in result.chat.messages {
+    start.has_time_of(message, meanings[result.chat.sources[i] - 1])
   }
 
   // A line with a real date, a time and a member's name is never left out.
   claim every i, line in meanings {
-    if is_dated_by_member(line, result.date_order, start.members) { result.sources.has(i + 1) }
+    if is_dated_by_member(line, result.chat.date_order, start.members) {
+      result.chat.sources.has(i + 1)
+    }
   }
 
   // Where messages need their own date, a line without one is never a message.
   claim every i, line in meanings {
-    if start.needs_own_date and line.is_undated() { not result.sources.has(i + 1) }
+    if start.needs_own_date and line.is_undated() { not result.chat.sources.has(i + 1) }
   }
 
   // Anywhere else, a member's is never left out of a chat without dates, or from below a message.
   claim every i, line in meanings {
-    if start.allows_undated(line) and (not result.has_dates or result.sources.has(i)) {
-      result.sources.has(i + 1)
+    if start.allows_undated(line) and (not result.chat.has_dates or result.chat.sources.has(i)) {
+      result.chat.sources.has(i + 1)
     }
   }
 
   // Such a line, straight below a message, is timed by that one.
-  claim every i in 1..result.messages.size { start.follows_on(result, meanings, i) }
+  claim every i in 1..result.chat.messages.size { start.follows_on(result.chat, meanings, i) }
 
   plain = with_plain_line_ends(pasted)
   texts = plain.lines()
@@ -240,7 +259,18 @@ pub fn read_chat(pasted: Str, order: DateOrder? = none) -> Chat {
     }
   }
 
-  reader.chat
+  reader
+}
+
+fn Reader.dated(self, copied_on: Date) -> Chat {
+  order = @chat.date_order else :day_first
+  messages = List.filled_by(@chat.messages.size, i => {
+    start = @dates[i].map(date => day_of(date, order, copied_on)) else 0
+    Message { ..@chat.messages[i], at: start * day + @chat.messages[i].at }
+  })
+
+  has_recent_dates = @dates.any(date => date is some(written) and not written.has_year())
+  Chat { ..@chat, messages, has_recent_dates }
 }
 
 // A spreadsheet or an editor on a Mac may end its lines in ways that `lines` doesn't know.
@@ -253,7 +283,10 @@ fn with_plain_line_ends(pasted: Str) -> Text {
 }
 
 type Reader {
+  // Here, a message's time is counted from the start of its date, which is the last one written.
   chat: Chat,
+  dates: List<WrittenDate?> = [],
+  last_date: WrittenDate? = none,
   members: Set<Text>,
   needs_own_date: Bool,
   senders: Map<Text, Size> = Map(),
@@ -271,6 +304,7 @@ type Reader {
   }
   claim every name in @chat.people { @senders.has(unicode.name_key(name)) }
   claim @chat.has_dates or @above is not none
+  claim @dates.size == @chat.messages.size
 
 spec fn Reader.has_settings_of(self, other: Reader) -> Bool {
   identical(@members, other.members)
@@ -284,16 +318,15 @@ spec fn Reader.has_settings_of(self, other: Reader) -> Bool {
 fn Reader.new(lines: [Line], order: DateOrder?) -> Reader {
   claim result.chat.messages.is_empty() and result.chat.skipped.is_empty()
   claim result.needs_own_date == needs_own_date(lines)
-  claim every line in lines {
-    if date_on(line) is some(date) and date.has_year() { result.chat.has_dates }
-  }
 
   // A message's text has no say in who is a member, or in how dates and times are read.
   needs_date = needs_own_date(lines)
   counted = lines.filter(line => not (needs_date and line.is_undated()))
   stamps = stamps_in(counted)
+  members = members_of(counted)
+  has_dates = lines.any(line => date_that_counts(line, members) is some(date) and is_dated(date))
   written = lines.filter_map(date_on).filter(date => date.has_year())
-  needs_order = written.any(date => date is :year_last(..))
+  needs_order = has_dates and written.any(date => date is :year_last(..))
 
   // A date on a line by itself may be something that was said, so the messages' own dates come
   // first.
@@ -301,12 +334,12 @@ fn Reader.new(lines: [Line], order: DateOrder?) -> Reader {
   evidence = if stamped.size * 2 > stamps.size { stamped } else { written }
   reader = Reader {
     chat: Chat {
-      has_dates: not written.is_empty(),
+      has_dates,
       date_order: if needs_order { order else likely_order(evidence) } else { none },
     },
-    members: members_of(counted),
+    members,
     needs_own_date: needs_date,
-    above: if written.is_empty() { :midnight(0) } else { none },
+    above: if has_dates { none } else { :midnight(0) },
     home_offset: stamps.filter_map(stamp => stamp.time.offset).first() else 0,
   }
 
@@ -322,6 +355,18 @@ fn has_twelve_hour_clock(take trial: Reader, lines: [Line]) -> Bool {
   }
 
   true
+}
+
+// Weekdays alone only number the days.
+fn is_dated(date: WrittenDate) -> Bool {
+  date.has_year() or date is not :weekday(_) and date.could_exist()
+}
+
+// A date that's quoted in someone's text doesn't count.
+fn date_that_counts(line: Line, members: Set<Text>) -> WrittenDate? {
+  date = try date_on(line)
+  if line is :stamped(stamp) and not members.has(unicode.name_key(stamp.name)) { return none }
+  date
 }
 
 fn date_on(line: Line) -> WrittenDate? {
@@ -367,24 +412,25 @@ fn Reader.read(edit self, line: Line, number: Int) {
   }
 }
 
-// A heading such as "Monday, January 4th" has no year, but it does say that a day has begun.
+// A heading such as "Monday" has no date, but it does say that a day has begun.
 fn Reader.count_days_to(edit self, heading: Heading) {
   next_day = @chat.messages.last().map(latest => latest.at / day + 1) else 0
-  number = @day_of(heading).map(known => Int(known)) else next_day
+  number = @day_number_of(heading) else next_day
   @last_heading = (heading, number)
   @above = :midnight(number * day)
 }
 
-fn Reader.day_of(self, heading: Heading) -> DayNumber? {
+fn Reader.day_number_of(self, heading: Heading) -> Int? {
   (last, number) = try @last_heading
-  DayNumber.of(number + try last.days_until(heading))
+  number + try last.days_until(heading)
 }
 
 fn Reader.turn_to(edit self, written: WrittenDate) {
   if not @chat.has_dates { fail Problem.bad_date }
-  date = written.resolve(@chat.date_order else :day_first)
-  @above = date.map(real => Above.midnight(Int(real.day_number()) * day))
-  if date is none { fail Problem.bad_date }
+  @above = none
+  if not written.exists(@chat.date_order else :day_first) { fail Problem.bad_date }
+  @above = :midnight(0)
+  @last_date = written
 }
 
 fn Reader.add_message(edit self, stamp: Stamp, number: Int) {
@@ -416,6 +462,7 @@ fn Reader.add_follow_up(edit self, follow_up: FollowUp, number: Int) {
 fn Reader.push(edit self, message: Message, number: Int) {
   @above = :message(message.at)
   @last_source = number
+  @dates.push(@last_date)
   @chat.messages.push(message)
   @chat.sources = proof_only(@chat.sources + [number])
 }

@@ -7,8 +7,11 @@ fn log_of(chat: Chat) -> List<Text> {
   })
 }
 
-// Reads lines that have a bar between each and the next.
-fn read_barred(lines: Str) -> Chat { read_chat(lines.replace("|", "\n")) }
+// Reads lines that have a bar between each and the next. 8 January 2027 is a Friday.
+fn read_barred(lines: Str, copied_on: Str = "2027-01-08") -> Chat {
+  date = Date.parse(copied_on) else panic("that isn't a date")
+  read_chat(lines.replace("|", "\n"), copied_on: date)
+}
 
 fn problems_in(chat: Chat) -> List<(Int, Problem)> {
   chat.skipped.map(line => (line.line_number, line.problem))
@@ -87,7 +90,7 @@ test "a heading dates the lines below it" {
 }
 
 test "lines under an unreadable heading aren't put on the day before" {
-  chat = read_chat("4 Jan 2027\n9:00 Ann\n{each("5 Jan", "Today", "Tuesday")}\n9:01 Bob")
+  chat = read_chat("4 Jan 2027\n9:00 Ann\n{each("32 Jan", "30 Feb 2027", "Tuesday 5/1")}\n9:01 Bob")
   expect problems_in(chat) == [(3, :bad_date), (4, :no_date)]
 }
 
@@ -134,8 +137,9 @@ test "a dated line that's quoted below a sender doesn't have the real messages l
 }
 
 test "a heading with no year starts a day, and a message that's just a number doesn't" {
-  chat = read_chat("Monday, January 4th\nAnn 9:00\n3.5\nBob 9:01\nTuesday, January 5th\nAnn 9:02")
-  expect log_of(chat) == ["1970-01-01T09:00 Ann", "1970-01-01T09:01 Bob", "1970-01-02T09:02 Ann"]
+  number = each("3.5", "1/4")
+  chat = read_barred("Monday, January 4th|Ann 9:00|{number}|Bob 9:01|Tuesday, January 5th|Ann 9:02")
+  expect log_of(chat) == ["2027-01-04T09:00 Ann", "2027-01-04T09:01 Bob", "2027-01-05T09:02 Ann"]
   expect problems_in(chat) == [(3, :no_stamp)]
 }
 
@@ -147,7 +151,7 @@ test "messages under different days' headings are that many days apart" {
     ("26 Feb", "29 Feb", 3),
     ("4 Jan", "4 Jan", 0),
   )
-  chat = read_chat("{first}\nAnn 9:02\n{second}\nBob 9:03")
+  chat = read_barred("{first}|Ann 9:02|{second}|Bob 9:03", copied_on: "2028-03-01")
   expect chat.messages[1].at - chat.messages[0].at == days * 86_400 + 60
 }
 
@@ -190,9 +194,9 @@ test "a name with a small word in it isn't a notice" {
 }
 
 test "below a message's text, Today begins a day, but a weekday alone is more text" {
-  (line, date) = each(("Today", "1970-01-02"), ("Monday", "1970-01-01"))
-  chat = read_chat("Ann  9:02 AM\nI can do\n{line}\nBob  9:03 AM\nok")
-  expect log_of(chat) == ["1970-01-01T09:02 Ann", "{date}T09:03 Bob"]
+  (line, date) = each(("Today", "2027-01-08"), ("Monday", "2027-01-07"))
+  chat = read_barred("Yesterday|Ann  9:02 AM|I can do|{line}|Bob  9:03 AM|ok")
+  expect log_of(chat) == ["2027-01-07T09:02 Ann", "{date}T09:03 Bob"]
 }
 
 test "people who share a surname in CSV stay apart" {
@@ -411,6 +415,38 @@ test "there are no follow-ups unless senders have their text below them" {
 test "there are no follow-ups where lines need their own date" {
   chat = read_barred("Ann (4/1/27 9:02): hi|more|9:03|again|Bob (4/1/27 9:04): ok|more")
   expect chat.messages.size == 2 and problems_in(chat).has((3, :out_of_place))
+}
+
+test "a recent heading goes by the day that the chat was copied on" {
+  (heading, date) = each(
+    ("Today", "2027-01-08"),
+    ("--- YESTERDAY ---", "2027-01-07"),
+    ("Jan 8th", "2027-01-08"),
+    ("9 January", "2026-01-09"),
+    ("Saturday, January 4th", "2027-01-04"),
+    ("Thursday", "2027-01-07"),
+    ("Friday", "2027-01-01"),
+  )
+  chat = read_barred("1 Dec 2020|Ann 9:00|{heading}|Bob 9:01")
+  expect log_of(chat) == ["2020-12-01T09:00 Ann", "{date}T09:01 Bob"]
+  expect chat.has_recent_dates and chat.skipped.is_empty()
+}
+
+test "a paste with only weekday headings keeps its numbered days" {
+  chat = read_barred("Monday|Ann 9:02|Wednesday|Bob 9:03")
+  expect log_of(chat) == ["1970-01-01T09:02 Ann", "1970-01-03T09:03 Bob"]
+  expect not chat.has_dates and not chat.has_recent_dates
+}
+
+test "a recent heading that dates no message doesn't make the chat depend on it" {
+  lines = each("4 Jan 2027|9:00 Ann|Today", "Today|2027-01-04 9:00 Ann|9:01 Bob")
+  expect not read_barred(lines).has_recent_dates
+}
+
+test "a dated line that's quoted in someone's text doesn't give the paste dates" {
+  chat = read_barred("Ann  9:02 AM|hi|8/1/2027 17:00 Deadline: report|Bob  9:03 AM|ok")
+  expect log_of(chat) == ["1970-01-01T09:02 Ann", "1970-01-01T09:03 Bob"]
+  expect not chat.has_dates and chat.date_order is none
 }
 
 const pieces: List<Text> = [

@@ -10,12 +10,17 @@ pub type WrittenDate =
   | plain(year: Int, month: Int, day: Int)
   | year_last(first: Int, second: Int, year: Int)
   | yearless(month: Int, day: Int)
+  // Today is 0.
+  | days_ago(Int)
+  // A weekday alone. Monday is 1.
+  | weekday(Int)
   | incomplete
 
 pub const weekday_names: List<Text> = [
   "Monday", "Tuesday", "Wednesday", "Thursday", "Friday", "Saturday", "Sunday",
 ]
 
+const leap_year = 2000
 const most_words_in_date = 4
 const word_breaks = ascii_set(" \t,;|[]()\"")
 
@@ -24,13 +29,35 @@ pub fn WrittenDate.resolve(self, order: DateOrder) -> Date? {
     :plain(year, month, day) => Date.of(year, month, day)
     :year_last(day, month, year) if order == :day_first => Date.of(year, month, day)
     :year_last(month, day, year) => Date.of(year, month, day)
-    :yearless(..) | :incomplete => none
+    else => none
   }
 }
 
 pub fn WrittenDate.has_year(self) -> Bool { self is :plain(..) | :year_last(..) }
 
 pub fn WrittenDate.is_real(self) -> Bool { DateOrder.all.any(order => @resolve(order) is not none) }
+
+// Puts a date that has no year in one that has every day.
+pub fn WrittenDate.in_leap_year(self, order: DateOrder) -> Date? {
+  match self {
+    :yearless(month, day) => Date.of(leap_year, month, day)
+    else => none
+  }
+}
+
+// Whether there's such a day, whenever the chat was copied.
+pub fn WrittenDate.exists(self, order: DateOrder) -> Bool {
+  self is :days_ago(_) | :weekday(_) or (@resolve(order) else @in_leap_year(order)) is not none
+}
+
+pub fn WrittenDate.could_exist(self) -> Bool { DateOrder.all.any(order => @exists(order)) }
+
+// In lower case, these are likelier to be part of a sentence.
+pub table near_day(word: Str) -> WrittenDate? {
+  "Today" or "TODAY"         => :days_ago(0)
+  "Yesterday" or "YESTERDAY" => :days_ago(1)
+  else                       => none
+}
 
 // If the text ends with a date, this removes that.
 pub fn take_last_date(edit text: Str) -> WrittenDate? {

@@ -1,7 +1,6 @@
 // Reads a line that begins a day, such as "--- Monday, 4 January ---" or "Today".
-import time { Date }
 import unicode
-import ./dates { WrittenDate, take_last_date, take_weekday }
+import ./dates { WrittenDate, near_day, take_last_date, take_weekday }
 import ./senders { has_letter, padding }
 
 // Monday is 1.
@@ -9,11 +8,11 @@ pub data Heading { date: WrittenDate, weekday: Int? = none }
 
 pub fn read_heading(line: Str) -> Heading? {
   words = unicode.trim_where(line, is_decoration)
-  if words is "Today" | "Yesterday" | "TODAY" | "YESTERDAY" { return Heading { date: :incomplete } }
+  if near_day(words) is some(date) { return Heading { date } }
   var rest = words.trim_prefix("Day changed")
   last_weekday = take_weekday(edit rest, :incomplete)
-  if last_weekday is not none and rest.is_blank() and words[0] is 'A'..='Z' {
-    return Heading { date: :incomplete, weekday: last_weekday }
+  if last_weekday is some(number) and rest.is_blank() and words[0] is 'A'..='Z' {
+    return Heading { date: :weekday(number), weekday: number }
   }
 
   date = try take_last_date(edit rest)
@@ -28,28 +27,7 @@ fn is_decoration(mark: Char) -> Bool {
   mark is '=' | '*' | '#' | '_' | '─' | '━' or u8.of(Int(mark)) is some(byte) and padding.has(byte)
 }
 
-// How many days on a later heading is, if the two say enough to tell without their years.
+// How many days on a later heading is, if both have weekdays.
 pub fn Heading.days_until(self, later: Heading) -> Int? {
-  by_weekday = weekdays_until(self, later)
-
-  // These have a leap day in the same year, in the next or in neither, which weekdays can settle.
-  by_date = [2026, 2027, 2028].filter_map(year => dates_until(@date, later.date, year))
-  by_date.first_where(days => days % 7 == by_weekday)
-    else by_date.min()
-    else by_weekday.map(days => if days == 0 { 7 } else { days })
-}
-
-fn weekdays_until(earlier: Heading, later: Heading) -> Int? {
-  ((try later.weekday) - (try earlier.weekday)).floor_mod(7)
-}
-
-fn dates_until(earlier: WrittenDate, later: WrittenDate, year: Int) -> Int? {
-  start = try day_in(year, earlier)
-  ends = [year, year + 1].filter_map(next => day_in(next, later))
-  (try ends.first_where(end => end >= start)) - start
-}
-
-fn day_in(year: Int, date: WrittenDate) -> Int? {
-  :yearless(month, day) = date else return none
-  Int((try Date.of(year, month, day)).day_number())
+  ((try later.weekday) - (try @weekday) - 1).floor_mod(7) + 1
 }

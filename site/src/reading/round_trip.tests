@@ -9,7 +9,6 @@ import ./chat { Chat, read_chat }
 // In seconds, midnight at the start of Sunday 3 January 2027.
 const sunday = 1_798_934_400
 const day = 86_400
-const leap_day = sunday + 422 * day
 
 // Many of these begin or end like each other, or like a part of a date or a time.
 const names: List<Text> = [
@@ -133,6 +132,10 @@ fn line_for(said: Said, style: Str) -> Text {
   var line: Text = style
   for (hole, filling) in holes { line = line.replace("<{hole}>", filling) }
   line
+}
+
+fn read_on(pasted: Str, copied_at: Int) -> Chat {
+  read_chat(pasted, copied_on: Date.from_day_number(copied_at / day))
 }
 
 fn read_back(thread: [Said], style: Str) -> Chat {
@@ -455,14 +458,15 @@ test "every pause between days' headings is as long as it really was" (gaps: Lis
   for gap in gaps {
     midnight += (1 + Int(gap.days) % if has_day { 60 } else { 7 }) * day
 
-    // With no year and no weekday, nothing shows that 2028 has a leap day.
-    if style == "<d> <Mon>" and midnight > leap_day { break }
+    // A date with no year is within a year of the copy.
+    is_yearless = has_day and not style.contains("<year>")
+    if is_yearless and times.first() is some(first) and midnight - first > 364 * day { break }
     said = Said { at: midnight + Int(gap.minutes) * 60 % day, name: "Ann" }
     times.push(said.at)
     pasted.add(line_for(said, "{rule}{style}{rule}\n<24> <name>\n"))
   }
 
-  heard = read_chat(pasted).messages
+  heard = read_on(pasted, times.last() else sunday).messages
   expect heard.map(message => message.at - heard[0].at) == times.map(at => at - times[0])
 }
 
@@ -489,16 +493,14 @@ test "undated lines come back at their real times, though some are late" (moves:
   var pasted = line_for(thread[0], heading + style)
   for i, move in moves {
     said = Said { at: moved(thread[i].at, move), name: names[i % 3] }
+
+    // A date with no year is within a year of the copy.
+    if not heading.contains("<year>") and said.at >= sunday + 365 * day { break }
     pasted.add("\n" + line_for(said, if move is :new_heading(_) { heading + style } else { style }))
     thread.push(said)
   }
 
-  expect from_first_day(heard_in(read_chat(pasted))) == from_first_day(thread)
-}
-
-// Without a year, days are only numbered.
-fn from_first_day(thread: [Said]) -> List<Said> {
-  thread.map(said => Said { ..said, at: said.at - thread[0].at / day * day })
+  expect heard_in(read_on(pasted, thread[thread.size - 1].at)) == thread
 }
 
 // From half past twelve, each is from ten minutes before the last to three hours after it.

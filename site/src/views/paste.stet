@@ -1,5 +1,7 @@
 // The dialog for pasting a chat, which previews what it has understood.
 import browser
+import locale
+import time { Date }
 import uploads
 import widgets/dialog
 import ../draft { Draft, Opened }
@@ -51,8 +53,13 @@ action read_files(files: List<File>) {
   @refused_files += @draft.open(opened)
 }
 
+fn device_date() -> Date {
+  locale.local_date(Clock.now()) else panic("the device doesn't know its own zone")
+}
+
 pub view PasteDialog(on.close) {
-  live chat = read_chat(@draft.current.text, order: @draft.current.order)
+  var today = device_date()
+  live chat = read_chat(@draft.current.text, order: @draft.current.order, copied_on: @today)
 
   fn submit() {
     if @chat.messages.is_empty() { return }

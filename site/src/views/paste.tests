@@ -1,4 +1,4 @@
-import test_tabs { BrowserTab, TabStorageArea, css, role }
+import test_tabs { BrowserTab, TabStorageArea, css, open_blank_tab, role }
 import ../page_helpers { open_chat, open_page, replay_of, small_chat, text_of }
 
 with test_tabs
@@ -114,6 +114,18 @@ test "an app's message and its follow-up go to nobody, and are listed first" {
   expect left_out(tab) == [5, 7, 3, 4, 6, 8, 11].map(number => "Line {number}")
   expect replay_draft(tab) == ["Day 1, 09:00 · Ann", "Day 1, 09:03 · Bob"]
   expect text_of(tab, ".storm h2") == "Duet, 2 messages"
+}
+
+test "Today is the device's date, in its own zone" {
+  // A test's clock begins at 09:00 UTC on Monday 1 March 2027.
+  (zone, today) = each(("UTC", "Mon 1 Mar"), ("Pacific/Honolulu", "Sun 28 Feb"))
+  tab = open_blank_tab()
+  tab.set_time_zone(zone)
+  tab.visit("/")
+  tab.click("Paste your chat")
+  tab.paste("Times and senders", "Today\n9:00 Ann")
+  expect text_of(tab, ".summary")
+    == "Found 1 message from Ann, between {today}, 09:00 and {today}, 09:00."
 }
 
 test "a wrong guess at the order of dates can be put right" {
