@@ -1,8 +1,9 @@
 // The text that's in the dialog for pasting, and what becomes of it when files are opened.
+import time { Date }
 import ./reading/dates { DateOrder }
 
-// The order of day and month is none until one is chosen.
-pub data Version { text: Text = "", order: DateOrder? = none }
+// The order of day and month, and the day of the copy, are none until they're chosen.
+pub data Version { text: Text = "", order: DateOrder? = none, copied_on: Date? = none }
 
 pub type Draft {
   pub readonly current: Version = Version {},
@@ -18,17 +19,25 @@ pub fn Draft.new() -> Draft { Draft {} }
 pub fn Draft.set_text(edit self, text: Str) {
   claim @current.text == text
   claim @current.order == if text.is_empty() { none } else { old @current.order }
+  claim @current.copied_on == if text.is_empty() { none } else { old @current.copied_on }
   claim @replaced == if text == old @current.text { old @replaced } else { none }
 
   if text != @current.text { @replaced = none }
-  if text.is_empty() { @current.order = none }
+  if text.is_empty() { @current = Version {} }
   @current.text = text
 }
 
 pub fn Draft.choose_order(edit self, order: DateOrder) {
-  claim @current == Version { text: old @current.text, order } and @replaced == old @replaced
+  claim @current == Version { ..old @current, order } and @replaced == old @replaced
 
   @current.order = order
+}
+
+// None clears the choice.
+pub fn Draft.choose_copied_on(edit self, copied_on: Date?) {
+  claim @current == Version { ..old @current, copied_on } and @replaced == old @replaced
+
+  @current.copied_on = copied_on
 }
 
 // Returns the names of the files that aren't text.
@@ -40,7 +49,9 @@ pub fn Draft.open(edit self, files: [Opened]) -> List<Text> {
   }
 
   // A file's dates are guessed afresh.
-  claim if result.is_empty() and not files.is_empty() { @current.order is none }
+  claim if result.is_empty() and not files.is_empty() {
+    @current.order is none and @current.copied_on is none
+  }
 
   // No text is replaced without being offered back, and a file that changes none keeps the offer.
   claim if result.is_empty() and not files.is_empty() {

@@ -40,8 +40,8 @@ pub fn members_of(lines: [Line]) -> Set<Text> {
 type Place = before | above | after
 
 table place_in(layout: Layout) -> Place {
-  :name_then_time => :before
-  :name_above_time => :above
+  :name_then_time                        => :before
+  :name_above_time                       => :above
   :time_then_name or :time_name_and_text => :after
 }
 

@@ -59,7 +59,15 @@ fn device_date() -> Date {
 
 pub view PasteDialog(on.close) {
   var today = device_date()
-  live chat = read_chat(@draft.current.text, order: @draft.current.order, copied_on: @today)
+  live copied_on = @draft.current.copied_on else @today
+  live chat = read_chat(@draft.current.text, order: @draft.current.order, copied_on: @copied_on)
+
+  // The dialog may have been left open overnight.
+  task keep_today {
+    restart on @draft.current.text
+
+    @today = device_date()
+  }
 
   fn submit() {
     if @chat.messages.is_empty() { return }
@@ -100,6 +108,7 @@ pub view PasteDialog(on.close) {
       <p class="summary" role="status">
         if not @draft.current.text.is_blank() { {summary_of(@chat)} }
       </p>
+      if @chat.has_recent_dates { <CopiedOn used={@copied_on}/> }
       if @chat.date_order is some(used) { <OrderPicker used={used}/> }
       if not @chat.skipped.is_empty() { <SkippedLines skipped={@chat.skipped}/> }
       <footer>
@@ -129,6 +138,13 @@ fn summary_of(chat: Chat) -> Text {
 
   "Found {times.size.with_noun("message", "messages")} from {wording.listed(chat.people)}, "
     + "between {wording.moment(first, chat.has_dates)} and {wording.moment(last, chat.has_dates)}."
+}
+
+view CopiedOn(used: Date?) {
+  <label class="row">
+    "Copied on"
+    <input type="date" value={used} on.input={@draft.choose_copied_on(value)}/>
+  </label>
 }
 
 view OrderPicker(used: DateOrder) {

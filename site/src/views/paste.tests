@@ -1,4 +1,4 @@
-import test_tabs { BrowserTab, TabStorageArea, css, open_blank_tab, role }
+import test_tabs { BrowserTab, TabStorageArea, css, open_blank_tab, role, wait }
 import ../page_helpers { open_chat, open_page, replay_of, small_chat, text_of }
 
 with test_tabs
@@ -102,6 +102,7 @@ test "names above their times, with follow-ups, make a duet" {
   expect left_out(tab) == ["Line 8", "Line 9", "Line 3", "Line 5", "Line 10"]
   tab.type("Times and senders", lines.replace("|", "\n"))
   expect left_out(tab) == ["Line 8", "Line 3", "Line 5", "Line 10"]
+  expect not tab.is_visible("Copied on")
   expect replay_draft(tab)
     == ["21:02 · Ann Lee", "21:03 · Ann Lee", "21:04 · Bob Ray", "21:14 · Bob Ray"].map(
       said => "Day 1, {said}"
@@ -124,8 +125,56 @@ test "Today is the device's date, in its own zone" {
   tab.visit("/")
   tab.click("Paste your chat")
   tab.paste("Times and senders", "Today\n9:00 Ann")
-  expect text_of(tab, ".summary")
-    == "Found 1 message from Ann, between {today}, 09:00 and {today}, 09:00."
+  expect span_in(tab) == "{today}, 09:00 and {today}, 09:00."
+}
+
+fn span_in(tab: BrowserTab) -> Text { text_of(tab, ".summary").cut_text("between ").1 else "" }
+
+test "a dialog that's left open overnight takes the new day for the next paste" {
+  tab = open_lines("Today|9:00 Ann")
+  tab.hide()
+  wait(24h)
+  tab.show()
+  tab.paste(field, "\n9:05 Bob")
+  expect tab.value("Copied on") == "2027-03-02"
+}
+
+test "a follow-up carries yesterday's chat over midnight" {
+  tab = open_lines("Yesterday|Ann  11:58 PM|night|12:01|really|Bob  12:05 AM|bye")
+  tab.type("Copied on", "2027-01-08")
+  expect replay_draft(tab)
+    == ["Thu 7 Jan, 23:58 · Ann", "Fri 8 Jan, 00:01 · Ann", "Fri 8 Jan, 00:05 · Bob"]
+  expect text_of(tab, ".storm h2") == "Duet, 3 messages"
+}
+
+test "Copied on outlasts a paste but not a file, and Undo brings it back" {
+  tab = open_lines("Today|09:00 Ann")
+  tab.add_file("cy.txt", "text/plain", "Today\n10:00 Cy".bytes)
+  expect tab.is_visible("Copied on") and tab.value("Copied on") == "2027-03-01"
+  tab.type("Copied on", "2027-01-20")
+  tab.paste(field, "\n09:05 Bob")
+  expect span_in(tab) == "Wed 20 Jan, 09:00 and Wed 20 Jan, 09:05."
+  tab.drop_files(field, ["cy.txt"])
+  expect span_in(tab) == "Mon 1 Mar, 10:00 and Mon 1 Mar, 10:00."
+  expect tab.value("Copied on") == "2027-03-01"
+  tab.click("Undo")
+  expect tab.value("Copied on") == "2027-01-20"
+  expect replay_draft(tab) == ["Wed 20 Jan, 09:00 · Ann", "Wed 20 Jan, 09:05 · Bob"]
+}
+
+test "Copied on is kept while it's hidden, and goes back to today if it or the text is cleared" {
+  tab = open_lines("Today|09:00 Ann")
+  tab.type("Copied on", "2027-01-20")
+  tab.type(field, "2027-01-04 09:00 Ann")
+  expect not tab.is_visible("Copied on")
+  tab.press("escape")
+  tab.click("Paste your chat")
+  tab.type(field, "Today\n09:00 Ann")
+  expect tab.value("Copied on") == "2027-01-20"
+  tab.type(each("Copied on", field), "")
+  tab.type(field, "Today\n09:00 Ann")
+  expect tab.value("Copied on") == "2027-03-01"
+  expect span_in(tab) == "Mon 1 Mar, 09:00 and Mon 1 Mar, 09:00."
 }
 
 test "a wrong guess at the order of dates can be put right" {
