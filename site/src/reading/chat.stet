@@ -4,7 +4,8 @@ import unicode
 import ../rules/pauses { day, hour, minute }
 import ../rules/storms { Message }
 import ./clock { ClockTime }
-import ./dates { DateOrder, WrittenDate, likely_order }
+import ./dates { DateOrder, WrittenDate }
+import ./dating
 import ./follow_ups { FollowUp }
 import ./headings { Heading }
 import ./lines { Line, Stamp, has_time, read_lines, stamps_in }
@@ -322,25 +323,15 @@ fn Reader.new(lines: [Line], order: DateOrder?) -> Reader {
   // A message's text has no say in who is a member, or in how dates and times are read.
   needs_date = needs_own_date(lines)
   counted = lines.filter(line => not (needs_date and line.is_undated()))
-  stamps = stamps_in(counted)
   members = members_of(counted)
-  has_dates = lines.any(line => date_that_counts(line, members) is some(date) and is_dated(date))
-  written = lines.filter_map(date_on).filter(date => date.has_year())
-  needs_order = has_dates and written.any(date => date is :year_last(..))
-
-  // A date on a line by itself may be something that was said, so the messages' own dates come
-  // first.
-  stamped = stamps.filter_map(stamp => stamp.date).filter(date => date is :year_last(..))
-  evidence = if stamped.size * 2 > stamps.size { stamped } else { written }
+  has_dates = dating.has_dates(lines, members)
+  guess = if has_dates { dating.guessed_order(counted, members) } else { none }
   reader = Reader {
-    chat: Chat {
-      has_dates,
-      date_order: if needs_order { order else likely_order(evidence) } else { none },
-    },
+    chat: Chat { has_dates, date_order: guess.map(likely => order else likely) },
     members,
     needs_own_date: needs_date,
     above: if has_dates { none } else { :midnight(0) },
-    home_offset: stamps.filter_map(stamp => stamp.time.offset).first() else 0,
+    home_offset: stamps_in(counted).filter_map(stamp => stamp.time.offset).first() else 0,
   }
 
   Reader { ..reader, is_twelve_hour: has_twelve_hour_clock(reader, lines) }
@@ -355,26 +346,6 @@ fn has_twelve_hour_clock(take trial: Reader, lines: [Line]) -> Bool {
   }
 
   true
-}
-
-// Weekdays alone only number the days.
-fn is_dated(date: WrittenDate) -> Bool {
-  date.has_year() or date is not :weekday(_) and date.could_exist()
-}
-
-// A date that's quoted in someone's text doesn't count.
-fn date_that_counts(line: Line, members: Set<Text>) -> WrittenDate? {
-  date = try date_on(line)
-  if line is :stamped(stamp) and not members.has(unicode.name_key(stamp.name)) { return none }
-  date
-}
-
-fn date_on(line: Line) -> WrittenDate? {
-  match line {
-    :heading(heading) => heading.date
-    :stamped(stamp) => stamp.date
-    else => none
-  }
 }
 
 fn Reader.read(edit self, line: Line, number: Int) {

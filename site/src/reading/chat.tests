@@ -222,7 +222,7 @@ test "a remark that has a date doesn't turn everyone's weekdays into surnames" {
 
 test "a day that isn't a date doesn't become part of a name" {
   pasted = each(
-    "Ann — Yesterday 23:59\nAnn — Today 0:01",
+    "Ann — yesterday 23:59\nAnn — today 0:01",
     "Ann, Mon 23:59\nAnn, Tue 0:01",
     "[Mon 9:02] Ann: hi\n[Mon 9:03] Bob: hi",
   )
@@ -447,6 +447,72 @@ test "a dated line that's quoted in someone's text doesn't give the paste dates"
   chat = read_barred("Ann  9:02 AM|hi|8/1/2027 17:00 Deadline: report|Bob  9:03 AM|ok")
   expect log_of(chat) == ["1970-01-01T09:02 Ann", "1970-01-01T09:03 Bob"]
   expect not chat.has_dates and chat.date_order is none
+}
+
+test "a recent date beside a time goes by the day that the chat was copied on" {
+  (written, date) = each(
+    ("Today", "2027-01-08"),
+    ("Yesterday", "2027-01-07"),
+    ("Jan 4th", "2027-01-04"),
+    ("Saturday, 9 January", "2026-01-09"),
+    ("12/30", "2026-12-30"),
+  )
+  line = each(
+    "Ann — {written} at 9:02 AM",
+    "Ann {written} 9:02",
+    "[{written}, 9:02] Ann: hi",
+    "Ann|  {written} at 9:02",
+    "Ann|  9:02 {written}",
+    "Ann (9:02, {written}): hi",
+    "[9:02 AM {written}] Ann",
+  )
+  chat = read_barred(line)
+  expect log_of(chat) == ["{date}T09:02 Ann"] and chat.has_recent_dates
+}
+
+test "the start of a message's text, or a name, isn't taken for a recent date" {
+  pasted = each(
+    "Ann,9:02,Today",
+    "Ann\t9:02\t1/2",
+    "Ann | 9:02 | Yesterday",
+    "Ann, 9:02, Today is fine",
+    "Ann (9:02) Jan 4 it is",
+    "[9:02] Today: hi",
+  )
+  chat = read_chat(pasted)
+  expect chat.messages.size == 1 and not chat.has_dates
+  expect read_barred(each("9:02 Jan 2: hi", "9:02 Feb 29 2027 Ann")).messages.is_empty()
+}
+
+test "a full date after the time isn't passed over for a name that ends like a recent one" {
+  expect read_barred("Ann Today 12:00, 03/01/2027").messages.is_empty()
+  expect log_of(read_barred("Team 1/2 12:00 2027-01-03")) == ["2027-01-03T12:00 Team 1/2"]
+}
+
+test "a surname before Today isn't a weekday, and a weekday doesn't change a sender's look" {
+  chat = read_barred(
+    "Ann — Monday, Jan 4 at 9:02|hi|Bob — Tuesday, Jan 5 at 9:02|hi|Joe Friday — Today at 9:02|hi"
+  )
+  expect chat.people == ["Ann", "Bob", "Joe Friday"]
+  expect read_barred("Joe Friday Today 9:02").people == ["Joe Friday"]
+}
+
+test "1/4 follows the order of day and month, in which the day of the copy has no say" {
+  (lines, order) = each(
+    ("[1/4 9:02] Ann", DateOrder.month_first),
+    ("[1/4 9:02] Ann|[13/4 9:02] Bob", :day_first),
+    ("[1/4 9:02] Ann|[2/4 9:02] Bob", :day_first),
+    ("[11/12 9:02] Ann|[12/12 9:02] Ann|[1/1 9:02] Bob", :day_first),
+    ("[4/1/27 9:02] Ann|[5/1 9:02] Bob", :day_first),
+    ("[1/4/27 9:02] Ann|[Today 9:02] Bob", :month_first),
+    ("Ann  1/4/27 9:02|hi|Or 25/12 at 3:00|Bob  1/4/27 9:03|ok", :month_first),
+  )
+  expect read_barred(lines, each("2027-01-08", "2027-04-02")).date_order == order
+}
+
+test "a date with no year that's never real is left out, and gives the paste no dates" {
+  chat = read_barred("Ann 9:00|Bob {each("Feb 30", "13/13", "2.1")} 9:01")
+  expect problems_in(chat) == [(2, :bad_date)] and not chat.has_dates
 }
 
 const pieces: List<Text> = [

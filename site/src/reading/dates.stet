@@ -3,13 +3,14 @@ import time { Date }
 import unicode
 import ./senders { has_letter }
 
-// How to read a date such as 4/1/27.
+// How to read a date such as 4/1/27 or 4/1.
 pub type DateOrder = day_first | month_first
 
 pub type WrittenDate =
   | plain(year: Int, month: Int, day: Int)
   | year_last(first: Int, second: Int, year: Int)
   | yearless(month: Int, day: Int)
+  | short(first: Int, second: Int)
   // Today is 0.
   | days_ago(Int)
   // A weekday alone. Monday is 1.
@@ -35,12 +36,15 @@ pub fn WrittenDate.resolve(self, order: DateOrder) -> Date? {
 
 pub fn WrittenDate.has_year(self) -> Bool { self is :plain(..) | :year_last(..) }
 
+pub fn WrittenDate.needs_order(self) -> Bool { self is :year_last(..) | :short(..) }
+
 pub fn WrittenDate.is_real(self) -> Bool { DateOrder.all.any(order => @resolve(order) is not none) }
 
 // Puts a date that has no year in one that has every day.
 pub fn WrittenDate.in_leap_year(self, order: DateOrder) -> Date? {
   match self {
-    :yearless(month, day) => Date.of(leap_year, month, day)
+    :short(day, month) if order == :day_first => Date.of(leap_year, month, day)
+    :short(month, day) | :yearless(month, day) => Date.of(leap_year, month, day)
     else => none
   }
 }
@@ -63,30 +67,36 @@ pub table near_day(word: Str) -> WrittenDate? {
 pub fn take_last_date(edit text: Str) -> WrittenDate? {
   var rest = text.trim_end().trim_suffix(" at").trim_suffix(" -")
   last = take_last_word(edit rest)
-  date = joined_date(last.trim_suffix("T")) else try take_named_date(edit rest, last)
+  date =
+    near_day(last) else joined_date(last.trim_suffix("T")) else try take_named_date(edit rest, last)
   text = rest
   date
 }
 
 // If the text begins with a real date, as in ", 4/1/27] Ann", this removes that and its weekday.
 pub fn take_first_date(edit text: Str) -> WrittenDate? {
-  if not text.bytes.any(byte => byte.is_digit()) { return none }
-  var end = 0
+  var end = 0, is_after_number = false, found: (WrittenDate, Int)? = none
   for _ in 0..most_words_in_date {
     start = text.bytes.skip(end, word_breaks)
     word = text[start..].cut_in(word_breaks).0.trim_suffix(":")
     end = start + word.size
-    if word.get(0) is not some('0'..='9') { continue }
+    is_number = word.get(0) is some('0'..='9')
+    could_end_date = is_number or is_after_number or near_day(word) is not none
+    is_after_number = is_number
+    if not could_end_date { continue }
     var lead = text[..end]
     date = take_last_date(edit lead) else continue
     _ = take_weekday(edit lead, date)
-    if date.is_real() and lead.trim_chars(word_breaks).is_empty() {
-      text = text[end..]
-      return date
-    }
+    if lead.trim_chars(word_breaks).is_empty() { found = (date, end) }
+
+    // "Jan 4" may still have its year to come.
+    if found is some((whole, _)) and whole.has_year() { break }
   }
 
-  none
+  (first, size) = try found
+  if not first.could_exist() { return none }
+  text = text[size..]
+  first
 }
 
 // If the text ends with a weekday that the date could fall on, this removes that. Monday is 1.
@@ -148,6 +158,7 @@ fn joined_date(word: Str) -> WrittenDate? {
     [_, _, _] if parts[0].size > 2 or parts[1].size > 2 => :incomplete
     [first, second, year] if parts[2].size == 2 => :year_last(first, second, 2000 + year)
     [first, second, year] if parts[2].size == 4 => :year_last(first, second, year)
+    [first, second] if word.has('/') and parts.all(part => part.size <= 2) => :short(first, second)
     [_, _] | [_, _, _] => :incomplete
     else => none
   }
@@ -188,7 +199,22 @@ pub fn likely_order(dates: [WrittenDate]) -> DateOrder {
   if misfit(dates, :day_first) < misfit(dates, :month_first) { :day_first } else { :month_first }
 }
 
-fn misfit(dates: [WrittenDate], order: DateOrder) -> (Int, Int) {
+fn misfit(dates: [WrittenDate], order: DateOrder) -> (Int, Int, Int) {
   days = dates.filter_map(date => date.resolve(order).map(real => Int(real.day_number())))
-  (dates.size - days.size, (days.max() else 0) - (days.min() else 0))
+  (
+    dates.count(date => not date.exists(order)),
+    (days.max() else 0) - (days.min() else 0),
+    if dates.any(date => date is :short(..)) { stretch_of_year(dates, order) } else { 0 },
+  )
+}
+
+// How much of a year the dates cover. Their years are left aside, so December is next to January.
+fn stretch_of_year(dates: [WrittenDate], order: DateOrder) -> Int {
+  days = dates
+    .filter_map(date => (date.resolve(order) else date.in_leap_year(order)))
+    .map(real => real.day_of_year())
+    .sorted()
+  first = days.first() else return 0
+  gaps = List.filled_by(days.size, i => (days.get(i + 1) else (first + 366)) - days[i])
+  366 - (gaps.max() else 0)
 }

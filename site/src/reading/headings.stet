@@ -15,7 +15,13 @@ pub fn read_heading(line: Str) -> Heading? {
     return Heading { date: :weekday(number), weekday: number }
   }
 
-  date = try take_last_date(edit rest)
+  date: WrittenDate = match try take_last_date(edit rest) {
+    :days_ago(_) => return none
+    // "1/4" is only a date beside a time.
+    :short(..) => :incomplete
+    other => other
+  }
+
   weekday = if last_weekday is none { take_weekday(edit rest, :incomplete) } else { last_weekday }
 
   // A line such as "3.5" or "1/2" is likelier to be something that was said.

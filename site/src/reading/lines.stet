@@ -12,6 +12,7 @@ import ./senders {
   without_cells,
 }
 
+const cell_ends = ascii_set(",;|\t:)]\"")
 const marks_round_time = ascii_set(" \t[]()")
 
 pub data Stamp {
@@ -101,16 +102,45 @@ fn draft_of(pasted: Str, order: DateOrder?) -> Draft {
 
   var before = found.before, after = found.after
   date = take_last_date(edit before)
-  if date is none and take_first_date(edit after) is some(late) {
-    return :timed(Timed { before, weekday: none, date: late, time: found.time, after })
+
+  // In "Ann Today 9:02, 4/1/27", the date that shares the time's cell shows that Today isn't one.
+  may_follow = date.map(early => not early.has_year() and stays_in_cell(after)) else true
+  if may_follow and take_date_after_time(found.before, edit after) is some(late) {
+    return :timed(Timed {
+      before: found.before,
+      weekday: none,
+      date: late,
+      time: found.time,
+      after,
+    })
   }
 
   weekday = weekday_at_end(before, date else :incomplete, order)
   :timed(Timed { before, weekday, date, time: found.time, after })
 }
 
+// A recent date could instead begin a message's text, as in "Ann,9:02,Today is fine", or be
+// someone's name, as in "9:02 Jan 2: hello".
+fn take_date_after_time(before: Str, edit after: Str) -> WrittenDate? {
+  var rest = after
+  date = try take_first_date(edit rest)
+  is_clear = if before.trim_chars(marks_round_time).trim_chars(padding).is_empty() {
+    not rest.starts_with(":")
+  } else {
+    stays_in_cell(after) and rest.cut_in(cell_ends).0.is_blank()
+  }
+
+  if not date.has_year() and not is_clear { return none }
+  after = rest
+  date
+}
+
+fn stays_in_cell(after: Str) -> Bool {
+  after.trim_prefix(",").starts_with(" ") and not after.trim_start().starts_with("|")
+}
+
 fn weekday_at_end(before: Str, date: WrittenDate, order: DateOrder?) -> Weekday? {
-  if before.is_empty() or ends_with_bracket(before) { return none }
+  if before.is_empty() or ends_with_bracket(before) or date is :days_ago(_) { return none }
   var lead = before
   number = try take_weekday(edit lead, date, order: order)
 
@@ -132,7 +162,7 @@ fn habits_of(drafts: [Draft]) -> Habits {
   for draft in drafts {
     :timed(line) = draft else continue
     times += 1
-    if line.date is not none { dates += 1 }
+    if line.date is not none | some(:days_ago(_)) { dates += 1 }
     if line.date is not none and line.weekday is not none { dates_with_weekday += 1 }
     if line.weekday is some(weekday) { weekdays.push(weekday) }
     bar_ends_name = bar_ends_name and has_bar_after_name(line.after)
@@ -152,7 +182,10 @@ fn line_at(drafts: [Draft], i: Int, habits: Habits) -> Line {
     :untimed(_) => if stamp_below_name(drafts, i + 1) is none { :other } else { :name }
     :timed(line) => {
       if stamp_below_name(drafts, i) is some(stamp) { return :stamped(stamp) }
-      if stamp_of(line, sender_of(line, habits)) is some(stamp) { return :stamped(stamp) }
+      if stamp_of(line, sender_of(line, habits), habits.has_weekdays) is some(stamp) {
+        return :stamped(stamp)
+      }
+
       without_sender(line, habits)
     }
   }
@@ -168,10 +201,11 @@ fn without_sender(line: Timed, habits: Habits) -> Line {
   :unread(Look(line, if is_time_first { :time_then_name } else { :name_then_time }), has_name)
 }
 
-fn stamp_of(line: Timed, sender: Sender?) -> Stamp? {
+fn stamp_of(line: Timed, sender: Sender?, has_weekdays: Bool = false) -> Stamp? {
   Sender { name, layout, has_text } = try sender
   if line.date is none and (has_date_in(name) or begins_with_date(line.after)) { return none }
-  Stamp { date: line.date, time: line.time, name, layout, has_text, look: Look(line, layout) }
+  look = Look(line, layout, has_weekdays)
+  Stamp { date: line.date, time: line.time, name, layout, has_text, look }
 }
 
 fn stamp_below_name(drafts: [Draft], i: Int) -> Stamp? {
@@ -196,7 +230,7 @@ fn Timed.is_indented_time(self) -> Bool {
 
 // Finds a date that was too short to read, as in "Ann (9:02, 4/1): hello".
 fn begins_with_date(after: Str) -> Bool {
-  cell = after.trim_prefix(", ").cut_in(ascii_set(",;|\t:)]\"")).0
+  cell = after.trim_prefix(", ").cut_in(cell_ends).0
   var rest = cell
   take_last_date(edit rest) is not none and rest.is_blank() and has_date_in(cell)
 }

@@ -123,6 +123,7 @@ fn line_for(said: Said, style: Str) -> Text {
     ("24", "{hours.zero_pad(2)}:{minutes}"),
     ("12", "{(hours + 11) % 12 + 1}:{minutes}"),
     ("ss", (said.at % 60).zero_pad(2)),
+    ("near", if said.at < sunday + day { "Yesterday" } else { "Today" }),
     ("AM", if hours < 12 { "AM" } else { "PM" }),
     ("a", if hours < 12 { "a" } else { "p" }),
     ("name", said.name),
@@ -139,15 +140,22 @@ fn read_on(pasted: Str, copied_at: Int) -> Chat {
 }
 
 fn read_back(thread: [Said], style: Str) -> Chat {
-  read_chat(thread.map(said => line_for(said, style)).join("\n"), order: :day_first)
+  pasted = thread.map(said => line_for(said, style)).join("\n")
+  read_chat(pasted, order: :day_first, copied_on: Date.from_day_number(sunday / day + 1))
 }
 
 fn heard_in(chat: Chat) -> List<Said> {
   chat.messages.map(message => Said { at: message.at, name: chat.people[message.sender] })
 }
 
+// These are read back on the Monday.
+const recent_styles: List<Text> = [
+  "<near> at <12> <AM>", "<near> <24>", "<Mon> <d> at <24>", "<Day>, <d> <Month> <24>",
+  "<d>/<mm> <12> <AM>", "<24>, <d>/1", "<24> <Mon> <d>", "<24> <d> <Mon>", "<24> <near>",
+]
+
 test "every name comes back whole, with its time, in every layout" {
-  style = style_for(each(layouts), each(stamp_styles))
+  style = style_for(each(layouts), each(stamp_styles + recent_styles))
 
   // These begin at midnight, and go on past noon.
   thread = List.filled_by(names.size, i => Said { at: sunday + i * 35 * 60, name: names[i] })
@@ -166,9 +174,6 @@ const foreign_stamps: List<Text> = [
   "<year>/1/<d> 下午<12>",
   "<dd>.<mm>.<yy> um <24>",
   "<dd><Mon><year> <24>",
-  "<24>, <d>/1",
-  "<24> <Mon> <d>",
-  "<24> <d> <Mon>",
 ]
 
 test "a line with an unfamiliar date comes back whole, or is listed as left out" {
@@ -188,7 +193,7 @@ const awkward_names: List<Text> = [
 
 test "an awkward name comes back whole, with its time, or its line is listed as left out" {
   set_time_limit(120s)
-  style = style_for(each(layouts), each(stamp_styles))
+  style = style_for(each(layouts), each(stamp_styles + recent_styles))
   for name in awkward_names {
     thread = [Said { at: sunday, name: "Bob" }, Said { at: sunday + day / 2, name }]
     chat = read_back(thread, style)

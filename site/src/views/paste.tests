@@ -147,6 +147,16 @@ test "a follow-up carries yesterday's chat over midnight" {
   expect text_of(tab, ".storm h2") == "Duet, 3 messages"
 }
 
+test "dates with no year are the latest such, and replay in that order" {
+  tab = open_lines("[12/30 9:02 AM] Ann|[1/8 9:02 AM] Bob|[1/9 9:02 AM] Cy")
+  tab.type("Copied on", "2027-01-08")
+  expect tab.attribute("April 1", "aria-pressed") == "true"
+
+  // The first is in 2026, when 9 January was a Friday.
+  expect replay_draft(tab)
+    == ["Fri 9 Jan, 09:02 · Cy", "Wed 30 Dec, 09:02 · Ann", "Fri 8 Jan, 09:02 · Bob"]
+}
+
 test "Copied on outlasts a paste but not a file, and Undo brings it back" {
   tab = open_lines("Today|09:00 Ann")
   tab.add_file("cy.txt", "text/plain", "Today\n10:00 Cy".bytes)

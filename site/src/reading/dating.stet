@@ -1,0 +1,45 @@
+// Decides how a whole paste is dated, without knowing when it was copied.
+import unicode
+import ./dates { DateOrder, WrittenDate, likely_order }
+import ./lines { Line }
+
+// Weekdays alone only number the days.
+pub fn has_dates(lines: [Line], members: Set<Text>) -> Bool {
+  lines.any(line => {
+    date_that_counts(line, members) is some(date)
+      and (date.has_year() or date is not :weekday(_) and date.could_exist())
+  })
+}
+
+// Returns none unless the paste has a date such as 4/1/27, or 4/1 beside a member's time.
+pub fn guessed_order(lines: [Line], members: Set<Text>) -> DateOrder? {
+  var written = List<WrittenDate>(), stamped = List<WrittenDate>()
+  for line in lines {
+    date = date_on(line) else continue
+    if not date.has_year() and date_that_counts(line, members) is none { continue }
+    written.push(date)
+    if line is :stamped(_) and date.needs_order() { stamped.push(date) }
+  }
+
+  if not written.any(date => date.needs_order()) { return none }
+
+  // A date on a line by itself may be something that was said, so the messages' own dates come
+  // first.
+  stamps = lines.count(line => line is :stamped(_))
+  likely_order(if stamped.size * 2 > stamps { stamped } else { written })
+}
+
+// A date that's quoted in someone's text doesn't count.
+fn date_that_counts(line: Line, members: Set<Text>) -> WrittenDate? {
+  date = try date_on(line)
+  if line is :stamped(stamp) and not members.has(unicode.name_key(stamp.name)) { return none }
+  date
+}
+
+fn date_on(line: Line) -> WrittenDate? {
+  match line {
+    :heading(heading) => heading.date
+    :stamped(stamp) => stamp.date
+    else => none
+  }
+}
