@@ -37,6 +37,31 @@ fn gap_of(between: Str, date: WrittenDate?) -> Gap {
   if between.size > 1 { :spaces } else if date is none { :space } else { :space_and_date }
 }
 
+// So "Cy 9:04" looks like a remark, even below "Ann 1/4 9:02". Where a paste opens with a line like
+// Ann's, this gives her look to those like Cy's that come after every date and have text each side.
+pub fn with_todays_looks(take lines: List<Line>) -> List<Line> {
+  opening = lines.first_where(line => line is :heading(_) | :stamped(_))
+  some(:stamped(first)) = opening else return lines
+  if first.look.gap != :space_and_date { return lines }
+  dated = copy first.look
+  undated = Look { ..dated, gap: :space }
+  var filled = List<Int>()
+  for i, line in lines {
+    if line is :stamped(stamp) and stamp.look == dated { filled.clear() }
+    if line is not :blank { filled.push(i) }
+  }
+
+  for place in 2..filled.size - 1 {
+    is_amid_text =
+      lines[filled[place - 1]] is not :stamped(_) and lines[filled[place + 1]] is not :stamped(_)
+    if is_amid_text and edit lines[filled[place]] is :stamped(stamp) and stamp.look == undated {
+      stamp.look = dated
+    }
+  }
+
+  lines
+}
+
 // An app writes every byline alike, so theirs is the commonest look, or those that tie for it.
 // Returns none if the paste has no text below its senders.
 pub fn byline_looks(lines: [Line]) -> List<Look>? {

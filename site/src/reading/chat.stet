@@ -11,7 +11,9 @@ import ./headings { Heading }
 import ./lines { Line, Stamp, has_time, read_lines, stamps_in }
 import ./members { members_of, needs_own_date }
 import ./recent { day_of }
-import ./undated { Above, time_below }
+import ./undated { Above, time_below, time_today }
+
+const today = WrittenDate.days_ago(0)
 
 pub table Problem | explanation: Str {
   no_stamp        | "doesn't have a time and a sender"
@@ -290,6 +292,7 @@ type Reader {
   last_date: WrittenDate? = none,
   members: Set<Text>,
   needs_own_date: Bool,
+  implies_today: Bool,
   senders: Map<Text, Size> = Map(),
   // This is none if the day isn't known.
   above: Above?,
@@ -310,6 +313,7 @@ type Reader {
 spec fn Reader.has_settings_of(self, other: Reader) -> Bool {
   identical(@members, other.members)
     and @needs_own_date == other.needs_own_date
+    and @implies_today == other.implies_today
     and @home_offset == other.home_offset
     and @is_twelve_hour == other.is_twelve_hour
     and @chat.has_dates == other.chat.has_dates
@@ -330,6 +334,7 @@ fn Reader.new(lines: [Line], order: DateOrder?) -> Reader {
     chat: Chat { has_dates, date_order: guess.map(likely => order else likely) },
     members,
     needs_own_date: needs_date,
+    implies_today: dating.implies_today(lines, members),
     above: if has_dates { none } else { :midnight(0) },
     home_offset: stamps_in(counted).filter_map(stamp => stamp.time.offset).first() else 0,
   }
@@ -408,12 +413,20 @@ fn Reader.add_message(edit self, stamp: Stamp, number: Int) {
   name_key = unicode.name_key(stamp.name)
   is_text = @needs_own_date and stamp.date is none
   if is_text or not @members.has(name_key) { fail Problem.out_of_place }
-  if stamp.date is some(date) { @turn_to(date) }
+  if stamp.date is some(date) {
+    @turn_to(date)
+  } else if @implies_today and (@last_date != today or @above is none) {
+    @turn_to(today)
+  }
+
   above = @above else fail Problem.no_date
   clock = stamp.time.since_midnight + @home_offset - (stamp.time.offset else @home_offset)
-  at = match above {
-    :midnight(start) if stamp.date is not none => start + clock
-    else => time_below(above, clock, @is_twelve_hour)
+  at = if stamp.date is not none {
+    clock
+  } else if @implies_today {
+    time_today(above, clock, @is_twelve_hour)
+  } else {
+    time_below(above, clock, @is_twelve_hour)
   }
 
   sender = copy @senders.get_or_insert(name_key, @chat.people.size)

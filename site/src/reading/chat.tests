@@ -515,6 +515,43 @@ test "a date with no year that's never real is left out, and gives the paste no 
   expect problems_in(chat) == [(2, :bad_date)] and not chat.has_dates
 }
 
+test "below dated senders, one with only a time is from today, whichever kind is commoner" {
+  gap = each(" — ", "  ", " ", ", ", "|  ")
+  expect brief_log_of("Ann{gap}1/4 9:02 AM|a|Bob{gap}Yesterday 9:03 AM|b|Cy{gap}9:04 AM|c")
+    == "04T09:02 Ann, 07T09:03 Bob, 08T09:04 Cy"
+  expect brief_log_of("Ann{gap}1/4 9:02 AM|a|Bob{gap}9:03 PM|b|Cy{gap}9:04 AM|c")
+    == "04T09:02 Ann, 08T21:03 Bob, 08T09:04 Cy"
+}
+
+test "a sender with only a time is from today above a date too, or below one that isn't real" {
+  expect brief_log_of("Ann  9:02|a|Bob  1/4 9:03|b|Cy  9:04|c|Di  2/30 9:05|d|Ann  9:06|e")
+    == "08T09:02 Ann, 04T09:03 Bob, 08T09:04 Cy, 08T09:06 Ann"
+}
+
+test "a follow-up stays with its sender's date, and isn't from today" {
+  chat = read_barred("Ann — 1/4/2027 11:58 PM|a|12:01|b|Bob — 1/5/2027 9:00 AM|c")
+  expect log_of(chat)[1] == "2027-01-05T00:01 Ann" and not chat.has_recent_dates
+}
+
+test "today's messages run over lunchtime on a twelve-hour clock, but never into tomorrow" {
+  expect brief_log_of(
+    "Ann  1/4 11:00|a|Bob  12:59|b|Cy  1:01|c|Di  4:00|d|Ann  7:00|e|Bob  10:00|f|Cy  12:30|g"
+  )
+    == "04T11:00 Ann, 08T12:59 Bob, 08T13:01 Cy, 08T16:00 Di, 08T19:00 Ann, 08T22:00 Bob, 08T12:30 Cy"
+}
+
+test "with a heading, or with no text below, a sender with only a time isn't from today" {
+  lines = each("3 Jan|Ann  1/4 9:02|a|Bob  9:03|b", "Ann  1/4 9:02|Bob  9:03")
+  expect brief_log_of(lines) == "04T09:02 Ann, 04T09:03 Bob"
+}
+
+test "a remark with a time isn't taken for today's sender among dated ones" {
+  text = each("How about 12:30|b", "b|How about 12:30")
+  earlier = "Ann 2027-01-04 9:01|a|Ann 2027-01-04 9:02|a|How about 12:30|a"
+  expect read_barred("{earlier}|Bob 2027-01-04 9:03|{text}").people == ["Ann", "Bob"]
+  expect read_barred("Ann 9:02|a|Or Jan 5 at 3:00|b|Bob 9:03|c").people == ["Ann", "Bob"]
+}
+
 const pieces: List<Text> = [
   "\n", "\n", " ", " Ann", "Bob ", ": hi", " 09:00", " 8:15 pm", "2027-01-04", "13/1/27", "é", ",",
 ]

@@ -1,5 +1,6 @@
 // Decides how a whole paste is dated, without knowing when it was copied.
 import unicode
+import ./bylines { byline_looks }
 import ./dates { DateOrder, WrittenDate, likely_order }
 import ./lines { Line }
 
@@ -9,6 +10,13 @@ pub fn has_dates(lines: [Line], members: Set<Text>) -> Bool {
     date_that_counts(line, members) is some(date)
       and (date.has_year() or date is not :weekday(_) and date.could_exist())
   })
+}
+
+// Some apps have no headings, and give every byline a date but today's.
+pub fn implies_today(lines: [Line], members: Set<Text>) -> Bool {
+  lines.all(line => line is not :heading(_))
+    and has_dates(lines, members)
+    and byline_looks(lines) is not none
 }
 
 // Returns none unless the paste has a date such as 4/1/27, or 4/1 beside a member's time.

@@ -1,6 +1,6 @@
 // Works out what each pasted line says.
 import unicode
-import ./bylines { Look, false_headings }
+import ./bylines { Look, false_headings, with_todays_looks }
 import ./clock { ClockTime, find_time, mentions_time }
 import ./dates {
   DateOrder, WrittenDate, has_date_in, take_first_date, take_last_date, take_weekday,
@@ -72,7 +72,7 @@ pub fn read_lines(pasted: [Str], order: DateOrder? = none) -> List<Line> {
 
   drafts = pasted.map(text => draft_of(text, order))
   habits = habits_of(drafts)
-  lines = List.filled_by(drafts.size, i => line_at(drafts, i, habits))
+  lines = with_todays_looks(List.filled_by(drafts.size, i => line_at(drafts, i, habits)))
   said = false_headings(lines)
   with_follow_ups(List.filled_by(lines.size, i => if said.has(i) { Line.other } else { lines[i] }))
 }

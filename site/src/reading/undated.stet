@@ -22,4 +22,10 @@ pub fn time_below(above: Above, clock: Int, is_twelve_hour: Bool) -> Int {
   }
 }
 
+// For a line that's known to be from today, which begins at 0. It can only move to the afternoon.
+pub fn time_today(above: Above, clock: Int, is_twelve_hour: Bool) -> Int {
+  at = time_below(above, clock, is_twelve_hour)
+  if is_twelve_hour and at == clock + 12 * hour and at < day { at } else { clock }
+}
+
 fn next_time(clock: Int, earliest: Int) -> Int { earliest + (clock - earliest).floor_mod(day) }

@@ -157,6 +157,16 @@ test "dates with no year are the latest such, and replay in that order" {
     == ["Fri 9 Jan, 09:02 · Cy", "Wed 30 Dec, 09:02 · Ann", "Fri 8 Jan, 09:02 · Bob"]
 }
 
+test "Copied on moves yesterday's and today's messages, but not one with a full date" {
+  (copied_on, yesterday, today) =
+    each(("2027-01-08", "Thu 7 Jan", "Fri 8 Jan"), ("2027-02-01", "Sun 31 Jan", "Mon 1 Feb"))
+  tab = open_lines("Ann — 1/4/2027 9:02 AM|hi|Bob — Yesterday at 9:03 AM|hi|Cy — 9:04 AM|yo")
+  tab.type("Copied on", copied_on)
+  expect replay_draft(tab)
+    == ["Mon 4 Jan, 09:02 · Ann", "{yesterday}, 09:03 · Bob", "{today}, 09:04 · Cy"]
+  expect tab.has_text(css(".totals"), "3 storms: 3 monologues")
+}
+
 test "Copied on outlasts a paste but not a file, and Undo brings it back" {
   tab = open_lines("Today|09:00 Ann")
   tab.add_file("cy.txt", "text/plain", "Today\n10:00 Cy".bytes)
