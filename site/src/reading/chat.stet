@@ -267,13 +267,27 @@ fn read_all(pasted: Str, order: DateOrder?) -> Reader {
 
 fn Reader.dated(self, copied_on: Date) -> Chat {
   order = @chat.date_order else :day_first
+  first_day = @first_day(copied_on)
   messages = List.filled_by(@chat.messages.size, i => {
-    start = @dates[i].map(date => day_of(date, order, copied_on)) else 0
+    start = @dates[i].map(date => day_of(date, order, copied_on)) else first_day
     Message { ..@chat.messages[i], at: start * day + @chat.messages[i].at }
   })
 
-  has_recent_dates = @dates.any(date => date is some(written) and not written.has_year())
+  has_recent_dates =
+    @dates.any(date => (date else @opening) is some(written) and not written.has_year())
   Chat { ..@chat, messages, has_recent_dates }
+}
+
+// The day that messages with no date above them are counted from. In a chat with dates, that puts
+// the latest on the day before the opening heading.
+fn Reader.first_day(self, copied_on: Date) -> Int {
+  heading = @opening else return 0
+  var latest: Int? = none
+  for i, message in @chat.messages {
+    if @dates[i] is none { latest = max(latest else message.at, message.at) }
+  }
+
+  day_of(heading, @chat.date_order else :day_first, copied_on) - 1 - (latest else 0).floor_div(day)
 }
 
 // A spreadsheet or an editor on a Mac may end its lines in ways that `lines` doesn't know.
@@ -290,6 +304,8 @@ type Reader {
   chat: Chat,
   dates: List<WrittenDate?> = [],
   last_date: WrittenDate? = none,
+  // The paste's first date, if that's a heading and is real.
+  opening: WrittenDate?,
   members: Set<Text>,
   needs_own_date: Bool,
   implies_today: Bool,
@@ -314,6 +330,7 @@ spec fn Reader.has_settings_of(self, other: Reader) -> Bool {
   identical(@members, other.members)
     and @needs_own_date == other.needs_own_date
     and @implies_today == other.implies_today
+    and @opening == other.opening
     and @home_offset == other.home_offset
     and @is_twelve_hour == other.is_twelve_hour
     and @chat.has_dates == other.chat.has_dates
@@ -330,12 +347,20 @@ fn Reader.new(lines: [Line], order: DateOrder?) -> Reader {
   members = members_of(counted)
   has_dates = dating.has_dates(lines, members)
   guess = if has_dates { dating.guessed_order(counted, members) } else { none }
+  date_order = guess.map(likely => order else likely)
+  opening = if has_dates {
+    dating.opening_heading(lines, members, date_order else :day_first)
+  } else {
+    none
+  }
+
   reader = Reader {
-    chat: Chat { has_dates, date_order: guess.map(likely => order else likely) },
+    chat: Chat { has_dates, date_order },
+    opening,
     members,
     needs_own_date: needs_date,
     implies_today: dating.implies_today(lines, members),
-    above: if has_dates { none } else { :midnight(0) },
+    above: if has_dates and opening is none { none } else { :midnight(0) },
     home_offset: stamps_in(counted).filter_map(stamp => stamp.time.offset).first() else 0,
   }
 

@@ -85,8 +85,8 @@ test "neither twelve hours nor a late line's day reach across a heading, or move
 
 test "a heading dates the lines below it" {
   chat = read_chat("Cy 8:00\n4 Jan 2027\nAnn 5:00 PM\nhello\n6 Jan 2027\nBob 9:00\n10:30 works")
-  expect log_of(chat) == ["2027-01-04T17:00 Ann", "2027-01-06T09:00 Bob"]
-  expect problems_in(chat) == [(1, :no_date), (4, :no_stamp), (7, :out_of_place)]
+  expect log_of(chat) == ["2027-01-03T08:00 Cy", "2027-01-04T17:00 Ann", "2027-01-06T09:00 Bob"]
+  expect problems_in(chat) == [(4, :no_stamp), (7, :out_of_place)]
 }
 
 test "lines under an unreadable heading aren't put on the day before" {
@@ -550,6 +550,39 @@ test "a remark with a time isn't taken for today's sender among dated ones" {
   earlier = "Ann 2027-01-04 9:01|a|Ann 2027-01-04 9:02|a|How about 12:30|a"
   expect read_barred("{earlier}|Bob 2027-01-04 9:03|{text}").people == ["Ann", "Bob"]
   expect read_barred("Ann 9:02|a|Or Jan 5 at 3:00|b|Bob 9:03|c").people == ["Ann", "Bob"]
+}
+
+test "messages above the first heading end on the day before it, and are timed among themselves" {
+  (lines, read_as) = each(
+    ("17:00 Ann|9:00 Bob|8:55 Cy", "02T17:00 Ann, 03T09:00 Bob, 03T08:55 Cy"),
+    ("12:59 Ann|1:01 Bob", "03T12:59 Ann, 03T13:01 Bob"),
+    ("Ann  11:58 PM|a|12:01|b", "02T23:58 Ann, 03T00:01 Ann"),
+    // The latest isn't the last.
+    ("12:30 Ann|3:30 Ann|6:30 Ann|9:30 Ann|12:02 Bob|11:59 Cy", "03T00:02 Bob, 02T23:59 Cy"),
+  )
+  expect brief_log_of("{lines}|Jan 4").ends_with(read_as)
+}
+
+test "messages above the first heading depend on the day of the copy just if it does" {
+  (heading, is_recent) = each(("Today", true), ("8 Jan 2027", false))
+  chat = read_barred("9:00 Ann|{heading}")
+  expect log_of(chat) == ["2027-01-07T09:00 Ann"] and chat.has_recent_dates == is_recent
+}
+
+test "a weekday can be the first heading, and a date that's only quoted isn't the first date" {
+  expect brief_log_of("Di 17:00|Monday|Ann 9:00|Today|Bob 9:01")
+    == "03T17:00 Di, 04T09:00 Ann, 08T09:01 Bob"
+  expect brief_log_of("Ann  9:00|a|2027-01-20 17:00 Deadline: report|Today|Bob  9:01|b")
+    == "07T09:00 Ann, 08T09:01 Bob"
+}
+
+test "lines above the first date are left out unless that's a real heading, or if they need one" {
+  (rest, problem) = each(
+    ("2027-01-04 9:01 Ann|5 Jan 2027|9:02 Ann", Problem.no_date),
+    ("30 Feb 2027|5 Jan 2027|9:02 Ann", :no_date),
+    ("4 Jan 2027|2027-01-04 9:01 Ann: hi", :out_of_place),
+  )
+  expect problems_in(read_barred("9:00 Ann|{rest}"))[0] == (1, problem)
 }
 
 const pieces: List<Text> = [

@@ -19,6 +19,12 @@ pub fn implies_today(lines: [Line], members: Set<Text>) -> Bool {
     and byline_looks(lines) is not none
 }
 
+// The paste's first date, if that's a heading and is real.
+pub fn opening_heading(lines: [Line], members: Set<Text>, order: DateOrder) -> WrittenDate? {
+  first = try lines.first_where(line => date_that_counts(line, members) is not none)
+  if first is :heading(heading) and heading.date.exists(order) { heading.date } else { none }
+}
+
 // Returns none unless the paste has a date such as 4/1/27, or 4/1 beside a member's time.
 pub fn guessed_order(lines: [Line], members: Set<Text>) -> DateOrder? {
   var written = List<WrittenDate>(), stamped = List<WrittenDate>()

@@ -524,7 +524,8 @@ fn without_halves(thread: [Said]) -> Text {
 
 test "a chat with no AM or PM comes back at its real times, day and night" (pauses: List<u8>) {
   // These aren't messages, so their hours say nothing about the chat's clock.
-  (top, bottom) = each(("", ""), ("13:00 Ann\n", "31/2/27 0:15 Ann"), ("", "see you at 2:00 PM"))
+  (top, bottom) =
+    each(("", ""), ("13:00 Ann\n31/2/27\n", "31/2/27 0:15 Ann"), ("", "see you at 2:00 PM"))
   thread = unhurried_thread(pauses)
   expect heard_in(read_chat(top + without_halves(thread) + bottom)) == thread
 }

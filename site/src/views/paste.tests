@@ -167,6 +167,26 @@ test "Copied on moves yesterday's and today's messages, but not one with a full 
   expect tab.has_text(css(".totals"), "3 storms: 3 monologues")
 }
 
+test "a copy may begin in the middle of a day" {
+  tab = open_lines("Di 17:00|Monday, January 4th|Ann 9:02|Wednesday|Bob 9:03|Today|Cy 9:04")
+  tab.type("Copied on", "2027-01-08")
+  expect replay_draft(tab) == [
+    "Sun 3 Jan, 17:00 · Di",
+    "Mon 4 Jan, 09:02 · Ann",
+    "Wed 6 Jan, 09:03 · Bob",
+    "Fri 8 Jan, 09:04 · Cy",
+  ]
+}
+
+test "weekdays alone still number the days, and lone times still need a sender's text" {
+  tab = open_lines("Monday|Ann 9:02|Wednesday|Bob 9:03")
+  expect span_in(tab) == "Day 1, 09:02 and Day 3, 09:03." and not tab.is_visible("Copied on")
+  tab.type(field, "09:02 Ann\n09:03\n09:04 Bob")
+  expect left_out(tab) == ["Line 2"]
+  tab.type(field, "Ann\n9:02\nBob\n9:03")
+  expect tab.is_disabled("Make the weather")
+}
+
 test "Copied on outlasts a paste but not a file, and Undo brings it back" {
   tab = open_lines("Today|09:00 Ann")
   tab.add_file("cy.txt", "text/plain", "Today\n10:00 Cy".bytes)
