@@ -540,3 +540,99 @@ test "one message that shows its half of the day keeps every hour as written" (p
     expect times.map(at => at % day) == thread.map(said => (said.at - 3600) % (day / 2) + 3600)
   }
 }
+
+// How an app writes a sender, a follow-up and a heading. <when> is the date that it shows that day.
+data App { byline: Text, follow_up: Text, date: Text, heading: Text = "" }
+
+const apps: List<App> = [
+  App {
+    byline: "<name>\n  <12> <AM>",
+    follow_up: "<12>",
+    date: "<Day>, <Month> <d>",
+    heading: "<when>",
+  },
+  App { byline: "<name>  <24>", follow_up: "[<24>]", date: "<d> <Mon>", heading: "\n<when>\n" },
+  App { byline: "<name> — <when><12> <AM>", follow_up: "[<12> <AM>]", date: "<mm>/<dd>/<year> " },
+  App { byline: "[<when><12> <AM>] <name>", follow_up: "<12> <AM>", date: "<mm>/<d> " },
+  App { byline: "<name> <when><24>", follow_up: "<24>", date: "<Mon> <d> at " },
+  App { byline: "<name>\n\t<when><12> <AM>", follow_up: "[<12>]", date: "<Day> <d> <Mon>, " },
+]
+
+const copy_day = sunday + 5 * day
+
+fn when_in(app: App, at: Int) -> Text {
+  has_headings = not app.heading.is_empty()
+  if at >= copy_day {
+    return if has_headings { "Today" } else { "" }
+  }
+
+  if at < copy_day - day { return app.date }
+  if has_headings { "Yesterday" } else { "Yesterday at " }
+}
+
+// Some of these could pass for a follow-up, a heading or a name if they weren't a first line.
+const texts: List<Text> = [
+  "hello",
+  "Ann",
+  "<24>",
+  "[<12> <AM>]",
+  "Today",
+  "Jan 4\nok",
+  "ok\n\nsee you at 10:30",
+  "1/4\n1/5",
+]
+
+data Remark { speaker: u8, pause: u8, text: u8 }
+
+fn copy_from(app: App, thread: [Said], remarks_made: [Remark], has_first_heading: Bool) -> Text {
+  var lines = List<Text>(), senders = 0
+  for i, said in thread {
+    is_new_day =
+      thread.get(i - 1).map(above => above.at / day != said.at / day) else has_first_heading
+    has_heading = is_new_day and not app.heading.is_empty()
+    is_follow_up = not has_heading
+      and thread.get(i - 1) is some(above)
+      and above.name == said.name
+      and said.at - above.at <= ten_minutes
+    style = if has_heading {
+      "{app.heading}\n{app.byline}"
+    } else if is_follow_up {
+      app.follow_up
+    } else {
+      app.byline
+    }
+
+    // It takes some plain text to show that a paste has its text below its senders.
+    if not is_follow_up { senders += 1 }
+    is_plain = i < 2 or not is_follow_up and senders % 3 != 0
+    text = if is_plain { "hello" } else { texts[remarks_made[i].text % texts.size] }
+    lines.push(line_for(said, "{style}\n{text}".replace("<when>", when_in(app, said.at))))
+  }
+
+  lines.join("\n")
+}
+
+test "a week's work chat comes back as it was sent, just as each app copies it" (
+  first: Remark,
+  more: List<Remark>,
+) {
+  set_time_limit(120s)
+  app = each(apps)
+
+  // It begins shortly before a midnight in the old year, and runs up to the day of the copy.
+  made = [first, first, first] + more
+  var thread = List<Said>(), at = sunday - 3 * day - 300
+  for remark in made {
+    if at >= copy_day + day { break }
+    thread.push(Said { at, name: ["Ann Lee", "Bob", "Theresa May"][remark.speaker % 3] })
+    at += 60 * if remark.pause < 160 { Int(remark.pause) % 13 } else { Int(remark.pause) * 5 }
+  }
+
+  // Without its first heading, a copy needs the next day's.
+  is_cut = each(false, true) and thread.any(said => said.at / day == thread[0].at / day + 1)
+  pasted = copy_from(app, thread, made, not is_cut)
+  chat = read_chat(pasted, order: :month_first, copied_on: Date.from_day_number(copy_day / day))
+  expect heard_in(chat) == thread
+  expect heard_in(read_on(pasted, copy_day + Int(first.pause) * day)).map(said => said.name)
+    == thread.map(said => said.name)
+}
