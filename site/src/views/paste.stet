@@ -80,10 +80,9 @@ pub view PasteDialog(on.close) {
     <form on.submit={submit()}>
       <h2>"What's the weather like in your chat?"</h2>
       <p class="muted">
-        "Give each message a line, with its time and its sender in either order. Dates are "
-        "optional, and an export such as " <code>"[04/01/2027, 09:02] Priya: Morning!"</code>
-        " works too. If anything is misread, give every line a full date, a time and a name, and "
-        "nothing else. Nothing is sent anywhere, or saved."
+        "A straight copy from your work chat works: select, copy and paste it here. So does an "
+        "export, or a list of times and senders. If anything is misread, give every line a full "
+        "date, a time and a name, and nothing else. Nothing is sent anywhere, or saved."
       </p>
       <uploads.DropZone on.files={open_files(value)}>
         <textarea
@@ -176,13 +175,15 @@ view SkippedLines(skipped: [Skipped]) {
 
   <details>
     <summary>
-      if timed.is_empty() {
-        {untimed.size.with_noun("line", "lines")}
-      } else {
-        <span class="warning">"{timed.size.with_noun("line", "lines")} with a time"</span>
-        if not untimed.is_empty() { " and {untimed.size.with_noun("other line", "other lines")}" }
-      }
-      " will be left out"
+      <span>
+        if timed.is_empty() {
+          {untimed.size.with_noun("line", "lines")}
+        } else {
+          <span class="warning">"{timed.size.with_noun("line", "lines")} with a time"</span>
+          if not untimed.is_empty() { " and {untimed.size.with_noun("other line", "other lines")}" }
+        }
+        " will be left out"
+      </span>
     </summary>
     <ul>
       <SkippedItems skipped={timed} is_warning={true}/>

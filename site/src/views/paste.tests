@@ -321,3 +321,16 @@ test "a chat leaves no trace outside the page, and is gone after a reload" {
   tab.click("Paste your chat")
   expect tab.value("Times and senders") == ""
 }
+
+test "on a phone, the dialog fits across, with its warning and its main button in sight" {
+  tab = open_lines("Ann — 1/4/2027 9:02 AM|{"a long line ".repeat(9)}at 9:30|Bob — 9:03 AM|hi")
+  tab.resize(360, 640)
+  expect tab.has_text(css("dialog"), "A straight copy from your work chat works")
+  warning = tab.bounding_box(css("summary .warning"))
+  expect warning.y + warning.height < tab.bounding_box(css("dialog footer")).y
+  expect left_out(tab) == ["Line 2", "Line 4"] and tab.is_visible("Copied on")
+  expect not tab.overflows_horizontally(css("dialog"))
+  tab.focus(field)
+  button = tab.bounding_box("Make the weather")
+  expect button.y + button.height < 640.0
+}
