@@ -1,7 +1,7 @@
 // Some apps give each message a byline, such as "Ann  9:02 AM", and put its text on the lines
 // below. This tells bylines and headings from text that looks like them.
 import ./dates { WrittenDate }
-import ./lines { Line, Timed, stamps_in }
+import ./lines { Line, Stamp, Timed, stamps_in }
 import ./senders { Layout }
 
 const marks_before_time = ascii_set(" \t,;|:-([")
@@ -21,7 +21,12 @@ pub fn Look.new(line: Timed, layout: Layout, has_weekdays: Bool = false) -> Look
   is_name_first = layout == :name_then_time
   between = if is_name_first {
     // Today and Yesterday come without the weekday that other dates have.
-    lead = if has_weekdays and line.weekday is some(weekday) { weekday.lead[..] } else { line.before[..] }
+    lead = if has_weekdays and line.weekday is some(weekday) {
+      weekday.lead[..]
+    } else {
+      line.before[..]
+    }
+
     lead[lead.trim_end_chars(marks_before_time).size..]
   } else {
     line.after[..line.after.bytes.skip(0, marks_after_time)]
@@ -40,6 +45,9 @@ fn gap_of(between: Str, date: WrittenDate?) -> Gap {
 // So "Cy 9:04" looks like a remark, even below "Ann 1/4 9:02". Where a paste opens with a line like
 // Ann's, this gives her look to those like Cy's that come after every date and have text each side.
 pub fn with_todays_looks(take lines: List<Line>) -> List<Line> {
+  claim result.size == old lines.size
+  claim every i, line in old lines { is_same_but_for_look(result[i], line) }
+
   opening = lines.first_where(line => line is :heading(_) | :stamped(_))
   some(:stamped(first)) = opening else return lines
   if first.look.gap != :space_and_date { return lines }
@@ -60,6 +68,14 @@ pub fn with_todays_looks(take lines: List<Line>) -> List<Line> {
   }
 
   lines
+}
+
+spec fn is_same_but_for_look(a: Line, b: Line) -> Bool {
+  if (a, b) is (:stamped(one), :stamped(other)) {
+    one == Stamp { ..other, look: one.look }
+  } else {
+    a == b
+  }
 }
 
 // An app writes every byline alike, so theirs is the commonest look, or those that tie for it.

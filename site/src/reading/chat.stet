@@ -76,6 +76,28 @@ spec fn Reader.has_time_of(self, message: Message, line: Line) -> Bool {
   (message.at - @clock_of(clock)).floor_mod(turn) == 0
 }
 
+// The date that the line has, or is given for want of one.
+spec fn Reader.date_of(self, line: Line) -> WrittenDate? {
+  if @implies_today and line.is_undated() { today } else { own_date(line) }
+}
+
+// The message is on the day that begins at `midnight`, zones aside.
+spec fn Reader.is_on_day(self, message: Message, line: Line, midnight: Int) -> Bool {
+  :stamped(stamp) = line else return false
+  written = midnight + @clock_of(stamp.time)
+  message.at == written or stamp.date is none and message.at == written + 12 * hour < midnight + day
+}
+
+// These have the same messages, from the same people and lines, though perhaps on other days.
+spec fn Chat.has_lines_of(self, other: Chat) -> Bool {
+  @people == other.people
+    and @sources == other.sources
+    and @skipped == other.skipped
+    and @has_dates == other.has_dates
+    and @date_order == other.date_order
+    and every i, message in @messages { message.sender == other.messages[i].sender }
+}
+
 spec fn own_date(line: Line) -> WrittenDate? {
   if line is :stamped(stamp) { stamp.date } else { none }
 }
@@ -97,11 +119,26 @@ spec fn Reader.is_time_below(self, above: Int, line: Line, at: Int) -> Bool {
 }
 
 // If the message is from an undated line that's straight below another message's, it keeps the rule
-// above. It's never put more than ten minutes before that one, or a day or more after it.
+// above. It's never put more than ten minutes before that one, or a day or more after it. A line
+// that's dated Today isn't covered.
 spec fn Reader.follows_on(self, chat: Chat, lines: [Line], i: Int) -> Bool {
   (above, at, line) = (chat.messages[i - 1].at, chat.messages[i].at, lines[chat.sources[i] - 1])
-  if chat.sources[i] == chat.sources[i - 1] + 1 and line.is_undated() {
+  if chat.sources[i] == chat.sources[i - 1] + 1 and line.is_undated() and not @implies_today {
     @is_time_below(above, line, at) and -10 * minute <= at - above < day
+  } else {
+    true
+  }
+}
+
+spec fn Reader.is_dated_aright(self, done: Reader, lines: [Line], i: Int) -> Bool {
+  line = lines[done.chat.sources[i] - 1]
+  if @date_of(line) is some(date) {
+    return done.dates[i] == date and @is_on_day(done.chat.messages[i], line, 0)
+  }
+
+  is_below = i > 0 and done.chat.sources[i] == done.chat.sources[i - 1] + 1
+  if is_below or line is :follow_up(_) {
+    i > 0 and done.dates[i] == done.dates[i - 1]
   } else {
     true
   }
@@ -118,12 +155,26 @@ spec fn is_dated_by_member(line: Line, order: DateOrder?, members: Set<Text>) ->
   line is :stamped(stamp)
     and members.has(unicode.name_key(stamp.name))
     and stamp.date is some(written)
+    and written is not :weekday(_)
     and written.exists(order else :day_first)
+}
+
+// What the reading of a line takes for granted.
+spec fn Reader.can_read(self, lines: [Line], i: Int) -> Bool {
+  match lines[i] {
+    :name => lines.get(i + 1) is some(:stamped(_))
+    :follow_up(follow_up) => follow_up.is_timed_by(lines)
+    else => @chat.has_dates or not is_dated_by_member(lines[i], @chat.date_order, @members)
+  }
+}
+
+spec fn Chat.lists(self, number: Int) -> Bool {
+  @skipped.any(listed => listed.line_number == number)
 }
 
 spec fn Chat.accounts_for(self, line: Line, number: Int) -> Bool {
   is_message = @sources.has(number)
-  is_listed = @skipped.any(listed => listed.line_number == number)
+  is_listed = @lists(number)
   match line {
     :blank => not is_message and not is_listed
     :heading(_) => not is_message
@@ -132,6 +183,36 @@ spec fn Chat.accounts_for(self, line: Line, number: Int) -> Bool {
     :lone_time(_) | :unread(..) | :other => is_listed and not is_message
   }
 }
+
+// A name's line is only settled with the one below it.
+spec fn Chat.accounts_up_to(self, lines: [Line], end: Int) -> Bool {
+  opaque
+
+  settled = if is_below_name(lines, end) { end - 1 } else { end }
+  end <= lines.size
+    and (every i in 0..settled { @accounts_for(lines[i], i + 1) })
+    and every number: Int {
+      number <= settled or not @sources.has(number) and not @lists(number)
+    }
+}
+
+proof fn one_more_is_accounted_for(before: Chat, after: Chat, lines: [Line], index: Int) {
+  require 0 <= index < lines.size and before.accounts_up_to(lines, index)
+  require if is_below_name(lines, index) { lines[index] is :stamped(_) }
+  require after.sources == before.sources or after.sources == before.sources + [index + 1]
+  require every number: Int {
+    is_this = number == index + 1 or number == index and is_below_name(lines, index)
+    after.lists(number) == (before.lists(number) or is_this and after.lists(index + 1))
+  }
+
+  require lines[index] is not :name
+    or not after.sources.has(index + 1) and not after.lists(index + 1)
+  require lines[index] is :name or after.accounts_for(lines[index], index + 1)
+
+  claim after.accounts_up_to(lines, index + 1)
+}
+
+fn is_below_name(lines: [Line], index: Int) -> Bool { lines.get(index - 1) is some(:name) }
 
 pub fn Chat.messages_by_person(self) -> List<Int> {
   claim result.size == @people.size
@@ -153,17 +234,92 @@ pub fn read_chat(
   order: DateOrder? = none,
   copied_on: Date = Date.from_day_number(0),
 ) -> Chat {
-  read_all(pasted, order).dated(copied_on)
-}
-
-// This settles everything but the days, so when the chat was copied has no say in the rest.
-fn read_all(pasted: Str, order: DateOrder?) -> Reader {
   spec written = with_plain_line_ends(pasted).lines()
   spec meanings = read_lines(written, order: order)
   spec start = Reader(meanings, order)
 
+  // So all that read_all claims of the lines and their senders is true here too.
+  claim result.has_lines_of(read_all(start, written, meanings).chat)
+
+  // Each message is at the time that its line gives, and on its date if it has one.
+  claim every i, message in result.messages {
+    start.has_time_of(message, meanings[result.sources[i] - 1])
+  }
+
+  claim every i, message in result.messages {
+    line = meanings[result.sources[i] - 1]
+    if start.date_of(line) is some(date) {
+      start.is_on_day(
+        message,
+        line,
+        day_of(date, result.date_order else :day_first, copied_on) * day,
+      )
+    }
+  }
+
+  // A follow-up is from the sender above, and at most ten minutes later.
+  claim every i, message in result.messages {
+    if meanings[result.sources[i] - 1] is :follow_up(_) {
+      i > 0 and follows_up(result.messages[i - 1], message)
+    }
+  }
+
+  // An undated line, straight below a message, is timed by that one.
+  claim every i in 1..result.messages.size { start.follows_on(result, meanings, i) }
+
+  plain = with_plain_line_ends(pasted)
+  texts = plain.lines()
+  lines = read_lines(texts, order: order)
+  reader = read_all(Reader(lines, order), texts, lines)
+  chat = reader.dated(copied_on)
+  prove every i in 1..chat.messages.size { start.follows_on(chat, meanings, i) } by {
+    whole_days_change_nothing(start, reader.chat, chat, meanings, i)
+  }
+
+  chat
+}
+
+proof fn whole_days_change_nothing(start: Reader, from: Chat, to: Chat, lines: [Line], i: Int) {
+  require 1 <= i < from.messages.size and from.sources == to.sources
+  require 1 <= from.sources[i] <= lines.size and start.follows_on(from, lines, i)
+
+  spec shift = to.messages[i].at - from.messages[i].at
+  claim if shift.floor_mod(day) == 0 and to.messages[i - 1].at == from.messages[i - 1].at + shift {
+    start.follows_on(to, lines, i)
+  }
+}
+
+pub proof fn copied_on_only_moves_recent_dates(pasted: Str, order: DateOrder?, a: Date, b: Date) {
+  spec meanings = read_lines(with_plain_line_ends(pasted).lines(), order: order)
+  claim if read_chat(pasted, order: order, copied_on: a) returns one {
+    if read_chat(pasted, order: order, copied_on: b) returns other {
+      one.has_lines_of(other) and every i, message in one.messages {
+        if own_date(meanings[one.sources[i] - 1]) is some(date) and date.has_year() {
+          message == other.messages[i]
+        }
+      }
+    }
+  }
+}
+
+// When the dialog hides the date, it makes no difference.
+pub proof fn copied_on_is_shown_if_it_matters(pasted: Str, order: DateOrder?, a: Date, b: Date) {
+  claim if read_chat(pasted, order: order, copied_on: a) returns one {
+    if read_chat(pasted, order: order, copied_on: b) returns other {
+      one.has_recent_dates
+        or every i, message in one.messages { message.at == other.messages[i].at }
+    }
+  }
+}
+
+// This settles everything but the days, so when the chat was copied has no say in the rest.
+fn read_all(start: Reader, texts: [Str], lines: [Line]) -> Reader {
+  proved require start.chat.messages.is_empty() and start.chat.skipped.is_empty()
+  proved require texts.size == lines.size
+  proved require every i in 0..lines.size { start.can_read(lines, i) }
+
   // Each line gives a message its sender or its time, or is a heading, blank or listed as left out.
-  claim every i in 0..written.size { result.chat.accounts_for(meanings[i], i + 1) }
+  claim every i in 0..texts.size { result.chat.accounts_for(lines[i], i + 1) }
 
   // The messages keep the order of their lines, and no line is a message twice or listed twice.
   claim every i in 1..result.chat.sources.size {
@@ -175,61 +331,59 @@ fn read_all(pasted: Str, order: DateOrder?) -> Reader {
   }
 
   // Nothing is made up, and a line that's left out is listed as it was written.
-  claim every number in result.chat.sources { 1 <= number <= written.size }
-  claim every listed in result.chat.skipped { written.get(listed.line_number - 1) == listed.text }
+  claim every number in result.chat.sources { 1 <= number <= texts.size }
+  claim every listed in result.chat.skipped { texts.get(listed.line_number - 1) == listed.text }
 
   // Each message is from the person that its line names, or follows up the one above it.
   claim every i, message in result.chat.messages {
-    if meanings[result.chat.sources[i] - 1] is :follow_up(_) {
+    if lines[result.chat.sources[i] - 1] is :follow_up(_) {
       i > 0 and follows_up(result.chat.messages[i - 1], message)
     } else {
-      result.chat.has_sender_of(message, meanings[result.chat.sources[i] - 1])
+      result.chat.has_sender_of(message, lines[result.chat.sources[i] - 1])
     }
   }
 
   // Each message is at the time that its line gives.
-  claim result.chat.date_order == start.chat.date_order
+  claim result.has_settings_of(start)
   claim every i, message in result.chat.messages {
-    start.has_time_of(message, meanings[result.chat.sources[i] - 1])
+    start.has_time_of(message, lines[result.chat.sources[i] - 1])
   }
 
+  // It's counted from its line's date, or else from that of the message that it's timed by.
+  claim every i, _ in result.chat.messages { start.is_dated_aright(result, lines, i) }
+
   // A line with a real date, a time and a member's name is never left out.
-  claim every i, line in meanings {
+  claim every i, line in lines {
     if is_dated_by_member(line, result.chat.date_order, start.members) {
       result.chat.sources.has(i + 1)
     }
   }
 
   // Where messages need their own date, a line without one is never a message.
-  claim every i, line in meanings {
-    if start.needs_own_date and line.is_undated() { not result.chat.sources.has(i + 1) }
+  claim every i, line in lines {
+    if start.needs_own_date and (line.is_undated() or line is :follow_up(_)) {
+      not result.chat.sources.has(i + 1)
+    }
   }
 
   // Anywhere else, a member's is never left out of a chat without dates, or from below a message.
-  claim every i, line in meanings {
+  claim every i, line in lines {
     if start.allows_undated(line) and (not result.chat.has_dates or result.chat.sources.has(i)) {
       result.chat.sources.has(i + 1)
     }
   }
 
   // Such a line, straight below a message, is timed by that one.
-  claim every i in 1..result.chat.messages.size { start.follows_on(result.chat, meanings, i) }
+  claim every i in 1..result.chat.messages.size { start.follows_on(result.chat, lines, i) }
 
-  plain = with_plain_line_ends(pasted)
-  texts = plain.lines()
-  lines = read_lines(texts, order: order)
-  var reader = Reader(lines, order)
+  var reader = start
   for index, line in lines {
-    // A name's line is settled with the one below it.
-    invariant every i in 0..index {
-      reader.chat.accounts_for(
-        if i + 1 == index and lines[i] == :name { :blank } else { lines[i] },
-        i + 1,
-      )
+    invariant reader.chat.accounts_up_to(lines, index)
+    invariant every number in reader.chat.sources { 1 <= number <= index }
+    invariant every listed in reader.chat.skipped {
+      listed.line_number <= if is_below_name(lines, index) { index - 1 } else { index }
     }
 
-    invariant every number in reader.chat.sources { 1 <= number <= index }
-    invariant every listed in reader.chat.skipped { listed.line_number <= index }
     invariant reader.has_settings_of(start)
     invariant if reader.chat.sources.has(index) { reader.chat.sources.last() == index }
     invariant if reader.chat.sources.last() == index {
@@ -249,45 +403,79 @@ fn read_all(pasted: Str, order: DateOrder?) -> Reader {
       }
     }
 
-    invariant every i in 1..reader.chat.messages.size { start.follows_on(reader.chat, lines, i) }
-
-    prove if is_dated_by_member(line, start.chat.date_order, start.members) { start.chat.has_dates }
-    reader.read(line, index + 1) catch problem {
-      if lines.get(index - 1) == :name {
-        name = Skipped { line_number: index, text: texts[index - 1], problem: :no_stamp }
-        reader.chat.skipped.push(name)
-      }
-
-      reader.chat.skipped.push(Skipped { line_number: index + 1, text: texts[index], problem })
+    invariant every i, message in reader.chat.messages {
+      start.has_time_of(message, lines[reader.chat.sources[i] - 1])
     }
+
+    invariant every i in 1..reader.chat.messages.size { start.follows_on(reader.chat, lines, i) }
+    invariant every i, _ in reader.chat.messages { start.is_dated_aright(reader, lines, i) }
+
+    prove start.can_read(lines, index) and (index == 0 or start.can_read(lines, index - 1))
+    spec before = reader.chat
+    reader.read(line, index + 1) catch problem {
+      reader.leave_out(texts, index, problem, is_below_name(lines, index))
+    }
+
+    proof one_more_is_accounted_for(before, reader.chat, lines, index)
   }
 
   reader
 }
 
 fn Reader.dated(self, copied_on: Date) -> Chat {
-  order = @chat.date_order else :day_first
-  first_day = @first_day(copied_on)
-  messages = List.filled_by(@chat.messages.size, i => {
-    start = @dates[i].map(date => day_of(date, order, copied_on)) else first_day
-    Message { ..@chat.messages[i], at: start * day + @chat.messages[i].at }
+  claim result.has_lines_of(@chat)
+  claim every i, message in result.messages {
+    message.at == @day_for(@dates[i], @latest_undated(), copied_on) * day + @chat.messages[i].at
+  }
+
+  claim result.has_recent_dates == @dates.any(date => @is_recent(date))
+
+  // The messages above an opening heading all come before it, and the latest is on the day before.
+  claim if @opening is some(heading) and @dates.has(none) {
+    midnight = day_of(heading, @chat.date_order else :day_first, copied_on) * day
+    (every i, message in result.messages { @dates[i] is not none or message.at < midnight })
+      and (any i, message in result.messages { @dates[i] is none and message.at >= midnight - day })
+  }
+
+  latest = @latest_undated()
+  messages = List.filled_by(@chat.messages.size, i => Message {
+    ..@chat.messages[i],
+    at: @day_for(@dates[i], latest, copied_on) * day + @chat.messages[i].at,
   })
 
-  has_recent_dates =
-    @dates.any(date => (date else @opening) is some(written) and not written.has_year())
-  Chat { ..@chat, messages, has_recent_dates }
+  Chat { ..@chat, messages, has_recent_dates: @dates.any(date => @is_recent(date)) }
 }
 
-// The day that messages with no date above them are counted from. In a chat with dates, that puts
-// the latest on the day before the opening heading.
-fn Reader.first_day(self, copied_on: Date) -> Int {
-  heading = @opening else return 0
+// The day that a message's time is counted from. If there's no date above it, that's the one that
+// puts the latest such message on the day before the opening heading.
+fn Reader.day_for(self, date: WrittenDate?, latest: Int?, copied_on: Date) -> Int {
+  order = @chat.date_order else :day_first
+  match (date, @opening, latest) {
+    (some(written), _, _) => day_of(written, order, copied_on)
+    (none, some(heading), some(at)) => day_of(heading, order, copied_on) - 1 - at.floor_div(day)
+    else => 0
+  }
+}
+
+fn Reader.is_recent(self, date: WrittenDate?) -> Bool {
+  (date else @opening) is some(written) and not written.has_year()
+}
+
+// The time of the latest message that has no date on it or above it.
+fn Reader.latest_undated(self) -> Int? {
+  claim every i, message in @chat.messages {
+    @dates[i] is not none or result is some(at) and message.at <= at
+  }
+
+  claim result is none
+    or any i, message in @chat.messages { @dates[i] is none and result == message.at }
+
   var latest: Int? = none
   for i, message in @chat.messages {
     if @dates[i] is none { latest = max(latest else message.at, message.at) }
   }
 
-  day_of(heading, @chat.date_order else :day_first, copied_on) - 1 - (latest else 0).floor_div(day)
+  latest
 }
 
 // A spreadsheet or an editor on a Mac may end its lines in ways that `lines` doesn't know.
@@ -324,7 +512,11 @@ type Reader {
   }
   claim every name in @chat.people { @senders.has(unicode.name_key(name)) }
   claim @chat.has_dates or @above is not none
-  claim @dates.size == @chat.messages.size
+  claim @dates.size == @chat.messages.size and @last_source == @chat.sources.last()
+  claim if @above is some(:message(at)) {
+    @chat.messages.last() is some(last) and last.at == at and @dates.last() == some(@last_date)
+  }
+  claim if @implies_today { @chat.has_dates }
 
 spec fn Reader.has_settings_of(self, other: Reader) -> Bool {
   identical(@members, other.members)
@@ -340,6 +532,9 @@ spec fn Reader.has_settings_of(self, other: Reader) -> Bool {
 fn Reader.new(lines: [Line], order: DateOrder?) -> Reader {
   claim result.chat.messages.is_empty() and result.chat.skipped.is_empty()
   claim result.needs_own_date == needs_own_date(lines)
+  claim every line in lines {
+    if is_dated_by_member(line, result.chat.date_order, result.members) { result.chat.has_dates }
+  }
 
   // A message's text has no say in who is a member, or in how dates and times are read.
   needs_date = needs_own_date(lines)
@@ -381,9 +576,12 @@ fn has_twelve_hour_clock(take trial: Reader, lines: [Line]) -> Bool {
 fn Reader.read(edit self, line: Line, number: Int) {
   claim @has_settings_of(old self)
   claim if @chat.has_dates and is_dated_by_member(line, @chat.date_order, @members) { succeeds }
-  claim if @needs_own_date and line.is_undated() { fails }
+  claim if @needs_own_date and (line.is_undated() or line is :follow_up(_)) { fails }
   claim if old @above is not none and @allows_undated(line) { succeeds }
-  claim if succeeds and line.is_undated() and old @above is some(:message(last)) {
+  claim if succeeds
+      and line.is_undated()
+      and not @implies_today
+      and old @above is some(:message(last)) {
     @above is some(:message(at))
       and @is_time_below(last, line, at)
       and -10 * minute <= at - last < day
@@ -391,15 +589,24 @@ fn Reader.read(edit self, line: Line, number: Int) {
 
   claim @chat.skipped == old @chat.skipped
   claim every person, name in old @chat.people { @chat.people.get(person) == name }
-  claim if succeeds and line is :stamped(_) {
+  claim if succeeds and line is :stamped(_) | :follow_up(_) {
     @chat.sources == old @chat.sources + [number]
       and @chat.messages.last() is some(added)
       and @chat.messages == old @chat.messages + [added]
       and @above == :message(added.at)
-      and @chat.has_sender_of(added, line)
-      and @has_time_of(added, line)
+      and @dates == old @dates + [@last_date]
+      and @last_date == (@date_of(line) else old @last_date)
+      and (@date_of(line) is none or @is_on_day(added, line, 0))
+      and if line is :follow_up(follow_up) {
+        old @chat.sources.last() == follow_up.above + 1
+          and old @above is some(:message(_))
+          and old @chat.messages.last() is some(last)
+          and added == Message { ..last, at: last.at + follow_up.pause }
+      } else {
+        @chat.has_sender_of(added, line) and @has_time_of(added, line)
+      }
   } else {
-    identical(@chat, old @chat)
+    identical(@chat, old @chat) and @dates == old @dates
   }
 
   match line {
@@ -411,6 +618,20 @@ fn Reader.read(edit self, line: Line, number: Int) {
     :stamped(stamp) => @add_message(stamp, number)
     :follow_up(follow_up) => @add_follow_up(follow_up, number)
   }
+}
+
+// A name that's above the line is left out with it.
+fn Reader.leave_out(edit self, texts: [Str], index: Int, problem: Problem, has_name_above: Bool) {
+  claim every number: Int {
+    @chat.lists(number)
+      == (old @chat.lists(number) or number == index + 1 or number == index and has_name_above)
+  }
+
+  if has_name_above {
+    @chat.skipped.push(Skipped { line_number: index, text: texts[index - 1], problem: :no_stamp })
+  }
+
+  @chat.skipped.push(Skipped { line_number: index + 1, text: texts[index], problem })
 }
 
 // A heading such as "Monday" has no date, but it does say that a day has begun.
@@ -463,12 +684,15 @@ fn Reader.add_follow_up(edit self, follow_up: FollowUp, number: Int) {
   if @needs_own_date { fail Problem.out_of_place }
 
   // The line that it follows may have been left out.
-  if @last_source != follow_up.above + 1 { fail Problem.no_sender }
+  is_following = @last_source == follow_up.above + 1 and @above is some(:message(_))
+  if not is_following { fail Problem.no_sender }
   last = @chat.messages[@chat.messages.size - 1]
   @push(Message { at: last.at + follow_up.pause, sender: last.sender }, number)
 }
 
 fn Reader.push(edit self, message: Message, number: Int) {
+  proved require message.sender < @chat.people.size
+
   @above = :message(message.at)
   @last_source = number
   @dates.push(@last_date)

@@ -6,22 +6,55 @@ import ./lines { Line }
 
 const longest_pause = 10 * minute
 
-pub data FollowUp {
+pub type FollowUp {
   // The index of the line that has the message above, and how long after that one this was sent.
-  above: Int,
-  pause: Int,
-  written: ClockTime,
+  pub readonly above: Int,
+  pub readonly pause: Int,
+  pub readonly written: ClockTime,
   // That message's time plus the pause, which settles the half of the day.
-  time: ClockTime,
+  pub readonly time: ClockTime,
+}
+  claim 0 <= @pause <= 10 * minute
+  claim could_mean(@written, @time)
+
+// Zones aside, these are the same time of day, or twelve hours apart if the written one allows it.
+spec fn could_mean(written: ClockTime, time: ClockTime) -> Bool {
+  zones_apart = if (time.offset, written.offset) is (some(from), some(to)) { to - from } else { 0 }
+  gap = (written.since_midnight - zones_apart - time.since_midnight).floor_mod(day)
+  gap == 0 or gap == 12 * hour and written.is_ambiguous()
+}
+
+pub spec fn FollowUp.is_timed_by(self, lines: [Line]) -> Bool {
+  lines.get(@above) is some(line)
+    and line.time() is some(last)
+    and @time.since_midnight == last.since_midnight + @pause
+    and @time.offset == last.offset
+}
+
+// Only a heading becomes text, and only a lone time a follow-up.
+spec fn is_reading_of(found: [Line], i: Int, line: Line) -> Bool {
+  match (line, found[i]) {
+    (:heading(_), :other) => true
+    (:lone_time(written), :follow_up(follow_up)) =>
+      follow_up.written == written and follow_up.above < i and follow_up.is_timed_by(found)
+    else => found[i] == line
+  }
 }
 
 // Finds the lone times that are follow-ups. A heading straight below one is its text.
 pub fn with_follow_ups(lines: [Line]) -> List<Line> {
+  claim result.size == lines.size
+  claim every i, line in lines { is_reading_of(result, i, line) }
+
   var found: List<Line> = lines
   if not lines.any(line => line is :lone_time(_)) { return found }
   looks = byline_looks(lines) else return found
   var above: Int? = none, is_first_line = false
   for i, line in lines {
+    invariant found.size == lines.size and (above is none or above is some(last) and last < i)
+    invariant every j in 0..i { is_reading_of(found, j, lines[j]) }
+    invariant every j in i..lines.size { found[j] == lines[j] }
+
     match line {
       :blank => continue
       :stamped(_) => above = i

@@ -63,9 +63,15 @@ pub fn read_lines(pasted: [Str], order: DateOrder? = none) -> List<Line> {
     if result[i] is :stamped(stamp) { find_time(plain_text(text))?.time == stamp.time }
   }
 
+  claim every i, text in pasted {
+    if result[i] is :follow_up(follow_up) {
+      find_time(plain_text(text))?.time == follow_up.written and follow_up.is_timed_by(result)
+    }
+  }
+
   // A line that's taken for a name does give the one below it its sender.
   claim every i, text in pasted {
-    if result[i] == :name {
+    if result[i] is :name {
       result.get(i + 1) is some(:stamped(stamp)) and name_alone(plain_text(text)) == stamp.name
     }
   }

@@ -12,6 +12,7 @@ const longest_leap = 8
 // Day 0 is 1 January 1970.
 pub fn day_of(written: WrittenDate, order: DateOrder, copied_on: Date) -> Int {
   spec copy_day = Int(copied_on.day_number())
+  claim if written.has_year() { written.resolve(order) is not none }
   claim if written.resolve(order) is some(date) { result == Int(date.day_number()) }
   claim if written is :days_ago(days) { result == copy_day - days }
   claim if written is :weekday(_) { copy_day - 7 <= result < copy_day }
