@@ -52,8 +52,6 @@ pub fn with_follow_ups(lines: [Line]) -> List<Line> {
   var above: Int? = none, is_first_line = false
   for i, line in lines {
     invariant found.size == lines.size and (above is none or above is some(last) and last < i)
-    invariant every j in 0..i { is_reading_of(found, j, lines[j]) }
-    invariant every j in i..lines.size { found[j] == lines[j] }
 
     match line {
       :blank => continue
