@@ -12,7 +12,7 @@ pub data Look { is_name_first: Bool, gap: Gap, has_half_of_day: Bool }
 
 pub type Gap = space | space_and_date | spaces | line_break | marks(Text)
 
-pub fn Look.new(line: Timed, layout: Layout, has_weekdays: Bool = false) -> Look {
+pub fn Look.new(line: Timed, layout: Layout, has_weekday: Bool = false) -> Look {
   has_half_of_day = line.time.has_half_of_day
   if layout == :name_above_time {
     return Look { is_name_first: true, gap: :line_break, has_half_of_day }
@@ -21,7 +21,7 @@ pub fn Look.new(line: Timed, layout: Layout, has_weekdays: Bool = false) -> Look
   is_name_first = layout == :name_then_time
   between = if is_name_first {
     // Today and Yesterday come without the weekday that other dates have.
-    lead = if has_weekdays and line.weekday is some(weekday) {
+    lead = if has_weekday and line.weekday is some(weekday) {
       weekday.lead[..]
     } else {
       line.before[..]

@@ -497,6 +497,12 @@ test "a surname before Today isn't a weekday, and a weekday doesn't change a sen
   expect read_barred("Joe Friday Today 9:02").people == ["Joe Friday"]
 }
 
+test "a weekday that's set off from the name goes with its recent date, though others have none" {
+  gap = each(" — ", "  ")
+  expect brief_log_of("Ann{gap}Tue, Jan 4 at 9:02|hi|Bob{gap}Jan 5 at 9:03|ok")
+    == "04T09:02 Ann, 05T09:03 Bob"
+}
+
 test "1/4 follows the order of day and month, in which the day of the copy has no say" {
   (lines, order) = each(
     ("[1/4 9:02] Ann", DateOrder.month_first),

@@ -188,7 +188,7 @@ fn line_at(drafts: [Draft], i: Int, habits: Habits) -> Line {
     :untimed(_) => if stamp_below_name(drafts, i + 1) is none { :other } else { :name }
     :timed(line) => {
       if stamp_below_name(drafts, i) is some(stamp) { return :stamped(stamp) }
-      if stamp_of(line, sender_of(line, habits), habits.has_weekdays) is some(stamp) {
+      if stamp_of(line, sender_of(line, habits), line.has_weekday(habits)) is some(stamp) {
         return :stamped(stamp)
       }
 
@@ -207,10 +207,10 @@ fn without_sender(line: Timed, habits: Habits) -> Line {
   :unread(Look(line, if is_time_first { :time_then_name } else { :name_then_time }), has_name)
 }
 
-fn stamp_of(line: Timed, sender: Sender?, has_weekdays: Bool = false) -> Stamp? {
+fn stamp_of(line: Timed, sender: Sender?, has_weekday: Bool = false) -> Stamp? {
   Sender { name, layout, has_text } = try sender
   if line.date is none and (has_date_in(name) or begins_with_date(line.after)) { return none }
-  look = Look(line, layout, has_weekdays)
+  look = Look(line, layout, has_weekday)
   Stamp { date: line.date, time: line.time, name, layout, has_text, look }
 }
 
@@ -241,12 +241,19 @@ fn begins_with_date(after: Str) -> Bool {
   take_last_date(edit rest) is not none and rest.is_blank() and has_date_in(cell)
 }
 
+// Beside a recent date, as in "Ann - Mon, Jan 4", a weekday that's set off isn't a surname.
+fn Timed.has_weekday(self, habits: Habits) -> Bool {
+  weekday = @weekday else return false
+  is_set_off = weekday.lead.ends_with("- ") or weekday.lead.ends_with("  ")
+  habits.has_weekdays or is_set_off and @date is some(:yearless(..) | :short(..))
+}
+
 fn sender_of(line: Timed, habits: Habits) -> Sender? {
   after = without_cells(line.after, habits.spare_cells)
   if_name = find_sender(line.before, after, habits.bar_ends_name)
   weekday = line.weekday else return if_name
   if_weekday = find_sender(weekday.lead, after, habits.bar_ends_name)
-  if habits.has_weekdays or ends_with_bracket(weekday.lead) or if_name is none {
+  if line.has_weekday(habits) or ends_with_bracket(weekday.lead) or if_name is none {
     // A weekday alone doesn't say which week.
     return if line.date is none { none } else { if_weekday }
   }
