@@ -12,7 +12,16 @@ Replays a group chat as storms over a little office, and shows who starts the do
 
 ## Using it
 
-The page opens on a made-up office. Press **Paste your chat**, and paste or open your own, with a line for each message. Any one of these layouts works, and the dialog tells you which lines it will leave out. Nothing is sent anywhere, or saved.
+The page opens on a made-up office. Press **Paste your chat**, and paste or open your own. The dialog tells you which lines it will leave out. Nothing is sent anywhere, or saved. A straight copy from a work chat works:
+
+    Yesterday
+    Priya
+      9:02 AM
+    Morning!
+    9:03
+    Anyone there?
+
+So does a line for each message, in any one of these layouts:
 
     2027-01-04 09:02 Priya
     Priya  9:02 AM
@@ -52,11 +61,15 @@ The proofs are about calls that finish. That none of them panics is only tested.
 - Those picked as starting the most storms, or ending the most, are all who have the highest count, and nobody else.
 - A learned cutoff is a round one of at least 2 minutes. It's no shorter than the pause that's given as usual within a conversation, and shorter than the one given as usual between two. That those two are the medians, and that anything is learned at all, are only tested.
 
-**Proved for every paste,** in site/src/reading. These begin once each line has been picked apart. Splitting the paste into lines, finding a line's date, time and name, and telling a heading from text are only tested. So is choosing the paste's zone, its order of day and month, the names that count as members, whether its clock is a twelve-hour one, and whether its lines need their own date.
+**Proved for every paste,** in site/src/reading. These begin once each line has been picked apart. Splitting the paste into lines, finding a line's date, time and name, and telling a heading from text are only tested. So is choosing the paste's zone, its order of day and month, the names that count as members, whether its clock is a twelve-hour one, whether its lines need their own date, and whether those with none are dated Today.
 
-- Each line is a message, a heading, blank, or listed as left out with its number and its text. No line is both a message and left out, and one in which a time was found is never passed over.
-- The messages keep the order of their lines, and each has its line's sender and time, zones aside. A line with its own date is on that date. Only a line without one, on a twelve-hour clock, can be twelve hours from its written time.
-- A line with no date, straight below a message, is timed by the rules on ten minutes and twelve hours that are given below. It never comes more than ten minutes before that message, or a day or more after it. If there's any other line between them, such as a heading, its day and its half of the day are only tested.
+- Each line is a message, the name above a message's time, a heading, blank, or listed as left out with its number and its text. No line is both a message and left out, and one in which a time was found is never passed over.
+- The messages keep the order of their lines, and each has its line's time, zones aside, and any sender that it names. Only a line with no date can be twelve hours from its written time, and only as a follow-up or on a twelve-hour clock.
+- A follow-up has the sender of the message above it, and comes 0 to 10 minutes after it. Which lone times are follow-ups, and what stops them, are only tested.
+- A line with its own full date is on that date. One that's dated Today or Yesterday is on the day of "Copied on" or the day before, and one with no year is never on a later day. That it's on the latest such date, and the day of any line under a heading, are only tested.
+- Changing "Copied on" changes no message's sender, no left-out line, and not the order of day and month. It never moves a line that has its own full date. If the chat is found not to depend on it, it moves nothing.
+- The messages that are counted back from an opening heading all come before its day, and the latest is on the day before. Finding that heading and those messages is only tested.
+- A line with a name and no date, straight below a message, is timed by the rules on ten minutes and twelve hours that are given below, unless it's dated Today. It never comes more than ten minutes before that message, or a day or more after it. If there's any other line between them, such as a heading, its day and its half of the day are only tested.
 - A line with a real date, a time and a member's name is never left out.
 - Where lines need their own date, one that has none is never a message. That's only so where some line has its own. In any other paste, a line with just a time and a member's name is never left out if the chat has no dates, or if it's straight below a message.
 - Two messages are from the same person just when their names match, by Stet's `unicode.name_key`, which ignores case.
@@ -71,26 +84,27 @@ The proofs are about calls that finish. That none of them panics is only tested.
 **Proved of the dialog's text,** in site/src/draft.stet. Reading the files, telling which are text, their order and the line ends between them are only tested.
 
 - Opening files either puts all of each in the text, or changes nothing and gives the names of just those that aren't text.
-- Text that a file replaces is kept with its chosen order until the text next changes, and Undo brings both back.
-- Typing or pasting keeps the chosen order unless it empties the text. Opening a file resets it.
+- Text that a file replaces is kept with its chosen order and "Copied on" until the text next changes, and Undo brings them all back.
+- Typing or pasting keeps both choices unless it empties the text. Opening a file resets them.
 
 **Checked by the compiler:** the chat never leaves the page, and isn't saved. package.stet refuses code that makes a request, loads or links to an address, changes the page's own, logs, downloads a file, or uses storage or cookies. It still says `may connect to self`, which Stet requires of every page. The check doesn't cover index.html, style sheets or the browser itself. A test also finds nothing stored after a paste, and nothing left after a reload.
 
 **Only tested:**
 
-- A line comes back with its whole sender and its time, or else is listed as left out. reading/round_trip.tests tries some 40 names with nearly 200 ways to write a date and time, in 17 layouts, and checks the duets of generated chats from their text. It also adds line ends, invisible marks, notices, remarks and headings, and checks that the senders and pauses come back the same. It does so with late lines, twelve-hour clocks, rotas in a message's text and spare columns too. Some lines can be read in two ways, and a wrong reading can miscount the voices, so Limits lists the known ones.
+- A line comes back with its whole sender and its time, or else is listed as left out. reading/round_trip.tests tries some 40 names with nearly 200 ways to write a date and time, in 17 layouts, and checks the duets of generated chats from their text. It also adds line ends, invisible marks, notices, remarks and headings, and checks that the senders and pauses come back the same. It does so with late lines, twelve-hour clocks, rotas in a message's text and spare columns too, and reads back generated weeks as six kinds of work chat would copy them. Some lines can be read in two ways, and a wrong reading can miscount the voices, so Limits lists the known ones.
 - Which cutoff is learned, and that each of the 19 is displayed as the length that it is.
 - The report's words, including putting names to those it picked, the other figures, and the clouds' shapes and places.
-- What the page shows, and that its controls pass on the right chat and cutoff. Tests read back its text, and the canvas's pixels for lightning, lit rooms and signs. The rest of the painting was checked by eye.
+- Which left-out lines have a time.
+- What the page shows, and that its controls pass on the right chat, date and cutoff. Tests read back its text, and the canvas's pixels for lightning, lit rooms and signs. The rest of the painting was checked by eye.
 
-**Checked as it runs:** a chat that's put on show has a message, and the replay stays inside it.
+**Checked as it runs:** a chat that's put on show has a message, its dates are real, and the replay stays inside it.
 
 ## Other rules
 
 - Times are read to the second, as written. Those with a zone are moved to the first zone in the paste, not counting lines that are left out for want of their own date. A zone is Z, UTC, GMT, an offset, BST, CET, CEST or one of the US's from EST to PDT, and a date goes just before or just after its time.
 - Names that differ only in case, the width of their spaces or invisible marks are one person, though an emoji or a script keeps its joiners. A name has at most five words and no colon, and the dashes, tildes and separators round it are dropped.
 - A line is left out if it's unclear where its name begins or ends, as in `09:02,Lee, Ann`, `09:04,Cy, hello`, `17,Ann,09:02` and `9:02 pm-bot`, or if its sender's cell is empty. So is one with no readable date whose name seems to hold one, even if it's from someone called `Jan 2`.
-- A line with only a name, straight above an indented line with only a time and perhaps a date, is one message. That's a layout of its own.
+- A line with only a name, straight above an indented line with only a time and perhaps a date, is one message. That's a layout of its own. If it's left out, both lines are listed.
 - Where senders have their text below them, an unindented line with only a time, bare or in square brackets, is a follow-up: another message from the sender above. It has to fall from 0 to 10 minutes after the message above, both included, even across noon or midnight, and is otherwise left out. Without AM or PM, an hour from 1 to 12 may be in either half of the day. A heading, or a left-out line with a name and a time, stops follow-ups until the next sender.
 - The left-out lines that have a time are listed first, counted apart, and alone have the warning color.
 - An undated time that's at most ten minutes earlier on the clock than the message above it stays on that message's day, and is replayed in time order. Any earlier means the next day.
@@ -99,9 +113,10 @@ The proofs are about calls that finish. That none of them panics is only tested.
 - A date on a line by itself is a heading, and dates the lines below it. So is a weekday. If a paste has only weekday headings, or no dates at all, days are numbered, and headings are as far apart as their weekdays say.
 - Recent dates are real dates, as headings or beside a time, with or without "at". `Today` is "Copied on", and `Yesterday` is the day before. A date with no year is the latest such date on or before "Copied on", whatever weekday is written there. `1/4` counts only beside a time. In a paste with dates, a heading that's only a weekday is the latest such day before "Copied on".
 - "Copied on" is shown only when a message's day depends on it, and starts at the device's date. A choice is kept until it's changed or cleared, the text is emptied or a file is opened. It has no say in the order of day and month.
-- Where senders have their text below them, the paste has no headings, and some sender has a date beside the time, a sender with only a time is dated Today.
+- Where senders have their text below them, the paste has no headings, and some sender has a date beside the time, a sender with only a time is dated Today. On a twelve-hour clock it can still be read as twelve hours later, if that keeps it on that day.
 - Where messages have their text below their senders, a message's first line is never a heading or a follow-up, and a weekday alone below the first sender isn't a heading.
-- Where most of the lines that have a time, a sender and text also have a date of their own, a line without a date is listed as left out. If the paste begins with a sender whose text is on the lines below, what's quoted in that text isn't counted.
+- Where most of the lines that have a time, a sender and text also have a date of their own, a line without a date is listed as left out. If the paste begins with a sender whose text is on the lines below, a dated line that's quoted in that text isn't counted.
+- A date beside a name that doesn't count doesn't give a paste dates, and isn't its first date.
 - If a paste's first date is a heading, the undated messages above it are timed among themselves, with the latest on the day before that heading. If it's beside a time, they're left out, unless they're dated Today. So are those under a heading that isn't a real date.
 - 4/1/27 and 4/1 are read in the order that makes most dates real, then that keeps them closest, and otherwise month first. The dialog can change that, and keeps the choice until it's changed again, the text is emptied or a file is opened.
 - A file replaces the dialog's text. If there was any, Undo brings it back with its chosen order of day and month and its "Copied on", until the text next changes. Files that are dropped together are joined in the order given, each beginning on a new line. If any isn't text, it's named and nothing changes. Text means UTF-8 with no zero bytes.
@@ -124,7 +139,10 @@ Some lines can be read in two ways, and the page guesses. **The sure way round t
 - A wrong guess at an undated line's day can split a conversation, or put two days in one storm. These are the guesses:
   - A time that's over ten minutes earlier means the next day, even under a heading, unless it's read as twelve hours later.
   - A later time means the same day, even `23:59` below `00:02`, below a dated line, or below a heading that can't be read, such as `5 janvier 2027`.
-  - `Today` is the day after the last message, and `4 Jan` below `5 Jan` is in the next year.
+  - `Today` and `Jan 4` go by "Copied on", so an old copy is misdated until that's set. A date with no year is never over a year old, 29 February aside, and a weekday never over a week.
+  - Messages above the first heading end on the day before it, even if that day was a quiet one.
+  - A sender with only a time is dated Today, even in an app that dates just the first message of each day.
+  - Beside a time, `1/2`, `May 5`, `Today` and `Yesterday` are dates, even in `Team 1/2 09:02`. `4.1`, `today` and `Monday` aren't, and nor is a recent date in a cell of its own after a name and a time, as in `Ann,09:02,Today`.
   - A date, `Today` or `Yesterday` that stands alone on a message's second line, or a later one, is a heading.
 - A wrong guess at a sender can miscount a storm's voices. These are the guesses:
   - `Wei Sun 2027-01-03 09:02` is from Wei Sun, unless that day is a Sunday and the paste writes weekdays. It does if every dated line has one, or if most lines do and someone's changes.
@@ -133,8 +151,13 @@ Some lines can be read in two ways, and the page guesses. **The sure way round t
   - `09:02, Lee, Ann` is from Lee, `general,09:02,Ann` from general, and `09:02:11,250,Ann` from 250.
   - `09:02 PM Dawn` and `09:02 EST Dawn` are from Dawn, but an unknown word stays in the name, as in `09:02 NZDT Dawn` and `9:02 nachm. - Dawn: hi`.
   - `09:02 Ann hello` is from Ann hello, and `Ann - hello`, `Ann (edited)` and `@Ann` are other people too.
-  - A message that says `How about 12:30` is from How about, if the real senders' lines look just like `Ann 09:02`.
-- A name on one line, with its time on the next, isn't read. Both are listed as left out.
+  - A message that says `How about 12:30` is from How about, if the real senders' lines look just like `Ann 09:02`. If they look like `Ann 1/4 09:02`, that's so only below the last dated one, and with text above and below it.
+  - A short line of text above an indented time is a sender, if that's the commonest layout. A name that could be a heading, such as `Friday`, isn't.
+  - A line of text with a member's name and a time is their message, in any layout.
+  - A lone time on a message's second line, or a later one, is a follow-up if it fits. A real follow-up is missed if the message above it has no text.
+  - Text such as `How about 12:30` or `10:30 works` seems to have a name and a time, so it stops follow-ups. A sender's line whose name can't be read stops them only if it's punctuated like the others, with more than a space before its time.
+- Senders are taken to have their text below them if at least half of them do, and two messages show it. A first line that looks like a heading doesn't show it. Otherwise there are no follow-ups, and nobody is dated Today for want of a date.
+- A name on one line, with its time unindented on the next, isn't read. Both are listed as left out.
 
 ## The code
 
