@@ -46,7 +46,7 @@ pub type Chat {
   pub readonly skipped: List<Skipped> = [],
   // Without dates, the chat begins on day 0.
   pub readonly has_dates: Bool = false,
-  // This is none unless the chat has a date such as 4/1/27.
+  // This is none unless the chat has a date such as 4/1/27 or 4/1.
   pub readonly date_order: DateOrder? = none,
   // Whether any message's day goes by when the chat was copied.
   pub readonly has_recent_dates: Bool = false,
