@@ -6,10 +6,6 @@ Replays a group chat as storms over a little office, and shows who starts the do
     stet prove          # proves the claims
     stet test           # runs the tests, of which the page's need Chromium
 
-## Open questions
-
-- Where senders have their text on the lines below, should a weekday alone begin a day? Below the first sender it's still taken for something that was said, as in "I can do", "Monday". So a copy that heads its days with just `Wednesday` has those messages on the wrong day.
-
 ## Using it
 
 The page opens on a made-up office. Press **Paste your chat**, and paste or open your own. The dialog tells you which lines it will leave out. Nothing is sent anywhere, or saved. A straight copy from a work chat works:
@@ -32,10 +28,14 @@ So does a line for each message, in any one of these layouts:
 - **Calendar** hangs a week's clouds on their days and hours, and **By kind** regroups them as monologues, duets and pile-ons. Pick a cloud by a click or the arrow keys, and press Play to watch it.
 - **The cutoff** is learned from the chat's pauses. Move its slider to split or merge storms. Point at a bar of the pause chart for its count, or reach it by Tab and the arrow keys.
 - The weather report can be copied back into the chat. Below it are each person's figures, and a log of every storm.
+- **Mute**, beside a person's figures, takes a bot or anyone else out of the storms and the office. They're listed below the table, where **Unmute** brings them back.
 
 ## Rules that must always hold
 
-- Every message belongs to exactly one storm.
+- Every message belongs to exactly one storm, unless its sender is muted.
+- A muted sender never starts, ends or adds a voice to a storm.
+- Muting never changes the time or the sender of anyone else's message.
+- Unmuting everyone brings back exactly the storms that there were at that cutoff.
 - No storm contains a pause longer than the displayed cutoff. A pause that equals it stays in the storm.
 - Equal timestamps keep their pasted order, also when lines are out of order.
 - A storm is called a duet only when exactly two people spoke.
@@ -123,6 +123,10 @@ The proofs are about calls that finish. That none of them panics is only tested.
 - A name counts only if it's on a line that's laid out as most are. That keeps out notices such as "Ann added Bob", but not one that an app writes just as it does a message. Where messages have their text below their senders, the line's punctuation and its use of AM and PM have to match too.
 - A lone message is a monologue, which its sender both starts and ends. Three voices are a pile-on at any pace.
 - A cutoff is one of 19 round lengths from 30 seconds to a day. A learned one is at least 2 minutes, and it's 30 minutes if there's nothing to learn. A new chat resets it.
+- The views, figures, log, pause chart and report go by the people who aren't muted, who keep their colors. The last of them can't be muted.
+- The list of who is muted gives each one's count of messages. The report's last line names them all, however many there are. Both go by whose first message comes first in the paste.
+- Muting or unmuting keeps the cutoff and the view, and pauses the replay at its first message. Reset goes to the cutoff that's learned from those who remain.
+- Muting has no say in the dialog's text or how it's read. Making the weather again, or going back to the sample, unmutes everyone.
 - The usual pauses are medians. The pause chart's bars are drawn to the square roots of their counts.
 - A storm's first bolt strikes from the cloud, and so does one between messages from the same desk.
 - The office has up to 12 desks, or fewer on a narrow screen. If they run out, the quietest people share the last.
@@ -144,6 +148,7 @@ Some lines can be read in two ways, and the page guesses. **The sure way round t
   - A sender with only a time is dated Today, even in an app that dates just the first message of each day.
   - Beside a time, `1/2`, `May 5`, `Today` and `Yesterday` are dates, even in `Team 1/2 09:02`. `4.1`, `today` and `Monday` aren't, and nor is a recent date in a cell of its own after a name and a time, as in `Ann,09:02,Today`.
   - A date, `Today` or `Yesterday` that stands alone on a message's second line, or a later one, is a heading.
+  - Where senders have their text below them, a weekday alone below the first sender is text, as in "I can do", "Monday". So a copy that heads its days with just `Wednesday` has those messages on the wrong day.
 - A wrong guess at a sender can miscount a storm's voices. These are the guesses:
   - `Wei Sun 2027-01-03 09:02` is from Wei Sun, unless that day is a Sunday and the paste writes weekdays. It does if every dated line has one, or if most lines do and someone's changes.
   - `Ann Mon 09:02` is from Ann Mon, but is left out if the paste writes weekdays.
