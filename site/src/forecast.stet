@@ -1,29 +1,41 @@
 // Keeps a chat together with all that's worked out from it, so that none of it can go stale.
 import ./reading/chat { Chat, is_same_name }
 import ./rules/pauses { Rhythm, cutoffs, fallback_cutoff, learn, pauses_in }
-import ./rules/storms { Storm, Weather, in_time_order }
+import ./rules/storms { Message, Storm, Weather, in_time_order }
 
 pub type Forecast {
   pub readonly chat: Chat,
+  // Whether each of the chat's people is muted.
+  pub readonly is_muted: List<Bool>,
+  // The messages of those who aren't.
+  pub readonly heard: List<Message>,
   pub readonly pauses: List<Int>,
   pub readonly rhythm: Rhythm?,
   pub readonly weather: Weather,
 }
-  // The storms are this chat's: laid end to end, they're its messages in time order.
-  claim @weather.storms.flat_map(storm => storm.messages) == in_time_order(@chat.messages)
+  claim @is_muted.size == @chat.people.size
+  claim @heard == @chat.messages.filter(message => not @is_muted[message.sender])
+  // Muting never empties the sky.
+  claim @heard.is_empty() == @chat.messages.is_empty()
+  // The storms are this chat's: laid end to end, they're the messages that are heard, in time
+  // order.
+  claim @weather.storms.flat_map(storm => storm.messages) == in_time_order(@heard)
   // The cutoff in use is one of the round ones.
   claim cutoffs.has(@weather.cutoff)
-  // What's been learned was learned from this chat.
-  claim @pauses == pauses_in(@chat.messages) and @rhythm == learn(@pauses)
+  // What's been learned was learned from those messages.
+  claim @pauses == pauses_in(@heard) and @rhythm == learn(@pauses)
 
 pub fn Forecast.new(take chat: Chat) -> Forecast {
   claim identical(result.chat, chat)
   claim result.weather.cutoff == result.usual_cutoff()
+  claim not result.is_muted.has(true)
 
-  pauses = pauses_in(chat.messages)
+  is_muted = List.filled(chat.people.size, false)
+  heard = chat.messages
+  pauses = pauses_in(heard)
   rhythm = learn(pauses)
-  weather = Weather(chat.messages, rhythm?.cutoff else fallback_cutoff)
-  Forecast { chat, pauses, rhythm, weather }
+  weather = Weather(heard, rhythm?.cutoff else fallback_cutoff)
+  Forecast { chat, is_muted, heard, pauses, rhythm, weather }
 }
 
 pub fn Forecast.usual_cutoff(self) -> Size {
@@ -34,12 +46,34 @@ pub fn Forecast.usual_cutoff(self) -> Size {
 
 // A notch is a position among the cutoffs. With none, this goes back to the usual one.
 pub fn Forecast.choose_cutoff(edit self, notch: Int?) {
-  claim identical(@chat, old @chat)
+  claim identical(@chat, old @chat) and @is_muted == old @is_muted
   claim @weather.cutoff == if notch is some(chosen) { cutoffs[chosen] } else { @usual_cutoff() }
 
   cutoff = if notch is some(chosen) { cutoffs[chosen] } else { @usual_cutoff() }
-  @weather = Weather(@chat.messages, cutoff)
+  @weather = Weather(@heard, cutoff)
 }
+
+// Nothing changes if this would mute the last person who's heard.
+pub fn Forecast.set_muted(edit self, person: Int, is_muted: Bool) {
+  require 0 <= person < @chat.people.size
+
+  var wanted = @is_muted
+  wanted[person] = is_muted
+  heard = @chat.messages.filter(message => not wanted[message.sender])
+  if heard.is_empty() { return }
+  @is_muted = wanted
+  @heard = heard
+  @pauses = pauses_in(@heard)
+  @rhythm = learn(@pauses)
+  @weather = Weather(@heard, @weather.cutoff)
+}
+
+// These two lists keep the order of the chat's people.
+pub fn Forecast.muted(self) -> List<Int> { @everyone().filter(person => @is_muted[person]) }
+
+pub fn Forecast.remaining(self) -> List<Int> { @everyone().filter(person => not @is_muted[person]) }
+
+fn Forecast.everyone(self) -> List<Int> { List.filled_by(@chat.people.size, person => Int(person)) }
 
 // A storm's kind goes by its senders' numbers, so a duet has exactly two names.
 pub proof fn voices_differ_just_as_names_do(forecast: Forecast, storm: Storm) {
