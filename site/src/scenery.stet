@@ -20,7 +20,7 @@ pub var light = light_at(9.0)
 pub var sun_hours = 9.0
 pub var rain_seconds = 0.0
 
-pub live office = Office(station.chat, @canvas)
+pub live office = Office(station.chat, station.remaining, @canvas)
 pub live clouds = station.weather.storms.map(storm => Cloud(storm))
 
 live sky = Area { width: @canvas.width, height: @office.rod(0).y - 10.0 }

@@ -10,6 +10,7 @@ pub var is_sample = true
 pub var edition = 0
 
 pub live chat = @shown.chat
+pub live remaining = @shown.remaining()
 pub live pauses = @shown.pauses
 pub live rhythm = @shown.rhythm
 pub live usual_cutoff = @shown.usual_cutoff()

@@ -19,18 +19,18 @@ pub data Office {
   // How large the people and furniture are drawn, where 1 is full size.
   scale: F64,
   desks: List<Desk>,
-  // The desk of each person in the chat.
-  seats: List<Int>,
+  // The desk of each person who's present.
+  seats: Map<Int, Int>,
 }
 
 // If there's no room for everyone, the quietest people share the last desk.
-pub fn Office.new(chat: Chat, canvas: Area) -> Office {
+pub fn Office.new(chat: Chat, present: [Int], canvas: Area) -> Office {
   room = canvas.width - 36.0
-  count = min(chat.people.size, (room / narrowest_desk).to_int_clamped(2, most_desks))
+  count = min(present.size, (room / narrowest_desk).to_int_clamped(2, most_desks))
   spacing = min(widest_desk, room / F64(count))
   scale = max(spacing / widest_desk, 0.62)
   left = (canvas.width - spacing * F64(count)) / 2.0
-  owners = busiest(chat, if count < chat.people.size { count - 1 } else { count })
+  owners = busiest(chat, present, if count < present.size { count - 1 } else { count })
   Office {
     walls: Area {
       left: left - 8.0,
@@ -42,19 +42,18 @@ pub fn Office.new(chat: Chat, canvas: Area) -> Office {
     desks: List.filled_by(count, seat => {
       x = left + spacing * (F64(seat) + 0.5)
       if seat == owners.size {
-        return Desk { label: "{chat.people.size - seat} others", hue: 210, x }
+        return Desk { label: "{present.size - seat} others", hue: 210, x }
       }
 
       Desk { label: chat.people[owners[seat]], hue: hue_of(owners[seat]), x }
     }),
-    seats: List.filled_by(chat.people.size, person => owners.find(person) else owners.size),
+    seats: Map.of(present, person => (person, Int(owners.find(person) else owners.size))),
   }
 }
 
-fn busiest(chat: Chat, count: Int) -> List<Int> {
+fn busiest(chat: Chat, present: [Int], count: Int) -> List<Int> {
   sent = chat.messages_by_person()
-  everyone = List.filled_by(chat.people.size, person => Int(person))
-  everyone.sorted_by(person => -sent[person])[..count].sorted()
+  present.sorted_by(person => -sent[person])[..count].sorted()
 }
 
 // The tip of the lightning rod on the roof above a desk.
