@@ -4,13 +4,14 @@ import ./rules/kinds { Kind, kind_of, voices }
 import ./rules/pauses { day, hour }
 import ./rules/storms { Storm }
 import ./rules/tally { Lead, lead_in, leaders }
-import ./wording { clock, day_name, listed, span }
+import ./wording { clock, day_name, listed, listed_in_full, span }
 
 pub data Item { key topic: Text, text: Text }
 
-pub data Report { headline: Text, summary: Text, items: List<Item> }
+pub data Report { headline: Text, summary: Text, items: List<Item>, footnote: Text? }
 
-pub fn Report.new(chat: Chat, storms: [Storm]) -> Report {
+pub fn Report.new(chat: Chat, storms: [Storm], muted: [Int]) -> Report {
+  fallen = storms.sum(storm => storm.messages.size)
   counts = Kind.all.map(kind => Int(storms.count(storm => kind_of(storm) == kind)))
   kinds = Kind.all.map(kind => counts[Int(kind)].with_noun(kind.noun, "{kind.noun}s"))
   items = [
@@ -22,14 +23,16 @@ pub fn Report.new(chat: Chat, storms: [Storm]) -> Report {
   ]
   Report {
     headline: headline_for(lead_in(counts).holders.map(index => Kind.all[index])),
-    summary: "{messages(chat.messages.size)} fell in {storms.size.with_noun("storm", "storms")}: "
+    summary: "{messages(fallen)} fell in {storms.size.with_noun("storm", "storms")}: "
       + "{listed(kinds)}.",
     items: items.filter_map(item => item),
+    footnote: muting_note(muted.map(person => chat.people[person])),
   }
 }
 
 pub fn Report.plain_text(self) -> Text {
-  lines = @items.map(item => "{item.topic}: {item.text}")
+  var lines = @items.map(item => "{item.topic}: {item.text}")
+  if @footnote is some(footnote) { lines.push(footnote) }
   "⛈️ {@headline}\n{@summary}\n\n{lines.join("\n")}"
 }
 
@@ -106,4 +109,9 @@ fn outlook(storms: [Storm]) -> Item? {
     topic: "Outlook",
     text: "{peak.count} storms broke between {clock(from)} and {clock(from + hour)}. Mute accordingly.",
   }
+}
+
+// Everyone is named, since those who read the report can't see the list on the page.
+fn muting_note(names: [Text]) -> Text? {
+  if names.is_empty() { none } else { "Muted: {listed_in_full(names)}." }
 }

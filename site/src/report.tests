@@ -1,9 +1,10 @@
+import ./forecast { Forecast }
 import ./reading/chat { read_chat }
 import ./rules/storms { Weather }
 
 fn report_on(text: Str) -> Report {
   chat = read_chat(text.replace(";", "\n"))
-  Report(chat, Weather(chat.messages, 600).storms)
+  Report(chat, Weather(chat.messages, 600).storms, [])
 }
 
 test "a lone message gets only the items that apply, in the singular" {
@@ -32,6 +33,20 @@ test "the biggest pile-on is named after whoever started it" {
   expect report.items[1].text.starts_with(
     "Storm B made landfall on Day 1, with 4 messages in 2 min."
   )
+}
+
+test "the report goes by those who remain, and ends by naming all who are muted" {
+  text = "9:00 Zed;9:01 Builds;9:02 Ann;9:03 Di;9:04 Cy;9:05 Builds;9:06 Ann"
+  var forecast = Forecast(read_chat(text.replace(";", "\n")))
+  for person in [4, 1, 3, 0] { forecast.set_muted(person, true) }
+  expect Report(forecast.chat, forecast.weather.storms, forecast.muted()).plain_text() == """
+    ⛈️ Persistent monologues, little chance of a reply
+    2 messages fell in 1 storm: 1 monologue, 0 duets and 0 pile-ons.
+
+    Fronts: Ann started 1 storm. Ann ended 1 storm, and nobody had anything to add.
+    Fog: Ann sent 2 messages into it on Day 1. Nothing came back.
+    Muted: Zed, Builds, Di and Cy.
+    """
 }
 
 type Coworker = ann | bob | cy | di

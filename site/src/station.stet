@@ -10,6 +10,7 @@ pub var is_sample = true
 pub var edition = 0
 
 pub live chat = @shown.chat
+pub live muted = @shown.muted()
 pub live remaining = @shown.remaining()
 pub live pauses = @shown.pauses
 pub live rhythm = @shown.rhythm

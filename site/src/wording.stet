@@ -37,7 +37,11 @@ pub fn week_name(start: Int, has_dates: Bool) -> Text {
 pub fn moment(at: Int, has_dates: Bool) -> Text { "{day_name(at, has_dates)}, {clock(at)}" }
 
 pub fn listed(names: [Text]) -> Text {
-  if names.size <= 1 { return names.join("") }
   if names.size > 3 { return "{names[0]}, {names[1]} and {names.size - 2} others" }
+  listed_in_full(names)
+}
+
+pub fn listed_in_full(names: [Text]) -> Text {
+  if names.size <= 1 { return names.join("") }
   "{names[..names.size - 1].join(", ")} and {names[names.size - 1]}"
 }

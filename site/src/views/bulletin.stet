@@ -4,7 +4,7 @@ import widgets/toasts
 import ../report { Report }
 import ../station
 
-live bulletin = Report(station.chat, station.weather.storms)
+live bulletin = Report(station.chat, station.weather.storms, station.muted)
 
 action copy_report() {
   skip if running
@@ -27,5 +27,6 @@ pub view Bulletin() {
     <h2>{@bulletin.headline}</h2>
     <p class="totals">{@bulletin.summary}</p>
     for item in @bulletin.items { <p class="item"><b>"{item.topic}. "</b>{item.text}</p> }
+    if @bulletin.footnote is some(footnote) { <p class="item">{footnote}</p> }
   </section>
 }
