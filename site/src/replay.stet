@@ -19,7 +19,7 @@ pub var is_playing = not Window.matches_media("(prefers-reduced-motion: reduce)"
 // How many seconds the replay has spent on the current message.
 pub var age = 0.0
 
-pub live last_position = station.chat.messages.size - 1
+pub live last_position = station.heard_count - 1
 pub live spot = spot_at(station.weather.storms, @position) else panic("the replay left the chat")
 pub live storm = station.weather.storms[@spot.storm]
 pub live message = @storm.messages[@spot.step]

@@ -10,6 +10,7 @@ pub var is_sample = true
 pub var edition = 0
 
 pub live chat = @shown.chat
+pub live heard_count = @shown.heard.size
 pub live muted = @shown.muted()
 pub live remaining = @shown.remaining()
 pub live pauses = @shown.pauses
@@ -18,6 +19,8 @@ pub live usual_cutoff = @shown.usual_cutoff()
 pub live weather = @shown.weather
 
 pub fn choose_cutoff(notch: Int?) { @shown.choose_cutoff(notch) }
+
+pub fn set_muted(person: Int, is_muted: Bool) { @shown.set_muted(person, is_muted) }
 
 pub fn show(chat: Chat) {
   require chat.messages.size > 0

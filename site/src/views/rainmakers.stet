@@ -1,6 +1,7 @@
-// The table of who starts storms and who ends them.
+// The table of who starts storms and who ends them, and the list of who is muted.
 import fields
 import extra/data_table { column }
+import ../replay
 import ../rules/tally { tallies }
 import ../station
 import ./storm_card { Person }
@@ -8,17 +9,23 @@ import ./storm_card { Person }
 data Rainmaker { person: Int, name: Text, started: Int, ended: Int, monologues: Int, messages: Int }
 Rainmaker is fields.Fields
 
+live sent = station.chat.messages_by_person()
+
 fn rainmakers() -> List<Rainmaker> {
   counted = tallies(station.weather.storms, station.chat.people.size)
-  sent = station.chat.messages_by_person()
-  List.filled_by(counted.size, person => Rainmaker {
+  station.remaining.map(person => Rainmaker {
     person,
     name: station.chat.people[person],
     started: counted[person].started,
     ended: counted[person].ended,
     monologues: counted[person].monologues,
-    messages: sent[person],
+    messages: @sent[person],
   })
+}
+
+fn set_muted(person: Int, is_muted: Bool) {
+  replay.scrub_to(0)
+  station.set_muted(person, is_muted)
 }
 
 pub view Rainmakers() {
@@ -30,6 +37,7 @@ pub view Rainmakers() {
     column("ended", "Ended"),
     column("monologues", "Monologues"),
     column("messages", "Sent"),
+    data_table.actions_column("Muting", width: 80),
   ]
   live table = data_table.table(@rows, row => "{row.person}", @columns, default_sort: "-started")
 
@@ -42,12 +50,43 @@ pub view Rainmakers() {
           "name" => <Person person={row.person}/>
           "started" => <Gauge count={row.started} most={@most} color="#ffd25e"/>
           "ended" => <Gauge count={row.ended} most={@most} color="#7fe3ff"/>
+          "actions" => <button
+            class="small"
+            aria-label="Mute {row.name}"
+            disabled={@rows.size == 1}
+            on.click={set_muted(row.person, true)}
+          >
+            "Mute"
+          </button>
           else => "{@table.cell_text(row, field)}"
         }
       }
     </data_table.Table>
-    if @rows.size > 25 { <data_table.Footer table={@table}/> }
+    // This counts the muted too, or muting could take away the way to the table's other pages.
+    if station.chat.people.size > 25 { <data_table.Footer table={@table}/> }
+    if not station.muted.is_empty() { <MutedList/> }
   </section>
+}
+
+view MutedList() {
+  <h3>"Muted"</h3>
+  <ul class="list muted-people">
+    for person in station.muted {
+      <li>
+        <div>
+          <Person person={person}/>" "
+          <small>{@sent[person].with_noun("message", "messages")}</small>
+        </div>
+        <button
+          class="small"
+          aria-label="Unmute {station.chat.people[person]}"
+          on.click={set_muted(person, false)}
+        >
+          "Unmute"
+        </button>
+      </li>
+    }
+  </ul>
 }
 
 view Gauge(count: Int, most: Int, color: Literal) {

@@ -1,7 +1,155 @@
-import test_tabs
-import ../page_helpers { open_chat, small_chat, text_of }
+import test_tabs { BrowserTab, css }
+import ../page_helpers { open_chat, replay_of, small_chat, text_of }
 
-test "each coworker's starts, ends, monologues and messages are counted" with test_tabs {
+with test_tabs
+
+test "each coworker's starts, ends, monologues and messages are counted" {
   tab = open_chat(small_chat)
-  expect text_of(tab, ".rainmakers tbody tr") == "Ann 2 0 0 3 | Cy 1 1 1 3 | Bob 1 3 0 5"
+  expect text_of(tab, ".rainmakers tbody tr")
+    == "Ann 2 0 0 3 Mute | Cy 1 1 1 3 Mute | Bob 1 3 0 5 Mute"
+}
+
+const chat_with_bot = """
+  2027-01-04
+  09:00 Builds
+  09:01 Ann
+  09:02 Bob
+  09:03 Builds
+  12:00 Builds
+  15:00 Ann
+  15:01 Cy
+  15:02 Bob
+  """
+
+const storms_with_bot: List<Text> = [
+  "Watch storm 1 Mon 4 Jan, 09:00 Pile-on Builds Builds 4 3 min",
+  "Watch storm 2 Mon 4 Jan, 12:00 Monologue Builds Builds 1 0 s",
+  "Watch storm 3 Mon 4 Jan, 15:00 Pile-on Ann Bob 3 2 min",
+]
+
+fn open_at_half_an_hour(text: Str) -> BrowserTab {
+  tab = open_chat(text)
+  tab.type("Cutoff", "9")
+  expect text_of(tab, ".cutoff b") == "30 min"
+  tab
+}
+
+fn storms_in(tab: BrowserTab) -> List<Text> { tab.texts(css(".log tbody tr")) }
+
+fn muted_in(tab: BrowserTab) -> Text { text_of(tab, ".muted-people li") }
+
+// The report's last line, on the page and as it's copied.
+fn report_endings(tab: BrowserTab) -> List<Text> {
+  tab.click("Copy")
+  copied = tab.copied() else panic("nothing was copied")
+  [tab.texts(css(".bulletin p")).last() else "", copied.lines().last() else ""]
+}
+
+test "a muted bot leaves the storms, the figures and the pauses, and is listed" {
+  tab = open_at_half_an_hour(chat_with_bot)
+  expect text_of(tab, ".totals")
+    == "8 messages fell in 3 storms: 1 monologue, 0 duets and 2 pile-ons."
+  expect storms_in(tab) == storms_with_bot and muted_in(tab) == ""
+  expect tab.is_visible("Over 30 s, up to 1 min: 5 pauses")
+
+  tab.click("Mute Builds")
+  expect text_of(tab, ".totals")
+    == "5 messages fell in 2 storms: 0 monologues, 1 duet and 1 pile-on."
+  expect storms_in(tab) == [
+    "Watch storm 1 Mon 4 Jan, 09:01 Duet Ann Bob 2 1 min",
+    "Watch storm 2 Mon 4 Jan, 15:00 Pile-on Ann Bob 3 2 min",
+  ]
+  expect text_of(tab, ".rainmakers tbody tr")
+    == "Ann 2 0 0 2 Mute | Bob 0 2 0 2 Mute | Cy 0 0 0 1 Mute"
+  expect tab.is_visible("Over 30 s, up to 1 min: 3 pauses")
+  expect muted_in(tab) == "Builds 3 messages Unmute"
+  expect report_endings(tab) == ["Muted: Builds.", "Muted: Builds."]
+}
+
+test "all but the last person can be muted, and unmuting them brings the storms back" {
+  tab = open_at_half_an_hour(chat_with_bot)
+  tab.click("Mute Builds")
+  tab.click("Mute Cy")
+  expect storms_in(tab) == [
+    "Watch storm 1 Mon 4 Jan, 09:01 Duet Ann Bob 2 1 min",
+    "Watch storm 2 Mon 4 Jan, 15:00 Duet Ann Bob 2 2 min",
+  ]
+  expect not tab.is_disabled("Mute Ann")
+
+  tab.click("Mute Bob")
+  expect text_of(tab, ".totals")
+    == "2 messages fell in 2 storms: 2 monologues, 0 duets and 0 pile-ons."
+  expect tab.is_disabled("Mute Ann")
+  expect muted_in(tab) == "Builds 3 messages Unmute | Bob 2 messages Unmute | Cy 1 message Unmute"
+  expect report_endings(tab) == ["Muted: Builds, Bob and Cy.", "Muted: Builds, Bob and Cy."]
+
+  for name in ["Cy", "Builds", "Bob"] { tab.click("Unmute {name}") }
+  expect storms_in(tab) == storms_with_bot and muted_in(tab) == ""
+  expect report_endings(tab).all(line => line.starts_with("Fog"))
+}
+
+test "muting leaves the cutoff, and Reset goes to the one for those who remain" {
+  tab = open_chat("09:00 Ann\n09:01 Bob\n12:00 Builds\n12:01 Builds")
+  expect text_of(tab, ".cutoff b") == "15 min" and tab.is_disabled("Reset")
+  tab.click("Mute Builds")
+  expect text_of(tab, ".cutoff b") == "15 min"
+  tab.click("Reset")
+  expect text_of(tab, ".cutoff b") == "30 min"
+  tab.click("Unmute Builds")
+  expect text_of(tab, ".cutoff b") == "30 min" and not tab.is_disabled("Reset")
+}
+
+test "a muted line still tells which day the next one is on" {
+  tab = open_at_half_an_hour("23:00 Ann\n08:00 Builds\n23:10 Bob")
+  tab.click("Mute Builds")
+  expect storms_in(tab) == [
+    "Watch storm 1 Day 1, 23:00 Monologue Ann Ann 1 0 s",
+    "Watch storm 2 Day 2, 23:10 Monologue Bob Bob 1 0 s",
+  ]
+}
+
+test "a muted sender's follow-ups go with them" {
+  text = "Ann  9:00 AM\nhi\nBuilds  9:01 AM\nfailed\n9:02\npassed\nBob  9:03 AM\nok"
+  tab = open_at_half_an_hour(text)
+  tab.click("Mute Builds")
+  expect text_of(tab, ".storm h2") == "Duet, 2 messages"
+  expect replay_of(tab) == ["Day 1, 09:00 · Ann", "Day 1, 09:03 · Bob"]
+  expect muted_in(tab) == "Builds 2 messages Unmute"
+}
+
+test "muting keeps the view and the dialog's text, and making the weather again undoes it" {
+  tab = open_at_half_an_hour(chat_with_bot)
+  tab.click("Calendar")
+  tab.click("Mute Builds")
+  expect tab.name_of(css("canvas")) == "A week's calendar with 2 storms"
+
+  tab.click("Paste your chat")
+  expect tab.value("Times and senders") == chat_with_bot
+  expect text_of(tab, ".summary").starts_with("Found 8 messages from Builds, Ann and 2 others,")
+  tab.click("Cancel")
+  expect muted_in(tab) == "Builds 3 messages Unmute"
+
+  tab.click("Paste your chat")
+  tab.click("Make the weather")
+  expect storms_in(tab) == storms_with_bot and muted_in(tab) == ""
+}
+
+test "going back to the sample unmutes everyone" {
+  tab = open_chat(chat_with_bot)
+  tab.click("Mute Builds")
+  tab.click("Back to the sample")
+  expect muted_in(tab) == "" and text_of(tab, ".totals").starts_with("279 messages")
+}
+
+test "muting and unmuting pause the replay at its first message, even from past its new end" {
+  tab = open_chat(chat_with_bot)
+  tab.type("Message", "7")
+  tab.click("Play")
+  tab.click("Mute Builds")
+  expect text_of(tab, ".ticker") == "Mon 4 Jan, 09:01 · Ann" and tab.is_visible("Play")
+  expect tab.attribute("Message", "max") == "5"
+
+  tab.click("Watch storm 2")
+  tab.click("Unmute Builds")
+  expect text_of(tab, ".ticker") == "Mon 4 Jan, 09:00 · Builds" and tab.is_visible("Play")
 }

@@ -25,6 +25,7 @@ live description = match replay.vantage {
 
 task wake {
   restart on station.edition,
+    station.muted,
     station.weather.cutoff,
     replay.position,
     replay.vantage,

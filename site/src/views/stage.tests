@@ -77,3 +77,17 @@ test "a picture that has come to rest is painted again as soon as something chan
   wait(200ms)
   expect lit_rooms(tab) == ["Dev"]
 }
+
+test "a picture that has come to rest loses the desk of someone who's muted" {
+  set_time_limit(120s)
+  tab = open_page()
+  tab.click("Pause")
+  wait(4500ms)
+  expect lit_rooms(tab) == ["Priya"]
+
+  // With two desks fewer, Priya's is where Marcus's was.
+  tab.click("Mute Dev")
+  tab.click("Mute Gail")
+  wait(200ms)
+  expect lit_rooms(tab) == ["Marcus"]
+}
