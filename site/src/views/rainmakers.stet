@@ -23,12 +23,10 @@ fn rainmakers() -> List<Rainmaker> {
   })
 }
 
-fn set_muted(person: Int, is_muted: Bool) {
-  replay.scrub_to(0)
-  station.set_muted(person, is_muted)
-}
-
 pub view Rainmakers() {
+  // This tells a screen reader what the last press did.
+  var news = ""
+
   live rows = rainmakers()
   live most = @rows.map(row => max(row.started, row.ended)).max() else 1
   live columns = [
@@ -40,6 +38,32 @@ pub view Rainmakers() {
     data_table.actions_column("Muting", width: 80),
   ]
   live table = data_table.table(@rows, row => "{row.person}", @columns, default_sort: "-started")
+  live in_view = @table.page.map(row => row.record.person)
+
+  fn set_muted(person: Int, is_muted: Bool) {
+    replay.scrub_to(0)
+    station.set_muted(person, is_muted)
+    @news = "{if is_muted { "Muted" } else { "Unmuted" }} {station.chat.people[person]}."
+  }
+
+  // A button goes when it's pressed, so the focus passes to the one that takes its place.
+  fn mute(person: Int) {
+    place = @in_view.find(person) else return
+    set_muted(person, true)
+    if @rows.size == 1 { return Window.focus("unmute-{person}") }
+    Window.focus("mute-{nearest(@in_view, place)}")
+  }
+
+  fn unmute(person: Int) {
+    place = station.muted.find(person) else return
+    set_muted(person, false)
+    if not station.muted.is_empty() {
+      return Window.focus("unmute-{nearest(station.muted, place)}")
+    }
+
+    // The person's row may be on another page of the table.
+    Window.focus("mute-{if @in_view.has(person) { person } else { @in_view[@in_view.size - 1] }}")
+  }
 
   <section class="panel rainmakers">
     <p class="kicker">"The rainmakers"</p>
@@ -51,10 +75,11 @@ pub view Rainmakers() {
           "started" => <Gauge count={row.started} most={@most} color="#ffd25e"/>
           "ended" => <Gauge count={row.ended} most={@most} color="#7fe3ff"/>
           "actions" => <button
+            id="mute-{row.person}"
             class="small"
             aria-label="Mute {row.name}"
             disabled={@rows.size == 1}
-            on.click={set_muted(row.person, true)}
+            on.click={mute(row.person)}
           >
             "Mute"
           </button>
@@ -64,11 +89,14 @@ pub view Rainmakers() {
     </data_table.Table>
     // This counts the muted too, or muting could take away the way to the table's other pages.
     if station.chat.people.size > 25 { <data_table.Footer table={@table}/> }
-    if not station.muted.is_empty() { <MutedList/> }
+    if not station.muted.is_empty() { <MutedList on.unmute={unmute(value)}/> }
+    <p class="sr-only" aria-live="polite">{@news}</p>
   </section>
 }
 
-view MutedList() {
+fn nearest(people: [Int], place: Int) -> Int { people[min(place, people.size - 1)] }
+
+view MutedList(on.unmute: Int) {
   <h3>"Muted"</h3>
   <ul class="list muted-people">
     for person in station.muted {
@@ -78,9 +106,10 @@ view MutedList() {
           <small>{@sent[person].with_noun("message", "messages")}</small>
         </div>
         <button
+          id="unmute-{person}"
           class="small"
           aria-label="Unmute {station.chat.people[person]}"
-          on.click={set_muted(person, false)}
+          on.click={on.unmute(person)}
         >
           "Unmute"
         </button>

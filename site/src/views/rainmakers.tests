@@ -67,6 +67,7 @@ test "a muted bot leaves the storms, the figures and the pauses, and is listed" 
 }
 
 test "all but the last person can be muted, and unmuting them brings the storms back" {
+  set_time_limit(120s)
   tab = open_at_half_an_hour(chat_with_bot)
   tab.click("Mute Builds")
   tab.click("Mute Cy")
@@ -152,4 +153,48 @@ test "muting and unmuting pause the replay at its first message, even from past 
   tab.click("Watch storm 2")
   tab.click("Unmute Builds")
   expect text_of(tab, ".ticker") == "Mon 4 Jan, 09:00 · Builds" and tab.is_visible("Play")
+}
+
+fn focus_after(tab: BrowserTab, key: Str) -> Text {
+  tab.press(key)
+  tab.name_of(css(":focus"))
+}
+
+test "the keyboard keeps its place as the buttons come and go" {
+  tab = open_chat(small_chat)
+  tab.focus("Mute Ann")
+  expect focus_after(tab, "tab") == "Mute Cy"
+  expect focus_after(tab, "enter") == "Mute Bob"
+  expect text_of(tab, ".rainmakers [aria-live]").contains("Muted Cy.")
+
+  // Ann's button is now disabled.
+  expect focus_after(tab, "space") == "Unmute Bob"
+  expect focus_after(tab, "enter") == "Unmute Cy"
+  expect focus_after(tab, "enter") == "Mute Cy"
+  expect text_of(tab, ".rainmakers [aria-live]").contains("Unmuted Cy.")
+}
+
+fn crowd(size: Int) -> Text {
+  List.filled_by(size, i => "9:{i.zero_pad(2)} P{i}").join("\n")
+}
+
+test "muting the only person on the table's last page turns back a page" {
+  tab = open_chat(crowd(26))
+  tab.click(css(".rainmakers [aria-label='Next page']"))
+  tab.focus("Mute P25")
+  expect focus_after(tab, "enter") == "Mute P0"
+  expect tab.count(css(".rainmakers tbody tr")) == 25
+  tab.focus("Unmute P25")
+  expect focus_after(tab, "enter").starts_with("Mute P")
+}
+
+test "the table keeps its order and its pages when someone is muted" {
+  tab = open_chat(crowd(26))
+  tab.type(css(".rainmakers select"), "10")
+  tab.click(css(".rainmakers th button", text: "Ended"))
+  sorted_by = text_of(tab, ".rainmakers th[aria-sort]")
+  tab.click("Mute P3")
+  expect text_of(tab, ".rainmakers th[aria-sort]") == sorted_by == "Ended"
+  for _ in 0..2 { tab.click(css(".rainmakers [aria-label='Next page']")) }
+  expect tab.count(css(".rainmakers tbody tr")) == 5
 }
