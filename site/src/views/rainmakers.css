@@ -4,4 +4,5 @@
 
 @media (width < 40rem) {
   .gauge i { display: none }
+  button { min-height: 2.5rem }
 }

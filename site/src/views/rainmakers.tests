@@ -1,4 +1,4 @@
-import test_tabs { BrowserTab, css }
+import test_tabs { BrowserTab, css, open_blank_tab, wait }
 import ../page_helpers { open_chat, replay_of, small_chat, text_of }
 
 with test_tabs
@@ -197,4 +197,27 @@ test "the table keeps its order and its pages when someone is muted" {
   expect text_of(tab, ".rainmakers th[aria-sort]") == sorted_by == "Ended"
   for _ in 0..2 { tab.click(css(".rainmakers [aria-label='Next page']")) }
   expect tab.count(css(".rainmakers tbody tr")) == 5
+}
+
+test "on a phone, a long name and its button are in view together" {
+  set_time_limit(120s)
+  (first, second) = ("Wolfeschlegelsteinhausenbergerdorff-the-1st", "B".repeat(60))
+  tab = open_blank_tab()
+  tab.add_touch_screen()
+  tab.visit("/")
+  tab.set_frame_rate(5)
+  tab.click("Paste your chat")
+  tab.paste("Times and senders", "9:00 {first}\n9:01 {second}\n9:02 Ann")
+  tab.click("Make the weather")
+  tab.tap("Mute {second}")
+  for width in [320, 360, 660, 1000] {
+    tab.resize(width, 740)
+    wait(400ms)
+    panel = tab.bounding_box(css(".rainmakers"))
+    for (name, button) in [(first, "Mute {first}"), (second[..], "Unmute {second}")] {
+      (left, right) = (tab.bounding_box(css(".rainmakers b", text: name)), tab.bounding_box(button))
+      expect panel.x < left.x and left.x + left.width <= right.x
+      expect right.x + right.width < panel.x + panel.width and right.height >= 32.0
+    }
+  }
 }
