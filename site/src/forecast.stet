@@ -1,5 +1,6 @@
 // Keeps a chat together with all that's worked out from it, so that none of it can go stale.
 import ./reading/chat { Chat, is_same_name }
+import ./rules/kinds { voices }
 import ./rules/pauses { Rhythm, cutoffs, fallback_cutoff, learn, pauses_in }
 import ./rules/storms { Message, Storm, Weather, in_time_order }
 
@@ -20,6 +21,8 @@ pub type Forecast {
   // The storms are this chat's: laid end to end, they're the messages that are heard, in time
   // order.
   claim @weather.storms.flat_map(storm => storm.messages) == in_time_order(@heard)
+  // They depend on nothing but those messages and the cutoff.
+  claim identical(@weather, Weather(@heard, @weather.cutoff))
   // The cutoff in use is one of the round ones.
   claim cutoffs.has(@weather.cutoff)
   // What's been learned was learned from those messages.
@@ -57,6 +60,14 @@ pub fn Forecast.choose_cutoff(edit self, notch: Int?) {
 pub fn Forecast.set_muted(edit self, person: Int, is_muted: Bool) {
   require 0 <= person < @chat.people.size
 
+  spec leaves_someone = any message in old @chat.messages {
+    if message.sender == person { not is_muted } else { not (old @is_muted)[message.sender] }
+  }
+
+  claim if leaves_someone { @is_muted[person] == is_muted } else { identical(self, old self) }
+  claim every other, was_muted in old @is_muted { other == person or @is_muted[other] == was_muted }
+  claim identical(@chat, old @chat) and @weather.cutoff == old @weather.cutoff
+
   var wanted = @is_muted
   wanted[person] = is_muted
   heard = @chat.messages.filter(message => not wanted[message.sender])
@@ -69,9 +80,19 @@ pub fn Forecast.set_muted(edit self, person: Int, is_muted: Bool) {
 }
 
 // These two lists keep the order of the chat's people.
-pub fn Forecast.muted(self) -> List<Int> { @everyone().filter(person => @is_muted[person]) }
+pub fn Forecast.muted(self) -> List<Int> {
+  claim every person: Int { result.has(person) == (@is_muted.get(person) == true) }
+  claim every i in 1..result.size { result[i - 1] < result[i] }
 
-pub fn Forecast.remaining(self) -> List<Int> { @everyone().filter(person => not @is_muted[person]) }
+  @everyone().filter(person => @is_muted[person])
+}
+
+pub fn Forecast.remaining(self) -> List<Int> {
+  claim every person: Int { result.has(person) == (@is_muted.get(person) == false) }
+  claim every i in 1..result.size { result[i - 1] < result[i] }
+
+  @everyone().filter(person => not @is_muted[person])
+}
 
 fn Forecast.everyone(self) -> List<Int> { List.filled_by(@chat.people.size, person => Int(person)) }
 
@@ -89,4 +110,37 @@ pub proof fn voices_differ_just_as_names_do(forecast: Forecast, storm: Storm) {
 
   spec thread = forecast.weather.storms.flat_map(other => other.messages)
   prove every message in storm.messages { thread.has(message) }
+}
+
+// A muted sender never starts, ends or adds a voice to a storm.
+pub proof fn the_muted_are_in_no_storm(forecast: Forecast, storm: Storm, person: Size) {
+  require forecast.weather.storms.has(storm) and forecast.is_muted.get(person) == true
+
+  claim storm.first().sender != person and storm.last().sender != person
+  claim not voices(storm.messages).has(person)
+
+  spec thread = forecast.weather.storms.flat_map(other => other.messages)
+  prove every message in storm.messages { thread.has(message) }
+  prove every message in storm.messages { forecast.heard.has(message) }
+  prove every message in storm.messages { message.sender != person }
+}
+
+// Whoever else is muted, the storms have each of a person's messages once, just as it was read.
+pub proof fn the_rest_keep_their_messages(forecast: Forecast, person: Size) {
+  require forecast.is_muted.get(person) == false
+
+  spec thread = forecast.weather.storms.flat_map(storm => storm.messages)
+  claim is_permutation(
+    thread.filter(message => message.sender == person),
+    forecast.chat.messages.filter(message => message.sender == person),
+  )
+}
+
+// However it came about, a forecast with nobody muted has the whole chat's storms at its cutoff.
+pub proof fn unmuting_everyone_brings_the_storms_back(before: Forecast, after: Forecast) {
+  require identical(before.chat, after.chat) and before.weather.cutoff == after.weather.cutoff
+  require not before.is_muted.has(true) and not after.is_muted.has(true)
+
+  claim after.weather.storms == before.weather.storms
+  claim after.weather.storms.flat_map(storm => storm.messages) == in_time_order(after.chat.messages)
 }
