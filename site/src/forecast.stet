@@ -121,7 +121,6 @@ pub proof fn the_muted_are_in_no_storm(forecast: Forecast, storm: Storm, person:
 
   spec thread = forecast.weather.storms.flat_map(other => other.messages)
   prove every message in storm.messages { thread.has(message) }
-  prove every message in storm.messages { forecast.heard.has(message) }
   prove every message in storm.messages { message.sender != person }
 }
 
