@@ -77,8 +77,13 @@ The proofs are about calls that finish. That none of them panics is only tested.
 
 **Proved of the page's state,** in site/src/forecast.stet and app.stet:
 
-- The storms and the learned pauses are those of the current chat.
-- The cutoff in use is one of the round ones. Choosing another leaves the chat as it was.
+- The storms and the learned pauses are those of the current chat, less its muted senders' messages. A new chat has nobody muted.
+- A muted sender never starts, ends or adds a voice to a storm.
+- Each of everyone else's messages is in the storms once, with the time and the sender that it was read with.
+- With everyone unmuted, the storms are exactly those that there were at that cutoff before anyone was muted.
+- Muting or unmuting changes just that person, and leaves the chat and the cutoff as they were. It's refused only if no message would be left.
+- The lists of who is muted and who remains have just those people, in the chat's order. That this is the paste's order is only tested.
+- The cutoff in use is one of the round ones. Choosing another leaves the chat, and who is muted, as they were.
 - The page writes nothing but a weather report to the clipboard. This trusts Stet's experimental model of a page.
 
 **Proved of the dialog's text,** in site/src/draft.stet. Reading the files, telling which are text, their order and the line ends between them are only tested.
@@ -95,7 +100,7 @@ The proofs are about calls that finish. That none of them panics is only tested.
 - Which cutoff is learned, and that each of the 19 is displayed as the length that it is.
 - The report's words, including putting names to those it picked, the other figures, and the clouds' shapes and places.
 - Which left-out lines have a time.
-- What the page shows, and that its controls pass on the right chat, date and cutoff. Tests read back its text, and the canvas's pixels for lightning, lit rooms and signs. The rest of the painting was checked by eye.
+- What the page shows, and that its controls pass on the right chat, date, cutoff and person. That includes what muting does to the desks, the colors, the replay and the focus. Tests read back its text, and the canvas's pixels for lightning, lit rooms and signs. The rest of the painting was checked by eye.
 
 **Checked as it runs:** a chat that's put on show has a message, its dates are real, and the replay stays inside it.
 
@@ -125,6 +130,7 @@ The proofs are about calls that finish. That none of them panics is only tested.
 - A cutoff is one of 19 round lengths from 30 seconds to a day. A learned one is at least 2 minutes, and it's 30 minutes if there's nothing to learn. A new chat resets it.
 - The views, figures, log, pause chart and report go by the people who aren't muted, who keep their colors. The last of them can't be muted.
 - The list of who is muted gives each one's count of messages. The report's last line names them all, however many there are. Both go by whose first message comes first in the paste.
+- After Mute or Unmute, the focus goes to the button that takes its place, or to the other list if none can. The tables keep their sorting and filters, so a log that's filtered to someone who's then muted is empty until that's cleared.
 - Muting or unmuting keeps the cutoff and the view, and pauses the replay at its first message. Reset goes to the cutoff that's learned from those who remain.
 - Muting has no say in the dialog's text or how it's read. Making the weather again, or going back to the sample, unmutes everyone.
 - The usual pauses are medians. The pause chart's bars are drawn to the square roots of their counts.
@@ -166,7 +172,7 @@ Some lines can be read in two ways, and the page guesses. **The sure way round t
 
 ## The code
 
-In site/src, reading/ turns text into messages, and rules/ turns messages into storms. scene/ lays things out, paint/ draws them, and views/ has the markup. draft.stet has the rules of the dialog's text. The state is in station.stet (the chat and its weather, which forecast.stet keeps in step), replay.stet (the playhead) and scenery.stet (the animation).
+In site/src, reading/ turns text into messages, and rules/ turns messages into storms. scene/ lays things out, paint/ draws them, and views/ has the markup. draft.stet has the rules of the dialog's text. The state is in station.stet (the chat, who is muted and the weather, which forecast.stet keeps in step), replay.stet (the playhead) and scenery.stet (the animation).
 
 The page uses Stet's look, data tables, dialog, tabs, toasts, tooltips, icons and uploads. It leaves out these parts:
 
