@@ -61,21 +61,28 @@ The proofs are about calls that finish. That none of them panics is only tested.
 - Those picked as starting the most storms, or ending the most, are all who have the highest count, and nobody else.
 - A learned cutoff is a round one of at least 2 minutes. It's no shorter than the pause that's given as usual within a conversation, and shorter than the one given as usual between two. That those two are the medians, and that anything is learned at all, are only tested.
 
-**Proved for every paste,** in site/src/reading. These begin once each line has been picked apart. Splitting the paste into lines, finding a line's date, time and name, and telling a heading from text are only tested. So is choosing the paste's zone, its order of day and month, the names that count as members, whether its clock is a twelve-hour one, whether its lines need their own date, and whether those with none are dated Today.
+**Proved for every paste,** in site/src/reading. **It isn't proved that a paste is read as its writers meant it.** These proofs begin after the page has guessed what each line says, and the guesses are only tested:
 
-- Each line is a message, the name above a message's time, a heading, blank, or listed as left out with its number and its text. No line is both a message and left out, and one in which a time was found is never passed over.
-- The messages keep the order of their lines, and each has its line's time, zones aside, and any sender that it names. Only a line with no date can be twelve hours from its written time, and only as a follow-up or on a twelve-hour clock.
-- A follow-up has the sender of the message above it, and comes 0 to 10 minutes after it. Which lone times are follow-ups, and what stops them, are only tested.
-- A line with its own full date is on that date. One that's dated Today or Yesterday is on the day of "Copied on" or the day before, and one with no year is never on a later day. That it's on the latest such date, and the day of any line under a heading, are only tested.
+- Where each line ends, what its date, time and name are, and whether it's a heading, a follow-up or a message's text.
+- Who the members are, meaning the names that count as senders. A wrong guess can leave out every real sender, or make a person of something that was said.
+- The paste's zone, its order of day and month, whether its clock is a twelve-hour one, whether its lines need their own date, and whether those with none are dated Today.
+
+Given those guesses, and zones aside, it's proved that:
+
+- Each line is a message, the name above a message's time, a heading, blank, or listed as left out with its number and its text. No line is both a message and left out, and one in which a time was found is always one or the other.
+- The messages keep the order of their lines, and each has the time and any sender that were found on its line. Only a line with no date can be twelve hours from that time, and only as a follow-up or on a twelve-hour clock.
+- A follow-up has the sender of the last message that was read, and comes 0 to 10 minutes after it. If its real sender's line was left out, that can be the wrong person. Stopping that is only tested.
+- A line with its own full date is on that date. One that's dated Today or Yesterday is on the day of "Copied on" or the day before, and one with no year is never after "Copied on". That it's on the latest such date, and the day of any line under a heading, are only tested.
 - Changing "Copied on" changes no message's sender, no left-out line, and not the order of day and month. It never moves a line that has its own full date. If the chat is found not to depend on it, it moves nothing.
-- The messages that are counted back from an opening heading all come before its day, and the latest is on the day before. Finding that heading and those messages is only tested.
-- A line with a name and no date, straight below a message, is timed by the rules on ten minutes and twelve hours that are given below, unless it's dated Today. It never comes more than ten minutes before that message, or a day or more after it. If there's any other line between them, such as a heading, its day and its half of the day are only tested.
+- If a paste's first date is a heading, the messages above it all come before that day, and the latest is on the day before. Finding that heading and those messages is only tested.
+- A line with a name and no date, on the very next line after a message's time, is timed by the rules on ten minutes and twelve hours under Other rules, unless it's dated Today. It never comes more than ten minutes before that message, or a day or more after it. With any line between them, as there is throughout a straight copy from a work chat, its day and its half of the day are only tested.
 - A line with a real date, a time and a member's name is never left out.
-- Where lines need their own date, one that has none is never a message. That's only so where some line has its own. In any other paste, a line with just a time and a member's name is never left out if the chat has no dates, or if it's straight below a message.
+- Where lines need their own date, one that has none is never a message. That's never so unless some line has a date, but a single line can be enough.
+- In any other paste, a line with just a time and a member's name is never left out if the chat has no dates, or if it's on the very next line after a message's time.
 - Two messages are from the same person just when their names match, by Stet's `unicode.name_key`, which ignores case.
 - A person's count of messages sent is the number of messages from them, and these add up to the whole chat.
 
-**Proved of the page's state,** in site/src/forecast.stet and app.stet:
+**Proved of the page's state,** in site/src/forecast.stet and app.stet. These go by the messages as they were read, so muting misses any that were credited to someone else.
 
 - The storms and the learned pauses are those of the current chat, less its muted senders' messages. A new chat has nobody muted.
 - A muted sender never starts, ends or adds a voice to a storm.
@@ -89,14 +96,14 @@ The proofs are about calls that finish. That none of them panics is only tested.
 **Proved of the dialog's text,** in site/src/draft.stet. Reading the files, telling which are text, their order and the line ends between them are only tested.
 
 - Opening files either puts all of each in the text, or changes nothing and gives the names of just those that aren't text.
-- Text that a file replaces is kept with its chosen order and "Copied on" until the text next changes, and Undo brings them all back.
+- Text that a file replaces is kept with its chosen order and "Copied on" until the text next changes, and Undo brings them all back. Opening a different file is such a change, so Undo goes back only one step.
 - Typing or pasting keeps both choices unless it empties the text. Opening a file resets them.
 
 **Checked by the compiler:** the chat never leaves the page, and isn't saved. package.stet refuses code that makes a request, loads or links to an address, changes the page's own, logs, downloads a file, or uses storage or cookies. It still says `may connect to self`, which Stet requires of every page. The check doesn't cover index.html, style sheets or the browser itself. A test also finds nothing stored after a paste, and nothing left after a reload.
 
 **Only tested:**
 
-- A line comes back with its whole sender and its time, or else is listed as left out. reading/round_trip.tests tries some 40 names with nearly 200 ways to write a date and time, in 17 layouts, and checks the duets of generated chats from their text. It also adds line ends, invisible marks, notices, remarks and headings, and checks that the senders and pauses come back the same. It does so with late lines, twelve-hour clocks, rotas in a message's text and spare columns too, and reads back generated weeks as six kinds of work chat would copy them. Some lines can be read in two ways, and a wrong reading can miscount the voices, so Limits lists the known ones.
+- A line comes back with its whole sender and its time, or else is listed as left out. reading/round_trip.tests tries some 40 names with nearly 200 ways to write a date and time, in 17 layouts, and checks the duets of generated chats from their text. It also adds line ends, invisible marks, notices, remarks and headings, and checks that the senders and pauses come back the same. It does so with late lines, twelve-hour clocks, rotas in a message's text and spare columns too, and reads back generated weeks as six kinds of work chat would copy them. Some lines can be read in two ways, and a wrong reading can miscount the voices, so Limits and REVIEWS.md list the known ones.
 - Which cutoff is learned, and that each of the 19 is displayed as the length that it is.
 - The report's words, including putting names to those it picked, the other figures, and the clouds' shapes and places.
 - Which left-out lines have a time.
