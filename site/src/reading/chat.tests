@@ -591,6 +591,45 @@ test "lines above the first date are left out unless that's a real heading, or i
   expect problems_in(read_barred("9:00 Ann|{rest}"))[0] == (1, problem)
 }
 
+test "a log line in a CSV's quoted cell is listed as a message's text" {
+  chat = read_chat("""
+    2027-01-04T09:00:00Z,Ann,"it says
+    2027-01-04 08:58:00 ERROR: disk full"
+    2027-01-04T09:01:00Z,Bob,ok
+    """)
+  expect chat.people == ["Ann", "Bob"] and problems_in(chat) == [(2, :out_of_place)]
+}
+
+test "a log line doesn't replace a copied chat that begins with a sender in another layout" {
+  log = "2027-01-04 08:58:00 ERROR: disk full"
+  expect brief_log_of("Builds  8:59 AM|failed|Ann|  9:00 AM|why?|Bob|  9:01 AM|it says|{log}")
+    == "01T09:00 Ann, 01T09:01 Bob"
+}
+
+test "a log with more lines than the chat has messages doesn't replace it" {
+  log = "2027-01-04 08:00:00 INFO: start|2027-01-04 08:00:02 ERROR: disk full|".repeat(2)
+  expect brief_log_of("Ann  9:00 AM|what broke?|Bob  9:01 AM|{log}Ann  9:02 AM|thanks")
+    == "01T09:00 Ann, 01T09:01 Bob, 01T09:02 Ann"
+}
+
+test "a list with only dates, times and names may mix its formats" {
+  lines = "2027-01-04 09:00 Ann|2027-01-04 09:01 Bob|[1/4/27, 9:02:11 AM] Cy|09:03,Di,"
+  expect brief_log_of("{lines}|4 Jan 2027 09:04:00Z ERROR")
+    == "04T09:00 Ann, 04T09:01 Bob, 04T09:02 Cy, 04T09:03 Di, 04T09:04 ERROR"
+}
+
+test "an export's messages may differ in their dates, their fractions and their names' marks" {
+  lines = each(
+    "2027-01-04 09:00 Ann: a|09:01 Bob: b|09:02 Ann: c|09:03 Cy: d",
+    "[Jan 4 9:00] Cy: a|[Today 9:01] Ann: b|[Today 9:02] Ann: c|[Yesterday 9:03] Bob: d",
+    "09:00:00.25Z,Ann,a|09:01:00Z,Ann,b|10:02:00.5+01:00,Bob,c|09:03:00.75Z,\"Lee, Cy\",d",
+    "[9:00] Ann: a|[9:01] Ann: b|[9:02] ~ Bob: c|[9:03] -Cy-: d",
+    "[9:00] Ann: a|9:01 Bob: b|9:02 - Cy: c|9:03,Ann,d",
+  )
+  chat = read_barred(lines)
+  expect chat.skipped == [] and chat.people.size == 3
+}
+
 const pieces: List<Text> = [
   "\n", "\n", " ", " Ann", "Bob ", ": hi", " 09:00", " 8:15 pm", "2027-01-04", "13/1/27", "é", ",",
 ]
