@@ -636,3 +636,79 @@ test "a week's work chat comes back as it was sent, just as each app copies it" 
   expect heard_in(read_on(pasted, copy_day + Int(first.pause) * day)).map(said => said.name)
     == thread.map(said => said.name)
 }
+
+// No two of these are written the same way, and nor are any two of the frames.
+const distinct_stamps: List<Text> = [
+  "<year>-<mm>-<dd> <24>:<ss>",
+  "<year>-<mm>-<dd>T<24>:<ss>",
+  "<year>-<mm>-<dd> <24>:<ss>Z",
+  "<year>-<mm>-<dd> <24>:<ss>.250",
+  "<year>-<mm>-<dd> <24>",
+  "<dd>/<mm>/<year>, <24>:<ss>",
+  "<d>.<mm>.<yy> <24>:<ss>",
+  "<Day> <d> <Mon> <year> <24>:<ss>",
+  "<Mon> <d> <24>:<ss>",
+  "<mm>/<dd>/<year> <12> <AM>",
+  "<24>:<ss>",
+  "<24>",
+  "<12> <AM>",
+]
+
+// What's round a stamp and a name, and how some text goes on from there.
+const frames: List<(Text, Text)> = [
+  ("<stamp> <name>", ": text"),
+  ("[<stamp>] <name>", ": text"),
+  ("<stamp> - <name>", ": text"),
+  ("<stamp> <<name>>", " text"),
+  ("<stamp>,<name>", ",text"),
+  ("<stamp>\t<name>", "\ttext"),
+  ("<stamp> | <name>", " | text"),
+  ("<name> (<stamp>)", ": text"),
+]
+
+type TextPlace = beside | after_bar | below | nowhere
+
+data Quote { below: u8, stamp: u8, frame: u8, source: u8 }
+
+const log_levels: List<Text> = ["ERROR", "[main] WARN", "app.INFO"]
+
+test "log lines that are written another way are all listed, and change nothing" (
+  stamp_pick: u8,
+  quotes: List<Quote>,
+) {
+  set_time_limit(120s)
+  (frame, ending) = each(frames)
+  place = each(TextPlace.all)
+  stamp = distinct_stamps[stamp_pick % distinct_stamps.size]
+  style = frame.replace("<stamp>", stamp) + match place {
+    :after_bar if frame == "<stamp> <name>" => " | text"
+    :beside | :after_bar => ending
+    :below => "\nhello"
+    :nowhere => ""
+  }
+
+  var plain = List<Text>(), lines = List<Text>(), logs = List<Text>(), unleveled = 0
+  for i in 0..4 {
+    plain.push(line_for(Said { at: sunday + day + i * 60, name: names[i % 3] }, style))
+    lines.push(plain[i])
+    for quote in quotes.filter(quote => quote.below % 4 == i) {
+      (log_frame, log_ending) = frames[quote.frame % frames.size]
+      log_stamp = distinct_stamps[quote.stamp % distinct_stamps.size]
+      if (log_frame, log_stamp) == (frame, stamp) { continue }
+
+      // Only its level shows that a log isn't the chat, once it has more lines. Someone who is in
+      // the chat may vary a little in how their messages are dated.
+      sources = log_levels
+        + if unleveled == 3 { [] } else if log_frame == frame { ["cron"] } else { ["cron", "Ann"] }
+      source = sources[quote.source % sources.size]
+      if not log_levels.has(source) { unleveled += 1 }
+      logged = Said { at: sunday - 14 * day + Int(quote.source) * 300, name: source }
+      logs.push(line_for(logged, log_frame.replace("<stamp>", log_stamp) + log_ending))
+      lines.push(logs[logs.size - 1])
+    }
+  }
+
+  (chat, expected) = (read_on(lines.join("\n"), copy_day), read_on(plain.join("\n"), copy_day))
+  expect heard_in(chat) == heard_in(expected) and chat.messages.size == 4
+  expect chat.skipped.map(line => line.text).filter(text => text != "hello") == logs
+}
