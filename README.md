@@ -40,6 +40,7 @@ So does a line for each message, in any one of these layouts:
 - Equal timestamps keep their pasted order, also when lines are out of order.
 - A storm is called a duet only when exactly two people spoke.
 - Each pasted line gives a message its whole sender or its time, or is a heading, blank, or listed as left out. The guesses under Limits are the known exceptions.
+- Where most messages are written one way, a quoted log line that's written another way never becomes a sender, or gives a message its date. Limits says when the page can't tell which is which.
 - A follow-up always has the sender of the message above it, so it never adds a voice.
 - Changing "Copied on" never moves a line that has its own full date, or changes who sent a message.
 - A line that has its own date keeps exactly its written date and time, zones aside.
@@ -63,7 +64,7 @@ The proofs are about calls that finish. That none of them panics is only tested.
 
 **Proved for every paste,** in site/src/reading. **It isn't proved that a paste is read as its writers meant it.** These proofs begin after the page has guessed what each line says, and the guesses are only tested:
 
-- Where each line ends, what its date, time and name are, and whether it's a heading, a follow-up or a message's text.
+- Where each line ends, what its date, time and name are, and whether it's a heading, a follow-up, a quoted line or a message's text.
 - Who the members are, meaning the names that count as senders. A wrong guess can leave out every real sender, or make a person of something that was said.
 - The paste's zone, its order of day and month, whether its clock is a twelve-hour one, whether its lines need their own date, and whether those with none are dated Today.
 
@@ -76,7 +77,7 @@ Given those guesses, and zones aside, it's proved that:
 - Changing "Copied on" changes no message's sender, no left-out line, and not the order of day and month. It never moves a line that has its own full date. If the chat is found not to depend on it, it moves nothing.
 - If a paste's first date is a heading, the messages above it all come before that day, and the latest is on the day before. Finding that heading and those messages is only tested.
 - A line with a name and no date, on the very next line after a message's time, is timed by the rules on ten minutes and twelve hours under Other rules, unless it's dated Today. It never comes more than ten minutes before that message, or a day or more after it. With any line between them, as there is throughout a straight copy from a work chat, its day and its half of the day are only tested.
-- A line with a real date, a time and a member's name is never left out.
+- A line with a real date, a time and a member's name is never left out, unless it was taken for a quoted one.
 - Where lines need their own date, one that has none is never a message. That's never so unless some line has a date, but a single line can be enough.
 - In any other paste, a line with just a time and a member's name is never left out if the chat has no dates, or if it's on the very next line after a message's time.
 - Two messages are from the same person just when their names match, by Stet's `unicode.name_key`, which ignores case.
@@ -103,7 +104,7 @@ Given those guesses, and zones aside, it's proved that:
 
 **Only tested:**
 
-- A line comes back with its whole sender and its time, or else is listed as left out. reading/round_trip.tests tries some 40 names with nearly 200 ways to write a date and time, in 17 layouts, and checks the duets of generated chats from their text. It also adds line ends, invisible marks, notices, remarks and headings, and checks that the senders and pauses come back the same. It does so with late lines, twelve-hour clocks, rotas in a message's text and spare columns too, and reads back generated weeks as six kinds of work chat would copy them. Some lines can be read in two ways, and a wrong reading can miscount the voices, so Limits and REVIEWS.md list the known ones.
+- A line comes back with its whole sender and its time, or else is listed as left out. reading/round_trip.tests tries some 40 names with nearly 200 ways to write a date and time, in 17 layouts, and checks the duets of generated chats from their text. It also adds line ends, invisible marks, notices, remarks and headings, and checks that the senders and pauses come back the same. It does so with late lines, twelve-hour clocks, rotas and logs in a message's text, and spare columns too, and reads back generated weeks as six kinds of work chat would copy them. Some lines can be read in two ways, and a wrong reading can miscount the voices, so Limits and REVIEWS.md list the known ones.
 - Which cutoff is learned, and that each of the 19 is displayed as the length that it is.
 - The report's words, including putting names to those it picked, the other figures, and the clouds' shapes and places.
 - Which left-out lines have a time.
@@ -128,6 +129,8 @@ Given those guesses, and zones aside, it's proved that:
 - Where senders have their text below them, the paste has no headings, and some sender has a date beside the time, a sender with only a time is dated Today. On a twelve-hour clock it can still be read as twelve hours later, if that keeps it on that day.
 - Where messages have their text below their senders, a message's first line is never a heading or a follow-up, and a weekday alone below the first sender isn't a heading.
 - Where most of the lines that have a time, a sender and text also have a date of their own, a line without a date is listed as left out. If the paste begins with a sender whose text is on the lines below, a dated line that's quoted in that text isn't counted.
+- A line with a time, a name and text is taken to be quoted, and is left out, unless it's written as most messages are. That goes by which side of the time the name is on, the marks between them, and whether there are seconds, and AM or PM. Unless its name is also on a line that matches in every way, it goes too by the shape of the date, and whether there's a zone or a fraction of a second. Today and Yesterday match any of those three. Ways that tie all count.
+- In finding how most messages are written, notices aren't counted, and nor are lines with a log's level for a name, such as `ERROR` or `[main] INFO`. If the first message has its text on its line, only such lines are counted, and if the last of them has the first's marks and clock, only those that do.
 - A date beside a name that doesn't count doesn't give a paste dates, and isn't its first date.
 - If a paste's first date is a heading, the undated messages above it are timed among themselves, with the latest on the day before that heading. If it's beside a time, they're left out, unless they're dated Today. So are those under a heading that isn't a real date.
 - 4/1/27 and 4/1 are read in the order that makes most dates real, then that keeps them closest, and otherwise month first. The dialog can change that, and keeps the choice until it's changed again, the text is emptied or a file is opened.
@@ -171,7 +174,9 @@ Some lines can be read in two ways, and the page guesses. **The sure way round t
   - `09:02 Ann hello` is from Ann hello, and `Ann - hello`, `Ann (edited)` and `@Ann` are other people too.
   - A message that says `How about 12:30` is from How about, if the real senders' lines look just like `Ann 09:02`. If they look like `Ann 1/4 09:02`, that's so only below the last dated one, and with text above and below it.
   - A short line of text above an indented time is a sender, if that's the commonest layout. A name that could be a heading, such as `Friday`, isn't.
-  - A line of text with a member's name and a time is their message, in any layout.
+  - A line of text with just a member's name and a time is their message, in any layout.
+  - A quoted line that's written just as the messages are is a message. So is one with a member's name that differs only in its date, zone or fraction, and one in a list that has nothing to set its text off, as in `08:58 disk full`.
+  - A log with no levels can be taken for the chat, if it has as many lines as the chat has senders' lines, or if the paste begins with it. And where exports from two apps are joined, the shorter is left out as if it were quoted.
   - A lone time on a message's second line, or a later one, is a follow-up if it fits. A real follow-up is missed if the message above it has no text.
   - Text such as `How about 12:30` or `10:30 works` seems to have a name and a time, so it stops follow-ups. A sender's line whose name can't be read stops them only if it's punctuated like the others, with more than a space before its time.
 - Senders are taken to have their text below them if at least half of them do, and two messages show it. A first line that looks like a heading doesn't show it. Otherwise there are no follow-ups, and nobody is dated Today for want of a date.

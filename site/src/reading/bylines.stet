@@ -2,6 +2,7 @@
 // below. This tells bylines and headings from text that looks like them.
 import ./dates { WrittenDate }
 import ./lines { Line, Stamp, Timed, stamps_in }
+import ./quotes { commonest }
 import ./senders { Layout }
 
 const marks_before_time = ascii_set(" \t,;|:-([")
@@ -81,10 +82,7 @@ spec fn is_same_but_for_look(a: Line, b: Line) -> Bool {
 // An app writes every byline alike, so theirs is the commonest look, or those that tie for it.
 // Returns none if the paste has no text below its senders.
 pub fn byline_looks(lines: [Line]) -> List<Look>? {
-  var counts = Map<Look, Int>()
-  for stamp in stamps_in(lines) { counts.get_or_insert(stamp.look, 0) += 1 }
-  most = counts.values().max()
-  looks = counts.keys().filter(look => counts.get(look) == most)
+  looks = commonest(stamps_in(lines).map(stamp => stamp.look))
   if has_text_below(lines, looks) { looks } else { none }
 }
 

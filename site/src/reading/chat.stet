@@ -180,7 +180,7 @@ spec fn Chat.accounts_for(self, line: Line, number: Int) -> Bool {
     :heading(_) => not is_message
     :name => not is_message and @sources.has(number + 1) != is_listed
     :stamped(_) | :follow_up(_) => is_message != is_listed
-    :lone_time(_) | :unread(..) | :other => is_listed and not is_message
+    :lone_time(_) | :quoted | :unread(..) | :other => is_listed and not is_message
   }
 }
 
@@ -613,6 +613,7 @@ fn Reader.read(edit self, line: Line, number: Int) {
     :blank | :name => return
     :unread(..) | :other => fail Problem.no_stamp
     :lone_time(_) => fail Problem.no_sender
+    :quoted => fail Problem.out_of_place
     :heading(heading) if not @chat.has_dates => @count_days_to(heading)
     :heading(heading) => @turn_to(heading.date)
     :stamped(stamp) => @add_message(stamp, number)

@@ -612,6 +612,12 @@ test "a log with more lines than the chat has messages doesn't replace it" {
     == "01T09:00 Ann, 01T09:01 Bob, 01T09:02 Ann"
 }
 
+test "a long log with no levels doesn't replace the export that's on either side of it" {
+  log = "Dec 20 08:58:00 cron: started|".repeat(5)
+  expect brief_log_of("[4 Jan 2027 9:00] Ann: it says|{log}[4 Jan 2027 9:01] Bob: ok")
+    == "04T09:00 Ann, 04T09:01 Bob"
+}
+
 test "a list with only dates, times and names may mix its formats" {
   lines = "2027-01-04 09:00 Ann|2027-01-04 09:01 Bob|[1/4/27, 9:02:11 AM] Cy|09:03,Di,"
   expect brief_log_of("{lines}|4 Jan 2027 09:04:00Z ERROR")

@@ -17,7 +17,13 @@ const named_zones: List<(Text, Int)> = [
 const half_of_day_endings: List<Text> = ["m", ".m.", ".m", ". m."]
 
 // Both numbers are in seconds. The offset is the time zone's, if one was written.
-pub data ClockTime { since_midnight: Int, offset: Int?, has_half_of_day: Bool }
+pub data ClockTime {
+  since_midnight: Int,
+  offset: Int?,
+  has_half_of_day: Bool,
+  has_seconds: Bool,
+  has_fraction: Bool,
+}
 
 // Whether a twelve-hour clock could show this in either half of the day.
 pub fn ClockTime.is_ambiguous(self) -> Bool {
@@ -56,7 +62,9 @@ fn take_time(edit rest: Str, is_iso: Bool) -> ClockTime? {
   written_hours = try take_number(edit rest, 1, 2)
   minutes = try take_sixtieths(edit rest)
   seconds = take_sixtieths(edit rest)
+  size_with_fraction = rest.size
   if seconds is not none { rest = try after_fraction(rest) }
+  has_fraction = rest.size < size_with_fraction
 
   // "9:00-10:00" is a meeting, though "T09:00-10:00" and "9:00:00-10:00" are in Hawaii.
   if seconds is none and not is_iso and has_digit_after(rest, "-") { return none }
@@ -66,7 +74,13 @@ fn take_time(edit rest: Str, is_iso: Bool) -> ClockTime? {
   offset = take_zone(edit rest)
   if minutes >= 60 or (seconds else 0) >= 60 { return none }
   since_midnight = hours * hour + minutes * minute + (seconds else 0)
-  ClockTime { since_midnight, offset, has_half_of_day }
+  ClockTime {
+    since_midnight,
+    offset,
+    has_half_of_day,
+    has_seconds: seconds is not none,
+    has_fraction,
+  }
 }
 
 fn take_number(edit rest: Str, fewest_digits: Int, most_digits: Int) -> Int? {

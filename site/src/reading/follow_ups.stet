@@ -78,7 +78,7 @@ pub fn with_follow_ups(lines: [Line]) -> List<Line> {
 // with no name is likelier to end a sentence.
 fn stops_follow_ups(line: Line, looks: [Look]) -> Bool {
   match line {
-    :heading(_) => true
+    :heading(_) | :quoted => true
     :unread(look, has_name) => has_name or looks.has(look) and look.gap != :space
     else => false
   }

@@ -7,6 +7,7 @@ import ./dates {
 }
 import ./follow_ups { FollowUp, with_follow_ups }
 import ./headings { Heading, read_heading }
+import ./quotes { Candidate, quoted_among }
 import ./senders {
   Layout, Sender, empty_cells_in, find_sender, has_bar_after_name, name_alone, padding,
   without_cells,
@@ -33,6 +34,8 @@ pub type Line =
   | follow_up(FollowUp)
   // An unindented time with nothing beside it, which isn't a follow-up.
   | lone_time(ClockTime)
+  // A line with a time, a name and text, which isn't written as the messages are.
+  | quoted
   // Any other line that has a time. If it has a name too, it's the date that can't be read.
   | unread(look: Look, has_name: Bool)
   | other
@@ -40,7 +43,14 @@ pub type Line =
 // A line that's been cut at its date and time, but whose sender may depend on the other lines.
 type Draft = blank | heading(Heading) | untimed(Text) | timed(Timed)
 
-pub data Timed { before: Text, weekday: Weekday?, date: WrittenDate?, time: ClockTime, after: Text }
+pub data Timed {
+  before: Text,
+  weekday: Weekday?,
+  date: WrittenDate?,
+  date_text: Text,
+  time: ClockTime,
+  after: Text,
+}
 
 // A word at the end of `before` that could be a weekday, and the text that leads up to it.
 pub data Weekday { number: Int, lead: Text }
@@ -77,8 +87,9 @@ pub fn read_lines(pasted: [Str], order: DateOrder? = none) -> List<Line> {
   }
 
   drafts = pasted.map(text => draft_of(text, order))
-  habits = habits_of(drafts)
-  lines = with_todays_looks(List.filled_by(drafts.size, i => line_at(drafts, i, habits)))
+  trial = lines_of(drafts, Set())
+  quoted = quoted_among(candidates_in(drafts, trial))
+  lines = with_todays_looks(if quoted.is_empty() { trial } else { lines_of(drafts, quoted) })
   said = false_headings(lines)
   with_follow_ups(List.filled_by(lines.size, i => if said.has(i) { Line.other } else { lines[i] }))
 }
@@ -116,13 +127,15 @@ fn draft_of(pasted: Str, order: DateOrder?) -> Draft {
       before: found.before,
       weekday: none,
       date: late,
+      date_text: found.after[..found.after.size - after.size],
       time: found.time,
       after,
     })
   }
 
   weekday = weekday_at_end(before, date else :incomplete, order)
-  :timed(Timed { before, weekday, date, time: found.time, after })
+  date_text = found.before[before.size..]
+  :timed(Timed { before, weekday, date, date_text, time: found.time, after })
 }
 
 // A recent date could instead begin a message's text, as in "Ann,9:02,Today is fine", or be
@@ -162,11 +175,32 @@ fn ends_with_padding(text: Str) -> Bool {
 
 fn ends_with_bracket(text: Str) -> Bool { text.ends_with("(") or text.ends_with("[") }
 
-fn habits_of(drafts: [Draft]) -> Habits {
+fn lines_of(drafts: [Draft], quoted: Set<Int>) -> List<Line> {
+  habits = habits_of(drafts, quoted)
+  List.filled_by(drafts.size, i => line_at(drafts, i, habits, quoted))
+}
+
+fn candidates_in(drafts: [Draft], trial: [Line]) -> List<Candidate> {
+  var found = List<Candidate>()
+  for i, draft in drafts {
+    :timed(line) = draft else continue
+    if trial[i] is :stamped(stamp) {
+      found.push(Candidate(i, line, stamp))
+    } else if line.stamp(habits_of(drafts[i..i + 1], Set())) is some(stamp) {
+      // A quoted line may have hidden a habit that this one needs.
+      found.push(Candidate(i, line, stamp))
+    }
+  }
+
+  found
+}
+
+fn habits_of(drafts: [Draft], quoted: Set<Int>) -> Habits {
   var times = 0, dates = 0, dates_with_weekday = 0, bar_ends_name = true
   var weekdays = List<Weekday>(), empty_cells = List<Int>()
-  for draft in drafts {
+  for i, draft in drafts {
     :timed(line) = draft else continue
+    if quoted.has(i) { continue }
     times += 1
     if line.date is not none | some(:days_ago(_)) { dates += 1 }
     if line.date is not none and line.weekday is not none { dates_with_weekday += 1 }
@@ -181,20 +215,21 @@ fn habits_of(drafts: [Draft]) -> Habits {
   Habits { has_weekdays, bar_ends_name, spare_cells: empty_cells.min() else 0 }
 }
 
-fn line_at(drafts: [Draft], i: Int, habits: Habits) -> Line {
+fn line_at(drafts: [Draft], i: Int, habits: Habits, quoted: Set<Int>) -> Line {
   match drafts[i] {
     :blank => :blank
     :heading(heading) => :heading(heading)
     :untimed(_) => if stamp_below_name(drafts, i + 1) is none { :other } else { :name }
     :timed(line) => {
       if stamp_below_name(drafts, i) is some(stamp) { return :stamped(stamp) }
-      if stamp_of(line, sender_of(line, habits), line.has_weekday(habits)) is some(stamp) {
-        return :stamped(stamp)
-      }
-
-      without_sender(line, habits)
+      if quoted.has(i) { return :quoted }
+      if line.stamp(habits) is some(stamp) { :stamped(stamp) } else { without_sender(line, habits) }
     }
   }
+}
+
+fn Timed.stamp(self, habits: Habits) -> Stamp? {
+  stamp_of(self, sender_of(self, habits), @has_weekday(habits))
 }
 
 fn without_sender(line: Timed, habits: Habits) -> Line {

@@ -60,7 +60,7 @@ fn is_export(stamps: [Stamp]) -> Bool {
 }
 
 // "Cy left" has the capitals of a sentence, which "Cy Lee", "cy lee" and "Cy van Dam" don't.
-fn could_be_notice(stamp: Stamp) -> Bool {
+pub fn could_be_notice(stamp: Stamp) -> Bool {
   if stamp.layout != :time_then_name { return false }
   words = stamp.name.words().list()
   not is_lower(words[0]) and words.any(word => is_lower(word) and word.char_count() > "van".size)

@@ -49,6 +49,14 @@ pub fn has_bar_after_name(after: Str) -> Bool {
   after.trim_start_chars(padding).cut(':').0.has('|')
 }
 
+// The marks that close a time and lead to the name after it, such as "]" or "-".
+pub fn marks_before_name(after: Str) -> Text {
+  gap = after.trim_start_chars(stamp_closers)
+  rest = gap.trim_start_chars(spaces)
+  has_mark = rest.get(0) is some(',' | ';' | '|' | '\t' | ':' | '<') or rest.starts_with("- ")
+  after[..after.size - gap.size] + if has_mark { rest[..1] } else { "" }
+}
+
 // How many empty cells lie between the time's own and the next that's filled, if any is.
 pub fn empty_cells_in(after: Str) -> Int? {
   cells = try after.cut('\t').1

@@ -1,0 +1,121 @@
+// Finds the lines that a message only quotes, such as "2026-12-20 08:58:00 ERROR: disk full". They
+// have a time, a name and text, but aren't written as most messages are.
+import unicode
+import ./bylines { Gap }
+import ./lines { Stamp, Timed }
+import ./members { could_be_notice }
+import ./senders { marks_before_name }
+
+const log_levels: List<Text> =
+  ["TRACE", "DEBUG", "INFO", "NOTICE", "WARN", "WARNING", "ERROR", "CRITICAL", "FATAL"]
+const marks_round_level = ascii_set(" []().,-")
+
+// An app keeps to one style. The gap is between the name and the time.
+data Style { is_name_first: Bool, gap: Gap, has_seconds: Bool, has_half_of_day: Bool }
+
+// Its details may vary, as when only a day's first message has the date.
+data Details { date_shape: Text, has_fraction: Bool, has_zone: Bool }
+
+// A line that could be a message.
+pub type Candidate {
+  index: Int,
+  name: Text,
+  style: Style,
+  // This is none beside Today or Yesterday, which go with any other date, and are in no log.
+  details: Details?,
+  has_text: Bool,
+  // A log's lines and an app's notices may outnumber the messages.
+  has_vote: Bool,
+}
+
+pub fn Candidate.new(index: Int, line: Timed, stamp: Stamp) -> Candidate {
+  (look, time) = (stamp.look, line.time)
+  gap: Gap = match (look.is_name_first, look.gap) {
+    (false, _) => :marks(marks_before_name(line.after))
+    (true, :space_and_date) => :space
+    (true, other) => other
+  }
+
+  style = Style {
+    is_name_first: look.is_name_first,
+    gap,
+    has_seconds: time.has_seconds,
+    has_half_of_day: time.has_half_of_day,
+  }
+
+  details = Details {
+    date_shape: shape_of(line.date_text),
+    has_fraction: time.has_fraction,
+    has_zone: time.offset is not none,
+  }
+
+  // In "ERROR disk full", the text has been taken for part of the name.
+  has_level = stamp.name.split_in(marks_round_level).any(word => log_levels.has(word))
+  says_more = stamp.name.has(' ') or stamp.layout == :time_name_and_text
+  Candidate {
+    index,
+    name: stamp.name,
+    style,
+    details: if line.date is some(:days_ago(_)) { none } else { details },
+    has_text: stamp.has_text or has_level and says_more,
+    has_vote: not has_level and not could_be_notice(stamp),
+  }
+}
+
+// Returns the indexes of the quoted lines. One with no text is never among them.
+pub fn quoted_among(candidates: [Candidate]) -> Set<Int> {
+  var usual = candidates.filter(line => line.has_vote)
+  if usual.is_empty() { return Set() }
+
+  // In an export, a line with no text may be part of a long rota. And if the first and last
+  // messages are in one style, any number of lines in another may be quoted between them.
+  if usual[0].has_text {
+    usual.retain(line => line.has_text)
+    first = copy usual[0].style
+    if usual[usual.size - 1].style == first { usual.retain(line => line.style == first) }
+  }
+  styles = commonest(usual.map(line => line.style))
+  usual.retain(line => styles.has(line.style))
+  details = commonest(usual.filter_map(line => line.details))
+  usual.retain(line => line.has_any_of(details))
+  names = Set.of(usual.map(line => unicode.name_key(line.name)))
+  var quoted = Set<Int>()
+  for line in candidates {
+    is_usual = styles.has(line.style)
+      and (line.has_any_of(details) or names.has(unicode.name_key(line.name)))
+    if line.has_text and not is_usual { _ = quoted.add(line.index) }
+  }
+
+  quoted
+}
+
+fn Candidate.has_any_of(self, usual: [Details]) -> Bool {
+  @details.map(details => usual.has(details)) else true
+}
+
+// Those that tie are all kept.
+pub fn commonest<T: Key + Copy>(items: [T]) -> List<T> {
+  var counts = Map<T, Int>()
+  for item in items { counts.get_or_insert(item, 0) += 1 }
+  most = counts.values().max()
+  counts.keys().filter(item => counts.get(item) == most)
+}
+
+// "4 Jan 2027" and "13 March 2026" both have the shape "0a0".
+fn shape_of(date: Str) -> Text {
+  var shape = ""
+  for byte in date.bytes {
+    mark = match byte {
+      '0'..='9' => "0"
+      'a'..='z' | 'A'..='Z' => "a"
+      '-' => "-"
+      '/' => "/"
+      '.' => "."
+      else => continue
+    }
+
+    if not shape.ends_with(mark) { shape.add(mark) }
+  }
+
+  shape
+}
