@@ -636,6 +636,26 @@ test "an export's messages may differ in their dates, their fractions and their 
   expect chat.skipped == [] and chat.people.size == 3
 }
 
+test "a badge with no name straight above it is nobody, and its time is listed" {
+  (lines, number) =
+    each(("|APP  9:02 AM", 8), ("Cy|:palm_tree:|  9:02 AM", 9), ("Builds|APP|  9:02 AM", 9))
+  chat = read_barred("Ann|  9:00 AM|hi|Bob|  9:01 AM|ok|{lines}|news|9:03|more")
+  expect log_of(chat) == ["1970-01-01T09:00 Ann", "1970-01-01T09:01 Bob"]
+  expect problems_in(chat).has((number, :no_stamp))
+}
+
+test "a name isn't a badge if it has more to it, a cell of its own, or text beside it" {
+  (line, name) = each(
+    ("APPLE  9:02", "APPLE"),
+    ("APP Team  9:02", "APP Team"),
+    ("🌴 Cy  9:02", "🌴 Cy"),
+    ("APP,9:02", "APP"),
+    ("APP\t9:02\thello", "APP"),
+    ("9:02 APP", "APP"),
+  )
+  expect read_barred("Bob|{line}").people == [name]
+}
+
 const pieces: List<Text> = [
   "\n", "\n", " ", " Ann", "Bob ", ": hi", " 09:00", " 8:15 pm", "2027-01-04", "13/1/27", "é", ",",
 ]

@@ -110,11 +110,40 @@ test "names above their times, with follow-ups, make a duet" {
   expect text_of(tab, ".cutoff b, .storm h2") == "30 min | Duet, 4 messages"
 }
 
-test "an app's message and its follow-up go to nobody, and are listed first" {
+// What the ticker says of messages that were sent on Day 1, in the hour from nine.
+fn after_nine(said: [(Int, Str)]) -> List<Text> {
+  said.map(((minutes, name)) => "Day 1, 09:{minutes.zero_pad(2)} · {name}")
+}
+
+test "an app's message and its follow-up go to the name above its badge" {
   tab = open_lines("Ann|  9:00 AM|hi|Builds|APP  9:01 AM|failed|9:02|passed|Bob|  9:03 AM|ok")
-  expect left_out(tab) == [5, 7, 3, 4, 6, 8, 11].map(number => "Line {number}")
-  expect replay_draft(tab) == ["Day 1, 09:00 · Ann", "Day 1, 09:03 · Bob"]
+  expect left_out(tab) == [3, 6, 8, 11].map(number => "Line {number}")
+  expect replay_draft(tab) == after_nine([(0, "Ann"), (1, "Builds"), (2, "Builds"), (3, "Bob")])
+  expect text_of(tab, ".storm h2") == "Pile-on, 4 messages"
+}
+
+test "two busy bots don't push the people out, and can be muted" {
+  tab = open_lines(
+    "Ann|  9:00 AM|hi|Builds|APP  9:01 AM|failed|Builds|APP  9:20 AM|failed|"
+      + "Deploys|APP  9:21 AM|held|Bob|  9:22 AM|ok"
+  )
+  expect replay_draft(tab)
+    == after_nine([(0, "Ann"), (1, "Builds"), (20, "Builds"), (21, "Deploys"), (22, "Bob")])
+  expect text_of(tab, ".storm h2") == "Pile-on, 5 messages"
+  for bot in ["Builds", "Deploys"] { tab.click("Mute {bot}") }
   expect text_of(tab, ".storm h2") == "Duet, 2 messages"
+}
+
+test "people who have the same status emoji stay apart" {
+  tab = open_lines("Ann|:palm_tree:  9:00 AM|hi|Bob|:palm_tree:  9:01 AM|ok")
+  expect replay_draft(tab) == after_nine([(0, "Ann"), (1, "Bob")])
+  expect text_of(tab, ".storm h2") == "Duet, 2 messages"
+}
+
+test "someone whose status emoji is a picture keeps their message and its follow-up" {
+  tab = open_lines("Ann|  9:00 AM|hi|Bob|  9:01 AM|ok|Cy|🌴  9:02 AM|news|9:03|more")
+  expect replay_draft(tab) == after_nine([(0, "Ann"), (1, "Bob"), (2, "Cy"), (3, "Cy")])
+  expect text_of(tab, ".storm h2") == "Pile-on, 4 messages"
 }
 
 test "Today is the device's date, in its own zone" {
