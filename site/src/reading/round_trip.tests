@@ -712,3 +712,60 @@ test "log lines that are written another way are all listed, and change nothing"
   expect heard_in(chat) == heard_in(expected) and chat.messages.size == 4
   expect chat.skipped.map(line => line.text).filter(text => text != "hello") == logs
 }
+
+const badges: List<Text> = [
+  "APP",
+  ":palm_tree:",
+  ":+1:",
+  ":100:",
+  ":flag-de:",
+  ":wave::skin-tone-3:",
+  ":ヤシ:",
+  "🌴",
+  "🌴🌴",
+  "👍🏽",
+  "👩\u{200d}💻",
+  "🇩🇪",
+  "❤\u{fe0f}",
+  "1\u{fe0f}\u{20e3}",
+  "ℹ\u{fe0f}",
+  "🌴 APP",
+  ":robot: APP",
+]
+
+test "a badge in place of a time's indent changes nothing, whoever has one" (
+  first: Remark,
+  more: List<Remark>,
+) {
+  app = each(apps.filter(app => app.byline.starts_with("<name>\n")))
+  gap = each("  ", " ", "\t", " — ")
+  made = [first, first, first] + more
+  thread = List.filled_by(min(made.size, 3 * day / 420), i => Said {
+    at: copy_day - 2 * day + i * 420,
+    name: names[made[i].speaker % 4],
+  })
+
+  var pasted = "", senders = 0
+  for line in copy_from(app, thread, made, true).lines() {
+    is_indented = line.get(0) is some(' ' | '\t')
+    pick = made[senders % made.size].pause % (badges.size + 4)
+    if is_indented { senders += 1 }
+    pasted.add(
+      if is_indented and badges.get(pick) is some(badge) { badge + gap + line.trim() } else { line }
+    )
+    pasted.add("\n")
+  }
+
+  chat = read_chat(pasted, copied_on: Date.from_day_number(copy_day / day))
+  expect heard_in(chat) == thread
+}
+
+test "every emoji can be a status" {
+  ranges = unicode.property_ranges("Emoji") else panic("that's a property")
+  for range in ranges.chunks(2) {
+    for code in max(range[0], 128)..=range[1] {
+      emoji = Char.of(code) else panic("that's a character")
+      expect read_chat("Cy\n{emoji}{each("", "\u{fe0f}")}  9:02 AM").people == ["Cy"]
+    }
+  }
+}
