@@ -104,7 +104,7 @@ Given those guesses, and zones aside, it's proved that:
 
 **Only tested:**
 
-- A line comes back with its whole sender and its time, or else is listed as left out. reading/round_trip.tests tries some 40 names with nearly 200 ways to write a date and time, in 17 layouts, and checks the duets of generated chats from their text. It also adds line ends, invisible marks, notices, remarks and headings, and checks that the senders and pauses come back the same. It does so with late lines, twelve-hour clocks, rotas and logs in a message's text, and spare columns too, and reads back generated weeks as six kinds of work chat would copy them. Some lines can be read in two ways, and a wrong reading can miscount the voices, so Limits and REVIEWS.md list the known ones.
+- A line comes back with its whole sender and its time, or else is listed as left out. reading/round_trip.tests tries some 40 names with nearly 200 ways to write a date and time, in 17 layouts, and checks the duets of generated chats from their text. It also adds line ends, invisible marks, badges, notices, remarks and headings, and checks that the senders and pauses come back the same. It does so with late lines, twelve-hour clocks, rotas and logs in a message's text, and spare columns too, and reads back generated weeks as six kinds of work chat would copy them. Some lines can be read in two ways, and a wrong reading can miscount the voices, so Limits and REVIEWS.md list the known ones.
 - Which cutoff is learned, and that each of the 19 is displayed as the length that it is.
 - The report's words, including putting names to those it picked, the other figures, and the clouds' shapes and places.
 - Which left-out lines have a time.
@@ -118,6 +118,7 @@ Given those guesses, and zones aside, it's proved that:
 - Names that differ only in case, the width of their spaces or invisible marks are one person, though an emoji or a script keeps its joiners. A name has at most five words and no colon, and the dashes, tildes and separators round it are dropped.
 - A line is left out if it's unclear where its name begins or ends, as in `09:02,Lee, Ann`, `09:04,Cy, hello`, `17,Ann,09:02` and `9:02 pm-bot`, or if its sender's cell is empty. So is one with no readable date whose name seems to hold one, even if it's from someone called `Jan 2`.
 - A line with only a name, straight above an indented line with only a time and perhaps a date, is one message. That's a layout of its own. If it's left out, both lines are listed.
+- A badge is a status emoji, as a picture or a code such as `:palm_tree:`, or `APP`. A line with only badges, perhaps a dash and a date, and a time is read as an indented time, so a bot is known by the name above. A badge on a line by itself is never a name, so the time below it is left out.
 - Where senders have their text below them, an unindented line with only a time, bare or in square brackets, is a follow-up: another message from the sender above. It has to fall from 0 to 10 minutes after the message above, both included, even across noon or midnight, and is otherwise left out. Without AM or PM, an hour from 1 to 12 may be in either half of the day. A heading, or a left-out line with a name and a time, stops follow-ups until the next sender.
 - The left-out lines that have a time are listed first, counted apart, and alone have the warning color.
 - An undated time that's at most ten minutes earlier on the clock than the message above it stays on that message's day, and is replayed in time order. Any earlier means the next day.

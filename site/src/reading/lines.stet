@@ -1,7 +1,8 @@
 // Works out what each pasted line says.
 import unicode
+import ./badges { after_badges }
 import ./bylines { Look, false_headings, with_todays_looks }
-import ./clock { ClockTime, find_time, mentions_time }
+import ./clock { ClockTime, Found, find_time, mentions_time }
 import ./dates {
   DateOrder, WrittenDate, has_date_in, take_first_date, take_last_date, take_weekday,
 }
@@ -117,25 +118,36 @@ fn draft_of(pasted: Str, order: DateOrder?) -> Draft {
     return if read_heading(line) is some(heading) { :heading(heading) } else { :untimed(line) }
   }
 
+  // A badge stands where the indent would be, below its owner's name.
+  if after_badges(found.before) is some(rest) {
+    lead = " {rest}"
+    indented = timed_of(Found { ..found, before: lead }, order)
+    if indented.is_indented_time() { return :timed(indented) }
+  }
+
+  :timed(timed_of(found, order))
+}
+
+fn timed_of(found: Found, order: DateOrder?) -> Timed {
   var before = found.before, after = found.after
   date = take_last_date(edit before)
 
   // In "Ann Today 9:02, 4/1/27", the date that shares the time's cell shows that Today isn't one.
   may_follow = date.map(early => not early.has_year() and stays_in_cell(after)) else true
   if may_follow and take_date_after_time(found.before, edit after) is some(late) {
-    return :timed(Timed {
+    return Timed {
       before: found.before,
       weekday: none,
       date: late,
       date_text: found.after[..found.after.size - after.size],
       time: found.time,
       after,
-    })
+    }
   }
 
   weekday = weekday_at_end(before, date else :incomplete, order)
   date_text = found.before[before.size..]
-  :timed(Timed { before, weekday, date, date_text, time: found.time, after })
+  Timed { before, weekday, date, date_text, time: found.time, after }
 }
 
 // A recent date could instead begin a message's text, as in "Ann,9:02,Today is fine", or be

@@ -761,11 +761,12 @@ test "a badge in place of a time's indent changes nothing, whoever has one" (
 }
 
 test "every emoji can be a status" {
+  selector = each("", "\u{fe0f}")
   ranges = unicode.property_ranges("Emoji") else panic("that's a property")
   for range in ranges.chunks(2) {
     for code in max(range[0], 128)..=range[1] {
       emoji = Char.of(code) else panic("that's a character")
-      expect read_chat("Cy\n{emoji}{each("", "\u{fe0f}")}  9:02 AM").people == ["Cy"]
+      expect read_chat("Cy\n{emoji}{selector}  9:02 AM").people == ["Cy"]
     }
   }
 }

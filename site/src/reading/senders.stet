@@ -1,6 +1,7 @@
 // Finds the sender in the text on either side of a line's date and time. Half a name could make two
 // people one, so a line gets no sender if it's unclear where the name ends.
 import unicode
+import ./badges { after_badges }
 
 pub type Layout = name_then_time | name_above_time | time_then_name | time_name_and_text
 
@@ -43,7 +44,9 @@ pub fn find_sender(before: Str, after: Str, bar_ends_name: Bool) -> Sender? {
 }
 
 // Reads a line that has only a name.
-pub fn name_alone(line: Str) -> Text? { find_sender(line, "", false)?.name }
+pub fn name_alone(line: Str) -> Text? {
+  if after_badges(line) == "" { none } else { find_sender(line, "", false)?.name }
+}
 
 pub fn has_bar_after_name(after: Str) -> Bool {
   after.trim_start_chars(padding).cut(':').0.has('|')
