@@ -656,6 +656,19 @@ test "a name isn't a badge if it has more to it, a cell of its own, or text besi
   expect read_barred("Bob|{line}").people == [name]
 }
 
+test "a sender's line that can't be read stops follow-ups, however it's punctuated" {
+  (byline, lost) = each(
+    ("<name> — <time>", "Builds|APP| — 9:02 AM"),
+    ("<name>  <time>", "Cy :tada:  9:02 AM"),
+    ("<name> <time>", "One Two Three Four Five Six 9:02 AM"),
+    ("<name>|  <time>", "Cy|Today at 9:02 AM"),
+    ("<time> <name>", "9:02 pm-bot"),
+  )
+  ann = byline.replace("<name>", "Ann").replace("<time>", "9:00 AM")
+  bob = byline.replace("<name>", "Bob").replace("<time>", "9:01 AM")
+  expect brief_log_of("{ann}|hi|{bob}|ok|{lost}|news|9:03|more") == "01T09:00 Ann, 01T09:01 Bob"
+}
+
 const pieces: List<Text> = [
   "\n", "\n", " ", " Ann", "Bob ", ": hi", " 09:00", " 8:15 pm", "2027-01-04", "13/1/27", "é", ",",
 ]

@@ -388,3 +388,19 @@ test "a log line doesn't join a dated export's storm" {
   expect replay_draft(tab) == ["Sun 13 Dec, 09:00 · Ann", "Sun 13 Dec, 09:01 · Bob"]
   expect text_of(tab, ".storm h2") == "Duet, 2 messages"
 }
+
+test "the follow-up of a sender who can't be read is listed with them, and isn't Bob's" {
+  (lines, listed) = each(
+    ("Ann — 9:00 AM|hi|Bob — 9:01 AM|ok|Builds|APP| — 9:02 AM|failed|[9:03 AM]|passed", [7, 9]),
+    ("Ann  9:00 AM|hi|Bob  9:01 AM|ok|Cy :tada:  9:02 AM|news|9:03|more", [5, 7]),
+  )
+  tab = open_lines(lines)
+  expect warnings(tab) == listed.map(number => "Line {number}")
+  expect replay_draft(tab) == after_nine([(0, "Ann"), (1, "Bob")])
+}
+
+test "a sentence that mentions a time doesn't stop follow-ups" {
+  sentence = "let us all meet in the big room at 10:30 if that suits"
+  tab = open_lines("Ann  9:00 AM|hi|Bob  9:01 AM|{sentence}|9:03|ok?")
+  expect replay_draft(tab) == after_nine([(0, "Ann"), (1, "Bob"), (3, "Bob")])
+}
