@@ -397,7 +397,7 @@ test "a member's follow-up is left out with them, if their date isn't real" {
 }
 
 test "a sentence with a time, or a weekday that was said, doesn't stop follow-ups" {
-  text = each("see you at 10:30", "the 10:30 is off", "10:30?", "Monday")
+  text = each("see you at 10:30", "the 10:30 is off", "10:30?", "9:00-10:30", "Monday")
   expect brief_log_of("Ann 9:00|hi|{text}|9:02|more|Bob 9:04|ok")
     == "01T09:00 Ann, 01T09:02 Ann, 01T09:04 Bob"
 }

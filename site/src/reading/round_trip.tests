@@ -770,3 +770,54 @@ test "every emoji can be a status" {
     }
   }
 }
+
+const more_bylines: List<Text> =
+  bylines + ["<name> <12> <AM>", "<name> — <12> <AM>", "<name>\t<24>", "<12> <AM> <name>"]
+
+// Bob writes at 9:01, and this comes between his text and a follow-up at 9:03.
+fn messages_from_bob(byline: Str, between: Str) -> Int {
+  (ann, bob) = (Said { at: copy_day + 9 * 3600, name: "Ann" }, copy_day + 9 * 3600 + 60)
+  senders = [ann, ann, Said { at: bob, name: "Bob" }].map(said => line_for(said, "{byline}\nhi\n"))
+  chat = read_on("8 January 2027\n{senders.join("")}{between}\nnews\n9:03\nmore", copy_day)
+  heard_in(chat).count(said => said.name == "Bob")
+}
+
+const hard_names: List<Text> = [
+  "Cy :tada:", "cy :tada: :wave:", "Cy:tada:", "Cy 🌴", "Cy: Ops", "Cy;Ops", "Lee,Cy", "Am Lee",
+  "pm-bot", "One Two Three Four Five Six", "Ana María de la Cruz y Borbón", "+44 7700 900123",
+  "Cy van der Berg (Ops Team)", "Builds\nAPP", "Builds\nAPP\n", "Cy\n:tada:\n", "Cy\n🌴",
+]
+
+test "the person above never gets a follow-up, whoever sent it and however their line is written" {
+  set_time_limit(120s)
+  byline = each(more_bylines)
+  for style in more_bylines + ["<name>\n<Mon> <d> at <24>", "{byline} (edited)", "{byline} 🌴"] {
+    lost = hard_names.map(name => line_for(Said { at: copy_day + 9 * 3600 + 120, name }, style))
+    expect lost.filter(line => messages_from_bob(byline, line) != 1) == []
+  }
+}
+
+const sentences: List<Text> = [
+  "let us all meet in the big room at <time>",
+  "Let us all meet in the big room at <time> if that suits",
+  "I think we could try again on Monday <time>",
+  "MEET IN THE BIG ROOM AT <time>",
+  "Reminder: standup <time>",
+  "ok so the meeting in the big room: <time>",
+  "see you all in the big room (<time>)",
+  "great :tada: see you at <time>",
+  "The <time> is off",
+  "Is <time> OK?",
+  "<time> is when we all meet in the big room",
+  "from <time> - 11:00",
+  "9:00 - <time>",
+  "~<time>",
+  "אני חושב שכדאי לנו להיפגש מחר בשעה <time>",
+]
+
+test "a sentence that mentions a time never costs its sender a follow-up" {
+  byline = each(more_bylines)
+  clock = each("10:30", "10:30 AM")
+  said = sentences.map(sentence => sentence.replace("<time>", clock))
+  expect said.filter(line => messages_from_bob(byline, line) != 2) == []
+}
