@@ -42,6 +42,7 @@ So does a line for each message, in any one of these layouts:
 - Each pasted line gives a message its whole sender or its time, or is a heading, blank, or listed as left out. The guesses under Limits are the known exceptions.
 - Where most messages are written one way, a quoted log line that's written another way never becomes a sender, or gives a message its date. Limits says when the page can't tell which is which.
 - A follow-up always has the sender of the message above it, so it never adds a voice.
+- A sender's line that's left out never hands its follow-ups to the person above. Limits says when it can pass for text.
 - Changing "Copied on" never moves a line that has its own full date, or changes who sent a message.
 - A line that has its own date keeps exactly its written date and time, zones aside.
 - Opening or dropping files never loses a file silently, or replaces the text without offering it back.
@@ -119,7 +120,8 @@ Given those guesses, and zones aside, it's proved that:
 - A line is left out if it's unclear where its name begins or ends, as in `09:02,Lee, Ann`, `09:04,Cy, hello`, `17,Ann,09:02` and `9:02 pm-bot`, or if its sender's cell is empty. So is one with no readable date whose name seems to hold one, even if it's from someone called `Jan 2`.
 - A line with only a name, straight above an indented line with only a time and perhaps a date, is one message. That's a layout of its own. If it's left out, both lines are listed.
 - A badge is a status emoji, as a picture or a code such as `:palm_tree:`, or `APP`. A line with only badges, perhaps a dash and a date, and a time is read as an indented time, so a bot is known by the name above. A badge on a line by itself is never a name, so the time below it is left out.
-- Where senders have their text below them, an unindented line with only a time, bare or in square brackets, is a follow-up: another message from the sender above. It has to fall from 0 to 10 minutes after the message above, both included, even across noon or midnight, and is otherwise left out. Without AM or PM, an hour from 1 to 12 may be in either half of the day. A heading, or a left-out line with a name and a time, stops follow-ups until the next sender.
+- Where senders have their text below them, an unindented line with only a time, bare or in square brackets, is a follow-up: another message from the sender above. It has to fall from 0 to 10 minutes after the message above, both included, even across noon or midnight, and is otherwise left out. Without AM or PM, an hour from 1 to 12 may be in either half of the day.
+- Follow-ups are stopped until the next sender by a heading, and by a left-out line with a time that could be a sender's. It could if it has a name, badges aside, or is punctuated like the senders' lines, with more than a space beside its time. So could one with words on just one side of its time, if most have capitals or they end in a tab or two spaces, but not in a word such as "at". One with no words could if it's indented, begins with a separator, or is below a line with a badge or mostly capitals.
 - The left-out lines that have a time are listed first, counted apart, and alone have the warning color.
 - An undated time that's at most ten minutes earlier on the clock than the message above it stays on that message's day, and is replayed in time order. Any earlier means the next day.
 - If no message has AM, PM, or an hour of 0 or above 12, an undated time is read as twelve hours later whenever that puts it from ten minutes before the message above to three hours after it, both included. The hours go round the clock, so `12:05` can be five past midnight, and late lines that go back past the first midnight are on Day 0. Neither this rule nor the one above reaches across a heading.
@@ -179,9 +181,9 @@ Some lines can be read in two ways, and the page guesses. **The sure way round t
   - A quoted line that's written just as the messages are is a message. So is one with a member's name that differs only in its date, zone or fraction, and one in a list that has nothing to set its text off, as in `08:58 disk full`.
   - A log with no levels can be taken for the chat, if it has as many lines as the chat has senders' lines, or if the paste begins with it. And where exports from two apps are joined, the shorter is left out as if it were quoted.
   - A lone time on a message's second line, or a later one, is a follow-up if it fits. A real follow-up is missed if the message above it has no text.
-  - Text such as `How about 12:30` or `10:30 works` seems to have a name and a time, so it stops follow-ups. A sender's line whose name can't be read stops them only if it's punctuated like the others, with more than a space before its time.
+  - Text such as `How about 12:30` or `10:30 works` seems to have a name and a time, so it stops follow-ups. A sender's line that reads as a sentence doesn't, such as `Kim to 9:02` or `Cy 9:02 via mobile` where the others look like `Ann 9:00`.
 - Senders are taken to have their text below them if at least half of them do, and two messages show it. A first line that looks like a heading doesn't show it. Otherwise there are no follow-ups, and nobody is dated Today for want of a date.
-- A name on one line, with its time unindented on the next, isn't read. Both are listed as left out.
+- A name on one line, with its time unindented on the next, isn't read. Both are listed as left out, unless the time fits as a follow-up, which gives it to the sender above.
 
 ## The code
 

@@ -17,6 +17,11 @@ pub fn after_badges(text: Str) -> Str? {
   if rest.size < size { rest.trim_prefix("- ") } else { none }
 }
 
+// Each badge takes one space with it.
+pub fn without_badges(text: Str) -> Text {
+  text.split(' ').list().filter(word => not is_badge(word.trim_suffix(","))).join(" ")
+}
+
 fn is_badge(word: Str) -> Bool {
   rest = unicode.trim_where(word, is_part_of_picture)
   is_code = rest.size > 2 and rest.starts_with(":") and rest.ends_with(":")

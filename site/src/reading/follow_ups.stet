@@ -74,12 +74,11 @@ pub fn with_follow_ups(lines: [Line]) -> List<Line> {
   found
 }
 
-// What's below a sender who can't be read mustn't go to the one above. After just one space, a time
-// with no name is likelier to end a sentence.
+// What's below a sender who can't be read mustn't go to the one above.
 fn stops_follow_ups(line: Line, looks: [Look]) -> Bool {
   match line {
     :heading(_) | :quoted => true
-    :unread(look, has_name) => has_name or looks.has(look) and look.gap != :space
+    :unread(look, is_sender) => is_sender or look is some(seen) and looks.has(seen)
     else => false
   }
 }

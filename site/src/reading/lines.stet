@@ -1,6 +1,6 @@
 // Works out what each pasted line says.
 import unicode
-import ./badges { after_badges }
+import ./badges { after_badges, without_badges }
 import ./bylines { Look, false_headings, with_todays_looks }
 import ./clock { ClockTime, Found, find_time, mentions_time }
 import ./dates {
@@ -8,6 +8,7 @@ import ./dates {
 }
 import ./follow_ups { FollowUp, with_follow_ups }
 import ./headings { Heading, read_heading }
+import ./lost_senders { seems_to_be_sender, without_asides }
 import ./quotes { Candidate, quoted_among }
 import ./senders {
   Layout, Sender, empty_cells_in, find_sender, has_bar_after_name, name_alone, padding,
@@ -37,8 +38,9 @@ pub type Line =
   | lone_time(ClockTime)
   // A line with a time, a name and text, which isn't written as the messages are.
   | quoted
-  // Any other line that has a time. If it has a name too, it's the date that can't be read.
-  | unread(look: Look, has_name: Bool)
+  // Any other line that has a time. It may seem to be a sender's as it stands, or else if it has
+  // their look. With no look, it's a sentence.
+  | unread(look: Look?, is_sender: Bool)
   | other
 
 // A line that's been cut at its date and time, but whose sender may depend on the other lines.
@@ -231,11 +233,15 @@ fn line_at(drafts: [Draft], i: Int, habits: Habits, quoted: Set<Int>) -> Line {
   match drafts[i] {
     :blank => :blank
     :heading(heading) => :heading(heading)
+    // The time in "9:02 pm-bot" can't be told from the name.
+    :untimed(text) if text[0].is_digit() and mentions_time(text) => :unread(none, true)
     :untimed(_) => if stamp_below_name(drafts, i + 1) is none { :other } else { :name }
     :timed(line) => {
       if stamp_below_name(drafts, i) is some(stamp) { return :stamped(stamp) }
       if quoted.has(i) { return :quoted }
-      if line.stamp(habits) is some(stamp) { :stamped(stamp) } else { without_sender(line, habits) }
+      if line.stamp(habits) is some(stamp) { return :stamped(stamp) }
+      above = if drafts.get(i - 1) is some(:untimed(text)) { text[..] } else { "" }
+      without_sender(line, above, habits)
     }
   }
 }
@@ -244,14 +250,23 @@ fn Timed.stamp(self, habits: Habits) -> Stamp? {
   stamp_of(self, sender_of(self, habits), @has_weekday(habits))
 }
 
-fn without_sender(line: Timed, habits: Habits) -> Line {
-  if line.is_indented_time() { return :unread(Look(line, :name_above_time), false) }
+fn without_sender(line: Timed, above: Str, habits: Habits) -> Line {
+  if line.is_indented_time() { return :unread(none, true) }
   is_alone = (line.before.trim_end(), line.after.trim()) is ("", "") | ("[", "]")
   if is_alone and line.date is none { return :lone_time(line.time) }
   lead = line.weekday?.lead else line.before
-  has_name = find_sender(lead, line.after, habits.bar_ends_name) is not none
-  is_time_first = lead.trim_chars(padding).is_empty()
-  :unread(Look(line, if is_time_first { :time_then_name } else { :name_then_time }), has_name)
+  if find_sender(lead, line.after, habits.bar_ends_name) is not none { return :unread(none, true) }
+
+  bare = Timed { ..line, before: without_badges(lead), after: without_asides(line.after) }
+  is_time_first = bare.before.trim_chars(padding).is_empty()
+  look = Look(bare, if is_time_first { :time_then_name } else { :name_then_time })
+
+  // After just one space, a time with no name is likelier to end a sentence.
+  has_name = find_sender(bare.before, bare.after, habits.bar_ends_name) is not none
+  :unread(
+    if look.gap == :space and not has_name { none } else { look },
+    seems_to_be_sender(bare.before, bare.after, above),
+  )
 }
 
 fn stamp_of(line: Timed, sender: Sender?, has_weekday: Bool = false) -> Stamp? {

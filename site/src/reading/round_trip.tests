@@ -791,8 +791,12 @@ const hard_names: List<Text> = [
 test "the person above never gets a follow-up, whoever sent it and however their line is written" {
   set_time_limit(120s)
   byline = each(more_bylines)
-  for style in more_bylines + ["<name>\n<Mon> <d> at <24>", "{byline} (edited)", "{byline} 🌴"] {
-    lost = hard_names.map(name => line_for(Said { at: copy_day + 9 * 3600 + 120, name }, style))
+  unindented = "<name>\n<Mon> <d> at <24>"
+  for style in more_bylines + [unindented, "{byline} (edited)", "{byline} 🌴"] {
+    // "hi", and then "Jan 8 at 9:02", is something that was said.
+    lost = hard_names
+      .filter(name => style != unindented or name != "pm-bot" and not name.ends_with("\n"))
+      .map(name => line_for(Said { at: copy_day + 9 * 3600 + 120, name }, style))
     expect lost.filter(line => messages_from_bob(byline, line) != 1) == []
   }
 }

@@ -15,7 +15,7 @@ const stamp_openers = ascii_set(" ([")
 const stamp_closers = ascii_set(")]\"")
 const name_leaders = ascii_set(" \t,;|]>:-~")
 const cell_separators = ascii_set(",;|\t")
-const sentence_ends = ascii_set(".?!")
+pub const sentence_ends = ascii_set(".?!")
 const marks_round_text = ascii_set(" \t,;|:)]\"")
 
 // Words that lead up to a time in a sentence, as in "see you at 10:30", or that stand for a date.
@@ -145,9 +145,13 @@ fn sender_before(lead: Str, after: Str) -> Sender? {
   is_mid_sentence = rest.trim_start_chars(spaces).get(0) is some(next)
     and not cell_separators.has(next)
     and next is not ':' | ']' | ')'
-  if is_mid_sentence or lead_ins.any(word => " {name}".ends_with(" {word}")) { return none }
+  if is_mid_sentence or ends_with_lead_in(name) { return none }
   if not has_letter(name) { return none }
   Sender { name, layout: :name_then_time, has_text: is_text(rest) }
+}
+
+pub fn ends_with_lead_in(text: Str) -> Bool {
+  lead_ins.any(word => " {text}".ends_with(" {word}"))
 }
 
 // Returns what's in the quotes that the text begins with, and what follows them. As in CSV, a quote
