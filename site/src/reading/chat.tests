@@ -669,6 +669,23 @@ test "a sender's line that can't be read stops follow-ups, however it's punctuat
   expect brief_log_of("{ann}|hi|{bob}|ok|{lost}|news|9:03|more") == "01T09:00 Ann, 01T09:01 Bob"
 }
 
+test "a day with a colon is a heading above the first sender, or above a message" {
+  (lines, read_as) = each(
+    ("Yesterday:|09:00 Ann|Today:|09:01 Bob", "07T09:00 Ann, 08T09:01 Bob"),
+    ("Yesterday:|notes|09:00 Ann|Today:||09:01 Bob", "07T09:00 Ann, 08T09:01 Bob"),
+    ("Jan 4|Ann|  9:00|a|Bob|  9:01|b|Today:|Cy|  9:02|c", "04T09:01 Bob, 08T09:02 Cy"),
+    ("Jan 4|09:00 Ann|Jan 5:|09:01 Bob|Jan 6:|9:02 AM Cy", "05T09:01 Bob, 06T09:02 Cy"),
+    ("Jan 4|Ann  9:00|a|Today|b|Bob  9:01|c", "04T09:00 Ann, 08T09:01 Bob"),
+  )
+  expect brief_log_of(lines).ends_with(read_as)
+}
+
+test "a day with a colon is text above a remark that only looks like a message" {
+  remark = each("Lunch 12:30", "10:30 dentist", "Lunch|  12:30")
+  expect brief_log_of("Jan 4|Ann  9:00 AM|Yesterday:|tests|Today:|{remark}|Bob  9:01 AM|thanks")
+    == "04T09:00 Ann, 04T09:01 Bob"
+}
+
 const pieces: List<Text> = [
   "\n", "\n", " ", " Ann", "Bob ", ": hi", " 09:00", " 8:15 pm", "2027-01-04", "13/1/27", "é", ",",
 ]

@@ -404,3 +404,13 @@ test "a sentence that mentions a time doesn't stop follow-ups" {
   tab = open_lines("Ann  9:00 AM|hi|Bob  9:01 AM|{sentence}|9:03|ok?")
   expect replay_draft(tab) == after_nine([(0, "Ann"), (1, "Bob"), (3, "Bob")])
 }
+
+test "a stand-up's Yesterday and Today are its text, and don't move the reply" {
+  tab = open_lines(
+    "Monday, January 4th|Ann  9:00 AM|Yesterday:|tests|Today:|docs|Bob  9:01 AM|thanks"
+  )
+  tab.type("Copied on", "2027-01-08")
+  expect left_out(tab) == [3, 4, 5, 6, 8].map(number => "Line {number}")
+  expect replay_draft(tab) == ["Mon 4 Jan, 09:00 · Ann", "Mon 4 Jan, 09:01 · Bob"]
+  expect text_of(tab, ".storm h2") == "Duet, 2 messages"
+}
