@@ -825,3 +825,31 @@ test "a sentence that mentions a time never costs its sender a follow-up" {
   said = sentences.map(sentence => sentence.replace("<time>", clock))
   expect said.filter(line => messages_from_bob(byline, line) != 2) == []
 }
+
+// A label in a message's text, such as "Yesterday:", and what's written below it.
+data Label { style: u8, marks: u8, item: u8 }
+
+test "days that label parts of a message change nothing, and are listed" (
+  first: List<Label>,
+  second: List<Label>,
+) {
+  byline = each(bylines + ["[<24>] <name>: stand-up", "<year>-<mm>-<dd> <24> <name>: stand-up"])
+  days = heading_styles + ["Today", "Yesterday", "TODAY"]
+  frames_of_day = ["<day>:", "**<day>:**", "*<day>*:", "- <day>: ", "<day>："]
+  items = ["tests", "\ntests", "see you at 10:30\nok", "- docs\n- more docs"]
+  thread = List.filled_by(3, i => Said { at: sunday + day + i * 60, name: names[i] })
+  var lines: List<Text> = ["4 January 2027"], labels = List<Text>()
+  for i, said in thread {
+    lines.push(line_for(said, byline))
+    for label in [first, second].get(i) else [] {
+      style = frames_of_day[label.marks % 5].replace("<day>", days[label.style % days.size])
+      labels.push(line_for(Said { at: copy_day - Int(label.item) * day, name: "" }, style))
+      lines.extend([labels[labels.size - 1], items[label.item % items.size]])
+    }
+  }
+
+  chat =
+    read_chat(lines.join("\n"), order: :day_first, copied_on: Date.from_day_number(copy_day / day))
+  expect heard_in(chat) == thread
+  expect chat.skipped.map(line => line.text).filter(text => labels.has(text)) == labels
+}
