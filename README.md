@@ -105,7 +105,7 @@ Given those guesses, and zones aside, it's proved that:
 
 **Only tested:**
 
-- A line comes back with its whole sender and its time, or else is listed as left out. reading/round_trip.tests tries some 40 names with nearly 200 ways to write a date and time, in 17 layouts, and checks the duets of generated chats from their text. It also adds line ends, invisible marks, badges, notices, remarks and headings, and checks that the senders and pauses come back the same. It does so with late lines, twelve-hour clocks, rotas and logs in a message's text, and spare columns too, and reads back generated weeks as six kinds of work chat would copy them. Some lines can be read in two ways, and a wrong reading can miscount the voices, so Limits and REVIEWS.md list the known ones.
+- A line comes back with its whole sender and its time, or else is listed as left out. reading/round_trip.tests tries some 40 names with nearly 200 ways to write a date and time, in 17 layouts, and checks the duets of generated chats from their text. It also adds line ends, invisible marks, badges, notices, remarks, stand-ups and headings, and checks that the senders and pauses come back the same. It does so with late lines, twelve-hour clocks, rotas and logs in a message's text, and spare columns too, and reads back generated weeks as six kinds of work chat would copy them. Some lines can be read in two ways, and a wrong reading can miscount the voices, so Limits and REVIEWS.md list the known ones.
 - Which cutoff is learned, and that each of the 19 is displayed as the length that it is.
 - The report's words, including putting names to those it picked, the other figures, and the clouds' shapes and places.
 - Which left-out lines have a time.
@@ -131,6 +131,7 @@ Given those guesses, and zones aside, it's proved that:
 - "Copied on" is shown only when a message's day depends on it, and starts at the device's date. A choice is kept until it's changed or cleared, the text is emptied or a file is opened. It has no say in the order of day and month.
 - Where senders have their text below them, the paste has no headings, and some sender has a date beside the time, a sender with only a time is dated Today. On a twelve-hour clock it can still be read as twelve hours later, if that keeps it on that day.
 - Where messages have their text below their senders, a message's first line is never a heading or a follow-up, and a weekday alone below the first sender isn't a heading.
+- Below the first sender, a day that ends in a colon is text, as in a stand-up, unless the next line that isn't blank begins a member's message. Marks such as `**` may follow the colon.
 - Where most of the lines that have a time, a sender and text also have a date of their own, a line without a date is listed as left out. If the paste begins with a sender whose text is on the lines below, a dated line that's quoted in that text isn't counted.
 - A line with a time, a name and text is taken to be quoted, and is left out, unless it's written as most messages are. That goes by which side of the time the name is on, the marks between them, and whether there are seconds, and AM or PM. Unless its name is also on a line that matches in every way, it goes too by the shape of the date, and whether there's a zone or a fraction of a second. Today and Yesterday match any of those three. Ways that tie all count.
 - In finding how most messages are written, notices aren't counted, and nor are lines with a log's level for a name, such as `ERROR` or `[main] INFO`. If the first message has its text on its line, only such lines are counted, and if the last of them has the first's marks and clock, only those that do.
@@ -166,7 +167,7 @@ Some lines can be read in two ways, and the page guesses. **The sure way round t
   - Messages above the first heading end on the day before it, even if that day was a quiet one.
   - A sender with only a time is dated Today, even in an app that dates just the first message of each day.
   - Beside a time, `1/2`, `May 5`, `Today` and `Yesterday` are dates, even in `Team 1/2 09:02`. `4.1`, `today` and `Monday` aren't, and nor is a recent date in a cell of its own after a name and a time, as in `Ann,09:02,Today`.
-  - A date, `Today` or `Yesterday` that stands alone on a message's second line, or a later one, is a heading.
+  - A date, `Today` or `Yesterday` that stands alone on a message's second line, or a later one, is a heading. With a colon it's one only as the message's last line, or above a line that passes for a message.
   - Where senders have their text below them, a weekday alone below the first sender is text, as in "I can do", "Monday". So a copy that heads its days with just `Wednesday` has those messages on the wrong day.
 - A wrong guess at a sender can miscount a storm's voices. These are the guesses:
   - `Wei Sun 2027-01-03 09:02` is from Wei Sun, unless that day is a Sunday and the paste writes weekdays. It does if every dated line has one, or if most lines do and someone's changes.

@@ -4,15 +4,16 @@ import ./dates { WrittenDate, near_day, take_last_date, take_weekday }
 import ./senders { has_letter, padding }
 
 // Monday is 1.
-pub data Heading { date: WrittenDate, weekday: Int? = none }
+pub data Heading { date: WrittenDate, weekday: Int? = none, has_colon: Bool = false }
 
 pub fn read_heading(line: Str) -> Heading? {
   words = unicode.trim_where(line, is_decoration)
-  if near_day(words) is some(date) { return Heading { date } }
+  has_colon = unicode.split_suffix_where(line, is_decoration).1.has(':')
+  if near_day(words) is some(date) { return Heading { date, has_colon } }
   var rest = words.trim_prefix("Day changed")
   last_weekday = take_weekday(edit rest, :incomplete)
   if last_weekday is some(number) and rest.is_blank() and words[0] is 'A'..='Z' {
-    return Heading { date: :weekday(number), weekday: number }
+    return Heading { date: :weekday(number), weekday: number, has_colon }
   }
 
   date: WrittenDate = match try take_last_date(edit rest) {
@@ -26,7 +27,7 @@ pub fn read_heading(line: Str) -> Heading? {
 
   // A line such as "3.5" or "1/2" is likelier to be something that was said.
   if not date.has_year() and not has_letter(line) { return none }
-  if rest.is_blank() { Heading { date, weekday } } else { none }
+  if rest.is_blank() { Heading { date, weekday, has_colon } } else { none }
 }
 
 fn is_decoration(mark: Char) -> Bool {

@@ -8,6 +8,7 @@ import ./dates {
 }
 import ./follow_ups { FollowUp, with_follow_ups }
 import ./headings { Heading, read_heading }
+import ./labels { labels_in }
 import ./lost_senders { seems_to_be_sender, without_asides }
 import ./quotes { Candidate, quoted_among }
 import ./senders {
@@ -93,8 +94,13 @@ pub fn read_lines(pasted: [Str], order: DateOrder? = none) -> List<Line> {
   trial = lines_of(drafts, Set())
   quoted = quoted_among(candidates_in(drafts, trial))
   lines = with_todays_looks(if quoted.is_empty() { trial } else { lines_of(drafts, quoted) })
-  said = false_headings(lines)
-  with_follow_ups(List.filled_by(lines.size, i => if said.has(i) { Line.other } else { lines[i] }))
+  unlabeled = as_text(lines, labels_in(lines))
+  with_follow_ups(as_text(unlabeled, false_headings(unlabeled)))
+}
+
+// Makes the lines at these indexes a message's text.
+pub fn as_text(lines: [Line], said: Set<Int>) -> List<Line> {
+  List.filled_by(lines.size, i => if said.has(i) { Line.other } else { lines[i] })
 }
 
 pub fn stamps_in(lines: [Line]) -> List<Stamp> {
