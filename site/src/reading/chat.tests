@@ -686,6 +686,30 @@ test "a day with a colon is text above a remark that only looks like a message" 
     == "04T09:00 Ann, 04T09:01 Bob"
 }
 
+test "a known zone, and a name in a cell of its own, are still read" {
+  (rest, name) = each(
+    (" UTC\tAnn", "Ann"),
+    (" UTC IAN\thello", "IAN"),
+    ("\tIAN\thello", "IAN"),
+    (" | JO | hi", "JO"),
+    (" - JO\thi", "JO"),
+    (" JO: hi", "JO"),
+    (" Ian\thello", "Ian"),
+    (" ESTHER\thello", "ESTHER"),
+    ("\t2027\thello", "2027"),
+    (" 5501: hello", "5501"),
+    (" 0770 090 0123", "0770 090 0123"),
+  )
+  date = Date.parse("2027-01-08") else panic("that's a date")
+  chat = read_chat("{each("2027-01-04", "Jan 4")} 09:02:11{rest}", copied_on: date)
+  expect log_of(chat) == ["2027-01-04T09:02 {name}"]
+}
+
+test "a year of two digits isn't in the first century, or its day a part of the name" {
+  expect log_of(read_barred("Jan 4, 27 09:02 Ann")) == ["2027-01-04T09:02 Ann"]
+  expect read_barred("Ann 4 Jan 27 23:58|Bob 4 Jan 27 23:59|Ann 5 Jan 27 00:01").people == []
+}
+
 const pieces: List<Text> = [
   "\n", "\n", " ", " Ann", "Bob ", ": hi", " 09:00", " 8:15 pm", "2027-01-04", "13/1/27", "é", ",",
 ]

@@ -414,3 +414,33 @@ test "a stand-up's Yesterday and Today are its text, and don't move the reply" {
   expect replay_draft(tab) == ["Mon 4 Jan, 09:00 · Ann", "Mon 4 Jan, 09:01 · Bob"]
   expect text_of(tab, ".storm h2") == "Duet, 2 messages"
 }
+
+test "a year after the time finishes the date" {
+  tab = open_lines("Mon Jan 4 09:02:11 2027\tAnn|Mon Jan 4 09:03:11 2027\tBob")
+  expect not tab.is_visible("Copied on")
+  expect replay_draft(tab) == ["Mon 4 Jan, 09:02 · Ann", "Mon 4 Jan, 09:03 · Bob"]
+  expect text_of(tab, ".storm h2") == "Duet, 2 messages"
+}
+
+test "a new year after the time doesn't make new people" {
+  tab = open_lines(
+    "Thu Dec 31 23:58:00 2026 Ann|Thu Dec 31 23:59:00 2026 Bob|Fri Jan 1 00:01:00 2027 Ann"
+  )
+  expect not tab.is_visible("Copied on")
+  expect replay_draft(tab)
+    == ["Thu 31 Dec, 23:58 · Ann", "Thu 31 Dec, 23:59 · Bob", "Fri 1 Jan, 00:01 · Ann"]
+  expect text_of(tab, ".storm h2") == "Duet, 3 messages"
+}
+
+test "lines with an unknown zone before a tab are listed, and make no messages" {
+  lines = "2027-01-04 09:02:11 UTC\tAnn|2027-01-04 09:03:11 UTC\tBob"
+  tab = open_lines(lines.replace("UTC", each("IST", "America/New_York")))
+  expect tab.is_disabled("Make the weather") and warnings(tab) == ["Line 1", "Line 2"]
+  tab.type(field, lines.replace("|", "\n"))
+  expect replay_draft(tab) == ["Mon 4 Jan, 09:02 · Ann", "Mon 4 Jan, 09:03 · Bob"]
+}
+
+test "names in capitals are read from cells of their own" {
+  tab = open_lines("2027-01-04 09:02:11\tIAN\thello|2027-01-04 09:03:11\tJO\thi")
+  expect replay_draft(tab) == ["Mon 4 Jan, 09:02 · IAN", "Mon 4 Jan, 09:03 · JO"]
+}
