@@ -853,3 +853,86 @@ test "days that label parts of a message change nothing, and are listed" (
   expect heard_in(chat) == thread
   expect chat.skipped.map(line => line.text).filter(text => labels.has(text)) == labels
 }
+
+// Each has a full date and a time. The page has to understand the first kind, but not the second.
+const late_year_stamps: List<Text> = [
+  "<Day> <Mon> <d> <24>:<ss> <year>",
+  "<Day> <Mon> <dd> <24>:<ss> UTC <year>",
+  "<d> <Month> <12> <AM> <year>",
+  "<Mon> <d>, <12> <AM>, <year>",
+  "<dd>/<mm> <24> <year>",
+  "<Mon> <d>, <yy> <24>",
+]
+
+const odd_stamps: List<Text> = [
+  "<Day> <Mon> <d> <24>:<ss> IST <year>",
+  "<Day> <Mon> <d> <24>:<ss> <year> +0100",
+  "<Day> <Mon> <d> <24>:<ss> <year> UTC",
+  "<Mon> <d> <24> <yy>",
+  "<d> <Mon> <yy> <24>",
+  "<d>. <Mon> <yy>, <24>",
+  "<d> <Mon> '<yy> <24>",
+  "<Mon> <d> '<yy> <24>",
+  "<d>th of <Month> <yy> <24>",
+  "<d>th of <Month> <year> <24>",
+  "<year> <Mon> <d> <24>",
+  "<year>, <d> <Mon> <24>",
+  "<Mon>-<d>-<yy> <24>",
+  "<Mon>-<d>-<year> <24>",
+  "<dd><Mon><yy> <24>",
+  "<dd>/<mm> <year> <24>",
+  "<dd> <mm> <year> <24>",
+  "<year>. <mm>. <dd>. <24>",
+  "<24> <d> <Mon> <yy>",
+  "<24> <Mon> <d> <yy>",
+  "<24> <dd>/<mm> <year>",
+  "<24> <year> <Mon> <d>",
+]
+
+const unknown_zones: List<Text> = [
+  " IST", " ET", " CHADT", " Z", " +03", " (IST)", " America/New_York", " Etc/GMT+5",
+  " America/Argentina/Buenos_Aires", " +0530 IST", "+01:00[Europe/Paris]",
+]
+
+const bare_layouts: List<Text> = [
+  "<stamp> <name>", "<stamp> - <name>", "[<stamp>] <name>", "<name> <stamp>", "<name>, <stamp>",
+  "<name>\t<stamp>", "<name> (<stamp>)", `"<stamp>",<quoted>`,
+]
+
+const cell_layouts: List<Text> = [
+  "<stamp>\t<name>", "<stamp> | <name>", "<stamp>|<name>", "<stamp>,<name>", "[<stamp>]\t<name>",
+]
+
+// Returns the lines that neither come back exactly nor are listed, and how many are listed.
+fn misread_in(style: Str, start: u32) -> (List<Text>, Int) {
+  first = sunday + (Int(start % 20_000) - 5000) * day + Int(start % 1440) * 60
+  thread =
+    List.filled_by(3, i => Said { at: first + i * 13 * 3600, name: ["Ann", "Bob Ray"][i % 2] })
+  chat = read_back(thread, style)
+  kept = List.filled_by(3, i => i).filter(i => chat.skipped.all(line => line.line_number != i + 1))
+  is_right = heard_in(chat) == kept.map(i => thread[i])
+  (if is_right { [] } else { [line_for(thread[0], style)] }, chat.skipped.size)
+}
+
+test "a year after the time, or one of two digits, comes back with its name" (start: u32) {
+  stamp = each(late_year_stamps)
+  for layout in bare_layouts + cell_layouts {
+    expect misread_in(layout.replace("<stamp>", stamp), start) == ([], 0)
+  }
+}
+
+test "a full date, a time and a name come back exactly, or are listed" (start: u32) {
+  set_time_limit(120s)
+  zoned = unknown_zones.flat_map(zone => {
+    ["<year>-<mm>-<dd> <24>:<ss>{zone}", "<Day> <Mon> <d> <24>:<ss>{zone} <year>"]
+  })
+
+  // After only a space, an unknown word stays in the name.
+  styles = (bare_layouts + cell_layouts).flat_map(layout => {
+    (if cell_layouts.has(layout) { odd_stamps + zoned } else { odd_stamps }).map(
+      stamp => layout.replace("<stamp>", stamp)
+    )
+  })
+
+  expect styles.flat_map(style => misread_in(style, start).0) == []
+}
