@@ -45,6 +45,7 @@ So does a line for each message, in any one of these layouts:
 - A sender's line that's left out never hands its follow-ups to the person above. Limits says when it can pass for text.
 - Changing "Copied on" never moves a line that has its own full date, or changes who sent a message.
 - A line that has its own date keeps exactly its written date and time, zones aside.
+- A line with just a full date, a time and a name gives exactly that date and name, or is listed as left out, unless the name could pass for part of the time.
 - Opening or dropping files never loses a file silently, or replaces the text without offering it back.
 - The storms on show are the current chat's, at one of the round cutoffs.
 - The chat never leaves the page, and isn't saved. Only the report can be copied, by its button.
@@ -105,7 +106,7 @@ Given those guesses, and zones aside, it's proved that:
 
 **Only tested:**
 
-- A line comes back with its whole sender and its time, or else is listed as left out. reading/round_trip.tests tries some 40 names with nearly 200 ways to write a date and time, in 17 layouts, and checks the duets of generated chats from their text. It also adds line ends, invisible marks, badges, notices, remarks, stand-ups and headings, and checks that the senders and pauses come back the same. It does so with late lines, twelve-hour clocks, rotas and logs in a message's text, and spare columns too, and reads back generated weeks as six kinds of work chat would copy them. Some lines can be read in two ways, and a wrong reading can miscount the voices, so Limits and REVIEWS.md list the known ones.
+- A line comes back with its whole sender and its time, or else is listed as left out. reading/round_trip.tests tries some 40 names with nearly 200 ways to write a date and time, in 17 layouts, and 50 ways with an odd year or zone, and checks the duets of generated chats from their text. It also adds line ends, invisible marks, badges, notices, remarks, stand-ups and headings, and checks that the senders and pauses come back the same. It does so with late lines, twelve-hour clocks, rotas and logs in a message's text, and spare columns too, and reads back generated weeks as six kinds of work chat would copy them. Some lines can be read in two ways, and a wrong reading can miscount the voices, so Limits and REVIEWS.md list the known ones.
 - Which cutoff is learned, and that each of the 19 is displayed as the length that it is.
 - The report's words, including putting names to those it picked, the other figures, and the clouds' shapes and places.
 - Which left-out lines have a time.
@@ -116,6 +117,9 @@ Given those guesses, and zones aside, it's proved that:
 ## Other rules
 
 - Times are read to the second, as written. Those with a zone are moved to the first zone in the paste, not counting lines that are left out for want of their own date. A zone is Z, UTC, GMT, an offset, BST, CET, CEST or one of the US's from EST to PDT, and a date goes just before or just after its time.
+- Four digits straight after the time are the year of a date that has none, as in `Mon Jan 4 09:02:11 2027`. Outside 1900 to 2099 they're a sender if they have a comma before them, or a colon or another number after. A year of two digits, as in `Jan 4, 27`, is in this century.
+- A line is left out if a tab or a bar follows what might be an unknown zone, straight after a time that has no named zone. That's two to five capitals, or the like of `America/New_York`, `Z` or `+03`, so it includes `09:02 JO | hi`.
+- A line is also left out if a second zone, or a zone after the date, would join its name. So is one whose date has no year, if a number next to it could be the rest, as in `Ann 4 Jan 27 09:02` and `Jan 4 09:02 IST 2027 Ann`. That catches `Agent 7 Jan 27 09:02` too.
 - Names that differ only in case, the width of their spaces or invisible marks are one person, though an emoji or a script keeps its joiners. A name has at most five words and no colon, and the dashes, tildes and separators round it are dropped.
 - A line is left out if it's unclear where its name begins or ends, as in `09:02,Lee, Ann`, `09:04,Cy, hello`, `17,Ann,09:02` and `9:02 pm-bot`, or if its sender's cell is empty. So is one with no readable date whose name seems to hold one, even if it's from someone called `Jan 2`.
 - A line with only a name, straight above an indented line with only a time and perhaps a date, is one message. That's a layout of its own. If it's left out, both lines are listed.
@@ -174,7 +178,8 @@ Some lines can be read in two ways, and the page guesses. **The sure way round t
   - `Ann Mon 09:02` is from Ann Mon, but is left out if the paste writes weekdays.
   - `09:02 Ann | HR: hi` is from Ann if every line has such a bar, and otherwise from Ann | HR.
   - `09:02, Lee, Ann` is from Lee, `general,09:02,Ann` from general, and `09:02:11,250,Ann` from 250.
-  - `09:02 PM Dawn` and `09:02 EST Dawn` are from Dawn, but an unknown word stays in the name, as in `09:02 NZDT Dawn` and `9:02 nachm. - Dawn: hi`.
+  - `09:02 PM Dawn` and `09:02 EST Dawn` are from Dawn, but an unknown word stays in the name, as in `09:02 NZDT Dawn` and `9:02 nachm. - Dawn: hi`. It's the whole sender in `09:02 NZDT: Dawn` and `09:02 Uhr | Dawn`.
+  - An unfamiliar date can stay in the name if its year has only two digits, as in `Ann 27年1月4日 09:02`.
   - `09:02 Ann hello` is from Ann hello, and `Ann - hello`, `Ann (edited)` and `@Ann` are other people too.
   - A message that says `How about 12:30` is from How about, if the real senders' lines look just like `Ann 09:02`. If they look like `Ann 1/4 09:02`, that's so only below the last dated one, and with text above and below it.
   - A short line of text above an indented time is a sender, if that's the commonest layout. A name that could be a heading, such as `Friday`, isn't.

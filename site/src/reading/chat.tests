@@ -698,11 +698,18 @@ test "a known zone, and a name in a cell of its own, are still read" {
     (" ESTHER\thello", "ESTHER"),
     ("\t2027\thello", "2027"),
     (" 5501: hello", "5501"),
+    (", 5501, hello", "5501"),
     (" 0770 090 0123", "0770 090 0123"),
   )
   date = Date.parse("2027-01-08") else panic("that's a date")
   chat = read_chat("{each("2027-01-04", "Jan 4")} 09:02:11{rest}", copied_on: date)
   expect log_of(chat) == ["2027-01-04T09:02 {name}"]
+}
+
+test "a year after the time finishes the date, whatever weekday is written" {
+  chat = read_barred("{each("Mon", "Tue")} Jan  4 09:02:11 2027{each("\t", "-", ":")}Ann")
+  expect log_of(chat) == ["2027-01-04T09:02 Ann"] and not chat.has_recent_dates
+  expect read_barred("Wei Sun Jan 4 09:02 2027").people == ["Wei Sun"]
 }
 
 test "a year of two digits isn't in the first century, or its day a part of the name" {

@@ -23,6 +23,7 @@ pub data ClockTime {
   has_half_of_day: Bool,
   has_seconds: Bool,
   has_fraction: Bool,
+  has_zone_name: Bool,
 }
 
 // Whether a twelve-hour clock could show this in either half of the day.
@@ -71,6 +72,7 @@ fn take_time(edit rest: Str, is_iso: Bool) -> ClockTime? {
   size = rest.size
   hours = try take_half_of_day(edit rest, written_hours)
   has_half_of_day = rest.size < size
+  has_name = named_zones.any(((name, _)) => rest.starts_with(name))
   offset = take_zone(edit rest)
   if minutes >= 60 or (seconds else 0) >= 60 { return none }
   since_midnight = hours * hour + minutes * minute + (seconds else 0)
@@ -80,6 +82,7 @@ fn take_time(edit rest: Str, is_iso: Bool) -> ClockTime? {
     has_half_of_day,
     has_seconds: seconds is not none,
     has_fraction,
+    has_zone_name: has_name and offset is not none,
   }
 }
 
@@ -136,6 +139,11 @@ fn take_zone(edit rest: Str) -> Int? {
   if not is_end_of_mark(ahead) { return none }
   rest = ahead
   offset else (named.map(((_, hours)) => hours * hour) else 0)
+}
+
+pub fn begins_with_zone(text: Str) -> Bool {
+  var rest = text
+  take_zone(edit rest) is not none
 }
 
 fn take_offset(edit rest: Str) -> Int? {

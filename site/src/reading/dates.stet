@@ -23,7 +23,8 @@ pub const weekday_names: List<Text> = [
 
 const leap_year = 2000
 const most_words_in_date = 4
-const word_breaks = ascii_set(" \t,;|[]()\"")
+const digits_and_joins = ascii_set("0123456789-/.")
+pub const word_breaks = ascii_set(" \t,;|[]()\"")
 
 pub fn WrittenDate.resolve(self, order: DateOrder) -> Date? {
   match self {
@@ -99,6 +100,36 @@ pub fn take_first_date(edit text: Str) -> WrittenDate? {
   first
 }
 
+// If the text after a time begins with a year, and the date has none, this moves it to the date.
+pub fn take_late_year(edit text: Str, date: WrittenDate) -> WrittenDate? {
+  (digits, rest) = try year_at_start(text)
+  if digits.size != 4 { return none }
+  year = try digits.parse_digits(10)
+  whole: WrittenDate = match date {
+    :yearless(month, day) => :plain(year, month, day)
+    :short(first, second) => :year_last(first, second, year)
+    else => return none
+  }
+
+  text = rest
+  whole
+}
+
+// Returns the two or four digits that follow a space or ", ", and the text after them.
+pub fn year_at_start(text: Str) -> (Str, Str)? {
+  words = (try text.trim_prefix(",").strip_prefix(" ")).trim_start_chars(ascii_set(" "))
+  digits = words.cut_in(word_breaks).0.cut_in(ascii_set(":-")).0
+  rest = words[digits.size..]
+  is_mid_number = rest.get(0) is some(':' | '-') and rest.get(1) is some('0'..='9')
+  if is_mid_number or digits.size is not 2 | 4 or digits.parse_digits(10) is none { return none }
+
+  // ", 5501", " 5501: hello" and " 0770 090 0123" are senders.
+  could_be_sender = text.starts_with(",")
+    or rest.starts_with(":") and digits.size == 4
+    or rest.trim_prefix(" ").get(0) is some('0'..='9')
+  if could_be_sender and digits.to_int() is not some(1900..=2099) { none } else { (digits, rest) }
+}
+
 // If the text ends with a weekday that the date could fall on, this removes that. Monday is 1.
 pub fn take_weekday(edit text: Str, date: WrittenDate, order: DateOrder? = none) -> Int? {
   var rest = text
@@ -120,6 +151,17 @@ pub fn has_date_in(text: Str) -> Bool {
     }
 
     if i > 0 and month_and_day(words[i - 1], word) is not none { return true }
+
+    // In "4 janv. 27", any word could be the month.
+    is_year = i > 1 and word.size == 2 and word.parse_digits(10) is not none
+    if is_year and day_number(words[i - 2].trim_suffix(".")) is not none and has_letter(text) {
+      return true
+    }
+
+    // "Jan-4-27" and "04Jan27" have a month and two numbers.
+    parts =
+      unicode.split_where(word, letter => not letter.is_digit()).count(part => not part.is_empty())
+    if parts == 2 and month_number(word.trim_chars(digits_and_joins)) is not none { return true }
   }
 
   // Without a letter, a day and a year may be parts of a phone number.
@@ -170,7 +212,7 @@ fn take_named_date(edit rest: Str, last: Str) -> WrittenDate? {
   if month_and_day(middle, last) is some((month, day)) { return :yearless(month, day) }
   (month, day) = try month_and_day(take_last_word(edit rest), middle)
   year = try last.parse_digits(10)
-  :plain(year, month, day)
+  :plain(if last.size == 2 { 2000 + year } else { year }, month, day)
 }
 
 fn month_and_day(first: Str, second: Str) -> (Int, Int)? {
@@ -178,7 +220,7 @@ fn month_and_day(first: Str, second: Str) -> (Int, Int)? {
   (try month_number(second), try day_number(first))
 }
 
-fn day_number(word: Str) -> Int? {
+pub fn day_number(word: Str) -> Int? {
   number = word.trim_end_chars(ascii_set("stndrh"))
   if number.size <= 2 { number.parse_digits(10) } else { none }
 }

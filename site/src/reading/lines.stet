@@ -4,11 +4,13 @@ import ./badges { after_badges, without_badges }
 import ./bylines { Look, false_headings, with_todays_looks }
 import ./clock { ClockTime, Found, find_time, mentions_time }
 import ./dates {
-  DateOrder, WrittenDate, has_date_in, take_first_date, take_last_date, take_weekday,
+  DateOrder, WrittenDate, has_date_in, take_first_date, take_last_date, take_late_year,
+  take_weekday,
 }
 import ./follow_ups { FollowUp, with_follow_ups }
 import ./headings { Heading, read_heading }
 import ./labels { labels_in }
+import ./leftovers { has_leftovers }
 import ./lost_senders { seems_to_be_sender, without_asides }
 import ./quotes { Candidate, quoted_among }
 import ./senders {
@@ -153,9 +155,13 @@ fn timed_of(found: Found, order: DateOrder?) -> Timed {
     }
   }
 
-  weekday = weekday_at_end(before, date else :incomplete, order)
-  date_text = found.before[before.size..]
-  Timed { before, weekday, date, date_text, time: found.time, after }
+  whole = take_late_year(edit after, date else :incomplete) else date
+
+  // A late year can show that a weekday is a surname, but not that it's the whole sender.
+  known = if before.trim().has(' ') { whole } else { date }
+  weekday = weekday_at_end(before, known else :incomplete, order)
+  date_text = found.before[before.size..] + found.after[..found.after.size - after.size]
+  Timed { before, weekday, date: whole, date_text, time: found.time, after }
 }
 
 // A recent date could instead begin a message's text, as in "Ann,9:02,Today is fine", or be
@@ -278,6 +284,7 @@ fn without_sender(line: Timed, above: Str, habits: Habits) -> Line {
 fn stamp_of(line: Timed, sender: Sender?, has_weekday: Bool = false) -> Stamp? {
   Sender { name, layout, has_text } = try sender
   if line.date is none and (has_date_in(name) or begins_with_date(line.after)) { return none }
+  if has_leftovers(line) { return none }
   look = Look(line, layout, has_weekday)
   Stamp { date: line.date, time: line.time, name, layout, has_text, look }
 }

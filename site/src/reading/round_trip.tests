@@ -882,6 +882,9 @@ const odd_stamps: List<Text> = [
   "<dd><Mon><yy> <24>",
   "<dd>/<mm> <year> <24>",
   "<dd> <mm> <year> <24>",
+  "<dd> <mm> <yy> <24>",
+  "<d> janv. <yy> <24>",
+  "<d>. Januar <yy> <24>",
   "<year>. <mm>. <dd>. <24>",
   "<24> <d> <Mon> <yy>",
   "<24> <Mon> <d> <yy>",
@@ -896,7 +899,7 @@ const unknown_zones: List<Text> = [
 
 const bare_layouts: List<Text> = [
   "<stamp> <name>", "<stamp> - <name>", "[<stamp>] <name>", "<name> <stamp>", "<name>, <stamp>",
-  "<name>\t<stamp>", "<name> (<stamp>)", `"<stamp>",<quoted>`,
+  "<name>\t<stamp>", "<name> (<stamp>)", "<stamp>: <name>", `"<stamp>",<quoted>`,
 ]
 
 const cell_layouts: List<Text> = [
