@@ -618,6 +618,26 @@ test "a long log with no levels doesn't replace the export that's on either side
     == "04T09:00 Ann, 04T09:01 Bob"
 }
 
+test "a long log with no levels doesn't replace the copied chat that's on either side of it" {
+  log = "Dec 20 08:58:00 cron: started|".repeat(5)
+  expect brief_log_of("Ann  9:00 AM|what broke?|Bob  9:01 AM|{log}Ann  9:02 AM|thanks")
+    == "01T09:00 Ann, 01T09:01 Bob, 01T09:02 Ann"
+}
+
+test "a log line that ends at its colon doesn't become a person in an export" {
+  expect brief_log_of("[9:00] Ann: it says|2026-12-20 08:58:00 Traceback:|[9:01] Bob: ok")
+    == "01T09:00 Ann, 01T09:01 Bob"
+}
+
+test "a log line with no colon has no say in the order of day and month, though a notice has" {
+  (line, order) = each(
+    ("20/12/2026 08:58:00 starting up", DateOrder.month_first),
+    ("[20/12/26, 8:58] Ann added Bob", :day_first),
+  )
+  expect read_barred("[1/4/27, 9:00] Ann: it says|{line}|[1/4/27, 9:01] Bob: ok").date_order
+    == order
+}
+
 test "a list with only dates, times and names may mix its formats" {
   lines = "2027-01-04 09:00 Ann|2027-01-04 09:01 Bob|[1/4/27, 9:02:11 AM] Cy|09:03,Di,"
   expect brief_log_of("{lines}|4 Jan 2027 09:04:00Z ERROR")

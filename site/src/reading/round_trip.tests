@@ -687,21 +687,22 @@ test "log lines that are written another way are all listed, and change nothing"
     :nowhere => ""
   }
 
+  is_enclosed = place != :nowhere and each(false, true)
   var plain = List<Text>(), lines = List<Text>(), logs = List<Text>(), unleveled = 0
   for i in 0..4 {
     plain.push(line_for(Said { at: sunday + day + i * 60, name: names[i % 3] }, style))
     lines.push(plain[i])
-    for quote in quotes.filter(quote => quote.below % 4 == i) {
+    for quote in quotes.filter(quote => quote.below % (if is_enclosed { 3 } else { 4 }) == i) {
       (log_frame, log_ending) = frames[quote.frame % frames.size]
       log_stamp = distinct_stamps[quote.stamp % distinct_stamps.size]
       if (log_frame, log_stamp) == (frame, stamp) { continue }
 
-      // Only its level shows that a log isn't the chat, once it has more lines. Someone who is in
-      // the chat may vary a little in how their messages are dated.
+      // Once a log has more lines, only its level or its place shows that it isn't the chat.
+      // Someone who is in the chat may vary a little in how their messages are dated.
       sources = log_levels
         + if unleveled == 3 { [] } else if log_frame == frame { ["cron"] } else { ["cron", "Ann"] }
       source = sources[quote.source % sources.size]
-      if not log_levels.has(source) { unleveled += 1 }
+      if not log_levels.has(source) and not (is_enclosed and log_frame != frame) { unleveled += 1 }
       logged = Said { at: sunday - 14 * day + Int(quote.source) * 300, name: source }
       logs.push(line_for(logged, log_frame.replace("<stamp>", log_stamp) + log_ending))
       lines.push(logs[logs.size - 1])
