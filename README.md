@@ -138,8 +138,8 @@ Given those guesses, and zones aside, it's proved that:
 - Below the first sender, a day that ends in a colon is text, as in a stand-up, unless the next line that isn't blank begins a member's message. Marks such as `**` may follow the colon.
 - Where most of the lines that have a time, a sender and text also have a date of their own, a line without a date is listed as left out. If the paste begins with a sender whose text is on the lines below, a dated line that's quoted in that text isn't counted.
 - A line with a time, a name and text is taken to be quoted, and is left out, unless it's written as most messages are. That goes by which side of the time the name is on, the marks between them, and whether there are seconds, and AM or PM. Unless its name is also on a line that matches in every way, it goes too by the shape of the date, and whether there's a zone or a fraction of a second. Today and Yesterday match any of those three. Ways that tie all count.
-- In finding how most messages are written, notices aren't counted, and nor are lines with a log's level for a name, such as `ERROR` or `[main] INFO`. If the first message has its text on its line, only such lines are counted, and if the last of them has the first's marks and clock, only those that do.
-- A date beside a name that doesn't count doesn't give a paste dates, and isn't its first date.
+- In finding how most messages are written, notices aren't counted, and nor are lines with a log's level for a name, such as `ERROR` or `[main] INFO`. If the first message has its text on its line, only such lines are counted. If the first and the last have the same marks and clock, and either has text, theirs is the way.
+- A date beside a name that doesn't count doesn't give a paste dates, and isn't its first date. It has a say in the order of day and month only if its line is punctuated like the messages, as a notice is.
 - If a paste's first date is a heading, the undated messages above it are timed among themselves, with the latest on the day before that heading. If it's beside a time, they're left out, unless they're dated Today. So are those under a heading that isn't a real date.
 - 4/1/27 and 4/1 are read in the order that makes most dates real, then that keeps them closest, and otherwise month first. The dialog can change that, and keeps the choice until it's changed again, the text is emptied or a file is opened.
 - A file replaces the dialog's text. If there was any, Undo brings it back with its chosen order of day and month and its "Copied on", until the text next changes. Files that are dropped together are joined in the order given, each beginning on a new line. If any isn't text, it's named and nothing changes. Text means UTF-8 with no zero bytes.
@@ -185,7 +185,7 @@ Some lines can be read in two ways, and the page guesses. **The sure way round t
   - A short line of text above an indented time is a sender, if that's the commonest layout. A name that could be a heading, such as `Friday`, isn't.
   - A line of text with just a member's name and a time is their message, in any layout.
   - A quoted line that's written just as the messages are is a message. So is one with a member's name that differs only in its date, zone or fraction, and one in a list that has nothing to set its text off, as in `08:58 disk full`.
-  - A log with no levels can be taken for the chat, if it has as many lines as the chat has senders' lines, or if the paste begins with it. And where exports from two apps are joined, the shorter is left out as if it were quoted.
+  - A log with no levels can be taken for the chat, if the paste begins with it. So can one that has as many lines as the chat has senders' lines, if it ends the paste, is in a list with no text, or differs only in its dates, zones or fractions. And where exports from two apps are joined, the shorter is left out as if it were quoted.
   - A lone time on a message's second line, or a later one, is a follow-up if it fits. A real follow-up is missed if the message above it has no text.
   - Text such as `How about 12:30` or `10:30 works` seems to have a name and a time, so it stops follow-ups. A sender's line that reads as a sentence doesn't, such as `Kim to 9:02` or `Cy 9:02 via mobile` where the others look like `Ann 9:00`.
 - Senders are taken to have their text below them if at least half of them do, and two messages show it. A first line that looks like a heading doesn't show it. Otherwise there are no follow-ups, and nobody is dated Today for want of a date.

@@ -1,6 +1,6 @@
 // Decides how a whole paste is dated, without knowing when it was copied.
 import unicode
-import ./bylines { byline_looks }
+import ./bylines { Look, byline_looks }
 import ./dates { DateOrder, WrittenDate, likely_order }
 import ./lines { Line }
 
@@ -27,10 +27,19 @@ pub fn opening_heading(lines: [Line], members: Set<Text>, order: DateOrder) -> W
 
 // Returns none unless the paste has a date such as 4/1/27, or 4/1 beside a member's time.
 pub fn guessed_order(lines: [Line], members: Set<Text>) -> DateOrder? {
-  var written = List<WrittenDate>(), stamped = List<WrittenDate>()
+  var written = List<WrittenDate>(), stamped = List<WrittenDate>(), looks = Set<Look>()
+  for line in lines {
+    if line is :stamped(stamp) and date_that_counts(line, members) is not none {
+      _ = looks.add(stamp.look)
+    }
+  }
+
   for line in lines {
     date = date_on(line) else continue
-    if not date.has_year() and date_that_counts(line, members) is none { continue }
+
+    // An app dates its notices as it does its messages, but a quoted line may be from anywhere.
+    is_notice = date.has_year() and line is :stamped(stamp) and looks.has(stamp.look)
+    if not is_notice and date_that_counts(line, members) is none { continue }
     written.push(date)
     if line is :stamped(_) and date.needs_order() { stamped.push(date) }
   }

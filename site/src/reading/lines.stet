@@ -210,11 +210,12 @@ fn candidates_in(drafts: [Draft], trial: [Line]) -> List<Candidate> {
   var found = List<Candidate>()
   for i, draft in drafts {
     :timed(line) = draft else continue
+    has_text_below = trial[i + 1..].first_where(below => below is not :blank) is some(:other)
     if trial[i] is :stamped(stamp) {
-      found.push(Candidate(i, line, stamp))
+      found.push(Candidate(i, line, stamp, has_text_below))
     } else if line.stamp(habits_of(drafts[i..i + 1], Set())) is some(stamp) {
       // A quoted line may have hidden a habit that this one needs.
-      found.push(Candidate(i, line, stamp))
+      found.push(Candidate(i, line, stamp, has_text_below))
     }
   }
 

@@ -24,11 +24,13 @@ pub type Candidate {
   // This is none beside Today or Yesterday, which go with any other date, and are in no log.
   details: Details?,
   has_text: Bool,
+  has_place_for_text: Bool,
+  has_text_below: Bool,
   // A log's lines and an app's notices may outnumber the messages.
   has_vote: Bool,
 }
 
-pub fn Candidate.new(index: Int, line: Timed, stamp: Stamp) -> Candidate {
+pub fn Candidate.new(index: Int, line: Timed, stamp: Stamp, has_text_below: Bool) -> Candidate {
   (look, time) = (stamp.look, line.time)
   gap: Gap = match (look.is_name_first, look.gap) {
     (false, _) => :marks(marks_before_name(line.after))
@@ -51,29 +53,34 @@ pub fn Candidate.new(index: Int, line: Timed, stamp: Stamp) -> Candidate {
 
   // In "ERROR disk full", the text has been taken for part of the name.
   has_level = stamp.name.split_in(marks_round_level).any(word => log_levels.has(word))
-  says_more = stamp.name.has(' ') or stamp.layout == :time_name_and_text
+  has_place_for_text = stamp.layout == :time_name_and_text
   Candidate {
     index,
     name: stamp.name,
     style,
     details: if line.date is some(:days_ago(_)) { none } else { details },
-    has_text: stamp.has_text or has_level and says_more,
+    has_text: stamp.has_text or has_level and (has_place_for_text or stamp.name.has(' ')),
+    has_place_for_text,
+    has_text_below,
     has_vote: not has_level and not could_be_notice(stamp),
   }
 }
 
-// Returns the indexes of the quoted lines. One with no text is never among them.
+// Returns the indexes of the quoted lines. A list of just dates, times and names has none.
 pub fn quoted_among(candidates: [Candidate]) -> Set<Int> {
   var usual = candidates.filter(line => line.has_vote)
   if usual.is_empty() { return Set() }
 
-  // In an export, a line with no text may be part of a long rota. And if the first and last
-  // messages are in one style, any number of lines in another may be quoted between them.
-  if usual[0].has_text {
-    usual.retain(line => line.has_text)
-    first = copy usual[0].style
-    if usual[usual.size - 1].style == first { usual.retain(line => line.style == first) }
+  // In an export, a line with no text may be part of a long rota.
+  is_export = usual[0].has_text
+  if is_export { usual.retain(line => line.has_text) }
+
+  // Between two messages in one style, any number of lines in another may be quoted.
+  (first, last) = (copy usual[0], copy usual[usual.size - 1])
+  if first.style == last.style and (is_export or first.has_text_below or last.has_text_below) {
+    usual.retain(line => line.style == first.style)
   }
+
   styles = commonest(usual.map(line => line.style))
   usual.retain(line => styles.has(line.style))
   details = commonest(usual.filter_map(line => line.details))
@@ -83,7 +90,8 @@ pub fn quoted_among(candidates: [Candidate]) -> Set<Int> {
   for line in candidates {
     is_usual = styles.has(line.style)
       and (line.has_any_of(details) or names.has(unicode.name_key(line.name)))
-    if line.has_text and not is_usual { _ = quoted.add(line.index) }
+    says_more = line.has_text or is_export and line.has_place_for_text
+    if says_more and not is_usual { _ = quoted.add(line.index) }
   }
 
   quoted
