@@ -64,3 +64,13 @@ test "the keyboard can find out how many pauses a bar stands for" {
   wait(1s)
   expect tab.has_text(role(:tooltip), "Over 30 s, up to 1 min: 5 pauses")
 }
+
+test "with too little left to learn from, the chart says what Reset gives" {
+  tab = open_chat("09:00 Ann\n09:01 Bob\n12:00 Builds\n12:01 Builds")
+  tab.click("Mute Builds")
+  expect text_of(tab, ".cutoff b") == "15 min"
+  expect text_of(tab, ".lesson")
+    == "These pauses are too few or too alike to learn from, so Reset gives a cutoff of 30 min."
+  tab.click("Reset")
+  expect text_of(tab, ".cutoff b") == "30 min"
+}
