@@ -1,5 +1,5 @@
 // The cutoff's slider, and the chart of pauses that shows where it came from.
-import ../rules/pauses { cutoffs, fallback_cutoff, histogram }
+import ../rules/pauses { cutoffs, histogram }
 import ../station
 import ../wording { span }
 
@@ -77,7 +77,7 @@ fn range_name(bar: Int) -> Text {
 
 fn lesson() -> Text {
   learned = station.rhythm
-    else return "These pauses are too few or too alike to learn from, so the cutoff starts at {span(fallback_cutoff)}."
+    else return "These pauses are too few or too alike to learn from, so Reset gives a cutoff of {span(station.usual_cutoff)}."
 
   "The usual pause is {span(learned.reply)} within a conversation and {span(learned.lull)} "
     + "between two, so the learned cutoff is {span(learned.cutoff)}."
