@@ -110,7 +110,7 @@ Given those guesses, and zones aside, it's proved that:
 - Which cutoff is learned, and that each of the 19 is displayed as the length that it is.
 - The report's words, including putting names to those it picked, the other figures, and the clouds' shapes and places.
 - Which left-out lines have a time.
-- What the page shows, and that its controls pass on the right chat, date, cutoff and person. That includes what muting does to the desks, the colors, the replay and the focus. Tests read back its text, and the canvas's pixels for lightning, lit rooms and signs. The rest of the painting was checked by eye.
+- What the page shows, and that its controls pass on the right chat, date, cutoff and person. That includes what muting does to the desks, the colors, the replay and the focus. Tests read back its text, and the canvas's pixels for lightning, lit rooms and signs. The rest of the painting was checked by eye, and so was the lighting of a table's row.
 
 **Checked as it runs:** a chat that's put on show has a message, its dates are real, and the replay stays inside it.
 

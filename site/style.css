@@ -63,7 +63,13 @@ canvas {
   overflow-wrap: break-word;
 }
 
-.panel :is(tr, th, td) { background: var(--card) }
+/* A row's color also goes to the margin at each end of it. */
+.panel tr { --row-background: var(--card) }
+.panel :is(tr, th, td) { background: var(--row-background) }
+
+@media (hover: hover) {
+  .panel tbody tr:hover { --row-background: var(--muted); --secondary: var(--border) }
+}
 
 .panel p, dialog p { margin: 0 }
 
