@@ -125,7 +125,7 @@ Given those guesses, and zones aside, it's proved that:
 - A line with only a name, straight above an indented line with only a time and perhaps a date, is one message. That's a layout of its own. If it's left out, both lines are listed.
 - A badge is a status emoji, as a picture or a code such as `:palm_tree:`, or `APP`. A line with only badges, perhaps a dash and a date, and a time is read as an indented time, so a bot is known by the name above. A badge on a line by itself is never a name, so the time below it is left out.
 - Where senders have their text below them, an unindented line with only a time, bare or in square brackets, is a follow-up: another message from the sender above. It has to fall from 0 to 10 minutes after the message above, both included, even across noon or midnight, and is otherwise left out. Without AM or PM, an hour from 1 to 12 may be in either half of the day.
-- Follow-ups are stopped until the next sender by a heading, and by a left-out line with a time that could be a sender's. It could if it has a name, badges aside, or is punctuated like the senders' lines, with more than a space beside its time. So could one with words on just one side of its time, if most have capitals or they end in a tab or two spaces, but not in a word such as "at". One with no words could if it's indented, begins with a separator, or is below a line with a badge or mostly capitals.
+- Follow-ups are stopped until the next sender by a heading, and by a left-out line with a time that could be a sender's. It could if it has a name, badges aside, or is punctuated like the senders' lines, with more than a space beside its time. So could one with words on just one side of its time, if most have capitals or they end in a tab or two spaces, but not in a word such as "at". An emoji or `(edited)` after the time is passed over, if the line is otherwise like the senders'. One with no words could if it's indented, begins with a separator, or is below a line with a badge or mostly capitals.
 - The left-out lines that have a time are listed first, counted apart, and alone have the warning color.
 - An undated time that's at most ten minutes earlier on the clock than the message above it stays on that message's day, and is replayed in time order. Any earlier means the next day.
 - If no message has AM, PM, or an hour of 0 or above 12, an undated time is read as twelve hours later whenever that puts it from ten minutes before the message above to three hours after it, both included. The hours go round the clock, so `12:05` can be five past midnight, and late lines that go back past the first midnight are on Day 0. Neither this rule nor the one above reaches across a heading.

@@ -17,9 +17,20 @@ pub fn after_badges(text: Str) -> Str? {
   if rest.size < size { rest.trim_prefix("- ") } else { none }
 }
 
-// Each badge takes one space with it.
+// Each badge takes the space before it, and leaves any comma after it. A code may end a word.
 pub fn without_badges(text: Str) -> Text {
-  text.split(' ').list().filter(word => not is_badge(word.trim_suffix(","))).join(" ")
+  var plain = ""
+  for i, part in text.split(' ').list() {
+    word = part.trim_suffix(",")
+    if not is_badge(word) {
+      if i > 0 { plain.add(" ") }
+      plain.add(if word.count(":") > 1 and word.ends_with(":") { word.cut(':').0 } else { word })
+    }
+
+    plain.add(part[word.size..])
+  }
+
+  plain
 }
 
 fn is_badge(word: Str) -> Bool {

@@ -651,6 +651,8 @@ test "an export's messages may differ in their dates, their fractions and their 
     "09:00:00.25Z,Ann,a|09:01:00Z,Ann,b|10:02:00.5+01:00,Bob,c|09:03:00.75Z,\"Lee, Cy\",d",
     "[9:00] Ann: a|[9:01] Ann: b|[9:02] ~ Bob: c|[9:03] -Cy-: d",
     "[9:00] Ann: a|9:01 Bob: b|9:02 - Cy: c|9:03,Ann,d",
+    "Ann    9:00: a|Robert 9:01: b|Cy     9:02: c",
+    "Ann\t\t9:00\ta|Robertson\t9:01\tb|Cy\t\t9:02\tc",
   )
   chat = read_barred(lines)
   expect chat.skipped == [] and chat.people.size == 3
@@ -687,6 +689,12 @@ test "a sender's line that can't be read stops follow-ups, however it's punctuat
   ann = byline.replace("<name>", "Ann").replace("<time>", "9:00 AM")
   bob = byline.replace("<name>", "Bob").replace("<time>", "9:01 AM")
   expect brief_log_of("{ann}|hi|{bob}|ok|{lost}|news|9:03|more") == "01T09:00 Ann, 01T09:01 Bob"
+}
+
+test "a short remark with an aside after its time stops follow-ups only if it looks like a sender" {
+  (gap, count) = each(("  ", 3), (" ", 2))
+  remark = each("lunch 12:30 🍕", "How about 12:30 (maybe)")
+  expect read_barred("Ann{gap}9:00|hi|Bob{gap}9:01|ok|{remark}|9:03|more").messages.size == count
 }
 
 test "a day with a colon is a heading above the first sender, or above a message" {

@@ -11,7 +11,7 @@ import ./follow_ups { FollowUp, with_follow_ups }
 import ./headings { Heading, read_heading }
 import ./labels { labels_in }
 import ./leftovers { has_leftovers }
-import ./lost_senders { seems_to_be_sender, without_asides }
+import ./lost_senders { likeness_of }
 import ./quotes { Candidate, quoted_among }
 import ./senders {
   Layout, Sender, empty_cells_in, find_sender, has_bar_after_name, name_alone, padding,
@@ -270,16 +270,14 @@ fn without_sender(line: Timed, above: Str, habits: Habits) -> Line {
   lead = line.weekday?.lead else line.before
   if find_sender(lead, line.after, habits.bar_ends_name) is not none { return :unread(none, true) }
 
-  bare = Timed { ..line, before: without_badges(lead), after: without_asides(line.after) }
+  bare = Timed { ..line, before: without_badges(lead) }
   is_time_first = bare.before.trim_chars(padding).is_empty()
   look = Look(bare, if is_time_first { :time_then_name } else { :name_then_time })
 
   // After just one space, a time with no name is likelier to end a sentence.
-  has_name = find_sender(bare.before, bare.after, habits.bar_ends_name) is not none
-  :unread(
-    if look.gap == :space and not has_name { none } else { look },
-    seems_to_be_sender(bare.before, bare.after, above),
-  )
+  likeness = likeness_of(bare.before, line.after, above)
+  if likeness == :sentence and look.gap == :space { return :unread(none, false) }
+  :unread(look, likeness == :sender)
 }
 
 fn stamp_of(line: Timed, sender: Sender?, has_weekday: Bool = false) -> Stamp? {

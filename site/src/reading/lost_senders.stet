@@ -8,27 +8,36 @@ import ./senders { ends_with_lead_in, find_sender, padding, sentence_ends }
 const marks_in_sentence = ascii_set("([~")
 const marks_after_time = ascii_set(" \t])")
 
-// The first two are the text on either side of the time, less any badges. The last is the line
-// above, if that has no time.
-pub fn seems_to_be_sender(lead: Str, after: Str, above: Str) -> Bool {
+// "Lunch 12:30 (maybe)" is doubtful.
+pub type Likeness = sentence | doubtful | sender
+
+// The first two are the text on either side of the time, and the first has had its badges removed.
+// The last is the line above, if that has no time.
+pub fn likeness_of(lead: Str, after: Str, above: Str) -> Likeness {
   // "9:00-10:00" is a meeting.
-  if mentions_time(lead) or mentions_time(after) { return false }
-  ends_at_time = after.trim_chars(marks_after_time).is_empty()
-  if lead.char_list().any(is_letter_or_digit) {
-    is_set_off = lead.ends_with("  ") or lead.ends_with("\t")
-    return ends_at_time
-      and not ends_with_lead_in(lead.trim_chars(padding).lower_ascii())
-      and (is_set_off or find_sender(lead, after, false) is not none or has_capitals_of_name(lead))
+  if mentions_time(lead) or mentions_time(after) { return :sentence }
+  tail = without_asides(after)
+  has_lead = lead.char_list().any(is_letter_or_digit)
+  if not tail.trim_chars(marks_after_time).is_empty() {
+    return if not has_lead and has_capitals_of_name(tail) { :sender } else { :sentence }
   }
 
-  if not ends_at_time { return has_capitals_of_name(after) }
+  if not has_lead {
+    // An indent or a separator shows that the name is on a line above.
+    is_below_name = not lead.trim_start_chars(marks_in_sentence).is_empty()
+      or without_badges(above) != above
+      or has_capitals_of_name(above)
+    return if is_below_name { :sender } else { :sentence }
+  }
 
-  // An indent or a separator shows that the name is on a line above.
-  not lead.trim_start_chars(marks_in_sentence).is_empty() or without_badges(above) != above or has_capitals_of_name(above)
+  if ends_with_lead_in(lead.trim_chars(padding).lower_ascii()) { return :sentence }
+  if lead.ends_with("  ") or lead.ends_with("\t") { return :sender }
+  if find_sender(lead, "", false) is none and not has_capitals_of_name(lead) { return :sentence }
+  if tail == after { :sender } else { :doubtful }
 }
 
 // Removes any badges from the text after a time, and a last word such as "(edited)".
-pub fn without_asides(after: Str) -> Text {
+fn without_asides(after: Str) -> Text {
   plain = without_badges(after)
   (rest, some(word)) = plain.trim_end().cut_last(' ') else return plain
   if word.starts_with("(") and word.ends_with(")") { rest } else { plain }
@@ -36,7 +45,8 @@ pub fn without_asides(after: Str) -> Text {
 
 // Most words of a name begin with a capital or a digit, and most of a sentence's don't.
 fn has_capitals_of_name(text: Str) -> Bool {
-  initials = text.words().list().filter_map(word => word.char_list().first_where(is_letter_or_digit))
+  initials =
+    text.words().list().filter_map(word => word.char_list().first_where(is_letter_or_digit))
   initials.count(first => unicode.is_upper(first) or first.is_digit()) * 2 > initials.size
     and text.trim_end().trim_end_chars(sentence_ends) == text.trim_end()
 }

@@ -32,10 +32,13 @@ pub type Candidate {
 
 pub fn Candidate.new(index: Int, line: Timed, stamp: Stamp, has_text_below: Bool) -> Candidate {
   (look, time) = (stamp.look, line.time)
+
+  // Names may be padded with spaces or tabs, to line up their times.
   gap: Gap = match (look.is_name_first, look.gap) {
     (false, _) => :marks(marks_before_name(line.after))
-    (true, :space_and_date) => :space
-    (true, other) => other
+    (true, :marks(marks)) => :marks(marks[..1])
+    (true, :line_break) => :line_break
+    (true, _) => :space
   }
 
   style = Style {
@@ -111,7 +114,7 @@ pub fn commonest<T: Key + Copy>(items: [T]) -> List<T> {
 
 // "4 Jan 2027" and "13 March 2026" both have the shape "0a0".
 fn shape_of(date: Str) -> Text {
-  var shape = ""
+  var shape = "", last: Str = ""
   for byte in date.bytes {
     mark = match byte {
       '0'..='9' => "0"
@@ -122,7 +125,8 @@ fn shape_of(date: Str) -> Text {
       else => continue
     }
 
-    if not shape.ends_with(mark) { shape.add(mark) }
+    if mark != last { shape.add(mark) }
+    last = mark
   }
 
   shape

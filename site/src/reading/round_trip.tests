@@ -813,6 +813,7 @@ const sentences: List<Text> = [
   "great :tada: see you at <time>",
   "The <time> is off",
   "Is <time> OK?",
+  "see you at <time> 🎉",
   "<time> is when we all meet in the big room",
   "from <time> - 11:00",
   "9:00 - <time>",
