@@ -93,9 +93,7 @@ pub fn read_lines(pasted: [Str], order: DateOrder? = none) -> List<Line> {
   }
 
   drafts = pasted.map(text => draft_of(text, order))
-  trial = lines_of(drafts, Set())
-  quoted = quoted_among(candidates_in(drafts, trial))
-  lines = with_todays_looks(if quoted.is_empty() { trial } else { lines_of(drafts, quoted) })
+  lines = with_todays_looks(lines_from(drafts))
   unlabeled = as_text(lines, labels_in(lines))
   with_follow_ups(as_text(unlabeled, false_headings(unlabeled)))
 }
@@ -200,6 +198,28 @@ fn ends_with_padding(text: Str) -> Bool {
 }
 
 fn ends_with_bracket(text: Str) -> Bool { text.ends_with("(") or text.ends_with("[") }
+
+// It takes a trial reading to find the quoted lines, which then have no say in the paste's habits.
+fn lines_from(drafts: [Draft]) -> List<Line> {
+  claim result.size == drafts.size
+  claim every i, draft in drafts {
+    match result[i] {
+      :blank => draft == :blank
+      :heading(_) => draft is :heading(_)
+      :name => draft is :untimed(text)
+        and result.get(i + 1) is some(:stamped(stamp))
+        and name_alone(text) == stamp.name
+      :stamped(stamp) => draft is :timed(line) and line.time == stamp.time
+      :lone_time(time) => draft is :timed(line) and line.time == time
+      :follow_up(_) => false
+      else => draft != :blank
+    }
+  }
+
+  trial = lines_of(drafts, Set())
+  quoted = quoted_among(candidates_in(drafts, trial))
+  if quoted.is_empty() { trial } else { lines_of(drafts, quoted) }
+}
 
 fn lines_of(drafts: [Draft], quoted: Set<Int>) -> List<Line> {
   habits = habits_of(drafts, quoted)
