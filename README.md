@@ -139,7 +139,7 @@ Given those guesses, and zones aside, it's proved that:
 - Where most of the lines that have a time, a sender and text also have a date of their own, a line without a date is listed as left out. If the paste begins with a sender whose text is on the lines below, a dated line that's quoted in that text isn't counted.
 - A line with a time, a name and text is taken to be quoted, and is left out, unless it's written as most messages are. That goes by which side of the time the name is on, the marks between them, and whether there are seconds, and AM or PM. Unless its name is also on a line that matches in every way, it goes too by the shape of the date, and whether there's a zone or a fraction of a second. Today and Yesterday match any of those three. Ways that tie all count.
 - In finding how most messages are written, notices aren't counted, and nor are lines with a log's level for a name, such as `ERROR` or `[main] INFO`. If the first message has its text on its line, only such lines are counted. If the first and the last have the same marks and clock, and either has text, theirs is the way.
-- A date beside a name that doesn't count doesn't give a paste dates, and isn't its first date. It has a say in the order of day and month only if its line is punctuated like the messages, as a notice is.
+- A date beside a name that doesn't count doesn't give a paste dates, and isn't its first date. In a paste with any text, it has a say in the order of day and month only if its line is punctuated like the messages, as a notice is.
 - If a paste's first date is a heading, the undated messages above it are timed among themselves, with the latest on the day before that heading. If it's beside a time, they're left out, unless they're dated Today. So are those under a heading that isn't a real date.
 - 4/1/27 and 4/1 are read in the order that makes most dates real, then that keeps them closest, and otherwise month first. The dialog can change that, and keeps the choice until it's changed again, the text is emptied or a file is opened.
 - A file replaces the dialog's text. If there was any, Undo brings it back with its chosen order of day and month and its "Copied on", until the text next changes. Files that are dropped together are joined in the order given, each beginning on a new line. If any isn't text, it's named and nothing changes. Text means UTF-8 with no zero bytes.

@@ -644,6 +644,12 @@ test "a list with only dates, times and names may mix its formats" {
     == "04T09:00 Ann, 04T09:01 Bob, 04T09:02 Cy, 04T09:03 Di, 04T09:04 ERROR"
 }
 
+test "in a list, milliseconds aren't text, and every date has a say in their order" {
+  expect read_barred("Ann 2027-01-04 09:00|Bob 2027-01-04 09:01|Cy 4 Jan 2027 09:02:00,250").people
+    == ["Ann", "Bob", "Cy"]
+  expect read_barred("4/1/27 09:00 Ann|4/1/27 09:01 Bob|Cy 13/1/27 09:02").date_order == :day_first
+}
+
 test "an export's messages may differ in their dates, their fractions and their names' marks" {
   lines = each(
     "2027-01-04 09:00 Ann: a|09:01 Bob: b|09:02 Ann: c|09:03 Cy: d",

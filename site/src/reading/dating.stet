@@ -34,12 +34,16 @@ pub fn guessed_order(lines: [Line], members: Set<Text>) -> DateOrder? {
     }
   }
 
+  has_text = lines.any(line => line is :other or line is :stamped(stamp) and stamp.has_text)
   for line in lines {
     date = date_on(line) else continue
 
     // An app dates its notices as it does its messages, but a quoted line may be from anywhere.
-    is_notice = date.has_year() and line is :stamped(stamp) and looks.has(stamp.look)
-    if not is_notice and date_that_counts(line, members) is none { continue }
+    could_be_quoted = has_text and line is :stamped(stamp) and not looks.has(stamp.look)
+    if (could_be_quoted or not date.has_year()) and date_that_counts(line, members) is none {
+      continue
+    }
+
     written.push(date)
     if line is :stamped(_) and date.needs_order() { stamped.push(date) }
   }

@@ -27,9 +27,9 @@ fn could_be_zone(text: Str) -> Bool {
   word = text.trim_chars(brackets)
   if word.get(0) is some('+' | '-') { return word.size == 3 and word.to_int() is not none }
   is_short = word == "Z" or 2 <= word.size <= 5 and word.trim_chars(capitals).is_empty()
-  is_place = word.has('/') and not word.has(' ') and word.split('/').list().all(part => {
-    part.get(0) is some('A'..='Z')
-  })
+  is_place = word.has('/')
+    and not word.has(' ')
+    and word.split('/').list().all(part => { part.get(0) is some('A'..='Z') })
 
   is_short or is_place
 }

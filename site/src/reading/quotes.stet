@@ -4,10 +4,12 @@ import unicode
 import ./bylines { Gap }
 import ./lines { Stamp, Timed }
 import ./members { could_be_notice }
-import ./senders { marks_before_name }
+import ./senders { has_letter, marks_before_name }
 
-const log_levels: List<Text> =
-  ["TRACE", "DEBUG", "INFO", "NOTICE", "WARN", "WARNING", "ERROR", "CRITICAL", "FATAL"]
+const log_levels: List<Text> = [
+  "TRACE", "DEBUG", "INFO", "NOTICE", "WARN", "WARNING", "ERROR", "CRITICAL", "FATAL",
+]
+
 const marks_round_level = ascii_set(" []().,-")
 
 // An app keeps to one style. The gap is between the name and the time.
@@ -54,6 +56,9 @@ pub fn Candidate.new(index: Int, line: Timed, stamp: Stamp, has_text_below: Bool
     has_zone: time.offset is not none,
   }
 
+  // "Ann 9:02:11,250" ends in milliseconds.
+  has_text = stamp.has_text and has_letter(line.after)
+
   // In "ERROR disk full", the text has been taken for part of the name.
   has_level = stamp.name.split_in(marks_round_level).any(word => log_levels.has(word))
   has_place_for_text = stamp.layout == :time_name_and_text
@@ -62,7 +67,7 @@ pub fn Candidate.new(index: Int, line: Timed, stamp: Stamp, has_text_below: Bool
     name: stamp.name,
     style,
     details: if line.date is some(:days_ago(_)) { none } else { details },
-    has_text: stamp.has_text or has_level and (has_place_for_text or stamp.name.has(' ')),
+    has_text: has_text or has_level and (has_place_for_text or stamp.name.has(' ')),
     has_place_for_text,
     has_text_below,
     has_vote: not has_level and not could_be_notice(stamp),

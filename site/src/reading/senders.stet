@@ -150,9 +150,7 @@ fn sender_before(lead: Str, after: Str) -> Sender? {
   Sender { name, layout: :name_then_time, has_text: is_text(rest) }
 }
 
-pub fn ends_with_lead_in(text: Str) -> Bool {
-  lead_ins.any(word => " {text}".ends_with(" {word}"))
-}
+pub fn ends_with_lead_in(text: Str) -> Bool { lead_ins.any(word => " {text}".ends_with(" {word}")) }
 
 // Returns what's in the quotes that the text begins with, and what follows them. As in CSV, a quote
 // inside is doubled. std's reader won't do, since a later cell may run on to the next line.
