@@ -1,5 +1,8 @@
 import test_tabs { BrowserTab, TabStorageArea, css, open_blank_tab, role, wait }
-import ../page_helpers { open_chat, open_page, replay_of, small_chat, text_of }
+import ../page_helpers {
+  after_nine, field, left_out, open_chat, open_dialog, open_lines, open_page, paste_chat,
+  replay_draft, replay_of, small_chat, span_in, text_of, warnings,
+}
 
 with test_tabs
 
@@ -36,8 +39,7 @@ test "a lone message can replace a long chat that's at its end, and the sample c
   tab = open_page()
   tab.type("Message", "279")
   tab.click(each("Replay", "Calendar", "By kind"))
-  tab.click("Paste your chat")
-  tab.paste("Times and senders", "9:00 Solo")
+  paste_chat(tab, "9:00 Solo")
   tab.click("Make the weather")
   expect text_of(tab, ".storm dd") == "Solo | Solo | Day 1, 09:00 | 0 s | 1 | none"
   tab.click("Back to the sample")
@@ -45,29 +47,13 @@ test "a lone message can replace a long chat that's at its end, and the sample c
 }
 
 test "text with no messages is explained and refused, and the draft survives Escape" {
-  tab = open_page()
-  tab.click("Paste your chat")
-  tab.paste("Times and senders", "hello")
+  tab = open_dialog("hello")
   expect tab.is_disabled("Make the weather") and tab.has_text(css(".summary"), "No messages yet")
   tab.click("1 line will be left out")
   expect text_of(tab, "details li") == "Line 1 doesn't have a time and a sender: hello"
   tab.press("escape")
   tab.click("Paste your chat")
-  expect tab.value("Times and senders") == "hello"
-}
-
-// Opens the dialog, and pastes lines that have a bar between each and the next.
-fn open_lines(lines: Str) -> BrowserTab {
-  tab = open_page()
-  tab.click("Paste your chat")
-  tab.paste("Times and senders", lines.replace("|", "\n"))
-  tab
-}
-
-// Opens the list of left-out lines, and returns how those items that match begin.
-fn left_out(tab: BrowserTab, items: Str = "li") -> List<Text> {
-  if tab.attribute(css("details"), "open") is none { tab.click(css("details summary")) }
-  tab.texts(css("details {items}")).map(item => item.words().list()[..2].join(" "))
+  expect tab.value(field) == "hello"
 }
 
 test "left-out lines that have a time come first, are counted apart, and alone are warnings" {
@@ -75,11 +61,11 @@ test "left-out lines that have a time come first, are counted apart, and alone a
   expect text_of(tab, "summary") == "2 lines with a time and 3 other lines will be left out"
   expect text_of(tab, "summary .warning") == "2 lines with a time"
   expect left_out(tab) == ["Line 3", "Line 6", "Line 2", "Line 4", "Line 7"]
-  expect left_out(tab, ".warning:is(li)") == ["Line 3", "Line 6"]
-  tab.type("Times and senders", "9:00 Ann\nhello")
+  expect warnings(tab) == ["Line 3", "Line 6"]
+  tab.type(field, "9:00 Ann\nhello")
   expect text_of(tab, "summary") == "1 line will be left out"
   expect tab.count(css("dialog .warning")) == 0
-  tab.type("Times and senders", "9:00 Ann\nat 9:30")
+  tab.type(field, "9:00 Ann\nat 9:30")
   expect text_of(tab, "summary") == "1 line with a time will be left out"
 }
 
@@ -88,19 +74,11 @@ test "hundreds of lines of text don't bury one that has a time" {
   expect listed[..2] == ["Line 302", "Line 2"] and listed[51..] == ["…and 250"]
 }
 
-// Makes the weather with a cutoff of 30 minutes, and returns what the ticker says of each message.
-fn replay_draft(tab: BrowserTab) -> List<Text> {
-  tab.click("Make the weather")
-  tab.click("Pause")
-  tab.type("Cutoff", "9")
-  replay_of(tab)
-}
-
 test "names above their times, with follow-ups, make a duet" {
   lines = "Ann Lee|  9:02 PM|hello|9:03|anyone?|Bob Ray|  9:04 PM|9:10|[9:14 PM]|ok"
   tab = open_lines(lines.replace("9:14", "9:15"))
   expect left_out(tab) == ["Line 8", "Line 9", "Line 3", "Line 5", "Line 10"]
-  tab.type("Times and senders", lines.replace("|", "\n"))
+  tab.type(field, lines.replace("|", "\n"))
   expect left_out(tab) == ["Line 8", "Line 3", "Line 5", "Line 10"]
   expect not tab.is_visible("Copied on")
   expect replay_draft(tab)
@@ -108,11 +86,6 @@ test "names above their times, with follow-ups, make a duet" {
       said => "Day 1, {said}"
     )
   expect text_of(tab, ".cutoff b, .storm h2") == "30 min | Duet, 4 messages"
-}
-
-// What the ticker says of messages that were sent on Day 1, in the hour from nine.
-fn after_nine(said: [(Int, Str)]) -> List<Text> {
-  said.map(((minutes, name)) => "Day 1, 09:{minutes.zero_pad(2)} · {name}")
 }
 
 test "an app's message and its follow-up go to the name above its badge" {
@@ -152,12 +125,9 @@ test "Today is the device's date, in its own zone" {
   tab = open_blank_tab()
   tab.set_time_zone(zone)
   tab.visit("/")
-  tab.click("Paste your chat")
-  tab.paste("Times and senders", "Today\n9:00 Ann")
+  paste_chat(tab, "Today\n9:00 Ann")
   expect span_in(tab) == "{today}, 09:00 and {today}, 09:00."
 }
-
-fn span_in(tab: BrowserTab) -> Text { text_of(tab, ".summary").cut_text("between ").1 else "" }
 
 test "a dialog that's left open overnight takes the new day for the next paste" {
   tab = open_lines("Today|9:00 Ann")
@@ -247,9 +217,7 @@ test "Copied on is kept while it's hidden, and goes back to today if it or the t
 }
 
 test "a wrong guess at the order of dates can be put right" {
-  tab = open_page()
-  tab.click("Paste your chat")
-  tab.paste("Times and senders", "3/2/27 09:00 Ann\n3/2/27 09:05 Bob")
+  tab = open_dialog("3/2/27 09:00 Ann\n3/2/27 09:05 Bob")
   expect text_of(tab, ".summary")
     == "Found 2 messages from Ann and Bob, between Tue 2 Mar, 09:00 and Tue 2 Mar, 09:05."
   tab.click("4 January")
@@ -262,32 +230,29 @@ test "a text file can be dropped in, and another kind leaves the draft alone" {
   tab.add_file("chat.txt", "text/plain", "9:00 Ann".bytes)
   tab.add_file("chat.zip", "application/zip", [0x50, 0x4b, 0xff, 0xfe])
   tab.click("Paste your chat")
-  tab.drop_files("Times and senders", ["chat.txt"])
-  tab.drop_files("Times and senders", ["chat.zip"])
+  tab.drop_files(field, ["chat.txt"])
+  tab.drop_files(field, ["chat.zip"])
   expect tab.has_text(role(:alert), "chat.zip isn't a text file")
-  expect tab.value("Times and senders") == "9:00 Ann"
+  expect tab.value(field) == "9:00 Ann"
 }
 
-const field = "Times and senders"
 const ann = "3/2/27 09:00 Ann"
 const ann_in_february = "Found 1 message from Ann, between Wed 3 Feb, 09:00 and Wed 3 Feb, 09:00."
 
 // Opens the dialog on Ann's line, with the order that wouldn't be guessed, and with files to hand.
-fn open_draft() -> BrowserTab {
-  tab = open_page()
+fn open_with_files() -> BrowserTab {
+  tab = open_dialog(ann)
+  tab.click("4 January")
   tab.add_file("bob.txt", "text/plain", "10:00 Bob".bytes)
   tab.add_file("cy.txt", "text/plain", "10:01 Cy".bytes)
   tab.add_file("chat.zip", "application/zip", [0x50, 0x4b, 0xff, 0xfe])
   tab.add_file("logo.png", "image/png", [0x89, 0x50, 0x4e, 0x47])
   tab.add_file("empty.zip", "application/zip", "PK\u{5}\u{6}\u{0}\u{0}".bytes)
-  tab.click("Paste your chat")
-  tab.paste(field, ann)
-  tab.click("4 January")
   tab
 }
 
 test "files that are dropped together are joined, and Undo brings back the text and its order" {
-  tab = open_draft()
+  tab = open_with_files()
   tab.drop_files(field, ["bob.txt", "cy.txt"])
   expect tab.value(field) == "10:00 Bob\n10:01 Cy"
   expect text_of(tab, ".summary")
@@ -298,7 +263,7 @@ test "files that are dropped together are joined, and Undo brings back the text 
 }
 
 test "files that aren't text are named, and nothing that was dropped with them is opened" {
-  tab = open_draft()
+  tab = open_with_files()
   tab.drop_files(field, ["bob.txt", "chat.zip"])
   expect tab.has_text(role(:alert), "chat.zip isn't a text file")
   tab.drop_files(field, ["logo.png", "chat.zip", "bob.txt", "empty.zip"])
@@ -310,7 +275,7 @@ test "files that aren't text are named, and nothing that was dropped with them i
 }
 
 test "Undo is offered for a chosen file too, until the text next changes" {
-  tab = open_draft()
+  tab = open_with_files()
   tab.type(css("input[type=file]"), "bob.txt")
   expect tab.value(field) == "10:00 Bob"
   tab.press("escape")
@@ -325,7 +290,7 @@ test "Undo is offered for a chosen file too, until the text next changes" {
 
 test "a chosen order of day and month outlasts a paste, but not emptying the text" {
   both = "Found 2 messages from Ann and Bob, between <day>, 09:00 and <day>, 09:05."
-  tab = open_draft()
+  tab = open_with_files()
   tab.paste(field, "\n3/2/27 09:05 Bob")
   expect text_of(tab, ".summary") == both.replace("<day>", "Wed 3 Feb")
   tab.type(field, "")
@@ -338,7 +303,7 @@ test "a chat leaves no trace outside the page, and is gone after a reload" {
   tab.type("Cutoff", "11")
   tab.type(css(".log input[type=search]"), "Cy")
   tab.click("Paste your chat")
-  expect tab.value("Times and senders") == small_chat
+  expect tab.value(field) == small_chat
   tab.hide()
   tab.show()
   for area in TabStorageArea.all { expect tab.stored_keys(area) == [] }
@@ -348,7 +313,7 @@ test "a chat leaves no trace outside the page, and is gone after a reload" {
   tab.reload()
   expect text_of(tab, ".ticker") == "Mon 4 Jan, 09:02 · Priya"
   tab.click("Paste your chat")
-  expect tab.value("Times and senders") == ""
+  expect tab.value(field) == ""
 }
 
 test "on a phone, the dialog fits across, with its warning and its main button in sight" {
@@ -363,9 +328,6 @@ test "on a phone, the dialog fits across, with its warning and its main button i
   button = tab.bounding_box("Make the weather")
   expect button.y + button.height < 640.0
 }
-
-// The left-out lines that are in the warning color.
-fn warnings(tab: BrowserTab) -> List<Text> { left_out(tab, ".warning:is(li)") }
 
 test "a log line that's quoted in an export is listed, and gives nobody its date" {
   (heading, number, day) = each(("", 3, "Day 1"), ("Today|", 4, "Fri 8 Jan"))

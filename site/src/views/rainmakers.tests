@@ -1,5 +1,7 @@
 import test_tabs { BrowserTab, css, open_blank_tab, wait }
-import ../page_helpers { open_chat, replay_of, small_chat, text_of }
+import ../page_helpers {
+  open_at_half_an_hour, open_chat, paste_chat, replay_of, small_chat, storms_in, text_of,
+}
 
 with test_tabs
 
@@ -26,15 +28,6 @@ const storms_with_bot: List<Text> = [
   "Watch storm 2 Mon 4 Jan, 12:00 Monologue Builds Builds 1 0 s",
   "Watch storm 3 Mon 4 Jan, 15:00 Pile-on Ann Bob 3 2 min",
 ]
-
-fn open_at_half_an_hour(text: Str) -> BrowserTab {
-  tab = open_chat(text)
-  tab.type("Cutoff", "9")
-  expect text_of(tab, ".cutoff b") == "30 min"
-  tab
-}
-
-fn storms_in(tab: BrowserTab) -> List<Text> { tab.texts(css(".log tbody tr")) }
 
 fn muted_in(tab: BrowserTab) -> Text { text_of(tab, ".muted-people li") }
 
@@ -206,8 +199,7 @@ test "on a phone, a long name and its button are in view together" {
   tab.add_touch_screen()
   tab.visit("/")
   tab.set_frame_rate(5)
-  tab.click("Paste your chat")
-  tab.paste("Times and senders", "9:00 {first}\n9:01 {second}\n9:02 Ann")
+  paste_chat(tab, "9:00 {first}\n9:01 {second}\n9:02 Ann")
   tab.click("Make the weather")
   tab.tap("Mute {second}")
   for width in [320, 360, 660, 1000] {

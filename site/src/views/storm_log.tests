@@ -1,11 +1,11 @@
 import test_tabs { becomes_true, css }
-import ../page_helpers { open_chat, small_chat, text_of }
+import ../page_helpers { open_chat, small_chat, storms_in, text_of }
 
 with test_tabs
 
 test "the log lists every storm, and any of them can be watched" {
   tab = open_chat(small_chat)
-  expect tab.texts(css(".log tbody tr")) == [
+  expect storms_in(tab) == [
     "Watch storm 1 Mon 1 Feb, 09:00 Duet Ann Bob 3 3 min",
     "Watch storm 2 Mon 1 Feb, 10:00 Pile-on Bob Bob 4 2 min",
     "Watch storm 3 Mon 1 Feb, 12:00 Monologue Cy Cy 2 1 min",
