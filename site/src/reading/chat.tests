@@ -1,21 +1,4 @@
-import time
-
-fn log_of(chat: Chat) -> List<Text> {
-  chat.messages.map(message => {
-    moment = Moment.checked_from_ms(message.at * 1000) else panic("the time is out of range")
-    "{time.format(moment)[..16]} {chat.people[message.sender]}"
-  })
-}
-
-// Reads lines that have a bar between each and the next. 8 January 2027 is a Friday.
-fn read_barred(lines: Str, copied_on: Str = "2027-01-08") -> Chat {
-  date = Date.parse(copied_on) else panic("that isn't a date")
-  read_chat(lines.replace("|", "\n"), copied_on: date)
-}
-
-fn problems_in(chat: Chat) -> List<(Int, Problem)> {
-  chat.skipped.map(line => (line.line_number, line.problem))
-}
+import ./tests/helpers { brief_log_of, log_of, problems_in, read_barred }
 
 test "messages come out in their pasted order, and a name's case doesn't matter" {
   chat = read_chat("2027-01-05 09:00 Zoë\r\n\r\n2027-01-04 10:00 Bob\r\n2027-01-04 10:00 ZOË")
@@ -330,11 +313,6 @@ test "names above their times count only if that's the commonest layout" {
 test "the next sender's name isn't a message's text" {
   chat = read_barred("Monday|Ann|  9:00|Bob|  9:01|Cy|  9:02|Wednesday|Ann|  9:03")
   expect log_of(chat).last() == "1970-01-03T09:03 Ann" and chat.skipped.is_empty()
-}
-
-// Gives each message's day of the month, time and sender.
-fn brief_log_of(lines: Str) -> Text {
-  log_of(read_barred(lines)).map(entry => copy entry[8..]).join(", ")
 }
 
 test "a follow-up falls from 0 to 10 minutes after the message above, in any half of the day" {

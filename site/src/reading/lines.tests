@@ -1,4 +1,4 @@
-fn read_line(line: Str) -> Line { read_lines([line])[0] }
+import ./tests/helpers { read_line }
 
 fn name_in(line: Str) -> Text? {
   :stamped(stamp) = read_line(line) else return none
