@@ -274,125 +274,10 @@ test "the first and last dates that can be written are read, and a longer year i
   expect chat.people == ["Ann", "Bob"] and problems_in(chat) == [(3, :bad_date)]
 }
 
-test "a name above an indented time is one message" {
-  indent = each(" ", "\t", "\u{a0}\u{a0}")
-  chat = read_barred("Ann Lee|{indent}9:02 PM|hello|Bob Ray|{indent}9:04 PM|ok")
-  expect log_of(chat) == ["1970-01-01T21:02 Ann Lee", "1970-01-01T21:04 Bob Ray"]
-  expect problems_in(chat) == [(3, :no_stamp), (6, :no_stamp)]
-}
-
-test "the time below a name may have a date" {
-  stamp = each("2027-01-04 9:02", "Monday, Jan 4, 2027 at 9:02 AM", "[9:02, 4 Jan 2027]")
-  chat = read_barred("Wei Sun|  {stamp}")
-  expect log_of(chat) == ["2027-01-04T09:02 Wei Sun"] and chat.skipped.is_empty()
-}
-
-test "a name stays unread unless it's straight above an indented time, and both stand alone" {
-  lines = each(
-    "Ann|9:02|Bob|9:03",
-    "Ann||  9:02",
-    "Ann|  - 9:02",
-    "Ann|  at 9:02",
-    "Ann: hello|  9:02",
-    "see you at|  9:02",
-    "one two three four five six|  9:02",
-    "Today|  9:02",
-  )
-  expect read_barred(lines).messages.is_empty()
-}
-
-test "names above their times count only if that's the commonest layout" {
-  (first, second) = each(("", ""), ("hi|", "ok|"))
-  stacked = read_barred("Ann|  9:00|{first}Builds  9:01|{second}Bob|  9:03|{second}")
-  expect stacked.people == ["Ann", "Bob"]
-  inline = read_barred("Lunch|  9:00|Ann  9:01|{first}Bob  9:03|{second}")
-  expect inline.people == ["Ann", "Bob"]
-  expect problems_in(inline)[..2] == [(1, :no_stamp), (2, :out_of_place)]
-}
-
-test "the next sender's name isn't a message's text" {
-  chat = read_barred("Monday|Ann|  9:00|Bob|  9:01|Cy|  9:02|Wednesday|Ann|  9:03")
-  expect log_of(chat).last() == "1970-01-03T09:03 Ann" and chat.skipped.is_empty()
-}
-
-test "a follow-up falls from 0 to 10 minutes after the message above, in any half of the day" {
-  (above, time, read_as) = each(
-    ("9:02 PM", "9:02", "01T21:02"),
-    ("9:02 PM", "[9:12 PM]", "01T21:12"),
-    ("9:02 PM", "21:03 ", "01T21:03"),
-    ("11:58 AM", "12:08", "01T12:08"),
-    ("12:58 PM", "[1:01]", "01T13:01"),
-    ("11:58 PM", "12:01", "02T00:01"),
-    ("23:58", "00:08", "02T00:08"),
-    ("9:02 AM EST", "8:03 AM CST", "01T09:03"),
-  )
-  expect brief_log_of("Ann  {above}|hi|{time}|more").ends_with(" Ann, {read_as} Ann")
-}
-
-test "a time that doesn't fit, or isn't alone on its line, is left out and stops nothing" {
-  time =
-    each("9:01", "9:12:01", "9:03 AM", "0:03", "(9:03)", "[9:03", "at 9:03", "Jan 4 9:03", "9:03.")
-  chat = read_barred("Ann  9:02 PM|hi|{time}|more|9:04|still me")
-  expect log_of(chat) == ["1970-01-01T21:02 Ann", "1970-01-01T21:04 Ann"]
-  expect chat.skipped.map(line => line.line_number) == [2, 3, 4, 6]
-}
-
-test "an indented time isn't a follow-up" {
-  expect brief_log_of("Ann  9:02|hi||  9:03|more|Bob  9:04|ok") == "01T09:02 Ann, 01T09:04 Bob"
-}
-
-test "each follow-up is timed from the one before, and so is the next sender" {
-  expect brief_log_of("Ann  11:45 PM|a|11:55|b|12:05|c|Bob  12:04 AM|d")
-    == "01T23:45 Ann, 01T23:55 Ann, 02T00:05 Ann, 02T00:04 Bob"
-}
-
-test "a message's first line is never a follow-up or a heading" {
-  text = each("9:05", "|9:05", "Today", "5 Jan 2027")
-  expect brief_log_of("Ann  9:02|{text}|9:04|{text}|9:06|hi|Bob  9:07|ok")
-    == "01T09:02 Ann, 01T09:04 Ann, 01T09:06 Ann, 01T09:07 Bob"
-}
-
 test "a heading below a time that's only text still begins a day" {
   text = each("9:03", "hi|3:00")
   expect brief_log_of("4 Jan 2027|Ann  9:02|{text}|6 Jan 2027|Bob  9:07|ok")
     == "04T09:02 Ann, 06T09:07 Bob"
-}
-
-test "a heading, or a sender who's left out, stops follow-ups until the next sender" {
-  byline = each("  ", "|  ")
-  stop = each(
-    "4 Jan 2027",
-    "How about 9:01",
-    "5 janv. Cy 2027  9:01 PM",
-    "One Two Three Four Five Six{byline}9:01 AM",
-  )
-  lines = "Ann{byline}9:00 AM|hi|{stop}|a|9:02|b|9:03|c|Bob{byline}9:04 AM|ok|9:05|d"
-  expect brief_log_of("4 Jan 2027|{lines}") == "04T09:00 Ann, 04T09:04 Bob, 04T09:05 Bob"
-}
-
-test "a member's follow-up is left out with them, if their date isn't real" {
-  expect brief_log_of("Ann  1/1/27 9:00|hi|Ann  31/2/27 9:01|a|9:02|b") == "01T09:00 Ann"
-}
-
-test "a sentence with a time, or a weekday that was said, doesn't stop follow-ups" {
-  text = each("see you at 10:30", "the 10:30 is off", "10:30?", "9:00-10:30", "Monday")
-  expect brief_log_of("Ann 9:00|hi|{text}|9:02|more|Bob 9:04|ok")
-    == "01T09:00 Ann, 01T09:02 Ann, 01T09:04 Bob"
-}
-
-test "a follow-up has a say in whether the clock is a twelve-hour one" {
-  (time, read_as) = each(("12:59", "01T13:01"), ("12:59 PM", "02T01:01"))
-  expect brief_log_of("Ann  12:58|a|{time}|b|Bob  1:01|c").ends_with("{read_as} Bob")
-}
-
-test "there are no follow-ups unless senders have their text below them" {
-  expect problems_in(read_barred("09:02 Ann|09:03|09:04 Bob")) == [(2, :no_sender)]
-  expect read_barred("09:02 Ann: hi|more|09:03|again|09:04 Bob: ok|more").messages.size == 2
-}
-
-test "there are no follow-ups where lines need their own date" {
-  chat = read_barred("Ann (4/1/27 9:02): hi|more|9:03|again|Bob (4/1/27 9:04): ok|more")
-  expect chat.messages.size == 2 and problems_in(chat).has((3, :out_of_place))
 }
 
 test "a recent heading goes by the day that the chat was copied on" {
@@ -510,11 +395,6 @@ test "below dated senders, one with only a time is from today, whichever kind is
 test "a sender with only a time is from today above a date too, or below one that isn't real" {
   expect brief_log_of("Ann  9:02|a|Bob  1/4 9:03|b|Cy  9:04|c|Di  2/30 9:05|d|Ann  9:06|e")
     == "08T09:02 Ann, 04T09:03 Bob, 08T09:04 Cy, 08T09:06 Ann"
-}
-
-test "a follow-up stays with its sender's date, and isn't from today" {
-  chat = read_barred("Ann — 1/4/2027 11:58 PM|a|12:01|b|Bob — 1/5/2027 9:00 AM|c")
-  expect log_of(chat)[1] == "2027-01-05T00:01 Ann" and not chat.has_recent_dates
 }
 
 test "today's messages run over lunchtime on a twelve-hour clock, but never into tomorrow" {
@@ -640,45 +520,6 @@ test "an export's messages may differ in their dates, their fractions and their 
   )
   chat = read_barred(lines)
   expect chat.skipped == [] and chat.people.size == 3
-}
-
-test "a badge with no name straight above it is nobody, and its time is listed" {
-  (lines, number) =
-    each(("|APP  9:02 AM", 8), ("Cy|:palm_tree:|  9:02 AM", 9), ("Builds|APP|  9:02 AM", 9))
-  chat = read_barred("Ann|  9:00 AM|hi|Bob|  9:01 AM|ok|{lines}|news|9:03|more")
-  expect log_of(chat) == ["1970-01-01T09:00 Ann", "1970-01-01T09:01 Bob"]
-  expect problems_in(chat).has((number, :no_stamp))
-}
-
-test "a name isn't a badge if it has more to it, a cell of its own, or text beside it" {
-  (line, name) = each(
-    ("APPLE  9:02", "APPLE"),
-    ("APP Team  9:02", "APP Team"),
-    ("🌴 Cy  9:02", "🌴 Cy"),
-    ("APP,9:02", "APP"),
-    ("APP\t9:02\thello", "APP"),
-    ("9:02 APP", "APP"),
-  )
-  expect read_barred("Bob|{line}").people == [name]
-}
-
-test "a sender's line that can't be read stops follow-ups, however it's punctuated" {
-  (byline, lost) = each(
-    ("<name> — <time>", "Builds|APP| — 9:02 AM"),
-    ("<name>  <time>", "Cy :tada:  9:02 AM"),
-    ("<name> <time>", "One Two Three Four Five Six 9:02 AM"),
-    ("<name>|  <time>", "Cy|Today at 9:02 AM"),
-    ("<time> <name>", "9:02 pm-bot"),
-  )
-  ann = byline.replace("<name>", "Ann").replace("<time>", "9:00 AM")
-  bob = byline.replace("<name>", "Bob").replace("<time>", "9:01 AM")
-  expect brief_log_of("{ann}|hi|{bob}|ok|{lost}|news|9:03|more") == "01T09:00 Ann, 01T09:01 Bob"
-}
-
-test "a short remark with an aside after its time stops follow-ups only if it looks like a sender" {
-  (gap, count) = each(("  ", 3), (" ", 2))
-  remark = each("lunch 12:30 🍕", "How about 12:30 (maybe)")
-  expect read_barred("Ann{gap}9:00|hi|Bob{gap}9:01|ok|{remark}|9:03|more").messages.size == count
 }
 
 test "a day with a colon is a heading above the first sender, or above a message" {

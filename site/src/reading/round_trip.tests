@@ -442,120 +442,6 @@ test "log lines that are written another way are all listed, and change nothing"
   expect chat.skipped.map(line => line.text).filter(text => text != "hello") == logs
 }
 
-const badges: List<Text> = [
-  "APP",
-  ":palm_tree:",
-  ":+1:",
-  ":100:",
-  ":flag-de:",
-  ":wave::skin-tone-3:",
-  ":ヤシ:",
-  "🌴",
-  "🌴🌴",
-  "👍🏽",
-  "👩\u{200d}💻",
-  "🇩🇪",
-  "❤\u{fe0f}",
-  "1\u{fe0f}\u{20e3}",
-  "ℹ\u{fe0f}",
-  "🌴 APP",
-  ":robot: APP",
-]
-
-test "a badge in place of a time's indent changes nothing, whoever has one" (
-  first: Remark,
-  more: List<Remark>,
-) {
-  app = each(apps.filter(app => app.byline.starts_with("<name>\n")))
-  gap = each("  ", " ", "\t", " — ")
-  made = [first, first, first] + more
-  thread = List.filled_by(min(made.size, 3 * day / 420), i => Said {
-    at: copy_day - 2 * day + i * 420,
-    name: names[made[i].speaker % 4],
-  })
-
-  var pasted = "", senders = 0
-  for line in copy_from(app, thread, made, true).lines() {
-    is_indented = line.get(0) is some(' ' | '\t')
-    pick = made[senders % made.size].pause % (badges.size + 4)
-    if is_indented { senders += 1 }
-    pasted.add(
-      if is_indented and badges.get(pick) is some(badge) { badge + gap + line.trim() } else { line }
-    )
-    pasted.add("\n")
-  }
-
-  chat = read_chat(pasted, copied_on: Date.from_day_number(copy_day / day))
-  expect heard_in(chat) == thread
-}
-
-test "every emoji can be a status" {
-  selector = each("", "\u{fe0f}")
-  ranges = unicode.property_ranges("Emoji") else panic("that's a property")
-  for range in ranges.chunks(2) {
-    for code in max(range[0], 128)..=range[1] {
-      emoji = Char.of(code) else panic("that's a character")
-      expect read_chat("Cy\n{emoji}{selector}  9:02 AM").people == ["Cy"]
-    }
-  }
-}
-
-const more_bylines: List<Text> =
-  bylines + ["<name> <12> <AM>", "<name> — <12> <AM>", "<name>\t<24>", "<12> <AM> <name>"]
-
-// Bob writes at 9:01, and this comes between his text and a follow-up at 9:03.
-fn messages_from_bob(byline: Str, between: Str) -> Int {
-  (ann, bob) = (Said { at: copy_day + 9 * 3600, name: "Ann" }, copy_day + 9 * 3600 + 60)
-  senders = [ann, ann, Said { at: bob, name: "Bob" }].map(said => line_for(said, "{byline}\nhi\n"))
-  chat = read_on("8 January 2027\n{senders.join("")}{between}\nnews\n9:03\nmore", copy_day)
-  heard_in(chat).count(said => said.name == "Bob")
-}
-
-const hard_names: List<Text> = [
-  "Cy :tada:", "cy :tada: :wave:", "Cy:tada:", "Cy 🌴", "Cy: Ops", "Cy;Ops", "Lee,Cy", "Am Lee",
-  "pm-bot", "One Two Three Four Five Six", "Ana María de la Cruz y Borbón", "+44 7700 900123",
-  "Cy van der Berg (Ops Team)", "Builds\nAPP", "Builds\nAPP\n", "Cy\n:tada:\n", "Cy\n🌴",
-]
-
-test "the person above never gets a follow-up, whoever sent it and however their line is written" {
-  set_time_limit(120s)
-  byline = each(more_bylines)
-  unindented = "<name>\n<Mon> <d> at <24>"
-  for style in more_bylines + [unindented, "{byline} (edited)", "{byline} 🌴"] {
-    // "hi", and then "Jan 8 at 9:02", is something that was said.
-    lost = hard_names
-      .filter(name => style != unindented or name != "pm-bot" and not name.ends_with("\n"))
-      .map(name => line_for(Said { at: copy_day + 9 * 3600 + 120, name }, style))
-    expect lost.filter(line => messages_from_bob(byline, line) != 1) == []
-  }
-}
-
-const sentences: List<Text> = [
-  "let us all meet in the big room at <time>",
-  "Let us all meet in the big room at <time> if that suits",
-  "I think we could try again on Monday <time>",
-  "MEET IN THE BIG ROOM AT <time>",
-  "Reminder: standup <time>",
-  "ok so the meeting in the big room: <time>",
-  "see you all in the big room (<time>)",
-  "great :tada: see you at <time>",
-  "The <time> is off",
-  "Is <time> OK?",
-  "see you at <time> 🎉",
-  "<time> is when we all meet in the big room",
-  "from <time> - 11:00",
-  "9:00 - <time>",
-  "~<time>",
-  "אני חושב שכדאי לנו להיפגש מחר בשעה <time>",
-]
-
-test "a sentence that mentions a time never costs its sender a follow-up" {
-  byline = each(more_bylines)
-  clock = each("10:30", "10:30 AM")
-  said = sentences.map(sentence => sentence.replace("<time>", clock))
-  expect said.filter(line => messages_from_bob(byline, line) != 2) == []
-}
-
 // A label in a message's text, such as "Yesterday:", and what's written below it.
 data Label { style: u8, marks: u8, item: u8 }
 

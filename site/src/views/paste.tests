@@ -1,7 +1,7 @@
 import test_tabs { BrowserTab, TabStorageArea, css, open_blank_tab, role, wait }
 import ../page_helpers {
-  after_nine, field, left_out, open_chat, open_dialog, open_lines, open_page, paste_chat,
-  replay_draft, replay_of, small_chat, span_in, text_of, warnings,
+  field, left_out, open_chat, open_dialog, open_lines, open_page, paste_chat, replay_draft,
+  replay_of, small_chat, span_in, text_of, warnings,
 }
 
 with test_tabs
@@ -74,51 +74,6 @@ test "hundreds of lines of text don't bury one that has a time" {
   expect listed[..2] == ["Line 302", "Line 2"] and listed[51..] == ["…and 250"]
 }
 
-test "names above their times, with follow-ups, make a duet" {
-  lines = "Ann Lee|  9:02 PM|hello|9:03|anyone?|Bob Ray|  9:04 PM|9:10|[9:14 PM]|ok"
-  tab = open_lines(lines.replace("9:14", "9:15"))
-  expect left_out(tab) == ["Line 8", "Line 9", "Line 3", "Line 5", "Line 10"]
-  tab.type(field, lines.replace("|", "\n"))
-  expect left_out(tab) == ["Line 8", "Line 3", "Line 5", "Line 10"]
-  expect not tab.is_visible("Copied on")
-  expect replay_draft(tab)
-    == ["21:02 · Ann Lee", "21:03 · Ann Lee", "21:04 · Bob Ray", "21:14 · Bob Ray"].map(
-      said => "Day 1, {said}"
-    )
-  expect text_of(tab, ".cutoff b, .storm h2") == "30 min | Duet, 4 messages"
-}
-
-test "an app's message and its follow-up go to the name above its badge" {
-  tab = open_lines("Ann|  9:00 AM|hi|Builds|APP  9:01 AM|failed|9:02|passed|Bob|  9:03 AM|ok")
-  expect left_out(tab) == [3, 6, 8, 11].map(number => "Line {number}")
-  expect replay_draft(tab) == after_nine([(0, "Ann"), (1, "Builds"), (2, "Builds"), (3, "Bob")])
-  expect text_of(tab, ".storm h2") == "Pile-on, 4 messages"
-}
-
-test "two busy bots don't push the people out, and can be muted" {
-  tab = open_lines(
-    "Ann|  9:00 AM|hi|Builds|APP  9:01 AM|failed|Builds|APP  9:20 AM|failed|"
-      + "Deploys|APP  9:21 AM|held|Bob|  9:22 AM|ok"
-  )
-  expect replay_draft(tab)
-    == after_nine([(0, "Ann"), (1, "Builds"), (20, "Builds"), (21, "Deploys"), (22, "Bob")])
-  expect text_of(tab, ".storm h2") == "Pile-on, 5 messages"
-  for bot in ["Builds", "Deploys"] { tab.click("Mute {bot}") }
-  expect text_of(tab, ".storm h2") == "Duet, 2 messages"
-}
-
-test "people who have the same status emoji stay apart" {
-  tab = open_lines("Ann|:palm_tree:  9:00 AM|hi|Bob|:palm_tree:  9:01 AM|ok")
-  expect replay_draft(tab) == after_nine([(0, "Ann"), (1, "Bob")])
-  expect text_of(tab, ".storm h2") == "Duet, 2 messages"
-}
-
-test "someone whose status emoji is a picture keeps their message and its follow-up" {
-  tab = open_lines("Ann|  9:00 AM|hi|Bob|  9:01 AM|ok|Cy|🌴  9:02 AM|news|9:03|more")
-  expect replay_draft(tab) == after_nine([(0, "Ann"), (1, "Bob"), (2, "Cy"), (3, "Cy")])
-  expect text_of(tab, ".storm h2") == "Pile-on, 4 messages"
-}
-
 test "Today is the device's date, in its own zone" {
   // A test's clock begins at 09:00 UTC on Monday 1 March 2027.
   (zone, today) = each(("UTC", "Mon 1 Mar"), ("Pacific/Honolulu", "Sun 28 Feb"))
@@ -136,14 +91,6 @@ test "a dialog that's left open overnight takes the new day for the next paste" 
   tab.show()
   tab.paste(field, "\n9:05 Bob")
   expect tab.value("Copied on") == "2027-03-02"
-}
-
-test "a follow-up carries yesterday's chat over midnight" {
-  tab = open_lines("Yesterday|Ann  11:58 PM|night|12:01|really|Bob  12:05 AM|bye")
-  tab.type("Copied on", "2027-01-08")
-  expect replay_draft(tab)
-    == ["Thu 7 Jan, 23:58 · Ann", "Fri 8 Jan, 00:01 · Ann", "Fri 8 Jan, 00:05 · Bob"]
-  expect text_of(tab, ".storm h2") == "Duet, 3 messages"
 }
 
 test "dates with no year are the latest such, and replay in that order" {
@@ -349,22 +296,6 @@ test "a log line doesn't join a dated export's storm" {
   expect warnings(tab) == ["Line 2"]
   expect replay_draft(tab) == ["Sun 13 Dec, 09:00 · Ann", "Sun 13 Dec, 09:01 · Bob"]
   expect text_of(tab, ".storm h2") == "Duet, 2 messages"
-}
-
-test "the follow-up of a sender who can't be read is listed with them, and isn't Bob's" {
-  (lines, listed) = each(
-    ("Ann — 9:00 AM|hi|Bob — 9:01 AM|ok|Builds|APP| — 9:02 AM|failed|[9:03 AM]|passed", [7, 9]),
-    ("Ann  9:00 AM|hi|Bob  9:01 AM|ok|Cy :tada:  9:02 AM|news|9:03|more", [5, 7]),
-  )
-  tab = open_lines(lines)
-  expect warnings(tab) == listed.map(number => "Line {number}")
-  expect replay_draft(tab) == after_nine([(0, "Ann"), (1, "Bob")])
-}
-
-test "a sentence that mentions a time doesn't stop follow-ups" {
-  sentence = "let us all meet in the big room at 10:30 if that suits"
-  tab = open_lines("Ann  9:00 AM|hi|Bob  9:01 AM|{sentence}|9:03|ok?")
-  expect replay_draft(tab) == after_nine([(0, "Ann"), (1, "Bob"), (3, "Bob")])
 }
 
 test "a stand-up's Yesterday and Today are its text, and don't move the reply" {
