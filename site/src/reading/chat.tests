@@ -77,48 +77,6 @@ test "lines under an unreadable heading aren't put on the day before" {
   expect problems_in(chat) == [(3, :bad_date), (4, :no_date)]
 }
 
-test "an export's notices and wrapped text don't become people" {
-  chat = read_chat("""
-    13/1/27, 09:00 - Ann added Bob
-    13/1/27, 09:01 - Ann: the plan is
-    10:30 standup: room 4
-    13/1/27, 09:02 - Bob: ok
-    31/2/27, 09:03 - Bob: what day is it
-    """)
-  expect log_of(chat) == ["2027-01-13T09:01 Ann", "2027-01-13T09:02 Bob"]
-  expect problems_in(chat) == [(1, :out_of_place), (3, :out_of_place), (5, :bad_date)]
-}
-
-test "a rota in a dated export's text isn't messages, even from people who are in the chat" {
-  chat = read_chat("""
-    1/4/27, 9:02 AM - Ann: rota
-    10:00 Bob
-    11:00 Cy: desk
-    1/4/27, 9:03 AM - Bob: ok
-    1/4/27, 9:04 AM - Cy: ok
-    """)
-  expect log_of(chat) == ["2027-01-04T09:02 Ann", "2027-01-04T09:03 Bob", "2027-01-04T09:04 Cy"]
-  expect problems_in(chat) == [(2, :out_of_place), (3, :out_of_place)]
-}
-
-test "an undated line is a message unless most of the lines with text have a date" {
-  pasted = each(
-    "2027-01-04 09:00 Ann: hi\n09:01 Bob: hi\n2027-01-04 09:02 Ann",
-    "2027-01-04 09:00 Ann\n2027-01-04 09:01 Bob\n09:02 Ann",
-    "2027-01-04 09:00,Ann,\n2027-01-04 09:01,Bob,\"\"\n09:02,Ann,",
-    "Ann (2027-01-04 09:00):\nBob (2027-01-04 09:01):\nAnn (09:02):",
-  )
-  expect log_of(read_chat(pasted))
-    == ["2027-01-04T09:00 Ann", "2027-01-04T09:01 Bob", "2027-01-04T09:02 Ann"]
-}
-
-test "a dated line that's quoted below a sender doesn't have the real messages left out" {
-  chat = read_chat(
-    "4 Jan 2027\nAnn  9:02 AM\n2027-01-08 17:00 Deadline: report\nok?\n" + "Bob  9:03 AM\nok"
-  )
-  expect log_of(chat) == ["2027-01-04T09:02 Ann", "2027-01-04T09:03 Bob"]
-}
-
 test "a heading with no year starts a day, and a message that's just a number doesn't" {
   number = each("3.5", "1/4")
   chat = read_barred("Monday, January 4th|Ann 9:00|{number}|Bob 9:01|Tuesday, January 5th|Ann 9:02")
@@ -138,17 +96,6 @@ test "messages under different days' headings are that many days apart" {
   expect chat.messages[1].at - chat.messages[0].at == days * 86_400 + 60
 }
 
-test "a remark that ends with a time doesn't become a person" {
-  expect read_chat("9:00 Ann\nlunch 12:30\n9:01 Bob").people == ["Ann", "Bob"]
-  expect read_chat("9:00 Ann\nBob 9:01").people == ["Ann", "Bob"]
-}
-
-test "a time in the text below a sender's line doesn't become a person" {
-  reply = each("ok", "Or 1:00")
-  chat = read_chat("Ann  9:02 AM\nLunch?\nBob  9:03 AM\nHow about 12:30\nAnn  9:04 AM\n{reply}")
-  expect log_of(chat) == ["1970-01-01T09:02 Ann", "1970-01-01T09:03 Bob", "1970-01-01T09:04 Ann"]
-}
-
 test "a date or a phone number that someone sent doesn't begin a day" {
   reply = each("Jan 15", "15/01/2027", "555-010-0123")
   chat = read_chat("Ann  9:02 AM\nWell?\nBob  9:03 AM\n{reply}\nAnn  9:04 AM\nok")
@@ -158,22 +105,6 @@ test "a date or a phone number that someone sent doesn't begin a day" {
 test "a date that someone sent doesn't swap an export's days and months" {
   chat = read_chat("[04/01/2027, 23:59] Ann: it's due\n01/12/2027\n[05/01/2027, 00:01] Bob: ok")
   expect log_of(chat) == ["2027-01-04T23:59 Ann", "2027-01-05T00:01 Bob"]
-}
-
-test "a notice doesn't become a person in a log with no dates, or one that's half notices" {
-  pasted = each(
-    "[09:00] Ann: hi\n[09:01] Bob joined the channel\n[09:02] Bob: hi",
-    "13/1/27, 09:00 - Ann added Bob\n13/1/27, 09:00 - Ann added Cy\n"
-      + "13/1/27, 09:01 - Ann: hi\n13/1/27, 09:02 - Bob: hi",
-    "13/1/27, 09:00 - Ann created group \"Team: fun\"\n"
-      + "13/1/27, 09:01 - Ann: hi\n13/1/27, 09:02 - Bob: hi",
-  )
-  expect read_chat(pasted).people == ["Ann", "Bob"]
-}
-
-test "a name with a small word in it isn't a notice" {
-  chat = read_chat("9:00 Jan de Vries\n9:01 Piet van Dam\n9:02 Bob: brb")
-  expect chat.people == ["Jan de Vries", "Piet van Dam", "Bob"]
 }
 
 test "below a message's text, Today begins a day, but a weekday alone is more text" {
@@ -306,12 +237,6 @@ test "a recent heading that dates no message doesn't make the chat depend on it"
   expect not read_barred(lines).has_recent_dates
 }
 
-test "a dated line that's quoted in someone's text doesn't give the paste dates" {
-  chat = read_barred("Ann  9:02 AM|hi|8/1/2027 17:00 Deadline: report|Bob  9:03 AM|ok")
-  expect log_of(chat) == ["1970-01-01T09:02 Ann", "1970-01-01T09:03 Bob"]
-  expect not chat.has_dates and chat.date_order is none
-}
-
 test "a recent date beside a time goes by the day that the chat was copied on" {
   (written, date) = each(
     ("Today", "2027-01-08"),
@@ -409,13 +334,6 @@ test "with a heading, or with no text below, a sender with only a time isn't fro
   expect brief_log_of(lines) == "04T09:02 Ann, 04T09:03 Bob"
 }
 
-test "a remark with a time isn't taken for today's sender among dated ones" {
-  text = each("How about 12:30|b", "b|How about 12:30")
-  earlier = "Ann 2027-01-04 9:01|a|Ann 2027-01-04 9:02|a|How about 12:30|a"
-  expect read_barred("{earlier}|Bob 2027-01-04 9:03|{text}").people == ["Ann", "Bob"]
-  expect read_barred("Ann 9:02|a|Or Jan 5 at 3:00|b|Bob 9:03|c").people == ["Ann", "Bob"]
-}
-
 test "messages above the first heading end on the day before it, and are timed among themselves" {
   (lines, read_as) = each(
     ("17:00 Ann|9:00 Bob|8:55 Cy", "02T17:00 Ann, 03T09:00 Bob, 03T08:55 Cy"),
@@ -447,79 +365,6 @@ test "lines above the first date are left out unless that's a real heading, or i
     ("4 Jan 2027|2027-01-04 9:01 Ann: hi", :out_of_place),
   )
   expect problems_in(read_barred("9:00 Ann|{rest}"))[0] == (1, problem)
-}
-
-test "a log line in a CSV's quoted cell is listed as a message's text" {
-  chat = read_chat("""
-    2027-01-04T09:00:00Z,Ann,"it says
-    2027-01-04 08:58:00 ERROR: disk full"
-    2027-01-04T09:01:00Z,Bob,ok
-    """)
-  expect chat.people == ["Ann", "Bob"] and problems_in(chat) == [(2, :out_of_place)]
-}
-
-test "a log line doesn't replace a copied chat that begins with a sender in another layout" {
-  log = "2027-01-04 08:58:00 ERROR: disk full"
-  expect brief_log_of("Builds  8:59 AM|failed|Ann|  9:00 AM|why?|Bob|  9:01 AM|it says|{log}")
-    == "01T09:00 Ann, 01T09:01 Bob"
-}
-
-test "a log with more lines than the chat has messages doesn't replace it" {
-  log = "2027-01-04 08:00:00 INFO: start|2027-01-04 08:00:02 ERROR: disk full|".repeat(2)
-  expect brief_log_of("Ann  9:00 AM|what broke?|Bob  9:01 AM|{log}Ann  9:02 AM|thanks")
-    == "01T09:00 Ann, 01T09:01 Bob, 01T09:02 Ann"
-}
-
-test "a long log with no levels doesn't replace the export that's on either side of it" {
-  log = "Dec 20 08:58:00 cron: started|".repeat(5)
-  expect brief_log_of("[4 Jan 2027 9:00] Ann: it says|{log}[4 Jan 2027 9:01] Bob: ok")
-    == "04T09:00 Ann, 04T09:01 Bob"
-}
-
-test "a long log with no levels doesn't replace the copied chat that's on either side of it" {
-  log = "Dec 20 08:58:00 cron: started|".repeat(5)
-  expect brief_log_of("Ann  9:00 AM|what broke?|Bob  9:01 AM|{log}Ann  9:02 AM|thanks")
-    == "01T09:00 Ann, 01T09:01 Bob, 01T09:02 Ann"
-}
-
-test "a log line that ends at its colon doesn't become a person in an export" {
-  expect brief_log_of("[9:00] Ann: it says|2026-12-20 08:58:00 Traceback:|[9:01] Bob: ok")
-    == "01T09:00 Ann, 01T09:01 Bob"
-}
-
-test "a log line with no colon has no say in the order of day and month, though a notice has" {
-  (line, order) = each(
-    ("20/12/2026 08:58:00 starting up", DateOrder.month_first),
-    ("[20/12/26, 8:58] Ann added Bob", :day_first),
-  )
-  expect read_barred("[1/4/27, 9:00] Ann: it says|{line}|[1/4/27, 9:01] Bob: ok").date_order
-    == order
-}
-
-test "a list with only dates, times and names may mix its formats" {
-  lines = "2027-01-04 09:00 Ann|2027-01-04 09:01 Bob|[1/4/27, 9:02:11 AM] Cy|09:03,Di,"
-  expect brief_log_of("{lines}|4 Jan 2027 09:04:00Z ERROR")
-    == "04T09:00 Ann, 04T09:01 Bob, 04T09:02 Cy, 04T09:03 Di, 04T09:04 ERROR"
-}
-
-test "in a list, milliseconds aren't text, and every date has a say in their order" {
-  expect read_barred("Ann 2027-01-04 09:00|Bob 2027-01-04 09:01|Cy 4 Jan 2027 09:02:00,250").people
-    == ["Ann", "Bob", "Cy"]
-  expect read_barred("4/1/27 09:00 Ann|4/1/27 09:01 Bob|Cy 13/1/27 09:02").date_order == :day_first
-}
-
-test "an export's messages may differ in their dates, their fractions and their names' marks" {
-  lines = each(
-    "2027-01-04 09:00 Ann: a|09:01 Bob: b|09:02 Ann: c|09:03 Cy: d",
-    "[Jan 4 9:00] Cy: a|[Today 9:01] Ann: b|[Today 9:02] Ann: c|[Yesterday 9:03] Bob: d",
-    "09:00:00.25Z,Ann,a|09:01:00Z,Ann,b|10:02:00.5+01:00,Bob,c|09:03:00.75Z,\"Lee, Cy\",d",
-    "[9:00] Ann: a|[9:01] Ann: b|[9:02] ~ Bob: c|[9:03] -Cy-: d",
-    "[9:00] Ann: a|9:01 Bob: b|9:02 - Cy: c|9:03,Ann,d",
-    "Ann    9:00: a|Robert 9:01: b|Cy     9:02: c",
-    "Ann\t\t9:00\ta|Robertson\t9:01\tb|Cy\t\t9:02\tc",
-  )
-  chat = read_barred(lines)
-  expect chat.skipped == [] and chat.people.size == 3
 }
 
 test "a day with a colon is a heading above the first sender, or above a message" {

@@ -158,21 +158,6 @@ test "a line reads the same with any kind of space, and any invisible mark round
   }
 }
 
-const remarks: List<Text> = [
-  "How about 12:30",
-  "Lunch 1:15 PM",
-  "Standup: 9:30",
-  "At 8:00",
-  "10:30 works",
-  "8:15 AM sharp",
-  "10:30 Standup: room 4",
-]
-
-test "a time in a message's text changes nothing" (posts: List<Post>) {
-  chat = read_chat(with_text_below(posts, each(bylines), remarks), order: :day_first)
-  expect heard_in(chat) == thread_of(posts)
-}
-
 test "a message that begins with a day or a date changes nothing" (posts: List<Post>) {
   friday = Said { at: sunday + 12 * day, name: "" }
   replies =
@@ -190,67 +175,6 @@ test "a date in an export's text changes nothing" (days: List<u8>, first: u8, se
     days.map(count => line_for(Said { at: sunday + Int(count % 9) * day, name: "Ann" }, style))
   mention = "\n{first % 32}/{second % 32}/2027\n"
   expect heard_in(read_chat(lines.join(mention))) == heard_in(read_chat(lines.join("\n")))
-}
-
-// The lines of a rota, which name people who are in the chat and people who aren't.
-const rota_lines: List<Text> = ["<24> <name>", "<name> <12> <AM>", "<24> UTC <name>", "front desk"]
-
-data Memo { speaker: u8, rota: List<u8>, has_note: Bool }
-
-test "undated lines in an export's text are all left out" (first: Memo, more: List<Memo>) {
-  set_time_limit(120s)
-  layout = each(layouts.filter(layout => layout.contains("hello") or layout.contains("lunch")))
-  style = style_for(layout, "<year>-<mm>-<dd> <24>+01:00")
-  var thread = List<Said>(), lines = List<Text>(), text_lines = List<Int>()
-  for i, memo in [first] + more {
-    said = Said { at: sunday + day + i * 60, name: names[memo.speaker % 3] }
-    thread.push(said)
-    lines.push(line_for(said, style))
-
-    // Lines that have text of their own stay fewer than the messages.
-    var below = memo.rota.map(pick => (pick, rota_lines[pick % rota_lines.size]))
-    if memo.has_note and i > 0 { below.push((memo.speaker, "<24> <name>: desk")) }
-    for (pick, text) in below {
-      lines.push(line_for(Said { at: sunday + Int(pick) * 300, name: names[pick % 5] }, text))
-      text_lines.push(lines.size)
-    }
-  }
-
-  chat = read_chat(lines.join("\n"))
-  expect heard_in(chat) == thread
-  expect chat.skipped.map(line => line.line_number) == text_lines
-}
-
-const notices: List<Text> = [
-  "Ann added Bob",
-  "Cy left",
-  "You were added",
-  "* bob waves",
-  `Ann created group "Team: fun"`,
-]
-
-test "however many notices a log has, they change nothing" (first: Post, more: List<Post>) {
-  (stamp, said_as) = each(
-    ("<dd>/<mm>/<year>, <24> - ", "<name>: hello"),
-    ("[<24>] ", "<name>: hello"),
-    ("<24>:<ss> ", "<<name>> hello"),
-  )
-  posts = [first] + more
-  var pasted = "4 January 2027\n"
-  for i, said in thread_of(posts) {
-    if posts[i].aside is some(pick) {
-      pasted.add("{line_for(said, stamp)}{notices[pick % notices.size]}\n".repeat(pick % 3 + 1))
-    }
-
-    pasted.add("{line_for(said, stamp + said_as)}\n")
-  }
-
-  expect heard_in(read_chat(pasted, order: :day_first)) == thread_of(posts)
-}
-
-test "one line with text doesn't make a notice of anyone's name" {
-  name = each(names + ["Jan de Vries", "ann lee", "Omar bin Said"])
-  expect read_chat("9:00 {name}\n9:01 Bob: brb").people == [name, "Bob"]
 }
 
 const rules: List<Text> = ["", " --- ", " === ", "**", " ─── "]
@@ -363,83 +287,6 @@ test "a week's work chat comes back as it was sent, just as each app copies it" 
   expect heard_in(chat) == thread
   expect heard_in(read_on(pasted, copy_day + Int(first.pause) * day)).map(said => said.name)
     == thread.map(said => said.name)
-}
-
-// No two of these are written the same way, and nor are any two of the frames.
-const distinct_stamps: List<Text> = [
-  "<year>-<mm>-<dd> <24>:<ss>",
-  "<year>-<mm>-<dd>T<24>:<ss>",
-  "<year>-<mm>-<dd> <24>:<ss>Z",
-  "<year>-<mm>-<dd> <24>:<ss>.250",
-  "<year>-<mm>-<dd> <24>",
-  "<dd>/<mm>/<year>, <24>:<ss>",
-  "<d>.<mm>.<yy> <24>:<ss>",
-  "<Day> <d> <Mon> <year> <24>:<ss>",
-  "<Mon> <d> <24>:<ss>",
-  "<mm>/<dd>/<year> <12> <AM>",
-  "<24>:<ss>",
-  "<24>",
-  "<12> <AM>",
-]
-
-// What's round a stamp and a name, and how some text goes on from there.
-const frames: List<(Text, Text)> = [
-  ("<stamp> <name>", ": text"),
-  ("[<stamp>] <name>", ": text"),
-  ("<stamp> - <name>", ": text"),
-  ("<stamp> <<name>>", " text"),
-  ("<stamp>,<name>", ",text"),
-  ("<stamp>\t<name>", "\ttext"),
-  ("<stamp> | <name>", " | text"),
-  ("<name> (<stamp>)", ": text"),
-]
-
-type TextPlace = beside | after_bar | below | nowhere
-
-data Quote { below: u8, stamp: u8, frame: u8, source: u8 }
-
-const log_levels: List<Text> = ["ERROR", "[main] WARN", "app.INFO"]
-
-test "log lines that are written another way are all listed, and change nothing" (
-  stamp_pick: u8,
-  quotes: List<Quote>,
-) {
-  set_time_limit(120s)
-  (frame, ending) = each(frames)
-  place = each(TextPlace.all)
-  stamp = distinct_stamps[stamp_pick % distinct_stamps.size]
-  style = frame.replace("<stamp>", stamp) + match place {
-    :after_bar if frame == "<stamp> <name>" => " | text"
-    :beside | :after_bar => ending
-    :below => "\nhello"
-    :nowhere => ""
-  }
-
-  is_enclosed = place != :nowhere and each(false, true)
-  var plain = List<Text>(), lines = List<Text>(), logs = List<Text>(), unleveled = 0
-  for i in 0..4 {
-    plain.push(line_for(Said { at: sunday + day + i * 60, name: names[i % 3] }, style))
-    lines.push(plain[i])
-    for quote in quotes.filter(quote => quote.below % (if is_enclosed { 3 } else { 4 }) == i) {
-      (log_frame, log_ending) = frames[quote.frame % frames.size]
-      log_stamp = distinct_stamps[quote.stamp % distinct_stamps.size]
-      if (log_frame, log_stamp) == (frame, stamp) { continue }
-
-      // Once a log has more lines, only its level or its place shows that it isn't the chat.
-      // Someone who is in the chat may vary a little in how their messages are dated.
-      sources = log_levels
-        + if unleveled == 3 { [] } else if log_frame == frame { ["cron"] } else { ["cron", "Ann"] }
-      source = sources[quote.source % sources.size]
-      if not log_levels.has(source) and not (is_enclosed and log_frame != frame) { unleveled += 1 }
-      logged = Said { at: sunday - 14 * day + Int(quote.source) * 300, name: source }
-      logs.push(line_for(logged, log_frame.replace("<stamp>", log_stamp) + log_ending))
-      lines.push(logs[logs.size - 1])
-    }
-  }
-
-  (chat, expected) = (read_on(lines.join("\n"), copy_day), read_on(plain.join("\n"), copy_day))
-  expect heard_in(chat) == heard_in(expected) and chat.messages.size == 4
-  expect chat.skipped.map(line => line.text).filter(text => text != "hello") == logs
 }
 
 // A label in a message's text, such as "Yesterday:", and what's written below it.

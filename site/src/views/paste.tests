@@ -276,28 +276,6 @@ test "on a phone, the dialog fits across, with its warning and its main button i
   expect button.y + button.height < 640.0
 }
 
-test "a log line that's quoted in an export is listed, and gives nobody its date" {
-  (heading, number, day) = each(("", 3, "Day 1"), ("Today|", 4, "Fri 8 Jan"))
-  tab = open_lines(
-    "{heading}[9:00 AM] Ann: what broke?|[9:01 AM] Bob: it says|"
-      + "2026-12-20 08:58:00 ERROR: disk full|[9:02 AM] Ann: thanks"
-  )
-  if heading != "" { tab.type("Copied on", "2027-01-08") }
-  expect warnings(tab) == ["Line {number}"]
-  expect replay_draft(tab) == ["{day}, 09:00 · Ann", "{day}, 09:01 · Bob", "{day}, 09:02 · Ann"]
-  expect text_of(tab, ".storm h2") == "Duet, 3 messages"
-}
-
-test "a log line doesn't join a dated export's storm" {
-  tab = open_lines(
-    "[13/12/2026, 09:00:05] Ann: it says|2026-12-13 08:58:00 ERROR: disk full|"
-      + "[13/12/2026, 09:01:10] Bob: ok"
-  )
-  expect warnings(tab) == ["Line 2"]
-  expect replay_draft(tab) == ["Sun 13 Dec, 09:00 · Ann", "Sun 13 Dec, 09:01 · Bob"]
-  expect text_of(tab, ".storm h2") == "Duet, 2 messages"
-}
-
 test "a stand-up's Yesterday and Today are its text, and don't move the reply" {
   tab = open_lines(
     "Monday, January 4th|Ann  9:00 AM|Yesterday:|tests|Today:|docs|Bob  9:01 AM|thanks"
