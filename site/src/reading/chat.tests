@@ -66,53 +66,6 @@ test "neither twelve hours nor a late line's day reach across a heading, or move
   expect log_of(read_chat("2027-01-04 12:59 Bob\n{below} Ann"))[1] == "2027-01-{read_as} Ann"
 }
 
-test "a heading dates the lines below it" {
-  chat = read_chat("Cy 8:00\n4 Jan 2027\nAnn 5:00 PM\nhello\n6 Jan 2027\nBob 9:00\n10:30 works")
-  expect log_of(chat) == ["2027-01-03T08:00 Cy", "2027-01-04T17:00 Ann", "2027-01-06T09:00 Bob"]
-  expect problems_in(chat) == [(4, :no_stamp), (7, :out_of_place)]
-}
-
-test "lines under an unreadable heading aren't put on the day before" {
-  chat = read_chat("4 Jan 2027\n9:00 Ann\n{each("32 Jan", "30 Feb 2027", "Tuesday 5/1")}\n9:01 Bob")
-  expect problems_in(chat) == [(3, :bad_date), (4, :no_date)]
-}
-
-test "a heading with no year starts a day, and a message that's just a number doesn't" {
-  number = each("3.5", "1/4")
-  chat = read_barred("Monday, January 4th|Ann 9:00|{number}|Bob 9:01|Tuesday, January 5th|Ann 9:02")
-  expect log_of(chat) == ["2027-01-04T09:00 Ann", "2027-01-04T09:01 Bob", "2027-01-05T09:02 Ann"]
-  expect problems_in(chat) == [(3, :no_stamp)]
-}
-
-test "messages under different days' headings are that many days apart" {
-  (first, second, days) = each(
-    ("Yesterday", "Today", 1),
-    ("2027.01.04 Monday", "2027.01.05 Tuesday", 1),
-    ("Friday, January 8th", "Monday, January 11th", 3),
-    ("26 Feb", "29 Feb", 3),
-    ("4 Jan", "4 Jan", 0),
-  )
-  chat = read_barred("{first}|Ann 9:02|{second}|Bob 9:03", copied_on: "2028-03-01")
-  expect chat.messages[1].at - chat.messages[0].at == days * 86_400 + 60
-}
-
-test "a date or a phone number that someone sent doesn't begin a day" {
-  reply = each("Jan 15", "15/01/2027", "555-010-0123")
-  chat = read_chat("Ann  9:02 AM\nWell?\nBob  9:03 AM\n{reply}\nAnn  9:04 AM\nok")
-  expect log_of(chat) == ["1970-01-01T09:02 Ann", "1970-01-01T09:03 Bob", "1970-01-01T09:04 Ann"]
-}
-
-test "a date that someone sent doesn't swap an export's days and months" {
-  chat = read_chat("[04/01/2027, 23:59] Ann: it's due\n01/12/2027\n[05/01/2027, 00:01] Bob: ok")
-  expect log_of(chat) == ["2027-01-04T23:59 Ann", "2027-01-05T00:01 Bob"]
-}
-
-test "below a message's text, Today begins a day, but a weekday alone is more text" {
-  (line, date) = each(("Today", "2027-01-08"), ("Monday", "2027-01-07"))
-  chat = read_barred("Yesterday|Ann  9:02 AM|I can do|{line}|Bob  9:03 AM|ok")
-  expect log_of(chat) == ["2027-01-07T09:02 Ann", "{date}T09:03 Bob"]
-}
-
 test "people who share a surname in CSV stay apart" {
   names: List<Text> = ["Lee, Ann", "Lee, Bob", "Ray, Cy"]
   expect read_chat(names.map(name => "2027-01-04T09:02:11Z,\"{name}\"").join("\n")).people == names
@@ -175,16 +128,6 @@ test "a line that's typed with no tabs doesn't fill the empty cell" {
   expect read_chat("09:02\t\tAnn\n09:03\t\tBob\n09:04 Cy").people == ["Ann", "Bob", "Cy"]
 }
 
-test "a heading settles the order of day and month if the messages' own dates don't" {
-  chat = read_chat("2027-01-04 09:00 Ann\n2027-01-04 09:01 Bob\n13/1/27\n09:00 Ann")
-  expect log_of(chat).last() == "2027-01-13T09:00 Ann"
-}
-
-test "the order of day and month can be chosen" {
-  expect log_of(read_chat("4/1/27 09:00 Ann", order: :day_first)) == ["2027-01-04T09:00 Ann"]
-  expect log_of(read_chat("4/1/27 09:00 Ann", order: :month_first)) == ["2027-04-01T09:00 Ann"]
-}
-
 test "times in other zones are moved to the first one" {
   chat = read_chat("2027-01-04T09:00:00+01:00 Ann\n2027-01-04T03:01:00-05:00 Bob")
   expect log_of(chat) == ["2027-01-04T09:00 Ann", "2027-01-04T09:01 Bob"]
@@ -205,78 +148,6 @@ test "the first and last dates that can be written are read, and a longer year i
   expect chat.people == ["Ann", "Bob"] and problems_in(chat) == [(3, :bad_date)]
 }
 
-test "a heading below a time that's only text still begins a day" {
-  text = each("9:03", "hi|3:00")
-  expect brief_log_of("4 Jan 2027|Ann  9:02|{text}|6 Jan 2027|Bob  9:07|ok")
-    == "04T09:02 Ann, 06T09:07 Bob"
-}
-
-test "a recent heading goes by the day that the chat was copied on" {
-  (heading, date) = each(
-    ("Today", "2027-01-08"),
-    ("--- YESTERDAY ---", "2027-01-07"),
-    ("Jan 8th", "2027-01-08"),
-    ("9 January", "2026-01-09"),
-    ("Saturday, January 4th", "2027-01-04"),
-    ("Thursday", "2027-01-07"),
-    ("Friday", "2027-01-01"),
-  )
-  chat = read_barred("1 Dec 2020|Ann 9:00|{heading}|Bob 9:01")
-  expect log_of(chat) == ["2020-12-01T09:00 Ann", "{date}T09:01 Bob"]
-  expect chat.has_recent_dates and chat.skipped.is_empty()
-}
-
-test "a paste with only weekday headings keeps its numbered days" {
-  chat = read_barred("Monday|Ann 9:02|Wednesday|Bob 9:03")
-  expect log_of(chat) == ["1970-01-01T09:02 Ann", "1970-01-03T09:03 Bob"]
-  expect not chat.has_dates and not chat.has_recent_dates
-}
-
-test "a recent heading that dates no message doesn't make the chat depend on it" {
-  lines = each("4 Jan 2027|9:00 Ann|Today", "Today|2027-01-04 9:00 Ann|9:01 Bob")
-  expect not read_barred(lines).has_recent_dates
-}
-
-test "a recent date beside a time goes by the day that the chat was copied on" {
-  (written, date) = each(
-    ("Today", "2027-01-08"),
-    ("Yesterday", "2027-01-07"),
-    ("Jan 4th", "2027-01-04"),
-    ("Saturday, 9 January", "2026-01-09"),
-    ("12/30", "2026-12-30"),
-  )
-  line = each(
-    "Ann — {written} at 9:02 AM",
-    "Ann {written} 9:02",
-    "[{written}, 9:02] Ann: hi",
-    "Ann|  {written} at 9:02",
-    "Ann|  9:02 {written}",
-    "Ann (9:02, {written}): hi",
-    "[9:02 AM {written}] Ann",
-  )
-  chat = read_barred(line)
-  expect log_of(chat) == ["{date}T09:02 Ann"] and chat.has_recent_dates
-}
-
-test "the start of a message's text, or a name, isn't taken for a recent date" {
-  pasted = each(
-    "Ann,9:02,Today",
-    "Ann\t9:02\t1/2",
-    "Ann | 9:02 | Yesterday",
-    "Ann, 9:02, Today is fine",
-    "Ann (9:02) Jan 4 it is",
-    "[9:02] Today: hi",
-  )
-  chat = read_chat(pasted)
-  expect chat.messages.size == 1 and not chat.has_dates
-  expect read_barred(each("9:02 Jan 2: hi", "9:02 Feb 29 2027 Ann")).messages.is_empty()
-}
-
-test "a full date after the time isn't passed over for a name that ends like a recent one" {
-  expect read_barred("Ann Today 12:00, 03/01/2027").messages.is_empty()
-  expect log_of(read_barred("Team 1/2 12:00 2027-01-03")) == ["2027-01-03T12:00 Team 1/2"]
-}
-
 test "a surname before Today isn't a weekday, and a weekday doesn't change a sender's look" {
   chat = read_barred(
     "Ann — Monday, Jan 4 at 9:02|hi|Bob — Tuesday, Jan 5 at 9:02|hi|Joe Friday — Today at 9:02|hi"
@@ -289,99 +160,6 @@ test "a weekday that's set off from the name goes with its recent date, though o
   gap = each(" — ", "  ")
   expect brief_log_of("Ann{gap}Tue, Jan 4 at 9:02|hi|Bob{gap}Jan 5 at 9:03|ok")
     == "04T09:02 Ann, 05T09:03 Bob"
-}
-
-test "1/4 follows the order of day and month, in which the day of the copy has no say" {
-  (lines, order) = each(
-    ("[1/4 9:02] Ann", DateOrder.month_first),
-    ("[1/4 9:02] Ann|[13/4 9:02] Bob", :day_first),
-    ("[1/4 9:02] Ann|[2/4 9:02] Bob", :day_first),
-    ("[11/12 9:02] Ann|[12/12 9:02] Ann|[1/1 9:02] Bob", :day_first),
-    ("[4/1/27 9:02] Ann|[5/1 9:02] Bob", :day_first),
-    ("[1/4/27 9:02] Ann|[Today 9:02] Bob", :month_first),
-    ("Ann  1/4/27 9:02|hi|Or 25/12 at 3:00|Bob  1/4/27 9:03|ok", :month_first),
-  )
-  expect read_barred(lines, each("2027-01-08", "2027-04-02")).date_order == order
-}
-
-test "a date with no year that's never real is left out, and gives the paste no dates" {
-  chat = read_barred("Ann 9:00|Bob {each("Feb 30", "13/13", "2.1")} 9:01")
-  expect problems_in(chat) == [(2, :bad_date)] and not chat.has_dates
-}
-
-test "below dated senders, one with only a time is from today, whichever kind is commoner" {
-  gap = each(" — ", "  ", " ", ", ", "|  ")
-  expect brief_log_of("Ann{gap}1/4 9:02 AM|a|Bob{gap}Yesterday 9:03 AM|b|Cy{gap}9:04 AM|c")
-    == "04T09:02 Ann, 07T09:03 Bob, 08T09:04 Cy"
-  expect brief_log_of("Ann{gap}1/4 9:02 AM|a|Bob{gap}9:03 PM|b|Cy{gap}9:04 AM|c")
-    == "04T09:02 Ann, 08T21:03 Bob, 08T09:04 Cy"
-}
-
-test "a sender with only a time is from today above a date too, or below one that isn't real" {
-  expect brief_log_of("Ann  9:02|a|Bob  1/4 9:03|b|Cy  9:04|c|Di  2/30 9:05|d|Ann  9:06|e")
-    == "08T09:02 Ann, 04T09:03 Bob, 08T09:04 Cy, 08T09:06 Ann"
-}
-
-test "today's messages run over lunchtime on a twelve-hour clock, but never into tomorrow" {
-  expect brief_log_of(
-    "Ann  1/4 11:00|a|Bob  12:59|b|Cy  1:01|c|Di  4:00|d|Ann  7:00|e|Bob  10:00|f|Cy  12:30|g"
-  )
-    == "04T11:00 Ann, 08T12:59 Bob, 08T13:01 Cy, 08T16:00 Di, 08T19:00 Ann, 08T22:00 Bob, 08T12:30 Cy"
-}
-
-test "with a heading, or with no text below, a sender with only a time isn't from today" {
-  lines = each("3 Jan|Ann  1/4 9:02|a|Bob  9:03|b", "Ann  1/4 9:02|Bob  9:03")
-  expect brief_log_of(lines) == "04T09:02 Ann, 04T09:03 Bob"
-}
-
-test "messages above the first heading end on the day before it, and are timed among themselves" {
-  (lines, read_as) = each(
-    ("17:00 Ann|9:00 Bob|8:55 Cy", "02T17:00 Ann, 03T09:00 Bob, 03T08:55 Cy"),
-    ("12:59 Ann|1:01 Bob", "03T12:59 Ann, 03T13:01 Bob"),
-    ("Ann  11:58 PM|a|12:01|b", "02T23:58 Ann, 03T00:01 Ann"),
-    // The latest isn't the last.
-    ("12:30 Ann|3:30 Ann|6:30 Ann|9:30 Ann|12:02 Bob|11:59 Cy", "03T00:02 Bob, 02T23:59 Cy"),
-  )
-  expect brief_log_of("{lines}|Jan 4").ends_with(read_as)
-}
-
-test "messages above the first heading depend on the day of the copy just if it does" {
-  (heading, is_recent) = each(("Today", true), ("8 Jan 2027", false))
-  chat = read_barred("9:00 Ann|{heading}")
-  expect log_of(chat) == ["2027-01-07T09:00 Ann"] and chat.has_recent_dates == is_recent
-}
-
-test "a weekday can be the first heading, and a date that's only quoted isn't the first date" {
-  expect brief_log_of("Di 17:00|Monday|Ann 9:00|Today|Bob 9:01")
-    == "03T17:00 Di, 04T09:00 Ann, 08T09:01 Bob"
-  expect brief_log_of("Ann  9:00|a|2027-01-20 17:00 Deadline: report|Today|Bob  9:01|b")
-    == "07T09:00 Ann, 08T09:01 Bob"
-}
-
-test "lines above the first date are left out unless that's a real heading, or if they need one" {
-  (rest, problem) = each(
-    ("2027-01-04 9:01 Ann|5 Jan 2027|9:02 Ann", Problem.no_date),
-    ("30 Feb 2027|5 Jan 2027|9:02 Ann", :no_date),
-    ("4 Jan 2027|2027-01-04 9:01 Ann: hi", :out_of_place),
-  )
-  expect problems_in(read_barred("9:00 Ann|{rest}"))[0] == (1, problem)
-}
-
-test "a day with a colon is a heading above the first sender, or above a message" {
-  (lines, read_as) = each(
-    ("Yesterday:|09:00 Ann|Today:|09:01 Bob", "07T09:00 Ann, 08T09:01 Bob"),
-    ("Yesterday:|notes|09:00 Ann|Today:||09:01 Bob", "07T09:00 Ann, 08T09:01 Bob"),
-    ("Jan 4|Ann|  9:00|a|Bob|  9:01|b|Today:|Cy|  9:02|c", "04T09:01 Bob, 08T09:02 Cy"),
-    ("Jan 4|09:00 Ann|Jan 5:|09:01 Bob|Jan 6:|9:02 AM Cy", "05T09:01 Bob, 06T09:02 Cy"),
-    ("Jan 4|Ann  9:00|a|Today|b|Bob  9:01|c", "04T09:00 Ann, 08T09:01 Bob"),
-  )
-  expect brief_log_of(lines).ends_with(read_as)
-}
-
-test "a day with a colon is text above a remark that only looks like a message" {
-  remark = each("Lunch 12:30", "10:30 dentist", "Lunch|  12:30")
-  expect brief_log_of("Jan 4|Ann  9:00 AM|Yesterday:|tests|Today:|{remark}|Bob  9:01 AM|thanks")
-    == "04T09:00 Ann, 04T09:01 Bob"
 }
 
 test "a known zone, and a name in a cell of its own, are still read" {

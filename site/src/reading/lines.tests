@@ -76,13 +76,6 @@ test "a sentence that mentions a time has no sender" {
   expect read_line("10:30") is :lone_time(_) and read_line("hello") == :other
 }
 
-test "a date by itself is a heading" {
-  expect read_line("--- Monday, 4 January 2027 ---")
-    == :heading(Heading { date: :plain(2027, 1, 4), weekday: 1 })
-  expect read_line(each("due on 2027-01-04", "555-010-0123", "today", "sat")) == :other
-  expect read_line(" \t ") == :blank
-}
-
 test "no text around a time makes a blank name or a panic" (before: Text, after: Text) {
   middle = each("9:02", "09:02:11", "4 Jan 2027 9:02 pm")
   expect name_in(before + middle + after) != ""

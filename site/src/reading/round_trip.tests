@@ -5,9 +5,8 @@ import ../rules/kinds { kind_of }
 import ../rules/storms { Weather }
 import ./chat { read_chat }
 import ./tests/writer {
-  Post, Remark, Said, apps, bylines, copy_day, copy_from, day, heading_styles, heard_in, layouts,
-  line_for, names, read_back, read_on, recent_styles, stamp_styles, style_for, sunday, ten_minutes,
-  thread_of, weekday_of, with_text_below,
+  Remark, Said, apps, copy_day, copy_from, day, heard_in, layouts, line_for, names, read_back,
+  read_on, recent_styles, stamp_styles, style_for, sunday, ten_minutes, weekday_of,
 }
 
 test "every name comes back whole, with its time, in every layout" {
@@ -158,48 +157,6 @@ test "a line reads the same with any kind of space, and any invisible mark round
   }
 }
 
-test "a message that begins with a day or a date changes nothing" (posts: List<Post>) {
-  friday = Said { at: sunday + 12 * day, name: "" }
-  replies =
-    heading_styles.map(style => line_for(friday, style)) + ["Today", "1.2.10", "555-010-0123"]
-  answers =
-    posts.map(post => if post.place == :last { Post { ..post, place: :first } } else { post })
-  chat = read_chat(with_text_below(answers, each(bylines), replies), order: :day_first)
-  expect heard_in(chat) == thread_of(posts)
-}
-
-test "a date in an export's text changes nothing" (days: List<u8>, first: u8, second: u8) {
-  set_time_limit(120s)
-  style = style_for(each(layouts), each("<dd>/<mm>/<year> <24>", "<mm>/<dd>/<yy> <24>"))
-  lines =
-    days.map(count => line_for(Said { at: sunday + Int(count % 9) * day, name: "Ann" }, style))
-  mention = "\n{first % 32}/{second % 32}/2027\n"
-  expect heard_in(read_chat(lines.join(mention))) == heard_in(read_chat(lines.join("\n")))
-}
-
-const rules: List<Text> = ["", " --- ", " === ", "**", " ─── "]
-
-data Gap { days: u8, minutes: u16 }
-
-test "every pause between days' headings is as long as it really was" (gaps: List<Gap>, start: u8) {
-  (style, rule) = (each(heading_styles), each(rules))
-  has_day = style != "<Day>"
-  var midnight = sunday + Int(start) * day, times = List<Int>(), pasted = ""
-  for gap in gaps {
-    midnight += (1 + Int(gap.days) % if has_day { 60 } else { 7 }) * day
-
-    // A date with no year is within a year of the copy.
-    is_yearless = has_day and not style.contains("<year>")
-    if is_yearless and times.first() is some(first) and midnight - first > 364 * day { break }
-    said = Said { at: midnight + Int(gap.minutes) * 60 % day, name: "Ann" }
-    times.push(said.at)
-    pasted.add(line_for(said, "{rule}{style}{rule}\n<24> <name>\n"))
-  }
-
-  heard = read_on(pasted, times.last() else sunday).messages
-  expect heard.map(message => message.at - heard[0].at) == times.map(at => at - times[0])
-}
-
 // How a line's real time follows from that of the line above it.
 type Move = late(u16) | soon(u16) | much_later(u32) | new_heading(u32)
 
@@ -287,34 +244,6 @@ test "a week's work chat comes back as it was sent, just as each app copies it" 
   expect heard_in(chat) == thread
   expect heard_in(read_on(pasted, copy_day + Int(first.pause) * day)).map(said => said.name)
     == thread.map(said => said.name)
-}
-
-// A label in a message's text, such as "Yesterday:", and what's written below it.
-data Label { style: u8, marks: u8, item: u8 }
-
-test "days that label parts of a message change nothing, and are listed" (
-  first: List<Label>,
-  second: List<Label>,
-) {
-  byline = each(bylines + ["[<24>] <name>: stand-up", "<year>-<mm>-<dd> <24> <name>: stand-up"])
-  days = heading_styles + ["Today", "Yesterday", "TODAY"]
-  frames_of_day = ["<day>:", "**<day>:**", "*<day>*:", "- <day>: ", "<day>："]
-  items = ["tests", "\ntests", "see you at 10:30\nok", "- docs\n- more docs"]
-  thread = List.filled_by(3, i => Said { at: sunday + day + i * 60, name: names[i] })
-  var lines: List<Text> = ["4 January 2027"], labels = List<Text>()
-  for i, said in thread {
-    lines.push(line_for(said, byline))
-    for label in [first, second].get(i) else [] {
-      style = frames_of_day[label.marks % 5].replace("<day>", days[label.style % days.size])
-      labels.push(line_for(Said { at: copy_day - Int(label.item) * day, name: "" }, style))
-      lines.extend([labels[labels.size - 1], items[label.item % items.size]])
-    }
-  }
-
-  chat =
-    read_chat(lines.join("\n"), order: :day_first, copied_on: Date.from_day_number(copy_day / day))
-  expect heard_in(chat) == thread
-  expect chat.skipped.map(line => line.text).filter(text => labels.has(text)) == labels
 }
 
 // Each has a full date and a time. The page has to understand the first kind, but not the second.

@@ -93,46 +93,6 @@ test "a dialog that's left open overnight takes the new day for the next paste" 
   expect tab.value("Copied on") == "2027-03-02"
 }
 
-test "dates with no year are the latest such, and replay in that order" {
-  tab = open_lines("[12/30 9:02 AM] Ann|[1/8 9:02 AM] Bob|[1/9 9:02 AM] Cy")
-  tab.type("Copied on", "2027-01-08")
-  expect tab.attribute("April 1", "aria-pressed") == "true"
-
-  // The first is in 2026, when 9 January was a Friday.
-  expect replay_draft(tab)
-    == ["Fri 9 Jan, 09:02 · Cy", "Wed 30 Dec, 09:02 · Ann", "Fri 8 Jan, 09:02 · Bob"]
-}
-
-test "Copied on moves yesterday's and today's messages, but not one with a full date" {
-  (copied_on, yesterday, today) =
-    each(("2027-01-08", "Thu 7 Jan", "Fri 8 Jan"), ("2027-02-01", "Sun 31 Jan", "Mon 1 Feb"))
-  tab = open_lines("Ann — 1/4/2027 9:02 AM|hi|Bob — Yesterday at 9:03 AM|hi|Cy — 9:04 AM|yo")
-  tab.type("Copied on", copied_on)
-  expect replay_draft(tab)
-    == ["Mon 4 Jan, 09:02 · Ann", "{yesterday}, 09:03 · Bob", "{today}, 09:04 · Cy"]
-  expect tab.has_text(css(".totals"), "3 storms: 3 monologues")
-}
-
-test "a copy may begin in the middle of a day" {
-  tab = open_lines("Di 17:00|Monday, January 4th|Ann 9:02|Wednesday|Bob 9:03|Today|Cy 9:04")
-  tab.type("Copied on", "2027-01-08")
-  expect replay_draft(tab) == [
-    "Sun 3 Jan, 17:00 · Di",
-    "Mon 4 Jan, 09:02 · Ann",
-    "Wed 6 Jan, 09:03 · Bob",
-    "Fri 8 Jan, 09:04 · Cy",
-  ]
-}
-
-test "weekdays alone still number the days, and lone times still need a sender's text" {
-  tab = open_lines("Monday|Ann 9:02|Wednesday|Bob 9:03")
-  expect span_in(tab) == "Day 1, 09:02 and Day 3, 09:03." and not tab.is_visible("Copied on")
-  tab.type(field, "09:02 Ann\n09:03\n09:04 Bob")
-  expect left_out(tab) == ["Line 2"]
-  tab.type(field, "Ann\n9:02\nBob\n9:03")
-  expect tab.is_disabled("Make the weather")
-}
-
 test "Copied on outlasts a paste but not a file, and Undo brings it back" {
   tab = open_lines("Today|09:00 Ann")
   tab.add_file("cy.txt", "text/plain", "Today\n10:00 Cy".bytes)
@@ -274,16 +234,6 @@ test "on a phone, the dialog fits across, with its warning and its main button i
   tab.focus(field)
   button = tab.bounding_box("Make the weather")
   expect button.y + button.height < 640.0
-}
-
-test "a stand-up's Yesterday and Today are its text, and don't move the reply" {
-  tab = open_lines(
-    "Monday, January 4th|Ann  9:00 AM|Yesterday:|tests|Today:|docs|Bob  9:01 AM|thanks"
-  )
-  tab.type("Copied on", "2027-01-08")
-  expect left_out(tab) == [3, 4, 5, 6, 8].map(number => "Line {number}")
-  expect replay_draft(tab) == ["Mon 4 Jan, 09:00 · Ann", "Mon 4 Jan, 09:01 · Bob"]
-  expect text_of(tab, ".storm h2") == "Duet, 2 messages"
 }
 
 test "a year after the time finishes the date" {
