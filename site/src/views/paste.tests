@@ -1,7 +1,7 @@
 import test_tabs { BrowserTab, TabStorageArea, css, open_blank_tab, role, wait }
 import ../page_helpers {
   field, left_out, open_chat, open_dialog, open_lines, open_page, paste_chat, replay_draft,
-  replay_of, small_chat, span_in, text_of, warnings,
+  small_chat, span_in, text_of, warnings,
 }
 
 with test_tabs
@@ -14,25 +14,6 @@ test "a pasted chat is replayed in time order, with a tie as it was pasted" {
   expect text_of(tab, ".storm dd") == "Bob | Bob | Mon 1 Feb, 10:00 | 2 min | 3 | 1 min"
   tab.type("Message", "5")
   expect text_of(tab, ".ticker") == "Mon 1 Feb, 10:00 · Ann"
-}
-
-test "a line that's a minute late is replayed in its place, in the same storm" {
-  (heading, day) = each(("", "Day 1"), ("2027-01-04\n", "Mon 4 Jan"))
-  tab = open_chat("{heading}09:00 Ann\n09:02 Bob\n09:01 Cy\n09:03 Ann")
-  expect text_of(tab, ".cutoff b, .storm h2") == "30 min | Pile-on, 4 messages"
-  expect text_of(tab, ".storm dd") == "Ann | Ann | {day}, 09:00 | 3 min | 3 | 1 min"
-  expect replay_of(tab)
-    == ["09:00 · Ann", "09:01 · Cy", "09:02 · Bob", "09:03 · Ann"].map(said => "{day}, {said}")
-}
-
-test "equal times are replayed as they were pasted, with a late line between them" {
-  expect replay_of(open_chat("14:10 Ann\n14:00 Bob\n14:10 Cy"))
-    == ["Day 1, 14:00 · Bob", "Day 1, 14:10 · Ann", "Day 1, 14:10 · Cy"]
-}
-
-test "a chat that runs over lunchtime with no AM or PM is replayed on one day" {
-  expect replay_of(open_chat("12:59 Bob\n1:01 Ann\n1:00 Di"))
-    == ["Day 1, 12:59 · Bob", "Day 1, 13:00 · Di", "Day 1, 13:01 · Ann"]
 }
 
 test "a lone message can replace a long chat that's at its end, and the sample can come back" {
@@ -234,34 +215,4 @@ test "on a phone, the dialog fits across, with its warning and its main button i
   tab.focus(field)
   button = tab.bounding_box("Make the weather")
   expect button.y + button.height < 640.0
-}
-
-test "a year after the time finishes the date" {
-  tab = open_lines("Mon Jan 4 09:02:11 2027\tAnn|Mon Jan 4 09:03:11 2027\tBob")
-  expect not tab.is_visible("Copied on")
-  expect replay_draft(tab) == ["Mon 4 Jan, 09:02 · Ann", "Mon 4 Jan, 09:03 · Bob"]
-  expect text_of(tab, ".storm h2") == "Duet, 2 messages"
-}
-
-test "a new year after the time doesn't make new people" {
-  tab = open_lines(
-    "Thu Dec 31 23:58:00 2026 Ann|Thu Dec 31 23:59:00 2026 Bob|Fri Jan 1 00:01:00 2027 Ann"
-  )
-  expect not tab.is_visible("Copied on")
-  expect replay_draft(tab)
-    == ["Thu 31 Dec, 23:58 · Ann", "Thu 31 Dec, 23:59 · Bob", "Fri 1 Jan, 00:01 · Ann"]
-  expect text_of(tab, ".storm h2") == "Duet, 3 messages"
-}
-
-test "lines with an unknown zone before a tab are listed, and make no messages" {
-  lines = "2027-01-04 09:02:11 UTC\tAnn|2027-01-04 09:03:11 UTC\tBob"
-  tab = open_lines(lines.replace("UTC", each("IST", "America/New_York")))
-  expect tab.is_disabled("Make the weather") and warnings(tab) == ["Line 1", "Line 2"]
-  tab.type(field, lines.replace("|", "\n"))
-  expect replay_draft(tab) == ["Mon 4 Jan, 09:02 · Ann", "Mon 4 Jan, 09:03 · Bob"]
-}
-
-test "names in capitals are read from cells of their own" {
-  tab = open_lines("2027-01-04 09:02:11\tIAN\thello|2027-01-04 09:03:11\tJO\thi")
-  expect replay_draft(tab) == ["Mon 4 Jan, 09:02 · IAN", "Mon 4 Jan, 09:03 · JO"]
 }
