@@ -1,3 +1,4 @@
+// Tests the dialog and its files. How a paste is read is tested in ../reading/tests.
 import test_tabs { BrowserTab, TabStorageArea, css, open_blank_tab, role, wait }
 import ../page_helpers {
   field, left_out, open_chat, open_dialog, open_lines, open_page, paste_chat, replay_draft,
@@ -5,6 +6,23 @@ import ../page_helpers {
 }
 
 with test_tabs
+
+const ann = "3/2/27 09:00 Ann"
+const ann_in_february = "Found 1 message from Ann, between Wed 3 Feb, 09:00 and Wed 3 Feb, 09:00."
+
+// Opens the dialog on Ann's line, with the order that wouldn't be guessed, and with files to hand.
+fn open_with_files() -> BrowserTab {
+  tab = open_dialog(ann)
+  tab.click("4 January")
+  tab.add_file("bob.txt", "text/plain", "10:00 Bob".bytes)
+  tab.add_file("cy.txt", "text/plain", "10:01 Cy".bytes)
+  tab.add_file("chat.zip", "application/zip", [0x50, 0x4b, 0xff, 0xfe])
+  tab.add_file("logo.png", "image/png", [0x89, 0x50, 0x4e, 0x47])
+  tab.add_file("empty.zip", "application/zip", "PK\u{5}\u{6}\u{0}\u{0}".bytes)
+  tab
+}
+
+// Making the weather.
 
 test "a pasted chat is replayed in time order, with a tie as it was pasted" {
   tab = open_chat(small_chat)
@@ -26,6 +44,8 @@ test "a lone message can replace a long chat that's at its end, and the sample c
   tab.click("Back to the sample")
   expect text_of(tab, ".ticker") == "Mon 4 Jan, 09:02 · Priya"
 }
+
+// The lines that are left out.
 
 test "text with no messages is explained and refused, and the draft survives Escape" {
   tab = open_dialog("hello")
@@ -55,6 +75,29 @@ test "hundreds of lines of text don't bury one that has a time" {
   expect listed[..2] == ["Line 302", "Line 2"] and listed[51..] == ["…and 250"]
 }
 
+// The order of day and month.
+
+test "a wrong guess at the order of dates can be put right" {
+  tab = open_dialog("3/2/27 09:00 Ann\n3/2/27 09:05 Bob")
+  expect text_of(tab, ".summary")
+    == "Found 2 messages from Ann and Bob, between Tue 2 Mar, 09:00 and Tue 2 Mar, 09:05."
+  tab.click("4 January")
+  tab.click("Make the weather")
+  expect text_of(tab, ".ticker") == "Wed 3 Feb, 09:00 · Ann"
+}
+
+test "a chosen order of day and month outlasts a paste, but not emptying the text" {
+  both = "Found 2 messages from Ann and Bob, between <day>, 09:00 and <day>, 09:05."
+  tab = open_with_files()
+  tab.paste(field, "\n3/2/27 09:05 Bob")
+  expect text_of(tab, ".summary") == both.replace("<day>", "Wed 3 Feb")
+  tab.type(field, "")
+  tab.paste(field, "{ann}\n3/2/27 09:05 Bob")
+  expect text_of(tab, ".summary") == both.replace("<day>", "Tue 2 Mar")
+}
+
+// "Copied on".
+
 test "Today is the device's date, in its own zone" {
   // A test's clock begins at 09:00 UTC on Monday 1 March 2027.
   (zone, today) = each(("UTC", "Mon 1 Mar"), ("Pacific/Honolulu", "Sun 28 Feb"))
@@ -74,21 +117,6 @@ test "a dialog that's left open overnight takes the new day for the next paste" 
   expect tab.value("Copied on") == "2027-03-02"
 }
 
-test "Copied on outlasts a paste but not a file, and Undo brings it back" {
-  tab = open_lines("Today|09:00 Ann")
-  tab.add_file("cy.txt", "text/plain", "Today\n10:00 Cy".bytes)
-  expect tab.is_visible("Copied on") and tab.value("Copied on") == "2027-03-01"
-  tab.type("Copied on", "2027-01-20")
-  tab.paste(field, "\n09:05 Bob")
-  expect span_in(tab) == "Wed 20 Jan, 09:00 and Wed 20 Jan, 09:05."
-  tab.drop_files(field, ["cy.txt"])
-  expect span_in(tab) == "Mon 1 Mar, 10:00 and Mon 1 Mar, 10:00."
-  expect tab.value("Copied on") == "2027-03-01"
-  tab.click("Undo")
-  expect tab.value("Copied on") == "2027-01-20"
-  expect replay_draft(tab) == ["Wed 20 Jan, 09:00 · Ann", "Wed 20 Jan, 09:05 · Bob"]
-}
-
 test "Copied on is kept while it's hidden, and goes back to today if it or the text is cleared" {
   tab = open_lines("Today|09:00 Ann")
   tab.type("Copied on", "2027-01-20")
@@ -104,14 +132,22 @@ test "Copied on is kept while it's hidden, and goes back to today if it or the t
   expect span_in(tab) == "Mon 1 Mar, 09:00 and Mon 1 Mar, 09:00."
 }
 
-test "a wrong guess at the order of dates can be put right" {
-  tab = open_dialog("3/2/27 09:00 Ann\n3/2/27 09:05 Bob")
-  expect text_of(tab, ".summary")
-    == "Found 2 messages from Ann and Bob, between Tue 2 Mar, 09:00 and Tue 2 Mar, 09:05."
-  tab.click("4 January")
-  tab.click("Make the weather")
-  expect text_of(tab, ".ticker") == "Wed 3 Feb, 09:00 · Ann"
+test "Copied on outlasts a paste but not a file, and Undo brings it back" {
+  tab = open_lines("Today|09:00 Ann")
+  tab.add_file("cy.txt", "text/plain", "Today\n10:00 Cy".bytes)
+  expect tab.is_visible("Copied on") and tab.value("Copied on") == "2027-03-01"
+  tab.type("Copied on", "2027-01-20")
+  tab.paste(field, "\n09:05 Bob")
+  expect span_in(tab) == "Wed 20 Jan, 09:00 and Wed 20 Jan, 09:05."
+  tab.drop_files(field, ["cy.txt"])
+  expect span_in(tab) == "Mon 1 Mar, 10:00 and Mon 1 Mar, 10:00."
+  expect tab.value("Copied on") == "2027-03-01"
+  tab.click("Undo")
+  expect tab.value("Copied on") == "2027-01-20"
+  expect replay_draft(tab) == ["Wed 20 Jan, 09:00 · Ann", "Wed 20 Jan, 09:05 · Bob"]
 }
+
+// Files, and Undo.
 
 test "a text file can be dropped in, and another kind leaves the draft alone" {
   tab = open_page()
@@ -122,21 +158,6 @@ test "a text file can be dropped in, and another kind leaves the draft alone" {
   tab.drop_files(field, ["chat.zip"])
   expect tab.has_text(role(:alert), "chat.zip isn't a text file")
   expect tab.value(field) == "9:00 Ann"
-}
-
-const ann = "3/2/27 09:00 Ann"
-const ann_in_february = "Found 1 message from Ann, between Wed 3 Feb, 09:00 and Wed 3 Feb, 09:00."
-
-// Opens the dialog on Ann's line, with the order that wouldn't be guessed, and with files to hand.
-fn open_with_files() -> BrowserTab {
-  tab = open_dialog(ann)
-  tab.click("4 January")
-  tab.add_file("bob.txt", "text/plain", "10:00 Bob".bytes)
-  tab.add_file("cy.txt", "text/plain", "10:01 Cy".bytes)
-  tab.add_file("chat.zip", "application/zip", [0x50, 0x4b, 0xff, 0xfe])
-  tab.add_file("logo.png", "image/png", [0x89, 0x50, 0x4e, 0x47])
-  tab.add_file("empty.zip", "application/zip", "PK\u{5}\u{6}\u{0}\u{0}".bytes)
-  tab
 }
 
 test "files that are dropped together are joined, and Undo brings back the text and its order" {
@@ -176,15 +197,7 @@ test "Undo is offered for a chosen file too, until the text next changes" {
   expect tab.value(field) == "10:01 Cy" and not tab.is_visible("Undo")
 }
 
-test "a chosen order of day and month outlasts a paste, but not emptying the text" {
-  both = "Found 2 messages from Ann and Bob, between <day>, 09:00 and <day>, 09:05."
-  tab = open_with_files()
-  tab.paste(field, "\n3/2/27 09:05 Bob")
-  expect text_of(tab, ".summary") == both.replace("<day>", "Wed 3 Feb")
-  tab.type(field, "")
-  tab.paste(field, "{ann}\n3/2/27 09:05 Bob")
-  expect text_of(tab, ".summary") == both.replace("<day>", "Tue 2 Mar")
-}
+// What the dialog leaves behind, and how it fits.
 
 test "a chat leaves no trace outside the page, and is gone after a reload" {
   tab = open_chat(small_chat)
