@@ -1,5 +1,5 @@
 import test_tabs { css }
-import ../page_helpers { open_page, text_of }
+import ../page_helpers { open_at_half_an_hour, open_page, text_of }
 
 with test_tabs
 
@@ -13,4 +13,13 @@ test "the report has the sample's figures, follows the cutoff, and can be copied
   tab.type("Cutoff", "18")
   tab.click("Copy")
   expect (tab.copied() else "").contains("\n279 messages fell in 2 storms:")
+}
+
+test "a pile-on and a monologue are unsettled weather, and a storm can take no time at all" {
+  tab = open_at_half_an_hour("09:00 Ann\n09:00 Bob\n09:00 Cy\n12:00 Ann")
+  expect text_of(tab, ".bulletin h2") == "Unsettled, with a chance of everyone"
+  expect tab.has_text(
+    css(".item"),
+    "Storm Ann made landfall on Day 1, with 3 messages in no time at all.",
+  )
 }

@@ -1,5 +1,5 @@
 import test_tabs { css, wait }
-import ../page_helpers { click_canvas, open_page, text_of }
+import ../page_helpers { click_canvas, open_at_half_an_hour, open_page, storms_in, text_of }
 
 with test_tabs
 
@@ -28,6 +28,19 @@ test "the calendar pauses the replay, and turns a week at a time" {
   tab.click("Later week")
   expect text_of(tab, ".weeks span") == "Mon 11 Jan to Sun 17 Jan 2027"
   expect tab.is_disabled("Later week") and tab.has_text(css(".storm"), "Mon 11 Jan, 09:05")
+}
+
+test "the calendar puts a storm in the week where it began, and skips empty weeks" {
+  tab = open_at_half_an_hour("2027-01-10 23:55 Ann\n2027-01-11 00:05 Bob\n2027-02-01 09:00 Cy")
+  expect storms_in(tab) == [
+    "Watch storm 1 Sun 10 Jan, 23:55 Duet Ann Bob 2 10 min",
+    "Watch storm 2 Mon 1 Feb, 09:00 Monologue Cy Cy 1 0 s",
+  ]
+  tab.click("Calendar")
+  expect text_of(tab, ".weeks span") == "Mon 4 Jan to Sun 10 Jan 2027"
+  tab.click("Later week")
+  expect text_of(tab, ".weeks span") == "Mon 1 Feb to Sun 7 Feb 2027"
+  expect text_of(tab, ".storm h2, .storm b") == "Monologue, 1 message | Cy | Cy"
 }
 
 test "the clouds regroup by kind, and the biggest of each kind comes first" {

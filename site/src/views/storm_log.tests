@@ -1,5 +1,5 @@
 import test_tabs { becomes_true, css }
-import ../page_helpers { open_chat, small_chat, storms_in, text_of }
+import ../page_helpers { open_at_half_an_hour, open_chat, small_chat, storms_in, text_of }
 
 with test_tabs
 
@@ -23,4 +23,17 @@ test "a search of one chat's log doesn't hide the next chat's storms" {
   expect becomes_true(1s, () => tab.count(css(".log tbody tr")) == 1)
   tab.click("Back to the sample")
   expect tab.count(css(".log tbody tr")) == 10
+}
+
+test "a search for someone who's then muted shows no storms until it's cleared" {
+  tab = open_at_half_an_hour("09:00 Ann\n09:01 Bob\n12:00 Builds")
+  search = css(".log input[type=search]")
+  tab.type(search, "Builds")
+  expect becomes_true(1s, () => storms_in(tab).size == 1)
+  expect storms_in(tab) == ["Watch storm 2 Day 1, 12:00 Monologue Builds Builds 1 0 s"]
+  tab.click("Mute Builds")
+  expect storms_in(tab) == []
+  tab.type(search, "")
+  expect becomes_true(1s, () => storms_in(tab).size == 1)
+  expect storms_in(tab) == ["Watch storm 1 Day 1, 09:00 Duet Ann Bob 2 1 min"]
 }

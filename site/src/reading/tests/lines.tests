@@ -1,5 +1,7 @@
 // How a paste is split into lines, and that each of them is accounted for.
+import test_tabs { css }
 import unicode
+import ../../page_helpers { open_lines, replay_draft, text_of }
 import ../chat { read_chat }
 import ../lines { has_time, read_lines }
 import ./helpers { log_of }
@@ -81,4 +83,23 @@ test "each line that isn't blank is a heading, part of a message or reported" (p
   expect passed.count(is_passed => is_passed) + chat.messages.size + chat.skipped.size
     == pasted.lines().count(line => not line.is_blank())
   expect Set.of(chat.messages.map(message => chat.people[message.sender])).size == chat.people.size
+}
+
+test "the dialog gives the reason for each line that's left out" with test_tabs {
+  tab = open_lines(
+    "08:59 Ann|2027-01-04 09:00 Ann|09:01|2027-01-04 09:02 Bob|2027-02-30 09:03 Bob|"
+      + "2027-01-04 09:04 Ann|2027-01-04 09:05 Bob|lunch 12:30|hello"
+  )
+  expect text_of(tab, "summary") == "4 lines with a time and 1 other line will be left out"
+  tab.click(css("details summary"))
+  expect tab.texts(css("details li")) == [
+    "Line 1 has no date on it or above it: 08:59 Ann",
+    "Line 3 has only a time, and doesn't closely follow a message: 09:01",
+    "Line 5 needs a real date: 2027-02-30 09:03 Bob",
+    "Line 8 looks like a notice or a message's text: lunch 12:30",
+    "Line 9 doesn't have a time and a sender: hello",
+  ]
+  expect replay_draft(tab)
+    == ["09:00 · Ann", "09:02 · Bob", "09:04 · Ann", "09:05 · Bob"].map(said => "Mon 4 Jan, {said}")
+  expect text_of(tab, ".storm h2") == "Duet, 4 messages"
 }

@@ -1,5 +1,7 @@
 // Writes whole chats, and reads them back.
+import test_tabs
 import time { Date }
+import ../../page_helpers { open_lines, replay_draft, storms_in, warnings }
 import ../../rules/kinds { kind_of }
 import ../../rules/storms { Weather }
 import ../chat { read_chat }
@@ -80,4 +82,27 @@ test "a week's work chat comes back as it was sent, just as each app copies it" 
   expect heard_in(chat) == thread
   expect heard_in(read_on(pasted, copy_day + Int(first.pause) * day)).map(said => said.name)
     == thread.map(said => said.name)
+}
+
+test "one copy may have a stand-up, a bot, a status, a log line and follow-ups" with test_tabs {
+  tab = open_lines(
+    "Yesterday|Ann|  9:00 AM|stand-up|Today:|docs|Builds|APP  9:01 AM|failed|9:02|passed|"
+      + "Bob|:palm_tree:  9:03 AM|it says|2026-12-20 08:58:00 ERROR: disk full|9:04|see?|"
+      + "Today|Cy|  9:05 AM|morning"
+  )
+  tab.type("Copied on", "2027-01-08")
+  expect warnings(tab) == ["Line 15", "Line 16"]
+  expect replay_draft(tab) == [
+    "Thu 7 Jan, 09:00 · Ann",
+    "Thu 7 Jan, 09:01 · Builds",
+    "Thu 7 Jan, 09:02 · Builds",
+    "Thu 7 Jan, 09:03 · Bob",
+    "Fri 8 Jan, 09:05 · Cy",
+  ]
+  expect storms_in(tab) == [
+    "Watch storm 1 Thu 7 Jan, 09:00 Pile-on Ann Bob 4 3 min",
+    "Watch storm 2 Fri 8 Jan, 09:05 Monologue Cy Cy 1 0 s",
+  ]
+  tab.click("Mute Builds")
+  expect storms_in(tab)[0] == "Watch storm 1 Thu 7 Jan, 09:00 Duet Ann Bob 2 3 min"
 }

@@ -161,6 +161,19 @@ test "a new year after the time doesn't make new people" with test_tabs {
   expect text_of(tab, ".storm h2") == "Duet, 3 messages"
 }
 
+test "2100 after the time is a year, unless a comma comes before it" with test_tabs {
+  (line, name, week, is_recent) = each(
+    ("Jan 4 09:02 2100 Ann", "Ann", "Mon 4 Jan to Sun 10 Jan 2100", false),
+    ("Jan 4 09:02, 2100, hello", "2100", "Mon 4 Jan to Sun 10 Jan 2027", true),
+  )
+  tab = open_lines(line)
+  expect tab.is_visible("Copied on") == is_recent
+  if is_recent { tab.type("Copied on", "2027-01-08") }
+  expect replay_draft(tab) == ["Mon 4 Jan, 09:02 · {name}"]
+  tab.click("Calendar")
+  expect text_of(tab, ".weeks span") == week
+}
+
 // Either of them, in odd styles.
 
 test "a full date, a time and a name come back exactly, or are listed" (start: u32) {
