@@ -1,8 +1,7 @@
 // A work chat may show a status emoji after a name, as a picture or as a code such as :palm_tree:,
 // and APP after a bot's.
 import unicode
-
-const blanks = ascii_set(" \t")
+import ./marks { blanks }
 
 // Each pair is the first and last code of some characters that pictures are made of.
 const picture_ranges: List<Int> = ["Emoji", "Emoji_Component", "Variation_Selector"].flat_map(

@@ -1,12 +1,10 @@
 // Some apps give each message a byline, such as "Ann  9:02 AM", and put its text on the lines
 // below. This tells bylines and headings from text that looks like them.
+import ./commonest { commonest }
 import ./dates { WrittenDate }
 import ./lines { Line, Stamp, Timed, stamps_in }
-import ./quotes { commonest }
+import ./marks { gap_after_stamp, gap_before_stamp }
 import ./senders { Layout }
-
-const marks_before_time = ascii_set(" \t,;|:-([")
-const marks_after_time = ascii_set(" \t,;|:-)]")
 
 // How a line is written, whoever sent it and whenever. The gap is between the name and the time.
 pub data Look { is_name_first: Bool, gap: Gap, has_half_of_day: Bool }
@@ -28,9 +26,9 @@ pub fn Look.new(line: Timed, layout: Layout, has_weekday: Bool = false) -> Look 
       line.before[..]
     }
 
-    lead[lead.trim_end_chars(marks_before_time).size..]
+    lead[lead.trim_end_chars(gap_before_stamp).size..]
   } else {
-    line.after[..line.after.bytes.skip(0, marks_after_time)]
+    line.after[..line.after.bytes.skip(0, gap_after_stamp)]
   }
 
   Look { is_name_first, gap: gap_of(between, line.date), has_half_of_day }

@@ -1,5 +1,6 @@
 // Finds a time of day in a line, such as 09:02, 9:02:11 PM or 09:02:11.5+01:00.
 import ../rules/pauses { hour, minute }
+import ./marks { spaces }
 
 const digits = ascii_set("0123456789")
 const digits_and_colons = ascii_set("0123456789:")
@@ -164,7 +165,7 @@ fn take_offset_size(edit rest: Str) -> Int? {
 // Reads any AM or PM, and returns the hour on a 24-hour clock.
 fn take_half_of_day(edit rest: Str, hours: Int) -> Int? {
   if hours >= 24 { return none }
-  ahead = rest.trim_start_chars(ascii_set(" "))
+  ahead = rest.trim_start_chars(spaces)
   added = match ahead.get(0) {
     some('a' | 'A') => 0
     some('p' | 'P') => 12

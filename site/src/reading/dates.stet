@@ -1,7 +1,7 @@
 // Reads the date that comes just before or after a time, or that stands on a line by itself.
 import time { Date }
 import unicode
-import ./senders { has_letter }
+import ./marks { has_letter, spaces, word_breaks }
 
 // How to read a date such as 4/1/27 or 4/1.
 pub type DateOrder = day_first | month_first
@@ -24,7 +24,6 @@ pub const weekday_names: List<Text> = [
 const leap_year = 2000
 const most_words_in_date = 4
 const digits_and_joins = ascii_set("0123456789-/.")
-pub const word_breaks = ascii_set(" \t,;|[]()\"")
 
 pub fn WrittenDate.resolve(self, order: DateOrder) -> Date? {
   match self {
@@ -117,7 +116,7 @@ pub fn take_late_year(edit text: Str, date: WrittenDate) -> WrittenDate? {
 
 // Returns the two or four digits that follow a space or ", ", and the text after them.
 pub fn year_at_start(text: Str) -> (Str, Str)? {
-  words = (try text.trim_prefix(",").strip_prefix(" ")).trim_start_chars(ascii_set(" "))
+  words = (try text.trim_prefix(",").strip_prefix(" ")).trim_start_chars(spaces)
   digits = words.cut_in(word_breaks).0.cut_in(ascii_set(":-")).0
   rest = words[digits.size..]
   is_mid_number = rest.get(0) is some(':' | '-') and rest.get(1) is some('0'..='9')

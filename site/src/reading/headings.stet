@@ -1,7 +1,7 @@
 // Reads a line that begins a day, such as "--- Monday, 4 January ---" or "Today".
 import unicode
 import ./dates { WrittenDate, near_day, take_last_date, take_weekday }
-import ./senders { has_letter, padding }
+import ./marks { has_letter, padding }
 
 // Monday is 1.
 pub data Heading { date: WrittenDate, weekday: Int? = none, has_colon: Bool = false }

@@ -1,11 +1,10 @@
 // Part of a date or a time may be left over once the rest has been read, and mustn't be taken for
 // the sender or join their name.
 import ./clock { begins_with_zone }
-import ./dates { day_number, word_breaks, year_at_start }
+import ./dates { day_number, year_at_start }
 import ./lines { Timed }
+import ./marks { marks_round_zone, tab_or_bar, word_breaks }
 
-const cell_ends = ascii_set("\t|")
-const brackets = ascii_set("()[]\"")
 const capitals = ascii_set_where(byte => byte is 'A'..='Z')
 
 pub fn has_leftovers(line: Timed) -> Bool {
@@ -18,13 +17,13 @@ pub fn has_leftovers(line: Timed) -> Bool {
 
 // As in "9:02 IST | Ann". A comma there already leaves it unclear where the name begins.
 fn has_zone_before_cell(after: Str) -> Bool {
-  (cell, some(_)) = after.cut_in(cell_ends) else return false
+  (cell, some(_)) = after.cut_in(tab_or_bar) else return false
   not cell.starts_with("]") and could_be_zone(cell.trim())
 }
 
 // Such as IST, America/New_York or +03.
 fn could_be_zone(text: Str) -> Bool {
-  word = text.trim_chars(brackets)
+  word = text.trim_chars(marks_round_zone)
   if word.get(0) is some('+' | '-') { return word.size == 3 and word.to_int() is not none }
   is_short = word == "Z" or 2 <= word.size <= 5 and word.trim_chars(capitals).is_empty()
   is_place = word.has('/')

@@ -12,14 +12,11 @@ import ./headings { Heading, read_heading }
 import ./labels { labels_in }
 import ./leftovers { has_leftovers }
 import ./lost_senders { likeness_of }
+import ./marks { date_ends, marks_round_time, padding }
 import ./quotes { Candidate, quoted_among }
 import ./senders {
-  Layout, Sender, empty_cells_in, find_sender, has_bar_after_name, name_alone, padding,
-  without_cells,
+  Layout, Sender, empty_cells_in, find_sender, has_bar_after_name, name_alone, without_cells,
 }
-
-const cell_ends = ascii_set(",;|\t:)]\"")
-const marks_round_time = ascii_set(" \t[]()")
 
 pub data Stamp {
   date: WrittenDate?,
@@ -170,7 +167,7 @@ fn take_date_after_time(before: Str, edit after: Str) -> WrittenDate? {
   is_clear = if before.trim_chars(marks_round_time).trim_chars(padding).is_empty() {
     not rest.starts_with(":")
   } else {
-    stays_in_cell(after) and rest.cut_in(cell_ends).0.is_blank()
+    stays_in_cell(after) and rest.cut_in(date_ends).0.is_blank()
   }
 
   if not date.has_year() and not is_clear { return none }
@@ -330,7 +327,7 @@ fn Timed.is_indented_time(self) -> Bool {
 
 // Finds a date that was too short to read, as in "Ann (9:02, 4/1): hello".
 fn begins_with_date(after: Str) -> Bool {
-  cell = after.trim_prefix(", ").cut_in(cell_ends).0
+  cell = after.trim_prefix(", ").cut_in(date_ends).0
   var rest = cell
   take_last_date(edit rest) is not none and rest.is_blank() and has_date_in(cell)
 }

@@ -3,10 +3,10 @@
 import unicode
 import ./badges { without_badges }
 import ./clock { mentions_time }
-import ./senders { ends_with_lead_in, find_sender, padding, sentence_ends }
-
-const marks_in_sentence = ascii_set("([~")
-const marks_after_time = ascii_set(" \t])")
+import ./marks {
+  is_letter_or_digit, marks_closing_time, marks_opening_remark, padding, sentence_ends,
+}
+import ./senders { ends_with_lead_in, find_sender }
 
 // "Lunch 12:30 (maybe)" is doubtful.
 pub type Likeness = sentence | doubtful | sender
@@ -18,13 +18,13 @@ pub fn likeness_of(lead: Str, after: Str, above: Str) -> Likeness {
   if mentions_time(lead) or mentions_time(after) { return :sentence }
   tail = without_asides(after)
   has_lead = lead.char_list().any(is_letter_or_digit)
-  if not tail.trim_chars(marks_after_time).is_empty() {
+  if not tail.trim_chars(marks_closing_time).is_empty() {
     return if not has_lead and has_capitals_of_name(tail) { :sender } else { :sentence }
   }
 
   if not has_lead {
     // An indent or a separator shows that the name is on a line above.
-    is_below_name = not lead.trim_start_chars(marks_in_sentence).is_empty()
+    is_below_name = not lead.trim_start_chars(marks_opening_remark).is_empty()
       or without_badges(above) != above
       or has_capitals_of_name(above)
     return if is_below_name { :sender } else { :sentence }
@@ -50,5 +50,3 @@ fn has_capitals_of_name(text: Str) -> Bool {
   initials.count(first => unicode.is_upper(first) or first.is_digit()) * 2 > initials.size
     and text.trim_end().trim_end_chars(sentence_ends) == text.trim_end()
 }
-
-fn is_letter_or_digit(mark: Char) -> Bool { unicode.is_letter(mark) or mark.is_digit() }

@@ -2,15 +2,15 @@
 // have a time, a name and text, but aren't written as most messages are.
 import unicode
 import ./bylines { Gap }
+import ./commonest { commonest }
 import ./lines { Stamp, Timed }
+import ./marks { has_letter, marks_round_level }
 import ./members { could_be_notice }
-import ./senders { has_letter, marks_before_name }
+import ./senders { marks_before_name }
 
 const log_levels: List<Text> = [
   "TRACE", "DEBUG", "INFO", "NOTICE", "WARN", "WARNING", "ERROR", "CRITICAL", "FATAL",
 ]
-
-const marks_round_level = ascii_set(" []().,-")
 
 // An app keeps to one style. The gap is between the name and the time.
 data Style { is_name_first: Bool, gap: Gap, has_seconds: Bool, has_half_of_day: Bool }
@@ -107,14 +107,6 @@ pub fn quoted_among(candidates: [Candidate]) -> Set<Int> {
 
 fn Candidate.has_any_of(self, usual: [Details]) -> Bool {
   @details.map(details => usual.has(details)) else true
-}
-
-// Those that tie are all kept.
-pub fn commonest<T: Key + Copy>(items: [T]) -> List<T> {
-  var counts = Map<T, Int>()
-  for item in items { counts.get_or_insert(item, 0) += 1 }
-  most = counts.values().max()
-  counts.keys().filter(item => counts.get(item) == most)
 }
 
 // "4 Jan 2027" and "13 March 2026" both have the shape "0a0".

@@ -1,22 +1,16 @@
 // Finds the sender in the text on either side of a line's date and time. Half a name could make two
 // people one, so a line gets no sender if it's unclear where the name ends.
-import unicode
 import ./badges { after_badges }
+import ./marks {
+  cell_separators, has_letter, name_leaders, padding, sentence_ends, spaces, stamp_closers,
+  stamp_openers, tab_or_bar, text_leaders,
+}
 
 pub type Layout = name_then_time | name_above_time | time_then_name | time_name_and_text
 
 pub data Sender { name: Text, layout: Layout, has_text: Bool }
 
-pub const padding = ascii_set(" \t,;|[]<>:-~\"")
-
 const most_words_in_name = 5
-const spaces = ascii_set(" ")
-const stamp_openers = ascii_set(" ([")
-const stamp_closers = ascii_set(")]\"")
-const name_leaders = ascii_set(" \t,;|]>:-~")
-const cell_separators = ascii_set(",;|\t")
-pub const sentence_ends = ascii_set(".?!")
-const marks_round_text = ascii_set(" \t,;|:)]\"")
 
 // Words that lead up to a time in a sentence, as in "see you at 10:30", or that stand for a date.
 const lead_ins: List<Text> = [
@@ -82,7 +76,7 @@ fn sender_after(after: Str, bar_ends_name: Bool) -> Sender? {
   if rest.get(0) is some(',' | ';' | '|' | '\t') { return sender_in_cell(rest[1..], rest[..1]) }
   body = rest.trim_start_chars(name_leaders)
   if body.starts_with("<") { return unquoted_sender(body, none) }
-  (cell, more) = if bar_ends_name { body.cut_in(ascii_set("|\t")) } else { body.cut('\t') }
+  (cell, more) = if bar_ends_name { body.cut_in(tab_or_bar) } else { body.cut('\t') }
   sender = try unquoted_sender(cell, more)
 
   // With nothing after it, "9:02 Ann | hello" could still be a name and a message.
@@ -128,9 +122,7 @@ fn led_by_time(name: Str, text: Str?) -> Sender {
   Sender { name, layout, has_text: is_text(text) }
 }
 
-fn is_text(rest: Str?) -> Bool {
-  not (rest else "").trim_start_chars(marks_round_text).is_empty()
-}
+fn is_text(rest: Str?) -> Bool { not (rest else "").trim_start_chars(text_leaders).is_empty() }
 
 fn sender_before(lead: Str, after: Str) -> Sender? {
   var rest = after, name = ""
@@ -183,5 +175,3 @@ fn trim_name(text: Str) -> Str {
 
   text[start..end]
 }
-
-pub fn has_letter(text: Str) -> Bool { text.char_list().any(unicode.is_letter) }
