@@ -1,7 +1,6 @@
 // Reads the date that comes just before or after a time, or that stands on a line by itself.
 import time { Date }
-import unicode
-import ./marks { has_letter, spaces, word_breaks }
+import ./marks { spaces, word_breaks }
 
 // How to read a date such as 4/1/27 or 4/1.
 pub type DateOrder = day_first | month_first
@@ -23,7 +22,6 @@ pub const weekday_names: List<Text> = [
 
 const leap_year = 2000
 const most_words_in_date = 4
-const digits_and_joins = ascii_set("0123456789-/.")
 
 pub fn WrittenDate.resolve(self, order: DateOrder) -> Date? {
   match self {
@@ -126,54 +124,23 @@ pub fn year_at_start(text: Str) -> (Str, Str)? {
   could_be_sender = text.starts_with(",")
     or rest.starts_with(":") and digits.size == 4
     or rest.trim_prefix(" ").get(0) is some('0'..='9')
-  if could_be_sender and digits.to_int() is not some(1900..=2099) { none } else { (digits, rest) }
+  if could_be_sender and not is_likely_year(digits) { none } else { (digits, rest) }
 }
+
+// A number that could also be a sender, or part of a name, is a year only if it's one of these.
+pub fn is_likely_year(word: Str) -> Bool { word.size == 4 and word.to_int() is some(1900..=2099) }
 
 // If the text ends with a weekday that the date could fall on, this removes that. Monday is 1.
 pub fn take_weekday(edit text: Str, date: WrittenDate, order: DateOrder? = none) -> Int? {
   var rest = text
   word = take_last_word(edit rest)
   weekday = (try weekday_names.find_where(name => stands_for(word, name))) + 1
+
+  // Until an order has been chosen, the weekday may fit either.
   readings = [order else :day_first, order else :month_first].filter_map(way => date.resolve(way))
   if not readings.is_empty() and readings.all(real => real.weekday() != weekday) { return none }
   text = rest
   weekday
-}
-
-// Whether the text has a date in it, or most of one, even in a form that can't be read.
-pub fn has_date_in(text: Str) -> Bool {
-  if not text.bytes.any(byte => byte.is_digit()) { return false }
-  words = text.split_in(word_breaks).filter(word => not word.is_empty())
-  for i, word in words {
-    if joined_date(word) is some(date) and (date.is_real() or i == 0 and word.has('/')) {
-      return true
-    }
-
-    if i > 0 and month_and_day(words[i - 1], word) is not none { return true }
-
-    // In "4 janv. 27", any word could be the month.
-    is_year = i > 1 and word.size == 2 and word.parse_digits(10) is not none
-    if is_year and day_number(words[i - 2].trim_suffix(".")) is not none and has_letter(text) {
-      return true
-    }
-
-    // "Jan-4-27" and "04Jan27" have a month and two numbers.
-    parts =
-      unicode.split_where(word, letter => not letter.is_digit()).count(part => not part.is_empty())
-    if parts == 2 and month_number(word.trim_chars(digits_and_joins)) is not none { return true }
-  }
-
-  // Without a letter, a day and a year may be parts of a phone number.
-  numbers = unicode.split_where(text, letter => not letter.is_digit())
-  has_day = numbers.any(number => 1 <= number.size <= 2)
-  has_year = numbers.any(number => number.size == 4 and number.starts_with("20"))
-  has_day and has_year and has_letter(text) or numbers.any(is_compact_date)
-}
-
-fn is_compact_date(digits: Str) -> Bool {
-  digits.size == 8
-    and digits.starts_with("20")
-    and Date.parse("{digits[..4]}-{digits[4..6]}-{digits[6..]}") is not none
 }
 
 fn take_last_word(edit text: Str) -> Text {
@@ -184,7 +151,7 @@ fn take_last_word(edit text: Str) -> Text {
 }
 
 // Reads "2027-01-04", "4/1/27" or "04-Jan-2027".
-fn joined_date(word: Str) -> WrittenDate? {
+pub fn joined_date(word: Str) -> WrittenDate? {
   parts = word.split_in(ascii_set("-/."))
   numbers = parts.filter_map(part => part.parse_digits(10))
   if parts.size == 3 and numbers is [first, last] and month_number(parts[1]) is some(month) {
@@ -214,7 +181,7 @@ fn take_named_date(edit rest: Str, last: Str) -> WrittenDate? {
   :plain(if last.size == 2 { 2000 + year } else { year }, month, day)
 }
 
-fn month_and_day(first: Str, second: Str) -> (Int, Int)? {
+pub fn month_and_day(first: Str, second: Str) -> (Int, Int)? {
   if month_number(first) is some(month) { return (month, try day_number(second)) }
   (try month_number(second), try day_number(first))
 }
@@ -224,7 +191,7 @@ pub fn day_number(word: Str) -> Int? {
   if number.size <= 2 { number.parse_digits(10) } else { none }
 }
 
-fn month_number(word: Str) -> Int? {
+pub fn month_number(word: Str) -> Int? {
   time.month_names
     .find_where(name => stands_for(word.trim_suffix("."), name))
     .map(index => index + 1)

@@ -1,18 +1,29 @@
 // Part of a date or a time may be left over once the rest has been read, and mustn't be taken for
 // the sender or join their name.
 import ./clock { begins_with_zone }
-import ./dates { day_number, year_at_start }
+import ./dates { day_number, is_likely_year, take_last_date, year_at_start }
 import ./lines { Timed }
-import ./marks { marks_round_zone, tab_or_bar, word_breaks }
+import ./marks { date_ends, marks_round_zone, tab_or_bar, word_breaks }
+import ./stray_dates { has_date_in }
 
 const capitals = ascii_set_where(byte => byte is 'A'..='Z')
 
-pub fn has_leftovers(line: Timed) -> Bool {
-  has_no_year = line.date is some(:yearless(..) | :short(..))
-  begins_with_zone(line.after)
-    or not line.time.has_zone_name and has_zone_before_cell(line.after)
-    or has_no_year
-      and (begins_with_year(line.after) or ends_with_date_part(line.before, line.date_text))
+pub fn has_leftovers(line: Timed, name: Str) -> Bool {
+  has_leftover_zone(line) or has_leftover_date(line, name)
+}
+
+fn has_leftover_zone(line: Timed) -> Bool {
+  begins_with_zone(line.after) or not line.time.has_zone_name and has_zone_before_cell(line.after)
+}
+
+// What can be left over is whatever the line's date lacks.
+fn has_leftover_date(line: Timed, name: Str) -> Bool {
+  match line.date {
+    none => has_date_in(name) or begins_with_date(line.after)
+    some(:yearless(..) | :short(..)) =>
+      begins_with_year(line.after) or ends_with_date_part(line.before, line.date_text)
+    else => false
+  }
 }
 
 // As in "9:02 IST | Ann". A comma there already leaves it unclear where the name begins.
@@ -33,6 +44,13 @@ fn could_be_zone(text: Str) -> Bool {
   is_short or is_place
 }
 
+// Finds a date that was too short to read, as in "Ann (9:02, 4/1): hello".
+fn begins_with_date(after: Str) -> Bool {
+  cell = after.trim_prefix(", ").cut_in(date_ends).0
+  var rest = cell
+  take_last_date(edit rest) is not none and rest.is_blank() and has_date_in(cell)
+}
+
 // As in "9:02 4 Jan 27 Ann", or "Jan 4 9:02 IST 2027 Ann".
 fn begins_with_year(after: Str) -> Bool {
   (word, rest) = after.trim_start().cut(' ')
@@ -43,8 +61,7 @@ fn begins_with_year(after: Str) -> Bool {
 // As in "Ann 2027 Jan 4 9:02", or "Ann 4 Jan 27 9:02", whose date was read as 27 January.
 fn ends_with_date_part(before: Str, date_text: Str) -> Bool {
   lead = before.strip_suffix(" ") else return false
-  year = last_word(lead.trim_suffix(","))
-  if year.size == 4 and year.to_int() is some(1900..=2099) { return true }
+  if is_likely_year(last_word(lead.trim_suffix(","))) { return true }
   [month, number, ..] = date_text.words().list() else return false
   could_be_year = not month[0].is_digit() and number.trim_suffix(",").size == 2
   day = last_word(lead.trim_suffix(" of").trim_suffix("."))

@@ -4,8 +4,7 @@ import ./badges { after_badges, without_badges }
 import ./bylines { Look, false_headings, with_todays_looks }
 import ./clock { ClockTime, Found, find_time, mentions_time }
 import ./dates {
-  DateOrder, WrittenDate, has_date_in, take_first_date, take_last_date, take_late_year,
-  take_weekday,
+  DateOrder, WrittenDate, take_first_date, take_last_date, take_late_year, take_weekday,
 }
 import ./follow_ups { FollowUp, with_follow_ups }
 import ./headings { Heading, read_heading }
@@ -299,8 +298,7 @@ fn without_sender(line: Timed, above: Str, habits: Habits) -> Line {
 
 fn stamp_of(line: Timed, sender: Sender?, has_weekday: Bool = false) -> Stamp? {
   Sender { name, layout, has_text } = try sender
-  if line.date is none and (has_date_in(name) or begins_with_date(line.after)) { return none }
-  if has_leftovers(line) { return none }
+  if has_leftovers(line, name) { return none }
   look = Look(line, layout, has_weekday)
   Stamp { date: line.date, time: line.time, name, layout, has_text, look }
 }
@@ -323,13 +321,6 @@ fn Timed.is_indented_time(self) -> Bool {
   lead.get(0) is some(' ' | '\t')
     and lead.trim_chars(marks_round_time).is_empty()
     and @after.trim_chars(marks_round_time).is_empty()
-}
-
-// Finds a date that was too short to read, as in "Ann (9:02, 4/1): hello".
-fn begins_with_date(after: Str) -> Bool {
-  cell = after.trim_prefix(", ").cut_in(date_ends).0
-  var rest = cell
-  take_last_date(edit rest) is not none and rest.is_blank() and has_date_in(cell)
 }
 
 // Beside a recent date, as in "Ann - Mon, Jan 4", a weekday that's set off isn't a surname.
