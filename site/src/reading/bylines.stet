@@ -1,48 +1,12 @@
 // Some apps give each message a byline, such as "Ann  9:02 AM", and put its text on the lines
 // below. This tells bylines and headings from text that looks like them.
 import ./commonest { commonest }
-import ./dates { WrittenDate }
-import ./lines { Line, Stamp, Timed, stamps_in }
-import ./marks { gap_after_stamp, gap_before_stamp }
-import ./senders { Layout }
+import ./lines { Line, Stamp, stamps_in }
+import ./looks { Look }
 
-// How a line is written, whoever sent it and whenever. The gap is between the name and the time.
-pub data Look { is_name_first: Bool, gap: Gap, has_half_of_day: Bool }
-
-pub type Gap = space | space_and_date | spaces | line_break | marks(Text)
-
-pub fn Look.new(line: Timed, layout: Layout, has_weekday: Bool = false) -> Look {
-  has_half_of_day = line.time.has_half_of_day
-  if layout == :name_above_time {
-    return Look { is_name_first: true, gap: :line_break, has_half_of_day }
-  }
-
-  is_name_first = layout == :name_then_time
-  between = if is_name_first {
-    // Today and Yesterday come without the weekday that other dates have.
-    lead = if has_weekday and line.weekday is some(weekday) {
-      weekday.lead[..]
-    } else {
-      line.before[..]
-    }
-
-    lead[lead.trim_end_chars(gap_before_stamp).size..]
-  } else {
-    line.after[..line.after.bytes.skip(0, gap_after_stamp)]
-  }
-
-  Look { is_name_first, gap: gap_of(between, line.date), has_half_of_day }
-}
-
-// Apps leave the date off today's messages, so it counts only if there's nothing else to go by.
-fn gap_of(between: Str, date: WrittenDate?) -> Gap {
-  marks = between.replace(" ", "")
-  if not marks.is_empty() { return :marks(marks) }
-  if between.size > 1 { :spaces } else if date is none { :space } else { :space_and_date }
-}
-
-// So "Cy 9:04" looks like a remark, even below "Ann 1/4 9:02". Where a paste opens with a line like
-// Ann's, this gives her look to those like Cy's that come after every date and have text each side.
+// "Cy 9:04" has the look of a remark, even below "Ann 1/4 9:02". Where a paste opens with a line
+// like Ann's, this gives her look to those like Cy's that come after every date and have text on
+// each side.
 pub fn with_todays_looks(take lines: List<Line>) -> List<Line> {
   claim result.size == old lines.size
   claim every i, line in old lines { is_same_but_for_look(result[i], line) }

@@ -6,10 +6,12 @@ import ../rules/storms { Message }
 import ./clock { ClockTime }
 import ./dates { DateOrder, WrittenDate }
 import ./dating
-import ./follow_ups { FollowUp }
+import ./follow_up_times { FollowUp }
 import ./headings { Heading }
-import ./lines { Line, Stamp, has_time, read_lines, stamps_in }
+import ./lines { Line, Stamp, is_timed_by, stamps_in }
 import ./members { members_of, needs_own_date }
+import ./passes { read_lines }
+import ./plain { has_time }
 import ./recent { day_of }
 import ./undated { Above, time_below, time_today }
 
@@ -163,7 +165,7 @@ spec fn is_dated_by_member(line: Line, order: DateOrder?, members: Set<Text>) ->
 spec fn Reader.can_read(self, lines: [Line], i: Int) -> Bool {
   match lines[i] {
     :name => lines.get(i + 1) is some(:stamped(_))
-    :follow_up(follow_up) => follow_up.is_timed_by(lines)
+    :follow_up(follow_up) => is_timed_by(follow_up, lines)
     else => @chat.has_dates or not is_dated_by_member(lines[i], @chat.date_order, @members)
   }
 }
@@ -180,7 +182,7 @@ spec fn Chat.accounts_for(self, line: Line, number: Int) -> Bool {
     :heading(_) => not is_message
     :name => not is_message and @sources.has(number + 1) != is_listed
     :stamped(_) | :follow_up(_) => is_message != is_listed
-    :lone_time(_) | :quoted | :unread(..) | :other => is_listed and not is_message
+    :lone_time(_) | :quoted | :unread(_) | :other => is_listed and not is_message
   }
 }
 
@@ -611,7 +613,7 @@ fn Reader.read(edit self, line: Line, number: Int) {
 
   match line {
     :blank | :name => return
-    :unread(..) | :other => fail Problem.no_stamp
+    :unread(_) | :other => fail Problem.no_stamp
     :lone_time(_) => fail Problem.no_sender
     :quoted => fail Problem.out_of_place
     :heading(heading) if not @chat.has_dates => @count_days_to(heading)

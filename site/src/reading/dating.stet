@@ -1,8 +1,9 @@
 // Decides how a whole paste is dated, without knowing when it was copied.
 import unicode
-import ./bylines { Look, byline_looks }
+import ./bylines { byline_looks }
 import ./dates { DateOrder, WrittenDate, likely_order }
 import ./lines { Line }
+import ./looks { Look }
 
 // Weekdays alone only number the days.
 pub fn has_dates(lines: [Line], members: Set<Text>) -> Bool {

@@ -1,8 +1,8 @@
 // Part of a date or a time may be left over once the rest has been read, and mustn't be taken for
 // the sender or join their name.
 import ./clock { begins_with_zone }
+import ./cuts { Timed }
 import ./dates { day_number, is_likely_year, take_last_date, year_at_start }
-import ./lines { Timed }
 import ./marks { date_ends, marks_round_zone, tab_or_bar, word_breaks }
 import ./stray_dates { has_date_in }
 

@@ -3,23 +3,30 @@
 import unicode
 import ./badges { without_badges }
 import ./clock { mentions_time }
+import ./cuts { Timed }
+import ./lines { Likeness }
+import ./looks { Look }
 import ./marks {
   is_letter_or_digit, marks_closing_time, marks_opening_remark, padding, sentence_ends,
 }
 import ./senders { ends_with_lead_in, find_sender }
 
-// "Lunch 12:30 (maybe)" is doubtful.
-pub type Likeness = sentence | doubtful | sender
+// The line has had the badges before its time removed. `above` is the line above, if that has no
+// time.
+pub fn likeness_of(line: Timed, above: Str) -> Likeness {
+  (lead, after) = (line.before[..], line.after[..])
+  is_time_first = lead.trim_chars(padding).is_empty()
+  look = Look(line, if is_time_first { :time_then_name } else { :name_then_time })
 
-// The first two are the text on either side of the time, and the first has had its badges removed.
-// The last is the line above, if that has no time.
-pub fn likeness_of(lead: Str, after: Str, above: Str) -> Likeness {
+  // Words that read as a sentence are surely one only if just a space sets them off from the time.
+  wordy: Likeness = if look.gap == :space { :sentence } else { :doubtful(look) }
+
   // "9:00-10:00" is a meeting.
-  if mentions_time(lead) or mentions_time(after) { return :sentence }
+  if mentions_time(lead) or mentions_time(after) { return wordy }
   tail = without_asides(after)
   has_lead = lead.char_list().any(is_letter_or_digit)
   if not tail.trim_chars(marks_closing_time).is_empty() {
-    return if not has_lead and has_capitals_of_name(tail) { :sender } else { :sentence }
+    return if not has_lead and has_capitals_of_name(tail) { :sender } else { wordy }
   }
 
   if not has_lead {
@@ -27,13 +34,15 @@ pub fn likeness_of(lead: Str, after: Str, above: Str) -> Likeness {
     is_below_name = not lead.trim_start_chars(marks_opening_remark).is_empty()
       or without_badges(above) != above
       or has_capitals_of_name(above)
-    return if is_below_name { :sender } else { :sentence }
+    return if is_below_name { :sender } else { wordy }
   }
 
-  if ends_with_lead_in(lead.trim_chars(padding).lower_ascii()) { return :sentence }
+  if ends_with_lead_in(lead.trim_chars(padding).lower_ascii()) { return wordy }
   if lead.ends_with("  ") or lead.ends_with("\t") { return :sender }
-  if find_sender(lead, "", false) is none and not has_capitals_of_name(lead) { return :sentence }
-  if tail == after { :sender } else { :doubtful }
+  if find_sender(lead, "", false) is none and not has_capitals_of_name(lead) { return wordy }
+
+  // With an aside, as in "Lunch 12:30 (maybe)", it could be either.
+  if tail == after { :sender } else { :doubtful(look) }
 }
 
 // Removes any badges from the text after a time, and a last word such as "(edited)".

@@ -1,9 +1,10 @@
 // Finds the lines that a message only quotes, such as "2026-12-20 08:58:00 ERROR: disk full". They
 // have a time, a name and text, but aren't written as most messages are.
 import unicode
-import ./bylines { Gap }
 import ./commonest { commonest }
-import ./lines { Stamp, Timed }
+import ./cuts { Timed }
+import ./lines { Stamp }
+import ./looks { Gap }
 import ./marks { has_letter, marks_round_level }
 import ./members { could_be_notice }
 import ./senders { marks_before_name }

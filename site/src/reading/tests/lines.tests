@@ -3,7 +3,8 @@ import test_tabs { css }
 import unicode
 import ../../page_helpers { open_lines, replay_draft, text_of }
 import ../chat { read_chat }
-import ../lines { has_time, read_lines }
+import ../passes { read_lines }
+import ../plain { has_time }
 import ./helpers { log_of }
 import ./writer {
   Said, day, heard_in, layouts, line_for, names, read_back, stamp_styles, style_for, sunday,

@@ -1,6 +1,6 @@
 // A line gives its sender's whole name, or else is left out.
 import ../chat { read_chat }
-import ../lines { read_lines }
+import ../passes { read_lines }
 import ./helpers { brief_log_of, log_of, problems_in, read_barred, read_line }
 import ./writer {
   Said, day, heard_in, layouts, line_for, names, read_back, recent_styles, stamp_styles, style_for,
@@ -78,11 +78,11 @@ test "a line has no sender if it's unclear where the name begins or ends" {
     "9:00 - 10:00 Ann",
     "09:02:11+99:00,Ann",
   )
-  expect read_line(line) is :unread(..) | :other
+  expect read_line(line) is :unread(_) | :other
 }
 
 test "a sentence that mentions a time has no sender" {
-  expect read_line(each("see you at 10:30", "at 10:30", "the 10:30 is off")) is :unread(_, false)
+  expect read_line(each("see you at 10:30", "at 10:30", "the 10:30 is off")) is :unread(:sentence)
   expect read_line("10:30") is :lone_time(_) and read_line("hello") == :other
 }
 
@@ -124,7 +124,7 @@ test "an awkward name comes back whole, with its time, or its line is listed as 
 // Empty cells.
 
 test "a line has no sender if its cell is empty where another line's is filled" {
-  expect read_lines(["09:01\tAnn", "09:02\t\thello"])[1] is :unread(..)
+  expect read_lines(["09:01\tAnn", "09:02\t\thello"])[1] is :unread(_)
 }
 
 test "a cell after the time is passed over if it's empty on every line" {
