@@ -49,7 +49,7 @@ pub fn byline_looks(lines: [Line]) -> List<Look>? {
 }
 
 fn is_byline(line: Line, looks: [Look]) -> Bool {
-  line is :stamped(stamp) and stamp.layout != :time_name_and_text and looks.has(stamp.look)
+  line is :stamped(stamp) and not stamp.has_place_for_text and looks.has(stamp.look)
 }
 
 // The index of the line below each byline, passing over blank ones and the next one's name.

@@ -4,7 +4,6 @@ import ./dates { WrittenDate }
 import ./follow_up_times { FollowUp }
 import ./headings { Heading }
 import ./looks { Look }
-import ./senders { Layout }
 
 pub type Line =
   | blank
@@ -27,9 +26,10 @@ pub data Stamp {
   date: WrittenDate?,
   time: ClockTime,
   name: Text,
-  layout: Layout,
-  has_text: Bool,
   look: Look,
+  // These are its Sender's.
+  has_text: Bool,
+  has_place_for_text: Bool,
 }
 
 // How like a sender's line an unread one is. A sender's stops follow-ups, and a sentence doesn't.

@@ -2,8 +2,8 @@
 // added Bob" and "How about 12:30". So a name has to be on a line that's laid out as most are.
 import unicode
 import ./bylines { byline_looks }
+import ./commonest { commonest }
 import ./lines { Line, Stamp, stamps_in }
-import ./senders { Layout }
 
 // Where most of the lines with text have their own date, one that has none is more of that text.
 pub fn needs_own_date(lines: [Line]) -> Bool {
@@ -25,43 +25,27 @@ pub fn needs_own_date(lines: [Line]) -> Bool {
 pub fn members_of(lines: [Line]) -> Set<Text> {
   var usual = stamps_in(lines)
   if byline_looks(lines) is some(looks) { usual.retain(stamp => looks.has(stamp.look)) }
-  if is_export(usual) {
-    usual.retain(stamp => stamp.layout == :time_name_and_text)
+  if most_have_place_for_text(usual) {
+    usual.retain(stamp => stamp.has_place_for_text)
     dated = usual.count(stamp => stamp.date is not none)
     if dated * 2 > usual.size { usual.retain(stamp => stamp.date is not none) }
   } else {
-    keep_commonest_place(edit usual)
+    layouts = commonest(usual.map(stamp => stamp.look.layout))
+    usual.retain(stamp => layouts.has(stamp.look.layout))
   }
 
   Set.of(usual.map(stamp => unicode.name_key(stamp.name)))
 }
 
-// Where a name is, from its time.
-type Place = before | above | after
-
-table place_in(layout: Layout) -> Place {
-  :name_then_time                        => :before
-  :name_above_time                       => :above
-  :time_then_name or :time_name_and_text => :after
-}
-
-// Places that tie are all kept.
-fn keep_commonest_place(edit stamps: List<Stamp>) {
-  counts = Place.all.map(place => stamps.count(stamp => place_in(stamp.layout) == place))
-  most = counts.max()
-  stamps.retain(stamp => counts[Int(place_in(stamp.layout))] == most)
-}
-
-// Whether most messages have their text on their line. Notices get no vote, since they may
-// outnumber the messages.
-fn is_export(stamps: [Stamp]) -> Bool {
-  with_text = stamps.count(stamp => stamp.layout == :time_name_and_text)
+// Notices get no vote, since they may outnumber the messages.
+fn most_have_place_for_text(stamps: [Stamp]) -> Bool {
+  with_text = stamps.count(stamp => stamp.has_place_for_text)
   with_text > 0 and with_text * 2 > stamps.count(stamp => not could_be_notice(stamp))
 }
 
 // "Cy left" has the capitals of a sentence, which "Cy Lee", "cy lee" and "Cy van Dam" don't.
 pub fn could_be_notice(stamp: Stamp) -> Bool {
-  if stamp.layout != :time_then_name { return false }
+  if stamp.look.layout != :time_then_name or stamp.has_place_for_text { return false }
   words = stamp.name.words().list()
   not is_lower(words[0]) and words.any(word => is_lower(word) and word.char_count() > "van".size)
 }

@@ -1,14 +1,20 @@
 // Finds the sender in the text on either side of a line's date and time. Half a name could make two
 // people one, so a line gets no sender if it's unclear where the name ends.
 import ./badges { after_badges }
+import ./looks { Layout }
 import ./marks {
   cell_separators, has_letter, name_leaders, padding, sentence_ends, spaces, stamp_closers,
   stamp_openers, tab_or_bar, text_leaders,
 }
 
-pub type Layout = name_then_time | name_above_time | time_then_name | time_name_and_text
-
-pub data Sender { name: Text, layout: Layout, has_text: Bool }
+pub data Sender {
+  name: Text,
+  layout: Layout,
+  has_text: Bool,
+  // Whether the name follows the time and is closed off, as by the colon in an export's
+  // "9:02 Ann: hello". That's so even if the text is empty.
+  has_place_for_text: Bool = false,
+}
 
 const most_words_in_name = 5
 
@@ -20,7 +26,7 @@ const lead_ins: List<Text> = [
 
 pub fn find_sender(before: Str, after: Str, bar_ends_name: Bool) -> Sender? {
   lead = before.trim_end_chars(stamp_openers)
-  Sender { name, layout, has_text } = try if trim_name(lead).is_empty() {
+  Sender { name, layout, has_text, has_place_for_text } = try if trim_name(lead).is_empty() {
     sender_after(after, bar_ends_name)
   } else {
     sender_before(lead, after)
@@ -34,7 +40,7 @@ pub fn find_sender(before: Str, after: Str, bar_ends_name: Bool) -> Sender? {
 
   // In `Ann created group "Team: fun"`, the colon is inside a quotation.
   if name.contains(` "`) and name.count(`"`) == 1 { return none }
-  Sender { name: words.join(" "), layout, has_text }
+  Sender { name: words.join(" "), layout, has_text, has_place_for_text }
 }
 
 // Reads a line that has only a name.
@@ -44,14 +50,6 @@ pub fn name_alone(line: Str) -> Text? {
 
 pub fn has_bar_after_name(after: Str) -> Bool {
   after.trim_start_chars(padding).cut(':').0.has('|')
-}
-
-// The marks that close a time and lead to the name after it, such as "]" or "-".
-pub fn marks_before_name(after: Str) -> Text {
-  gap = after.trim_start_chars(stamp_closers)
-  rest = gap.trim_start_chars(spaces)
-  has_mark = rest.get(0) is some(',' | ';' | '|' | '\t' | ':' | '<') or rest.starts_with("- ")
-  after[..after.size - gap.size] + if has_mark { rest[..1] } else { "" }
 }
 
 // How many empty cells lie between the time's own and the next that's filled, if any is.
@@ -80,7 +78,7 @@ fn sender_after(after: Str, bar_ends_name: Bool) -> Sender? {
   sender = try unquoted_sender(cell, more)
 
   // With nothing after it, "9:02 Ann | hello" could still be a name and a message.
-  if sender.layout == :time_then_name and sender.name.has('|') { none } else { sender }
+  if not sender.has_place_for_text and sender.name.has('|') { none } else { sender }
 }
 
 // Only the separator that began the cell ends it, so "9:02;Lee, Ann;hello" is from "Lee, Ann".
@@ -118,8 +116,8 @@ fn unquoted_sender(cell: Str, more_cells: Str?) -> Sender? {
 
 // The text is none if the line has no place for any.
 fn led_by_time(name: Str, text: Str?) -> Sender {
-  layout: Layout = if text is none { :time_then_name } else { :time_name_and_text }
-  Sender { name, layout, has_text: is_text(text) }
+  has_place_for_text = text is not none
+  Sender { name, layout: :time_then_name, has_text: is_text(text), has_place_for_text }
 }
 
 fn is_text(rest: Str?) -> Bool { not (rest else "").trim_start_chars(text_leaders).is_empty() }

@@ -84,10 +84,10 @@ fn stamp_by(habits: Habits, line: Timed) -> Stamp? {
 }
 
 fn stamp_of(line: Timed, sender: Sender?, has_weekday: Bool = false) -> Stamp? {
-  Sender { name, layout, has_text } = try sender
+  Sender { name, layout, has_text, has_place_for_text } = try sender
   if has_leftovers(line, name) { return none }
   look = Look(line, layout, has_weekday)
-  Stamp { date: line.date, time: line.time, name, layout, has_text, look }
+  Stamp { date: line.date, time: line.time, name, look, has_text, has_place_for_text }
 }
 
 fn stamp_below_name(cuts: [Cut], i: Int) -> Stamp? {
