@@ -4,6 +4,17 @@ import ./commonest { commonest }
 import ./lines { Line, Stamp, stamps_in }
 import ./looks { Look }
 
+// A paste's lines, with the looks of its bylines. Those are none unless it has its text below its
+// senders.
+pub data Paste { lines: List<Line>, byline_looks: List<Look>? }
+
+// An app writes every byline alike, so theirs is the commonest look, or those that tie for it.
+pub fn Paste.new(take lines: List<Line>) -> Paste {
+  looks = commonest(stamps_in(lines).map(stamp => stamp.look))
+  byline_looks = if has_text_below(lines, looks) { some(looks) } else { none }
+  Paste { lines, byline_looks }
+}
+
 // "Cy 9:04" has the look of a remark, even below "Ann 1/4 9:02". Where a paste opens with a line
 // like Ann's, this gives her look to those like Cy's that come after every date and have text on
 // each side.
@@ -39,13 +50,6 @@ spec fn is_same_but_for_look(a: Line, b: Line) -> Bool {
   } else {
     a == b
   }
-}
-
-// An app writes every byline alike, so theirs is the commonest look, or those that tie for it.
-// Returns none if the paste has no text below its senders.
-pub fn byline_looks(lines: [Line]) -> List<Look>? {
-  looks = commonest(stamps_in(lines).map(stamp => stamp.look))
-  if has_text_below(lines, looks) { looks } else { none }
 }
 
 fn is_byline(line: Line, looks: [Look]) -> Bool {
@@ -90,11 +94,10 @@ fn has_text_below_a_time(lines: [Line]) -> Bool {
 
 // The indexes of the headings that are likelier to be something that was said: a message's first
 // line, such as "Jan 15", or a weekday alone on any of its lines.
-pub fn false_headings(lines: [Line]) -> Set<Int> {
+pub fn false_headings(lines: [Line], looks: [Look]) -> Set<Int> {
   claim every i in result { lines.get(i) is some(:heading(_)) }
 
   var found = Set<Int>()
-  looks = byline_looks(lines) else return found
   below = below_bylines(lines, looks)
   first_lines = Set.of(below)
   for i in below[0]..lines.size {

@@ -3,13 +3,14 @@ import time { Date }
 import unicode
 import ../rules/pauses { day, hour, minute }
 import ../rules/storms { Message }
+import ./bylines { Paste }
 import ./clock { ClockTime }
 import ./dates { DateOrder, WrittenDate }
 import ./dating
 import ./follow_up_times { FollowUp }
 import ./headings { Heading }
 import ./lines { Line, Stamp, is_timed_by, stamps_in }
-import ./members { members_of, needs_own_date }
+import ./members { Members, needs_own_date }
 import ./passes { read_lines }
 import ./plain { has_time }
 import ./recent { day_of }
@@ -237,8 +238,8 @@ pub fn read_chat(
   copied_on: Date = Date.from_day_number(0),
 ) -> Chat {
   spec written = with_plain_line_ends(pasted).lines()
-  spec meanings = read_lines(written, order: order)
-  spec start = Reader(meanings, order)
+  spec meanings = read_lines(written, order: order).lines
+  spec start = Reader(read_lines(written, order: order), order)
 
   // So all that read_all claims of the lines and their senders is true here too.
   claim result.has_lines_of(read_all(start, written, meanings).chat)
@@ -271,8 +272,8 @@ pub fn read_chat(
 
   plain = with_plain_line_ends(pasted)
   texts = plain.lines()
-  lines = read_lines(texts, order: order)
-  reader = read_all(Reader(lines, order), texts, lines)
+  paste = read_lines(texts, order: order)
+  reader = read_all(Reader(paste, order), texts, paste.lines)
   chat = reader.dated(copied_on)
   prove every i in 1..chat.messages.size { start.follows_on(chat, meanings, i) } by {
     whole_days_change_nothing(start, reader.chat, chat, meanings, i)
@@ -292,7 +293,7 @@ proof fn whole_days_change_nothing(start: Reader, from: Chat, to: Chat, lines: [
 }
 
 pub proof fn copied_on_only_moves_recent_dates(pasted: Str, order: DateOrder?, a: Date, b: Date) {
-  spec meanings = read_lines(with_plain_line_ends(pasted).lines(), order: order)
+  spec meanings = read_lines(with_plain_line_ends(pasted).lines(), order: order).lines
   claim if read_chat(pasted, order: order, copied_on: a) returns one {
     if read_chat(pasted, order: order, copied_on: b) returns other {
       one.has_lines_of(other) and every i, message in one.messages {
@@ -531,17 +532,17 @@ spec fn Reader.has_settings_of(self, other: Reader) -> Bool {
     and @chat.date_order == other.chat.date_order
 }
 
-fn Reader.new(lines: [Line], order: DateOrder?) -> Reader {
+fn Reader.new(paste: Paste, order: DateOrder?) -> Reader {
   claim result.chat.messages.is_empty() and result.chat.skipped.is_empty()
-  claim result.needs_own_date == needs_own_date(lines)
-  claim every line in lines {
+  claim result.needs_own_date == needs_own_date(paste)
+  claim every line in paste.lines {
     if is_dated_by_member(line, result.chat.date_order, result.members) { result.chat.has_dates }
   }
 
   // A message's text has no say in who is a member, or in how dates and times are read.
-  needs_date = needs_own_date(lines)
-  counted = lines.filter(line => not (needs_date and line.is_undated()))
-  members = members_of(counted)
+  lines = paste.lines
+  members = Members(paste)
+  counted = lines.filter(line => not members.lacks_date(line))
   has_dates = dating.has_dates(lines, members)
   guess = if has_dates { dating.guessed_order(counted, members) } else { none }
   date_order = guess.map(likely => order else likely)
@@ -554,9 +555,9 @@ fn Reader.new(lines: [Line], order: DateOrder?) -> Reader {
   reader = Reader {
     chat: Chat { has_dates, date_order },
     opening,
-    members,
-    needs_own_date: needs_date,
-    implies_today: dating.implies_today(lines, members),
+    members: members.name_keys,
+    needs_own_date: members.need_own_date,
+    implies_today: dating.implies_today(paste, members),
     above: if has_dates and opening is none { none } else { :midnight(0) },
     home_offset: stamps_in(counted).filter_map(stamp => stamp.time.offset).first() else 0,
   }

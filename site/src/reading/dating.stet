@@ -1,12 +1,12 @@
 // Decides how a whole paste is dated, without knowing when it was copied.
-import unicode
-import ./bylines { byline_looks }
+import ./bylines { Paste }
 import ./dates { DateOrder, WrittenDate, likely_order }
 import ./lines { Line }
 import ./looks { Look }
+import ./members { Members }
 
 // Weekdays alone only number the days.
-pub fn has_dates(lines: [Line], members: Set<Text>) -> Bool {
+pub fn has_dates(lines: [Line], members: Members) -> Bool {
   lines.any(line => {
     date_that_counts(line, members) is some(date)
       and (date.has_year() or date is not :weekday(_) and date.could_exist())
@@ -14,20 +14,20 @@ pub fn has_dates(lines: [Line], members: Set<Text>) -> Bool {
 }
 
 // Some apps have no headings, and give every byline a date but today's.
-pub fn implies_today(lines: [Line], members: Set<Text>) -> Bool {
-  lines.all(line => line is not :heading(_))
-    and has_dates(lines, members)
-    and byline_looks(lines) is not none
+pub fn implies_today(paste: Paste, members: Members) -> Bool {
+  paste.byline_looks is not none
+    and paste.lines.all(line => line is not :heading(_))
+    and has_dates(paste.lines, members)
 }
 
 // The paste's first date, if that's a heading and is real.
-pub fn opening_heading(lines: [Line], members: Set<Text>, order: DateOrder) -> WrittenDate? {
+pub fn opening_heading(lines: [Line], members: Members, order: DateOrder) -> WrittenDate? {
   first = try lines.first_where(line => date_that_counts(line, members) is not none)
   if first is :heading(heading) and heading.date.exists(order) { heading.date } else { none }
 }
 
 // Returns none unless the paste has a date such as 4/1/27, or 4/1 beside a member's time.
-pub fn guessed_order(lines: [Line], members: Set<Text>) -> DateOrder? {
+pub fn guessed_order(lines: [Line], members: Members) -> DateOrder? {
   var written = List<WrittenDate>(), stamped = List<WrittenDate>(), looks = Set<Look>()
   for line in lines {
     if line is :stamped(stamp) and date_that_counts(line, members) is not none {
@@ -58,9 +58,9 @@ pub fn guessed_order(lines: [Line], members: Set<Text>) -> DateOrder? {
 }
 
 // A date that's quoted in someone's text doesn't count.
-fn date_that_counts(line: Line, members: Set<Text>) -> WrittenDate? {
+fn date_that_counts(line: Line, members: Members) -> WrittenDate? {
   date = try date_on(line)
-  if line is :stamped(stamp) and not members.has(unicode.name_key(stamp.name)) { return none }
+  if line is :stamped(stamp) and not members.has(stamp.name) { return none }
   date
 }
 

@@ -1,5 +1,4 @@
 // Some apps don't repeat the name when someone soon writes again, and give just the time.
-import ./bylines { byline_looks }
 import ./follow_up_times { follow_up_to }
 import ./lines { Line, is_timed_by }
 import ./looks { Look }
@@ -14,14 +13,14 @@ spec fn is_reading_of(found: [Line], i: Int, line: Line) -> Bool {
   }
 }
 
-// Finds the lone times that are follow-ups. A heading straight below one is its text.
-pub fn with_follow_ups(lines: [Line]) -> List<Line> {
+// Finds the lone times that are follow-ups, in a paste whose bylines have these looks. A heading
+// straight below one is its text.
+pub fn with_follow_ups(lines: [Line], looks: [Look]) -> List<Line> {
   claim result.size == lines.size
   claim every i, line in lines { is_reading_of(result, i, line) }
 
   var found: List<Line> = lines
   if not lines.any(line => line is :lone_time(_)) { return found }
-  looks = byline_looks(lines) else return found
   var above: Int? = none, is_first_line = false
   for i, line in lines {
     invariant found.size == lines.size and (above is none or above is some(last) and last < i)

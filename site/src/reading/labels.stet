@@ -1,7 +1,7 @@
 // A day that ends in a colon may label part of a message, as "Yesterday:" does in a stand-up.
-import unicode
+import ./bylines { Paste }
 import ./lines { Line, as_text }
-import ./members { members_of, needs_own_date }
+import ./members { Members }
 
 // The indexes of the headings that are such labels.
 pub fn labels_in(lines: [Line]) -> Set<Int> {
@@ -10,14 +10,9 @@ pub fn labels_in(lines: [Line]) -> Set<Int> {
   if not lines.any(has_colon) { return Set() }
 
   // The sure ones are made text first, since they may be what shows who the members are.
-  trial = as_text(lines, labels_among(lines, line => line is :stamped(_)))
-  needs_date = needs_own_date(trial)
-  members = members_of(trial.filter(line => not (needs_date and line.is_undated())))
-  labels_among(lines, line => {
-    line is :stamped(stamp)
-      and members.has(unicode.name_key(stamp.name))
-      and not (needs_date and line.is_undated())
-  })
+  trial = Paste(as_text(lines, labels_among(lines, line => line is :stamped(_))))
+  members = Members(trial)
+  labels_among(lines, line => members.could_have_sent(line))
 }
 
 // A label is below the first message, and isn't straight above another.

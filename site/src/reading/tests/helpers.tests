@@ -27,4 +27,4 @@ pub fn problems_in(chat: Chat) -> List<(Int, Problem)> {
 }
 
 // What a line is taken to say when it's the whole paste.
-pub fn read_line(line: Str) -> Line { read_lines([line])[0] }
+pub fn read_line(line: Str) -> Line { read_lines([line]).lines[0] }

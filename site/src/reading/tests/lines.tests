@@ -78,7 +78,7 @@ test "a line has a time even if that can't be read with what follows it" {
 test "each line that isn't blank is a heading, part of a message or reported" (picks: List<u8>) {
   pasted = picks.map(pick => pieces[pick % pieces.size]).join("")
   chat = read_chat(pasted)
-  lines = read_lines(pasted.lines())
+  lines = read_lines(pasted.lines()).lines
   is_listed = List.filled_by(lines.size, i => chat.skipped.any(line => line.line_number == i + 1))
   passed = List.filled_by(lines.size, i => lines[i] is :heading(_) | :name and not is_listed[i])
   expect passed.count(is_passed => is_passed) + chat.messages.size + chat.skipped.size

@@ -124,7 +124,7 @@ test "an awkward name comes back whole, with its time, or its line is listed as 
 // Empty cells.
 
 test "a line has no sender if its cell is empty where another line's is filled" {
-  expect read_lines(["09:01\tAnn", "09:02\t\thello"])[1] is :unread(_)
+  expect read_lines(["09:01\tAnn", "09:02\t\thello"]).lines[1] is :unread(_)
 }
 
 test "a cell after the time is passed over if it's empty on every line" {
