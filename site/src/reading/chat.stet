@@ -73,19 +73,19 @@ spec fn follows_up(above: Message, message: Message) -> Bool {
 
 // The message is at the line's time of day in the home zone. Only a line with no date can be twelve
 // hours from that, and only on a twelve-hour clock.
-spec fn Reader.has_time_of(self, message: Message, line: Line) -> Bool {
+spec fn Settings.has_time_of(self, message: Message, line: Line) -> Bool {
   clock = line.time() else return false
   turn = if @is_twelve_hour and own_date(line) is none { 12 * hour } else { day }
   (message.at - @clock_of(clock)).floor_mod(turn) == 0
 }
 
 // The date that the line has, or is given for want of one.
-spec fn Reader.date_of(self, line: Line) -> WrittenDate? {
+spec fn Settings.date_of(self, line: Line) -> WrittenDate? {
   if @implies_today and line.is_undated() { today } else { own_date(line) }
 }
 
 // The message is on the day that begins at `midnight`, zones aside.
-spec fn Reader.is_on_day(self, message: Message, line: Line, midnight: Int) -> Bool {
+spec fn Settings.is_on_day(self, message: Message, line: Line, midnight: Int) -> Bool {
   :stamped(stamp) = line else return false
   written = midnight + @clock_of(stamp.time)
   message.at == written or stamp.date is none and message.at == written + 12 * hour < midnight + day
@@ -105,12 +105,12 @@ spec fn own_date(line: Line) -> WrittenDate? {
   if line is :stamped(stamp) { stamp.date } else { none }
 }
 
-spec fn Reader.clock_of(self, clock: ClockTime) -> Int {
+spec fn Settings.clock_of(self, clock: ClockTime) -> Int {
   clock.since_midnight + @home_offset - (clock.offset else @home_offset)
 }
 
 // When a line with no date was sent, given the time of the message above it.
-spec fn Reader.is_time_below(self, above: Int, line: Line, at: Int) -> Bool {
+spec fn Settings.is_time_below(self, above: Int, line: Line, at: Int) -> Bool {
   opaque
 
   :stamped(stamp) = line else return false
@@ -124,7 +124,7 @@ spec fn Reader.is_time_below(self, above: Int, line: Line, at: Int) -> Bool {
 // If the message is from an undated line that's straight below another message's, it keeps the rule
 // above. It's never put more than ten minutes before that one, or a day or more after it. A line
 // that's dated Today isn't covered.
-spec fn Reader.follows_on(self, chat: Chat, lines: [Line], i: Int) -> Bool {
+spec fn Settings.follows_on(self, chat: Chat, lines: [Line], i: Int) -> Bool {
   (above, at, line) = (chat.messages[i - 1].at, chat.messages[i].at, lines[chat.sources[i] - 1])
   if chat.sources[i] == chat.sources[i - 1] + 1 and line.is_undated() and not @implies_today {
     @is_time_below(above, line, at) and -10 * minute <= at - above < day
@@ -133,7 +133,7 @@ spec fn Reader.follows_on(self, chat: Chat, lines: [Line], i: Int) -> Bool {
   }
 }
 
-spec fn Reader.is_dated_aright(self, done: Reader, lines: [Line], i: Int) -> Bool {
+spec fn Settings.is_dated_aright(self, done: Reader, lines: [Line], i: Int) -> Bool {
   line = lines[done.chat.sources[i] - 1]
   if @date_of(line) is some(date) {
     return done.dates[i] == date and @is_on_day(done.chat.messages[i], line, 0)
@@ -147,27 +147,27 @@ spec fn Reader.is_dated_aright(self, done: Reader, lines: [Line], i: Int) -> Boo
   }
 }
 
-spec fn Reader.allows_undated(self, line: Line) -> Bool {
-  not @needs_own_date
+spec fn Settings.allows_undated(self, line: Line) -> Bool {
+  not @members.need_own_date
     and line is :stamped(stamp)
     and stamp.date is none
-    and @members.has(unicode.name_key(stamp.name))
+    and @members.name_keys.has(unicode.name_key(stamp.name))
 }
 
-spec fn is_dated_by_member(line: Line, order: DateOrder?, members: Set<Text>) -> Bool {
+spec fn Settings.is_dated_by_member(self, line: Line) -> Bool {
   line is :stamped(stamp)
-    and members.has(unicode.name_key(stamp.name))
+    and @members.name_keys.has(unicode.name_key(stamp.name))
     and stamp.date is some(written)
     and written is not :weekday(_)
-    and written.exists(order else :day_first)
+    and written.exists(@order)
 }
 
 // What the reading of a line takes for granted.
-spec fn Reader.can_read(self, lines: [Line], i: Int) -> Bool {
+spec fn Settings.can_read(self, lines: [Line], i: Int) -> Bool {
   match lines[i] {
     :name => lines.get(i + 1) is some(:stamped(_))
     :follow_up(follow_up) => is_timed_by(follow_up, lines)
-    else => @chat.has_dates or not is_dated_by_member(lines[i], @chat.date_order, @members)
+    else => @has_dates or not @is_dated_by_member(lines[i])
   }
 }
 
@@ -239,24 +239,21 @@ pub fn read_chat(
 ) -> Chat {
   spec written = with_plain_line_ends(pasted).lines()
   spec meanings = read_lines(written, order: order).lines
-  spec start = Reader(read_lines(written, order: order), order)
+  spec settings = Settings(read_lines(written, order: order), order)
 
   // So all that read_all claims of the lines and their senders is true here too.
-  claim result.has_lines_of(read_all(start, written, meanings).chat)
+  claim result.has_lines_of(read_all(settings, written, meanings).chat)
 
   // Each message is at the time that its line gives, and on its date if it has one.
+  claim result.date_order == settings.date_order
   claim every i, message in result.messages {
-    start.has_time_of(message, meanings[result.sources[i] - 1])
+    settings.has_time_of(message, meanings[result.sources[i] - 1])
   }
 
   claim every i, message in result.messages {
     line = meanings[result.sources[i] - 1]
-    if start.date_of(line) is some(date) {
-      start.is_on_day(
-        message,
-        line,
-        day_of(date, result.date_order else :day_first, copied_on) * day,
-      )
+    if settings.date_of(line) is some(date) {
+      settings.is_on_day(message, line, day_of(date, settings.order, copied_on) * day)
     }
   }
 
@@ -268,27 +265,33 @@ pub fn read_chat(
   }
 
   // An undated line, straight below a message, is timed by that one.
-  claim every i in 1..result.messages.size { start.follows_on(result, meanings, i) }
+  claim every i in 1..result.messages.size { settings.follows_on(result, meanings, i) }
 
   plain = with_plain_line_ends(pasted)
   texts = plain.lines()
   paste = read_lines(texts, order: order)
-  reader = read_all(Reader(paste, order), texts, paste.lines)
+  reader = read_all(Settings(paste, order), texts, paste.lines)
   chat = reader.dated(copied_on)
-  prove every i in 1..chat.messages.size { start.follows_on(chat, meanings, i) } by {
-    whole_days_change_nothing(start, reader.chat, chat, meanings, i)
+  prove every i in 1..chat.messages.size { settings.follows_on(chat, meanings, i) } by {
+    whole_days_change_nothing(settings, reader.chat, chat, meanings, i)
   }
 
   chat
 }
 
-proof fn whole_days_change_nothing(start: Reader, from: Chat, to: Chat, lines: [Line], i: Int) {
+proof fn whole_days_change_nothing(
+  settings: Settings,
+  from: Chat,
+  to: Chat,
+  lines: [Line],
+  i: Int,
+) {
   require 1 <= i < from.messages.size and from.sources == to.sources
-  require 1 <= from.sources[i] <= lines.size and start.follows_on(from, lines, i)
+  require 1 <= from.sources[i] <= lines.size and settings.follows_on(from, lines, i)
 
   spec shift = to.messages[i].at - from.messages[i].at
   claim if shift.floor_mod(day) == 0 and to.messages[i - 1].at == from.messages[i - 1].at + shift {
-    start.follows_on(to, lines, i)
+    settings.follows_on(to, lines, i)
   }
 }
 
@@ -316,10 +319,9 @@ pub proof fn copied_on_is_shown_if_it_matters(pasted: Str, order: DateOrder?, a:
 }
 
 // This settles everything but the days, so when the chat was copied has no say in the rest.
-fn read_all(start: Reader, texts: [Str], lines: [Line]) -> Reader {
-  proved require start.chat.messages.is_empty() and start.chat.skipped.is_empty()
+fn read_all(settings: Settings, texts: [Str], lines: [Line]) -> Reader {
   proved require texts.size == lines.size
-  proved require every i in 0..lines.size { start.can_read(lines, i) }
+  proved require every i in 0..lines.size { settings.can_read(lines, i) }
 
   // Each line gives a message its sender or its time, or is a heading, blank or listed as left out.
   claim every i in 0..texts.size { result.chat.accounts_for(lines[i], i + 1) }
@@ -347,39 +349,37 @@ fn read_all(start: Reader, texts: [Str], lines: [Line]) -> Reader {
   }
 
   // Each message is at the time that its line gives.
-  claim result.has_settings_of(start)
+  claim identical(result.settings, settings)
   claim every i, message in result.chat.messages {
-    start.has_time_of(message, lines[result.chat.sources[i] - 1])
+    settings.has_time_of(message, lines[result.chat.sources[i] - 1])
   }
 
   // It's counted from its line's date, or else from that of the message that it's timed by.
-  claim every i, _ in result.chat.messages { start.is_dated_aright(result, lines, i) }
+  claim every i, _ in result.chat.messages { settings.is_dated_aright(result, lines, i) }
 
   // A line with a real date, a time and a member's name is never left out.
   claim every i, line in lines {
-    if is_dated_by_member(line, result.chat.date_order, start.members) {
-      result.chat.sources.has(i + 1)
-    }
+    if settings.is_dated_by_member(line) { result.chat.sources.has(i + 1) }
   }
 
   // Where messages need their own date, a line without one is never a message.
   claim every i, line in lines {
-    if start.needs_own_date and (line.is_undated() or line is :follow_up(_)) {
+    if settings.members.need_own_date and (line.is_undated() or line is :follow_up(_)) {
       not result.chat.sources.has(i + 1)
     }
   }
 
   // Anywhere else, a member's is never left out of a chat without dates, or from below a message.
   claim every i, line in lines {
-    if start.allows_undated(line) and (not result.chat.has_dates or result.chat.sources.has(i)) {
+    if settings.allows_undated(line) and (not result.chat.has_dates or result.chat.sources.has(i)) {
       result.chat.sources.has(i + 1)
     }
   }
 
   // Such a line, straight below a message, is timed by that one.
-  claim every i in 1..result.chat.messages.size { start.follows_on(result.chat, lines, i) }
+  claim every i in 1..result.chat.messages.size { settings.follows_on(result.chat, lines, i) }
 
-  var reader = start
+  var reader = Reader(settings)
   for index, line in lines {
     invariant reader.chat.accounts_up_to(lines, index)
     invariant every number in reader.chat.sources { 1 <= number <= index }
@@ -387,33 +387,31 @@ fn read_all(start: Reader, texts: [Str], lines: [Line]) -> Reader {
       listed.line_number <= if is_below_name(lines, index) { index - 1 } else { index }
     }
 
-    invariant reader.has_settings_of(start)
+    invariant identical(reader.settings, settings)
     invariant if reader.chat.sources.has(index) { reader.chat.sources.last() == index }
     invariant if reader.chat.sources.last() == index {
       reader.chat.messages.last() is some(last) and reader.above == :message(last.at)
     }
 
     invariant every i in 0..index {
-      if is_dated_by_member(lines[i], start.chat.date_order, start.members) {
-        reader.chat.sources.has(i + 1)
-      }
+      if settings.is_dated_by_member(lines[i]) { reader.chat.sources.has(i + 1) }
     }
 
     invariant every i in 0..index {
-      if start.allows_undated(lines[i])
-          and (not start.chat.has_dates or reader.chat.sources.has(i)) {
+      if settings.allows_undated(lines[i])
+          and (not settings.has_dates or reader.chat.sources.has(i)) {
         reader.chat.sources.has(i + 1)
       }
     }
 
     invariant every i, message in reader.chat.messages {
-      start.has_time_of(message, lines[reader.chat.sources[i] - 1])
+      settings.has_time_of(message, lines[reader.chat.sources[i] - 1])
     }
 
-    invariant every i in 1..reader.chat.messages.size { start.follows_on(reader.chat, lines, i) }
-    invariant every i, _ in reader.chat.messages { start.is_dated_aright(reader, lines, i) }
+    invariant every i in 1..reader.chat.messages.size { settings.follows_on(reader.chat, lines, i) }
+    invariant every i, _ in reader.chat.messages { settings.is_dated_aright(reader, lines, i) }
 
-    prove start.can_read(lines, index) and (index == 0 or start.can_read(lines, index - 1))
+    prove settings.can_read(lines, index) and (index == 0 or settings.can_read(lines, index - 1))
     spec before = reader.chat
     reader.read(line, index + 1) catch problem {
       reader.leave_out(texts, index, problem, is_below_name(lines, index))
@@ -434,8 +432,8 @@ fn Reader.dated(self, copied_on: Date) -> Chat {
   claim result.has_recent_dates == @dates.any(date => @is_recent(date))
 
   // The messages above an opening heading all come before it, and the latest is on the day before.
-  claim if @opening is some(heading) and @dates.has(none) {
-    midnight = day_of(heading, @chat.date_order else :day_first, copied_on) * day
+  claim if @settings.opening is some(heading) and @dates.has(none) {
+    midnight = day_of(heading, @settings.order, copied_on) * day
     (every i, message in result.messages { @dates[i] is not none or message.at < midnight })
       and (any i, message in result.messages { @dates[i] is none and message.at >= midnight - day })
   }
@@ -452,8 +450,8 @@ fn Reader.dated(self, copied_on: Date) -> Chat {
 // The day that a message's time is counted from. If there's no date above it, that's the one that
 // puts the latest such message on the day before the opening heading.
 fn Reader.day_for(self, date: WrittenDate?, latest: Int?, copied_on: Date) -> Int {
-  order = @chat.date_order else :day_first
-  match (date, @opening, latest) {
+  order = @settings.order
+  match (date, @settings.opening, latest) {
     (some(written), _, _) => day_of(written, order, copied_on)
     (none, some(heading), some(at)) => day_of(heading, order, copied_on) - 1 - at.floor_div(day)
     else => 0
@@ -461,7 +459,7 @@ fn Reader.day_for(self, date: WrittenDate?, latest: Int?, copied_on: Date) -> In
 }
 
 fn Reader.is_recent(self, date: WrittenDate?) -> Bool {
-  (date else @opening) is some(written) and not written.has_year()
+  (date else @settings.opening) is some(written) and not written.has_year()
 }
 
 // The time of the latest message that has no date on it or above it.
@@ -490,21 +488,70 @@ fn with_plain_line_ends(pasted: Str) -> Text {
     .replace("\u{2029}", "\n")
 }
 
+// What's settled for the whole paste, before any message is read.
+type Settings {
+  members: Members,
+  has_dates: Bool,
+  // This is none unless the paste has a date such as 4/1/27 or 4/1.
+  date_order: DateOrder?,
+  // The order in which dates are read.
+  order: DateOrder,
+  // The paste's first date, if that's a heading and is real.
+  opening: WrittenDate?,
+  // Whether a sender with only a time is dated Today.
+  implies_today: Bool,
+  // The zone that every time is moved to.
+  home_offset: Int,
+  is_twelve_hour: Bool = false,
+}
+  claim @order == (@date_order else :day_first)
+  claim if @implies_today { @has_dates }
+
+fn Settings.new(paste: Paste, chosen_order: DateOrder?) -> Settings {
+  claim result.members.need_own_date == needs_own_date(paste)
+  claim every line in paste.lines {
+    if result.is_dated_by_member(line) { result.has_dates }
+  }
+
+  // A message's text has no say in how dates and times are read.
+  members = Members(paste)
+  counted = paste.lines.filter(line => not members.lacks_date(line))
+  has_dates = dating.has_dates(paste.lines, members)
+  guess = if has_dates { dating.guessed_order(counted, members) } else { none }
+  date_order = guess.map(likely => chosen_order else likely)
+
+  // With no order to choose, every date that's used reads the same both ways, so either will do.
+  order = date_order else :day_first
+  opening = if has_dates { dating.opening_heading(paste.lines, members, order) } else { none }
+  implies_today = dating.implies_today(paste, members)
+  home_offset = stamps_in(counted).filter_map(stamp => stamp.time.offset).first() else 0
+  trial = Settings { members, has_dates, date_order, order, opening, implies_today, home_offset }
+  Settings { ..trial, is_twelve_hour: has_twelve_hour_clock(trial, paste.lines) }
+}
+
+// Only the messages' times count, and it takes a trial reading to tell which lines those are.
+fn has_twelve_hour_clock(trial: Settings, lines: [Line]) -> Bool {
+  var reader = Reader(trial)
+  for index, line in lines {
+    reader.read(line, index + 1) catch _ { continue }
+    if line is :stamped(stamp) and not stamp.time.is_ambiguous() { return false }
+    if line is :follow_up(follow_up) and not follow_up.written.is_ambiguous() { return false }
+  }
+
+  true
+}
+
+// What changes from one line to the next.
 type Reader {
+  settings: Settings,
   // Here, a message's time is counted from the start of its date, which is the last one written.
   chat: Chat,
   dates: List<WrittenDate?> = [],
   last_date: WrittenDate? = none,
-  // The paste's first date, if that's a heading and is real.
-  opening: WrittenDate?,
-  members: Set<Text>,
-  needs_own_date: Bool,
-  implies_today: Bool,
+  // Each person's number, by their name's key.
   senders: Map<Text, Size> = Map(),
   // This is none if the day isn't known.
   above: Above?,
-  home_offset: Int,
-  is_twelve_hour: Bool = false,
   // The number of the line that the last message came from.
   last_source: Int? = none,
   // In a chat without dates, the last heading and the number of its day.
@@ -519,74 +566,28 @@ type Reader {
   claim if @above is some(:message(at)) {
     @chat.messages.last() is some(last) and last.at == at and @dates.last() == some(@last_date)
   }
-  claim if @implies_today { @chat.has_dates }
+  claim @chat.has_dates == @settings.has_dates and @chat.date_order == @settings.date_order
 
-spec fn Reader.has_settings_of(self, other: Reader) -> Bool {
-  identical(@members, other.members)
-    and @needs_own_date == other.needs_own_date
-    and @implies_today == other.implies_today
-    and @opening == other.opening
-    and @home_offset == other.home_offset
-    and @is_twelve_hour == other.is_twelve_hour
-    and @chat.has_dates == other.chat.has_dates
-    and @chat.date_order == other.chat.date_order
-}
-
-fn Reader.new(paste: Paste, order: DateOrder?) -> Reader {
-  claim result.chat.messages.is_empty() and result.chat.skipped.is_empty()
-  claim result.needs_own_date == needs_own_date(paste)
-  claim every line in paste.lines {
-    if is_dated_by_member(line, result.chat.date_order, result.members) { result.chat.has_dates }
-  }
-
-  // A message's text has no say in who is a member, or in how dates and times are read.
-  lines = paste.lines
-  members = Members(paste)
-  counted = lines.filter(line => not members.lacks_date(line))
-  has_dates = dating.has_dates(lines, members)
-  guess = if has_dates { dating.guessed_order(counted, members) } else { none }
-  date_order = guess.map(likely => order else likely)
-  opening = if has_dates {
-    dating.opening_heading(lines, members, date_order else :day_first)
-  } else {
-    none
-  }
-
-  reader = Reader {
-    chat: Chat { has_dates, date_order },
-    opening,
-    members: members.name_keys,
-    needs_own_date: members.need_own_date,
-    implies_today: dating.implies_today(paste, members),
-    above: if has_dates and opening is none { none } else { :midnight(0) },
-    home_offset: stamps_in(counted).filter_map(stamp => stamp.time.offset).first() else 0,
-  }
-
-  Reader { ..reader, is_twelve_hour: has_twelve_hour_clock(reader, lines) }
-}
-
-// Only the messages' times count, and it takes a trial reading to tell which lines those are.
-fn has_twelve_hour_clock(take trial: Reader, lines: [Line]) -> Bool {
-  for index, line in lines {
-    trial.read(line, index + 1) catch _ { continue }
-    if line is :stamped(stamp) and not stamp.time.is_ambiguous() { return false }
-    if line is :follow_up(follow_up) and not follow_up.written.is_ambiguous() { return false }
-  }
-
-  true
+fn Reader.new(take settings: Settings) -> Reader {
+  chat = Chat { has_dates: settings.has_dates, date_order: settings.date_order }
+  is_day_known = not settings.has_dates or settings.opening is not none
+  Reader { settings, chat, above: if is_day_known { :midnight(0) } else { none } }
 }
 
 fn Reader.read(edit self, line: Line, number: Int) {
-  claim @has_settings_of(old self)
-  claim if @chat.has_dates and is_dated_by_member(line, @chat.date_order, @members) { succeeds }
-  claim if @needs_own_date and (line.is_undated() or line is :follow_up(_)) { fails }
-  claim if old @above is not none and @allows_undated(line) { succeeds }
+  claim identical(@settings, old @settings)
+  claim if @chat.has_dates and @settings.is_dated_by_member(line) { succeeds }
+  claim if @settings.members.need_own_date and (line.is_undated() or line is :follow_up(_)) {
+    fails
+  }
+
+  claim if old @above is not none and @settings.allows_undated(line) { succeeds }
   claim if succeeds
       and line.is_undated()
-      and not @implies_today
+      and not @settings.implies_today
       and old @above is some(:message(last)) {
     @above is some(:message(at))
-      and @is_time_below(last, line, at)
+      and @settings.is_time_below(last, line, at)
       and -10 * minute <= at - last < day
   }
 
@@ -598,15 +599,15 @@ fn Reader.read(edit self, line: Line, number: Int) {
       and @chat.messages == old @chat.messages + [added]
       and @above == :message(added.at)
       and @dates == old @dates + [@last_date]
-      and @last_date == (@date_of(line) else old @last_date)
-      and (@date_of(line) is none or @is_on_day(added, line, 0))
+      and @last_date == (@settings.date_of(line) else old @last_date)
+      and (@settings.date_of(line) is none or @settings.is_on_day(added, line, 0))
       and if line is :follow_up(follow_up) {
         old @chat.sources.last() == follow_up.above + 1
           and old @above is some(:message(_))
           and old @chat.messages.last() is some(last)
           and added == Message { ..last, at: last.at + follow_up.pause }
       } else {
-        @chat.has_sender_of(added, line) and @has_time_of(added, line)
+        @chat.has_sender_of(added, line) and @settings.has_time_of(added, line)
       }
   } else {
     identical(@chat, old @chat) and @dates == old @dates
@@ -654,29 +655,30 @@ fn Reader.day_number_of(self, heading: Heading) -> Int? {
 fn Reader.turn_to(edit self, written: WrittenDate) {
   if not @chat.has_dates { fail Problem.bad_date }
   @above = none
-  if not written.exists(@chat.date_order else :day_first) { fail Problem.bad_date }
+  if not written.exists(@settings.order) { fail Problem.bad_date }
   @above = :midnight(0)
   @last_date = written
 }
 
 fn Reader.add_message(edit self, stamp: Stamp, number: Int) {
   name_key = unicode.name_key(stamp.name)
-  is_text = @needs_own_date and stamp.date is none
-  if is_text or not @members.has(name_key) { fail Problem.out_of_place }
+  is_text = @settings.members.need_own_date and stamp.date is none
+  if is_text or not @settings.members.name_keys.has(name_key) { fail Problem.out_of_place }
   if stamp.date is some(date) {
     @turn_to(date)
-  } else if @implies_today and (@last_date != today or @above is none) {
+  } else if @settings.implies_today and (@last_date != today or @above is none) {
     @turn_to(today)
   }
 
   above = @above else fail Problem.no_date
-  clock = stamp.time.since_midnight + @home_offset - (stamp.time.offset else @home_offset)
+  home = @settings.home_offset
+  clock = stamp.time.since_midnight + home - (stamp.time.offset else home)
   at = if stamp.date is not none {
     clock
-  } else if @implies_today {
-    time_today(above, clock, @is_twelve_hour)
+  } else if @settings.implies_today {
+    time_today(above, clock, @settings.is_twelve_hour)
   } else {
-    time_below(above, clock, @is_twelve_hour)
+    time_below(above, clock, @settings.is_twelve_hour)
   }
 
   sender = copy @senders.get_or_insert(name_key, @chat.people.size)
@@ -685,7 +687,7 @@ fn Reader.add_message(edit self, stamp: Stamp, number: Int) {
 }
 
 fn Reader.add_follow_up(edit self, follow_up: FollowUp, number: Int) {
-  if @needs_own_date { fail Problem.out_of_place }
+  if @settings.members.need_own_date { fail Problem.out_of_place }
 
   // The line that it follows may have been left out.
   is_following = @last_source == follow_up.above + 1 and @above is some(:message(_))
