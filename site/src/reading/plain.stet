@@ -1,6 +1,6 @@
-// Makes pasted text plain, so that the readers meet just one kind of space, dash and colon.
+// Makes pasted text plain, so that the readers meet just one kind of line end, space, dash and
+// colon.
 import unicode
-import ./clock { mentions_time }
 
 // Chat apps export invisible marks, narrow spaces, long dashes and wide colons.
 pub fn plain_text(line: Str) -> Text {
@@ -25,4 +25,11 @@ fn shapes_end_of(text: Str, mark: Char) -> Bool {
     and mark is '\u{200c}' | '\u{200d}' | '\u{fe00}'..='\u{fe0f}' | '\u{e0020}'..='\u{e01ef}'
 }
 
-pub fn has_time(pasted: Str) -> Bool { mentions_time(plain_text(pasted)) }
+// A spreadsheet or an editor on a Mac may end its lines in ways that `lines` doesn't know.
+pub fn with_plain_line_ends(pasted: Str) -> Text {
+  pasted
+    .replace("\r\n", "\n")
+    .replace("\r", "\n")
+    .replace("\u{2028}", "\n")
+    .replace("\u{2029}", "\n")
+}

@@ -5,8 +5,9 @@ import time { Date }
 import uploads
 import widgets/dialog
 import ../draft { Draft, Opened }
-import ../reading/chat { Chat, Skipped, read_chat, timed_and_untimed }
+import ../reading/chat { Chat, read_chat }
 import ../reading/dates { DateOrder }
+import ../reading/skipped { Skipped, timed_and_untimed }
 import ../replay
 import ../station
 import ../wording

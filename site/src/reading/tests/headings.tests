@@ -2,8 +2,9 @@
 import test_tabs
 import time { Date }
 import ../../page_helpers { field, left_out, open_lines, replay_draft, span_in, text_of }
-import ../chat { Problem, read_chat }
+import ../chat { read_chat }
 import ../headings { Heading }
+import ../skipped { Problem }
 import ./helpers { brief_log_of, log_of, problems_in, read_barred, read_line }
 import ./writer {
   Post, Said, bylines, copy_day, day, heading_styles, heard_in, line_for, names, read_on, sunday,

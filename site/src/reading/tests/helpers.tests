@@ -1,8 +1,9 @@
 // Reads a paste, and puts the answer in a form that a test can spell out.
 import time { Date }
-import ../chat { Chat, Problem, read_chat }
+import ../chat { Chat, read_chat }
 import ../lines { Line }
 import ../passes { read_lines }
+import ../skipped { Problem }
 
 // Reads lines that have a bar between each and the next. 8 January 2027 is a Friday.
 pub fn read_barred(lines: Str, copied_on: Str = "2027-01-08") -> Chat {

@@ -4,7 +4,7 @@ import unicode
 import ../../page_helpers { open_lines, replay_draft, text_of }
 import ../chat { read_chat }
 import ../passes { read_lines }
-import ../plain { has_time }
+import ../skipped { has_time }
 import ./helpers { log_of }
 import ./writer {
   Said, day, heard_in, layouts, line_for, names, read_back, stamp_styles, style_for, sunday,
