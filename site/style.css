@@ -105,18 +105,3 @@ canvas {
 /* The log's first two columns sort as numbers, but read as words. */
 .log :is(th, td):nth-child(-n + 2) { text-align: start }
 .log th:nth-child(-n + 2) button { flex-direction: row }
-
-/* A long name wraps and the columns close up, so that a name and its button are seen together. */
-.rainmakers :is(td:first-child, li > div) { min-width: 0; white-space: normal; overflow-wrap: anywhere }
-.rainmakers :is(th, td) { padding-inline-end: 0 }
-.rainmakers :is(th, td):not(:first-child) { padding-inline-start: 0.6rem }
-
-@media (width < 40rem) {
-  .rainmakers table { font-size: 0.875rem }
-  .rainmakers :is(th, td):nth-child(4) { display: none }
-  .rainmakers :is(th, td):not(:first-child) { width: 1% }
-
-  /* Each sorting arrow goes above its heading, to leave room for the buttons. */
-  .rainmakers th button { flex-direction: column-reverse; align-items: end; gap: 0; font-size: 0.75rem }
-  .rainmakers th:first-child button { align-items: start }
-}

@@ -2,6 +2,7 @@
 import browser
 import math { pi }
 import unicode
+import ../colors { ended_color, started_color }
 import ../rules/playhead { Cast }
 import ../scene/seating { Desk, Office, ground_height }
 import ./pen { Pen, disc, slab, write }
@@ -40,8 +41,8 @@ fn mood_at(office: Office, cast: Cast, seat: Int) -> Mood {
 }
 
 table Sign | words: Str       | short: Str | color: Str {
-  started  | "started it"     | "first"    | "#ffd25e"
-  ended    | "ended it"       | "last"     | "#7fe3ff"
+  started  | "started it"     | "first"    | started_color
+  ended    | "ended it"       | "last"     | ended_color
   both     | "first and last" | "both"     | "#c9f58a"
 }
 

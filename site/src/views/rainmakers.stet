@@ -1,10 +1,11 @@
 // The table of who starts storms and who ends them, and the list of who is muted.
 import fields
 import extra/data_table { column }
+import ../colors { ended_color, started_color }
 import ../replay
 import ../rules/tally { tallies }
 import ../station
-import ./storm_card { Person }
+import ./person { Person }
 
 data Rainmaker { person: Int, name: Text, started: Int, ended: Int, monologues: Int, messages: Int }
 Rainmaker is fields.Fields
@@ -72,8 +73,8 @@ pub view Rainmakers() {
       view cell(row, field) {
         match field {
           "name" => <Person person={row.person}/>
-          "started" => <Gauge count={row.started} most={@most} color="#ffd25e"/>
-          "ended" => <Gauge count={row.ended} most={@most} color="#7fe3ff"/>
+          "started" => <Gauge count={row.started} most={@most} color={started_color}/>
+          "ended" => <Gauge count={row.ended} most={@most} color={ended_color}/>
           "actions" => <button
             id="mute-{row.person}"
             class="small"

@@ -2,9 +2,9 @@
 import ../replay
 import ../rules/kinds { kind_of, voices }
 import ../rules/pauses { pauses_in }
-import ../scene/seating { hue_of }
 import ../station
 import ../wording
+import ./person { Person }
 
 pub view StormCard() {
   live storm = replay.storm
@@ -27,8 +27,4 @@ pub view StormCard() {
       </div>
     </dl>
   </section>
-}
-
-pub view Person(person: Int) {
-  <b style.color="hsl({hue_of(person)} 85% 74%)">{station.chat.people.get(person) else ""}</b>
 }
