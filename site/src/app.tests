@@ -1,6 +1,6 @@
 import test_tabs { css, open_blank_tab, wait }
 import time
-import ./page_helpers { open_chat, open_page, text_of }
+import ./page_helpers { open_chat, open_page, storms_in, text_of }
 
 with test_tabs
 
@@ -9,6 +9,25 @@ test "the page opens on a blue morning sky" {
   wait(400ms)
   sky = tab.color_at(css("canvas"), 20.0, 20.0)
   expect sky.a == 255 and sky.b > sky.g > sky.r
+}
+
+test "the example in README.md makes a duet, a monologue and a pile-on" {
+  tab = open_chat("""
+    2027-01-04 09:02 Priya
+    2027-01-04 09:03 Marcus
+    2027-01-04 09:05 Priya
+    2027-01-04 11:20 Dev
+    2027-01-04 11:21 Dev
+    2027-01-04 14:00 Marcus
+    2027-01-04 14:01 Jo
+    2027-01-04 14:02 Priya
+    """)
+  expect text_of(tab, ".cutoff b") == "15 min"
+  expect storms_in(tab) == [
+    "Watch storm 1 Mon 4 Jan, 09:02 Duet Priya Priya 3 3 min",
+    "Watch storm 2 Mon 4 Jan, 11:20 Monologue Dev Dev 2 1 min",
+    "Watch storm 3 Mon 4 Jan, 14:00 Pile-on Marcus Priya 3 2 min",
+  ]
 }
 
 test "the replay starts by itself, and stays put while it's paused" {
