@@ -31,6 +31,8 @@ type Reader {
   claim @chat.has_dates == @settings.has_dates and @chat.date_order == @settings.date_order
 
 fn Reader.new(take settings: Settings) -> Reader {
+  claim result.chat.messages.is_empty() and result.chat.skipped.is_empty()
+
   chat = Chat { has_dates: settings.has_dates, date_order: settings.date_order }
   is_day_known = not settings.has_dates or settings.opening is not none
   Reader { settings, chat, above: if is_day_known { :midnight(0) } else { none } }
